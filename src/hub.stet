@@ -1,0 +1,52 @@
+// Shares one Relay among the tasks, gives it the time, and wakes the tasks that it has work for.
+import shared_state { SharedState }
+import tasks
+import ./outboxes { ConnectionId }
+import ./relay { Relay }
+
+const message_posted = tasks.Notify.new()
+const timer_moved = tasks.Notify.new()
+
+pub shared port Hub = SharedState<Relay>
+
+pub fn new() -> SharedState<Relay> { shared_state.new(Relay(), Relay.visit_tables) }
+
+pub fn outbox_signal(id: ConnectionId) -> tasks.Notify { message_posted.derive(Int(id)) }
+
+// Applies an event to a draft of the relay. If it fails or panics, nothing changes.
+pub fn change<R: Owned, E>(
+  event: pure fn(edit Relay, MonotonicTime) -> R fails E uses nothing,
+) -> R {
+  shared_state.change(Hub, (relay, tx) => {
+    timer = relay.next_timer()
+    value = event(edit relay, Clock.monotonic())
+    for id in relay.outboxes.take_to_wake() { tx.wake_all(outbox_signal(id)) }
+    if relay.next_timer() != timer { tx.wake_all(timer_moved) }
+    value
+  })
+}
+
+pub fn run_timers() {
+  while not tasks.is_canceled() {
+    // A panic in a background task would end the process, and every connection with it.
+    tasks.isolated(count_frozen: false, run_timers_until_canceled) catch report {
+      Log.line("the timers stopped, and will start again: {report}")
+      _ = tasks.sleep(100ms)
+    }
+  }
+}
+
+fn run_timers_until_canceled() {
+  while not tasks.is_canceled() {
+    timer = next_timer()
+    delay = timer.map(time => time - Clock.monotonic()) else forever
+    if delay <= 0s {
+      change((relay, now) => relay.run_timers(now))
+      _ = tasks.sleep(0s)  // This lets the connections send their replies.
+    } else {
+      _ = timer_moved.wait_until(delay, () => next_timer() != timer)
+    }
+  }
+}
+
+fn next_timer() -> MonotonicTime? { shared_state.read(Hub, relay => relay.next_timer()) }

@@ -1,0 +1,48 @@
+// What each connection has yet to be sent. Only its own task writes to its socket, so a slow reader
+// delays nobody else.
+import shared_state { Queue, Table, Visitor }
+import ./protocol { Message }
+
+const max_taken = 256  // This bounds the text that a connection's task builds at once.
+
+pub type ConnectionId = distinct Int
+
+pub type Outboxes {
+  queues: Table<ConnectionId, Queue<Message>> = Table(),
+  opened_count: Int = 0,
+  to_wake: List<ConnectionId> = [],
+}
+
+pub fn Outboxes.new() -> Outboxes { Outboxes {} }
+
+pub fn Outboxes.visit_tables(edit self, edit visitor: Visitor) {
+  @queues.visit_with_rows(edit visitor, Queue.visit)
+}
+
+// An id is never used again, so a newcomer can't receive what was meant for someone who has left.
+pub fn Outboxes.open(edit self) -> ConnectionId {
+  @opened_count += 1
+  id = ConnectionId(@opened_count)
+  @queues.put(id, Queue())
+  id
+}
+
+pub fn Outboxes.close(edit self, id: ConnectionId) { @queues.remove(id) }
+
+pub fn Outboxes.post(edit self, id: ConnectionId, take message: Message) {
+  edit queue = @queues.at_to_edit(id)
+  if queue.is_empty() { @to_wake.push(id) }
+  queue.push_back(message)
+}
+
+pub fn Outboxes.has_messages(self, id: ConnectionId) -> Bool { not @queues.at(id).is_empty() }
+
+pub fn Outboxes.take_messages(edit self, id: ConnectionId) -> List<Message> {
+  edit queue = @queues.at_to_edit(id)
+  var messages = List<Message>()
+  while messages.size < max_taken and queue.pop_front() is some(message) { messages.push(message) }
+  messages
+}
+
+// Returns the connections whose outboxes have stopped being empty since the last call.
+pub fn Outboxes.take_to_wake(edit self) -> List<ConnectionId> { replace(edit @to_wake, []) }

@@ -1,0 +1,58 @@
+// The lines that the relay reads and writes. README.md describes them.
+
+pub const max_line_size = 4_096
+const max_deadline_ms = 3_600_000
+
+// A request's tag, or a kind of lookup.
+pub type Name = Text where 1 <= it.size <= 64 and it.bytes.all(byte => byte is '!'..='~')
+
+// Questions of the same kind can go in one batch, and equal ones can share an answer.
+pub data Question { kind: Name, payload: Text }
+
+pub data Ask { tag: Name, question: Question, time_allowed: Duration }
+pub type CallerLine = ask(Ask)
+
+// How a request ended.
+pub type Outcome = timeout | busy
+
+pub type Message = reply(tag: Name, outcome: Outcome)
+
+pub fn parse_caller_line(line: [u8]) -> CallerLine? {
+  (command, arguments) = first_word(try plain_text(line))
+  match command {
+    "ask" => parse_ask(arguments)
+    else => none
+  }
+}
+
+fn parse_ask(arguments: Str) -> CallerLine? {
+  (tag, after_tag) = first_word(arguments)
+  (kind, after_kind) = first_word(after_tag)
+  (deadline, payload) = first_word(after_kind)
+  deadline_ms = try parse_number(deadline)
+  if not 1 <= deadline_ms <= max_deadline_ms { return none }
+  question = Question { kind: try Name.of(kind), payload }
+  :ask(Ask { tag: try Name.of(tag), question, time_allowed: Duration.from_ms(deadline_ms) })
+}
+
+// Payloads are passed on inside other people's lines. Some readers also end a line at a control
+// character such as CR, which would let a caller forge an item, so a tab is the only one allowed.
+fn plain_text(line: [u8]) -> Str? {
+  if line.any(byte => byte < ' ' and byte != '\t') { return none }
+  line.utf8()
+}
+
+// Returns what comes before the first space, and what comes after it.
+fn first_word(text: Str) -> (Str, Str) {
+  (word, rest) = text.cut(' ')
+  (word, rest else "")
+}
+
+fn parse_number(word: Str) -> Int? { Int.of(try word.parse_digits(10)) }
+
+pub fn format(message: Message) -> Text {
+  match message {
+    :reply(tag, :timeout) => "timeout {tag}\n"
+    :reply(tag, :busy) => "busy {tag}\n"
+  }
+}

@@ -1,0 +1,23 @@
+test "a payload is the rest of the line, exactly as it was sent" {
+  payload = each("", "ann", " two  words\t", "né")
+  expect parse_caller_line("ask a1 users 250 {payload}")
+    == :ask(Ask { tag: "a1", question: Question { kind: "users", payload }, time_allowed: 250ms })
+}
+
+test "a deadline is from a millisecond to an hour" {
+  expect parse_caller_line("ask a users {each("1", "3600000")} x") is not none
+  deadline = each("0", "-1", "+1", "1s", "", "3600001", "18446744073709551615")
+  expect parse_caller_line("ask a users {deadline} x") is none
+}
+
+test "a tag or a kind is 1 to 64 printable ASCII characters" {
+  expect parse_caller_line("ask {"t".repeat(64)} {"k".repeat(64)} 5 x") is not none
+  name = each("", "né", "a\tb", "n".repeat(65))
+  expect parse_caller_line("ask {name} users 5 x") is none
+  expect parse_caller_line("ask a {name} 5 x") is none
+}
+
+test "a payload can't hide a second line, and has to be UTF-8" {
+  byte: u8 = each(0, 11, 12, 13, 255)
+  expect parse_caller_line(concat(["ask a users 5 x", [byte], "item 1 y"])) is none
+}

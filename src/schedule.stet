@@ -1,0 +1,55 @@
+// Keys in order of their times. Unlike a plain priority queue, it can move or remove any key.
+import shared_state { PriorityQueue, Table, Visitor }
+
+// `order` may also have stale entries, which no longer match `times`. Its first one is never stale.
+pub type Schedule<K: Key + Ordered + Copy + Owned> {
+  times: Table<K, MonotonicTime> = Table(),
+  order: PriorityQueue<(MonotonicTime, K)> = PriorityQueue(),
+}
+
+pub fn Schedule.new<K: Key + Ordered + Copy + Owned>() -> Schedule<K> { Schedule {} }
+
+pub fn Schedule.visit_tables(edit self, edit visitor: Visitor) {
+  @times.visit(edit visitor)
+  @order.visit(edit visitor)
+}
+
+pub fn Schedule.size(self) -> Size { @times.size() }
+
+pub fn Schedule.has(self, key: K) -> Bool { @times.has(key) }
+
+pub fn Schedule.first_time(self) -> MonotonicTime? { (try @order.first()).0 }
+
+// Of keys with the same time, the smallest comes first.
+pub fn Schedule.first_key(self) -> K? { (try @order.first()).1 }
+
+// Removes and returns the first key, if its time has come.
+pub fn Schedule.pop_due(edit self, now: MonotonicTime) -> K? {
+  if (try @first_time()) > now { return none }
+  key = try @first_key()
+  @remove(key)
+  key
+}
+
+pub fn Schedule.set(edit self, key: K, time: MonotonicTime) {
+  if @times.get(key) == time { return }
+  @times.put(key, time)
+  @order.push((time, key))
+  @drop_stale()
+}
+
+pub fn Schedule.remove(edit self, key: K) {
+  if not @times.has(key) { return }
+  @times.remove(key)
+  @drop_stale()
+}
+
+fn Schedule.drop_stale(edit self) {
+  // Without this, stale entries could pile up for as long as an early key stays in front of them.
+  if @order.size() > 2 * @times.size() {
+    @order = PriorityQueue()
+    @times.each((key, time) => @order.push((time, key)))
+  }
+
+  while @order.first() is some((time, key)) and @times.get(key) != time { _ = @order.pop() }
+}

@@ -1,0 +1,76 @@
+// Handles one connection: it passes each line to the relay, and sends what's in its outbox.
+import net
+import shared_state
+import server/config
+import server/listener { Connection }
+import ./hub { Hub }
+import ./outboxes { ConnectionId }
+import ./protocol { max_line_size }
+import ./relay { Violation }
+
+const idle_timeout = 60s
+
+pub const options: listener.Options = listener.Options {
+  idle_timeout,
+  read_timeout: idle_timeout,
+  shutdown_timeout: 4s,
+  files_per_connection: 0,
+}
+
+// However a connection ends, even in a panic, its session is dropped, and that runs the cleanup.
+unique type CallerSession { id: ConnectionId } cleanup remove_caller(id)
+
+fn remove_caller(id: ConnectionId) { hub.change((relay, _) => relay.remove_caller(id)) }
+
+pub fn handle_connection(edit connection: Connection) {
+  connection.mark_idle()
+  first_line = connection.read_line(max_line_size)
+  serve_caller(edit connection, first_line) catch Violation(violation) {
+    connection.send("error {violation.reason}\n")
+  }
+}
+
+fn serve_caller(edit connection: Connection, take first_line: List<u8>) {
+  session = CallerSession { id: hub.change((relay, _) => relay.add_caller()) }
+  var line = first_line, last_deadline = Clock.monotonic()
+  loop {
+    match protocol.parse_caller_line(line) else fail Violation.bad_line {
+      :ask(ask) => {
+        has_memory = config.has_memory_for_growth()
+        hub.change((relay, now) => relay.ask(session.id, ask, has_memory, now))
+        last_deadline = max(last_deadline, Clock.monotonic() + ask.time_allowed)
+      }
+    }
+
+    // A caller isn't idle while it may be waiting for a reply.
+    connection.idle_timeout = idle_timeout + max(last_deadline - Clock.monotonic(), 0s)
+    line = next_line(edit connection, session.id)
+  }
+}
+
+// Sends the connection's messages as they come, until it has a line to handle.
+fn next_line(edit connection: Connection, id: ConnectionId) -> List<u8> {
+  loop {
+    if has_messages(id) {
+      messages = hub.change((relay, _) => relay.outboxes.take_messages(id))
+      connection.send(messages.map(protocol.format).join(""))
+    }
+
+    connection.mark_idle()
+    line = connection.read_line_or(max_line_size, hub.outbox_signal(id), () => has_messages(id))
+    return line else continue
+  }
+}
+
+fn has_messages(id: ConnectionId) -> Bool {
+  shared_state.read(Hub, relay => relay.outboxes.has_messages(id))
+}
+
+pub fn send_goodbye(socket: net.Conn, reason: listener.EndReason) {
+  match reason {
+    :full => _ = Net.write(socket, "error the relay is full\n")
+    :draining => _ = Net.write(socket, "error the relay is shutting down\n")
+    :too_long => _ = Net.write(socket, "error that line is too long\n")
+    :idle | :stopped(_) | :closed | :aborted => {}
+  }
+}
