@@ -41,6 +41,16 @@ test "a tag can be used again after its reply, and not before" {
   })
 }
 
+test "a canceled request gets one reply, and nobody else's is touched" {
+  with_relay(() => {
+    expect send("ann", "ask a users 1000 x\n") == ""
+    expect send("bob", "ask a users 1000 x\ncancel a\ncancel a\ncancel b\n") == "canceled a\n"
+    wait(1s)
+    expect receive("ann") == "timeout a\n"
+    expect receive("bob") == ""
+  })
+}
+
 test "a bad line closes the connection" {
   with_relay(() => {
     expect_refusal("ann", "hello\nask a users 1 x\n", "that line isn't a command")

@@ -9,11 +9,14 @@ pub type Name = Text where 1 <= it.size <= 64 and it.bytes.all(byte => byte is '
 // Questions of the same kind can go in one batch, and equal ones can share an answer.
 pub data Question { kind: Name, payload: Text }
 
+// The number by which a worker knows a question.
+pub type LookupId = distinct Int
+
 pub data Ask { tag: Name, question: Question, time_allowed: Duration }
-pub type CallerLine = ask(Ask)
+pub type CallerLine = ask(Ask) | cancel(tag: Name)
 
 // How a request ended.
-pub type Outcome = timeout | busy
+pub type Outcome = timeout | canceled | busy
 
 pub type Message = reply(tag: Name, outcome: Outcome)
 
@@ -21,6 +24,7 @@ pub fn parse_caller_line(line: [u8]) -> CallerLine? {
   (command, arguments) = first_word(try plain_text(line))
   match command {
     "ask" => parse_ask(arguments)
+    "cancel" => :cancel(try Name.of(arguments))
     else => none
   }
 }
@@ -53,6 +57,7 @@ fn parse_number(word: Str) -> Int? { Int.of(try word.parse_digits(10)) }
 pub fn format(message: Message) -> Text {
   match message {
     :reply(tag, :timeout) => "timeout {tag}\n"
+    :reply(tag, :canceled) => "canceled {tag}\n"
     :reply(tag, :busy) => "busy {tag}\n"
   }
 }

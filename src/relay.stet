@@ -1,21 +1,18 @@
 // The relay's whole state, and what each event does to it. Nothing here waits or reads a clock.
 import shared_state { Table, Visitor }
+import ./book { Book, RequestId }
 import ./outboxes { ConnectionId, Outboxes }
 import ./protocol { Ask, Name, Outcome }
 import ./schedule { Schedule }
 
 const max_open_requests = 10_000  // for each connection
 
-// A tag only means something on the connection that chose it.
-data RequestId { caller: ConnectionId, tag: Name }
-
-RequestId is Ordered
-
 type Caller { open_tags: Table<Name, ()> = Table() }
 
 pub type Relay {
   pub outboxes: Outboxes = Outboxes(),
   callers: Table<ConnectionId, Caller> = Table(),
+  book: Book = Book(),
   deadlines: Schedule<RequestId> = Schedule(),
 }
 
@@ -30,6 +27,7 @@ pub fn Relay.new() -> Relay { Relay {} }
 pub fn Relay.visit_tables(edit self, edit visitor: Visitor) {
   @outboxes.visit_tables(edit visitor)
   @callers.visit_with_rows(edit visitor, Caller.visit_tables)
+  @book.visit_tables(edit visitor)
   @deadlines.visit_tables(edit visitor)
 }
 
@@ -57,7 +55,15 @@ pub fn Relay.ask(edit self, caller: ConnectionId, ask: Ask, has_memory: Bool, no
   }
 
   open_tags.put(ask.tag, ())
-  @deadlines.set(RequestId { caller, tag: ask.tag }, now + ask.time_allowed)
+  request = RequestId { caller, tag: ask.tag }
+  @deadlines.set(request, now + ask.time_allowed)
+  _ = @book.open(request, ask.question)
+}
+
+// If the request isn't open, its reply may already be on the way, so there's no second one.
+pub fn Relay.cancel(edit self, caller: ConnectionId, tag: Name) {
+  request = RequestId { caller, tag }
+  if @book.is_open(request) { @finish(request, :canceled) }
 }
 
 // Returns when `run_timers` will next have something to do.
@@ -76,4 +82,5 @@ fn Relay.finish(edit self, request: RequestId, outcome: Outcome) {
 fn Relay.forget(edit self, request: RequestId) {
   @callers.at_to_edit(request.caller).open_tags.remove(request.tag)
   @deadlines.remove(request)
+  @book.close(request)
 }

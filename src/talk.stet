@@ -40,6 +40,7 @@ fn serve_caller(edit connection: Connection, take first_line: List<u8>) {
         hub.change((relay, now) => relay.ask(session.id, ask, has_memory, now))
         last_deadline = max(last_deadline, Clock.monotonic() + ask.time_allowed)
       }
+      :cancel(tag) => hub.change((relay, _) => relay.cancel(session.id, tag))
     }
 
     // A caller isn't idle while it may be waiting for a reply.

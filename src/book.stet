@@ -1,0 +1,158 @@
+// Which requests are open, and which lookup each one is waiting for. Requests that ask the same
+// question share a lookup, which lasts until the last of them is closed.
+import shared_state { Table, Visitor }
+import ./outboxes { ConnectionId }
+import ./protocol { LookupId, Name, Question }
+
+// A tag only means something on the connection that chose it.
+pub data RequestId { caller: ConnectionId, tag: Name }
+
+pub RequestId is Ordered
+
+// A lookup's requests sit in seats that are numbered from 0, with no gaps.
+type Request { question: Frozen<Question>, lookup: LookupId, seat: Int }
+type Lookup { question: Frozen<Question>, request_count: Int }
+
+pub type Book {
+  requests: Table<RequestId, Request> = Table(),
+  lookups: Table<LookupId, Lookup> = Table(),
+  seats: Table<(LookupId, Int), RequestId> = Table(),
+  by_question: Table<Question, LookupId> = Table(),
+  next_lookup: Int = 1,
+}
+  // Every open request has a seat at a lookup of the very question that it asked.
+  claim every id: RequestId {
+    if @requests.get(id) is some(request) {
+      @lookups.get(request.lookup) is some(lookup)
+        and lookup.question == request.question
+        and 0 <= request.seat < lookup.request_count
+        and @seats.get((request.lookup, request.seat)) == id
+    }
+  }
+
+  // Nobody else has a seat there.
+  claim every id: LookupId {
+    every seat: Int {
+      if @lookups.get(id) is some(lookup) and 0 <= seat < lookup.request_count {
+        @seats.get((id, seat)) is some(seated)
+          and @requests.get(seated) is some(request)
+          and request.lookup == id
+          and request.seat == seat
+      }
+    }
+  }
+
+  // Each question has one lookup at most, and no lookup outlasts its requests.
+  claim every id: LookupId {
+    if @lookups.get(id) is some(lookup) {
+      @by_question.get(lookup.question) == id
+        and lookup.request_count > 0
+        and Int(id) < @next_lookup
+    }
+  }
+
+  claim every question: Question {
+    if @by_question.get(question) is some(id) { @question_of(id) == question }
+  }
+
+  // An id never comes to stand for another question, so a late answer can't reach the wrong caller.
+  claim every method {
+    @next_lookup >= old @next_lookup and every id: LookupId {
+      if Int(id) < old @next_lookup and @question_of(id) is some(question) {
+        (old self).question_of(id) == question
+      }
+    }
+  }
+
+pub fn Book.new() -> Book { Book {} }
+
+pub fn Book.visit_tables(edit self, edit visitor: Visitor) {
+  @requests.visit(edit visitor)
+  @lookups.visit(edit visitor)
+  @seats.visit(edit visitor)
+  @by_question.visit(edit visitor)
+}
+
+// What an open request asked.
+pub spec fn Book.asked_by(self, id: RequestId) -> Question? {
+  if @requests.get(id) is some(request) { request.question.value } else { none }
+}
+
+pub spec fn Book.lookup_of(self, id: RequestId) -> LookupId? {
+  if @requests.get(id) is some(request) { request.lookup } else { none }
+}
+
+pub spec fn Book.question_of(self, id: LookupId) -> Question? {
+  if @lookups.get(id) is some(lookup) { lookup.question.value } else { none }
+}
+
+pub fn Book.is_open(self, id: RequestId) -> Bool { @requests.has(id) }
+
+// Opens a request, and returns the lookup that will answer it.
+pub fn Book.open(edit self, id: RequestId, question: Question) -> LookupId {
+  require not @is_open(id)
+  claim @asked_by(id) == question and @lookup_of(id) == result
+  claim @question_of(result) == question
+  claim every other: RequestId { other == id or @has_same(old self, other) }
+
+  // Identical requests are folded together.
+  claim every other: RequestId {
+    if @asked_by(other) == question { @lookup_of(other) == result }
+  }
+
+  if not @by_question.has(question) {
+    @by_question.put(question, LookupId(@next_lookup))
+    @lookups.put(LookupId(@next_lookup), Lookup { question: Frozen.of(question), request_count: 0 })
+    @next_lookup += 1
+  }
+
+  lookup_id = @by_question.at(question)
+  lookup = copy @lookups.at(lookup_id)
+  seat = lookup.request_count
+  @requests.put(id, Request { question: lookup.question, lookup: lookup_id, seat })
+  @seats.put((lookup_id, seat), id)
+  @lookups.put(lookup_id, Lookup { ..lookup, request_count: seat + 1 })
+  lookup_id
+}
+
+// Closes a request, whether it was answered, canceled or timed out.
+pub fn Book.close(edit self, id: RequestId) {
+  require @is_open(id)
+  claim not @is_open(id)
+
+  // Everyone else still waits for the same lookup, which the type's claim says is still there.
+  claim every other: RequestId { other == id or @has_same(old self, other) }
+
+  request = copy @requests.at(id)
+  lookup = copy @lookups.at(request.lookup)
+  last_seat = lookup.request_count - 1
+
+  // The request in the last seat moves into the gap.
+  moved = copy @seats.at((request.lookup, last_seat))
+  @requests.put(moved, Request { ..@requests.at(moved), seat: request.seat })
+  @seats.put((request.lookup, request.seat), moved)
+  @seats.remove((request.lookup, last_seat))
+  @requests.remove(id)
+
+  if last_seat > 0 {
+    @lookups.put(request.lookup, Lookup { ..lookup, request_count: last_seat })
+  } else {
+    @lookups.remove(request.lookup)
+    @by_question.remove(lookup.question)
+  }
+}
+
+// Returns the requests that a lookup's answer is for, or nothing if they've all been closed.
+pub fn Book.requests_for(self, id: LookupId) -> List<RequestId> {
+  claim every request in result { @is_open(request) and @asked_by(request) == @question_of(id) }
+  claim every request: RequestId {
+    if @lookup_of(request) == id { result.has(request) }
+  }
+
+  lookup = @lookups.get(id) else return []
+  List.filled_by(lookup.request_count, seat => @seats.at((id, seat)))
+}
+
+spec fn Book.has_same(self, before: Book, id: RequestId) -> Bool {
+  @asked_by(id) == before.asked_by(id) and @lookup_of(id) == before.lookup_of(id)
+}
