@@ -2,7 +2,7 @@
 // question share a lookup, which lasts until the last of them is closed.
 import shared_state { Table, Visitor }
 import ./outboxes { ConnectionId }
-import ./protocol { LookupId, Name, Question }
+import ./protocol { Item, LookupId, Name, Question }
 
 // A tag only means something on the connection that chose it.
 pub data RequestId { caller: ConnectionId, tag: Name }
@@ -88,6 +88,16 @@ pub spec fn Book.question_of(self, id: LookupId) -> Question? {
 
 pub fn Book.is_open(self, id: RequestId) -> Bool { @requests.has(id) }
 
+pub fn Book.has_lookup(self, id: LookupId) -> Bool { @lookups.has(id) }
+
+// Returns a lookup as a worker is to see it.
+pub fn Book.item(self, id: LookupId) -> Item {
+  require @has_lookup(id)
+  claim result.id == id and result.question.value == @question_of(id)
+
+  Item { id, question: @lookups.at(id).question }
+}
+
 // Opens a request, and returns the lookup that will answer it.
 pub fn Book.open(edit self, id: RequestId, question: Question) -> LookupId {
   require not @is_open(id)
@@ -115,8 +125,9 @@ pub fn Book.open(edit self, id: RequestId, question: Question) -> LookupId {
   lookup_id
 }
 
-// Closes a request, whether it was answered, canceled or timed out.
-pub fn Book.close(edit self, id: RequestId) {
+// Closes a request, whether it was answered, canceled or timed out. Returns the lookup that it was
+// waiting for.
+pub fn Book.close(edit self, id: RequestId) -> ignorable Item {
   require @is_open(id)
   claim not @is_open(id)
 
@@ -140,6 +151,8 @@ pub fn Book.close(edit self, id: RequestId) {
     @lookups.remove(request.lookup)
     @by_question.remove(lookup.question)
   }
+
+  Item { id: request.lookup, question: request.question }
 }
 
 // Returns the requests that a lookup's answer is for, or nothing if they've all been closed.

@@ -1,10 +1,16 @@
 // These tests run the real main on a simulated network and clock.
-import server/scenarios { checkpoint, send_sigterm, wait, write_bytes }
+import server/scenarios { checkpoint, close, send_sigterm, wait, write_bytes }
 
 with scenarios
 
+const token = "0123456789abcdef"
+
 fn with_relay(scenario: fn()) {
-  scenarios.run(main, settings: ["--listen", "127.0.0.1:8090"], scenario)
+  scenarios.run(
+    main,
+    settings: ["--listen", "127.0.0.1:8090", "WORKER_TOKENS=fleet:{token}"],
+    scenario,
+  )
 }
 
 // Sends text on the named connection, which stays open, and returns what arrives within 100 ms.
@@ -13,6 +19,11 @@ fn send(connection: Str, text: Str) -> Text {
 }
 
 fn receive(connection: Str) -> Text { send(connection, "") }
+
+// Connects a worker for the kind `users`, and returns what it's sent after its greeting.
+fn join(worker: Str, limit: Int) -> Text {
+  send(worker, "worker users {limit} {token}\n").strip_prefix("ready\n") else panic("not ready")
+}
 
 fn expect_refusal(connection: Str, text: Str, reason: Str) {
   reply = write_bytes(connection, text, 1s)
@@ -78,5 +89,73 @@ test "a shutdown tells callers, and doesn't wait for their deadlines" {
     expect since.exit_codes() == [0]
     expect checkpoint().at - since.at < 3000
     expect receive("ann") == "error the relay is shutting down\n"
+  })
+}
+
+test "requests of a worker's kind go to it in a batch, and each answer goes to those who asked" {
+  with_relay(() => {
+    _ = send("ann", "ask a users 5000 x\nask b users 5000 y\nask c teams 5000 x\n")
+    _ = send("bob", "ask a users 5000 y\n")
+    expect join("worker", 50) == "batch 1 2\nitem 1 x\nitem 2 y\n"
+    expect send("worker", "answer 2 is y\nanswer 1 is x\n") == ""
+    expect receive("ann") == "ok b is y\nok a is x\n"
+    expect receive("bob") == "ok a is y\n"
+  })
+}
+
+test "each worker gets no more than its limit, with the earliest deadlines first" {
+  with_relay(() => {
+    _ = send(
+      "ann",
+      "ask a users 9000 a\nask b users 8000 b\nask c users 7000 c\nask d users 6000 d\n",
+    )
+    expect join("small", 1) == "batch 1 1\nitem 4 d\n"
+    expect join("large", 2) == "batch 1 2\nitem 3 c\nitem 2 b\n"
+    expect send("small", "answer 4 D\n") == "batch 2 1\nitem 1 a\n"
+  })
+}
+
+test "a shared request outlasts whoever asked first, even while a worker has it" {
+  with_relay(() => {
+    _ = send("ann", "ask a users 2000 x\n")
+    expect join("worker", 50) == "batch 1 1\nitem 1 x\n"
+    _ = send("bob", "ask b users 9000 x\n")
+    match each("cancels", "leaves", "times out") {
+      "cancels" => expect send("ann", "cancel a\n") == "canceled a\n"
+      "leaves" => close("ann")
+      else => wait(2s)
+    }
+
+    expect send("worker", "answer 1 X\n") == ""
+    expect receive("bob") == "ok b X\n"
+  })
+}
+
+test "the answer to a canceled request doesn't go to the next one with its tag" {
+  with_relay(() => {
+    _ = send("ann", "ask a users 5000 x\n")
+    expect join("worker", 1) == "batch 1 1\nitem 1 x\n"
+    expect send("ann", "cancel a\nask a users 5000 y\n") == "canceled a\n"
+    expect send("worker", "answer 1 X\n") == "batch 2 1\nitem 2 y\n"
+    _ = send("worker", "answer 2 Y\n")
+    expect receive("ann") == "ok a Y\n"
+  })
+}
+
+test "a worker can't answer an item that it wasn't given, and its own goes to another" {
+  with_relay(() => {
+    _ = send("ann", "ask a users 5000 x\nask b users 5000 y\n")
+    expect join("confused", 1) == "batch 1 1\nitem 1 x\n"
+    expect_refusal("confused", "answer 2 X\n", "that item isn't waiting for your answer")
+    expect receive("ann") == ""
+    expect join("sound", 1) == "batch 1 1\nitem 1 x\n"
+  })
+}
+
+test "only a worker with a token sees requests or answers them" {
+  with_relay(() => {
+    _ = send("ann", "ask a users 5000 x\n")
+    expect_refusal("eve", "worker users 50 guess\n", "that token isn't valid")
+    expect_refusal("mallory", "answer 1 X\n", "that line isn't a command")
   })
 }

@@ -1,6 +1,7 @@
 // The lines that the relay reads and writes. README.md describes them.
 
 pub const max_line_size = 4_096
+pub const max_batch_size = 1_000
 const max_deadline_ms = 3_600_000
 
 // A request's tag, or a kind of lookup.
@@ -15,10 +16,17 @@ pub type LookupId = distinct Int
 pub data Ask { tag: Name, question: Question, time_allowed: Duration }
 pub type CallerLine = ask(Ask) | cancel(tag: Name)
 
-// How a request ended.
-pub type Outcome = timeout | canceled | busy
+// The most items that a worker takes in one batch.
+pub type Limit = Int where 1 <= it <= max_batch_size
 
-pub type Message = reply(tag: Name, outcome: Outcome)
+pub data Hello { kind: Name, limit: Limit, token: Text }
+pub type WorkerLine = answer(item: LookupId, text: Text)
+
+// How a request ended. Its text is shared among all who asked.
+pub type Outcome = ok(Frozen<Text>) | timeout | canceled | busy
+
+pub data Item { id: LookupId, question: Frozen<Question> }
+pub type Message = reply(tag: Name, outcome: Outcome) | batch(number: Int, items: List<Item>)
 
 pub fn parse_caller_line(line: [u8]) -> CallerLine? {
   (command, arguments) = first_word(try plain_text(line))
@@ -39,6 +47,21 @@ fn parse_ask(arguments: Str) -> CallerLine? {
   :ask(Ask { tag: try Name.of(tag), question, time_allowed: Duration.from_ms(deadline_ms) })
 }
 
+// Reads the first line of a worker's connection.
+pub fn parse_hello(line: [u8]) -> Hello? {
+  ["worker", kind, limit, token] = (try plain_text(line)).words().list() else return none
+  Hello { kind: try Name.of(kind), limit: try Limit.of(try parse_number(limit)), token }
+}
+
+pub fn parse_worker_line(line: [u8]) -> WorkerLine? {
+  (command, arguments) = first_word(try plain_text(line))
+  (number, text) = first_word(arguments)
+  match command {
+    "answer" => :answer(LookupId(try parse_number(number)), text)
+    else => none
+  }
+}
+
 // Payloads are passed on inside other people's lines. Some readers also end a line at a control
 // character such as CR, which would let a caller forge an item, so a tab is the only one allowed.
 fn plain_text(line: [u8]) -> Str? {
@@ -56,8 +79,12 @@ fn parse_number(word: Str) -> Int? { Int.of(try word.parse_digits(10)) }
 
 pub fn format(message: Message) -> Text {
   match message {
+    :reply(tag, :ok(answer)) => "ok {tag} {answer.value}\n"
     :reply(tag, :timeout) => "timeout {tag}\n"
     :reply(tag, :canceled) => "canceled {tag}\n"
     :reply(tag, :busy) => "busy {tag}\n"
+    :batch(number, items) => "batch {number} {items.size}\n" + items.map(format_item).join("")
   }
 }
+
+fn format_item(item: Item) -> Text { "item {Int(item.id)} {item.question.payload}\n" }

@@ -21,3 +21,9 @@ test "a payload can't hide a second line, and has to be UTF-8" {
   byte: u8 = each(0, 11, 12, 13, 255)
   expect parse_caller_line(concat(["ask a users 5 x", [byte], "item 1 y"])) is none
 }
+
+test "a worker's limit is from 1 to 1000" {
+  limit: Limit = each(1, 1_000)
+  expect parse_hello("worker users {limit} key") == Hello { kind: "users", limit, token: "key" }
+  expect parse_hello("worker users {each("0", "1001", "many", "")} key") is none
+}

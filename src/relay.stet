@@ -1,9 +1,11 @@
 // The relay's whole state, and what each event does to it. Nothing here waits or reads a clock.
 import shared_state { Table, Visitor }
 import ./book { Book, RequestId }
+import ./lane { Lane }
 import ./outboxes { ConnectionId, Outboxes }
-import ./protocol { Ask, Name, Outcome }
+import ./protocol { Ask, Limit, LookupId, Name, Outcome }
 import ./schedule { Schedule }
+import ./worker { Worker }
 
 const max_open_requests = 10_000  // for each connection
 
@@ -12,7 +14,10 @@ type Caller { open_tags: Table<Name, ()> = Table() }
 pub type Relay {
   pub outboxes: Outboxes = Outboxes(),
   callers: Table<ConnectionId, Caller> = Table(),
+  workers: Table<ConnectionId, Worker> = Table(),
+  crews: Table<Name, List<ConnectionId>> = Table(),  // the workers of each kind that has any
   book: Book = Book(),
+  lanes: Table<Name, Lane> = Table(),  // the lookups of each kind that has any
   deadlines: Schedule<RequestId> = Schedule(),
 }
 
@@ -20,6 +25,9 @@ pub type Relay {
 pub table Violation | reason: Literal {
   bad_line          | "that line isn't a command"
   tag_in_use        | "that tag is in use"
+  bad_token         | "that token isn't valid"
+  too_many_tries    | "too many wrong tokens, so try later"
+  unknown_item      | "that item isn't waiting for your answer"
 }
 
 pub fn Relay.new() -> Relay { Relay {} }
@@ -27,7 +35,10 @@ pub fn Relay.new() -> Relay { Relay {} }
 pub fn Relay.visit_tables(edit self, edit visitor: Visitor) {
   @outboxes.visit_tables(edit visitor)
   @callers.visit_with_rows(edit visitor, Caller.visit_tables)
+  @workers.visit(edit visitor)
+  @crews.visit(edit visitor)
   @book.visit_tables(edit visitor)
+  @lanes.visit_with_rows(edit visitor, Lane.visit_tables)
   @deadlines.visit_tables(edit visitor)
 }
 
@@ -56,8 +67,11 @@ pub fn Relay.ask(edit self, caller: ConnectionId, ask: Ask, has_memory: Bool, no
 
   open_tags.put(ask.tag, ())
   request = RequestId { caller, tag: ask.tag }
-  @deadlines.set(request, now + ask.time_allowed)
-  _ = @book.open(request, ask.question)
+  deadline = now + ask.time_allowed
+  @deadlines.set(request, deadline)
+  lookup = @book.open(request, ask.question)
+  @lanes.get_or_insert(ask.question.kind, Lane()).add_request(lookup, request, deadline)
+  @dispatch(ask.question.kind)
 }
 
 // If the request isn't open, its reply may already be on the way, so there's no second one.
@@ -66,11 +80,60 @@ pub fn Relay.cancel(edit self, caller: ConnectionId, tag: Name) {
   if @book.is_open(request) { @finish(request, :canceled) }
 }
 
+pub fn Relay.add_worker(edit self, name: Str, kind: Name, limit: Limit) -> ConnectionId {
+  id = @outboxes.open()
+  @workers.put(id, Worker(name, kind, limit))
+  @crews.get_or_insert(kind, []).push(id)
+  @dispatch(kind)
+  id
+}
+
+// It's safe to call this twice, as a cleanup may.
+pub fn Relay.remove_worker(edit self, id: ConnectionId) {
+  worker = copy (@workers.get(id) else return)
+  @workers.remove(id)
+  @outboxes.close(id)
+  edit crew = @crews.at_to_edit(worker.kind)
+  crew.retain(member => member != id)
+  if crew.is_empty() { @crews.remove(worker.kind) }
+
+  if worker.batch is some(batch) and edit @lanes.get_to_edit(worker.kind) is some(lane) {
+    lane.put_back(batch.unanswered)
+  }
+
+  @dispatch(worker.kind)
+}
+
+pub fn Relay.answer(edit self, id: ConnectionId, item: LookupId, text: Str) {
+  if not @workers.at_to_edit(id).accept_answer(item) { fail Violation.unknown_item }
+  @deal(item, :ok(Frozen.of(text)))
+  @dispatch(copy @workers.at(id).kind)
+}
+
 // Returns when `run_timers` will next have something to do.
 pub fn Relay.next_timer(self) -> MonotonicTime? { @deadlines.first_time() }
 
 pub fn Relay.run_timers(edit self, now: MonotonicTime) {
   while @deadlines.pop_due(now) is some(request) { @finish(request, :timeout) }
+}
+
+// Gives each free worker of this kind a batch, while there are lookups waiting.
+fn Relay.dispatch(edit self, kind: Name) {
+  while @lanes.has(kind) and @free_worker(kind) is some(id) {
+    edit worker = @workers.at_to_edit(id)
+    lookups = @lanes.at_to_edit(kind).take_waiting(worker.limit)
+    if lookups.is_empty() { return }
+    @outboxes.post(id, worker.start(lookups.map(lookup => @book.item(lookup))))
+  }
+}
+
+fn Relay.free_worker(self, kind: Name) -> ConnectionId? {
+  try (try @crews.get(kind)).first_where(id => @workers.at(id).batch is none)
+}
+
+// Sends a lookup's outcome to everyone who is still waiting for it.
+fn Relay.deal(edit self, lookup: LookupId, outcome: Outcome) {
+  for request in @book.requests_for(lookup) { @finish(request, outcome) }
 }
 
 // Every reply to an open request goes through here, and closes it, so none gets two.
@@ -82,5 +145,12 @@ fn Relay.finish(edit self, request: RequestId, outcome: Outcome) {
 fn Relay.forget(edit self, request: RequestId) {
   @callers.at_to_edit(request.caller).open_tags.remove(request.tag)
   @deadlines.remove(request)
-  @book.close(request)
+  lookup = @book.close(request)
+  edit lane = @lanes.at_to_edit(lookup.question.kind)
+  if @book.has_lookup(lookup.id) {
+    lane.remove_request(lookup.id, request)
+  } else {
+    lane.remove_lookup(lookup.id)
+    if lane.is_empty() { @lanes.remove(lookup.question.kind) }
+  }
 }

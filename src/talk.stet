@@ -1,14 +1,19 @@
 // Handles one connection: it passes each line to the relay, and sends what's in its outbox.
 import net
 import shared_state
+import server/auth_throttle
 import server/config
 import server/listener { Connection }
 import ./hub { Hub }
 import ./outboxes { ConnectionId }
-import ./protocol { max_line_size }
+import ./protocol { Hello, max_batch_size, max_line_size }
 import ./relay { Violation }
 
 const idle_timeout = 60s
+
+// A worker may answer a whole batch while it's still being sent, and a caller may send many
+// requests before it reads. If the relay stopped reading then, each side would wait for the other.
+const max_read_ahead = max_batch_size * (max_line_size + 2)
 
 pub const options: listener.Options = listener.Options {
   idle_timeout,
@@ -19,13 +24,21 @@ pub const options: listener.Options = listener.Options {
 
 // However a connection ends, even in a panic, its session is dropped, and that runs the cleanup.
 unique type CallerSession { id: ConnectionId } cleanup remove_caller(id)
+unique type WorkerSession { id: ConnectionId } cleanup remove_worker(id)
 
 fn remove_caller(id: ConnectionId) { hub.change((relay, _) => relay.remove_caller(id)) }
 
-pub fn handle_connection(edit connection: Connection) {
+fn remove_worker(id: ConnectionId) { hub.change((relay, _) => relay.remove_worker(id)) }
+
+pub fn handle_connection(edit connection: Connection, tokens: config.Tokens) {
   connection.mark_idle()
   first_line = connection.read_line(max_line_size)
-  serve_caller(edit connection, first_line) catch Violation(violation) {
+  {
+    match protocol.parse_hello(first_line) {
+      some(hello) => serve_worker(edit connection, hello, tokens)
+      none => serve_caller(edit connection, first_line)
+    }
+  } catch Violation(violation) {
     connection.send("error {violation.reason}\n")
   }
 }
@@ -49,12 +62,33 @@ fn serve_caller(edit connection: Connection, take first_line: List<u8>) {
   }
 }
 
+fn serve_worker(edit connection: Connection, hello: Hello, tokens: config.Tokens) {
+  name = match auth_throttle.verify_token_text(connection.socket, hello.token, tokens) {
+    :valid(owner) => owner
+    :invalid => fail Violation.bad_token
+    :try_later => fail Violation.too_many_tries
+  }
+
+  connection.send("ready\n")
+  connection.idle_timeout = forever  // There may be no work. TCP keepalive drops a dead worker.
+  session = WorkerSession {
+    id: hub.change((relay, _) => relay.add_worker(name, hello.kind, hello.limit)),
+  }
+
+  loop {
+    line = next_line(edit connection, session.id)
+    match protocol.parse_worker_line(line) else fail Violation.bad_line {
+      :answer(item, text) => hub.change((relay, _) => relay.answer(session.id, item, text))
+    }
+  }
+}
+
 // Sends the connection's messages as they come, until it has a line to handle.
 fn next_line(edit connection: Connection, id: ConnectionId) -> List<u8> {
   loop {
     if has_messages(id) {
       messages = hub.change((relay, _) => relay.outboxes.take_messages(id))
-      connection.send(messages.map(protocol.format).join(""))
+      connection.send_while_reading(messages.map(protocol.format).join(""), max_read_ahead)
     }
 
     connection.mark_idle()
