@@ -1,15 +1,22 @@
 // The lookups of one kind, and the order in which they go to workers.
-import shared_state { Table, Visitor }
+import shared_state { PriorityQueue, Table, Visitor }
 import ./book { RequestId }
 import ./protocol { LookupId }
 import ./schedule { Schedule }
 
 type Entry { deadlines: Schedule<RequestId> = Schedule() }
 
+// Lookups from a failed batch. They go out with no others, or the search would start over. Some of
+// them may have lost all their requests since.
+data Half { deadline: MonotonicTime, lookups: List<LookupId> }
+
+Half is Ordered
+
 // A lookup has an entry for as long as it has requests. It's in `waiting` until a worker takes it.
 pub type Lane {
   entries: Table<LookupId, Entry> = Table(),
   waiting: Schedule<LookupId> = Schedule(),  // by the earliest deadline of each
+  halves: PriorityQueue<Half> = PriorityQueue(),
 }
 
 pub fn Lane.new() -> Lane { Lane {} }
@@ -17,6 +24,7 @@ pub fn Lane.new() -> Lane { Lane {} }
 pub fn Lane.visit_tables(edit self, edit visitor: Visitor) {
   @entries.visit_with_rows(edit visitor, Entry.visit_tables)
   @waiting.visit_tables(edit visitor)
+  @halves.visit(edit visitor)
 }
 
 fn Entry.visit_tables(edit self, edit visitor: Visitor) { @deadlines.visit_tables(edit visitor) }
@@ -42,9 +50,26 @@ pub fn Lane.remove_lookup(edit self, lookup: LookupId) {
 
 // Takes back lookups that a worker didn't answer.
 pub fn Lane.put_back(edit self, lookups: [LookupId]) {
-  for lookup in lookups {
-    if @entries.has(lookup) { @enqueue(lookup) }
-  }
+  for lookup in @still_wanted(lookups) { @enqueue(lookup) }
+}
+
+pub fn Lane.add_half(edit self, lookups: [LookupId]) {
+  wanted = @still_wanted(lookups)
+  deadline = wanted.map(lookup => @earliest_deadline(lookup)).min() else return
+  @halves.push(Half { deadline, lookups: wanted })
+}
+
+pub fn Lane.has_half(self) -> Bool { not @halves.is_empty() }
+
+// Takes what's still wanted of the most urgent half, which may be nothing. The half may have come
+// from a worker with a higher limit, and then what doesn't fit stays.
+pub fn Lane.take_half(edit self, limit: Size) -> List<LookupId> {
+  claim result.size <= limit
+
+  half = @halves.pop() else return []
+  var taken = @still_wanted(half.lookups)
+  if taken.size > limit { @add_half(taken.split_off(limit)) }
+  taken
 }
 
 // Takes the lookups with the earliest deadlines.
@@ -62,7 +87,12 @@ pub fn Lane.take_waiting(edit self, limit: Size) -> List<LookupId> {
 
 fn Lane.is_queued(self, lookup: LookupId) -> Bool { @waiting.has(lookup) }
 
-fn Lane.enqueue(edit self, lookup: LookupId) {
-  deadline = @entries.at(lookup).deadlines.first_time() else panic("a lookup has a request")
-  @waiting.set(lookup, deadline)
+fn Lane.enqueue(edit self, lookup: LookupId) { @waiting.set(lookup, @earliest_deadline(lookup)) }
+
+fn Lane.earliest_deadline(self, lookup: LookupId) -> MonotonicTime {
+  @entries.at(lookup).deadlines.first_time() else panic("a lookup has a request")
+}
+
+fn Lane.still_wanted(self, lookups: [LookupId]) -> List<LookupId> {
+  lookups.filter(lookup => @entries.has(lookup))
 }

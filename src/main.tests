@@ -25,6 +25,12 @@ fn join(worker: Str, limit: Int) -> Text {
   send(worker, "worker users {limit} {token}\n").strip_prefix("ready\n") else panic("not ready")
 }
 
+// Makes a request for each payload, which is also its tag.
+fn ask_all(caller: Str, payloads: Str, deadline_ms: Int = 60_000) {
+  lines = payloads.words().map(payload => "ask {payload} users {deadline_ms} {payload}\n")
+  expect send(caller, lines.join("")) == ""
+}
+
 fn expect_refusal(connection: Str, text: Str, reason: Str) {
   reply = write_bytes(connection, text, 1s)
   expect reply.bytes().utf8_lossy() == "error {reason}\n"
@@ -157,5 +163,52 @@ test "only a worker with a token sees requests or answers them" {
     _ = send("ann", "ask a users 5000 x\n")
     expect_refusal("eve", "worker users 50 guess\n", "that token isn't valid")
     expect_refusal("mallory", "answer 1 X\n", "that line isn't a command")
+  })
+}
+
+test "a rejected batch is halved until the bad item stands alone, and newcomers stay out of it" {
+  with_relay(() => {
+    ask_all("ann", "a b bad d")
+    expect join("worker", 4) == "batch 1 4\nitem 1 a\nitem 2 b\nitem 3 bad\nitem 4 d\n"
+    ask_all("bob", "bad e")
+    expect send("worker", "reject 1 no\n") == "batch 2 2\nitem 1 a\nitem 2 b\n"
+    expect send("worker", "answer 1 A\nanswer 2 B\n") == "batch 3 2\nitem 3 bad\nitem 4 d\n"
+    expect send("worker", "reject 3 no\n") == "batch 4 1\nitem 3 bad\n"
+    expect send("worker", "reject 4 no such user\n") == "batch 5 1\nitem 4 d\n"
+    _ = send("worker", "answer 4 D\n")
+    expect receive("ann") == "ok a A\nok b B\ninvalid bad no such user\nok d D\n"
+    expect receive("bob") == "invalid bad no such user\n"
+  })
+}
+
+test "the last item left of a rejected batch is tried alone before it's blamed" {
+  with_relay(() => {
+    ask_all("ann", "bad")
+    ask_all("bob", "good")
+    expect join("worker", 2) == "batch 1 2\nitem 1 bad\nitem 2 good\n"
+    _ = if each(true, false) { send("ann", "cancel bad\n") } else { send("worker", "answer 1 ?\n") }
+    expect send("worker", "reject 1 no\n") == "batch 2 1\nitem 2 good\n"
+    expect receive("bob") == ""
+  })
+}
+
+test "a repeated rejection isn't held against the next batch" {
+  with_relay(() => {
+    ask_all("ann", "good bad")
+    _ = join("worker", 2)
+    expect send("worker", "reject 1 no\n") == "batch 2 1\nitem 1 good\n"
+    expect_refusal("worker", "reject 1 no\n", "that batch isn't waiting for your answer")
+    expect receive("ann") == ""
+  })
+}
+
+test "a half is cut down for a worker with a lower limit" {
+  with_relay(() => {
+    ask_all("ann", "a b c d")
+    _ = join("large", 4)
+    expect join("small", 1) == ""
+    expect send("large", "reject 1 no\n") == "batch 2 2\nitem 1 a\nitem 2 b\n"
+    expect receive("small") == "batch 1 1\nitem 3 c\n"
+    expect send("small", "answer 3 C\n") == "batch 2 1\nitem 4 d\n"
   })
 }

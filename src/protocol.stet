@@ -20,10 +20,10 @@ pub type CallerLine = ask(Ask) | cancel(tag: Name)
 pub type Limit = Int where 1 <= it <= max_batch_size
 
 pub data Hello { kind: Name, limit: Limit, token: Text }
-pub type WorkerLine = answer(item: LookupId, text: Text)
+pub type WorkerLine = answer(item: LookupId, text: Text) | reject(batch: Int, reason: Text)
 
 // How a request ended. Its text is shared among all who asked.
-pub type Outcome = ok(Frozen<Text>) | timeout | canceled | busy
+pub type Outcome = ok(Frozen<Text>) | invalid(Frozen<Text>) | timeout | canceled | busy
 
 pub data Item { id: LookupId, question: Frozen<Question> }
 pub type Message = reply(tag: Name, outcome: Outcome) | batch(number: Int, items: List<Item>)
@@ -58,6 +58,7 @@ pub fn parse_worker_line(line: [u8]) -> WorkerLine? {
   (number, text) = first_word(arguments)
   match command {
     "answer" => :answer(LookupId(try parse_number(number)), text)
+    "reject" => :reject(try parse_number(number), text)
     else => none
   }
 }
@@ -80,6 +81,7 @@ fn parse_number(word: Str) -> Int? { Int.of(try word.parse_digits(10)) }
 pub fn format(message: Message) -> Text {
   match message {
     :reply(tag, :ok(answer)) => "ok {tag} {answer.value}\n"
+    :reply(tag, :invalid(reason)) => "invalid {tag} {reason.value}\n"
     :reply(tag, :timeout) => "timeout {tag}\n"
     :reply(tag, :canceled) => "canceled {tag}\n"
     :reply(tag, :busy) => "busy {tag}\n"

@@ -1,6 +1,7 @@
 // The relay's whole state, and what each event does to it. Nothing here waits or reads a clock.
 import shared_state { Table, Visitor }
 import ./book { Book, RequestId }
+import ./halving
 import ./lane { Lane }
 import ./outboxes { ConnectionId, Outboxes }
 import ./protocol { Ask, Limit, LookupId, Name, Outcome }
@@ -28,6 +29,7 @@ pub table Violation | reason: Literal {
   bad_token         | "that token isn't valid"
   too_many_tries    | "too many wrong tokens, so try later"
   unknown_item      | "that item isn't waiting for your answer"
+  unknown_batch     | "that batch isn't waiting for your answer"
 }
 
 pub fn Relay.new() -> Relay { Relay {} }
@@ -110,6 +112,22 @@ pub fn Relay.answer(edit self, id: ConnectionId, item: LookupId, text: Str) {
   @dispatch(copy @workers.at(id).kind)
 }
 
+pub fn Relay.reject(edit self, id: ConnectionId, number: Int, reason: Str) {
+  batch = @workers.at_to_edit(id).accept_rejection(number) else fail Violation.unknown_batch
+  kind = copy @workers.at(id).kind
+  match halving.judge(batch) {
+    :blame(item) => @deal(item, :invalid(Frozen.of(reason)))
+    :split(first, second) => @retry_apart(kind, [first, second])
+  }
+
+  @dispatch(kind)
+}
+
+fn Relay.retry_apart(edit self, kind: Name, halves: [List<LookupId>]) {
+  edit lane = @lanes.get_to_edit(kind) else return  // With no lane, nobody wants them any more.
+  for half in halves { lane.add_half(half) }
+}
+
 // Returns when `run_timers` will next have something to do.
 pub fn Relay.next_timer(self) -> MonotonicTime? { @deadlines.first_time() }
 
@@ -121,8 +139,13 @@ pub fn Relay.run_timers(edit self, now: MonotonicTime) {
 fn Relay.dispatch(edit self, kind: Name) {
   while @lanes.has(kind) and @free_worker(kind) is some(id) {
     edit worker = @workers.at_to_edit(id)
-    lookups = @lanes.at_to_edit(kind).take_waiting(worker.limit)
-    if lookups.is_empty() { return }
+    edit lane = @lanes.at_to_edit(kind)
+    is_half = lane.has_half()
+    lookups = if is_half { lane.take_half(worker.limit) } else { lane.take_waiting(worker.limit) }
+    if lookups.is_empty() {
+      if is_half { continue } else { return }
+    }
+
     @outboxes.post(id, worker.start(lookups.map(lookup => @book.item(lookup))))
   }
 }

@@ -79,6 +79,7 @@ fn serve_worker(edit connection: Connection, hello: Hello, tokens: config.Tokens
     line = next_line(edit connection, session.id)
     match protocol.parse_worker_line(line) else fail Violation.bad_line {
       :answer(item, text) => hub.change((relay, _) => relay.answer(session.id, item, text))
+      :reject(batch, reason) => hub.change((relay, _) => relay.reject(session.id, batch, reason))
     }
   }
 }
