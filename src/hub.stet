@@ -9,7 +9,9 @@ const timer_moved = tasks.Notify.new()
 
 pub shared port Hub = SharedState<Relay>
 
-pub fn new() -> SharedState<Relay> { shared_state.new(Relay(), Relay.visit_tables) }
+pub fn new(worker_timeout: Duration) -> SharedState<Relay> {
+  shared_state.new(Relay(worker_timeout), Relay.visit_tables)
+}
 
 pub fn outbox_signal(id: ConnectionId) -> tasks.Notify { message_posted.derive(Int(id)) }
 

@@ -4,7 +4,7 @@ import ./book { RequestId }
 import ./protocol { LookupId }
 import ./schedule { Schedule }
 
-type Entry { deadlines: Schedule<RequestId> = Schedule() }
+type Entry { deadlines: Schedule<RequestId> = Schedule(), lone_losses: Int = 0 }
 
 // Lookups from a failed batch. They go out with no others, or the search would start over. Some of
 // them may have lost all their requests since.
@@ -48,9 +48,12 @@ pub fn Lane.remove_lookup(edit self, lookup: LookupId) {
   @waiting.remove(lookup)
 }
 
-// Takes back lookups that a worker didn't answer.
-pub fn Lane.put_back(edit self, lookups: [LookupId]) {
-  for lookup in @still_wanted(lookups) { @enqueue(lookup) }
+// Notes that a worker was lost while it had only this lookup, and returns how often that's
+// happened.
+pub fn Lane.count_lone_loss(edit self, lookup: LookupId) -> Int {
+  edit entry = @entries.at_to_edit(lookup)
+  entry.lone_losses += 1
+  entry.lone_losses
 }
 
 pub fn Lane.add_half(edit self, lookups: [LookupId]) {

@@ -1,4 +1,4 @@
-// WORKER_TOKENS=NAME:TOKEN,… relay --listen HOST:PORT
+// WORKER_TOKENS=NAME:TOKEN,… relay --listen HOST:PORT [--worker-timeout 30s]
 //
 // Bundles callers' requests into batches for workers. README.md has the protocol.
 
@@ -10,15 +10,18 @@ import server/listener
 import ./hub { Hub }
 import ./talk
 
+type Timeout = Duration where it > 0s
+
 data Options is cli.Cli {
-  listen: net.Address,  // where callers and workers connect
+  listen: net.Address,            // where callers and workers connect
+  worker_timeout: Timeout = 30s,  // how long a worker may take over one batch
 }
 
 // The exit code is 2 for a bad option or setting, and 1 for any other failure.
 fn main() {
-  Options { listen: address } = cli.read<Options>("relay")
+  Options { listen: address, worker_timeout } = cli.read<Options>("relay")
   tokens = config.tokens_from_env("WORKER_TOKENS")
-  with Hub = hub.new() {
+  with Hub = hub.new(worker_timeout) {
     has_listened = listener.serve(
       address.host,
       address.port,

@@ -212,3 +212,39 @@ test "a half is cut down for a worker with a lower limit" {
     expect send("small", "answer 3 C\n") == "batch 2 1\nitem 4 d\n"
   })
 }
+
+test "an item that crashes workers is singled out, and fails without being called invalid" {
+  with_relay(() => {
+    ask_all("ann", "poison good")
+    expect join("worker", 2) == "batch 1 2\nitem 1 poison\nitem 2 good\n"
+    for _ in 0..3 {
+      close("worker")
+      expect receive("ann") == ""
+      expect join("worker", 2) == "batch 1 1\nitem 1 poison\n"
+    }
+
+    close("worker")
+    expect receive("ann") == "failed poison\n"
+    expect join("worker", 2) == "batch 1 1\nitem 2 good\n"
+  })
+}
+
+test "a worker that hangs is dropped, and what it hadn't answered goes to another" {
+  with_relay(() => {
+    ask_all("ann", "a b")
+    _ = join("stuck", 2)
+    _ = send("stuck", "answer 1 A\n")
+    expect join("spare", 2) == ""
+    wait(29s)
+    expect receive("spare") == ""
+    wait(1s)
+    expect receive("spare") == "batch 1 1\nitem 2 b\n"
+    expect_refusal("stuck", "", "that batch took too long")
+    _ = send("spare", "answer 2 B\n")
+    expect receive("ann") == "ok a A\nok b B\n"
+
+    // A worker with nothing to do may stay silent.
+    wait(5m)
+    expect not write_bytes("spare", "", 100ms).is_closed()
+  })
+}

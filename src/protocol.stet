@@ -23,10 +23,25 @@ pub data Hello { kind: Name, limit: Limit, token: Text }
 pub type WorkerLine = answer(item: LookupId, text: Text) | reject(batch: Int, reason: Text)
 
 // How a request ended. Its text is shared among all who asked.
-pub type Outcome = ok(Frozen<Text>) | invalid(Frozen<Text>) | timeout | canceled | busy
+pub type Outcome = ok(Frozen<Text>) | invalid(Frozen<Text>) | failed | timeout | canceled | busy
+
+// Why the relay ends a connection.
+pub table Violation | reason: Literal {
+  bad_line          | "that line isn't a command"
+  tag_in_use        | "that tag is in use"
+  bad_token         | "that token isn't valid"
+  too_many_tries    | "too many wrong tokens, so try later"
+  unknown_item      | "that item isn't waiting for your answer"
+  unknown_batch     | "that batch isn't waiting for your answer"
+  too_slow          | "that batch took too long"
+}
 
 pub data Item { id: LookupId, question: Frozen<Question> }
-pub type Message = reply(tag: Name, outcome: Outcome) | batch(number: Int, items: List<Item>)
+
+pub type Message =
+  | reply(tag: Name, outcome: Outcome)
+  | batch(number: Int, items: List<Item>)
+  | error(Violation)
 
 pub fn parse_caller_line(line: [u8]) -> CallerLine? {
   (command, arguments) = first_word(try plain_text(line))
@@ -82,10 +97,12 @@ pub fn format(message: Message) -> Text {
   match message {
     :reply(tag, :ok(answer)) => "ok {tag} {answer.value}\n"
     :reply(tag, :invalid(reason)) => "invalid {tag} {reason.value}\n"
+    :reply(tag, :failed) => "failed {tag}\n"
     :reply(tag, :timeout) => "timeout {tag}\n"
     :reply(tag, :canceled) => "canceled {tag}\n"
     :reply(tag, :busy) => "busy {tag}\n"
     :batch(number, items) => "batch {number} {items.size}\n" + items.map(format_item).join("")
+    :error(violation) => "error {violation.reason}\n"
   }
 }
 

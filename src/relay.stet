@@ -4,15 +4,17 @@ import ./book { Book, RequestId }
 import ./halving
 import ./lane { Lane }
 import ./outboxes { ConnectionId, Outboxes }
-import ./protocol { Ask, Limit, LookupId, Name, Outcome }
+import ./protocol { Ask, Limit, LookupId, Name, Outcome, Violation }
 import ./schedule { Schedule }
 import ./worker { Worker }
 
 const max_open_requests = 10_000  // for each connection
+const max_lone_losses = 3         // how many workers one item may take down by itself
 
 type Caller { open_tags: Table<Name, ()> = Table() }
 
 pub type Relay {
+  worker_timeout: Duration,
   pub outboxes: Outboxes = Outboxes(),
   callers: Table<ConnectionId, Caller> = Table(),
   workers: Table<ConnectionId, Worker> = Table(),
@@ -20,19 +22,10 @@ pub type Relay {
   book: Book = Book(),
   lanes: Table<Name, Lane> = Table(),  // the lookups of each kind that has any
   deadlines: Schedule<RequestId> = Schedule(),
+  batch_deadlines: Schedule<ConnectionId> = Schedule(),  // when to give up on each busy worker
 }
 
-// A line that ends its connection, since no reply to it could be understood.
-pub table Violation | reason: Literal {
-  bad_line          | "that line isn't a command"
-  tag_in_use        | "that tag is in use"
-  bad_token         | "that token isn't valid"
-  too_many_tries    | "too many wrong tokens, so try later"
-  unknown_item      | "that item isn't waiting for your answer"
-  unknown_batch     | "that batch isn't waiting for your answer"
-}
-
-pub fn Relay.new() -> Relay { Relay {} }
+pub fn Relay.new(worker_timeout: Duration) -> Relay { Relay { worker_timeout } }
 
 pub fn Relay.visit_tables(edit self, edit visitor: Visitor) {
   @outboxes.visit_tables(edit visitor)
@@ -42,6 +35,7 @@ pub fn Relay.visit_tables(edit self, edit visitor: Visitor) {
   @book.visit_tables(edit visitor)
   @lanes.visit_with_rows(edit visitor, Lane.visit_tables)
   @deadlines.visit_tables(edit visitor)
+  @batch_deadlines.visit_tables(edit visitor)
 }
 
 fn Caller.visit_tables(edit self, edit visitor: Visitor) { @open_tags.visit(edit visitor) }
@@ -73,7 +67,7 @@ pub fn Relay.ask(edit self, caller: ConnectionId, ask: Ask, has_memory: Bool, no
   @deadlines.set(request, deadline)
   lookup = @book.open(request, ask.question)
   @lanes.get_or_insert(ask.question.kind, Lane()).add_request(lookup, request, deadline)
-  @dispatch(ask.question.kind)
+  @dispatch(ask.question.kind, now)
 }
 
 // If the request isn't open, its reply may already be on the way, so there's no second one.
@@ -82,45 +76,75 @@ pub fn Relay.cancel(edit self, caller: ConnectionId, tag: Name) {
   if @book.is_open(request) { @finish(request, :canceled) }
 }
 
-pub fn Relay.add_worker(edit self, name: Str, kind: Name, limit: Limit) -> ConnectionId {
+pub fn Relay.add_worker(
+  edit self,
+  name: Str,
+  kind: Name,
+  limit: Limit,
+  now: MonotonicTime,
+) -> ConnectionId {
   id = @outboxes.open()
   @workers.put(id, Worker(name, kind, limit))
   @crews.get_or_insert(kind, []).push(id)
-  @dispatch(kind)
+  @dispatch(kind, now)
   id
 }
 
 // It's safe to call this twice, as a cleanup may.
-pub fn Relay.remove_worker(edit self, id: ConnectionId) {
-  worker = copy (@workers.get(id) else return)
-  @workers.remove(id)
+pub fn Relay.remove_worker(edit self, id: ConnectionId, now: MonotonicTime) {
+  if @workers.has(id) { @retire_worker(id, now) }
   @outboxes.close(id)
+}
+
+// Stops using a worker. An item may be what made it crash or hang, so its batch is halved as if it
+// had been rejected. But only a worker can say that an item is invalid.
+fn Relay.retire_worker(edit self, id: ConnectionId, now: MonotonicTime) {
+  worker = copy @workers.at(id)
+  @workers.remove(id)
+  @batch_deadlines.remove(id)
   edit crew = @crews.at_to_edit(worker.kind)
   crew.retain(member => member != id)
   if crew.is_empty() { @crews.remove(worker.kind) }
 
-  if worker.batch is some(batch) and edit @lanes.get_to_edit(worker.kind) is some(lane) {
-    lane.put_back(batch.unanswered)
+  if worker.batch is some(batch) {
+    match halving.judge(batch) {
+      :blame(item) => @retry_or_give_up(worker.kind, item)
+      :split(first, second) => @retry_apart(worker.kind, [first, second])
+    }
   }
 
-  @dispatch(worker.kind)
+  @dispatch(worker.kind, now)
 }
 
-pub fn Relay.answer(edit self, id: ConnectionId, item: LookupId, text: Str) {
-  if not @workers.at_to_edit(id).accept_answer(item) { fail Violation.unknown_item }
+fn Relay.retry_or_give_up(edit self, kind: Name, item: LookupId) {
+  if not @book.has_lookup(item) { return }
+  losses = @lanes.at_to_edit(kind).count_lone_loss(item)
+  if losses < max_lone_losses { @retry_apart(kind, [[item]]) } else { @deal(item, :failed) }
+}
+
+pub fn Relay.answer(edit self, id: ConnectionId, item: LookupId, text: Str, now: MonotonicTime) {
+  edit worker = @workers.get_to_edit(id) else fail Violation.too_slow
+  if not worker.accept_answer(item) { fail Violation.unknown_item }
+  kind = copy worker.kind
+  is_done = worker.batch is none
   @deal(item, :ok(Frozen.of(text)))
-  @dispatch(copy @workers.at(id).kind)
+  if is_done {
+    @batch_deadlines.remove(id)
+    @dispatch(kind, now)
+  }
 }
 
-pub fn Relay.reject(edit self, id: ConnectionId, number: Int, reason: Str) {
-  batch = @workers.at_to_edit(id).accept_rejection(number) else fail Violation.unknown_batch
-  kind = copy @workers.at(id).kind
+pub fn Relay.reject(edit self, id: ConnectionId, number: Int, reason: Str, now: MonotonicTime) {
+  edit worker = @workers.get_to_edit(id) else fail Violation.too_slow
+  batch = worker.accept_rejection(number) else fail Violation.unknown_batch
+  kind = copy worker.kind
+  @batch_deadlines.remove(id)
   match halving.judge(batch) {
     :blame(item) => @deal(item, :invalid(Frozen.of(reason)))
     :split(first, second) => @retry_apart(kind, [first, second])
   }
 
-  @dispatch(kind)
+  @dispatch(kind, now)
 }
 
 fn Relay.retry_apart(edit self, kind: Name, halves: [List<LookupId>]) {
@@ -129,14 +153,20 @@ fn Relay.retry_apart(edit self, kind: Name, halves: [List<LookupId>]) {
 }
 
 // Returns when `run_timers` will next have something to do.
-pub fn Relay.next_timer(self) -> MonotonicTime? { @deadlines.first_time() }
+pub fn Relay.next_timer(self) -> MonotonicTime? {
+  [@deadlines.first_time(), @batch_deadlines.first_time()].filter_map(time => time).min()
+}
 
 pub fn Relay.run_timers(edit self, now: MonotonicTime) {
   while @deadlines.pop_due(now) is some(request) { @finish(request, :timeout) }
+  while @batch_deadlines.pop_due(now) is some(worker) {
+    @outboxes.post(worker, :error(:too_slow))
+    @retire_worker(worker, now)
+  }
 }
 
 // Gives each free worker of this kind a batch, while there are lookups waiting.
-fn Relay.dispatch(edit self, kind: Name) {
+fn Relay.dispatch(edit self, kind: Name, now: MonotonicTime) {
   while @lanes.has(kind) and @free_worker(kind) is some(id) {
     edit worker = @workers.at_to_edit(id)
     edit lane = @lanes.at_to_edit(kind)
@@ -147,6 +177,7 @@ fn Relay.dispatch(edit self, kind: Name) {
     }
 
     @outboxes.post(id, worker.start(lookups.map(lookup => @book.item(lookup))))
+    @batch_deadlines.set(id, now + @worker_timeout)
   }
 }
 

@@ -6,8 +6,7 @@ import server/config
 import server/listener { Connection }
 import ./hub { Hub }
 import ./outboxes { ConnectionId }
-import ./protocol { Hello, max_batch_size, max_line_size }
-import ./relay { Violation }
+import ./protocol { Hello, max_batch_size, max_line_size, Violation }
 
 const idle_timeout = 60s
 
@@ -28,7 +27,7 @@ unique type WorkerSession { id: ConnectionId } cleanup remove_worker(id)
 
 fn remove_caller(id: ConnectionId) { hub.change((relay, _) => relay.remove_caller(id)) }
 
-fn remove_worker(id: ConnectionId) { hub.change((relay, _) => relay.remove_worker(id)) }
+fn remove_worker(id: ConnectionId) { hub.change((relay, now) => relay.remove_worker(id, now)) }
 
 pub fn handle_connection(edit connection: Connection, tokens: config.Tokens) {
   connection.mark_idle()
@@ -39,7 +38,7 @@ pub fn handle_connection(edit connection: Connection, tokens: config.Tokens) {
       none => serve_caller(edit connection, first_line)
     }
   } catch Violation(violation) {
-    connection.send("error {violation.reason}\n")
+    connection.send(protocol.format(:error(violation)))
   }
 }
 
@@ -72,14 +71,16 @@ fn serve_worker(edit connection: Connection, hello: Hello, tokens: config.Tokens
   connection.send("ready\n")
   connection.idle_timeout = forever  // There may be no work. TCP keepalive drops a dead worker.
   session = WorkerSession {
-    id: hub.change((relay, _) => relay.add_worker(name, hello.kind, hello.limit)),
+    id: hub.change((relay, now) => relay.add_worker(name, hello.kind, hello.limit, now)),
   }
 
   loop {
     line = next_line(edit connection, session.id)
     match protocol.parse_worker_line(line) else fail Violation.bad_line {
-      :answer(item, text) => hub.change((relay, _) => relay.answer(session.id, item, text))
-      :reject(batch, reason) => hub.change((relay, _) => relay.reject(session.id, batch, reason))
+      :answer(item, text) => hub.change((relay, now) => relay.answer(session.id, item, text, now))
+      :reject(batch, reason) => {
+        hub.change((relay, now) => relay.reject(session.id, batch, reason, now))
+      }
     }
   }
 }
@@ -89,6 +90,7 @@ fn next_line(edit connection: Connection, id: ConnectionId) -> List<u8> {
   loop {
     if has_messages(id) {
       messages = hub.change((relay, _) => relay.outboxes.take_messages(id))
+      if messages.last() is some(:error(violation)) { fail violation }
       connection.send_while_reading(messages.map(protocol.format).join(""), max_read_ahead)
     }
 
