@@ -248,3 +248,19 @@ test "a worker that hangs is dropped, and what it hadn't answered goes to anothe
     expect not write_bytes("spare", "", 100ms).is_closed()
   })
 }
+
+test "stats show what the relay has learned about each worker" {
+  with_relay(() => {
+    expect send("ann", "stats users\n") == "stats 0\n"
+    ask_all("ann", "a b c")
+    _ = join("worker", 2)
+    wait(3s)
+    _ = send("worker", "answer 1 A\nanswer 2 B\n")
+    wait(2s)
+    _ = send("worker", "answer 3 C\n")
+
+    // With the pause that ends each step, and the simulated network, they took 3105 and 2104 ms.
+    expect send("bob", "stats users\n")
+      == "stats 1\nworker fleet limit=2 batches=2 items=3 fixed_us=1103000 per_item_us=1001000\n"
+  })
+}

@@ -14,7 +14,7 @@ pub data Question { kind: Name, payload: Text }
 pub type LookupId = distinct Int
 
 pub data Ask { tag: Name, question: Question, time_allowed: Duration }
-pub type CallerLine = ask(Ask) | cancel(tag: Name)
+pub type CallerLine = ask(Ask) | cancel(tag: Name) | stats(kind: Name)
 
 // The most items that a worker takes in one batch.
 pub type Limit = Int where 1 <= it <= max_batch_size
@@ -38,9 +38,19 @@ pub table Violation | reason: Literal {
 
 pub data Item { id: LookupId, question: Frozen<Question> }
 
+pub data WorkerStats {
+  name: Text,
+  limit: Limit,
+  batch_count: Int,
+  item_count: Int,
+  fixed: Duration,
+  per_item: Duration,
+}
+
 pub type Message =
   | reply(tag: Name, outcome: Outcome)
   | batch(number: Int, items: List<Item>)
+  | stats(List<WorkerStats>)
   | error(Violation)
 
 pub fn parse_caller_line(line: [u8]) -> CallerLine? {
@@ -48,6 +58,7 @@ pub fn parse_caller_line(line: [u8]) -> CallerLine? {
   match command {
     "ask" => parse_ask(arguments)
     "cancel" => :cancel(try Name.of(arguments))
+    "stats" => :stats(try Name.of(arguments))
     else => none
   }
 }
@@ -102,8 +113,15 @@ pub fn format(message: Message) -> Text {
     :reply(tag, :canceled) => "canceled {tag}\n"
     :reply(tag, :busy) => "busy {tag}\n"
     :batch(number, items) => "batch {number} {items.size}\n" + items.map(format_item).join("")
+    :stats(workers) => "stats {workers.size}\n" + workers.map(format_worker).join("")
     :error(violation) => "error {violation.reason}\n"
   }
 }
 
 fn format_item(item: Item) -> Text { "item {Int(item.id)} {item.question.payload}\n" }
+
+fn format_worker(stats: WorkerStats) -> Text {
+  counts = "limit={stats.limit} batches={stats.batch_count} items={stats.item_count}"
+  costs = "fixed_us={stats.fixed.micros()} per_item_us={stats.per_item.micros()}"
+  "worker {stats.name} {counts} {costs}\n"
+}

@@ -76,6 +76,11 @@ pub fn Relay.cancel(edit self, caller: ConnectionId, tag: Name) {
   if @book.is_open(request) { @finish(request, :canceled) }
 }
 
+pub fn Relay.send_stats(edit self, caller: ConnectionId, kind: Name) {
+  workers = @crews.get(kind)?.map(id => @workers.at(id).stats()) else []
+  @outboxes.post(caller, :stats(workers))
+}
+
 pub fn Relay.add_worker(
   edit self,
   name: Str,
@@ -124,7 +129,7 @@ fn Relay.retry_or_give_up(edit self, kind: Name, item: LookupId) {
 
 pub fn Relay.answer(edit self, id: ConnectionId, item: LookupId, text: Str, now: MonotonicTime) {
   edit worker = @workers.get_to_edit(id) else fail Violation.too_slow
-  if not worker.accept_answer(item) { fail Violation.unknown_item }
+  if not worker.accept_answer(item, now) { fail Violation.unknown_item }
   kind = copy worker.kind
   is_done = worker.batch is none
   @deal(item, :ok(Frozen.of(text)))
@@ -176,7 +181,7 @@ fn Relay.dispatch(edit self, kind: Name, now: MonotonicTime) {
       if is_half { continue } else { return }
     }
 
-    @outboxes.post(id, worker.start(lookups.map(lookup => @book.item(lookup))))
+    @outboxes.post(id, worker.start(lookups.map(lookup => @book.item(lookup)), now))
     @batch_deadlines.set(id, now + @worker_timeout)
   }
 }

@@ -53,6 +53,7 @@ fn serve_caller(edit connection: Connection, take first_line: List<u8>) {
         last_deadline = max(last_deadline, Clock.monotonic() + ask.time_allowed)
       }
       :cancel(tag) => hub.change((relay, _) => relay.cancel(session.id, tag))
+      :stats(kind) => hub.change((relay, _) => relay.send_stats(session.id, kind))
     }
 
     // A caller isn't idle while it may be waiting for a reply.

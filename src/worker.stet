@@ -1,15 +1,22 @@
 // A connected worker, and the one batch that it may be working on.
-import ./protocol { Item, Limit, LookupId, Message, Name }
+import ./costs { Costs }
+import ./protocol { Item, Limit, LookupId, Message, Name, WorkerStats }
 
-pub data Batch { number: Int, items: List<LookupId>, unanswered: List<LookupId> }
-  where 1 <= unanswered.size <= items.size
+pub data Batch {
+  number: Int,
+  items: List<LookupId>,
+  unanswered: List<LookupId>,
+  sent_at: MonotonicTime,
+} where 1 <= unanswered.size <= items.size
 
 pub type Worker {
-  pub readonly name: Text,
+  name: Text,
   pub readonly kind: Name,
   pub readonly limit: Limit,
   pub readonly batch: Batch? = none,
+  pub readonly costs: Costs = Costs(),
   batch_count: Int = 0,
+  item_count: Int = 0,
 }
   // No batch exceeds its worker's limit.
   claim if @batch is some(batch) { batch.items.size <= @limit }
@@ -17,7 +24,7 @@ pub type Worker {
 pub fn Worker.new(name: Str, kind: Name, limit: Limit) -> Worker { Worker { name, kind, limit } }
 
 // Returns the message that gives the worker its batch.
-pub fn Worker.start(edit self, take items: List<Item>) -> Message {
+pub fn Worker.start(edit self, take items: List<Item>, now: MonotonicTime) -> Message {
   require @batch is none and not items.is_empty()
   proved require items.size <= @limit
   claim result is :batch(_, sent) and sent.size <= @limit
@@ -30,14 +37,15 @@ pub fn Worker.start(edit self, take items: List<Item>) -> Message {
     and batch.unanswered == batch.items
 
   @batch_count += 1
+  @item_count += items.size
   ids = items.map(item => item.id)
-  @batch = Batch { number: @batch_count, items: ids, unanswered: ids }
+  @batch = Batch { number: @batch_count, items: ids, unanswered: ids, sent_at: now }
   :batch(@batch_count, items)
 }
 
 // Crosses an item off the batch, which ends with its last answer. Returns false if the worker
 // doesn't owe that answer.
-pub fn Worker.accept_answer(edit self, item: LookupId) -> Bool {
+pub fn Worker.accept_answer(edit self, item: LookupId, now: MonotonicTime) -> Bool {
   claim result == (old @batch is some(batch) and batch.unanswered.has(item))
 
   // An answer doesn't make the rest of the batch count as having been sent alone.
@@ -45,7 +53,14 @@ pub fn Worker.accept_answer(edit self, item: LookupId) -> Bool {
 
   edit batch = @batch else return false
   position = batch.unanswered.find(item) else return false
-  if batch.unanswered.size == 1 { @batch = none } else { _ = batch.unanswered.remove(position) }
+  if batch.unanswered.size > 1 {
+    _ = batch.unanswered.remove(position)
+  } else {
+    // Only a batch that's answered in full is timed, since a rejection may come early.
+    @costs.record(batch.items.size, now - batch.sent_at)
+    @batch = none
+  }
+
   true
 }
 
@@ -57,4 +72,15 @@ pub fn Worker.accept_rejection(edit self, number: Int) -> Batch? {
 
   if @batch?.number != number { return none }
   @batch.take()
+}
+
+pub fn Worker.stats(self) -> WorkerStats {
+  WorkerStats {
+    name: @name,
+    limit: @limit,
+    batch_count: @batch_count,
+    item_count: @item_count,
+    fixed: @costs.fixed,
+    per_item: @costs.per_item,
+  }
 }

@@ -1,0 +1,47 @@
+fn learn(edit costs: Costs, sizes: [Limit], fixed: Duration, per_item: Duration) {
+  for size in sizes { costs.record(size, fixed + per_item * size) }
+}
+
+test "two sizes are enough to tell the costs apart" {
+  var costs = Costs()
+  learn(edit costs, [1, 50], 20ms, 100us)
+  expect costs.fixed == 20ms and costs.per_item == 100us
+  expect costs.time_for(30) == 23ms
+}
+
+test "the costs follow a worker that changes" {
+  var costs = Costs()
+  learn(edit costs, [1, 50], 20ms, 100us)
+  for _ in 0..16 { learn(edit costs, [5, 10], 2ms, 3ms) }
+  expect costs.fixed == 2ms and costs.per_item == 3ms
+}
+
+test "a long run of full batches doesn't erase the cost for each item" {
+  var costs = Costs()
+  learn(edit costs, [1], 20ms, 100us)
+  for _ in 0..100 { learn(edit costs, [50], 20ms, 100us) }
+  expect costs.fixed == 20ms and costs.per_item == 100us
+}
+
+type Micros = Int where 0 <= it <= 30_000_000
+
+test "a steady worker is allowed enough time, even for a size that it's never had" (
+  first: Limit,
+  others: List<Limit>,
+  fixed: Micros,
+  per_item: Micros,
+  size: Limit,
+) {
+  var costs = Costs()
+  learn(edit costs, [first] + others, fixed * 1us, per_item * 1us)
+  expect costs.time_for(size) >= (fixed + per_item * size) * 1us
+}
+
+test "an erratic worker is allowed as long as any recent batch took" (
+  batches: List<(Limit, Micros)>,
+) {
+  var costs = Costs()
+  for (size, time) in batches { costs.record(size, time * 1us) }
+  expect costs.fixed >= 0s and costs.per_item >= 0s
+  for (size, time) in batches.last_items(32) { expect costs.time_for(size) >= time * 1us }
+}
