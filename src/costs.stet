@@ -4,7 +4,7 @@ import ./protocol { Limit }
 // Older batches are forgotten, so that the costs follow a worker that changes.
 const max_samples = 32
 
-type Sample { size: Limit, time: Duration }
+type Sample { size: Limit, time: Duration } where time >= 0s
 
 pub type Costs {
   pub readonly fixed: Duration = 0s,
@@ -14,6 +14,7 @@ pub type Costs {
   largest: Limit = 1,
   samples: List<Sample> = [],
 }
+  claim @fixed >= 0s and @per_item >= 0s and @overrun >= 0s
 
 pub fn Costs.new() -> Costs { Costs {} }
 
@@ -21,8 +22,6 @@ pub fn Costs.is_known(self) -> Bool { not @samples.is_empty() }
 
 // Fits a line to the recent batches. Neither cost can be negative, however noisy they were.
 pub fn Costs.record(edit self, size: Limit, time: Duration) {
-  require time >= 0s
-
   if @samples.size == max_samples { _ = @samples.remove(0) }
   @samples.push(Sample { size, time })
 
@@ -57,6 +56,8 @@ fn slope(samples: [Sample]) -> Duration? {
 // between the sizes that were measured. A smaller batch may be no quicker, and a larger one may be
 // slower in proportion.
 pub fn Costs.time_for(self, size: Size) -> Duration {
+  claim result >= 0s
+
   time = @fixed + @per_item * size.clamp(@smallest, @largest) + @overrun
   if size <= @largest { time } else { time * size / @largest }
 }

@@ -1,6 +1,7 @@
 // The lookups of one kind, and the order in which they go to workers.
 import shared_state { PriorityQueue, Table, Visitor }
 import ./book { RequestId }
+import ./pacing { Backlog, Group }
 import ./protocol { LookupId }
 import ./schedule { Schedule }
 
@@ -62,7 +63,14 @@ pub fn Lane.add_half(edit self, lookups: [LookupId]) {
   @halves.push(Half { deadline, lookups: wanted })
 }
 
-pub fn Lane.has_half(self) -> Bool { not @halves.is_empty() }
+pub fn Lane.backlog(self, now: MonotonicTime) -> Backlog {
+  Backlog {
+    waiting: @waiting.first_time()
+      .map(time => Group { size: @waiting.size(), time_left: time - now }),
+    half: @halves.first()
+      .map(half => Group { size: half.lookups.size, time_left: half.deadline - now }),
+  }
+}
 
 // Takes what's still wanted of the most urgent half, which may be nothing. The half may have come
 // from a worker with a higher limit, and then what doesn't fit stays.

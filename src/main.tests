@@ -31,6 +31,28 @@ fn ask_all(caller: Str, payloads: Str, deadline_ms: Int = 60_000) {
   expect send(caller, lines.join("")) == ""
 }
 
+// Connects a worker, and has it take about `time` over each of a full batch and a single item.
+fn join_and_train(worker: Str, limit: Int, time: Duration) {
+  ask_all("trainer", List.filled_by(limit + 1, i => "t{i}").join(" "), deadline_ms: 20_000)
+  first = join(worker, limit)
+  wait(time - 100ms)
+  var second = send(worker, answers_to(first))
+  if second.is_empty() { second = write_bytes(worker, "", 20s).bytes().utf8_lossy() }
+  wait(time - 100ms)
+  expect send(worker, answers_to(second)) == ""
+  expect receive("trainer").count("ok ") == limit + 1
+}
+
+// The answer to each item of a batch is its payload in capitals.
+fn answers_to(batch: Str) -> Text {
+  batch.lines()
+    .filter_map(line => {
+      ["item", id, payload] = line.words().list() else return none
+      "answer {id} {payload.upper_ascii()}\n"
+    })
+    .join("")
+}
+
 fn expect_refusal(connection: Str, text: Str, reason: Str) {
   reply = write_bytes(connection, text, 1s)
   expect reply.bytes().utf8_lossy() == "error {reason}\n"
@@ -252,7 +274,7 @@ test "a worker that hangs is dropped, and what it hadn't answered goes to anothe
 test "stats show what the relay has learned about each worker" {
   with_relay(() => {
     expect send("ann", "stats users\n") == "stats 0\n"
-    ask_all("ann", "a b c")
+    ask_all("ann", "a b c", deadline_ms: 8_000)
     _ = join("worker", 2)
     wait(3s)
     _ = send("worker", "answer 1 A\nanswer 2 B\n")
@@ -262,5 +284,41 @@ test "stats show what the relay has learned about each worker" {
     // With the pause that ends each step, and the simulated network, they took 3105 and 2104 ms.
     expect send("bob", "stats users\n")
       == "stats 1\nworker fleet limit=2 batches=2 items=3 fixed_us=1103000 per_item_us=1001000\n"
+  })
+}
+
+test "a free worker waits for more, until the earliest deadline is in danger" {
+  with_relay(() => {
+    join_and_train("worker", 4, 200ms)
+    ask_all("ann", "a")
+    wait(10s)
+    ask_all("bob", "b", deadline_ms: 3_000)
+
+    // A batch of three and the search for a bad item in it would take five times 200 ms.
+    wait(1_700ms)
+    expect receive("worker") == ""
+    expect receive("worker") == "batch 3 2\nitem 7 b\nitem 6 a\n"
+  })
+}
+
+test "a batch leaves as soon as it's full, and identical requests don't fill it" {
+  with_relay(() => {
+    join_and_train("worker", 2, 200ms)
+    for caller in ["ann", "bob", "cy"] { ask_all(caller, "a") }
+    expect receive("worker") == ""
+    ask_all("ann", "b")
+    expect receive("worker") == "batch 3 2\nitem 4 a\nitem 5 b\n"
+  })
+}
+
+test "a shared request is as urgent as the most urgent caller who still wants it" {
+  with_relay(() => {
+    join_and_train("worker", 4, 200ms)
+    ask_all("ann", "a")
+    ask_all("bob", "a", deadline_ms: 2_000)
+    cancels = each(false, true)
+    if cancels { _ = send("bob", "cancel a\n") }
+    wait(1_500ms)
+    expect receive("worker") == if cancels { "" } else { "batch 3 1\nitem 6 a\n" }
   })
 }

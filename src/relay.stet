@@ -1,9 +1,12 @@
 // The relay's whole state, and what each event does to it. Nothing here waits or reads a clock.
+part dispatch
+
 import shared_state { Table, Visitor }
 import ./book { Book, RequestId }
 import ./halving
 import ./lane { Lane }
 import ./outboxes { ConnectionId, Outboxes }
+import ./pacing { Backlog }
 import ./protocol { Ask, Limit, LookupId, Name, Outcome, Violation }
 import ./schedule { Schedule }
 import ./worker { Worker }
@@ -23,6 +26,7 @@ pub type Relay {
   lanes: Table<Name, Lane> = Table(),  // the lookups of each kind that has any
   deadlines: Schedule<RequestId> = Schedule(),
   batch_deadlines: Schedule<ConnectionId> = Schedule(),  // when to give up on each busy worker
+  holds: Schedule<Name> = Schedule(),  // when each kind has to stop waiting for a fuller batch
 }
 
 pub fn Relay.new(worker_timeout: Duration) -> Relay { Relay { worker_timeout } }
@@ -36,6 +40,7 @@ pub fn Relay.visit_tables(edit self, edit visitor: Visitor) {
   @lanes.visit_with_rows(edit visitor, Lane.visit_tables)
   @deadlines.visit_tables(edit visitor)
   @batch_deadlines.visit_tables(edit visitor)
+  @holds.visit_tables(edit visitor)
 }
 
 fn Caller.visit_tables(edit self, edit visitor: Visitor) { @open_tags.visit(edit visitor) }
@@ -159,7 +164,8 @@ fn Relay.retry_apart(edit self, kind: Name, halves: [List<LookupId>]) {
 
 // Returns when `run_timers` will next have something to do.
 pub fn Relay.next_timer(self) -> MonotonicTime? {
-  [@deadlines.first_time(), @batch_deadlines.first_time()].filter_map(time => time).min()
+  times = [@deadlines.first_time(), @batch_deadlines.first_time(), @holds.first_time()]
+  times.filter_map(time => time).min()
 }
 
 pub fn Relay.run_timers(edit self, now: MonotonicTime) {
@@ -168,26 +174,8 @@ pub fn Relay.run_timers(edit self, now: MonotonicTime) {
     @outboxes.post(worker, :error(:too_slow))
     @retire_worker(worker, now)
   }
-}
 
-// Gives each free worker of this kind a batch, while there are lookups waiting.
-fn Relay.dispatch(edit self, kind: Name, now: MonotonicTime) {
-  while @lanes.has(kind) and @free_worker(kind) is some(id) {
-    edit worker = @workers.at_to_edit(id)
-    edit lane = @lanes.at_to_edit(kind)
-    is_half = lane.has_half()
-    lookups = if is_half { lane.take_half(worker.limit) } else { lane.take_waiting(worker.limit) }
-    if lookups.is_empty() {
-      if is_half { continue } else { return }
-    }
-
-    @outboxes.post(id, worker.start(lookups.map(lookup => @book.item(lookup)), now))
-    @batch_deadlines.set(id, now + @worker_timeout)
-  }
-}
-
-fn Relay.free_worker(self, kind: Name) -> ConnectionId? {
-  try (try @crews.get(kind)).first_where(id => @workers.at(id).batch is none)
+  while @holds.pop_due(now) is some(kind) { @dispatch(kind, now) }
 }
 
 // Sends a lookup's outcome to everyone who is still waiting for it.

@@ -1,0 +1,40 @@
+fn learned(fixed: Duration, per_item: Duration) -> Costs {
+  var costs = Costs()
+  for size in [1, 50] { costs.record(size, fixed + per_item * size) }
+  costs
+}
+
+fn waiting(size: Size, time_left: Duration) -> Backlog {
+  Backlog { waiting: Group { size, time_left } }
+}
+
+test "a batch is held until there's just time to send it and to find one bad item" {
+  // With one more item that's a batch of 4, two of 2 and two of 1, which take 60 ms in all.
+  costs = learned(10ms, 1ms)
+  expect next_move(waiting(3, 1s), 50, costs) == :hold(920ms)
+  expect next_move(waiting(3, 81ms), 50, costs) == :hold(1ms)
+  expect next_move(waiting(3, 80ms), 50, costs) == :send_waiting
+}
+
+test "a batch isn't held if it's full, or if its worker hasn't been timed" {
+  expect next_move(waiting(each(50, 51), 1h), 50, learned(10ms, 1ms)) == :send_waiting
+  expect next_move(waiting(1, 1h), 50, Costs()) == :send_waiting
+}
+
+test "a half goes first, unless that would endanger an earlier deadline" {
+  costs = learned(10ms, 10ms)
+  half = Group { size: 25, time_left: 10s }
+  expect next_move(Backlog { half }, 50, costs) == :send_half
+  expect next_move(Backlog { ..waiting(1, 280ms), half }, 50, costs) == :send_half
+  expect next_move(Backlog { ..waiting(1, 279ms), half }, 50, costs) == :send_waiting
+  expect next_move(Backlog { ..waiting(50, 9s), half }, 50, costs) == :send_waiting
+  expect next_move(Backlog { ..waiting(50, 10s), half }, 50, costs) == :send_half
+}
+
+test "which worker is better depends on the batch's size and its deadline" {
+  bulk = learned(40ms, 100us)
+  nimble = learned(0s, 5ms)
+  expect rank(waiting(2, 1s), 50, nimble) < rank(waiting(2, 1s), 50, bulk)
+  expect rank(waiting(20, 1s), 50, bulk) < rank(waiting(20, 1s), 2, nimble)
+  expect rank(waiting(20, 30ms), 2, nimble) < rank(waiting(20, 30ms), 50, bulk)
+}
