@@ -322,3 +322,50 @@ test "a shared request is as urgent as the most urgent caller who still wants it
     expect receive("worker") == if cancels { "" } else { "batch 3 1\nitem 6 a\n" }
   })
 }
+
+test "an overloaded worker serves those who can still be served, and then tries the rest" {
+  with_relay(() => {
+    join_and_train("worker", 2, 1s)
+    ask_all("ann", "a b")
+    first = receive("worker")
+    ask_all("bob", "c shared", deadline_ms: 1_200)
+    ask_all("cy", "shared d", deadline_ms: 5_000)
+    ask_all("ann", "e f")
+    expect send("worker", answers_to(first)) == "batch 4 2\nitem 7 shared\nitem 8 d\n"
+    expect send("worker", "answer 7 S\nanswer 8 D\n") == "batch 5 2\nitem 9 e\nitem 10 f\n"
+    expect send("worker", "answer 9 E\nanswer 10 F\n") == "batch 6 1\nitem 6 c\n"
+    _ = send("worker", "answer 6 C\n")
+    expect receive("bob") == "ok shared S\nok c C\n"
+  })
+}
+
+test "a request that looks hopeless is tried at once, even if it's shared with a patient one" {
+  with_relay(() => {
+    join_and_train("worker", 4, 1s)
+    ask_all("ann", "patient shared")
+    ask_all("bob", "shared", deadline_ms: 900)
+    expect receive("worker") == "batch 3 1\nitem 7 shared\n"
+  })
+}
+
+test "a worker that's too slow leaves a request to a quicker one, unless that one is overdue" {
+  with_relay(() => {
+    join_and_train("slow", 1, 5s)
+    ask_all("ann", "a")
+    slow_batch = receive("slow")
+    join_and_train("quick", 1, 1s)
+    _ = send("slow", answers_to(slow_batch))
+    _ = receive("ann")
+
+    ask_all("ann", "b")
+    quick_batch = receive("quick")
+    ask_all("ann", "urgent", deadline_ms: 3_000)
+    expect receive("slow") == ""
+    if each("on time", "overdue") == "on time" {
+      expect send("quick", answers_to(quick_batch)) == "batch 4 1\nitem 7 urgent\n"
+    } else {
+      wait(1s)
+      expect receive("slow") == "batch 4 1\nitem 7 urgent\n"
+    }
+  })
+}

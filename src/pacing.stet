@@ -9,37 +9,58 @@ pub data Group { size: Size, time_left: Duration }
 
 pub data Backlog {
   waiting: Group? = none,
-  half: Group? = none,  // the most urgent half of a failed batch
+  half: Group? = none,   // the most urgent half of a failed batch
+  late_count: Size = 0,  // lookups that were passed over
 }
 
-pub type Move = send_waiting | send_half | hold(Duration) | rest
+pub type Move = send_waiting | send_half | send_late | pass_over | hold(Duration) | rest
 
 pub fn next_move(backlog: Backlog, limit: Limit, costs: Costs) -> Move {
-  claim (result is :rest) == (backlog.waiting is none and backlog.half is none)
+  claim (result is :rest) == (backlog == Backlog {})
 
   // Only a batch with room is held, and it will still be in time if another item joins it.
   claim if result is :hold(delay) {
     backlog.half is none
+      and backlog.late_count == 0
       and backlog.waiting is some(waiting)
       and waiting.size < limit
       and delay > 0s
       and delay + costs.time_for(waiting.size + 1) < waiting.time_left
   }
 
-  waiting = backlog.waiting else return if backlog.half is none { :rest } else { :send_half }
+  // A batch of waiting lookups is expected to meet all of their deadlines.
+  claim if result is :send_waiting {
+    backlog.waiting is some(waiting)
+      and costs.time_for(min(waiting.size, limit)) <= waiting.time_left
+  }
+
+  waiting = backlog.waiting else {
+    if backlog.half is not none { return :send_half }
+    return if backlog.late_count > 0 { :send_late } else { :rest }
+  }
+
+  // Under overload the earliest deadline is always about to pass. A worker that kept going after it
+  // would be too late for everyone, so it's saved for those whom it can still serve.
   size = min(waiting.size, limit)
+  if costs.time_for(size) > waiting.time_left { return :pass_over }
 
   // A worker that hasn't been timed might need all the time there is.
   can_grow = size < limit and costs.is_known()
   delay = if can_grow { slack(size + 1, waiting.time_left, costs) } else { 0s }
+  spare_time = waiting.time_left - costs.time_for(size)
 
   if backlog.half is some(half) {
-    time_for_both = costs.time_for(min(half.size, limit)) + costs.time_for(size)
-    can_wait = delay > 0s and time_for_both <= waiting.time_left
-    return if can_wait or half.time_left <= waiting.time_left { :send_half } else { :send_waiting }
+    fits_first = delay > 0s and costs.time_for(min(half.size, limit)) <= spare_time
+    if fits_first or half.time_left <= waiting.time_left { :send_half } else { :send_waiting }
+  } else if backlog.late_count > 0 {
+    // In a small batch of their own, or with luck, these may be in time after all.
+    fits_first = delay > 0s and costs.time_for(min(backlog.late_count, limit)) <= spare_time
+    if fits_first { :send_late } else { :send_waiting }
+  } else if delay > 0s {
+    :hold(delay)
+  } else {
+    :send_waiting
   }
-
-  if delay > 0s { :hold(delay) } else { :send_waiting }
 }
 
 // How much longer a batch can wait. If it's rejected, finding one bad item takes two more batches
@@ -63,4 +84,12 @@ pub fn rank(backlog: Backlog, limit: Limit, costs: Costs) -> (Bool, Duration) {
   size = group.size.clamp(1, limit)
   time = costs.time_for(size)
   (time > group.time_left, time / size)
+}
+
+// Whether a busy worker, which should be free after `time_until_free`, could then take all that's
+// waiting and be in time. If there's more than it can take, even a slow worker's help is needed.
+pub fn can_relieve(waiting: Group, time_until_free: Duration, limit: Limit, costs: Costs) -> Bool {
+  time_until_free > 0s
+    and waiting.size <= limit
+    and time_until_free + costs.time_for(waiting.size) <= waiting.time_left
 }

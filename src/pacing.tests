@@ -31,10 +31,33 @@ test "a half goes first, unless that would endanger an earlier deadline" {
   expect next_move(Backlog { ..waiting(50, 10s), half }, 50, costs) == :send_half
 }
 
+test "a deadline that the batch would miss is passed over" {
+  costs = learned(10ms, 1ms)
+  expect next_move(waiting(500, 60ms), 50, costs) == :send_waiting
+  expect next_move(waiting(500, 59ms), 50, costs) == :pass_over
+}
+
+test "what was passed over only gets a worker's spare time" {
+  costs = learned(10ms, 10ms)
+  expect next_move(Backlog { late_count: 1 }, 50, costs) == :send_late
+  expect next_move(Backlog { ..waiting(1, 530ms), late_count: 99 }, 50, costs) == :send_late
+  expect next_move(Backlog { ..waiting(1, 529ms), late_count: 99 }, 50, costs) == :send_waiting
+  expect next_move(Backlog { ..waiting(50, 1h), late_count: 1 }, 50, costs) == :send_waiting
+}
+
 test "which worker is better depends on the batch's size and its deadline" {
   bulk = learned(40ms, 100us)
   nimble = learned(0s, 5ms)
   expect rank(waiting(2, 1s), 50, nimble) < rank(waiting(2, 1s), 50, bulk)
   expect rank(waiting(20, 1s), 50, bulk) < rank(waiting(20, 1s), 2, nimble)
   expect rank(waiting(20, 30ms), 2, nimble) < rank(waiting(20, 30ms), 50, bulk)
+}
+
+test "a busy worker is only relied on if it isn't overdue, has room and would be in time" {
+  costs = learned(10ms, 1ms)
+  group = Group { size: 5, time_left: 20ms }
+  expect can_relieve(group, 5ms, 5, costs)
+  expect not can_relieve(group, 0s, 5, costs)
+  expect not can_relieve(group, 5ms, 4, costs)
+  expect not can_relieve(group, 6ms, 5, costs)
 }
