@@ -1,5 +1,6 @@
 // These tests run the real main on a simulated network and clock.
-import server/scenarios { checkpoint, close, send_sigterm, wait, write_bytes }
+import tasks
+import server/scenarios { checkpoint, close, send_sigterm, wait, write_bytes, write_bytes_until }
 
 with scenarios
 
@@ -367,5 +368,59 @@ test "a worker that's too slow leaves a request to a quicker one, unless that on
       wait(1s)
       expect receive("slow") == "batch 4 1\nitem 7 urgent\n"
     }
+  })
+}
+
+// Plays a worker that rejects any batch with the payload `bad`, until it's had nothing to do for 3
+// s.
+fn work_until_quiet(worker: Str, limit: Int) {
+  var batch = join(worker, limit)
+  loop {
+    if batch.is_empty() { batch = write_bytes(worker, "", 3s).bytes().utf8_lossy() }
+    ["batch", number, size, ..] = batch.words().list() else return
+    expect size.to_int() is some(n) and n <= limit and batch.lines().size == n + 1
+    reply = if batch.contains(" bad\n") { "reject {number} no\n" } else { answers_to(batch) }
+    batch = send(worker, reply)
+  }
+}
+
+// Asks for its own payload, one that everyone shares and a bad one, and returns the sorted replies.
+fn call(index: Int) -> List<Text> {
+  asks = "ask a users 3000 own{index}\nask b users 3000 shared\nask c users 3000 bad\n"
+  text = if index == 0 { "ask d users 3000 shared\ncancel d\n" + asks } else { asks }
+  reply = write_bytes_until("caller{index}", text, 5s, reply => {
+    reply.bytes().utf8_lossy().count("\n") == text.count("ask ")
+  })
+
+  reply.bytes().utf8_lossy().lines().map(line => copy line).sorted()
+}
+
+test "callers and workers that act at once each get just what's theirs" {
+  with_relay(() => {
+    (replies, _) = simulate(
+      only: [],
+      () => tasks.all(
+        () => tasks.map_index(3, call),
+        () => tasks.map_index(2, i => work_until_quiet("worker{i}", 2 + i)),
+      ),
+    )
+
+    for index, lines in replies {
+      // The cancel may lose its race with the answer.
+      others = lines.filter(line => line != "canceled d" and line != "ok d SHARED")
+      expect others == ["invalid c no", "ok a OWN{index}", "ok b SHARED"]
+      expect lines.size - others.size == Int(index == 0)
+    }
+  })
+}
+
+test "a caller that stops reading delays nobody else" {
+  with_relay(() => {
+    ask_all("deaf", List.filled_by(100, i => "p{i}").join(" "))
+    batch = join("worker", 100)
+    _ = send("worker", answers_to(batch).replace("\n", "{"x".repeat(4_000)}\n"))
+    ask_all("ann", "a", deadline_ms: 500)
+    _ = send("worker", answers_to(write_bytes("worker", "", 1s).bytes().utf8_lossy()))
+    expect receive("ann") == "ok a A\n"
   })
 }

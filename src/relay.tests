@@ -1,0 +1,258 @@
+// These tests play callers and workers against a Relay, and judge it only by its messages.
+import random
+import ./protocol { Item, Message, Question }
+
+data OpenRequest { question: Question, deadline: MonotonicTime, is_canceled: Bool = false }
+
+// It rejects any batch with a payload that starts with "bad", and otherwise takes a steady time.
+data FakeWorker {
+  kind: Name,
+  limit: Limit,
+  fixed: Duration,
+  per_item: Duration,
+  batch_number: Int = 0,
+  owed: List<Item> = [],
+  has_bad_item: Bool = false,
+  done_at: MonotonicTime? = none,
+}
+
+data World {
+  relay: Relay = Relay(10s),
+  now: MonotonicTime,
+  open: Map<RequestId, OpenRequest> = Map(),
+  workers: Map<ConnectionId, FakeWorker> = Map(),
+  callers: List<ConnectionId> = [],
+  endings: Map<Text, Int> = Map(),
+  batch_count: Int = 0,
+}
+
+fn new_world(caller_count: Int) -> World {
+  var world = World { now: Clock.monotonic() }
+  for _ in 0..caller_count { world.callers.push(world.relay.add_caller()) }
+  world
+}
+
+fn is_bad(question: Question) -> Bool { question.payload.starts_with("bad") }
+
+fn answer_to(question: Question) -> Text { "{question.kind}/{question.payload}" }
+
+fn World.count(self, ending: Str) -> Int { @endings.get(ending) else 0 }
+
+fn World.ask(edit self, request: RequestId, question: Question, time_allowed: Duration) {
+  @open[request] = OpenRequest { question, deadline: @now + time_allowed }
+  @relay.ask(request.caller, Ask { tag: request.tag, question, time_allowed }, true, @now)
+  @deliver()
+}
+
+fn World.cancel(edit self, request: RequestId) {
+  if edit @open.get(request) is some(open) { open.is_canceled = true }
+  @relay.cancel(request.caller, request.tag)
+  @deliver()
+  expect not @open.has(request)
+}
+
+fn World.drop_caller(edit self, caller: ConnectionId) {
+  @relay.remove_caller(caller)
+  @callers.retain(other => other != caller)
+  @open.retain((request, _) => request.caller != caller)
+  @deliver()
+}
+
+fn World.add_worker(edit self, worker: FakeWorker) {
+  @workers[@relay.add_worker("fake", worker.kind, worker.limit, @now)] = worker
+  @deliver()
+}
+
+fn World.drop_worker(edit self, id: ConnectionId) {
+  _ = @workers.swap_remove(id)
+  @relay.remove_worker(id, @now)
+  @deliver()
+}
+
+// Has a worker answer one good item, from the end of its batch, or else reject the batch.
+fn World.work(edit self, id: ConnectionId, answers_first: Bool = false) {
+  edit worker = @workers.get(id) else return
+  item = copy (worker.owed.last() else return)
+  if worker.has_bad_item and (is_bad(item.question) or not answers_first) {
+    worker.owed.clear()
+    @relay.reject(id, worker.batch_number, "no", @now)
+  } else {
+    _ = worker.owed.pop()
+    @relay.answer(id, item.id, answer_to(item.question), @now)
+  }
+
+  if worker.owed.is_empty() { worker.done_at = none }
+  @deliver()
+}
+
+// Lets time pass, with each timer firing and each worker finishing at its exact moment.
+fn World.pass(edit self, time: Duration) {
+  end = @now + time
+  loop {
+    events = @workers.map((_, worker) => worker.done_at) + [@relay.next_timer()]
+    @now = min(events.filter_map(at => at).min() else end, end)
+    for id in @workers.keys() {
+      while @workers[id].done_at is some(at) and at <= @now { @work(id) }
+    }
+
+    @relay.run_timers(@now)
+    @deliver()
+    if @now == end { break }
+  }
+
+  expect @open.all((_, open) => open.deadline > @now)
+}
+
+// Reads the outboxes that the relay says to, and checks each message against the rules.
+fn World.deliver(edit self) {
+  var dismissed = List<ConnectionId>()
+  for id in @relay.outboxes.take_to_wake() {
+    while @relay.outboxes.has_messages(id) {
+      for message in @relay.outboxes.take_messages(id) {
+        match message {
+          :reply(tag, outcome) => @check_reply(RequestId { caller: id, tag }, outcome)
+          :batch(number, items) => @check_batch(id, number, items)
+          :error(_) => dismissed.push(id)
+          :stats(_) => panic("nobody asked for stats")
+        }
+      }
+    }
+  }
+
+  for id in dismissed {
+    expect @workers[id].done_at is some(at) and at > @now
+    @drop_worker(id)
+  }
+}
+
+fn World.check_reply(edit self, request: RequestId, outcome: Outcome) {
+  open = @open.swap_remove(request) else panic("a reply to a request that isn't open")
+  expect @now <= open.deadline
+  expect open.is_canceled == (outcome is :canceled)
+  match outcome {
+    :ok(answer) => expect answer.value == answer_to(open.question)
+    :invalid(_) => expect is_bad(open.question)
+    :timeout => expect @now == open.deadline
+    :canceled | :failed | :busy => {}
+  }
+
+  @endings.increment(protocol.format(:reply(request.tag, outcome)).cut(' ').0)
+}
+
+fn World.check_batch(edit self, id: ConnectionId, number: Int, items: [Item]) {
+  edit worker = @workers[id]
+  expect worker.owed.is_empty() and 1 <= items.size <= worker.limit
+  expect items.all(item => item.question.kind == worker.kind)
+  expect Set.of(items.map(item => copy item.question.payload)).size == items.size
+  worker.batch_number = number
+  worker.owed = items
+  worker.has_bad_item = items.any(item => is_bad(item.question))
+  worker.done_at = @now + worker.fixed + worker.per_item * items.size
+  @batch_count += 1
+}
+
+fn World.take_random_step(edit self, edit rng: random.Rng) {
+  caller = @callers[rng.below(@callers.size)]
+  request = RequestId { caller, tag: "t{rng.below(6)}" }
+  kind: Name = if rng.below(4) == 0 { "teams" } else { "users" }
+  worker = @workers.keys().get(rng.below(3))
+  match rng.below(20) {
+    0..=9 => if not @open.has(request) {
+      payload = ["a", "b", "c", "d", "e", "f", "bad", "bad too"][rng.below(8)]
+      @ask(request, Question { kind, payload }, [5ms, 60ms, 400ms, 1m, 1h][rng.below(5)])
+    }
+    10 | 11 => @cancel(request)
+    12 => {
+      @drop_caller(caller)
+      @callers.push(@relay.add_caller())
+    }
+    13 | 14 => if worker is some(id) {
+      @drop_worker(id)
+    } else {
+      fixed = [0s, 10ms, 10ms, 100ms, 1m][rng.below(5)]
+      @add_worker(FakeWorker { kind, limit: 1 + rng.below(6), fixed, per_item: 1ms })
+    }
+    15 | 16 => if worker is some(id) { @work(id, answers_first: true) }
+    else => @pass([1ms, 20ms, 20ms, 200ms, 11s][rng.below(5)])
+  }
+}
+
+test "the rules hold whatever callers and workers do, and nothing is left behind" (seed: u64) {
+  var world = new_world(3), rng = random.new(seed)
+  for _ in 0..150 { world.take_random_step(edit rng) }
+
+  // With sound workers, every request that has time left is settled by a worker.
+  for id in world.workers.keys() { world.drop_worker(id) }
+  for kind in ["users", "teams"] {
+    world.add_worker(FakeWorker { kind, limit: 3, fixed: 1ms, per_item: 0s })
+  }
+
+  world.pass(1s)
+  timeouts = world.count("timeout")
+  world.pass(1h)
+  expect world.open.is_empty() and world.count("timeout") == timeouts and world.count("busy") == 0
+
+  for id in world.workers.keys() { world.drop_worker(id) }
+  for caller in copy world.callers { world.drop_caller(caller) }
+  relay = world.relay
+  expect relay.lanes.size() + relay.crews.size() + relay.callers.size() + relay.workers.size() == 0
+  expect relay.next_timer() is none
+}
+
+// Sends a request at each interval, with the payload that `payload` gives for its number.
+fn World.stream(
+  edit self,
+  count: Int,
+  interval: Duration,
+  deadline: Duration,
+  payload: fn(Int) -> Text,
+) {
+  for i in 0..count {
+    request = RequestId { caller: @callers[0], tag: "t{i}" }
+    @ask(request, Question { kind: "users", payload: payload(i) }, deadline)
+    @pass(interval)
+  }
+
+  @pass(deadline)
+}
+
+// The worker that the spec describes. It can do about 3,300 lookups a second.
+const bulk_worker = FakeWorker { kind: "users", limit: 50, fixed: 10ms, per_item: 100us }
+
+test "a stream of requests goes out in large batches, and all are in time" {
+  var world = new_world(1)
+  world.add_worker(bulk_worker)
+  world.stream(1_000, 5ms, 500ms, i => "{i}")
+  expect world.count("ok") == 1_000
+  expect world.batch_count <= 25
+}
+
+test "a bad item doesn't make its neighbors late" {
+  var world = new_world(1)
+  world.add_worker(bulk_worker)
+  bad = each(20, 75, 140, 199)
+  world.stream(200, 20ms, 500ms, i => if i == bad { "bad" } else { "{i}" })
+  expect world.count("ok") == 199 and world.count("invalid") == 1
+}
+
+test "at three times its capacity, a worker still does nearly all that it can" {
+  var world = new_world(1)
+  world.add_worker(bulk_worker)
+  world.stream(10_000, 100us, 100ms, i => "{i}")
+  expect world.count("ok") >= 3_300
+}
+
+test "a caller over its quota, or a relay short of memory, gets busy" {
+  var world = new_world(2)
+  question = Question { kind: "users", payload: "a" }
+  for i in 0..=10_000 {
+    world.ask(RequestId { caller: world.callers[0], tag: "t{i}" }, question, 1s)
+  }
+
+  world.ask(RequestId { caller: world.callers[1], tag: "t" }, question, 1s)
+  expect world.count("busy") == 1 and world.open.size == 10_001
+
+  caller = world.callers[1]
+  world.relay.ask(caller, Ask { tag: "u", question, time_allowed: 1s }, false, world.now)
+  expect world.relay.outboxes.take_messages(caller) == [:reply("u", :busy)]
+}
