@@ -4,6 +4,9 @@ import tasks
 import ./outboxes { ConnectionId }
 import ./relay { Relay }
 
+// The system may end a wait late by a thousandth of its length, so a long one is taken in steps.
+const max_sleep = 1s
+
 const message_posted = tasks.Notify.new()
 const timer_moved = tasks.Notify.new()
 
@@ -41,7 +44,7 @@ pub fn run_timers() {
 fn run_timers_until_canceled() {
   while not tasks.is_canceled() {
     timer = next_timer()
-    delay = timer.map(time => time - Clock.monotonic()) else forever
+    delay = timer.map(time => min(time - Clock.monotonic(), max_sleep)) else forever
     if delay <= 0s {
       change((relay, now) => relay.run_timers(now))
       _ = tasks.sleep(0s)  // This lets the connections send their replies.

@@ -296,7 +296,7 @@ test "a free worker waits for more, until the earliest deadline is in danger" {
     ask_all("bob", "b", deadline_ms: 3_000)
 
     // A batch of three and the search for a bad item in it would take five times 200 ms.
-    wait(1_700ms)
+    wait(1_550ms)
     expect receive("worker") == ""
     expect receive("worker") == "batch 3 2\nitem 7 b\nitem 6 a\n"
   })

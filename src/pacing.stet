@@ -4,6 +4,10 @@ import ./protocol { Limit }
 
 const timer_margin = 20ms  // for a timer that fires late, and the replies' way back to the callers
 
+// Batches are planned as if each deadline were 5% sooner. Otherwise a request that had waited for a
+// minute could be lost to a pause of a few milliseconds.
+pub fn time_to_plan_for(time_allowed: Duration) -> Duration { time_allowed - time_allowed / 20 }
+
 // Some lookups, and the time that's left until the earliest of their deadlines.
 pub data Group { size: Size, time_left: Duration }
 

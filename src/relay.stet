@@ -68,10 +68,10 @@ pub fn Relay.ask(edit self, caller: ConnectionId, ask: Ask, has_memory: Bool, no
 
   open_tags.put(ask.tag, ())
   request = RequestId { caller, tag: ask.tag }
-  deadline = now + ask.time_allowed
-  @deadlines.set(request, deadline)
+  @deadlines.set(request, now + ask.time_allowed)
   lookup = @book.open(request, ask.question)
-  @lanes.get_or_insert(ask.question.kind, Lane()).add_request(lookup, request, deadline)
+  target = now + pacing.time_to_plan_for(ask.time_allowed)
+  @lanes.get_or_insert(ask.question.kind, Lane()).add_request(lookup, request, target)
   @dispatch(ask.question.kind, now)
 }
 

@@ -235,6 +235,22 @@ test "a bad item doesn't make its neighbors late" {
   expect world.count("ok") == 199 and world.count("invalid") == 1
 }
 
+test "a long deadline survives a timer that's a second late" {
+  var world = new_world(1)
+  world.add_worker(bulk_worker)
+  world.stream(1, 0s, 1s, _ => "first")
+  world.ask(
+    RequestId { caller: world.callers[0], tag: "t" },
+    Question { kind: "users", payload: "a" },
+    1m,
+  )
+  world.now = (world.relay.next_timer() else panic("nothing is held")) + 1s
+  world.relay.run_timers(world.now)
+  world.deliver()
+  world.pass(1m)
+  expect world.count("ok") == 2
+}
+
 test "at three times its capacity, a worker still does nearly all that it can" {
   var world = new_world(1)
   world.add_worker(bulk_worker)
