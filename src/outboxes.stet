@@ -3,7 +3,7 @@
 import shared_state { Queue, Table, Visitor }
 import ./protocol { Message }
 
-const max_taken = 256  // This bounds the text that a connection's task builds at once.
+const max_taken = 64  // This bounds the text that a connection's task builds at once.
 
 pub type ConnectionId = distinct Int
 

@@ -59,6 +59,8 @@ pub fn Relay.remove_caller(edit self, caller: ConnectionId) {
   @outboxes.close(caller)
 }
 
+pub fn Relay.open_request_count(self) -> Size { @deadlines.size() }
+
 pub fn Relay.ask(edit self, caller: ConnectionId, ask: Ask, has_memory: Bool, now: MonotonicTime) {
   edit open_tags = @callers.at_to_edit(caller).open_tags
   if open_tags.has(ask.tag) { fail Violation.tag_in_use }

@@ -48,7 +48,7 @@ fn serve_caller(edit connection: Connection, take first_line: List<u8>) {
   loop {
     match protocol.parse_caller_line(line) else fail Violation.bad_line {
       :ask(ask) => {
-        has_memory = config.has_memory_for_growth()
+        has_memory = has_memory_for_request()
         hub.change((relay, now) => relay.ask(session.id, ask, has_memory, now))
         last_deadline = max(last_deadline, Clock.monotonic() + ask.time_allowed)
       }
@@ -60,6 +60,13 @@ fn serve_caller(edit connection: Connection, take first_line: List<u8>) {
     connection.idle_timeout = idle_timeout + max(last_deadline - Clock.monotonic(), 0s)
     line = next_line(edit connection, session.id)
   }
+}
+
+// An answer can't be refused, and stays in memory until its caller reads it. So room is kept for
+// the longest one for each open request, or callers who don't read could get workers disconnected.
+fn has_memory_for_request() -> Bool {
+  open_count = shared_state.read(Hub, relay => relay.open_request_count())
+  config.has_memory_for_growth((open_count + 1) * max_line_size)
 }
 
 fn serve_worker(edit connection: Connection, hello: Hello, tokens: config.Tokens) {
