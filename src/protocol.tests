@@ -27,3 +27,11 @@ test "a worker's limit is from 1 to 1000" {
   expect parse_hello("worker users {limit} key") == Hello { kind: "users", limit, token: "key" }
   expect parse_hello("worker users {each("0", "1001", "many", "")} key") is none
 }
+
+test "an answer is the rest of the line, and comes back to the caller unchanged" {
+  text = each("", "7", " two  words\t", "né")
+  expect parse_worker_line("answer 12 {text}") == :answer(LookupId(12), text)
+  expect format(:reply("a", :ok(Frozen.of(text)))) == "ok a {text}\n"
+  expect parse_worker_line("{each("answer", "reject")} {each("", "x", "-1", "9".repeat(19))} a")
+    is none
+}
