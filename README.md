@@ -60,11 +60,11 @@ For trouble of your own, such as a database that's down, disconnect instead of r
 ## What's proved, and what's tested
 **Proved:**
 - The batch that's put together for a worker never has more items than that worker's limit.
-- The requests that are found for an item's id are exactly those that are waiting for it, and each asked that item's kind and payload. An id never comes to mean another question, and identical open requests share one. A worker's answer only counts for an item that it still owes.
+- The requests that are found for an item's id are exactly those that are waiting for it, and each asked that item's kind and payload. An id never comes to mean another question, and identical open requests share one.
 - Closing a request, as a cancel does, leaves every other request waiting for the same lookup, and that lookup on record.
 - The rule that judges a failed batch blames an item only if it was sent alone. Otherwise its two halves hold all of the unanswered items. So if a worker only rejects batches that have a bad item, that rule never blames a good one.
 - The rule that paces a free worker only holds a batch that has room, and for so short a time that, by the learned costs, it would meet its earliest deadline with one more item in it.
 
-**Only tested:** the code that joins those rules up. That's reading and writing lines, taking each reply to its connection, keeping lookups queued until they're answered, giving each request exactly one reply, the timers, and learning the costs. So are the time that's kept for finding a bad item, the choice among workers, and the behavior under overload. The tests play random traffic against the rules in NOTES.md, run the whole server on a simulated network, and run the built one with the largest sizes and with little memory.
+**Only tested:** the code that joins those rules up. That's reading and writing lines, crossing answers off a batch, taking each reply to its connection, keeping lookups queued until they're answered, giving each request exactly one reply, the timers, and learning the costs. So are the time that's kept for finding a bad item, the choice among workers, and the behavior under overload. The tests play random traffic against the rules in NOTES.md, run the whole server on a simulated network, and run the built one with the largest sizes and with little memory.
 
 Meeting a deadline isn't guaranteed, since workers may be busy or slower than they were.
