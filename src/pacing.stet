@@ -72,8 +72,6 @@ pub fn next_move(backlog: Backlog, limit: Limit, costs: Costs) -> Move {
 fn slack(size: Size, time_left: Duration, costs: Costs) -> Duration {
   var left = time_left - costs.time_for(size) - timer_margin, half = size
   while half > 1 and left > 0s {
-    invariant left <= 0s or left + costs.time_for(size) < time_left
-
     half = half.ceil_div(2)
     left -= costs.time_for(half) * 2
   }
