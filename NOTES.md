@@ -1,14 +1,5 @@
 # Notes
 
-## Open questions about the spec
-- **When is a deadline in danger?** A batch that leaves at the last moment has no time left to be
-  split, so one bad item would make all of its neighbors time out. The relay therefore also keeps
-  time to find one bad item. That makes batches smaller when deadlines are tight.
-- **May a request share a lookup that a worker has already begun?** It does, so its answer may have
-  been read just before it was asked. That suits lookups, and not writes. No answer is cached.
-- **Who may connect?** A worker sees requests and writes answers, so it needs a token. Callers need
-  none, and nothing is encrypted, so the relay belongs on a private network.
-
 ## Rules that must always hold
 1. I only receive the answer to my own request.
 2. My good request is never reported as invalid because of someone else's bad one.
@@ -18,6 +9,11 @@
 6. The relay never holds my request so long that a free worker can't answer it in time.
 
 ## Other rules
+- A hold leaves time to find one bad item, so that its neighbors don't time out. That makes batches
+  smaller when deadlines are tight.
+- A request may share a lookup that a worker has already begun, so its answer may have been read
+  just before it was asked. That suits lookups, and not writes. No answer is cached.
+- A worker needs a token, since it sees requests and writes answers. Callers need none.
 - A connection that closes, even just its sending side, cancels its requests.
 - A shutdown doesn't wait for open requests. Callers get an `error` line, and have to ask again.
 - A request of a kind that has no worker waits for one, until its deadline.
