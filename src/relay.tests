@@ -23,6 +23,7 @@ data World {
   workers: Map<ConnectionId, FakeWorker> = Map(),
   callers: List<ConnectionId> = [],
   endings: Map<Text, Int> = Map(),
+  timeouts: List<Name> = [],  // their tags
   batch_count: Int = 0,
 }
 
@@ -132,7 +133,10 @@ fn World.check_reply(edit self, request: RequestId, outcome: Outcome) {
   match outcome {
     :ok(answer) => expect answer.value == answer_to(open.question)
     :invalid(_) => expect is_bad(open.question)
-    :timeout => expect @now == open.deadline
+    :timeout => {
+      expect @now == open.deadline
+      @timeouts.push(request.tag)
+    }
     :canceled | :failed | :busy => {}
   }
 
@@ -256,6 +260,65 @@ test "at three times its capacity, a worker still does nearly all that it can" {
   world.add_worker(bulk_worker)
   world.stream(10_000, 100us, 100ms, i => "{i}")
   expect world.count("ok") >= 3_300
+}
+
+// Makes a request whose tag is also its payload.
+fn World.ask_for(edit self, tag: Name, deadline: Duration) {
+  @ask(RequestId { caller: @callers[0], tag }, Question { kind: "users", payload: tag }, deadline)
+}
+
+// Sends a request at each interval, and halfway through also the whole burst at once.
+fn World.stream_with_burst(
+  edit self,
+  count: Int,
+  interval: Duration,
+  deadline: Duration,
+  burst: [Name],
+) {
+  for i in 0..count {
+    @ask_for("t{i}", deadline)
+    if i == count / 2 {
+      for tag in burst { @ask_for(tag, deadline) }
+    }
+
+    @pass(interval)
+  }
+
+  @pass(deadline)
+}
+
+fn burst_of(size: Size) -> List<Name> { List.filled_by(size, i => "burst{i}") }
+
+fn world_with(worker: FakeWorker) -> World {
+  var world = new_world(1)
+  world.add_worker(worker)
+  world
+}
+
+test "a burst is answered, though the worker has only had small batches" {
+  var world = world_with(FakeWorker { ..bulk_worker, fixed: 100ms })
+  world.stream_with_burst(120, 50ms, 500ms, burst_of(40))
+  expect world.count("ok") == 160
+}
+
+test "a new worker loses nothing while its costs are being learned" {
+  var world = world_with(FakeWorker { ..bulk_worker, fixed: 200ms, per_item: 1ms })
+  world.stream(120, 20ms, 1s, i => "{i}")
+  expect world.count("ok") == 120
+}
+
+test "a burst that's too much for the worker is served in part, and spares the other requests" {
+  var world = world_with(FakeWorker { ..bulk_worker, fixed: 1ms, per_item: 20ms })
+  world.stream_with_burst(60, 100ms, 500ms, burst_of(40))
+  expect 40 - world.timeouts.count(tag => tag.starts_with("burst")) >= 15
+  expect 60 - world.timeouts.count(tag => tag.starts_with("t")) >= 55
+}
+
+test "a bad item in a burst doesn't make the others late" {
+  var world = world_with(bulk_worker), burst = burst_of(40)
+  burst[20] = "bad"
+  world.stream_with_burst(120, 50ms, 500ms, burst)
+  expect world.count("ok") == 159 and world.count("invalid") == 1
 }
 
 test "a caller over its quota, or a relay short of memory, gets busy" {
