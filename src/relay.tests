@@ -307,6 +307,29 @@ test "a new worker loses nothing while its costs are being learned" {
   expect world.count("ok") == 120
 }
 
+// A worker that would keep up with ease if it were simply sent all that's waiting. No more than ten
+// steady requests arrive in the time of a full batch, and each allows at least four times that.
+data EasyLoad { worker: FakeWorker, interval: Duration, deadline: Duration }
+
+fn draw_easy_load(edit rng: random.Rng) -> EasyLoad {
+  fixed = (1 + rng.below(300)) * 1ms
+  per_item = [0s, 100us, 1ms, 20ms][rng.below(4)]
+  full_batch = fixed + per_item * bulk_worker.limit
+  EasyLoad {
+    worker: FakeWorker { ..bulk_worker, fixed, per_item },
+    interval: full_batch * (1 + rng.below(30)) / 10,
+    deadline: full_batch * (40 + rng.below(40)) / 10,
+  }
+}
+
+test "a worker that has time for every request answers them all" (seed: u64) {
+  var rng = random.new(seed)
+  load = draw_easy_load(edit rng)
+  var world = world_with(load.worker)
+  world.stream_with_burst(1 + rng.below(60), load.interval, load.deadline, burst_of(rng.below(41)))
+  expect world.timeouts == []
+}
+
 test "a burst that's too much for the worker is served in part, and spares the other requests" {
   var world = world_with(FakeWorker { ..bulk_worker, fixed: 1ms, per_item: 20ms })
   world.stream_with_burst(60, 100ms, 500ms, burst_of(40))
