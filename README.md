@@ -59,6 +59,13 @@ A worker begins with `worker KIND LIMIT TOKEN`, where the limit is 1 to 1,000 it
 
 For trouble of your own, such as a database that's down, disconnect instead of rejecting. An item may be sent more than once, so a lookup has to be safe to repeat.
 
+## What the relay has to guess
+It fits a line, a fixed cost plus a cost for each item, to a worker's last 32 batches. The rules below say who is expected to be in time. A hold is more cautious: it allows for a larger batch being slower in proportion, and for a smaller one being no quicker.
+
+**A size that it has never tried** is expected to be on that line. Until a worker has answered two sizes there's no line, so one more item is taken to be free, and a batch that's larger still to be slower in proportion. This stops working:
+- If a worker gets much slower above some size, or its small batches are too noisy to show the cost of an item. Its first large batch may then be late as a whole. Give such a worker a lower limit.
+- If a new worker's first deadlines leave no time for one cautious batch before the rest. Some of those requests time out.
+
 ## What's proved, and what's tested
 **Proved:**
 - The batch that's put together for a worker never has more items than that worker's limit.

@@ -9,8 +9,9 @@ type Sample { size: Limit, time: Duration } where time >= 0s
 pub type Costs {
   pub readonly fixed: Duration = 0s,
   pub readonly per_item: Duration = 0s,
-  overrun: Duration = 0s,  // the most by which a sample took longer than those two say
-  smallest: Limit = 1,     // the range of the samples' sizes
+  has_slope: Bool = false,  // whether batches of two sizes have told those two apart
+  overrun: Duration = 0s,   // the most by which a sample took longer than those two say
+  smallest: Limit = 1,      // the range of the samples' sizes
   largest: Limit = 1,
   samples: List<Sample> = [],
 }
@@ -29,7 +30,9 @@ pub fn Costs.record(edit self, size: Limit, time: Duration) {
   total_time = @samples.sum(sample => sample.time.micros()) * 1us
 
   // Batches that are all one size say nothing new about how their time divides.
-  @per_item = (slope(@samples) else @per_item).clamp(0s, total_time / total_size)
+  measured = slope(@samples)
+  if measured is not none { @has_slope = true }
+  @per_item = (measured else @per_item).clamp(0s, total_time / total_size)
   @fixed = (total_time - @per_item * total_size) / @samples.size
 
   @overrun = 0s
@@ -52,10 +55,21 @@ fn slope(samples: [Sample]) -> Duration? {
   if spread == 0 { none } else { (samples.size * products - sizes * times) / spread * 1us }
 }
 
-// How long to allow for a batch, which is 0s until the costs are known. The line is only trusted
-// between the sizes that were measured. A smaller batch may be no quicker, and a larger one may be
-// slower in proportion.
-pub fn Costs.time_for(self, size: Size) -> Duration {
+// How long a batch should take, which is 0s until the costs are known. This decides who can still
+// be in time. Too much caution there would keep batches small, and so would never be corrected.
+pub fn Costs.expected_time(self, size: Size) -> Duration {
+  claim result >= 0s
+
+  // With only one size to go by, the time may all be for the items. One more is still let in, so
+  // that a second size gets measured.
+  time = @fixed + @per_item * size + @overrun
+  if @has_slope or size <= @largest + 1 { time } else { time * size / @largest }
+}
+
+// How long to allow for a batch before making it wait, where caution loses nobody. The line is only
+// trusted between the sizes that were measured. A smaller batch may be no quicker, and a larger one
+// may be slower in proportion.
+pub fn Costs.cautious_time(self, size: Size) -> Duration {
   claim result >= 0s
 
   time = @fixed + @per_item * size.clamp(@smallest, @largest) + @overrun

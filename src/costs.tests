@@ -6,7 +6,7 @@ test "two sizes are enough to tell the costs apart" {
   var costs = Costs()
   learn(edit costs, [1, 50], 20ms, 100us)
   expect costs.fixed == 20ms and costs.per_item == 100us
-  expect costs.time_for(30) == 23ms
+  expect costs.cautious_time(30) == 23ms
 }
 
 test "the costs follow a worker that changes" {
@@ -23,6 +23,18 @@ test "a long run of full batches doesn't erase the cost for each item" {
   expect costs.fixed == 20ms and costs.per_item == 100us
 }
 
+test "the line is followed to sizes that haven't been tried" {
+  var costs = Costs()
+  learn(edit costs, [2, 3], 100ms, 100us)
+  expect costs.expected_time(1) == 100_100us and costs.expected_time(50) == 105ms
+}
+
+test "with one size to go by, one more item is free, and any more cost in proportion" {
+  var costs = Costs()
+  learn(edit costs, [2, 2], 100ms, 0s)
+  expect [1, 2, 3, 4].map(size => costs.expected_time(size)) == [100ms, 100ms, 100ms, 200ms]
+}
+
 type Micros = Int where 0 <= it <= 30_000_000
 
 test "a steady worker is allowed enough time, even for a size that it's never had" (
@@ -34,7 +46,7 @@ test "a steady worker is allowed enough time, even for a size that it's never ha
 ) {
   var costs = Costs()
   learn(edit costs, [first] + others, fixed * 1us, per_item * 1us)
-  expect costs.time_for(size) >= (fixed + per_item * size) * 1us
+  expect costs.cautious_time(size) >= (fixed + per_item * size) * 1us
 }
 
 test "an erratic worker is allowed as long as any recent batch took" (
@@ -43,5 +55,5 @@ test "an erratic worker is allowed as long as any recent batch took" (
   var costs = Costs()
   for (size, time) in batches { costs.record(size, time * 1us) }
   expect costs.fixed >= 0s and costs.per_item >= 0s
-  for (size, time) in batches.last_items(32) { expect costs.time_for(size) >= time * 1us }
+  for (size, time) in batches.last_items(32) { expect costs.cautious_time(size) >= time * 1us }
 }

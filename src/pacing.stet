@@ -29,13 +29,13 @@ pub fn next_move(backlog: Backlog, limit: Limit, costs: Costs) -> Move {
       and backlog.waiting is some(waiting)
       and waiting.size < limit
       and delay > 0s
-      and delay + costs.time_for(waiting.size + 1) < waiting.time_left
+      and delay + costs.cautious_time(waiting.size + 1) < waiting.time_left
   }
 
   // A batch of waiting lookups is expected to meet all of their deadlines.
   claim if result is :send_waiting {
     backlog.waiting is some(waiting)
-      and costs.time_for(min(waiting.size, limit)) <= waiting.time_left
+      and costs.expected_time(min(waiting.size, limit)) <= waiting.time_left
   }
 
   waiting = backlog.waiting else {
@@ -46,19 +46,19 @@ pub fn next_move(backlog: Backlog, limit: Limit, costs: Costs) -> Move {
   // Under overload the earliest deadline is always about to pass. A worker that kept going after it
   // would be too late for everyone, so it's saved for those whom it can still serve.
   size = min(waiting.size, limit)
-  if costs.time_for(size) > waiting.time_left { return :pass_over }
+  if costs.expected_time(size) > waiting.time_left { return :pass_over }
 
   // A worker that hasn't been timed might need all the time there is.
   can_grow = size < limit and costs.is_known()
   delay = if can_grow { slack(size + 1, waiting.time_left, costs) } else { 0s }
-  spare_time = waiting.time_left - costs.time_for(size)
+  spare_time = waiting.time_left - costs.cautious_time(size)
 
   if backlog.half is some(half) {
-    fits_first = delay > 0s and costs.time_for(min(half.size, limit)) <= spare_time
+    fits_first = delay > 0s and costs.cautious_time(min(half.size, limit)) <= spare_time
     if fits_first or half.time_left <= waiting.time_left { :send_half } else { :send_waiting }
   } else if backlog.late_count > 0 {
     // In a small batch of their own, or with luck, these may be in time after all.
-    fits_first = delay > 0s and costs.time_for(min(backlog.late_count, limit)) <= spare_time
+    fits_first = delay > 0s and costs.cautious_time(min(backlog.late_count, limit)) <= spare_time
     if fits_first { :send_late } else { :send_waiting }
   } else if delay > 0s {
     :hold(delay)
@@ -70,10 +70,10 @@ pub fn next_move(backlog: Backlog, limit: Limit, costs: Costs) -> Move {
 // How much longer a batch can wait. If it's rejected, finding one bad item takes two more batches
 // for each halving, and the good items should still be in time after that.
 fn slack(size: Size, time_left: Duration, costs: Costs) -> Duration {
-  var left = time_left - costs.time_for(size) - timer_margin, half = size
+  var left = time_left - costs.cautious_time(size) - timer_margin, half = size
   while half > 1 and left > 0s {
     half = half.ceil_div(2)
-    left -= costs.time_for(half) * 2
+    left -= costs.cautious_time(half) * 2
   }
 
   left
@@ -84,7 +84,7 @@ fn slack(size: Size, time_left: Duration, costs: Costs) -> Duration {
 pub fn rank(backlog: Backlog, limit: Limit, costs: Costs) -> (Bool, Duration) {
   group = backlog.half else backlog.waiting else Group { size: 1, time_left: forever }
   size = group.size.clamp(1, limit)
-  time = costs.time_for(size)
+  time = costs.expected_time(size)
   (time > group.time_left, time / size)
 }
 
@@ -93,5 +93,5 @@ pub fn rank(backlog: Backlog, limit: Limit, costs: Costs) -> (Bool, Duration) {
 pub fn can_relieve(waiting: Group, time_until_free: Duration, limit: Limit, costs: Costs) -> Bool {
   time_until_free > 0s
     and waiting.size <= limit
-    and time_until_free + costs.time_for(waiting.size) <= waiting.time_left
+    and time_until_free + costs.expected_time(waiting.size) <= waiting.time_left
 }

@@ -53,6 +53,13 @@ test "which worker is better depends on the batch's size and its deadline" {
   expect rank(waiting(20, 30ms), 2, nimble) < rank(waiting(20, 30ms), 50, bulk)
 }
 
+test "a worker that has only had small batches can be chosen, or waited for, for a large one" {
+  var costs = Costs()
+  for size in [1, 2] { costs.record(size, 100ms + 100us * size) }
+  expect rank(waiting(40, 1s), 50, costs) < rank(waiting(40, 1s), 50, learned(0s, 20ms))
+  expect can_relieve(Group { size: 40, time_left: 200ms }, 50ms, 50, costs)
+}
+
 test "a busy worker is only relied on if it isn't overdue, has room and would be in time" {
   costs = learned(10ms, 1ms)
   group = Group { size: 5, time_left: 20ms }

@@ -330,6 +330,18 @@ test "a worker that has time for every request answers them all" (seed: u64) {
   expect world.timeouts == []
 }
 
+test "batches grow even if a deadline leaves no time for two items at the cost of one each" {
+  var world = world_with(FakeWorker { ..bulk_worker, fixed: 100ms })
+  world.stream(100, 20ms, 205ms, i => "{i}")
+  expect world.count("ok") >= 90
+}
+
+test "a new worker that turns out to be slow over each item isn't swamped by a burst" {
+  var world = world_with(FakeWorker { ..bulk_worker, fixed: 1ms, per_item: 20ms })
+  world.stream_with_burst(1, 0s, 500ms, burst_of(40))
+  expect world.count("ok") >= 22
+}
+
 test "a burst that's too much for the worker is served in part, and spares the other requests" {
   var world = world_with(FakeWorker { ..bulk_worker, fixed: 1ms, per_item: 20ms })
   world.stream_with_burst(60, 100ms, 500ms, burst_of(40))

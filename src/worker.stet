@@ -76,7 +76,7 @@ pub fn Worker.accept_rejection(edit self, number: Int) -> Batch? {
 
 // When its batch should be done, or none if it's free.
 pub fn Worker.expected_free_at(self) -> MonotonicTime? {
-  @batch.map(batch => batch.sent_at + @costs.time_for(batch.items.size))
+  @batch.map(batch => batch.sent_at + @costs.expected_time(batch.items.size))
 }
 
 pub fn Worker.stats(self) -> WorkerStats {
