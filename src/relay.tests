@@ -356,6 +356,36 @@ test "a bad item in a burst doesn't make the others late" {
   expect world.count("ok") == 159 and world.count("invalid") == 1
 }
 
+// Returns a world whose worker is free, and has been timed on batches of two sizes.
+fn world_with_trained(worker: FakeWorker) -> World {
+  var world = world_with(worker)
+  for i in 0..=worker.limit { world.ask_for("training{i}", 1m) }
+  world.pass(1m)
+  world
+}
+
+test "a request that was passed over goes with the next batch that has room and time for it" {
+  var world = world_with_trained(FakeWorker { ..bulk_worker, fixed: 100ms })
+
+  // Its last 5% is too little to plan for, but it's enough to be in time.
+  world.ask_for("first", 150ms)
+  world.ask_for("tight", 205ms)
+  world.ask_for("other", 300ms)
+  world.pass(1s)
+  expect world.timeouts == []
+}
+
+test "requests that were passed over don't make each other late" {
+  var world = world_with_trained(FakeWorker { ..bulk_worker, fixed: 1ms, per_item: 20ms })
+  world.ask_for("first", 30ms)
+  for i in 0..30 { world.ask_for("patient{i}", 1m) }
+  for tag in burst_of(40) { world.ask_for(tag, 500ms) }
+  world.pass(1m)
+
+  // There's time for 22 of the burst after the first batch, with 5% to spare.
+  expect world.timeouts.size == 18
+}
+
 test "a caller over its quota, or a relay short of memory, gets busy" {
   var world = new_world(2)
   question = Question { kind: "users", payload: "a" }
