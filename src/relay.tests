@@ -1,8 +1,14 @@
-// These tests play callers and workers against a Relay, and judge it only by its messages.
+// These tests play callers and workers against a Relay, and judge it only by its messages and by
+// the costs that it has learned.
 import random
 import ./protocol { Item, Message, Question }
 
-data OpenRequest { question: Question, deadline: MonotonicTime, is_canceled: Bool = false }
+data OpenRequest {
+  question: Question,
+  deadline: MonotonicTime,
+  margin: Duration,  // the 5% of its time that's kept spare
+  is_canceled: Bool = false,
+}
 
 // It rejects any batch with a payload that starts with "bad", and otherwise takes a steady time.
 data FakeWorker {
@@ -25,6 +31,7 @@ data World {
   endings: Map<Text, Int> = Map(),
   timeouts: List<Name> = [],  // their tags
   batch_count: Int = 0,
+  sent: Set<Question> = Set(),  // those whose latest lookup has gone to a worker
 }
 
 fn new_world(caller_count: Int) -> World {
@@ -40,7 +47,16 @@ fn answer_to(question: Question) -> Text { "{question.kind}/{question.payload}" 
 fn World.count(self, ending: Str) -> Int { @endings.get(ending) else 0 }
 
 fn World.ask(edit self, request: RequestId, question: Question, time_allowed: Duration) {
-  @open[request] = OpenRequest { question, deadline: @now + time_allowed }
+  if @sent.has(question) and @open.all((_, open) => open.question != question) {
+    _ = @sent.swap_remove(question)
+  }
+
+  @open[request] = OpenRequest {
+    question,
+    deadline: @now + time_allowed,
+    margin: time_allowed / 20,
+  }
+
   @relay.ask(request.caller, Ask { tag: request.tag, question, time_allowed }, true, @now)
   @deliver()
 }
@@ -106,13 +122,21 @@ fn World.pass(edit self, time: Duration) {
 
 // Reads the outboxes that the relay says to, and checks each message against the rules.
 fn World.deliver(edit self) {
-  var dismissed = List<ConnectionId>()
+  var dismissed = List<ConnectionId>(), given_new_work = List<ConnectionId>()
   for id in @relay.outboxes.take_to_wake() {
     while @relay.outboxes.has_messages(id) {
       for message in @relay.outboxes.take_messages(id) {
         match message {
           :reply(tag, outcome) => @check_reply(RequestId { caller: id, tag }, outcome)
-          :batch(number, items) => @check_batch(id, number, items)
+          :batch(number, items) => {
+            @check_batch(id, number, items)
+
+            // A half has nothing new in it, and any other batch has nothing old.
+            new_count = items.count(item => not @sent.has(item.question.value))
+            expect new_count == 0 or new_count == items.size
+            if new_count > 0 { given_new_work.push(id) }
+            @sent.extend(items.map(item => item.question.value))
+          }
           :error(_) => dismissed.push(id)
           :stats(_) => panic("nobody asked for stats")
         }
@@ -120,6 +144,7 @@ fn World.deliver(edit self) {
     }
   }
 
+  for id in given_new_work { @check_who_was_taken(id) }
   for id in dismissed {
     expect @workers[id].done_at is some(at) and at > @now
     @drop_worker(id)
@@ -153,6 +178,39 @@ fn World.check_batch(edit self, id: ConnectionId, number: Int, items: [Item]) {
   worker.has_bad_item = items.any(item => is_bad(item.question))
   worker.done_at = @now + worker.fixed + worker.per_item * items.size
   @batch_count += 1
+}
+
+// Checks a batch that has just left, and isn't a half, against the learned costs.
+fn World.check_who_was_taken(self, id: ConnectionId) {
+  worker = @workers[id]
+  costs = @relay.workers.at(id).costs
+  done_if_alone = @now + costs.expected_time(1)
+  done = @now + costs.expected_time(worker.owed.size)
+  done_with_one_more = @now + costs.expected_time(worker.owed.size + 1)
+
+  by_question = @open.values().group_by(open => copy open.question)
+  var has_room = worker.owed.size < worker.limit
+  for item in worker.owed {
+    requests = by_question[item.question.value]
+
+    // No item is made late by the others.
+    if requests.any(open => open.deadline >= done_if_alone) {
+      expect requests.any(open => open.deadline >= done)
+    }
+
+    // One more has to leave everyone in time, and with the margin that they have.
+    has_room = has_room and requests.all(open => {
+      open.deadline >= done_with_one_more
+        and not (done <= open.deadline - open.margin < done_with_one_more)
+    })
+  }
+
+  if not has_room { return }
+  for _, open in @open {
+    if open.question.kind == worker.kind and not @sent.has(open.question) {
+      expect open.deadline < done_with_one_more  // Otherwise it was left behind.
+    }
+  }
 }
 
 fn World.take_random_step(edit self, edit rng: random.Rng) {
@@ -384,6 +442,32 @@ test "requests that were passed over don't make each other late" {
 
   // There's time for 22 of the burst after the first batch, with 5% to spare.
   expect world.timeouts.size == 18
+}
+
+// What this checks is in `check_who_was_taken`.
+test "under mixed deadlines, a batch takes all that it can without making anyone late" (seed: u64) {
+  var world = new_world(1), rng = random.new(seed)
+  for _ in 0..=rng.below(2) {
+    fixed = [1ms, 30ms, 100ms][rng.below(3)]
+    per_item = [0s, 1ms, 20ms][rng.below(3)]
+    world.add_worker(FakeWorker { kind: "users", limit: 1 + rng.below(20), fixed, per_item })
+  }
+
+  payload_count = [10, 1_000][rng.below(2)]
+  for i in 0..150 {
+    payload = if rng.below(100) == 0 { "bad" } else { "{rng.below(payload_count)}" }
+    deadline = (1 + rng.below([100, 400, 3_000][rng.below(3)])) * 1ms
+    caller = world.callers[0]
+    world.ask(RequestId { caller, tag: "t{i}" }, Question { kind: "users", payload }, deadline)
+    if rng.below(8) == 0 {
+      world.cancel(RequestId { caller, tag: "t{i - rng.below(10)}" })
+    }
+
+    if rng.below(4) == 0 { world.pass(rng.below(100) * 1ms) }
+  }
+
+  world.pass(3s)
+  expect world.open.is_empty()
 }
 
 test "a caller over its quota, or a relay short of memory, gets busy" {
