@@ -1,5 +1,11 @@
 # Notes
 
+## Open questions about the spec
+- **Should a batch be cut down for a request that was passed over, but shares a lookup that's in it?**
+  It isn't: the batch goes for the others who share that lookup, and the urgent one may be late, as
+  it would have been unsent. Rule 8 could be read to forbid that. But an overloaded worker would then
+  get small batches whenever requests are shared, and serve far fewer.
+
 ## Rules that must always hold
 1. I only receive the answer to my own request.
 2. My good request is never reported as invalid because of someone else's bad one.
@@ -7,6 +13,9 @@
 4. My worker is never sent more items than its limit.
 5. While I stay connected, each of my requests gets exactly one reply, by its deadline.
 6. The relay never holds my request so long that a free worker can't answer it in time.
+7. My request doesn't time out unsent while batches leave that had room for it and, by the learned
+   costs, could have carried it with everyone in time. Halves are the exception.
+8. Taking my request along doesn't, by the learned costs, make another one in that batch late.
 
 ## Other rules
 - A hold leaves time to find one bad item, so that its neighbors don't time out. That makes batches
@@ -20,9 +29,10 @@
 - A worker gets its first batches at once, until it has answered one in full. After that its costs
   come from the last 32 that it answered in full.
 - Batches are planned to be done with 5% of each request's time to spare, and a hold ends a further
-  20 ms early.
-- The earliest deadlines go first. One that its batch would miss is passed over, and is only tried
-  when a worker has time to spare.
+  20 ms early. A request may use up its own 5% to go along with a batch, but nobody else's.
+- The earliest deadlines go first. One that its batch would miss is passed over. Those fill the
+  room in later batches, latest deadline first, and get a batch of their own when a worker has time to
+  spare. Any that seem too late even for a batch of one are only tried then, and after the others.
 - Of the free workers that would be in time, the one that spends least on each item gets the batch.
   If none would, the batch waits for a busy worker that could take all of it in time.
 - The halves of a failed batch are never held, and no new request is added to them, unless it's

@@ -10,9 +10,9 @@ fn Relay.dispatch(edit self, kind: Name, now: MonotonicTime) {
     id = choose_worker(crew, @workers, backlog) else break
     worker = @workers.at(id)
     lookups = match pacing.next_move(backlog, worker.limit, worker.costs) {
-      :send_waiting => lane.take_waiting(worker.limit)
+      :send_waiting => lane.take_waiting(worker.limit, worker.costs, now)
       :send_half => lane.take_half(worker.limit)
-      :send_late => lane.take_late(worker.limit)
+      :send_late => lane.take_late(worker.limit, worker.costs, now)
       :pass_over => {
         // A free worker that's too slow mustn't take work that a quicker one could soon do.
         if relief_time(crew, @workers, backlog, now) is some(time) { return @holds.set(kind, time) }

@@ -1,12 +1,29 @@
 // The lookups of one kind, and the order in which they go to workers.
-import shared_state { KeyQueue, PriorityQueue, Table, Visitor }
+import shared_state { PriorityQueue, Table, Visitor }
 import ./book { RequestId }
+import ./costs { Costs }
 import ./pacing { Backlog, Group }
 import ./protocol { LookupId }
 import ./schedule { Schedule }
 
+// Batches are planned for the earlier of the two, but meeting the other is still worthwhile.
+pub data Deadline { planned: MonotonicTime, actual: MonotonicTime }
+
+Deadline is Ordered
+
+// Orders deadlines from the latest to the earliest.
+data LatestFirst { rank: Duration, deadline: Deadline }
+
+LatestFirst is Ordered
+
+fn LatestFirst.new(deadline: Deadline) -> LatestFirst {
+  LatestFirst { rank: MonotonicTime.distant_future() - deadline.actual, deadline }
+}
+
+// Each of a lookup's requests is in one of its two schedules.
 type Entry {
-  deadlines: Schedule<RequestId> = Schedule(),  // of its requests that haven't been passed over
+  deadlines: Schedule<RequestId, Deadline> = Schedule(),
+  passed_over: Schedule<RequestId, LatestFirst> = Schedule(),
   lone_losses: Int = 0,
 }
 
@@ -20,8 +37,8 @@ Half is Ordered
 // `late` if one of its requests has been passed over, and in `waiting` if one hasn't.
 pub type Lane {
   entries: Table<LookupId, Entry> = Table(),
-  waiting: Schedule<LookupId> = Schedule(),  // by the earliest deadline of each
-  late: KeyQueue<LookupId> = KeyQueue(),     // newest first, as those have the best chance
+  waiting: Schedule<LookupId> = Schedule(),            // by the earliest deadline of each
+  late: Schedule<LookupId, LatestFirst> = Schedule(),  // as those have the best chance
   halves: PriorityQueue<Half> = PriorityQueue(),
 }
 
@@ -30,15 +47,18 @@ pub fn Lane.new() -> Lane { Lane {} }
 pub fn Lane.visit_tables(edit self, edit visitor: Visitor) {
   @entries.visit_with_rows(edit visitor, Entry.visit_tables)
   @waiting.visit_tables(edit visitor)
-  @late.visit(edit visitor)
+  @late.visit_tables(edit visitor)
   @halves.visit(edit visitor)
 }
 
-fn Entry.visit_tables(edit self, edit visitor: Visitor) { @deadlines.visit_tables(edit visitor) }
+fn Entry.visit_tables(edit self, edit visitor: Visitor) {
+  @deadlines.visit_tables(edit visitor)
+  @passed_over.visit_tables(edit visitor)
+}
 
 pub fn Lane.is_empty(self) -> Bool { @entries.is_empty() }
 
-pub fn Lane.add_request(edit self, lookup: LookupId, request: RequestId, deadline: MonotonicTime) {
+pub fn Lane.add_request(edit self, lookup: LookupId, request: RequestId, deadline: Deadline) {
   needs_place = not @entries.has(lookup) or @is_queued(lookup)
   @entries.get_or_insert(lookup, Entry {}).deadlines.set(request, deadline)
   if needs_place { @enqueue(lookup) }
@@ -46,7 +66,9 @@ pub fn Lane.add_request(edit self, lookup: LookupId, request: RequestId, deadlin
 
 // Drops a request's deadline from a lookup that's still wanted.
 pub fn Lane.remove_request(edit self, lookup: LookupId, request: RequestId) {
-  @entries.at_to_edit(lookup).deadlines.remove(request)
+  edit entry = @entries.at_to_edit(lookup)
+  entry.deadlines.remove(request)
+  entry.passed_over.remove(request)
   if @is_queued(lookup) { @enqueue(lookup) }
 }
 
@@ -59,9 +81,12 @@ pub fn Lane.remove_lookup(edit self, lookup: LookupId) {
 // its lookup keep their own places.
 pub fn Lane.pass_over(edit self) {
   lookup = @waiting.first_key() else panic("nothing is waiting")
-  request = @entries.at(lookup).deadlines.first_key() else panic("a waiting lookup has a deadline")
-  @remove_request(lookup, request)
-  @mark_late(lookup)
+  edit entry = @entries.at_to_edit(lookup)
+  request = entry.deadlines.first_key() else panic("a waiting lookup has a request")
+  deadline = entry.deadlines.first_time() else panic("a waiting lookup has a deadline")
+  entry.deadlines.remove(request)
+  entry.passed_over.set(request, LatestFirst(deadline))
+  @enqueue(lookup)
 }
 
 // Notes that a worker was lost while it had only this lookup, and returns how often that's
@@ -103,8 +128,13 @@ pub fn Lane.take_half(edit self, limit: Size) -> List<LookupId> {
   taken
 }
 
-// Takes the lookups with the earliest deadlines.
-pub fn Lane.take_waiting(edit self, limit: Size) -> List<LookupId> {
+// Takes the lookups with the earliest deadlines, and any others that can go along.
+pub fn Lane.take_waiting(
+  edit self,
+  limit: Size,
+  costs: Costs,
+  now: MonotonicTime,
+) -> List<LookupId> {
   claim result.size <= limit
 
   var taken = List<LookupId>()
@@ -113,19 +143,59 @@ pub fn Lane.take_waiting(edit self, limit: Size) -> List<LookupId> {
     taken.push(lookup)
   }
 
-  taken
+  @fill(taken, limit, costs, now)
 }
 
-pub fn Lane.take_late(edit self, limit: Size) -> List<LookupId> {
+// Takes as many as can be in time of the lookups that were passed over, and any others that can go
+// along. If none can be, they're all tried, since the worker may be quicker than expected.
+pub fn Lane.take_late(edit self, limit: Size, costs: Costs, now: MonotonicTime) -> List<LookupId> {
   claim result.size <= limit
 
   var taken = List<LookupId>()
-  while taken.size < limit and @late.first() is some(lookup) {
+  if @late.first_time() is some(latest) and now + costs.expected_time(1) <= latest.deadline.actual {
+    return @fill(taken, limit, costs, now)
+  }
+
+  while taken.size < limit and @late.first_key() is some(lookup) {
     @dequeue(lookup)
     taken.push(lookup)
   }
 
   taken
+}
+
+// Adds lookups to a batch for as long as everyone stays in time. If the latest of those that were
+// passed over can't go, none of them can. Any that are still waiting have time to spare.
+fn Lane.fill(
+  edit self,
+  take taken: List<LookupId>,
+  limit: Size,
+  costs: Costs,
+  now: MonotonicTime,
+) -> List<LookupId> {
+  claim result.size <= max(old taken.size, limit)
+
+  var batch = pacing.batch_of(taken.size, taken.flat_map(lookup => @times_left(lookup, now)), costs)
+  for is_late in [true, false] {
+    while taken.size < limit {
+      lookup = (if is_late { @late.first_key() } else { @waiting.first_key() }) else break
+      batch = pacing.take_along(batch, @times_left(lookup, now), costs) else break
+      @dequeue(lookup)
+      taken.push(lookup)
+    }
+  }
+
+  taken
+}
+
+// The time until each deadline that a batch with this lookup should try to meet. Of the requests
+// that haven't been passed over, the most urgent stands for the rest.
+fn Lane.times_left(self, lookup: LookupId, now: MonotonicTime) -> List<Duration> {
+  entry = @entries.at(lookup)
+  var deadlines = List<Deadline>()
+  if entry.deadlines.first_time() is some(deadline) { deadlines.push(deadline) }
+  entry.passed_over.each_time(late => deadlines.push(late.deadline))
+  deadlines.flat_map(deadline => [deadline.planned - now, deadline.actual - now])
 }
 
 fn Lane.is_queued(self, lookup: LookupId) -> Bool { @waiting.has(lookup) or @late.has(lookup) }
@@ -135,12 +205,13 @@ fn Lane.enqueue(edit self, lookup: LookupId) {
     @waiting.set(lookup, deadline)
   } else {
     @waiting.remove(lookup)
-    @mark_late(lookup)
   }
-}
 
-fn Lane.mark_late(edit self, lookup: LookupId) {
-  if not @late.has(lookup) { @late.push_front(lookup) }
+  if @entries.at(lookup).passed_over.first_time() is some(latest) {
+    @late.set(lookup, latest)
+  } else {
+    @late.remove(lookup)
+  }
 }
 
 fn Lane.dequeue(edit self, lookup: LookupId) {
@@ -149,7 +220,7 @@ fn Lane.dequeue(edit self, lookup: LookupId) {
 }
 
 fn Lane.earliest_deadline(self, lookup: LookupId) -> MonotonicTime? {
-  @entries.at(lookup).deadlines.first_time()
+  @entries.at(lookup).deadlines.first_time()?.planned
 }
 
 fn Lane.still_wanted(self, lookups: [LookupId]) -> List<LookupId> {

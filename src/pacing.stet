@@ -79,6 +79,44 @@ fn slack(size: Size, time_left: Duration, costs: Costs) -> Duration {
   left
 }
 
+// Describes a batch by the earliest deadline that it's expected to meet. One that it would miss
+// anyway is no reason to keep it small.
+pub fn batch_of(size: Size, times_left: [Duration], costs: Costs) -> Group {
+  claim result.size == size
+  claim result.time_left == forever
+    or (times_left.has(result.time_left) and result.time_left >= costs.expected_time(size))
+  claim every time_left in times_left {
+    time_left < costs.expected_time(size) or result.time_left <= time_left
+  }
+
+  time = costs.expected_time(size)
+  Group { size, time_left: times_left.filter(time_left => time_left >= time).min() else forever }
+}
+
+// Adds a lookup to a batch, given the time that's left until each of its deadlines. Returns none if
+// it has to stay behind.
+pub fn take_along(batch: Group, times_left: [Duration], costs: Costs) -> Group? {
+  // It only stays behind if it would be late, or would make the batch late.
+  claim (result is none)
+    == (costs.expected_time(batch.size + 1) > batch.time_left
+      or times_left.all(time_left => costs.expected_time(batch.size + 1) > time_left))
+
+  // The deadlines that were met still are, and the newcomer's are kept from now on.
+  claim if result is some(larger) {
+    larger.size == batch.size + 1
+      and costs.expected_time(larger.size) <= larger.time_left <= batch.time_left
+      and (larger.time_left == batch.time_left or times_left.has(larger.time_left))
+      and every time_left in times_left {
+        time_left < costs.expected_time(larger.size) or larger.time_left <= time_left
+      }
+  }
+
+  time = costs.expected_time(batch.size + 1)
+  if time > batch.time_left { return none }
+  earliest = try times_left.filter(time_left => time_left >= time).min()
+  Group { size: batch.size + 1, time_left: min(batch.time_left, earliest) }
+}
+
 // Of the free workers, the one with the lowest rank is used: first those that would be in time, and
 // then whichever spends least on each item. One that hasn't been timed gets its turn first.
 pub fn rank(backlog: Backlog, limit: Limit, costs: Costs) -> (Bool, Duration) {

@@ -4,7 +4,7 @@ part dispatch
 import shared_state { Table, Visitor }
 import ./book { Book, RequestId }
 import ./halving
-import ./lane { Lane }
+import ./lane { Deadline, Lane }
 import ./outboxes { ConnectionId, Outboxes }
 import ./pacing { Backlog }
 import ./protocol { Ask, Limit, LookupId, Name, Outcome, Violation }
@@ -72,8 +72,12 @@ pub fn Relay.ask(edit self, caller: ConnectionId, ask: Ask, has_memory: Bool, no
   request = RequestId { caller, tag: ask.tag }
   @deadlines.set(request, now + ask.time_allowed)
   lookup = @book.open(request, ask.question)
-  target = now + pacing.time_to_plan_for(ask.time_allowed)
-  @lanes.get_or_insert(ask.question.kind, Lane()).add_request(lookup, request, target)
+  deadline = Deadline {
+    planned: now + pacing.time_to_plan_for(ask.time_allowed),
+    actual: now + ask.time_allowed,
+  }
+
+  @lanes.get_or_insert(ask.question.kind, Lane()).add_request(lookup, request, deadline)
   @dispatch(ask.question.kind, now)
 }
 

@@ -440,8 +440,24 @@ test "requests that were passed over don't make each other late" {
   for tag in burst_of(40) { world.ask_for(tag, 500ms) }
   world.pass(1m)
 
-  // There's time for 22 of the burst after the first batch, with 5% to spare.
-  expect world.timeouts.size == 18
+  // There's time for 22 of the burst after the first batch, with 5% to spare. That leaves 38
+  // ms, which is enough for one more.
+  expect world.timeouts.size == 17
+}
+
+test "taking others along doesn't make late the more urgent of two who share a lookup" {
+  var world = world_with_trained(FakeWorker { ..bulk_worker, fixed: 1ms, per_item: 20ms })
+  world.ask_for("first", 30ms)
+  for i in 0..30 { world.ask_for("patient{i}", 1m) }
+  world.ask_for("shared", 500ms)
+  world.ask(
+    RequestId { caller: world.callers[0], tag: "urgent" },
+    Question { kind: "users", payload: "shared" },
+    100ms,
+  )
+  for tag in burst_of(10) { world.ask_for(tag, 490ms) }
+  world.pass(1m)
+  expect world.timeouts == []
 }
 
 // What this checks is in `check_who_was_taken`.

@@ -2,12 +2,14 @@
 import shared_state { PriorityQueue, Table, Visitor }
 
 // `order` may also have stale entries, which no longer match `times`. Its first one is never stale.
-pub type Schedule<K: Key + Ordered + Copy + Owned> {
-  times: Table<K, MonotonicTime> = Table(),
-  order: PriorityQueue<(MonotonicTime, K)> = PriorityQueue(),
+pub type Schedule<K: Key + Ordered + Copy + Owned, T: Ordered + Plain = MonotonicTime> {
+  times: Table<K, T> = Table(),
+  order: PriorityQueue<(T, K)> = PriorityQueue(),
 }
 
-pub fn Schedule.new<K: Key + Ordered + Copy + Owned>() -> Schedule<K> { Schedule {} }
+pub fn Schedule.new<K: Key + Ordered + Copy + Owned, T: Ordered + Plain>() -> Schedule<K, T> {
+  Schedule {}
+}
 
 pub fn Schedule.visit_tables(edit self, edit visitor: Visitor) {
   @times.visit(edit visitor)
@@ -18,20 +20,23 @@ pub fn Schedule.size(self) -> Size { @times.size() }
 
 pub fn Schedule.has(self, key: K) -> Bool { @times.has(key) }
 
-pub fn Schedule.first_time(self) -> MonotonicTime? { (try @order.first()).0 }
+pub fn Schedule.first_time(self) -> T? { (try @order.first()).0 }
 
 // Of keys with the same time, the smallest comes first.
 pub fn Schedule.first_key(self) -> K? { (try @order.first()).1 }
 
+// Calls `visit` with each time, in no particular order.
+pub fn Schedule.each_time(self, visit: fn(T)) { @times.each((_, time) => visit(time)) }
+
 // Removes and returns the first key, if its time has come.
-pub fn Schedule.pop_due(edit self, now: MonotonicTime) -> K? {
+pub fn Schedule.pop_due(edit self, now: T) -> K? {
   if (try @first_time()) > now { return none }
   key = try @first_key()
   @remove(key)
   key
 }
 
-pub fn Schedule.set(edit self, key: K, time: MonotonicTime) {
+pub fn Schedule.set(edit self, key: K, time: T) {
   if @times.get(key) == time { return }
   @times.put(key, time)
   @order.push((time, key))

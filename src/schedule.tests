@@ -3,7 +3,7 @@ type Step = set(key: Small, seconds: Small) | remove(key: Small) | pop_due(secon
 
 test "a schedule agrees with a plain list" (steps: List<Step>) {
   start = Clock.monotonic()
-  var schedule = Schedule.new<Int>(), model = List<(MonotonicTime, Int)>()
+  var schedule = Schedule.new<Int, MonotonicTime>(), model = List<(MonotonicTime, Int)>()
   for step in steps {
     match step {
       :set(key, seconds) => {
@@ -31,7 +31,7 @@ test "a schedule agrees with a plain list" (steps: List<Step>) {
 
 test "keys that come and go behind an early one leave nothing behind" {
   now = Clock.monotonic()
-  var schedule = Schedule.new<Int>()
+  var schedule = Schedule.new<Int, MonotonicTime>()
   schedule.set(0, now)
   for key in 1..1_000 {
     schedule.set(key, now + 1h)
