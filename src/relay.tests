@@ -10,12 +10,15 @@ data OpenRequest {
   is_canceled: Bool = false,
 }
 
-// It rejects any batch with a payload that starts with "bad", and otherwise takes a steady time.
+// It rejects any batch with a payload that starts with "bad", and otherwise takes a steady time,
+// but for the slow batches.
 data FakeWorker {
   kind: Name,
   limit: Limit,
   fixed: Duration,
   per_item: Duration,
+  slow_batches: List<Int> = [],  // their numbers
+  slow_by: Duration = 0s,
   batch_number: Int = 0,
   owed: List<Item> = [],
   has_bad_item: Bool = false,
@@ -30,6 +33,7 @@ data World {
   callers: List<ConnectionId> = [],
   endings: Map<Text, Int> = Map(),
   timeouts: List<Name> = [],  // their tags
+  slow_batch_end: MonotonicTime? = none,
   batch_count: Int = 0,
   sent: Set<Question> = Set(),  // those whose latest lookup has gone to a worker
 }
@@ -176,7 +180,10 @@ fn World.check_batch(edit self, id: ConnectionId, number: Int, items: [Item]) {
   worker.batch_number = number
   worker.owed = items
   worker.has_bad_item = items.any(item => is_bad(item.question))
-  worker.done_at = @now + worker.fixed + worker.per_item * items.size
+  is_slow = worker.slow_batches.has(number)
+  delay = if is_slow { worker.slow_by } else { 0s }
+  worker.done_at = @now + worker.fixed + worker.per_item * items.size + delay
+  if is_slow { @slow_batch_end = worker.done_at }
   @batch_count += 1
 }
 
@@ -386,6 +393,28 @@ test "a worker that has time for every request answers them all" (seed: u64) {
   var world = world_with(load.worker)
   world.stream_with_burst(1 + rng.below(60), load.interval, load.deadline, burst_of(rng.below(41)))
   expect world.timeouts == []
+}
+
+// Sends a stream of requests, and returns the tags of those that timed out though they were asked
+// after the slow batch had ended.
+fn World.stream_past_slow_batch(
+  edit self,
+  count: Int,
+  interval: Duration,
+  deadline: Duration,
+) -> List<Name> {
+  start = @now
+  @stream(count, interval, deadline, i => "{i}")
+  end = @slow_batch_end else panic("no batch was slow")
+  asked_after = List.filled_by(count, i => i).filter(i => start + interval * i >= end)
+  @timeouts.filter(tag => asked_after.any(i => tag == "t{i}"))
+}
+
+test "one slow batch only costs the few requests that it delayed" {
+  worker = FakeWorker { ..bulk_worker, fixed: 200ms, per_item: 1ms }
+  var world = world_with(FakeWorker { ..worker, slow_batches: [8], slow_by: 650ms })
+  expect world.stream_past_slow_batch(160, 50ms, 1s) == []
+  expect world.timeouts.size <= 5
 }
 
 test "batches grow even if a deadline leaves no time for two items at the cost of one each" {
