@@ -417,6 +417,19 @@ test "one slow batch only costs the few requests that it delayed" {
   expect world.timeouts.size <= 5
 }
 
+test "a worker that has time for every request answers all that come after a slow batch" (
+  seed: u64,
+) {
+  var rng = random.new(seed)
+  load = draw_easy_load(edit rng)
+
+  // README.md leaves out a worker's first few batches. This one stays under the worker timeout.
+  slow_batches: List<Int> = [4 + rng.below(3)]
+  slow_by = min(load.deadline * rng.below(200) / 100, 8s)
+  var world = world_with(FakeWorker { ..load.worker, slow_batches, slow_by })
+  expect world.stream_past_slow_batch(300, load.interval, load.deadline) == []
+}
+
 test "batches grow even if a deadline leaves no time for two items at the cost of one each" {
   var world = world_with(FakeWorker { ..bulk_worker, fixed: 100ms })
   world.stream(100, 20ms, 205ms, i => "{i}")
