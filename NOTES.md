@@ -27,7 +27,7 @@
 - A shutdown doesn't wait for open requests. Callers get an `error` line, and have to ask again.
 - A request of a kind that has no worker waits for one, until its deadline.
 - A worker gets its first batches at once, until it has answered one in full. After that its costs
-  come from the last 32 that it answered in full.
+  come from the last 32 that it answered in full, and `stats` leaves out a one-off slow one too.
 - Batches are planned to be done with 5% of each request's time to spare, and a hold ends a further
   20 ms early. A request may use up its own 5% to go along with a batch, but nobody else's.
 - The earliest deadlines go first. One that its batch would miss is passed over. Those fill the

@@ -60,11 +60,15 @@ A worker begins with `worker KIND LIMIT TOKEN`, where the limit is 1 to 1,000 it
 For trouble of your own, such as a database that's down, disconnect instead of rejecting. An item may be sent more than once, so a lookup has to be safe to repeat.
 
 ## What the relay has to guess
-It fits a line, a fixed cost plus a cost for each item, to a worker's last 32 batches. The rules below say who is expected to be in time. A hold is more cautious: it allows for a larger batch being slower in proportion, and for a smaller one being no quicker.
+It fits a line, a fixed cost plus a cost for each item, to a worker's last 32 batches. The rules below say who is expected to be in time. A hold is more cautious: it allows for a larger batch being slower in proportion, for a smaller one being no quicker, and for any slow batch happening again.
 
 **A size that it has never tried** is expected to be on that line. Until a worker has answered two sizes there's no line, so one more item is taken to be free, and a batch that's larger still to be slower in proportion. This stops working:
 - If a worker gets much slower above some size, or its small batches are too noisy to show the cost of an item. Its first large batch may then be late as a whole. Give such a worker a lower limit.
 - If a new worker's first deadlines leave no time for one cautious batch before the rest. Some of those requests time out.
+
+**A slow batch** is taken for a one-off, and left out of the line, if it took over a quarter longer than both the line and the batches before it would suggest. Only one of the 32 can be left out. Batches are planned as if any other delay would happen every time. This stops working:
+- If a worker is slow twice in 32 batches. The second time is a surprise, and after it some requests may be passed over that could have been answered, until that batch is forgotten.
+- If the slow batch is one of a worker's first few, or much its largest. It may then look like a cost for each item, which keeps batches small until another large one shows otherwise.
 
 ## What's proved, and what's tested
 **Proved:**

@@ -4,45 +4,86 @@ import ./protocol { Limit }
 // Older batches are forgotten, so that the costs follow a worker that changes.
 const max_samples = 32
 
-type Sample { size: Limit, time: Duration } where time >= 0s
+// A surprise is a batch that was much slower than any of those before it had been.
+type Sample { size: Limit, time: Duration, is_surprise: Bool } where time >= 0s
 
+data Line { fixed: Duration, per_item: Duration, has_slope: Bool }
+  where fixed >= 0s and per_item >= 0s
+
+// All but `worst_overrun` and `samples` leave out a batch that's taken for a one-off.
 pub type Costs {
   pub readonly fixed: Duration = 0s,
   pub readonly per_item: Duration = 0s,
   has_slope: Bool = false,  // whether batches of two sizes have told those two apart
   overrun: Duration = 0s,   // the most by which a sample took longer than those two say
-  smallest: Limit = 1,      // the range of the samples' sizes
+  worst_overrun: Duration = 0s,
+  smallest: Limit = 1,  // the range of the samples' sizes
   largest: Limit = 1,
   samples: List<Sample> = [],
 }
-  claim @fixed >= 0s and @per_item >= 0s and @overrun >= 0s
+  claim @fixed >= 0s and @per_item >= 0s and @overrun >= 0s and @worst_overrun >= 0s
 
 pub fn Costs.new() -> Costs { Costs {} }
 
 pub fn Costs.is_known(self) -> Bool { not @samples.is_empty() }
 
-// Fits a line to the recent batches. Neither cost can be negative, however noisy they were.
+// Fits a line to the recent batches.
 pub fn Costs.record(edit self, size: Limit, time: Duration) {
   if @samples.size == max_samples { _ = @samples.remove(0) }
-  @samples.push(Sample { size, time })
+  is_surprise = is_much_slower(time, @fixed + @per_item * size + @worst_overrun)
+  @samples.push(Sample { size, time, is_surprise })
 
-  total_size = @samples.sum(sample => sample.size)
-  total_time = @samples.sum(sample => sample.time.micros()) * 1us
-
-  // Batches that are all one size say nothing new about how their time divides.
-  measured = slope(@samples)
-  if measured is not none { @has_slope = true }
-  @per_item = (measured else @per_item).clamp(0s, total_time / total_size)
-  @fixed = (total_time - @per_item * total_size) / @samples.size
+  // Batches that are all one size say nothing new about how their time divides. If only a one-off
+  // had another size, the old slope may have come from it, and isn't kept.
+  is_one_size = @samples.all(sample => sample.size == size)
+  old_slope: Duration? = if is_one_size and @has_slope { @per_item } else { none }
+  usual = without_one_off(@samples, fit(@samples, old_slope))
+  line = fit(usual, old_slope)
+  @fixed = line.fixed
+  @per_item = line.per_item
+  @has_slope = line.has_slope
 
   @overrun = 0s
-  @smallest = size
-  @largest = size
-  for sample in @samples {
-    @overrun = max(@overrun, sample.time - (@fixed + @per_item * sample.size))
+  @smallest = usual[0].size
+  @largest = usual[0].size
+  for sample in usual {
+    @overrun = max(@overrun, sample.time - line.at(sample.size))
     @smallest = min(@smallest, sample.size)
     @largest = max(@largest, sample.size)
   }
+
+  @worst_overrun = 0s
+  for sample in @samples {
+    @worst_overrun = max(@worst_overrun, sample.time - line.at(min(sample.size, @largest)))
+  }
+}
+
+fn Line.at(self, size: Size) -> Duration { @fixed + @per_item * size }
+
+// Neither cost can be negative, however noisy the samples were.
+fn fit(samples: [Sample], old_slope: Duration?) -> Line {
+  total_size = samples.sum(sample => sample.size)
+  total_time = samples.sum(sample => sample.time.micros()) * 1us
+  known_slope = slope(samples) else old_slope
+  per_item = (known_slope else 0s).clamp(0s, total_time / total_size)
+  fixed = (total_time - per_item * total_size) / samples.size
+  Line { fixed, per_item, has_slope: known_slope is not none }
+}
+
+fn is_much_slower(time: Duration, than: Duration) -> Bool { time > than * 5 / 4 }
+
+// Leaves out the surprise that's furthest above the line, if it's far above. A worker that has been
+// slow twice may well be slow again, so any other stays.
+fn without_one_off(samples: [Sample], line: Line) -> List<Sample> {
+  var usual = copy samples[..]
+  worst = samples.find_max_by(sample => (sample.is_surprise, sample.time - line.at(sample.size)))
+  if worst is some(at)
+      and samples[at].is_surprise
+      and is_much_slower(samples[at].time, line.at(samples[at].size)) {
+    _ = usual.remove(at)
+  }
+
+  usual
 }
 
 // The least-squares slope of time against size, or none if the sizes are all the same.
@@ -68,10 +109,10 @@ pub fn Costs.expected_time(self, size: Size) -> Duration {
 
 // How long to allow for a batch before making it wait, where caution loses nobody. The line is only
 // trusted between the sizes that were measured. A smaller batch may be no quicker, and a larger one
-// may be slower in proportion.
+// may be slower in proportion. Even a one-off may happen again.
 pub fn Costs.cautious_time(self, size: Size) -> Duration {
   claim result >= 0s
 
-  time = @fixed + @per_item * size.clamp(@smallest, @largest) + @overrun
+  time = @fixed + @per_item * size.clamp(@smallest, @largest) + @worst_overrun
   if size <= @largest { time } else { time * size / @largest }
 }

@@ -35,6 +35,37 @@ test "with one size to go by, one more item is free, and any more cost in propor
   expect [1, 2, 3, 4].map(size => costs.expected_time(size)) == [100ms, 100ms, 100ms, 200ms]
 }
 
+test "one slow batch isn't expected again, but a second one is" {
+  var costs = Costs()
+  learn(edit costs, [1, 5, 3, 3], 200ms, 1ms)
+  costs.record(3, 853ms)
+  expect costs.fixed == 200ms and costs.per_item == 1ms
+  expect costs.expected_time(3) == 203ms and costs.cautious_time(3) == 853ms
+
+  costs.record(3, 853ms)
+  expect costs.expected_time(3) == 853ms
+}
+
+test "a worker that's slow now and then is still allowed for when only one such batch is recent" {
+  var costs = Costs()
+  for _ in 0..2 {
+    for _ in 0..19 { costs.record(3, 203ms) }
+    costs.record(3, 853ms)
+  }
+
+  for _ in 0..31 { costs.record(3, 203ms) }
+  expect costs.expected_time(3) == 853ms
+  costs.record(3, 203ms)
+  expect costs.expected_time(3) == 203ms
+}
+
+test "a slow batch that was the only one of its size leaves no cost for each item behind" {
+  var costs = Costs()
+  costs.record(2, 852ms)
+  for _ in 0..40 { costs.record(1, 201ms) }
+  expect costs.expected_time(2) == 201ms
+}
+
 type Micros = Int where 0 <= it <= 30_000_000
 
 test "a steady worker is allowed enough time, even for a size that it's never had" (

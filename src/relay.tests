@@ -528,6 +528,13 @@ test "under mixed deadlines, a batch takes all that it can without making anyone
   expect world.open.is_empty()
 }
 
+test "an overloaded worker that's often slow is allowed for, and still does nearly all it can" {
+  slow_batches = List.filled_by(20, i => 5 * (i + 1))
+  var world = world_with(FakeWorker { ..bulk_worker, slow_batches, slow_by: 25ms })
+  world.stream(10_000, 100us, 100ms, i => "{i}")
+  expect world.count("ok") >= 2_600
+}
+
 test "a caller over its quota, or a relay short of memory, gets busy" {
   var world = new_world(2)
   question = Question { kind: "users", payload: "a" }
