@@ -4,7 +4,7 @@
 - **Should a batch be cut down for a request that was passed over, but shares a lookup that's in it?**
   It isn't: the batch goes for the others who share that lookup, and the urgent one may be late, as
   it would have been unsent. Rule 8 could be read to forbid that. But an overloaded worker would then
-  get small batches whenever requests are shared, and serve far fewer.
+  get small batches whenever requests are shared, and could serve far fewer.
 
 ## Rules that must always hold
 1. I only receive the answer to my own request.
@@ -29,7 +29,8 @@
 - A worker gets its first batches at once, until it has answered one in full. After that its costs
   come from the last 32 that it answered in full, and `stats` leaves out a one-off slow one too.
 - Batches are planned to be done with 5% of each request's time to spare, and a hold ends a further
-  20 ms early. A request may use up its own 5% to go along with a batch, but nobody else's.
+  20 ms early. They also allow for as much as the worker's recent batches overran its costs. A request
+  may use up its own margins to go along with a batch, but nobody else's.
 - The earliest deadlines go first. One that its batch would miss is passed over. Those fill the
   room in later batches, latest deadline first, and get a batch of their own when a worker has time to
   spare. Any that seem too late even for a batch of one are only tried then, and after the others.

@@ -66,8 +66,8 @@ It fits a line, a fixed cost plus a cost for each item, to a worker's last 32 ba
 - If a worker gets much slower above some size, or its small batches are too noisy to show the cost of an item. Its first large batch may then be late as a whole. Give such a worker a lower limit.
 - If a new worker's first deadlines leave no time for one cautious batch before the rest. Some of those requests time out.
 
-**A slow batch** is taken for a one-off, and left out of the line, if it took over a quarter longer than both the line and the batches before it would suggest. Only one of the 32 can be left out. Batches are planned as if any other delay would happen every time. This stops working:
-- If a worker is slow twice in 32 batches. The second time is a surprise, and after it some requests may be passed over that could have been answered, until that batch is forgotten.
+**A slow batch** is taken for a one-off, and left out of the line, if it took over a quarter longer than both the line and the batches before it would suggest. Only one of the 32 can be left out. Batches are planned as if any other delay would happen every time, but a request that the line alone says would be in time can still go along. This stops working:
+- If a worker is slow twice in 32 batches. The second time is a surprise, so that batch may be late as a whole. It also bends the line until it's forgotten, and some requests may time out that could have been answered.
 - If the slow batch is one of a worker's first few, or much its largest. It may then look like a cost for each item, which keeps batches small until another large one shows otherwise.
 
 ## What's proved, and what's tested

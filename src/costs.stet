@@ -14,8 +14,8 @@ data Line { fixed: Duration, per_item: Duration, has_slope: Bool }
 pub type Costs {
   pub readonly fixed: Duration = 0s,
   pub readonly per_item: Duration = 0s,
-  has_slope: Bool = false,  // whether batches of two sizes have told those two apart
-  overrun: Duration = 0s,   // the most by which a sample took longer than those two say
+  has_slope: Bool = false,              // whether batches of two sizes have told those two apart
+  pub readonly overrun: Duration = 0s,  // the most by which a sample took longer than those two say
   worst_overrun: Duration = 0s,
   smallest: Limit = 1,  // the range of the samples' sizes
   largest: Limit = 1,

@@ -11,6 +11,12 @@ pub data Deadline { planned: MonotonicTime, actual: MonotonicTime }
 
 Deadline is Ordered
 
+// An expected time includes the worker's overrun. A batch that's expected to take this long is
+// still in time if it has none, and that's a better chance than staying behind.
+fn Deadline.most_time_left(self, costs: Costs, now: MonotonicTime) -> Duration {
+  @actual - now + costs.overrun
+}
+
 // Orders deadlines from the latest to the earliest.
 data LatestFirst { rank: Duration, deadline: Deadline }
 
@@ -152,7 +158,8 @@ pub fn Lane.take_late(edit self, limit: Size, costs: Costs, now: MonotonicTime) 
   claim result.size <= limit
 
   var taken = List<LookupId>()
-  if @late.first_time() is some(latest) and now + costs.expected_time(1) <= latest.deadline.actual {
+  if @late.first_time() is some(latest)
+      and costs.expected_time(1) <= latest.deadline.most_time_left(costs, now) {
     return @fill(taken, limit, costs, now)
   }
 
@@ -175,11 +182,12 @@ fn Lane.fill(
 ) -> List<LookupId> {
   claim result.size <= max(old taken.size, limit)
 
-  var batch = pacing.batch_of(taken.size, taken.flat_map(lookup => @times_left(lookup, now)), costs)
+  var batch =
+    pacing.batch_of(taken.size, taken.flat_map(lookup => @times_left(lookup, costs, now)), costs)
   for is_late in [true, false] {
     while taken.size < limit {
       lookup = (if is_late { @late.first_key() } else { @waiting.first_key() }) else break
-      batch = pacing.take_along(batch, @times_left(lookup, now), costs) else break
+      batch = pacing.take_along(batch, @times_left(lookup, costs, now), costs) else break
       @dequeue(lookup)
       taken.push(lookup)
     }
@@ -190,12 +198,16 @@ fn Lane.fill(
 
 // The time until each deadline that a batch with this lookup should try to meet. Of the requests
 // that haven't been passed over, the most urgent stands for the rest.
-fn Lane.times_left(self, lookup: LookupId, now: MonotonicTime) -> List<Duration> {
+fn Lane.times_left(self, lookup: LookupId, costs: Costs, now: MonotonicTime) -> List<Duration> {
   entry = @entries.at(lookup)
   var deadlines = List<Deadline>()
   if entry.deadlines.first_time() is some(deadline) { deadlines.push(deadline) }
   entry.passed_over.each_time(late => deadlines.push(late.deadline))
-  deadlines.flat_map(deadline => [deadline.planned - now, deadline.actual - now])
+  deadlines.flat_map(deadline => [
+    deadline.planned - now,
+    deadline.actual - now,
+    deadline.most_time_left(costs, now),
+  ])
 }
 
 fn Lane.is_queued(self, lookup: LookupId) -> Bool { @waiting.has(lookup) or @late.has(lookup) }

@@ -191,9 +191,12 @@ fn World.check_batch(edit self, id: ConnectionId, number: Int, items: [Item]) {
 fn World.check_who_was_taken(self, id: ConnectionId) {
   worker = @workers[id]
   costs = @relay.workers.at(id).costs
-  done_if_alone = @now + costs.expected_time(1)
-  done = @now + costs.expected_time(worker.owed.size)
-  done_with_one_more = @now + costs.expected_time(worker.owed.size + 1)
+
+  // These are the times if the batch doesn't overrun.
+  start = @now - costs.overrun
+  done_if_alone = start + costs.expected_time(1)
+  done = start + costs.expected_time(worker.owed.size)
+  done_with_one_more = start + costs.expected_time(worker.owed.size + 1)
 
   by_question = @open.values().group_by(open => copy open.question)
   var has_room = worker.owed.size < worker.limit
@@ -205,10 +208,11 @@ fn World.check_who_was_taken(self, id: ConnectionId) {
       expect requests.any(open => open.deadline >= done)
     }
 
-    // One more has to leave everyone in time, and with the margin that they have.
+    // One more has to leave everyone in time, and with the margins that they have.
     has_room = has_room and requests.all(open => {
+      margins = [costs.overrun, costs.overrun + open.margin]
       open.deadline >= done_with_one_more
-        and not (done <= open.deadline - open.margin < done_with_one_more)
+        and not margins.any(margin => done <= open.deadline - margin < done_with_one_more)
     })
   }
 
@@ -430,6 +434,13 @@ test "a worker that has time for every request answers all that come after a slo
   expect world.stream_past_slow_batch(300, load.interval, load.deadline) == []
 }
 
+test "after a second slow batch, requests still go along if they'd be in time but for a third" {
+  worker = FakeWorker { ..bulk_worker, fixed: 200ms, per_item: 1ms }
+  var world = world_with(FakeWorker { ..worker, slow_batches: [8, 12], slow_by: 650ms })
+  world.stream(160, 50ms, 1s, i => "{i}")
+  expect world.timeouts.size <= 10
+}
+
 test "batches grow even if a deadline leaves no time for two items at the cost of one each" {
   var world = world_with(FakeWorker { ..bulk_worker, fixed: 100ms })
   world.stream(100, 20ms, 205ms, i => "{i}")
@@ -508,7 +519,10 @@ test "under mixed deadlines, a batch takes all that it can without making anyone
   for _ in 0..=rng.below(2) {
     fixed = [1ms, 30ms, 100ms][rng.below(3)]
     per_item = [0s, 1ms, 20ms][rng.below(3)]
-    world.add_worker(FakeWorker { kind: "users", limit: 1 + rng.below(20), fixed, per_item })
+    slow_batches = List.filled_by(rng.below(5), _ => rng.below(20))
+    slow_by = rng.below(200) * 1ms
+    limit = 1 + rng.below(20)
+    world.add_worker(FakeWorker { kind: "users", limit, fixed, per_item, slow_batches, slow_by })
   }
 
   payload_count = [10, 1_000][rng.below(2)]
@@ -533,6 +547,14 @@ test "an overloaded worker that's often slow is allowed for, and still does near
   var world = world_with(FakeWorker { ..bulk_worker, slow_batches, slow_by: 25ms })
   world.stream(10_000, 100us, 100ms, i => "{i}")
   expect world.count("ok") >= 2_600
+}
+
+test "a worker whose slow batches outlast every deadline still gets batches that it can finish" {
+  slow_batches = List.filled_by(40, i => 5 * (i + 1))
+  worker = FakeWorker { ..bulk_worker, fixed: 50ms, per_item: 5ms }
+  var world = world_with(FakeWorker { ..worker, slow_batches, slow_by: 130ms })
+  world.stream(2_000, 4ms, 150ms, i => "{i}")
+  expect world.count("ok") >= 400
 }
 
 test "a caller over its quota, or a relay short of memory, gets busy" {
