@@ -77,7 +77,8 @@ It fits a line, a fixed cost plus a cost for each item, to a worker's last 32 ba
 - Closing a request, as a cancel does, leaves every other request waiting for the same lookup, and that lookup on record.
 - The rule that judges a failed batch blames an item only if it was sent alone. Otherwise its two halves hold all of the unanswered items. So if a worker only rejects batches that have a bad item, that rule never blames a good one.
 - The rule that paces a free worker only holds a batch that has room, and for so short a time that, by the learned costs, it would meet its earliest deadline with one more item in it.
+- The rule that adds a request to a batch only refuses one that would be late or would make the batch late, by the times that it's given. Every deadline that the batch was expected to meet, it still is. Offering it each request that was passed over, with the right times, is only tested.
 
-**Only tested:** the code that joins those rules up. That's reading and writing lines, crossing answers off a batch, taking each reply to its connection, keeping lookups queued until they're answered, giving each request exactly one reply, the timers, and learning the costs. So are the time that's kept for finding a bad item, the choice among workers, and the behavior under overload. The tests play random traffic against the rules in NOTES.md, run the whole server on a simulated network, and run the built one with the largest sizes and with little memory.
+**Only tested:** the code that joins those rules up. That's reading and writing lines, crossing answers off a batch, taking each reply to its connection, keeping lookups queued until they're answered, giving each request exactly one reply, the timers, and learning the costs. So are the time that's kept for finding a bad item, the choice among workers, and the behavior under overload. The tests play random traffic against the rules in NOTES.md, check who is in each batch and who was left behind, run the whole server on a simulated network, and run the built one with the largest sizes and with little memory.
 
 Meeting a deadline isn't guaranteed, since workers may be busy or slower than they were.
