@@ -63,7 +63,7 @@ For trouble of your own, such as a database that's down, disconnect instead of r
 It fits a line, a fixed cost plus a cost for each item, to a worker's last 32 batches. The rules below say who is expected to be in time. A hold is more cautious: it allows for a larger batch being slower in proportion, for a smaller one being no quicker, and for any slow batch happening again.
 
 **A size that it has never tried** is expected to be on that line. Until a worker has answered two sizes there's no line, so one more item is taken to be free, and a batch that's larger still to be slower in proportion. This stops working:
-- If a worker gets much slower above some size, or its small batches are too noisy to show the cost of an item. Its first large batch may then be late as a whole. Give such a worker a lower limit.
+- If a worker gets much slower above some size, or its small batches are too noisy to show the cost of an item. Its first large batch or two may then be late as a whole. Give such a worker a lower limit.
 - If a new worker's first deadlines leave no time for one cautious batch before the rest. Some of those requests time out.
 
 **A slow batch** is taken for a one-off, and left out of the line, if it took over a quarter longer than both the line and the batches before it would suggest. Only one of the 32 can be left out. Batches are planned as if any other delay would happen every time, but a request that the line alone says would be in time can still go along. This stops working:
