@@ -3,15 +3,16 @@
 import random
 import ./protocol { Item, Message, Question }
 
+const worker_timeout = 10s
+
 data OpenRequest {
   question: Question,
   deadline: MonotonicTime,
   margin: Duration,  // the 5% of its time that's kept spare
-  is_canceled: Bool = false,
 }
 
-// It rejects any batch with a payload that starts with "bad", and otherwise takes a steady time,
-// but for the slow batches.
+// It rejects any batch with a payload that starts with "bad", and crashes and restarts when it
+// comes to "poison". It takes a steady time, but for the slow batches.
 data FakeWorker {
   kind: Name,
   limit: Limit,
@@ -20,13 +21,15 @@ data FakeWorker {
   slow_batches: List<Int> = [],  // their numbers
   slow_by: Duration = 0s,
   batch_number: Int = 0,
+  batch_size: Int = 0,
   owed: List<Item> = [],
   has_bad_item: Bool = false,
   done_at: MonotonicTime? = none,
+  dismissed_at: MonotonicTime? = none,  // unless it's done by then
 }
 
 data World {
-  relay: Relay = Relay(10s),
+  relay: Relay = Relay(worker_timeout),
   now: MonotonicTime,
   open: Map<RequestId, OpenRequest> = Map(),
   workers: Map<ConnectionId, FakeWorker> = Map(),
@@ -35,7 +38,9 @@ data World {
   timeouts: List<Name> = [],  // their tags
   slow_batch_end: MonotonicTime? = none,
   batch_count: Int = 0,
-  sent: Set<Question> = Set(),  // those whose latest lookup has gone to a worker
+  sent: Map<Question, LookupId> = Map(),  // those whose latest lookup has gone to a worker
+  lone_losses: Map<LookupId, Int> = Map(),
+  due: Map<RequestId, Outcome> = Map(),  // the replies that the latest event calls for
 }
 
 fn new_world(caller_count: Int) -> World {
@@ -50,7 +55,16 @@ fn answer_to(question: Question) -> Text { "{question.kind}/{question.payload}" 
 
 fn World.count(self, ending: Str) -> Int { @endings.get(ending) else 0 }
 
-fn World.ask(edit self, request: RequestId, question: Question, time_allowed: Duration) {
+fn World.ask(
+  edit self,
+  request: RequestId,
+  question: Question,
+  time_allowed: Duration,
+  has_memory: Bool = true,
+) {
+  is_over_quota =
+    @open.size >= 10_000 and @open.count((other, _) => other.caller == request.caller) >= 10_000
+  if is_over_quota or not has_memory { @due[request] = :busy }
   if @sent.has(question) and @open.all((_, open) => open.question != question) {
     _ = @sent.swap_remove(question)
   }
@@ -61,15 +75,14 @@ fn World.ask(edit self, request: RequestId, question: Question, time_allowed: Du
     margin: time_allowed / 20,
   }
 
-  @relay.ask(request.caller, Ask { tag: request.tag, question, time_allowed }, true, @now)
+  @relay.ask(request.caller, Ask { tag: request.tag, question, time_allowed }, has_memory, @now)
   @deliver()
 }
 
 fn World.cancel(edit self, request: RequestId) {
-  if edit @open.get(request) is some(open) { open.is_canceled = true }
+  if @open.has(request) { @due[request] = :canceled }
   @relay.cancel(request.caller, request.tag)
   @deliver()
-  expect not @open.has(request)
 }
 
 fn World.drop_caller(edit self, caller: ConnectionId) {
@@ -84,7 +97,25 @@ fn World.add_worker(edit self, worker: FakeWorker) {
   @deliver()
 }
 
+// Expects a reply for each request that's waiting for the item, unless it already has another due.
+fn World.settle(edit self, item: Item, outcome: Outcome) {
+  if @sent.get(item.question.value) != item.id { return }
+  for request, open in @open {
+    if open.question == item.question.value and not @due.has(request) { @due[request] = outcome }
+  }
+}
+
+// Counts the loss of a worker against its item, if it was only sent one.
+fn World.count_loss(edit self, id: ConnectionId) {
+  edit worker = @workers[id]
+  [item] = replace(edit worker.owed, []) else return
+  if worker.batch_size > 1 { return }
+  @lone_losses.increment(item.id)
+  if @lone_losses[item.id] == 3 { @settle(item, :failed) }
+}
+
 fn World.drop_worker(edit self, id: ConnectionId) {
+  @count_loss(id)
   _ = @workers.swap_remove(id)
   @relay.remove_worker(id, @now)
   @deliver()
@@ -94,15 +125,27 @@ fn World.drop_worker(edit self, id: ConnectionId) {
 fn World.work(edit self, id: ConnectionId, answers_first: Bool = false) {
   edit worker = @workers.get(id) else return
   item = copy (worker.owed.last() else return)
+  if item.question.payload == "poison" {
+    restarted = FakeWorker { ..worker, owed: [], done_at: none, dismissed_at: none }
+    @drop_worker(id)
+    return @add_worker(restarted)
+  }
+
   if worker.has_bad_item and (is_bad(item.question) or not answers_first) {
     worker.owed.clear()
     @relay.reject(id, worker.batch_number, "no", @now)
+    if worker.batch_size == 1 { @settle(item, :invalid(Frozen.of("no"))) }
   } else {
     _ = worker.owed.pop()
     @relay.answer(id, item.id, answer_to(item.question), @now)
+    @settle(item, :ok(Frozen.of(answer_to(item.question))))
   }
 
-  if worker.owed.is_empty() { worker.done_at = none }
+  if @workers[id].owed.is_empty() {
+    @workers[id].done_at = none
+    @workers[id].dismissed_at = none
+  }
+
   @deliver()
 }
 
@@ -113,15 +156,24 @@ fn World.pass(edit self, time: Duration) {
     events = @workers.map((_, worker) => worker.done_at) + [@relay.next_timer()]
     @now = min(events.filter_map(at => at).min() else end, end)
     for id in @workers.keys() {
-      while @workers[id].done_at is some(at) and at <= @now { @work(id) }
+      while @workers.get(id)?.done_at is some(at) and at <= @now { @work(id) }
     }
 
-    @relay.run_timers(@now)
-    @deliver()
+    @run_timers()
     if @now == end { break }
   }
+}
 
-  expect @open.all((_, open) => open.deadline > @now)
+fn World.run_timers(edit self) {
+  for request, open in @open {
+    if open.deadline <= @now { @due[request] = :timeout }
+  }
+
+  hung = @workers.keys().filter(id => @workers[id].dismissed_at is some(at) and at <= @now)
+  for id in hung { @count_loss(id) }
+  @relay.run_timers(@now)
+  @deliver()
+  expect hung.all(id => not @workers.has(id))
 }
 
 // Reads the outboxes that the relay says to, and checks each message against the rules.
@@ -139,7 +191,7 @@ fn World.deliver(edit self) {
             new_count = items.count(item => not @sent.has(item.question.value))
             expect new_count == 0 or new_count == items.size
             if new_count > 0 { given_new_work.push(id) }
-            @sent.extend(items.map(item => item.question.value))
+            for item in items { @sent[item.question.value] = item.id }
           }
           :error(_) => dismissed.push(id)
           :stats(_) => panic("nobody asked for stats")
@@ -148,9 +200,10 @@ fn World.deliver(edit self) {
     }
   }
 
+  expect @due.is_empty()
   for id in given_new_work { @check_who_was_taken(id) }
   for id in dismissed {
-    expect @workers[id].done_at is some(at) and at > @now
+    expect @workers[id].dismissed_at == @now
     @drop_worker(id)
   }
 }
@@ -158,7 +211,7 @@ fn World.deliver(edit self) {
 fn World.check_reply(edit self, request: RequestId, outcome: Outcome) {
   open = @open.swap_remove(request) else panic("a reply to a request that isn't open")
   expect @now <= open.deadline
-  expect open.is_canceled == (outcome is :canceled)
+  expect @due.swap_remove(request) == outcome
   match outcome {
     :ok(answer) => expect answer.value == answer_to(open.question)
     :invalid(_) => expect is_bad(open.question)
@@ -178,7 +231,9 @@ fn World.check_batch(edit self, id: ConnectionId, number: Int, items: [Item]) {
   expect items.all(item => item.question.kind == worker.kind)
   expect Set.of(items.map(item => copy item.question.payload)).size == items.size
   worker.batch_number = number
+  worker.batch_size = items.size
   worker.owed = items
+  worker.dismissed_at = @now + worker_timeout
   worker.has_bad_item = items.any(item => is_bad(item.question))
   is_slow = worker.slow_batches.has(number)
   delay = if is_slow { worker.slow_by } else { 0s }
@@ -231,8 +286,9 @@ fn World.take_random_step(edit self, edit rng: random.Rng) {
   worker = @workers.keys().get(rng.below(3))
   match rng.below(20) {
     0..=9 => if not @open.has(request) {
-      payload = ["a", "b", "c", "d", "e", "f", "bad", "bad too"][rng.below(8)]
-      @ask(request, Question { kind, payload }, [5ms, 60ms, 400ms, 1m, 1h][rng.below(5)])
+      payload = ["a", "b", "c", "d", "e", "f", "bad", "bad too", "poison"][rng.below(9)]
+      time_allowed = [5ms, 60ms, 400ms, 1m, 1h][rng.below(5)]
+      @ask(request, Question { kind, payload }, time_allowed, has_memory: rng.below(30) > 0)
     }
     10 | 11 => @cancel(request)
     12 => {
@@ -263,7 +319,7 @@ test "the rules hold whatever callers and workers do, and nothing is left behind
   world.pass(1s)
   timeouts = world.count("timeout")
   world.pass(1h)
-  expect world.open.is_empty() and world.count("timeout") == timeouts and world.count("busy") == 0
+  expect world.open.is_empty() and world.count("timeout") == timeouts
 
   for id in world.workers.keys() { world.drop_worker(id) }
   for caller in copy world.callers { world.drop_caller(caller) }
@@ -318,8 +374,7 @@ test "a long deadline survives a timer that's a second late" {
     1m,
   )
   world.now = (world.relay.next_timer() else panic("nothing is held")) + 1s
-  world.relay.run_timers(world.now)
-  world.deliver()
+  world.run_timers()
   world.pass(1m)
   expect world.count("ok") == 2
 }
@@ -329,6 +384,26 @@ test "at three times its capacity, a worker still does nearly all that it can" {
   world.add_worker(bulk_worker)
   world.stream(10_000, 100us, 100ms, i => "{i}")
   expect world.count("ok") >= 3_300
+}
+
+test "a request fails with the third worker that's lost on it alone, by a crash or a hang" {
+  var world = new_world(1)
+  for tag in ["a", "b"] { world.ask_for(tag, 1h) }
+
+  // The first worker has both, so its loss counts against neither.
+  for _ in 0..4 {
+    expect world.count("failed") == 0
+    world.add_worker(FakeWorker { ..bulk_worker, fixed: 1m })
+    if each("crashes", "hangs") == "hangs" {
+      world.pass(worker_timeout)
+    } else {
+      world.drop_worker(world.workers.keys()[0])
+    }
+  }
+
+  world.add_worker(bulk_worker)
+  world.pass(1s)
+  expect world.count("failed") == 1 and world.count("ok") == 1
 }
 
 // Makes a request whose tag is also its payload.
