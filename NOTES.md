@@ -35,7 +35,8 @@
   room in later batches, latest deadline first, and get a batch of their own when a worker has time to
   spare. Any that seem too late even for a batch of one are only tried then, and after the others.
 - Of the free workers that would be in time, the one that spends least on each item gets the batch.
-  If none would, the batch waits for a busy worker that could take all of it in time.
+  If none would, the batch waits for a busy worker that could take all of it in time. Meanwhile free
+  workers still get the halves, and the passed-over requests that they can answer in time.
 - The halves of a failed batch are never held, and no new request is added to them, unless it's
   identical to one that's there.
 - The unanswered items of a worker that disconnects, hangs or breaks the protocol are halved too.

@@ -1,25 +1,30 @@
 // Carries out pacing's decisions for the lookups and workers of one kind.
 part of relay
 
+// What to do next for one kind, and which worker gets the batch.
+type Step =
+  | send_waiting(ConnectionId)
+  | send_half(ConnectionId)
+  | send_late(ConnectionId)
+  | pass_over
+  | wait(until: MonotonicTime)
+  | rest
+
 // Call this after any event that adds work, or adds or frees a worker, or takes a free one away.
 fn Relay.dispatch(edit self, kind: Name, now: MonotonicTime) {
   while @lanes.has(kind) {
     edit lane = @lanes.at_to_edit(kind)
-    backlog = lane.backlog(now)
     crew = @crews.get(kind) else break
-    id = choose_worker(crew, @workers, backlog) else break
-    worker = @workers.at(id)
-    lookups = match pacing.next_move(backlog, worker.limit, worker.costs) {
-      :send_waiting => lane.take_waiting(worker.limit, worker.costs, now)
-      :send_half => lane.take_half(worker.limit)
-      :send_late => lane.take_late(worker.limit, worker.costs, now)
+    (id, lookups) = match next_step(crew, @workers, lane.backlog(now), now) {
+      :send_waiting(id) =>
+        (id, lane.take_waiting(@workers.at(id).limit, @workers.at(id).costs, now))
+      :send_half(id) => (id, lane.take_half(@workers.at(id).limit))
+      :send_late(id) => (id, lane.take_late(@workers.at(id).limit, @workers.at(id).costs, now))
       :pass_over => {
-        // A free worker that's too slow mustn't take work that a quicker one could soon do.
-        if relief_time(crew, @workers, backlog, now) is some(time) { return @holds.set(kind, time) }
         lane.pass_over()
         continue
       }
-      :hold(delay) => return @holds.set(kind, now + delay)
+      :wait(until) => return @holds.set(kind, until)
       :rest => break
     }
 
@@ -33,13 +38,42 @@ fn Relay.dispatch(edit self, kind: Name, now: MonotonicTime) {
   @holds.remove(kind)
 }
 
-fn choose_worker(
+fn next_step(
   crew: [ConnectionId],
   workers: Table<ConnectionId, Worker>,
   backlog: Backlog,
-) -> ConnectionId? {
+  now: MonotonicTime,
+) -> Step {
   free = crew.filter(id => workers.at(id).batch is none)
-  try free.min_by(id => pacing.rank(backlog, workers.at(id).limit, workers.at(id).costs))
+  id = free.min_by(id => pacing.rank(backlog, workers.at(id).limit, workers.at(id).costs))
+    else return :rest
+
+  match pacing.next_move(backlog, workers.at(id).limit, workers.at(id).costs) {
+    :send_waiting => :send_waiting(id)
+    :send_half => :send_half(id)
+    :send_late => :send_late(id)
+    :pass_over => {
+      // A free worker that's too slow mustn't take work that a quicker one could soon do. But that
+      // one is only counted on for what's waiting, so nothing else may be kept back for it.
+      time = relief_time(crew, workers, backlog, now) else return :pass_over
+      if backlog.half is not none { return :send_half(id) }
+      rescuer = find_rescuer(free, workers, backlog) else return :wait(time)
+      is_harmless = pacing.late_batch_spares_waiting(backlog, workers.at(rescuer).costs)
+      if is_harmless { :send_late(rescuer) } else { :pass_over }
+    }
+    :hold(delay) => :wait(now + delay)
+    :rest => :rest
+  }
+}
+
+// The quickest of the free workers that could be in time for a request that was passed over.
+fn find_rescuer(
+  free: [ConnectionId],
+  workers: Table<ConnectionId, Worker>,
+  backlog: Backlog,
+) -> ConnectionId? {
+  able = free.filter(id => pacing.can_save_late(backlog, workers.at(id).costs))
+  try able.min_by(id => workers.at(id).costs.expected_time(1))
 }
 
 // When a busy worker should be free to take all that's waiting, if there's one that would be in

@@ -120,6 +120,7 @@ pub fn Lane.backlog(self, now: MonotonicTime) -> Backlog {
     half: @halves.first()
       .map(half => Group { size: half.lookups.size, time_left: half.deadline - now }),
     late_count: @late.size(),
+    late_time_left: @late.first_time().map(latest => latest.deadline.actual - now) else 0s,
   }
 }
 
@@ -158,10 +159,7 @@ pub fn Lane.take_late(edit self, limit: Size, costs: Costs, now: MonotonicTime) 
   claim result.size <= limit
 
   var taken = List<LookupId>()
-  if @late.first_time() is some(latest)
-      and costs.expected_time(1) <= latest.deadline.most_time_left(costs, now) {
-    return @fill(taken, limit, costs, now)
-  }
+  if pacing.can_save_late(@backlog(now), costs) { return @fill(taken, limit, costs, now) }
 
   while taken.size < limit and @late.first_key() is some(lookup) {
     @dequeue(lookup)

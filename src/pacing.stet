@@ -13,14 +13,16 @@ pub data Group { size: Size, time_left: Duration }
 
 pub data Backlog {
   waiting: Group? = none,
-  half: Group? = none,   // the most urgent half of a failed batch
-  late_count: Size = 0,  // lookups that were passed over
+  half: Group? = none,            // the most urgent half of a failed batch
+  late_count: Size = 0,           // lookups that were passed over
+  late_time_left: Duration = 0s,  // until the latest of their deadlines
 }
 
 pub type Move = send_waiting | send_half | send_late | pass_over | hold(Duration) | rest
 
 pub fn next_move(backlog: Backlog, limit: Limit, costs: Costs) -> Move {
-  claim (result is :rest) == (backlog == Backlog {})
+  claim (result is :rest)
+    == (backlog.waiting is none and backlog.half is none and backlog.late_count == 0)
 
   // Only a batch with room is held, and it will still be in time if another item joins it.
   claim if result is :hold(delay) {
@@ -124,6 +126,18 @@ pub fn rank(backlog: Backlog, limit: Limit, costs: Costs) -> (Bool, Duration) {
   size = group.size.clamp(1, limit)
   time = costs.expected_time(size)
   (time > group.time_left, time / size)
+}
+
+// Whether a free worker could be in time for a request that was passed over, if it doesn't overrun.
+pub fn can_save_late(backlog: Backlog, costs: Costs) -> Bool {
+  backlog.late_count > 0 and costs.expected_time(1) <= backlog.late_time_left + costs.overrun
+}
+
+// A batch for those that were passed over is done by the latest of their deadlines. If that comes
+// before any of the others, it can't make one of those late by sharing a lookup with it.
+pub fn late_batch_spares_waiting(backlog: Backlog, costs: Costs) -> Bool {
+  waiting = backlog.waiting else return true
+  backlog.late_time_left + costs.overrun <= waiting.time_left
 }
 
 // Whether a busy worker, which should be free after `time_until_free`, could then take all that's

@@ -154,7 +154,9 @@ fn World.pass(edit self, time: Duration) {
   end = @now + time
   loop {
     events = @workers.map((_, worker) => worker.done_at) + [@relay.next_timer()]
-    @now = min(events.filter_map(at => at).min() else end, end)
+    next = min(events.filter_map(at => at).min() else end, end)
+    if next > @now { @check_who_is_held(until: next) }
+    @now = next
     for id in @workers.keys() {
       while @workers.get(id)?.done_at is some(at) and at <= @now { @work(id) }
     }
@@ -277,6 +279,46 @@ fn World.check_who_was_taken(self, id: ConnectionId) {
       expect open.deadline < done_with_one_more  // Otherwise it was left behind.
     }
   }
+}
+
+// Checks the requests that are kept from a free worker, from now until the next event.
+fn World.check_who_is_held(self, until: MonotonicTime) {
+  free = @workers.keys().filter(id => @workers[id].owed.is_empty())
+  for kind in Set.of(free.map(id => copy @workers[id].kind)) {
+    crew = @workers.keys().filter(id => @workers[id].kind == kind)
+    at_workers = Set.of(crew.flat_map(id => @workers[id].owed.map(item => item.id)))
+    quickest = crew.filter(id => free.has(id)).map(id => @time_for(id, 1)).min() else never
+
+    var savable = Set<Question>(), earliest = MonotonicTime.distant_future()
+    for _, open in @open {
+      if open.question.kind != kind { continue }
+      if @sent.get(open.question) is some(item) {
+        expect at_workers.has(item)  // Otherwise it's in a half, and those are never held.
+      } else if @now + quickest <= open.deadline {
+        _ = savable.add(open.question)
+        earliest = min(earliest, open.deadline)
+      } else {
+        // It's too late for any free worker. That's only a reason to wait for a busy one.
+        expect crew.any(id => not free.has(id) and @free_at(id) >= until)
+      }
+    }
+
+    // After the wait, one worker can still answer all whom a free one could answer now.
+    expect savable.is_empty() or crew.any(id => {
+      done = max(until, @free_at(id)) + @time_for(id, savable.size)
+      savable.size <= @workers[id].limit and @free_at(id) >= @now and done <= earliest
+    })
+  }
+}
+
+fn World.time_for(self, id: ConnectionId, size: Size) -> Duration {
+  @relay.workers.at(id).costs.expected_time(size)
+}
+
+// When a worker should be free, by the learned costs. That's in the past if it's overdue.
+fn World.free_at(self, id: ConnectionId) -> MonotonicTime {
+  dismissed_at = @workers[id].dismissed_at else return @now
+  dismissed_at - worker_timeout + @time_for(id, @workers[id].batch_size)
 }
 
 fn World.take_random_step(edit self, edit rng: random.Rng) {
@@ -588,6 +630,45 @@ test "taking others along doesn't make late the more urgent of two who share a l
   expect world.timeouts == []
 }
 
+// Returns a world with two free workers, which have both been timed on batches of two sizes. One
+// takes 100 ms over any batch, and the other takes 30 ms over each item.
+fn world_with_bulk_and_nimble() -> World {
+  var world = world_with_trained(FakeWorker { ..bulk_worker, fixed: 100ms, per_item: 0s })
+  world.add_worker(FakeWorker { ..bulk_worker, fixed: 0s, per_item: 30ms })
+  for size in [1, 2] {
+    for tag in burst_of(size) { world.ask_for(tag, 1s) }
+    world.pass(1s)
+  }
+
+  world
+}
+
+test "the wait for a busy worker doesn't hold a passed-over request that a free one can answer" {
+  var world = world_with_bulk_and_nimble()
+  for tag in burst_of(50) { world.ask_for(tag, 1m) }
+  world.ask_for("first", 40ms)
+
+  // The nimble worker is free in 30 ms. These ten are better off waiting for the other.
+  for i in 0..10 { world.ask_for("waiting{i}", 280ms) }
+  world.ask_for("urgent", 80ms)
+  world.pass(1s)
+  expect world.timeouts == []
+}
+
+test "the wait for a busy worker doesn't hold a half" {
+  var world = world_with_bulk_and_nimble()
+  for tag in burst_of(50) { world.ask_for(tag, 1m) }
+  world.ask_for("first", 40ms)
+  world.ask_for("good", 125ms)
+  world.ask_for("bad", 1s)
+  world.pass(40ms)
+
+  // The nimble worker rejects those two at 90 ms, and the other is busy until 100 ms.
+  for i in 0..10 { world.ask_for("waiting{i}", 280ms) }
+  world.pass(1s)
+  expect world.timeouts == []
+}
+
 // What this checks is in `check_who_was_taken`.
 test "under mixed deadlines, a batch takes all that it can without making anyone late" (seed: u64) {
   var world = new_world(1), rng = random.new(seed)
@@ -614,6 +695,27 @@ test "under mixed deadlines, a batch takes all that it can without making anyone
   }
 
   world.pass(3s)
+  expect world.open.is_empty()
+}
+
+// What this checks is in `check_who_is_held`. Workers of unlike speeds often wait for each other.
+test "among quick and slow workers, nobody is held until it's too late" (seed: u64) {
+  var world = new_world(1), rng = random.new(seed)
+  for _ in 0..2 + rng.below(2) {
+    fixed = [1ms, 20ms, 100ms, 300ms][rng.below(4)]
+    per_item = [0s, 1ms, 30ms][rng.below(3)]
+    world.add_worker(FakeWorker { kind: "users", limit: 1 + rng.below(10), fixed, per_item })
+  }
+
+  for i in 0..200 {
+    payload = if rng.below(15) == 0 { "bad{i}" } else { "{rng.below(30)}" }
+    deadline = (1 + rng.below([100, 400, 2_000][rng.below(3)])) * 1ms
+    caller = world.callers[0]
+    world.ask(RequestId { caller, tag: "t{i}" }, Question { kind: "users", payload }, deadline)
+    if rng.below(2) == 0 { world.pass(rng.below(60) * 1ms) }
+  }
+
+  world.pass(2s)
   expect world.open.is_empty()
 }
 
