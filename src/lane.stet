@@ -64,6 +64,10 @@ fn Entry.visit_tables(edit self, edit visitor: Visitor) {
 
 pub fn Lane.is_empty(self) -> Bool { @entries.is_empty() }
 
+pub fn Lane.has_passed_over(self, lookup: LookupId, request: RequestId) -> Bool {
+  @entries.at(lookup).passed_over.has(request)
+}
+
 pub fn Lane.add_request(edit self, lookup: LookupId, request: RequestId, deadline: Deadline) {
   needs_place = not @entries.has(lookup) or @is_queued(lookup)
   @entries.get_or_insert(lookup, Entry {}).deadlines.set(request, deadline)

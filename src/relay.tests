@@ -203,7 +203,11 @@ fn World.deliver(edit self) {
   }
 
   expect @due.is_empty()
-  for id in given_new_work { @check_who_was_taken(id) }
+  for id in given_new_work {
+    @check_who_was_taken(id)
+    @check_who_is_late(id)
+  }
+
   for id in dismissed {
     expect @workers[id].dismissed_at == @now
     @drop_worker(id)
@@ -277,6 +281,31 @@ fn World.check_who_was_taken(self, id: ConnectionId) {
   for _, open in @open {
     if open.question.kind == worker.kind and not @sent.has(open.question) {
       expect open.deadline < done_with_one_more  // Otherwise it was left behind.
+    }
+  }
+}
+
+// Checks each request in such a batch, where several may share an item. Items are listed in the
+// order in which they joined.
+fn World.check_who_is_late(self, id: ConnectionId) {
+  worker = @workers[id]
+  lane = @relay.lanes.at(worker.kind)
+  start = @now - @relay.workers.at(id).costs.overrun
+  by_question = @open.keys().group_by(request => copy @open[request].question)
+
+  // The batch goes for these, which were still being planned for. The rest were taken along.
+  planned_count = worker.owed.find_where(item => {
+    by_question[item.question.value].all(request => lane.has_passed_over(item.id, request))
+  }) else worker.owed.size
+
+  for position, item in worker.owed {
+    for request in by_question[item.question.value] {
+      deadline = @open[request].deadline
+      if deadline >= start + @time_for(id, worker.owed.size) { continue }
+
+      // It can only be late if it was passed over, and already was before anyone else came along.
+      expect lane.has_passed_over(item.id, request)
+      expect deadline < start + @time_for(id, max(position + 1, planned_count))
     }
   }
 }
