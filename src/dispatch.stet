@@ -51,7 +51,16 @@ fn next_step(
   match pacing.next_move(backlog, workers.at(id).limit, workers.at(id).costs) {
     :send_waiting => :send_waiting(id)
     :send_half => :send_half(id)
-    :send_late => :send_late(id)
+    :send_late => {
+      // That worker may have been chosen for what's waiting, and be too slow for these.
+      if not pacing.can_save_late(backlog, workers.at(id).costs)
+          and find_rescuer(free, workers, backlog) is some(rescuer)
+          and pacing.late_batch_spares_waiting(backlog, workers.at(rescuer).costs) {
+        return :send_late(rescuer)
+      }
+
+      :send_late(id)
+    }
     :pass_over => {
       // A free worker that's too slow mustn't take work that a quicker one could soon do. But that
       // one is only counted on for what's waiting, so nothing else may be kept back for it.

@@ -308,6 +308,16 @@ fn World.check_who_is_late(self, id: ConnectionId) {
       expect deadline < start + @time_for(id, max(position + 1, planned_count))
     }
   }
+
+  // A batch that's too late for everyone doesn't take anybody from a free worker that has time.
+  requests = worker.owed.flat_map(item => copy by_question[item.question.value])
+  latest = requests.map(request => @open[request].deadline).max() else never
+  if latest >= start + @time_for(id, 1) { return }
+  for other, free in @workers {
+    if free.kind == worker.kind and free.owed.is_empty() {
+      expect latest < @now + @time_for(other, 1)
+    }
+  }
 }
 
 // Checks the requests that are kept from a free worker, from now until the next event.
@@ -695,6 +705,14 @@ test "the wait for a busy worker doesn't hold a half" {
   // The nimble worker rejects those two at 90 ms, and the other is busy until 100 ms.
   for i in 0..10 { world.ask_for("waiting{i}", 280ms) }
   world.pass(1s)
+  expect world.timeouts == []
+}
+
+test "a request that was passed over goes to a free worker that has time for it" {
+  var world = world_with_bulk_and_nimble()
+  for tag in burst_of(20) { world.ask_for(tag, 1m) }
+  world.ask_for("urgent", 50ms)
+  world.pass(1m)
   expect world.timeouts == []
 }
 
