@@ -44,7 +44,28 @@ fn next_step(
   backlog: Backlog,
   now: MonotonicTime,
 ) -> Step {
-  free = crew.filter(id => workers.at(id).batch is none)
+  // A worker is only left without a batch or a timer if there's nothing to send.
+  claim if result is :rest {
+    backlog.is_empty() or every id in crew { not is_free(workers, id) }
+  }
+
+  // After a wait, a worker that should be free by then can take all that's waiting, in time.
+  claim if result is :wait(until) {
+    backlog.waiting is some(waiting) and any id in crew {
+      workers.get(id) is some(worker) and can_wait_for(worker, waiting, until, now)
+    }
+  }
+
+  // No half is held, and nor is a passed-over request that a free worker has time for.
+  claim if result is :wait(_) {
+    backlog.half is none and every id in crew {
+      if is_free(workers, id) and backlog.late_count > 0 {
+        workers.at(id).costs.expected_time(1) > backlog.late_time_left
+      }
+    }
+  }
+
+  free = crew.filter(id => is_free(workers, id))
   id = free.min_by(id => pacing.rank(backlog, workers.at(id).limit, workers.at(id).costs))
     else return :rest
 
@@ -75,12 +96,35 @@ fn next_step(
   }
 }
 
+fn is_free(workers: Table<ConnectionId, Worker>, id: ConnectionId) -> Bool {
+  workers.get(id) is some(worker) and worker.batch is none
+}
+
+spec fn can_wait_for(
+  worker: Worker,
+  waiting: pacing.Group,
+  until: MonotonicTime,
+  now: MonotonicTime,
+) -> Bool {
+  waiting.size <= worker.limit and match worker.batch {
+    none => until - now + worker.costs.cautious_time(waiting.size + 1) <= waiting.time_left
+    some(batch) => until == batch.sent_at + worker.costs.expected_time(batch.items.size)
+      and until - now + worker.costs.expected_time(waiting.size) <= waiting.time_left
+  }
+}
+
 // The quickest of the free workers that could be in time for a request that was passed over.
 fn find_rescuer(
   free: [ConnectionId],
   workers: Table<ConnectionId, Worker>,
   backlog: Backlog,
 ) -> ConnectionId? {
+  claim if result is none and backlog.late_count > 0 {
+    every id in free {
+      workers.at(id).costs.expected_time(1) > backlog.late_time_left
+    }
+  }
+
   able = free.filter(id => pacing.can_save_late(backlog, workers.at(id).costs))
   try able.min_by(id => workers.at(id).costs.expected_time(1))
 }
@@ -93,16 +137,27 @@ fn relief_time(
   backlog: Backlog,
   now: MonotonicTime,
 ) -> MonotonicTime? {
-  waiting = try backlog.waiting
-  times = crew.filter_map(id => {
-    worker = workers.at(id)
-    free_at = try worker.expected_free_at()
-    if pacing.can_relieve(waiting, free_at - now, worker.limit, worker.costs) {
-      free_at
-    } else {
-      none
+  claim if result is some(until) {
+    backlog.waiting is some(waiting) and any id in crew {
+      workers.get(id) is some(worker) and can_wait_for(worker, waiting, until, now)
     }
-  })
+  }
 
-  times.min()
+  waiting = try backlog.waiting
+  var soonest: MonotonicTime? = none
+  for id in crew {
+    invariant if soonest is some(until) {
+      any other in crew {
+        workers.get(other) is some(worker) and can_wait_for(worker, waiting, until, now)
+      }
+    }
+
+    worker = workers.at(id)
+    free_at = worker.expected_free_at() else continue
+    if pacing.can_relieve(waiting, free_at - now, worker.limit, worker.costs) {
+      soonest = min(soonest else free_at, free_at)
+    }
+  }
+
+  soonest
 }

@@ -18,11 +18,14 @@ pub data Backlog {
   late_time_left: Duration = 0s,  // until the latest of their deadlines
 }
 
+pub spec fn Backlog.is_empty(self) -> Bool {
+  @waiting is none and @half is none and @late_count == 0
+}
+
 pub type Move = send_waiting | send_half | send_late | pass_over | hold(Duration) | rest
 
 pub fn next_move(backlog: Backlog, limit: Limit, costs: Costs) -> Move {
-  claim (result is :rest)
-    == (backlog.waiting is none and backlog.half is none and backlog.late_count == 0)
+  claim (result is :rest) == backlog.is_empty()
 
   // Only a batch with room is held, and it will still be in time if another item joins it.
   claim if result is :hold(delay) {
@@ -33,6 +36,11 @@ pub fn next_move(backlog: Backlog, limit: Limit, costs: Costs) -> Move {
       and delay > 0s
       and delay + costs.cautious_time(waiting.size + 1) < waiting.time_left
   }
+
+  // A deadline is only passed over if its batch would miss it.
+  claim (result is :pass_over)
+    == (backlog.waiting is some(waiting)
+      and costs.expected_time(min(waiting.size, limit)) > waiting.time_left)
 
   // A batch of waiting lookups is expected to meet all of their deadlines.
   claim if result is :send_waiting {
