@@ -158,14 +158,12 @@ pub fn Book.close(edit self, id: RequestId) -> ignorable Item {
 // Returns the requests that a lookup's answer is for, or nothing if they've all been closed.
 pub fn Book.requests_for(self, id: LookupId) -> List<RequestId> {
   claim every request in result { @is_open(request) and @asked_by(request) == @question_of(id) }
-  claim every request: RequestId {
-    if @lookup_of(request) == id { result.has(request) }
-  }
+  claim every request: RequestId { result.has(request) == (@lookup_of(request) == id) }
 
   lookup = @lookups.get(id) else return []
   List.filled_by(lookup.request_count, seat => @seats.at((id, seat)))
 }
 
-spec fn Book.has_same(self, before: Book, id: RequestId) -> Bool {
+pub spec fn Book.has_same(self, before: Book, id: RequestId) -> Bool {
   @asked_by(id) == before.asked_by(id) and @lookup_of(id) == before.lookup_of(id)
 }

@@ -12,7 +12,11 @@ type Step =
 
 // Call this after any event that adds work, or adds or frees a worker, or takes a free one away.
 fn Relay.dispatch(edit self, kind: Name, now: MonotonicTime) {
+  claim @has_touched_nobody(old self)
+
   while @lanes.has(kind) {
+    invariant @has_touched_nobody(old self)
+
     edit lane = @lanes.at_to_edit(kind)
     crew = @crews.get(kind) else break
     (id, lookups) = match next_step(crew, @workers, lane.backlog(now), now) {

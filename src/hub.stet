@@ -25,7 +25,7 @@ pub fn change<R: Owned, E>(
   shared_state.change(Hub, (relay, tx) => {
     timer = relay.next_timer()
     value = event(edit relay, Clock.monotonic())
-    for id in relay.outboxes.take_to_wake() { tx.wake_all(outbox_signal(id)) }
+    for id in relay.take_to_wake() { tx.wake_all(outbox_signal(id)) }
     if relay.next_timer() != timer { tx.wake_all(timer_moved) }
     value
   })

@@ -1,7 +1,7 @@
 // What each connection has yet to be sent. Only its own task writes to its socket, so a slow reader
 // delays nobody else.
 import shared_state { Queue, Table, Visitor }
-import ./protocol { Message }
+import ./protocol { Message, Name, Outcome }
 
 const max_taken = 64  // This bounds the text that a connection's task builds at once.
 
@@ -11,6 +11,17 @@ pub type Outboxes {
   queues: Table<ConnectionId, Queue<Message>> = Table(),
   opened_count: Int = 0,
   to_wake: List<ConnectionId> = [],
+  posted: ProofOnly<List<(ConnectionId, Message)>> = proof_only([]),  // every message so far
+}
+  claim every method except [post] { @posted == old @posted }
+
+pub spec fn Outboxes.replies_to(self, id: ConnectionId, tag: Name) -> [Outcome] {
+  opaque
+  @posted.flat_map(((to, message)) => if to == id { as_reply(message, tag) } else { [] })
+}
+
+spec fn as_reply(message: Message, tag: Name) -> [Outcome] {
+  if message is :reply(its_tag, outcome) and its_tag == tag { [outcome] } else { [] }
 }
 
 pub fn Outboxes.new() -> Outboxes { Outboxes {} }
@@ -30,6 +41,15 @@ pub fn Outboxes.open(edit self) -> ConnectionId {
 pub fn Outboxes.close(edit self, id: ConnectionId) { @queues.remove(id) }
 
 pub fn Outboxes.post(edit self, id: ConnectionId, take message: Message) {
+  claim @queues.at(id).get((old self).queues.at(id).size()) == old message
+  claim every to: ConnectionId {
+    every tag: Name {
+      @replies_to(to, tag)
+        == (old self).replies_to(to, tag) + if to == id { as_reply(old message, tag) } else { [] }
+    }
+  }
+
+  @posted = proof_only(@posted + [(id, message)])
   edit queue = @queues.at_to_edit(id)
   if queue.is_empty() { @to_wake.push(id) }
   queue.push_back(message)

@@ -1,5 +1,5 @@
 // The relay's whole state, and what each event does to it. Nothing here waits or reads a clock.
-part dispatch
+part dispatch, rules
 
 import shared_state { Table, Visitor }
 import ./book { Book, RequestId }
@@ -7,9 +7,9 @@ import ./halving
 import ./lane { Deadline, Lane }
 import ./outboxes { ConnectionId, Outboxes }
 import ./pacing { Backlog }
-import ./protocol { Ask, Limit, LookupId, Name, Outcome, Violation }
+import ./protocol { Ask, Limit, LookupId, Message, Name, Outcome, Violation }
 import ./schedule { Schedule }
-import ./worker { Worker }
+import ./worker { Batch, Worker }
 
 const max_open_requests = 10_000  // for each connection
 const max_lone_losses = 3         // how many workers one item may take down by itself
@@ -18,7 +18,7 @@ type Caller { open_tags: Table<Name, ()> = Table() }
 
 pub type Relay {
   worker_timeout: Duration,
-  pub outboxes: Outboxes = Outboxes(),
+  pub readonly outboxes: Outboxes = Outboxes(),
   callers: Table<ConnectionId, Caller> = Table(),
   workers: Table<ConnectionId, Worker> = Table(),
   crews: Table<Name, List<ConnectionId>> = Table(),  // the workers of each kind that has any
@@ -28,6 +28,24 @@ pub type Relay {
   batch_deadlines: Schedule<ConnectionId> = Schedule(),  // when to give up on each busy worker
   holds: Schedule<Name> = Schedule(),  // when each kind has to stop waiting for a fuller batch
 }
+  // A request gets a reply just when it's closed. So none gets two, and none is dropped without
+  // one.
+  claim every pub method except [ask, remove_caller] {
+    every request: RequestId {
+      @replies_sent_or_owed(request) == (old self).replies_sent_or_owed(request)
+    }
+  }
+
+  // The events that are listed have their own claims, which say who gets which reply.
+  claim every pub method except [
+    ask,
+    cancel,
+    remove_caller,
+    answer,
+    reject,
+    remove_worker,
+    run_timers,
+  ] { @has_touched_nobody(old self) }
 
 pub fn Relay.new(worker_timeout: Duration) -> Relay { Relay { worker_timeout } }
 
@@ -45,6 +63,12 @@ pub fn Relay.visit_tables(edit self, edit visitor: Visitor) {
 
 fn Caller.visit_tables(edit self, edit visitor: Visitor) { @open_tags.visit(edit visitor) }
 
+pub fn Relay.take_messages(edit self, id: ConnectionId) -> List<Message> {
+  @outboxes.take_messages(id)
+}
+
+pub fn Relay.take_to_wake(edit self) -> List<ConnectionId> { @outboxes.take_to_wake() }
+
 pub fn Relay.add_caller(edit self) -> ConnectionId {
   id = @outboxes.open()
   @callers.put(id, Caller {})
@@ -53,8 +77,17 @@ pub fn Relay.add_caller(edit self) -> ConnectionId {
 
 // It's safe to call this twice, as a cleanup may.
 pub fn Relay.remove_caller(edit self, caller: ConnectionId) {
+  claim every request: RequestId { request.caller == caller or @is_untouched(old self, request) }
+
   tags = @callers.get(caller)?.open_tags.keys() else return
-  for tag in tags { @forget(RequestId { caller, tag }) }
+  for tag in tags {
+    invariant every request: RequestId {
+      request.caller == caller or @is_untouched(old self, request)
+    }
+
+    @forget(RequestId { caller, tag })
+  }
+
   @callers.remove(caller)
   @outboxes.close(caller)
 }
@@ -62,6 +95,23 @@ pub fn Relay.remove_caller(edit self, caller: ConnectionId) {
 pub fn Relay.open_request_count(self) -> Size { @deadlines.size() }
 
 pub fn Relay.ask(edit self, caller: ConnectionId, ask: Ask, has_memory: Bool, now: MonotonicTime) {
+  spec asked = RequestId { caller, tag: ask.tag }
+  claim fails == old @callers.at(caller).open_tags.has(ask.tag)
+  claim every request: RequestId {
+    (succeeds and request == asked) or @is_untouched(old self, request)
+  }
+
+  claim if succeeds {
+    if has_memory and old @callers.at(caller).open_tags.size() < max_open_requests {
+      @book.asked_by(asked) == ask.question
+        and @deadlines.time_of(asked) == now + ask.time_allowed
+        and @replies_to(asked) == (old self).replies_to(asked)
+    } else {
+      @book.has_same(old @book, asked)
+        and @replies_to(asked) == (old self).replies_to(asked) + [:busy]
+    }
+  }
+
   edit open_tags = @callers.at_to_edit(caller).open_tags
   if open_tags.has(ask.tag) { fail Violation.tag_in_use }
   if open_tags.size() >= max_open_requests or not has_memory {
@@ -83,6 +133,14 @@ pub fn Relay.ask(edit self, caller: ConnectionId, ask: Ask, has_memory: Bool, no
 
 // If the request isn't open, its reply may already be on the way, so there's no second one.
 pub fn Relay.cancel(edit self, caller: ConnectionId, tag: Name) {
+  claim every other: RequestId {
+    if other == RequestId { caller, tag } and old @book.is_open(other) {
+      @has_ended(old self, other, :canceled)
+    } else {
+      @is_untouched(old self, other)
+    }
+  }
+
   request = RequestId { caller, tag }
   if @book.is_open(request) { @finish(request, :canceled) }
 }
@@ -108,6 +166,9 @@ pub fn Relay.add_worker(
 
 // It's safe to call this twice, as a cleanup may.
 pub fn Relay.remove_worker(edit self, id: ConnectionId, now: MonotonicTime) {
+  claim @has_touched_nobody(old self)
+    or (old @lone_item_at(id) is some(item) and @has_dealt(old self, item, :failed))
+
   if @workers.has(id) { @retire_worker(id, now) }
   @outboxes.close(id)
 }
@@ -115,6 +176,9 @@ pub fn Relay.remove_worker(edit self, id: ConnectionId, now: MonotonicTime) {
 // Stops using a worker. An item may be what made it crash or hang, so its batch is halved as if it
 // had been rejected. But only a worker can say that an item is invalid.
 fn Relay.retire_worker(edit self, id: ConnectionId, now: MonotonicTime) {
+  claim @has_touched_nobody(old self)
+    or (old @lone_item_at(id) is some(item) and @has_dealt(old self, item, :failed))
+
   worker = copy @workers.at(id)
   @workers.remove(id)
   @batch_deadlines.remove(id)
@@ -139,6 +203,13 @@ fn Relay.retry_or_give_up(edit self, kind: Name, item: LookupId) {
 }
 
 pub fn Relay.answer(edit self, id: ConnectionId, item: LookupId, text: Str, now: MonotonicTime) {
+  claim succeeds == (old @batch_at(id) is some(batch) and batch.unanswered.has(item))
+  claim if succeeds {
+    @has_dealt(old self, item, :ok(Frozen.of(text)))
+  } else {
+    @has_touched_nobody(old self)
+  }
+
   edit worker = @workers.get_to_edit(id) else fail Violation.too_slow
   if not worker.accept_answer(item, now) { fail Violation.unknown_item }
   kind = copy worker.kind
@@ -151,6 +222,13 @@ pub fn Relay.answer(edit self, id: ConnectionId, item: LookupId, text: Str, now:
 }
 
 pub fn Relay.reject(edit self, id: ConnectionId, number: Int, reason: Str, now: MonotonicTime) {
+  claim succeeds == (old @batch_at(id) is some(batch) and batch.number == number)
+  claim if succeeds and old @lone_item_at(id) is some(item) {
+    @has_dealt(old self, item, :invalid(Frozen.of(reason)))
+  } else {
+    @has_touched_nobody(old self)
+  }
+
   edit worker = @workers.get_to_edit(id) else fail Violation.too_slow
   batch = worker.accept_rejection(number) else fail Violation.unknown_batch
   kind = copy worker.kind
@@ -175,27 +253,60 @@ pub fn Relay.next_timer(self) -> MonotonicTime? {
 }
 
 pub fn Relay.run_timers(edit self, now: MonotonicTime) {
-  while @deadlines.pop_due(now) is some(request) { @finish(request, :timeout) }
-  while @batch_deadlines.pop_due(now) is some(worker) {
+  claim @has_only_given_up(old self, now)
+
+  while @deadlines.first_due(now) is some(request) {
+    invariant @has_only_given_up(old self, now)
+
+    @finish(request, :timeout)
+  }
+
+  while @batch_deadlines.first_due(now) is some(worker) {
+    invariant @has_only_given_up(old self, now)
+
     @outboxes.post(worker, :error(:too_slow))
     @retire_worker(worker, now)
   }
 
-  while @holds.pop_due(now) is some(kind) { @dispatch(kind, now) }
+  while @holds.pop_due(now) is some(kind) {
+    invariant @has_only_given_up(old self, now)
+
+    @dispatch(kind, now)
+  }
 }
 
 // Sends a lookup's outcome to everyone who is still waiting for it.
 fn Relay.deal(edit self, lookup: LookupId, outcome: Outcome) {
-  for request in @book.requests_for(lookup) { @finish(request, outcome) }
+  claim @has_dealt(old self, lookup, outcome)
+
+  requests = @book.requests_for(lookup)
+  for done, request in requests {
+    invariant every other: RequestId {
+      if requests[..done].has(other) {
+        @has_ended(old self, other, outcome)
+      } else {
+        @is_untouched(old self, other)
+      }
+    }
+
+    @finish(request, outcome)
+  }
 }
 
 // Every reply to an open request goes through here, and closes it, so none gets two.
 fn Relay.finish(edit self, request: RequestId, outcome: Outcome) {
+  claim @has_ended(old self, request, outcome)
+  claim every other: RequestId { other == request or @is_untouched(old self, other) }
+
   @forget(request)
   @outboxes.post(request.caller, :reply(request.tag, outcome))
 }
 
 fn Relay.forget(edit self, request: RequestId) {
+  claim old @book.is_open(request) and not @book.is_open(request)
+  claim identical(@outboxes, old @outboxes)
+  claim every other: RequestId { other == request or @is_untouched(old self, other) }
+
   @callers.at_to_edit(request.caller).open_tags.remove(request.tag)
   @deadlines.remove(request)
   lookup = @book.close(request)

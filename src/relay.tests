@@ -181,9 +181,9 @@ fn World.run_timers(edit self) {
 // Reads the outboxes that the relay says to, and checks each message against the rules.
 fn World.deliver(edit self) {
   var dismissed = List<ConnectionId>(), given_new_work = List<ConnectionId>()
-  for id in @relay.outboxes.take_to_wake() {
+  for id in @relay.take_to_wake() {
     while @relay.outboxes.has_messages(id) {
-      for message in @relay.outboxes.take_messages(id) {
+      for message in @relay.take_messages(id) {
         match message {
           :reply(tag, outcome) => @check_reply(RequestId { caller: id, tag }, outcome)
           :batch(number, items) => {
@@ -793,5 +793,5 @@ test "a caller over its quota, or a relay short of memory, gets busy" {
 
   caller = world.callers[1]
   world.relay.ask(caller, Ask { tag: "u", question, time_allowed: 1s }, false, world.now)
-  expect world.relay.outboxes.take_messages(caller) == [:reply("u", :busy)]
+  expect world.relay.take_messages(caller) == [:reply("u", :busy)]
 }

@@ -20,6 +20,8 @@ pub fn Schedule.size(self) -> Size { @times.size() }
 
 pub fn Schedule.has(self, key: K) -> Bool { @times.has(key) }
 
+pub spec fn Schedule.time_of(self, key: K) -> T? { @times.get(key) }
+
 pub fn Schedule.first_time(self) -> T? { (try @order.first()).0 }
 
 // Of keys with the same time, the smallest comes first.
@@ -28,10 +30,18 @@ pub fn Schedule.first_key(self) -> K? { (try @order.first()).1 }
 // Calls `visit` with each time, in no particular order.
 pub fn Schedule.each_time(self, visit: fn(T)) { @times.each((_, time) => visit(time)) }
 
-// Removes and returns the first key, if its time has come.
+// Returns the first key, if its time has come.
+pub fn Schedule.first_due(self, now: T) -> K? {
+  claim if result is some(key) { @time_of(key) is some(time) and time <= now }
+
+  (time, key) = try @order.first()
+  if time > now { return none }
+  if @times.get(key) != time { panic("the first entry is stale") }
+  key
+}
+
 pub fn Schedule.pop_due(edit self, now: T) -> K? {
-  if (try @first_time()) > now { return none }
-  key = try @first_key()
+  key = try @first_due(now)
   @remove(key)
   key
 }

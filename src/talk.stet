@@ -97,7 +97,7 @@ fn serve_worker(edit connection: Connection, hello: Hello, tokens: config.Tokens
 fn next_line(edit connection: Connection, id: ConnectionId) -> List<u8> {
   loop {
     if has_messages(id) {
-      messages = hub.change((relay, _) => relay.outboxes.take_messages(id))
+      messages = hub.change((relay, _) => relay.take_messages(id))
       if messages.last() is some(:error(violation)) { fail violation }
       connection.send_while_reading(messages.map(protocol.format).join(""), max_read_ahead)
     }

@@ -1,0 +1,60 @@
+// The words in which the relay's claims are written.
+part of relay
+
+// Every reply that has been posted with this request's tag, including any to earlier uses of it.
+spec fn Relay.replies_to(self, request: RequestId) -> [Outcome] {
+  @outboxes.replies_to(request.caller, request.tag)
+}
+
+spec fn Relay.replies_sent_or_owed(self, request: RequestId) -> Int {
+  @replies_to(request).size + Int(@book.is_open(request))
+}
+
+// It has had no reply since `before`. If it was open it still is, for the same lookup and deadline.
+spec fn Relay.is_untouched(self, before: Relay, request: RequestId) -> Bool {
+  @replies_to(request) == before.replies_to(request)
+    and @book.has_same(before.book, request)
+    and @deadlines.time_of(request) == before.deadlines.time_of(request)
+}
+
+// It was open before, and has had this one reply since.
+spec fn Relay.has_ended(self, before: Relay, request: RequestId, outcome: Outcome) -> Bool {
+  before.book.is_open(request)
+    and not @book.is_open(request)
+    and @replies_to(request) == before.replies_to(request) + [outcome]
+}
+
+// Everyone who was waiting for the lookup has had the outcome, and nobody else has had anything.
+spec fn Relay.has_dealt(self, before: Relay, lookup: LookupId, outcome: Outcome) -> Bool {
+  every request: RequestId {
+    if before.book.lookup_of(request) == lookup {
+      @has_ended(before, request, outcome)
+    } else {
+      @is_untouched(before, request)
+    }
+  }
+}
+
+spec fn Relay.has_touched_nobody(self, before: Relay) -> Bool {
+  every request: RequestId { @is_untouched(before, request) }
+}
+
+spec fn Relay.batch_at(self, worker: ConnectionId) -> Batch? {
+  if @workers.get(worker) is some(found) { found.batch } else { none }
+}
+
+// The lookup that a worker has, if it was sent no other with it.
+spec fn Relay.lone_item_at(self, worker: ConnectionId) -> LookupId? {
+  if @batch_at(worker) is some(batch) and batch.items.size == 1 { batch.items[0] } else { none }
+}
+
+// The only replies since `before` are failures, and timeouts whose time has come.
+spec fn Relay.has_only_given_up(self, before: Relay, now: MonotonicTime) -> Bool {
+  every request: RequestId {
+    @is_untouched(before, request)
+      or @has_ended(before, request, :failed)
+      or (@has_ended(before, request, :timeout)
+        and before.deadlines.time_of(request) is some(deadline)
+        and deadline <= now)
+  }
+}
