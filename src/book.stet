@@ -55,6 +55,12 @@ pub type Book {
     if @by_question.get(question) is some(id) { @question_of(id) == question }
   }
 
+  claim every method {
+    every item: Item {
+      if (old self).agrees_with(item) { @agrees_with(item) }
+    }
+  }
+
   // An id never comes to stand for another question, so a late answer can't reach the wrong caller.
   claim every method {
     @next_lookup >= old @next_lookup and every id: LookupId {
@@ -67,6 +73,9 @@ pub type Book {
 pub fn Book.new() -> Book { Book {} }
 
 pub fn Book.visit_tables(edit self, edit visitor: Visitor) {
+  claim every id: RequestId { @has_same(old self, id) }
+  claim every id: LookupId { @question_of(id) == (old self).question_of(id) }
+
   @requests.visit(edit visitor)
   @lookups.visit(edit visitor)
   @seats.visit(edit visitor)
@@ -86,6 +95,12 @@ pub spec fn Book.question_of(self, id: LookupId) -> Question? {
   if @lookups.get(id) is some(lookup) { lookup.question.value } else { none }
 }
 
+// Whether an answer to this item could only ever go to requests that asked its question.
+pub spec fn Book.agrees_with(self, item: Item) -> Bool {
+  Int(item.id) < @next_lookup
+    and if @question_of(item.id) is some(question) { question == item.question.value } else { true }
+}
+
 pub fn Book.is_open(self, id: RequestId) -> Bool { @requests.has(id) }
 
 pub fn Book.has_lookup(self, id: LookupId) -> Bool { @lookups.has(id) }
@@ -93,7 +108,7 @@ pub fn Book.has_lookup(self, id: LookupId) -> Bool { @lookups.has(id) }
 // Returns a lookup as a worker is to see it.
 pub fn Book.item(self, id: LookupId) -> Item {
   require @has_lookup(id)
-  claim result.id == id and result.question.value == @question_of(id)
+  claim result.id == id and result.question.value == @question_of(id) and @agrees_with(result)
 
   Item { id, question: @lookups.at(id).question }
 }

@@ -14,10 +14,20 @@ pub type Outboxes {
   posted: ProofOnly<List<(ConnectionId, Message)>> = proof_only([]),  // every message so far
 }
   claim every method except [post] { @posted == old @posted }
+  claim every method { @opened_count >= old @opened_count }
+
+pub spec fn Outboxes.has_opened(self, id: ConnectionId) -> Bool { Int(id) <= @opened_count }
 
 pub spec fn Outboxes.replies_to(self, id: ConnectionId, tag: Name) -> [Outcome] {
   opaque
   @posted.flat_map(((to, message)) => if to == id { as_reply(message, tag) } else { [] })
+}
+
+pub spec fn Outboxes.last_batch(self, id: ConnectionId) -> Message? {
+  opaque
+  @posted
+    .flat_map(((to, message)) => if to == id and message is :batch(_, _) { [message] } else { [] })
+    .last()
 }
 
 spec fn as_reply(message: Message, tag: Name) -> [Outcome] {
@@ -32,6 +42,8 @@ pub fn Outboxes.visit_tables(edit self, edit visitor: Visitor) {
 
 // An id is never used again, so a newcomer can't receive what was meant for someone who has left.
 pub fn Outboxes.open(edit self) -> ConnectionId {
+  claim @has_opened(result) and not (old self).has_opened(result)
+
   @opened_count += 1
   id = ConnectionId(@opened_count)
   @queues.put(id, Queue())
@@ -47,6 +59,15 @@ pub fn Outboxes.post(edit self, id: ConnectionId, take message: Message) {
       @replies_to(to, tag)
         == (old self).replies_to(to, tag) + if to == id { as_reply(old message, tag) } else { [] }
     }
+  }
+
+  claim every to: ConnectionId {
+    @last_batch(to)
+      == if to == id and old message is :batch(_, _) {
+        some(old message)
+      } else {
+        (old self).last_batch(to)
+      }
   }
 
   @posted = proof_only(@posted + [(id, message)])

@@ -28,8 +28,28 @@ pub type Relay {
   batch_deadlines: Schedule<ConnectionId> = Schedule(),  // when to give up on each busy worker
   holds: Schedule<Name> = Schedule(),  // when each kind has to stop waiting for a fuller batch
 }
-  // A request gets a reply just when it's closed. So none gets two, and none is dropped without
-  // one.
+  // An open request has a deadline, and keeps its tag from being used again.
+  claim every request: RequestId {
+    (@deadlines.time_of(request) is not none) == @book.is_open(request)
+      and @is_tag_in_use(request) == @book.is_open(request)
+  }
+
+  // A newcomer never takes the place of a caller or a worker.
+  claim every id: ConnectionId {
+    if @callers.has(id) or @workers.has(id) { @outboxes.has_opened(id) }
+  }
+
+  // What's remembered of a worker's batch is what it was sent, and its ids still mean the same.
+  claim every id: ConnectionId {
+    if @batch_at(id) is some(batch) {
+      @outboxes.last_batch(id) is some(:batch(number, items))
+        and number == batch.number
+        and items.map(item => item.id) == batch.items
+        and every item in items { @book.agrees_with(item) }
+    }
+  }
+
+  // A request gets a reply just when it's closed, so it can't get two, or be dropped without one.
   claim every pub method except [ask, remove_caller] {
     every request: RequestId {
       @replies_sent_or_owed(request) == (old self).replies_sent_or_owed(request)
@@ -51,7 +71,7 @@ pub fn Relay.new(worker_timeout: Duration) -> Relay { Relay { worker_timeout } }
 
 pub fn Relay.visit_tables(edit self, edit visitor: Visitor) {
   @outboxes.visit_tables(edit visitor)
-  @callers.visit_with_rows(edit visitor, Caller.visit_tables)
+  visit_callers(edit @callers, edit visitor)
   @workers.visit(edit visitor)
   @crews.visit(edit visitor)
   @book.visit_tables(edit visitor)
@@ -61,7 +81,30 @@ pub fn Relay.visit_tables(edit self, edit visitor: Visitor) {
   @holds.visit_tables(edit visitor)
 }
 
-fn Caller.visit_tables(edit self, edit visitor: Visitor) { @open_tags.visit(edit visitor) }
+fn visit_callers(edit callers: Table<ConnectionId, Caller>, edit visitor: Visitor) {
+  claim every id: ConnectionId { callers.has(id) == (old callers).has(id) }
+  claim every id: ConnectionId {
+    every tag: Name {
+      callers.get(id)?.open_tags.has(tag) == (old callers).get(id)?.open_tags.has(tag)
+    }
+  }
+
+  callers.visit_with_rows(edit visitor, Caller.visit_tables)
+}
+
+fn Caller.visit_tables(edit self, edit visitor: Visitor) {
+  claim every tag: Name { @open_tags.has(tag) == (old self).open_tags.has(tag) }
+
+  @open_tags.visit(edit visitor)
+}
+
+fn Caller.tags(self) -> List<Name> {
+  claim every tag: Name {
+    if @open_tags.has(tag) { result.has(tag) }
+  }
+
+  @open_tags.keys()
+}
 
 pub fn Relay.take_messages(edit self, id: ConnectionId) -> List<Message> {
   @outboxes.take_messages(id)
@@ -77,10 +120,20 @@ pub fn Relay.add_caller(edit self) -> ConnectionId {
 
 // It's safe to call this twice, as a cleanup may.
 pub fn Relay.remove_caller(edit self, caller: ConnectionId) {
-  claim every request: RequestId { request.caller == caller or @is_untouched(old self, request) }
+  claim every request: RequestId {
+    if request.caller == caller {
+      not @book.is_open(request)
+    } else {
+      @is_untouched(old self, request)
+    }
+  }
 
-  tags = @callers.get(caller)?.open_tags.keys() else return
-  for tag in tags {
+  tags = (@callers.get(caller) else return).tags()
+  for done, tag in tags {
+    invariant every request: RequestId {
+      if request.caller == caller and @book.is_open(request) { tags[done..].has(request.tag) }
+    }
+
     invariant every request: RequestId {
       request.caller == caller or @is_untouched(old self, request)
     }
@@ -96,7 +149,7 @@ pub fn Relay.open_request_count(self) -> Size { @deadlines.size() }
 
 pub fn Relay.ask(edit self, caller: ConnectionId, ask: Ask, has_memory: Bool, now: MonotonicTime) {
   spec asked = RequestId { caller, tag: ask.tag }
-  claim fails == old @callers.at(caller).open_tags.has(ask.tag)
+  claim fails == old @book.is_open(asked)
   claim every request: RequestId {
     (succeeds and request == asked) or @is_untouched(old self, request)
   }
@@ -197,6 +250,8 @@ fn Relay.retire_worker(edit self, id: ConnectionId, now: MonotonicTime) {
 }
 
 fn Relay.retry_or_give_up(edit self, kind: Name, item: LookupId) {
+  claim @has_touched_nobody(old self) or @has_dealt(old self, item, :failed)
+
   if not @book.has_lookup(item) { return }
   losses = @lanes.at_to_edit(kind).count_lone_loss(item)
   if losses < max_lone_losses { @retry_apart(kind, [[item]]) } else { @deal(item, :failed) }
@@ -210,8 +265,22 @@ pub fn Relay.answer(edit self, id: ConnectionId, item: LookupId, text: Str, now:
     @has_touched_nobody(old self)
   }
 
+  // Whoever gets the answer asked the very question that this worker was sent under that id.
+  claim every request: RequestId {
+    if @replies_to(request) != (old self).replies_to(request) {
+      old @outboxes.last_batch(id) is some(:batch(_, items))
+        and (any sent in items { sent.id == item })
+        and every sent in items {
+          if sent.id == item { (old self).book.asked_by(request) == sent.question.value }
+        }
+    }
+  }
+
   edit worker = @workers.get_to_edit(id) else fail Violation.too_slow
   if not worker.accept_answer(item, now) { fail Violation.unknown_item }
+  prove old @batch_at(id) is some(batch) and batch.items.has(item)
+  prove old @outboxes.last_batch(id) is some(:batch(_, items))
+    and items.map(sent => sent.id).has(item)
   kind = copy worker.kind
   is_done = worker.batch is none
   @deal(item, :ok(Frozen.of(text)))
@@ -229,6 +298,16 @@ pub fn Relay.reject(edit self, id: ConnectionId, number: Int, reason: Str, now: 
     @has_touched_nobody(old self)
   }
 
+  // Whoever is called invalid asked the only question in the batch that was rejected.
+  claim every request: RequestId {
+    if @replies_to(request) != (old self).replies_to(request) {
+      old @outboxes.last_batch(id) is some(:batch(sent_number, items))
+        and sent_number == number
+        and items.size == 1
+        and (old self).book.asked_by(request) == items[0].question.value
+    }
+  }
+
   edit worker = @workers.get_to_edit(id) else fail Violation.too_slow
   batch = worker.accept_rejection(number) else fail Violation.unknown_batch
   kind = copy worker.kind
@@ -242,6 +321,8 @@ pub fn Relay.reject(edit self, id: ConnectionId, number: Int, reason: Str, now: 
 }
 
 fn Relay.retry_apart(edit self, kind: Name, halves: [List<LookupId>]) {
+  claim @has_touched_nobody(old self)
+
   edit lane = @lanes.get_to_edit(kind) else return  // With no lane, nobody wants them any more.
   for half in halves { lane.add_half(half) }
 }

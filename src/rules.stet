@@ -10,6 +10,10 @@ spec fn Relay.replies_sent_or_owed(self, request: RequestId) -> Int {
   @replies_to(request).size + Int(@book.is_open(request))
 }
 
+spec fn Relay.is_tag_in_use(self, request: RequestId) -> Bool {
+  @callers.get(request.caller) is some(caller) and caller.open_tags.has(request.tag)
+}
+
 // It has had no reply since `before`. If it was open it still is, for the same lookup and deadline.
 spec fn Relay.is_untouched(self, before: Relay, request: RequestId) -> Bool {
   @replies_to(request) == before.replies_to(request)

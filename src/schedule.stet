@@ -12,15 +12,24 @@ pub fn Schedule.new<K: Key + Ordered + Copy + Owned, T: Ordered + Plain>() -> Sc
 }
 
 pub fn Schedule.visit_tables(edit self, edit visitor: Visitor) {
+  claim every key: K { @time_of(key) == (old self).time_of(key) }
+
   @times.visit(edit visitor)
   @order.visit(edit visitor)
 }
 
 pub fn Schedule.size(self) -> Size { @times.size() }
 
-pub fn Schedule.has(self, key: K) -> Bool { @times.has(key) }
+pub fn Schedule.has(self, key: K) -> Bool {
+  claim result == (@time_of(key) is not none)
 
-pub spec fn Schedule.time_of(self, key: K) -> T? { @times.get(key) }
+  @times.has(key)
+}
+
+pub spec fn Schedule.time_of(self, key: K) -> T? {
+  opaque
+  @times.get(key)
+}
 
 pub fn Schedule.first_time(self) -> T? { (try @order.first()).0 }
 
@@ -47,6 +56,9 @@ pub fn Schedule.pop_due(edit self, now: T) -> K? {
 }
 
 pub fn Schedule.set(edit self, key: K, time: T) {
+  claim @time_of(key) == time
+  claim every other: K { other == key or @time_of(other) == (old self).time_of(other) }
+
   if @times.get(key) == time { return }
   @times.put(key, time)
   @order.push((time, key))
@@ -54,6 +66,9 @@ pub fn Schedule.set(edit self, key: K, time: T) {
 }
 
 pub fn Schedule.remove(edit self, key: K) {
+  claim @time_of(key) is none
+  claim every other: K { other == key or @time_of(other) == (old self).time_of(other) }
+
   if not @times.has(key) { return }
   @times.remove(key)
   @drop_stale()

@@ -20,6 +20,9 @@ pub type Worker {
 }
   // No batch exceeds its worker's limit.
   claim if @batch is some(batch) { batch.items.size <= @limit }
+  claim if @batch is some(batch) {
+    every item in batch.unanswered { batch.items.has(item) }
+  }
 
 pub fn Worker.new(name: Str, kind: Name, limit: Limit) -> Worker { Worker { name, kind, limit } }
 
@@ -49,7 +52,9 @@ pub fn Worker.accept_answer(edit self, item: LookupId, now: MonotonicTime) -> Bo
   claim result == (old @batch is some(batch) and batch.unanswered.has(item))
 
   // An answer doesn't make the rest of the batch count as having been sent alone.
-  claim if @batch is some(batch) { old @batch is some(before) and batch.items == before.items }
+  claim if @batch is some(batch) {
+    old @batch is some(before) and batch.items == before.items and batch.number == before.number
+  }
 
   edit batch = @batch else return false
   position = batch.unanswered.find(item) else return false
