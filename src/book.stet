@@ -105,8 +105,17 @@ pub fn Book.is_open(self, id: RequestId) -> Bool { @requests.has(id) }
 
 pub fn Book.has_lookup(self, id: LookupId) -> Bool { @lookups.has(id) }
 
-// Returns a lookup as a worker is to see it.
-pub fn Book.item(self, id: LookupId) -> Item {
+// Returns lookups as a worker is to see them.
+pub fn Book.items(self, ids: [LookupId]) -> List<Item> {
+  claim result.map(item => item.id) == ids
+  claim every item in result {
+    item.question.value == @question_of(item.id) and @agrees_with(item)
+  }
+
+  ids.map(id => @item(id))
+}
+
+fn Book.item(self, id: LookupId) -> Item {
   require @has_lookup(id)
   claim result.id == id and result.question.value == @question_of(id) and @agrees_with(result)
 

@@ -2,13 +2,7 @@
 part of relay
 
 // What to do next for one kind, and which worker gets the batch.
-type Step =
-  | send_waiting(ConnectionId)
-  | send_half(ConnectionId)
-  | send_late(ConnectionId)
-  | pass_over
-  | wait(until: MonotonicTime)
-  | rest
+type Step = send(ConnectionId, Source) | pass_over | wait(until: MonotonicTime) | rest
 
 // Call this after any event that adds work, or adds or frees a worker, or takes a free one away.
 fn Relay.dispatch(edit self, kind: Name, now: MonotonicTime) {
@@ -17,29 +11,33 @@ fn Relay.dispatch(edit self, kind: Name, now: MonotonicTime) {
   while @lanes.has(kind) {
     invariant @has_touched_nobody(old self)
 
-    edit lane = @lanes.at_to_edit(kind)
     crew = @crews.get(kind) else break
-    (id, lookups) = match next_step(crew, @workers, lane.backlog(now), now) {
-      :send_waiting(id) =>
-        (id, lane.take_waiting(@workers.at(id).limit, @workers.at(id).costs, now))
-      :send_half(id) => (id, lane.take_half(@workers.at(id).limit))
-      :send_late(id) => (id, lane.take_late(@workers.at(id).limit, @workers.at(id).costs, now))
-      :pass_over => {
-        lane.pass_over()
-        continue
-      }
+    match next_step(crew, @workers, @lanes.at(kind).backlog(now), now) {
+      :send(id, source) => @send_batch(kind, id, source, now)
+      :pass_over => @pass_over(kind)
       :wait(until) => return @holds.set(kind, until)
       :rest => break
     }
-
-    if lookups.is_empty() { continue }  // Nobody wants that half any more.
-
-    items = lookups.map(lookup => @book.item(lookup))
-    @outboxes.post(id, @workers.at_to_edit(id).start(items, now))
-    @batch_deadlines.set(id, now + @worker_timeout)
   }
 
   @holds.remove(kind)
+}
+
+fn Relay.pass_over(edit self, kind: Name) {
+  claim @has_touched_nobody(old self)
+
+  @lanes.at_to_edit(kind).pass_over()
+}
+
+fn Relay.send_batch(edit self, kind: Name, id: ConnectionId, source: Source, now: MonotonicTime) {
+  claim @has_touched_nobody(old self)
+
+  edit worker = @workers.at_to_edit(id)
+  lookups = @lanes.at_to_edit(kind).take_batch(source, worker.limit, worker.costs, now)
+  if lookups.is_empty() { return }  // Nobody wants that half any more.
+
+  @outboxes.post(id, worker.start(@book.items(lookups), now))
+  @batch_deadlines.set(id, now + @worker_timeout)
 }
 
 fn next_step(
@@ -74,26 +72,26 @@ fn next_step(
     else return :rest
 
   match pacing.next_move(backlog, workers.at(id).limit, workers.at(id).costs) {
-    :send_waiting => :send_waiting(id)
-    :send_half => :send_half(id)
+    :send_waiting => :send(id, :waiting)
+    :send_half => :send(id, :half)
     :send_late => {
       // That worker may have been chosen for what's waiting, and be too slow for these.
       if not pacing.can_save_late(backlog, workers.at(id).costs)
           and find_rescuer(free, workers, backlog) is some(rescuer)
           and pacing.late_batch_spares_waiting(backlog, workers.at(rescuer).costs) {
-        return :send_late(rescuer)
+        return :send(rescuer, :late)
       }
 
-      :send_late(id)
+      :send(id, :late)
     }
     :pass_over => {
       // A free worker that's too slow mustn't take work that a quicker one could soon do. But that
       // one is only counted on for what's waiting, so nothing else may be kept back for it.
       time = relief_time(crew, workers, backlog, now) else return :pass_over
-      if backlog.half is not none { return :send_half(id) }
+      if backlog.half is not none { return :send(id, :half) }
       rescuer = find_rescuer(free, workers, backlog) else return :wait(time)
       is_harmless = pacing.late_batch_spares_waiting(backlog, workers.at(rescuer).costs)
-      if is_harmless { :send_late(rescuer) } else { :pass_over }
+      if is_harmless { :send(rescuer, :late) } else { :pass_over }
     }
     :hold(delay) => :wait(now + delay)
     :rest => :rest

@@ -1,5 +1,5 @@
 // The lookups of one kind, and the order in which they go to workers.
-import shared_state { PriorityQueue, Table, Visitor }
+import shared_state { Table, Visitor }
 import ./book { RequestId }
 import ./costs { Costs }
 import ./pacing { Backlog, Group }
@@ -35,9 +35,7 @@ type Entry {
 
 // Lookups from a failed batch. They go out with no others, or the search would start over. Some of
 // them may have lost all their requests since.
-data Half { deadline: MonotonicTime, lookups: List<LookupId> }
-
-Half is Ordered
+type Half = List<LookupId>
 
 // A lookup has an entry for as long as it has requests. Until a worker takes it, it's in
 // `late` if one of its requests has been passed over, and in `waiting` if one hasn't.
@@ -45,37 +43,129 @@ pub type Lane {
   entries: Table<LookupId, Entry> = Table(),
   waiting: Schedule<LookupId> = Schedule(),            // by the earliest deadline of each
   late: Schedule<LookupId, LatestFirst> = Schedule(),  // as those have the best chance
-  halves: PriorityQueue<Half> = PriorityQueue(),
+  halves: Schedule<Half> = Schedule(),
+  lookups: ProofOnly<SpecSet<LookupId>> = proof_only(SpecSet<LookupId>()),
+}
+  // As in a Schedule, this ties the table's size to its keys.
+  claim @entries.size() == @lookups.size()
+    and every lookup: LookupId { @entries.has(lookup) == @lookups.has(lookup) }
+
+  claim every lookup: LookupId {
+    if @is_queued(lookup) { @entries.has(lookup) }
+  }
+
+pub spec fn Lane.has(self, lookup: LookupId) -> Bool {
+  opaque
+  @entries.has(lookup)
 }
 
-pub fn Lane.new() -> Lane { Lane {} }
+pub spec fn Lane.has_request(self, lookup: LookupId, request: RequestId) -> Bool {
+  opaque
+  @entries.get(lookup) is some(entry) and entry.has(request)
+}
+
+spec fn Entry.has(self, request: RequestId) -> Bool {
+  @deadlines.time_of(request) is not none or @passed_over.time_of(request) is not none
+}
+
+// Whether a lookup is still to be given to a worker, from a queue or in a half.
+pub spec fn Lane.is_pending(self, lookup: LookupId) -> Bool {
+  opaque
+  @entries.has(lookup)
+    and (@is_queued(lookup)
+      or any half: Half { @halves.time_of(half) is not none and half.has(lookup) })
+}
+
+// It has the same lookups and requests as before. All that were pending still are, or were taken.
+pub spec fn Lane.has_kept(self, before: Lane, taken: [LookupId]) -> Bool {
+  (every lookup in taken { @has(lookup) }) and every lookup: LookupId {
+    @has_same(before, lookup)
+      and if before.is_pending(lookup) { @is_pending(lookup) or taken.has(lookup) } else { true }
+  }
+}
+
+pub spec fn Lane.has_same(self, before: Lane, lookup: LookupId) -> Bool {
+  @has(lookup) == before.has(lookup) and every request: RequestId {
+    @has_request(lookup, request) == before.has_request(lookup, request)
+  }
+}
+
+pub spec fn Lane.has_kept_all_but(self, before: Lane, changed: LookupId) -> Bool {
+  every lookup: LookupId {
+    lookup == changed
+      or (@has_same(before, lookup) and (@is_pending(lookup) or not before.is_pending(lookup)))
+  }
+}
+
+pub fn Lane.new() -> Lane {
+  claim every lookup: LookupId { not result.has(lookup) }
+
+  Lane {}
+}
 
 pub fn Lane.visit_tables(edit self, edit visitor: Visitor) {
-  @entries.visit_with_rows(edit visitor, Entry.visit_tables)
+  claim @has_kept(old self, [])
+
+  visit_entries(edit @entries, edit visitor)
   @waiting.visit_tables(edit visitor)
   @late.visit_tables(edit visitor)
-  @halves.visit(edit visitor)
+  @halves.visit_tables(edit visitor)
+}
+
+fn visit_entries(edit entries: Table<LookupId, Entry>, edit visitor: Visitor) {
+  claim entries.size() == (old entries).size()
+  claim every lookup: LookupId { entries.has(lookup) == (old entries).has(lookup) }
+  claim every lookup: LookupId {
+    if entries.get(lookup) is some(entry) and (old entries).get(lookup) is some(before) {
+      every request: RequestId { entry.has(request) == before.has(request) }
+    }
+  }
+
+  entries.visit_with_rows(edit visitor, Entry.visit_tables)
 }
 
 fn Entry.visit_tables(edit self, edit visitor: Visitor) {
+  claim every request: RequestId { @has(request) == (old self).has(request) }
+
   @deadlines.visit_tables(edit visitor)
   @passed_over.visit_tables(edit visitor)
 }
 
-pub fn Lane.is_empty(self) -> Bool { @entries.is_empty() }
+pub fn Lane.is_empty(self) -> Bool {
+  claim if result {
+    every lookup: LookupId { not @has(lookup) }
+  }
+
+  @entries.is_empty()
+}
 
 pub fn Lane.has_passed_over(self, lookup: LookupId, request: RequestId) -> Bool {
   @entries.at(lookup).passed_over.has(request)
 }
 
 pub fn Lane.add_request(edit self, lookup: LookupId, request: RequestId, deadline: Deadline) {
+  claim @has(lookup) and @has_kept_all_but(old self, lookup)
+  claim every other: RequestId {
+    @has_request(lookup, other) == (other == request or (old self).has_request(lookup, other))
+  }
+
+  claim if not old @has(lookup) or old @is_pending(lookup) { @is_pending(lookup) }
+
   needs_place = not @entries.has(lookup) or @is_queued(lookup)
   @entries.get_or_insert(lookup, Entry {}).deadlines.set(request, deadline)
+  @lookups = proof_only(@lookups.with_key(lookup))
   if needs_place { @enqueue(lookup) }
 }
 
 // Drops a request's deadline from a lookup that's still wanted.
 pub fn Lane.remove_request(edit self, lookup: LookupId, request: RequestId) {
+  claim @has(lookup) and @has_kept_all_but(old self, lookup)
+  claim every other: RequestId {
+    if other != request and (old self).has_request(lookup, other) {
+      @has_request(lookup, other) and (@is_pending(lookup) or not (old self).is_pending(lookup))
+    }
+  }
+
   edit entry = @entries.at_to_edit(lookup)
   entry.deadlines.remove(request)
   entry.passed_over.remove(request)
@@ -83,13 +173,18 @@ pub fn Lane.remove_request(edit self, lookup: LookupId, request: RequestId) {
 }
 
 pub fn Lane.remove_lookup(edit self, lookup: LookupId) {
-  @entries.remove(lookup)
+  claim not @has(lookup) and @has_kept_all_but(old self, lookup)
+
   @dequeue(lookup)
+  @entries.remove(lookup)
+  @lookups = proof_only(@lookups.without(lookup))
 }
 
 // Stops planning around the earliest deadline. Its request stays open, and any others that share
 // its lookup keep their own places.
 pub fn Lane.pass_over(edit self) {
+  claim @has_kept(old self, [])
+
   lookup = @waiting.first_key() else panic("nothing is waiting")
   edit entry = @entries.at_to_edit(lookup)
   request = entry.deadlines.first_key() else panic("a waiting lookup has a request")
@@ -102,54 +197,80 @@ pub fn Lane.pass_over(edit self) {
 // Notes that a worker was lost while it had only this lookup, and returns how often that's
 // happened.
 pub fn Lane.count_lone_loss(edit self, lookup: LookupId) -> Int {
+  claim @has_kept(old self, [])
+
   edit entry = @entries.at_to_edit(lookup)
   entry.lone_losses += 1
   entry.lone_losses
 }
 
 pub fn Lane.add_half(edit self, lookups: [LookupId]) {
+  claim @has_kept(old self, [])
+  claim every lookup in lookups {
+    if @has(lookup) { @is_pending(lookup) }
+  }
+
   wanted = @still_wanted(lookups)
   if wanted.is_empty() { return }
 
   // A half whose requests were all passed over has no time to lose.
   deadline =
     wanted.filter_map(lookup => @earliest_deadline(lookup)).min() else MonotonicTime.distant_past()
-  @halves.push(Half { deadline, lookups: wanted })
+  @halves.set(wanted, deadline)
 }
 
 pub fn Lane.backlog(self, now: MonotonicTime) -> Backlog {
   Backlog {
     waiting: @waiting.first_time()
       .map(time => Group { size: @waiting.size(), time_left: time - now }),
-    half: @halves.first()
-      .map(half => Group { size: half.lookups.size, time_left: half.deadline - now }),
+    half: @first_half(now),
     late_count: @late.size(),
     late_time_left: @late.first_time().map(latest => latest.deadline.actual - now) else 0s,
   }
 }
 
+fn Lane.first_half(self, now: MonotonicTime) -> Group? {
+  Group { size: (try @halves.first_key()).size, time_left: (try @halves.first_time()) - now }
+}
+
+pub type Source = waiting | half | late
+
+pub fn Lane.take_batch(
+  edit self,
+  source: Source,
+  limit: Size,
+  costs: Costs,
+  now: MonotonicTime,
+) -> List<LookupId> {
+  claim result.size <= limit and @has_kept(old self, result)
+
+  match source {
+    :waiting => @take_waiting(limit, costs, now)
+    :half => @take_half(limit)
+    :late => @take_late(limit, costs, now)
+  }
+}
+
 // Takes what's still wanted of the most urgent half, which may be nothing. The half may have come
 // from a worker with a higher limit, and then what doesn't fit stays.
-pub fn Lane.take_half(edit self, limit: Size) -> List<LookupId> {
-  claim result.size <= limit
+fn Lane.take_half(edit self, limit: Size) -> List<LookupId> {
+  claim result.size <= limit and @has_kept(old self, result)
 
-  half = @halves.pop() else return []
-  var taken = @still_wanted(half.lookups)
+  half = @halves.first_key() else return []
+  @halves.remove(half)
+  var taken = @still_wanted(half)
   if taken.size > limit { @add_half(taken.split_off(limit)) }
   taken
 }
 
 // Takes the lookups with the earliest deadlines, and any others that can go along.
-pub fn Lane.take_waiting(
-  edit self,
-  limit: Size,
-  costs: Costs,
-  now: MonotonicTime,
-) -> List<LookupId> {
-  claim result.size <= limit
+fn Lane.take_waiting(edit self, limit: Size, costs: Costs, now: MonotonicTime) -> List<LookupId> {
+  claim result.size <= limit and @has_kept(old self, result)
 
   var taken = List<LookupId>()
   while taken.size < limit and @waiting.first_key() is some(lookup) {
+    invariant @has_kept(old self, taken)
+
     @dequeue(lookup)
     taken.push(lookup)
   }
@@ -159,13 +280,15 @@ pub fn Lane.take_waiting(
 
 // Takes as many as can be in time of the lookups that were passed over, and any others that can go
 // along. If none can be, they're all tried, since the worker may be quicker than expected.
-pub fn Lane.take_late(edit self, limit: Size, costs: Costs, now: MonotonicTime) -> List<LookupId> {
-  claim result.size <= limit
+fn Lane.take_late(edit self, limit: Size, costs: Costs, now: MonotonicTime) -> List<LookupId> {
+  claim result.size <= limit and @has_kept(old self, result)
 
   var taken = List<LookupId>()
   if pacing.can_save_late(@backlog(now), costs) { return @fill(taken, limit, costs, now) }
 
   while taken.size < limit and @late.first_key() is some(lookup) {
+    invariant @has_kept(old self, taken)
+
     @dequeue(lookup)
     taken.push(lookup)
   }
@@ -182,12 +305,18 @@ fn Lane.fill(
   costs: Costs,
   now: MonotonicTime,
 ) -> List<LookupId> {
+  proved require every lookup in taken { @has(lookup) }
   claim result.size <= max(old taken.size, limit)
+  claim @has_kept(old self, result) and every lookup in old taken { result.has(lookup) }
 
   var batch =
     pacing.batch_of(taken.size, taken.flat_map(lookup => @times_left(lookup, costs, now)), costs)
   for is_late in [true, false] {
+    invariant @has_kept(old self, taken) and every lookup in old taken { taken.has(lookup) }
+
     while taken.size < limit {
+      invariant @has_kept(old self, taken) and every lookup in old taken { taken.has(lookup) }
+
       lookup = (if is_late { @late.first_key() } else { @waiting.first_key() }) else break
       batch = pacing.take_along(batch, @times_left(lookup, costs, now), costs) else break
       @dequeue(lookup)
@@ -215,6 +344,15 @@ fn Lane.times_left(self, lookup: LookupId, costs: Costs, now: MonotonicTime) -> 
 fn Lane.is_queued(self, lookup: LookupId) -> Bool { @waiting.has(lookup) or @late.has(lookup) }
 
 fn Lane.enqueue(edit self, lookup: LookupId) {
+  claim identical(@entries, old @entries) and identical(@halves, old @halves)
+  claim every other: LookupId {
+    other == lookup or @is_queued(other) == (old self).is_queued(other)
+  }
+
+  claim every request: RequestId {
+    if @has_request(lookup, request) { @is_queued(lookup) }
+  }
+
   if @earliest_deadline(lookup) is some(deadline) {
     @waiting.set(lookup, deadline)
   } else {
@@ -229,6 +367,11 @@ fn Lane.enqueue(edit self, lookup: LookupId) {
 }
 
 fn Lane.dequeue(edit self, lookup: LookupId) {
+  claim identical(@entries, old @entries)
+    and @has_kept_all_but(old self, lookup)
+    and @has_same(old self, lookup)
+  claim not @is_queued(lookup)
+
   @waiting.remove(lookup)
   @late.remove(lookup)
 }
@@ -238,5 +381,9 @@ fn Lane.earliest_deadline(self, lookup: LookupId) -> MonotonicTime? {
 }
 
 fn Lane.still_wanted(self, lookups: [LookupId]) -> List<LookupId> {
+  claim every lookup: LookupId {
+    result.has(lookup) == (lookups.has(lookup) and @entries.has(lookup))
+  }
+
   lookups.filter(lookup => @entries.has(lookup))
 }

@@ -4,7 +4,7 @@ part dispatch, rules
 import shared_state { Table, Visitor }
 import ./book { Book, RequestId }
 import ./halving
-import ./lane { Deadline, Lane }
+import ./lane { Deadline, Lane, Source }
 import ./outboxes { ConnectionId, Outboxes }
 import ./pacing { Backlog }
 import ./protocol { Ask, Limit, LookupId, Message, Name, Outcome, Violation }

@@ -5,7 +5,10 @@ import shared_state { PriorityQueue, Table, Visitor }
 pub type Schedule<K: Key + Ordered + Copy + Owned, T: Ordered + Plain = MonotonicTime> {
   times: Table<K, T> = Table(),
   order: PriorityQueue<(T, K)> = PriorityQueue(),
+  keys: ProofOnly<SpecSet<K>> = proof_only(SpecSet<K>()),
 }
+  // A Table doesn't claim that its size is the number of its keys, so that's kept track of here.
+  claim @times.size() == @keys.size() and every key: K { @times.has(key) == @keys.has(key) }
 
 pub fn Schedule.new<K: Key + Ordered + Copy + Owned, T: Ordered + Plain>() -> Schedule<K, T> {
   Schedule {}
@@ -18,7 +21,15 @@ pub fn Schedule.visit_tables(edit self, edit visitor: Visitor) {
   @order.visit(edit visitor)
 }
 
-pub fn Schedule.size(self) -> Size { @times.size() }
+pub fn Schedule.size(self) -> Size {
+  claim if result == 0 { @is_empty() }
+
+  @times.size()
+}
+
+pub spec fn Schedule.is_empty(self) -> Bool {
+  every key: K { @time_of(key) is none }
+}
 
 pub fn Schedule.has(self, key: K) -> Bool {
   claim result == (@time_of(key) is not none)
@@ -31,10 +42,26 @@ pub spec fn Schedule.time_of(self, key: K) -> T? {
   @times.get(key)
 }
 
-pub fn Schedule.first_time(self) -> T? { (try @order.first()).0 }
+// Nothing is claimed of a PriorityQueue, so these check what the proofs need from it.
+pub fn Schedule.first_time(self) -> T? {
+  claim if result is none { @is_empty() }
+
+  if @size() == 0 { return none }
+  (@order.first() else panic("the order has lost a key")).0
+}
 
 // Of keys with the same time, the smallest comes first.
-pub fn Schedule.first_key(self) -> K? { (try @order.first()).1 }
+pub fn Schedule.first_key(self) -> K? {
+  claim match result {
+    some(key) => @time_of(key) is some(time) and @first_time() == time
+    none => @is_empty()
+  }
+
+  if @size() == 0 { return none }
+  (time, key) = @order.first() else panic("the order has lost a key")
+  if @times.get(key) != time { panic("the first entry is stale") }
+  key
+}
 
 // Calls `visit` with each time, in no particular order.
 pub fn Schedule.each_time(self, visit: fn(T)) { @times.each((_, time) => visit(time)) }
@@ -43,10 +70,7 @@ pub fn Schedule.each_time(self, visit: fn(T)) { @times.each((_, time) => visit(t
 pub fn Schedule.first_due(self, now: T) -> K? {
   claim if result is some(key) { @time_of(key) is some(time) and time <= now }
 
-  (time, key) = try @order.first()
-  if time > now { return none }
-  if @times.get(key) != time { panic("the first entry is stale") }
-  key
+  if (try @first_time()) > now { none } else { @first_key() }
 }
 
 pub fn Schedule.pop_due(edit self, now: T) -> K? {
@@ -61,6 +85,7 @@ pub fn Schedule.set(edit self, key: K, time: T) {
 
   if @times.get(key) == time { return }
   @times.put(key, time)
+  @keys = proof_only(@keys.with_key(key))
   @order.push((time, key))
   @drop_stale()
 }
@@ -71,6 +96,7 @@ pub fn Schedule.remove(edit self, key: K) {
 
   if not @times.has(key) { return }
   @times.remove(key)
+  @keys = proof_only(@keys.without(key))
   @drop_stale()
 }
 

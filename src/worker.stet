@@ -32,6 +32,8 @@ pub fn Worker.start(edit self, take items: List<Item>, now: MonotonicTime) -> Me
   proved require items.size <= @limit
   claim result is :batch(_, sent) and sent.size <= @limit
 
+  claim result is :batch(_, sent) and sent == old items and @kind == old @kind
+
   // What's remembered as the batch is what was sent.
   claim result is :batch(number, sent)
     and @batch is some(batch)
