@@ -127,6 +127,11 @@ pub fn Book.open(edit self, id: RequestId, question: Question) -> LookupId {
   require not @is_open(id)
   claim @asked_by(id) == question and @lookup_of(id) == result
   claim @question_of(result) == question
+  claim (old self).question_of(result) is none or (old self).question_of(result) == question
+  claim every other: LookupId {
+    other == result or @question_of(other) == (old self).question_of(other)
+  }
+
   claim every other: RequestId { other == id or @has_same(old self, other) }
 
   // Identical requests are folded together.
@@ -154,6 +159,12 @@ pub fn Book.open(edit self, id: RequestId, question: Question) -> LookupId {
 pub fn Book.close(edit self, id: RequestId) -> ignorable Item {
   require @is_open(id)
   claim not @is_open(id)
+  claim old @lookup_of(id) == result.id and old @asked_by(id) == result.question.value
+  claim (old self).question_of(result.id) == result.question.value
+  claim every lookup: LookupId {
+    @question_of(lookup) == (old self).question_of(lookup)
+      or (lookup == result.id and @question_of(lookup) is none)
+  }
 
   // Everyone else still waits for the same lookup, which the type's claim says is still there.
   claim every other: RequestId { other == id or @has_same(old self, other) }
@@ -186,6 +197,16 @@ pub fn Book.requests_for(self, id: LookupId) -> List<RequestId> {
 
   lookup = @lookups.get(id) else return []
   List.filled_by(lookup.request_count, seat => @seats.at((id, seat)))
+}
+
+pub proof fn Book.lookups_are_wanted(self, id: LookupId) {
+  claim if @question_of(id) is not none {
+    any request: RequestId { @lookup_of(request) == id }
+  }
+
+  if @seats.get((id, 0)) is some(first) {
+    prove if @question_of(id) is not none { @lookup_of(first) == id }
+  }
 }
 
 pub spec fn Book.has_same(self, before: Book, id: RequestId) -> Bool {

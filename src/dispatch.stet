@@ -30,6 +30,7 @@ fn Relay.pass_over(edit self, kind: Name) {
 }
 
 fn Relay.send_batch(edit self, kind: Name, id: ConnectionId, source: Source, now: MonotonicTime) {
+  proved require @workers.get(id) is some(worker) and worker.kind == kind and worker.batch is none
   claim @has_touched_nobody(old self)
 
   edit worker = @workers.at_to_edit(id)
@@ -46,6 +47,8 @@ fn next_step(
   backlog: Backlog,
   now: MonotonicTime,
 ) -> Step {
+  claim if result is :send(id, _) { crew.has(id) and is_free(workers, id) }
+
   // A worker is only left without a batch or a timer if there's nothing to send.
   claim if result is :rest {
     backlog.is_empty() or every id in crew { not is_free(workers, id) }
@@ -121,14 +124,19 @@ fn find_rescuer(
   workers: Table<ConnectionId, Worker>,
   backlog: Backlog,
 ) -> ConnectionId? {
+  claim if result is some(id) { free.has(id) }
   claim if result is none and backlog.late_count > 0 {
     every id in free {
       workers.at(id).costs.expected_time(1) > backlog.late_time_left
     }
   }
 
-  able = free.filter(id => pacing.can_save_late(backlog, workers.at(id).costs))
-  try able.min_by(id => workers.at(id).costs.expected_time(1))
+  id = try free.min_by(id => {
+    costs = workers.at(id).costs
+    (not pacing.can_save_late(backlog, costs), costs.expected_time(1))
+  })
+
+  if pacing.can_save_late(backlog, workers.at(id).costs) { id } else { none }
 }
 
 // When a busy worker should be free to take all that's waiting, if there's one that would be in

@@ -34,6 +34,40 @@ pub type Relay {
       and @is_tag_in_use(request) == @book.is_open(request)
   }
 
+  // A lookup that's still wanted is always queued, in a half, or owed by a worker of its kind.
+  claim every lookup: LookupId {
+    if @book.question_of(lookup) is some(question) {
+      @is_pending(question.kind, lookup)
+        or any id: ConnectionId { @owes(id, question.kind, lookup) }
+    }
+  }
+
+  // A lane has just the lookups of its kind, and knows of each request that's waiting for one.
+  claim every kind: Name {
+    every lookup: LookupId {
+      @is_in_lane(kind, lookup)
+        == (@book.question_of(lookup) is some(question) and question.kind == kind)
+    }
+  }
+
+  claim every request: RequestId {
+    if @book.lookup_of(request) is some(lookup) and @book.asked_by(request) is some(question) {
+      @lanes.get(question.kind) is some(lane) and lane.has_request(lookup, request)
+    }
+  }
+
+  // A crew has just the workers of its kind.
+  claim every kind: Name {
+    every id: ConnectionId {
+      @is_in_crew(kind, id) == (@workers.get(id) is some(worker) and worker.kind == kind)
+    }
+  }
+
+  // No worker may keep a batch forever.
+  claim every id: ConnectionId {
+    if @batch_at(id) is not none { @batch_deadlines.time_of(id) is not none }
+  }
+
   // A newcomer never takes the place of a caller or a worker.
   claim every id: ConnectionId {
     if @callers.has(id) or @workers.has(id) { @outboxes.has_opened(id) }
@@ -45,7 +79,9 @@ pub type Relay {
       @outboxes.last_batch(id) is some(:batch(number, items))
         and number == batch.number
         and items.map(item => item.id) == batch.items
-        and every item in items { @book.agrees_with(item) }
+        and every item in items {
+          @book.agrees_with(item) and item.question.kind == @workers.at(id).kind
+        }
     }
   }
 
@@ -75,7 +111,7 @@ pub fn Relay.visit_tables(edit self, edit visitor: Visitor) {
   @workers.visit(edit visitor)
   @crews.visit(edit visitor)
   @book.visit_tables(edit visitor)
-  @lanes.visit_with_rows(edit visitor, Lane.visit_tables)
+  visit_lanes(edit @lanes, edit visitor)
   @deadlines.visit_tables(edit visitor)
   @batch_deadlines.visit_tables(edit visitor)
   @holds.visit_tables(edit visitor)
@@ -90,6 +126,17 @@ fn visit_callers(edit callers: Table<ConnectionId, Caller>, edit visitor: Visito
   }
 
   callers.visit_with_rows(edit visitor, Caller.visit_tables)
+}
+
+fn visit_lanes(edit lanes: Table<Name, Lane>, edit visitor: Visitor) {
+  claim every kind: Name { lanes.has(kind) == (old lanes).has(kind) }
+  claim every kind: Name {
+    if lanes.get(kind) is some(lane) and (old lanes).get(kind) is some(before) {
+      lane.has_kept(before, [])
+    }
+  }
+
+  lanes.visit_with_rows(edit visitor, Lane.visit_tables)
 }
 
 fn Caller.visit_tables(edit self, edit visitor: Visitor) {
@@ -233,28 +280,54 @@ fn Relay.retire_worker(edit self, id: ConnectionId, now: MonotonicTime) {
     or (old @lone_item_at(id) is some(item) and @has_dealt(old self, item, :failed))
 
   worker = copy @workers.at(id)
-  @workers.remove(id)
-  @batch_deadlines.remove(id)
-  edit crew = @crews.at_to_edit(worker.kind)
-  crew.retain(member => member != id)
-  if crew.is_empty() { @crews.remove(worker.kind) }
-
   if worker.batch is some(batch) {
     match halving.judge(batch) {
       :blame(item) => @retry_or_give_up(worker.kind, item)
-      :split(first, second) => @retry_apart(worker.kind, [first, second])
+      :split(first, second) => @retry_apart(worker.kind, first, second)
     }
   }
 
+  @drop_worker(id)
   @dispatch(worker.kind, now)
+}
+
+fn Relay.drop_worker(edit self, id: ConnectionId) {
+  proved require @workers.get(id) is some(worker) and every lookup: LookupId {
+    if @owes(id, worker.kind, lookup) { @needs_no_worker(worker.kind, lookup) }
+  }
+
+  claim @has_touched_nobody(old self) and not @workers.has(id)
+
+  kind = copy @workers.at(id).kind
+  @workers.remove(id)
+  @batch_deadlines.remove(id)
+  edit crew = @crews.at_to_edit(kind)
+  crew.retain(member => member != id)
+  if crew.is_empty() { @crews.remove(kind) }
+}
+
+// Saves a worker that has answered or rejected something. Whatever it no longer owes has to have
+// been dealt or queued again first, so that no lookup is ever nowhere.
+fn Relay.update_worker(edit self, id: ConnectionId, take worker: Worker) {
+  proved require @workers.get(id) is some(before)
+    and worker.follows(before)
+    and every lookup: LookupId {
+      if before.owes(lookup) { worker.owes(lookup) or @needs_no_worker(before.kind, lookup) }
+    }
+
+  claim @has_touched_nobody(old self)
+
+  if worker.batch is none { @batch_deadlines.remove(id) }
+  @workers.put(id, worker)
 }
 
 fn Relay.retry_or_give_up(edit self, kind: Name, item: LookupId) {
   claim @has_touched_nobody(old self) or @has_dealt(old self, item, :failed)
+  claim @needs_no_worker(kind, item) and identical(@workers, old @workers)
 
   if not @book.has_lookup(item) { return }
   losses = @lanes.at_to_edit(kind).count_lone_loss(item)
-  if losses < max_lone_losses { @retry_apart(kind, [[item]]) } else { @deal(item, :failed) }
+  if losses < max_lone_losses { @retry_apart(kind, [item], []) } else { @deal(item, :failed) }
 }
 
 pub fn Relay.answer(edit self, id: ConnectionId, item: LookupId, text: Str, now: MonotonicTime) {
@@ -276,7 +349,7 @@ pub fn Relay.answer(edit self, id: ConnectionId, item: LookupId, text: Str, now:
     }
   }
 
-  edit worker = @workers.get_to_edit(id) else fail Violation.too_slow
+  var worker = copy (@workers.get(id) else fail Violation.too_slow)
   if not worker.accept_answer(item, now) { fail Violation.unknown_item }
   prove old @batch_at(id) is some(batch) and batch.items.has(item)
   prove old @outboxes.last_batch(id) is some(:batch(_, items))
@@ -284,10 +357,8 @@ pub fn Relay.answer(edit self, id: ConnectionId, item: LookupId, text: Str, now:
   kind = copy worker.kind
   is_done = worker.batch is none
   @deal(item, :ok(Frozen.of(text)))
-  if is_done {
-    @batch_deadlines.remove(id)
-    @dispatch(kind, now)
-  }
+  @update_worker(id, worker)
+  if is_done { @dispatch(kind, now) }
 }
 
 pub fn Relay.reject(edit self, id: ConnectionId, number: Int, reason: Str, now: MonotonicTime) {
@@ -308,23 +379,25 @@ pub fn Relay.reject(edit self, id: ConnectionId, number: Int, reason: Str, now: 
     }
   }
 
-  edit worker = @workers.get_to_edit(id) else fail Violation.too_slow
+  var worker = copy (@workers.get(id) else fail Violation.too_slow)
   batch = worker.accept_rejection(number) else fail Violation.unknown_batch
   kind = copy worker.kind
-  @batch_deadlines.remove(id)
   match halving.judge(batch) {
     :blame(item) => @deal(item, :invalid(Frozen.of(reason)))
-    :split(first, second) => @retry_apart(kind, [first, second])
+    :split(first, second) => @retry_apart(kind, first, second)
   }
 
+  @update_worker(id, worker)
   @dispatch(kind, now)
 }
 
-fn Relay.retry_apart(edit self, kind: Name, halves: [List<LookupId>]) {
-  claim @has_touched_nobody(old self)
+fn Relay.retry_apart(edit self, kind: Name, first: [LookupId], second: [LookupId]) {
+  claim @has_touched_nobody(old self) and identical(@workers, old @workers)
+  claim every lookup in first + second { @needs_no_worker(kind, lookup) }
 
   edit lane = @lanes.get_to_edit(kind) else return  // With no lane, nobody wants them any more.
-  for half in halves { lane.add_half(half) }
+  lane.add_half(first)
+  lane.add_half(second)
 }
 
 // Returns when `run_timers` will next have something to do.
@@ -359,6 +432,7 @@ pub fn Relay.run_timers(edit self, now: MonotonicTime) {
 // Sends a lookup's outcome to everyone who is still waiting for it.
 fn Relay.deal(edit self, lookup: LookupId, outcome: Outcome) {
   claim @has_dealt(old self, lookup, outcome)
+  claim @book.question_of(lookup) is none and identical(@workers, old @workers)
 
   requests = @book.requests_for(lookup)
   for done, request in requests {
@@ -372,11 +446,13 @@ fn Relay.deal(edit self, lookup: LookupId, outcome: Outcome) {
 
     @finish(request, outcome)
   }
+
+  proof @book.lookups_are_wanted(lookup)
 }
 
 // Every reply to an open request goes through here, and closes it, so none gets two.
 fn Relay.finish(edit self, request: RequestId, outcome: Outcome) {
-  claim @has_ended(old self, request, outcome)
+  claim @has_ended(old self, request, outcome) and identical(@workers, old @workers)
   claim every other: RequestId { other == request or @is_untouched(old self, other) }
 
   @forget(request)
@@ -385,12 +461,13 @@ fn Relay.finish(edit self, request: RequestId, outcome: Outcome) {
 
 fn Relay.forget(edit self, request: RequestId) {
   claim old @book.is_open(request) and not @book.is_open(request)
-  claim identical(@outboxes, old @outboxes)
+  claim identical(@outboxes, old @outboxes) and identical(@workers, old @workers)
   claim every other: RequestId { other == request or @is_untouched(old self, other) }
 
   @callers.at_to_edit(request.caller).open_tags.remove(request.tag)
   @deadlines.remove(request)
   lookup = @book.close(request)
+  proof @book.lookups_are_wanted(lookup.id)
   edit lane = @lanes.at_to_edit(lookup.question.kind)
   if @book.has_lookup(lookup.id) {
     lane.remove_request(lookup.id, request)

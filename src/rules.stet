@@ -47,6 +47,27 @@ spec fn Relay.batch_at(self, worker: ConnectionId) -> Batch? {
   if @workers.get(worker) is some(found) { found.batch } else { none }
 }
 
+spec fn Relay.owes(self, id: ConnectionId, kind: Name, lookup: LookupId) -> Bool {
+  @workers.get(id) is some(worker) and worker.kind == kind and worker.owes(lookup)
+}
+
+spec fn Relay.is_in_crew(self, kind: Name, id: ConnectionId) -> Bool {
+  @crews.get(kind) is some(crew) and crew.has(id)
+}
+
+spec fn Relay.is_in_lane(self, kind: Name, lookup: LookupId) -> Bool {
+  @lanes.get(kind) is some(lane) and lane.has(lookup)
+}
+
+spec fn Relay.is_pending(self, kind: Name, lookup: LookupId) -> Bool {
+  @lanes.get(kind) is some(lane) and lane.is_pending(lookup)
+}
+
+// Either nobody wants it, or it's still to be sent.
+spec fn Relay.needs_no_worker(self, kind: Name, lookup: LookupId) -> Bool {
+  not @is_in_lane(kind, lookup) or @is_pending(kind, lookup)
+}
+
 // The lookup that a worker has, if it was sent no other with it.
 spec fn Relay.lone_item_at(self, worker: ConnectionId) -> LookupId? {
   if @batch_at(worker) is some(batch) and batch.items.size == 1 { batch.items[0] } else { none }

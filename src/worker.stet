@@ -26,6 +26,20 @@ pub type Worker {
 
 pub fn Worker.new(name: Str, kind: Name, limit: Limit) -> Worker { Worker { name, kind, limit } }
 
+pub spec fn Worker.owes(self, item: LookupId) -> Bool {
+  @batch is some(batch) and batch.unanswered.has(item)
+}
+
+// It's the same worker as before, and has either the same batch or none. An answer doesn't make the
+// rest of a batch count as having been sent alone.
+pub spec fn Worker.follows(self, before: Worker) -> Bool {
+  @kind == before.kind and match @batch {
+    some(batch) =>
+      before.batch is some(sent) and batch.items == sent.items and batch.number == sent.number
+    none => true
+  }
+}
+
 // Returns the message that gives the worker its batch.
 pub fn Worker.start(edit self, take items: List<Item>, now: MonotonicTime) -> Message {
   require @batch is none and not items.is_empty()
@@ -51,12 +65,8 @@ pub fn Worker.start(edit self, take items: List<Item>, now: MonotonicTime) -> Me
 // Crosses an item off the batch, which ends with its last answer. Returns false if the worker
 // doesn't owe that answer.
 pub fn Worker.accept_answer(edit self, item: LookupId, now: MonotonicTime) -> Bool {
-  claim result == (old @batch is some(batch) and batch.unanswered.has(item))
-
-  // An answer doesn't make the rest of the batch count as having been sent alone.
-  claim if @batch is some(batch) {
-    old @batch is some(before) and batch.items == before.items and batch.number == before.number
-  }
+  claim result == (old self).owes(item) and @follows(old self)
+  claim every other: LookupId { other == item or @owes(other) == (old self).owes(other) }
 
   edit batch = @batch else return false
   position = batch.unanswered.find(item) else return false
@@ -76,6 +86,7 @@ pub fn Worker.accept_answer(edit self, item: LookupId, now: MonotonicTime) -> Bo
 pub fn Worker.accept_rejection(edit self, number: Int) -> Batch? {
   claim result
     == if old @batch is some(batch) and batch.number == number { old @batch } else { none }
+  claim @follows(old self) and (result is none or @batch is none)
 
   if @batch?.number != number { return none }
   @batch.take()
