@@ -6,10 +6,19 @@ type Step = send(ConnectionId, Source) | pass_over | wait(until: MonotonicTime) 
 
 // Call this after any event that adds work, or adds or frees a worker, or takes a free one away.
 fn Relay.dispatch(edit self, kind: Name, now: MonotonicTime) {
-  claim @has_touched_nobody(old self)
+  claim @has_touched_nobody(old self) and @is_paced(kind) and @stays_paced(old self)
+
+  // The timer is set for a time when some worker of that kind can still take all that's waiting.
+  claim if @holds.time_of(kind) is some(until) {
+    @lanes.at(kind).backlog(now).waiting is some(waiting) and any id: ConnectionId {
+      @workers.get(id) is some(worker)
+        and worker.kind == kind
+        and can_wait_for(worker, waiting, until, now)
+    }
+  }
 
   while @lanes.has(kind) {
-    invariant @has_touched_nobody(old self)
+    invariant @has_touched_nobody(old self) and @others_stay_paced(old self, kind)
 
     crew = @crews.get(kind) else break
     match next_step(crew, @workers, @lanes.at(kind).backlog(now), now) {
@@ -24,14 +33,14 @@ fn Relay.dispatch(edit self, kind: Name, now: MonotonicTime) {
 }
 
 fn Relay.pass_over(edit self, kind: Name) {
-  claim @has_touched_nobody(old self)
+  claim @has_touched_nobody(old self) and @others_stay_paced(old self, kind)
 
   @lanes.at_to_edit(kind).pass_over()
 }
 
 fn Relay.send_batch(edit self, kind: Name, id: ConnectionId, source: Source, now: MonotonicTime) {
   proved require @workers.get(id) is some(worker) and worker.kind == kind and worker.batch is none
-  claim @has_touched_nobody(old self)
+  claim @has_touched_nobody(old self) and @others_stay_paced(old self, kind)
 
   edit worker = @workers.at_to_edit(id)
   lookups = @lanes.at_to_edit(kind).take_batch(source, worker.limit, worker.costs, now)

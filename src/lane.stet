@@ -93,7 +93,7 @@ pub spec fn Lane.has_same(self, before: Lane, lookup: LookupId) -> Bool {
 pub spec fn Lane.has_kept_all_but(self, before: Lane, changed: LookupId) -> Bool {
   every lookup: LookupId {
     lookup == changed
-      or (@has_same(before, lookup) and (@is_pending(lookup) or not before.is_pending(lookup)))
+      or (@has_same(before, lookup) and @is_pending(lookup) == before.is_pending(lookup))
   }
 }
 
@@ -105,6 +105,7 @@ pub fn Lane.new() -> Lane {
 
 pub fn Lane.visit_tables(edit self, edit visitor: Visitor) {
   claim @has_kept(old self, [])
+  claim every lookup: LookupId { @is_pending(lookup) == (old self).is_pending(lookup) }
 
   visit_entries(edit @entries, edit visitor)
   @waiting.visit_tables(edit visitor)
@@ -162,7 +163,7 @@ pub fn Lane.remove_request(edit self, lookup: LookupId, request: RequestId) {
   claim @has(lookup) and @has_kept_all_but(old self, lookup)
   claim every other: RequestId {
     if other != request and (old self).has_request(lookup, other) {
-      @has_request(lookup, other) and (@is_pending(lookup) or not (old self).is_pending(lookup))
+      @has_request(lookup, other) and @is_pending(lookup) == (old self).is_pending(lookup)
     }
   }
 
@@ -173,7 +174,7 @@ pub fn Lane.remove_request(edit self, lookup: LookupId, request: RequestId) {
 }
 
 pub fn Lane.remove_lookup(edit self, lookup: LookupId) {
-  claim not @has(lookup) and @has_kept_all_but(old self, lookup)
+  claim not @has(lookup) and not @is_pending(lookup) and @has_kept_all_but(old self, lookup)
 
   @dequeue(lookup)
   @entries.remove(lookup)
@@ -220,6 +221,10 @@ pub fn Lane.add_half(edit self, lookups: [LookupId]) {
 }
 
 pub fn Lane.backlog(self, now: MonotonicTime) -> Backlog {
+  claim if result.is_empty() {
+    every lookup: LookupId { not @is_pending(lookup) }
+  }
+
   Backlog {
     waiting: @waiting.first_time()
       .map(time => Group { size: @waiting.size(), time_left: time - now }),

@@ -92,6 +92,9 @@ pub type Relay {
     }
   }
 
+  // No event leaves a lookup beside a free worker with no timer to send it.
+  claim every pub method { @stays_paced(old self) }
+
   // The events that are listed have their own claims, which say who gets which reply.
   claim every pub method except [
     ask,
@@ -103,7 +106,11 @@ pub type Relay {
     run_timers,
   ] { @has_touched_nobody(old self) }
 
-pub fn Relay.new(worker_timeout: Duration) -> Relay { Relay { worker_timeout } }
+pub fn Relay.new(worker_timeout: Duration) -> Relay {
+  claim every kind: Name { result.is_paced(kind) }
+
+  Relay { worker_timeout }
+}
 
 pub fn Relay.visit_tables(edit self, edit visitor: Visitor) {
   @outboxes.visit_tables(edit visitor)
@@ -132,7 +139,7 @@ fn visit_lanes(edit lanes: Table<Name, Lane>, edit visitor: Visitor) {
   claim every kind: Name { lanes.has(kind) == (old lanes).has(kind) }
   claim every kind: Name {
     if lanes.get(kind) is some(lane) and (old lanes).get(kind) is some(before) {
-      lane.has_kept(before, [])
+      lane.has_kept(before, []) and before.has_kept(lane, [])
     }
   }
 
@@ -177,6 +184,7 @@ pub fn Relay.remove_caller(edit self, caller: ConnectionId) {
 
   tags = (@callers.get(caller) else return).tags()
   for done, tag in tags {
+    invariant @stays_paced(old self)
     invariant every request: RequestId {
       if request.caller == caller and @book.is_open(request) { tags[done..].has(request.tag) }
     }
@@ -278,6 +286,7 @@ pub fn Relay.remove_worker(edit self, id: ConnectionId, now: MonotonicTime) {
 fn Relay.retire_worker(edit self, id: ConnectionId, now: MonotonicTime) {
   claim @has_touched_nobody(old self)
     or (old @lone_item_at(id) is some(item) and @has_dealt(old self, item, :failed))
+  claim @stays_paced(old self)
 
   worker = copy @workers.at(id)
   if worker.batch is some(batch) {
@@ -296,7 +305,7 @@ fn Relay.drop_worker(edit self, id: ConnectionId) {
     if @owes(id, worker.kind, lookup) { @needs_no_worker(worker.kind, lookup) }
   }
 
-  claim @has_touched_nobody(old self) and not @workers.has(id)
+  claim @has_touched_nobody(old self) and not @workers.has(id) and @stays_paced(old self)
 
   kind = copy @workers.at(id).kind
   @workers.remove(id)
@@ -316,6 +325,11 @@ fn Relay.update_worker(edit self, id: ConnectionId, take worker: Worker) {
     }
 
   claim @has_touched_nobody(old self)
+  claim if old worker.batch is none {
+    @others_stay_paced(old self, old worker.kind)
+  } else {
+    @stays_paced(old self)
+  }
 
   if worker.batch is none { @batch_deadlines.remove(id) }
   @workers.put(id, worker)
@@ -324,6 +338,7 @@ fn Relay.update_worker(edit self, id: ConnectionId, take worker: Worker) {
 fn Relay.retry_or_give_up(edit self, kind: Name, item: LookupId) {
   claim @has_touched_nobody(old self) or @has_dealt(old self, item, :failed)
   claim @needs_no_worker(kind, item) and identical(@workers, old @workers)
+  claim @others_stay_paced(old self, kind)
 
   if not @book.has_lookup(item) { return }
   losses = @lanes.at_to_edit(kind).count_lone_loss(item)
@@ -394,6 +409,7 @@ pub fn Relay.reject(edit self, id: ConnectionId, number: Int, reason: Str, now: 
 fn Relay.retry_apart(edit self, kind: Name, first: [LookupId], second: [LookupId]) {
   claim @has_touched_nobody(old self) and identical(@workers, old @workers)
   claim every lookup in first + second { @needs_no_worker(kind, lookup) }
+  claim @others_stay_paced(old self, kind)
 
   edit lane = @lanes.get_to_edit(kind) else return  // With no lane, nobody wants them any more.
   lane.add_half(first)
@@ -410,20 +426,20 @@ pub fn Relay.run_timers(edit self, now: MonotonicTime) {
   claim @has_only_given_up(old self, now)
 
   while @deadlines.first_due(now) is some(request) {
-    invariant @has_only_given_up(old self, now)
+    invariant @has_only_given_up(old self, now) and @stays_paced(old self)
 
     @finish(request, :timeout)
   }
 
   while @batch_deadlines.first_due(now) is some(worker) {
-    invariant @has_only_given_up(old self, now)
+    invariant @has_only_given_up(old self, now) and @stays_paced(old self)
 
     @outboxes.post(worker, :error(:too_slow))
     @retire_worker(worker, now)
   }
 
   while @holds.pop_due(now) is some(kind) {
-    invariant @has_only_given_up(old self, now)
+    invariant @has_only_given_up(old self, now) and @stays_paced(old self)
 
     @dispatch(kind, now)
   }
@@ -431,11 +447,12 @@ pub fn Relay.run_timers(edit self, now: MonotonicTime) {
 
 // Sends a lookup's outcome to everyone who is still waiting for it.
 fn Relay.deal(edit self, lookup: LookupId, outcome: Outcome) {
-  claim @has_dealt(old self, lookup, outcome)
+  claim @has_dealt(old self, lookup, outcome) and @stays_paced(old self)
   claim @book.question_of(lookup) is none and identical(@workers, old @workers)
 
   requests = @book.requests_for(lookup)
   for done, request in requests {
+    invariant @stays_paced(old self)
     invariant every other: RequestId {
       if requests[..done].has(other) {
         @has_ended(old self, other, outcome)
@@ -454,6 +471,7 @@ fn Relay.deal(edit self, lookup: LookupId, outcome: Outcome) {
 fn Relay.finish(edit self, request: RequestId, outcome: Outcome) {
   claim @has_ended(old self, request, outcome) and identical(@workers, old @workers)
   claim every other: RequestId { other == request or @is_untouched(old self, other) }
+  claim @stays_paced(old self)
 
   @forget(request)
   @outboxes.post(request.caller, :reply(request.tag, outcome))
@@ -463,6 +481,7 @@ fn Relay.forget(edit self, request: RequestId) {
   claim old @book.is_open(request) and not @book.is_open(request)
   claim identical(@outboxes, old @outboxes) and identical(@workers, old @workers)
   claim every other: RequestId { other == request or @is_untouched(old self, other) }
+  claim @stays_paced(old self)
 
   @callers.at_to_edit(request.caller).open_tags.remove(request.tag)
   @deadlines.remove(request)

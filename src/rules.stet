@@ -68,6 +68,26 @@ spec fn Relay.needs_no_worker(self, kind: Name, lookup: LookupId) -> Bool {
   not @is_in_lane(kind, lookup) or @is_pending(kind, lookup)
 }
 
+// If this kind has both a lookup to send and a free worker, a timer is set to end the wait.
+spec fn Relay.is_paced(self, kind: Name) -> Bool {
+  @holds.time_of(kind) is not none
+    or (every lookup: LookupId { not @is_pending(kind, lookup) })
+    or every id: ConnectionId { not (is_free(@workers, id) and @workers.at(id).kind == kind) }
+}
+
+spec fn Relay.stays_paced(self, before: Relay) -> Bool {
+  every kind: Name {
+    if before.is_paced(kind) { @is_paced(kind) }
+  }
+}
+
+// The same, but for one kind that may now need a dispatch.
+spec fn Relay.others_stay_paced(self, before: Relay, changed: Name) -> Bool {
+  every kind: Name {
+    if before.is_paced(kind) and kind != changed { @is_paced(kind) }
+  }
+}
+
 // The lookup that a worker has, if it was sent no other with it.
 spec fn Relay.lone_item_at(self, worker: ConnectionId) -> LookupId? {
   if @batch_at(worker) is some(batch) and batch.items.size == 1 { batch.items[0] } else { none }
