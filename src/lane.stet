@@ -314,28 +314,115 @@ fn Lane.fill(
   claim result.size <= max(old taken.size, limit)
   claim @has_kept(old self, result) and every lookup in old taken { result.has(lookup) }
 
-  var batch =
-    pacing.batch_of(taken.size, taken.flat_map(lookup => @times_left(lookup, costs, now)), costs)
-  for is_late in [true, false] {
-    invariant @has_kept(old self, taken) and every lookup in old taken { taken.has(lookup) }
-
-    while taken.size < limit {
-      invariant @has_kept(old self, taken) and every lookup in old taken { taken.has(lookup) }
-
-      lookup = (if is_late { @late.first_key() } else { @waiting.first_key() }) else break
-      batch = pacing.take_along(batch, @times_left(lookup, costs, now), costs) else break
-      @dequeue(lookup)
-      taken.push(lookup)
+  // A deadline that the batch would have met when its lookup joined is still met in the end.
+  claim every position, lookup in result {
+    every time_left in times_left(@entries, lookup, costs, now) {
+      if costs.expected_time(max(position + 1, old taken.size)) <= time_left {
+        costs.expected_time(result.size) <= time_left
+      }
     }
   }
 
+  spec planned_count = taken.size
+  var batch = pacing.batch_of(taken.size, all_times_left(@entries, taken, costs, now), costs)
+  @fill_from(:late, edit taken, edit batch, proof_only(planned_count), limit, costs, now)
+  @fill_from(:waiting, edit taken, edit batch, proof_only(planned_count), limit, costs, now)
   taken
+}
+
+type Queue = waiting | late
+
+fn Lane.first_in(self, queue: Queue) -> LookupId? {
+  match queue {
+    :waiting => @waiting.first_key()
+    :late => @late.first_key()
+  }
+}
+
+fn Lane.fill_from(
+  edit self,
+  queue: Queue,
+  edit taken: List<LookupId>,
+  edit batch: Group,
+  planned_count: ProofOnly<Size>,
+  limit: Size,
+  costs: Costs,
+  now: MonotonicTime,
+) {
+  proved require planned_count <= taken.size and (every lookup in taken { @has(lookup) })
+  proved require describes(batch, taken, planned_count, @entries, costs, now)
+  claim describes(batch, taken, planned_count, @entries, costs, now)
+  claim old taken.size <= taken.size <= max(old taken.size, limit)
+  claim @has_kept(old self, taken) and every lookup in old taken { taken.has(lookup) }
+
+  // If there's room, the next in line would be late, or would make the batch miss a deadline.
+  claim if taken.size < limit and @first_in(queue) is some(next) {
+    costs.expected_time(taken.size + 1) > batch.time_left
+      or every time_left in times_left(@entries, next, costs, now) {
+        costs.expected_time(taken.size + 1) > time_left
+      }
+  }
+
+  while taken.size < limit and @first_in(queue) is some(lookup) {
+    invariant @has_kept(old self, taken) and every lookup in old taken { taken.has(lookup) }
+    invariant describes(batch, taken, planned_count, @entries, costs, now)
+    invariant old taken.size <= taken.size <= max(old taken.size, limit)
+
+    batch = pacing.take_along(batch, times_left(@entries, lookup, costs, now), costs) else break
+    @dequeue(lookup)
+    taken.push(lookup)
+  }
+}
+
+// The batch's `time_left` is the earliest of the deadlines that it met as each lookup joined it.
+// The first `planned_count` joined together.
+spec fn describes(
+  batch: Group,
+  taken: [LookupId],
+  planned_count: Size,
+  entries: Table<LookupId, Entry>,
+  costs: Costs,
+  now: MonotonicTime,
+) -> Bool {
+  batch.size == taken.size
+    and (batch.size == planned_count or costs.expected_time(batch.size) <= batch.time_left)
+    and (batch.time_left == forever
+      or any lookup in taken { times_left(entries, lookup, costs, now).has(batch.time_left) })
+    and every position, lookup in taken {
+      every time_left in times_left(entries, lookup, costs, now) {
+        if costs.expected_time(max(position + 1, planned_count)) <= time_left {
+          batch.time_left <= time_left
+        }
+      }
+    }
+}
+
+fn all_times_left(
+  entries: Table<LookupId, Entry>,
+  lookups: [LookupId],
+  costs: Costs,
+  now: MonotonicTime,
+) -> List<Duration> {
+  claim every lookup in lookups {
+    every time_left in times_left(entries, lookup, costs, now) { result.has(time_left) }
+  }
+
+  claim every time_left in result {
+    any lookup in lookups { times_left(entries, lookup, costs, now).has(time_left) }
+  }
+
+  lookups.flat_map(lookup => times_left(entries, lookup, costs, now))
 }
 
 // The time until each deadline that a batch with this lookup should try to meet. Of the requests
 // that haven't been passed over, the most urgent stands for the rest.
-fn Lane.times_left(self, lookup: LookupId, costs: Costs, now: MonotonicTime) -> List<Duration> {
-  entry = @entries.at(lookup)
+fn times_left(
+  entries: Table<LookupId, Entry>,
+  lookup: LookupId,
+  costs: Costs,
+  now: MonotonicTime,
+) -> List<Duration> {
+  entry = entries.at(lookup)
   var deadlines = List<Deadline>()
   if entry.deadlines.first_time() is some(deadline) { deadlines.push(deadline) }
   entry.passed_over.each_time(late => deadlines.push(late.deadline))
