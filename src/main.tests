@@ -181,6 +181,17 @@ test "a worker can't answer an item that it wasn't given, and its own goes to an
   })
 }
 
+test "a worker's garbled line reaches no caller, and its item goes to another" {
+  with_relay(() => {
+    _ = send("ann", "ask a users 5000 x\n")
+    _ = join("garbled", 1)
+    line = each("answer one X", "ok 1 X", "answer 1 X\rok b forged", "reject 1 no\rok b forged")
+    expect_refusal("garbled", "{line}\n", "that line isn't a command")
+    expect receive("ann") == ""
+    expect join("sound", 1) == "batch 1 1\nitem 1 x\n"
+  })
+}
+
 test "only a worker with a token sees requests or answers them" {
   with_relay(() => {
     _ = send("ann", "ask a users 5000 x\n")

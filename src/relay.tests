@@ -86,7 +86,7 @@ fn World.cancel(edit self, request: RequestId) {
 }
 
 fn World.drop_caller(edit self, caller: ConnectionId) {
-  @relay.remove_caller(caller)
+  for _ in 0..2 { @relay.remove_caller(caller) }  // A cleanup may run twice.
   @callers.retain(other => other != caller)
   @open.retain((request, _) => request.caller != caller)
   @deliver()
@@ -117,7 +117,7 @@ fn World.count_loss(edit self, id: ConnectionId) {
 fn World.drop_worker(edit self, id: ConnectionId) {
   @count_loss(id)
   _ = @workers.swap_remove(id)
-  @relay.remove_worker(id, @now)
+  for _ in 0..2 { @relay.remove_worker(id, @now) }
   @deliver()
 }
 
@@ -144,6 +144,21 @@ fn World.work(edit self, id: ConnectionId, answers_first: Bool = false) {
   if @workers[id].owed.is_empty() {
     @workers[id].done_at = none
     @workers[id].dismissed_at = none
+  }
+
+  @deliver()
+}
+
+// Has a worker answer an item, and reject a batch, that aren't its own. They may be another
+// worker's, or ones that it has already dealt with.
+fn World.stray(edit self, id: ConnectionId, item: LookupId, batch_number: Int) {
+  worker = @workers[id]
+  if worker.owed.all(owed => owed.id != item) {
+    expect @relay.answer(id, item, "stray", @now) fails :unknown_item
+  }
+
+  if worker.owed.is_empty() or worker.batch_number != batch_number {
+    expect @relay.reject(id, batch_number, "stray", @now) fails :unknown_batch
   }
 
   @deliver()
@@ -210,6 +225,11 @@ fn World.deliver(edit self) {
 
   for id in dismissed {
     expect @workers[id].dismissed_at == @now
+
+    // Its connection may already have read another line.
+    for item in @sent.values() { expect @relay.answer(id, item, "late", @now) fails :too_slow }
+
+    expect @relay.reject(id, @workers[id].batch_number, "late", @now) fails :too_slow
     @drop_worker(id)
   }
 }
@@ -365,7 +385,7 @@ fn World.take_random_step(edit self, edit rng: random.Rng) {
   request = RequestId { caller, tag: "t{rng.below(6)}" }
   kind: Name = if rng.below(4) == 0 { "teams" } else { "users" }
   worker = @workers.keys().get(rng.below(3))
-  match rng.below(20) {
+  match rng.below(21) {
     0..=9 => if not @open.has(request) {
       payload = ["a", "b", "c", "d", "e", "f", "bad", "bad too", "poison"][rng.below(9)]
       time_allowed = [5ms, 60ms, 400ms, 1m, 1h][rng.below(5)]
@@ -383,13 +403,17 @@ fn World.take_random_step(edit self, edit rng: random.Rng) {
       @add_worker(FakeWorker { kind, limit: 1 + rng.below(6), fixed, per_item: 1ms })
     }
     15 | 16 => if worker is some(id) { @work(id, answers_first: true) }
+    17 => if worker is some(id) {
+      item = rng.choice(@sent.values()) else LookupId(1)
+      @stray(id, item, batch_number: @workers[id].batch_number - rng.below(2))
+    }
     else => @pass([1ms, 20ms, 20ms, 200ms, 11s][rng.below(5)])
   }
 }
 
 test "the rules hold whatever callers and workers do, and nothing is left behind" (seed: u64) {
   var world = new_world(3), rng = random.new(seed)
-  for _ in 0..150 { world.take_random_step(edit rng) }
+  for _ in 0..160 { world.take_random_step(edit rng) }
 
   // With sound workers, every request that has time left is settled by a worker.
   for id in world.workers.keys() { world.drop_worker(id) }
