@@ -72,6 +72,13 @@ test "a request that nobody answers times out at its own deadline" {
   })
 }
 
+test "a new deadline is kept, though the relay was sleeping until a later one" {
+  with_relay(() => {
+    expect send("ann", "ask slow users 5000 x\n") == ""
+    expect send("bob", "ask quick users 50 y\n") == "timeout quick\n"
+  })
+}
+
 test "a tag can be used again after its reply, and not before" {
   with_relay(() => {
     expect send("ann", "ask a users 10 x\n") == "timeout a\n"
@@ -91,6 +98,21 @@ test "a canceled request gets one reply, and nobody else's is touched" {
   })
 }
 
+test "a caller that leaves withdraws its own requests, and nobody else's" {
+  with_relay(() => {
+    ask_all("ann", "own shared")
+    ask_all("bob", "shared")
+    if each("closes", "is refused") == "closes" {
+      close("ann")
+    } else {
+      expect_refusal("ann", "hello\n", "that line isn't a command")
+    }
+
+    expect receive("bob") == ""
+    expect join("worker", 50) == "batch 1 1\nitem 2 shared\n"
+  })
+}
+
 test "a bad line closes the connection" {
   with_relay(() => {
     expect_refusal("ann", "hello\nask a users 1 x\n", "that line isn't a command")
@@ -102,6 +124,7 @@ test "a bad line closes the connection" {
 test "a caller is only idle once its last deadline has passed" {
   with_relay(() => {
     expect send("ann", "ask a users 120000 x\n") == ""
+    if each(false, true) { expect send("ann", "ask b users 10 y\n") == "timeout b\n" }
     wait(150s)
     reply = write_bytes("ann", "", 1s)
     expect reply.bytes() == "timeout a\n" and not reply.is_closed()
