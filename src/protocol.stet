@@ -54,6 +54,8 @@ pub type Message =
   | error(Violation)
 
 pub fn parse_caller_line(line: [u8]) -> CallerLine? {
+  claim if result is some(:ask(ask)) { stays_on_one_line(ask.question.payload) }
+
   (command, arguments) = first_word(try plain_text(line))
   match command {
     "ask" => parse_ask(arguments)
@@ -80,6 +82,8 @@ pub fn parse_hello(line: [u8]) -> Hello? {
 }
 
 pub fn parse_worker_line(line: [u8]) -> WorkerLine? {
+  claim if result is some(:answer(_, text) | :reject(_, text)) { stays_on_one_line(text) }
+
   (command, arguments) = first_word(try plain_text(line))
   (number, text) = first_word(arguments)
   match command {
@@ -87,6 +91,11 @@ pub fn parse_worker_line(line: [u8]) -> WorkerLine? {
     "reject" => :reject(try parse_number(number), text)
     else => none
   }
+}
+
+// Whoever is sent this text can't take part of it for another item or another reply.
+spec fn stays_on_one_line(text: Str) -> Bool {
+  every byte in text.bytes { byte >= ' ' or byte == '\t' }
 }
 
 // Payloads are passed on inside other people's lines. Some readers also end a line at a control
