@@ -79,6 +79,16 @@ fn next_step(
     }
   }
 
+  // Passed-over requests only go ahead of those that are waiting if they're all due first, or if
+  // their worker has time for both batches.
+  claim if result is :send(id, :late) and backlog.waiting is some(waiting) {
+    workers.get(id) is some(worker)
+      and (backlog.late_time_left + worker.costs.overrun <= waiting.time_left
+        or worker.costs.cautious_time(min(backlog.late_count, worker.limit))
+            + worker.costs.cautious_time(min(waiting.size, worker.limit))
+          <= waiting.time_left)
+  }
+
   free = crew.filter(id => is_free(workers, id))
   id = free.min_by(id => pacing.rank(backlog, workers.at(id).limit, workers.at(id).costs))
     else return :rest
