@@ -320,7 +320,14 @@ fn World.check_who_is_late(self, id: ConnectionId) {
 
   for position, item in worker.owed {
     for request in by_question[item.question.value] {
-      deadline = @open[request].deadline
+      OpenRequest { deadline, margin, .. } = @open[request]
+
+      // Those who came along later have used up neither of its margins.
+      done_on_joining = @now + @time_for(id, max(position + 1, planned_count))
+      for time in [deadline - margin, deadline] {
+        expect time < done_on_joining or time >= @now + @time_for(id, worker.owed.size)
+      }
+
       if deadline >= start + @time_for(id, worker.owed.size) { continue }
 
       // It can only be late if it was passed over, and already was before anyone else came along.
