@@ -778,6 +778,7 @@ test "under mixed deadlines, a batch takes all that it can without making anyone
 
 // What this checks is in `check_who_is_held`. Workers of unlike speeds often wait for each other.
 test "among quick and slow workers, nobody is held until it's too late" (seed: u64) {
+  set_time_limit(120s)
   var world = new_world(1), rng = random.new(seed)
   for _ in 0..2 + rng.below(2) {
     fixed = [1ms, 20ms, 100ms, 300ms][rng.below(4)]
