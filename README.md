@@ -71,14 +71,25 @@ It fits a line, a fixed cost plus a cost for each item, to a worker's last 32 ba
 - If the slow batch is one of a worker's first few, or much its largest. It may then look like a cost for each item, which keeps batches small until another large one shows otherwise.
 
 ## What's proved, and what's tested
-**Proved:**
-- The batch that's put together for a worker never has more items than that worker's limit.
-- The requests that are found for an item's id are exactly those that are waiting for it, and each asked that item's kind and payload. An id never comes to mean another question, and identical open requests share one.
-- Closing a request, as a cancel does, leaves every other request waiting for the same lookup, and that lookup on record.
-- The rule that judges a failed batch blames an item only if it was sent alone. Otherwise its two halves hold all of the unanswered items. So if a worker only rejects batches that have a bad item, that rule never blames a good one.
-- The rule that paces a free worker only holds a batch that has room, and for so short a time that, by the learned costs, it would meet its earliest deadline with one more item in it.
-- The rule that adds a request to a batch only refuses one that would be late or would make the batch late, by the times that it's given. Every deadline that the batch was expected to meet, it still is. Offering it each request that was passed over, with the right times, is only tested.
+The rules are numbered as in NOTES.md. The proofs are about the relay's state, from an event, such as a request or an answer, to the messages that it posts in each connection's outbox. An event that panics is outside them: it changes nothing, and ends the connection that it came from.
 
-**Only tested:** the code that joins those rules up. That's reading and writing lines, crossing answers off a batch, taking each reply to its connection, keeping lookups queued until they're answered, giving each request exactly one reply, the timers, and learning the costs. So are the time that's kept for finding a bad item, the choice among workers, and the behavior under overload. The tests play random traffic against the rules in NOTES.md, check who is in each batch and who was left behind, run the whole server on a simulated network, and run the built one with the largest sizes and with little memory.
+| Rule | Proved | Only tested |
+|-|-|-|
+| 1. My own answer | A worker's answer is accepted just if it owes that item. It's then posted, unchanged, to everyone who is waiting for the item and to nobody else, and each of them asked the very question that the worker was sent under that id. No other event posts an `ok` | Taking a line apart, and writing one |
+| 2. Never wrongly invalid | `invalid` is only posted when a worker rejects its current batch and was sent just one item in it. It goes to those who asked that item's question. Any other rejection ends no request, and its two halves hold all of the unanswered items | |
+| 3. Others can't cancel mine | A cancel, or a caller's leaving, leaves every other request open, with the same lookup and deadline. A lookup that's still wanted is always queued, in a half, or owed by a worker of its kind. Every batch has a time set at which its worker is given up on | That the timer fires then, and that a closed connection cancels its requests |
+| 4. The limit | No batch that's put together for a worker has more items than the limit on record for it | That this is the limit in its greeting |
+| 5. One reply | Each request is either refused at once with `busy`, for its caller's quota or a report of low memory, or opened with its deadline. Unless its caller leaves, it's closed just when one reply is posted for it. `timeout` is never early | That `timeout` is never late, and that `failed` comes just when a third worker is lost on that item alone |
+| 6. Not held too long | While a lookup is unsent and a worker of its kind is free, a timer is set. When the relay chooses to wait, whether for a fuller batch or for a busy worker, some worker can take all that's waiting afterwards and be in time, by the learned costs. It doesn't choose to wait while there's a half, or a passed-over request that a free worker has time for | The summary that it decides from, which gives the sizes and the earliest deadlines, and that the timer fires |
+| 7. Not left behind | Filling a batch from a queue only stops when the batch is full, or the next in line would be late or would make the batch late | That both queues are tried, and that nobody further back in them could have gone |
+| 8. Not made late | A deadline that a batch would have met when its item joined is still met once the batch is filled | Listing the deadlines of all the requests that share an item |
+
+It's also proved that identical open requests share one lookup, and that a payload, an answer or a reason that's accepted has no byte below a space but tab, so it can't hide a second line.
+
+**Checked on every call:** that a queue of deadlines which has entries gives one, and that the one it gives is current. The proofs rely on that. That it's the earliest is only tested, against a plain list.
+
+**Also only tested:** taking each message from its outbox to its connection, learning the costs, the time that's kept for finding a bad item, the choice among workers, and the behavior under overload.
+
+The tests play random traffic, with workers that reject, crash, hang and answer out of turn. They work out which replies each event calls for, and accept no other. They check who is in each batch, who was left behind, and who is kept waiting whenever a worker stands free. They also run the whole server on a simulated network, and the built one with the largest sizes and with little memory.
 
 Meeting a deadline isn't guaranteed, since workers may be busy or slower than they were.
