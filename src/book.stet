@@ -205,6 +205,7 @@ pub proof fn Book.lookups_are_wanted(self, id: LookupId) {
   }
 
   if @seats.get((id, 0)) is some(first) {
+    // Whoever is in its first seat wants it.
     prove if @question_of(id) is not none { @lookup_of(first) == id }
   }
 }

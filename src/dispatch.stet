@@ -175,12 +175,6 @@ fn relief_time(
   waiting = try backlog.waiting
   var soonest: MonotonicTime? = none
   for id in crew {
-    invariant if soonest is some(until) {
-      any other in crew {
-        workers.get(other) is some(worker) and can_wait_for(worker, waiting, until, now)
-      }
-    }
-
     worker = workers.at(id)
     free_at = worker.expected_free_at() else continue
     if pacing.can_relieve(waiting, free_at - now, worker.limit, worker.costs) {

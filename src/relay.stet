@@ -184,7 +184,6 @@ pub fn Relay.remove_caller(edit self, caller: ConnectionId) {
 
   tags = (@callers.get(caller) else return).tags()
   for done, tag in tags {
-    invariant @stays_paced(old self)
     invariant every request: RequestId {
       if request.caller == caller and @book.is_open(request) { tags[done..].has(request.tag) }
     }
@@ -366,7 +365,6 @@ pub fn Relay.answer(edit self, id: ConnectionId, item: LookupId, text: Str, now:
 
   var worker = copy (@workers.get(id) else fail Violation.too_slow)
   if not worker.accept_answer(item, now) { fail Violation.unknown_item }
-  prove old @batch_at(id) is some(batch) and batch.items.has(item)
   prove old @outboxes.last_batch(id) is some(:batch(_, items))
     and items.map(sent => sent.id).has(item)
   kind = copy worker.kind
@@ -452,7 +450,6 @@ fn Relay.deal(edit self, lookup: LookupId, outcome: Outcome) {
 
   requests = @book.requests_for(lookup)
   for done, request in requests {
-    invariant @stays_paced(old self)
     invariant every other: RequestId {
       if requests[..done].has(other) {
         @has_ended(old self, other, outcome)
