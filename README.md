@@ -71,7 +71,7 @@ It fits a line, a fixed cost plus a cost for each item, to a worker's last 32 ba
 - If the slow batch is one of a worker's first few, or much its largest. It may then look like a cost for each item, which keeps batches small until another large one shows otherwise.
 
 ## What's proved, and what's tested
-The rules are numbered as in NOTES.md. The proofs are about the relay's state, from an event, such as a request or an answer, to the messages that it posts in each connection's outbox. An event that panics is outside them: it changes nothing, and ends the connection that it came from.
+The rules are numbered as in NOTES.md. The proofs are about the relay's state, from an event, such as a request or an answer, to the messages that it posts in each connection's outbox. An event that panics is outside them: it changes nothing, and ends any connection that it came from.
 
 | Rule | Proved | Only tested |
 |-|-|-|
@@ -81,7 +81,7 @@ The rules are numbered as in NOTES.md. The proofs are about the relay's state, f
 | 4. The limit | No batch that's put together for a worker has more items than the limit on record for it | That this is the limit in its greeting |
 | 5. One reply | Each request is either refused at once with `busy`, for its caller's quota or a report of low memory, or opened with its deadline. Unless its caller leaves, it's closed just when one reply is posted for it. `timeout` is never early | That `timeout` is never late, and that `failed` comes just when a third worker is lost on that item alone |
 | 6. Not held too long | While a lookup is unsent and a worker of its kind is free, a timer is set. When the relay chooses to wait, whether for a fuller batch or for a busy worker, some worker can take all that's waiting afterwards and be in time, by the learned costs. It doesn't choose to wait while there's a half, or a passed-over request that a free worker has time for | The summary that it decides from, which gives the sizes and the earliest deadlines, and that the timer fires |
-| 7. Not left behind | Filling a batch from a queue only stops when the batch is full, or the next in line would be late or would make the batch late | That both queues are tried, and that nobody further back in them could have gone |
+| 7. Not left behind | Filling a batch from a queue only stops when the batch is full, or the next in line would be late or would use up another's time or margin | That both queues are tried, and that nobody further back in them could have gone |
 | 8. Not made late | A deadline that a batch would have met when its item joined is still met once the batch is filled | Listing the deadlines of all the requests that share an item |
 
 It's also proved that identical open requests share one lookup, and that a payload, an answer or a reason that's accepted has no byte below a space but tab, so it can't hide a second line.

@@ -176,7 +176,7 @@ pub fn Relay.add_caller(edit self) -> ConnectionId {
 pub fn Relay.remove_caller(edit self, caller: ConnectionId) {
   claim every request: RequestId {
     if request.caller == caller {
-      not @book.is_open(request)
+      not @book.is_open(request) and @replies_to(request) == (old self).replies_to(request)
     } else {
       @is_untouched(old self, request)
     }
@@ -184,6 +184,7 @@ pub fn Relay.remove_caller(edit self, caller: ConnectionId) {
 
   tags = (@callers.get(caller) else return).tags()
   for done, tag in tags {
+    invariant identical(@outboxes, old @outboxes)
     invariant every request: RequestId {
       if request.caller == caller and @book.is_open(request) { tags[done..].has(request.tag) }
     }
