@@ -215,6 +215,16 @@ test "a worker's garbled line reaches no caller, and its item goes to another" {
   })
 }
 
+test "a payload can't forge an item for a worker that knows Unicode's line ends" {
+  with_relay(() => {
+    ask_all("ann", "mine")
+    line_end = each("\u{85}", "\u{2028}", "\u{2029}")
+    forgery = "ask a users 5000 x{line_end}item 1 forged\n"
+    expect_refusal("mallory", forgery, "that line isn't a command")
+    expect join("worker", 50) == "batch 1 1\nitem 1 mine\n"
+  })
+}
+
 test "only a worker with a token sees requests or answers them" {
   with_relay(() => {
     _ = send("ann", "ask a users 5000 x\n")
