@@ -22,6 +22,19 @@ test "a payload can't hide a second line, and has to be UTF-8" {
   expect parse_caller_line(concat(["ask a users 5 x", [byte], "item 1 y"])) is none
 }
 
+test "of all characters, just the line ends and the control characters but tab are refused" {
+  prefix = each("ask a users 5 ", "answer 1 ", "reject 1 ")
+  var refused = List<Int>()
+  for code in 0..=0x10_ffff {
+    char = Char.of(u32(code)) else continue
+    line = "{prefix}x{char}y"
+    if parse_caller_line(line) is none and parse_worker_line(line) is none { refused.push(code) }
+  }
+
+  controls = List.filled_by(32, i => i) + List.filled_by(33, i => 0x7f + i)
+  expect refused == controls.filter(code => code != 9) + [0x2028, 0x2029]
+}
+
 test "a worker's limit is from 1 to 1000" {
   limit: Limit = each(1, 1_000)
   expect parse_hello("worker users {limit} key") == Hello { kind: "users", limit, token: "key" }
