@@ -93,16 +93,21 @@ pub fn parse_worker_line(line: [u8]) -> WorkerLine? {
   }
 }
 
-// Whoever is sent this text can't take part of it for another item or another reply.
+// No reader that ends its lines at an ASCII character can take part of this text for another line.
 spec fn stays_on_one_line(text: Str) -> Bool {
   every byte in text.bytes { byte >= ' ' or byte == '\t' }
 }
 
 // Payloads are passed on inside other people's lines. Some readers also end a line at a control
-// character such as CR, which would let a caller forge an item, so a tab is the only one allowed.
+// character such as CR or NEL, or at Unicode's separators, which would let a caller forge an item.
 fn plain_text(line: [u8]) -> Str? {
   if line.any(byte => byte < ' ' and byte != '\t') { return none }
-  line.utf8()
+  text = try line.utf8()
+  for char in text.chars {
+    if char is '\u{7f}'..='\u{9f}' | '\u{2028}' | '\u{2029}' { return none }
+  }
+
+  text
 }
 
 // Returns what comes before the first space, and what comes after it.
