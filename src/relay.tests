@@ -654,6 +654,23 @@ test "a bad item in a burst doesn't make the others late" {
   expect world.count("ok") == 159 and world.count("invalid") == 1
 }
 
+test "an urgent request doesn't wait as long as the patient half that has its lookup" {
+  var world = new_world(1)
+  for tag in ["bad", "shared"] { world.ask_for(tag, 1h) }
+  world.add_worker(FakeWorker { ..bulk_worker, limit: 2, fixed: 50ms })
+  for tag in burst_of(100) { world.ask_for(tag, 1m) }
+
+  // The first batch has been rejected by now, and its halves are behind the burst.
+  world.pass(60ms)
+  world.ask(
+    RequestId { caller: world.callers[0], tag: "urgent" },
+    Question { kind: "users", payload: "shared" },
+    500ms,
+  )
+  world.pass(1m)
+  expect world.timeouts == []
+}
+
 // Returns a world whose worker is free, and has been timed on batches of two sizes.
 fn world_with_trained(worker: FakeWorker) -> World {
   var world = world_with(worker)
