@@ -1,4 +1,5 @@
 // Who gets a place in a batch, where a millisecond decides it. relay.tests has whole runs.
+import random
 import ./outboxes { ConnectionId }
 
 data Bench { lane: Lane = Lane(), now: MonotonicTime }
@@ -73,4 +74,74 @@ test "a half whose requests were all passed over goes before any other" {
   bench.lane.add_half([other])
   bench.lane.add_half([passed_over])
   expect bench.next_batch(:half) == [1]
+}
+
+data Asker { lookup: LookupId, planned: MonotonicTime, is_passed_over: Bool = false }
+
+// When the most urgent of those who want these lookups is due. A passed-over one already is.
+fn due_time(askers: Map<RequestId, Asker>, lookups: [LookupId]) -> MonotonicTime? {
+  askers.values()
+    .filter(asker => lookups.has(asker.lookup))
+    .map(asker => if asker.is_passed_over { MonotonicTime.distant_past() } else { asker.planned })
+    .min()
+}
+
+test "a half is as urgent as whoever wants it now, and the most urgent leave first" (seed: u64) {
+  var lane = Lane(), rng = random.new(seed)
+  var askers = Map<RequestId, Asker>(), halves = List<List<LookupId>>(), next_lookup = 0
+  now = Clock.monotonic()
+  for step in 0..100 {
+    match rng.below(8) {
+      0..=3 => {
+        next_lookup += 1
+        shared = if rng.below(2) == 0 { rng.choice(askers.values())?.lookup } else { none }
+        asker = Asker {
+          lookup: shared else LookupId(next_lookup),
+          planned: now + rng.below(50) * 1s,
+        }
+
+        request = RequestId { caller: ConnectionId(step), tag: "t" }
+        askers[request] = asker
+        deadline = Deadline { planned: asker.planned, actual: asker.planned + 1s }
+        lane.add_request(asker.lookup, request, deadline)
+      }
+      4 => if rng.choice(askers.keys()) is some(request) {
+        lookup = (askers.swap_remove(request) else never).lookup
+        if due_time(askers, [lookup]) is none {
+          lane.remove_lookup(lookup)
+        } else {
+          lane.remove_request(lookup, request)
+        }
+      }
+      5 => if lane.backlog(now).waiting is not none {
+        if rng.below(3) == 0 {
+          lane.pass_over()
+          for request in askers.keys() {
+            askers[request].is_passed_over = lane.has_passed_over(askers[request].lookup, request)
+          }
+        } else {
+          halves.push(lane.take_batch(:waiting, 4, Costs(), now))
+          lane.add_half(halves.last() else never)
+        }
+      }
+      else => if due_time(askers, halves.join([])) is some(due) {
+        limit = 1 + rng.below(4)
+        taken = lane.take_batch(:half, limit, Costs(), now)
+        expect due_time(askers, taken) == due
+
+        // They're all that fit of one half. It's rejected again, or else the worker keeps it.
+        edit half = halves.first_where(half => half.has(taken[0])) else panic("not in a half")
+        half.retain(lookup => due_time(askers, [lookup]) is not none)
+        expect taken.all(lookup => half.has(lookup)) and taken.size == min(half.size, limit)
+        half.retain(lookup => not taken.has(lookup))
+        if rng.below(2) == 0 {
+          lane.add_half(taken)
+          halves.push(taken)
+        }
+      }
+    }
+
+    expect lane.backlog(now).half?.time_left
+      == due_time(askers, halves.join([])).map(due => due - now)
+  }
 }
