@@ -38,7 +38,7 @@
   If none would, the batch waits for a busy worker that could take all of it in time. Meanwhile free
   workers still get the halves, and the passed-over requests that they can answer in time.
 - The halves of a failed batch are never held, and no new request is added to them, unless it's
-  identical to one that's there.
+  identical to one that's there. A half is as urgent as the most urgent request that wants it now.
 - The unanswered items of a worker that disconnects, hangs or breaks the protocol are halved too.
 - A request is only accepted if there's memory for the longest answer to it and to every other open
   one. All callers share that memory.

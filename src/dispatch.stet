@@ -44,8 +44,6 @@ fn Relay.send_batch(edit self, kind: Name, id: ConnectionId, source: Source, now
 
   edit worker = @workers.at_to_edit(id)
   lookups = @lanes.at_to_edit(kind).take_batch(source, worker.limit, worker.costs, now)
-  if lookups.is_empty() { return }  // Nobody wants that half any more.
-
   @outboxes.post(id, worker.start(@book.items(lookups), now))
   @batch_deadlines.set(id, now + @worker_timeout)
 }

@@ -31,6 +31,7 @@ type Entry {
   deadlines: Schedule<RequestId, Deadline> = Schedule(),
   passed_over: Schedule<RequestId, LatestFirst> = Schedule(),
   lone_losses: Int = 0,
+  half: Frozen<Half> = Frozen.of([]),  // the last one that it was put in
 }
 
 // Lookups from a failed batch. They go out with no others, or the search would start over. Some of
@@ -38,12 +39,13 @@ type Entry {
 type Half = List<LookupId>
 
 // A lookup has an entry for as long as it has requests. Until a worker takes it, it's in
-// `late` if one of its requests has been passed over, and in `waiting` if one hasn't.
+// `late` if one of its requests has been passed over, and in `waiting` if one hasn't. After a
+// failed batch it's in `halved` instead.
 pub type Lane {
   entries: Table<LookupId, Entry> = Table(),
   waiting: Schedule<LookupId> = Schedule(),            // by the earliest deadline of each
   late: Schedule<LookupId, LatestFirst> = Schedule(),  // as those have the best chance
-  halves: Schedule<Half> = Schedule(),
+  halved: Schedule<LookupId> = Schedule(),             // by `retry_deadline`
   lookups: ProofOnly<SpecSet<LookupId>> = proof_only(SpecSet<LookupId>()),
 }
   // As in a Schedule, this ties the table's size to its keys.
@@ -51,7 +53,7 @@ pub type Lane {
     and every lookup: LookupId { @entries.has(lookup) == @lookups.has(lookup) }
 
   claim every lookup: LookupId {
-    if @is_queued(lookup) { @entries.has(lookup) }
+    if @is_queued(lookup) or @halved.has(lookup) { @entries.has(lookup) }
   }
 
 pub spec fn Lane.has(self, lookup: LookupId) -> Bool {
@@ -71,9 +73,7 @@ spec fn Entry.has(self, request: RequestId) -> Bool {
 // Whether a lookup is still to be given to a worker, from a queue or in a half.
 pub spec fn Lane.is_pending(self, lookup: LookupId) -> Bool {
   opaque
-  @entries.has(lookup)
-    and (@is_queued(lookup)
-      or any half: Half { @halves.time_of(half) is not none and half.has(lookup) })
+  @entries.has(lookup) and (@is_queued(lookup) or @halved.has(lookup))
 }
 
 // It has the same lookups and requests as before. All that were pending still are, or were taken.
@@ -110,7 +110,7 @@ pub fn Lane.visit_tables(edit self, edit visitor: Visitor) {
   visit_entries(edit @entries, edit visitor)
   @waiting.visit_tables(edit visitor)
   @late.visit_tables(edit visitor)
-  @halves.visit_tables(edit visitor)
+  @halved.visit_tables(edit visitor)
 }
 
 fn visit_entries(edit entries: Table<LookupId, Entry>, edit visitor: Visitor) {
@@ -156,6 +156,7 @@ pub fn Lane.add_request(edit self, lookup: LookupId, request: RequestId, deadlin
   @entries.get_or_insert(lookup, Entry {}).deadlines.set(request, deadline)
   @lookups = proof_only(@lookups.with_key(lookup))
   if needs_place { @enqueue(lookup) }
+  if @halved.has(lookup) { @halved.set(lookup, @retry_deadline(lookup)) }
 }
 
 // Drops a request's deadline from a lookup that's still wanted.
@@ -171,12 +172,14 @@ pub fn Lane.remove_request(edit self, lookup: LookupId, request: RequestId) {
   entry.deadlines.remove(request)
   entry.passed_over.remove(request)
   if @is_queued(lookup) { @enqueue(lookup) }
+  if @halved.has(lookup) { @halved.set(lookup, @retry_deadline(lookup)) }
 }
 
 pub fn Lane.remove_lookup(edit self, lookup: LookupId) {
   claim not @has(lookup) and not @is_pending(lookup) and @has_kept_all_but(old self, lookup)
 
   @dequeue(lookup)
+  @halved.remove(lookup)
   @entries.remove(lookup)
   @lookups = proof_only(@lookups.without(lookup))
 }
@@ -211,13 +214,17 @@ pub fn Lane.add_half(edit self, lookups: [LookupId]) {
     if @has(lookup) { @is_pending(lookup) }
   }
 
-  wanted = @still_wanted(lookups)
-  if wanted.is_empty() { return }
+  half = Frozen.of(@still_wanted(lookups))
+  for lookup in half.value {
+    @entries.at_to_edit(lookup).half = half
+    @halved.set(lookup, @retry_deadline(lookup))
+  }
+}
 
-  // A half whose requests were all passed over has no time to lose.
-  deadline =
-    wanted.filter_map(lookup => @earliest_deadline(lookup)).min() else MonotonicTime.distant_past()
-  @halves.set(wanted, deadline)
+// A request that was passed over has no time to lose.
+fn Lane.retry_deadline(self, lookup: LookupId) -> MonotonicTime {
+  if @entries.at(lookup).passed_over.size() > 0 { return MonotonicTime.distant_past() }
+  @earliest_deadline(lookup) else panic("a lookup has a request")
 }
 
 pub fn Lane.backlog(self, now: MonotonicTime) -> Backlog {
@@ -235,7 +242,8 @@ pub fn Lane.backlog(self, now: MonotonicTime) -> Backlog {
 }
 
 fn Lane.first_half(self, now: MonotonicTime) -> Group? {
-  Group { size: (try @halves.first_key()).size, time_left: (try @halves.first_time()) - now }
+  half = @entries.at(try @halved.first_key()).half
+  Group { size: half.size, time_left: (try @halved.first_time()) - now }
 }
 
 pub type Source = waiting | half | late
@@ -256,15 +264,19 @@ pub fn Lane.take_batch(
   }
 }
 
-// Takes what's still wanted of the most urgent half, which may be nothing. The half may have come
-// from a worker with a higher limit, and then what doesn't fit stays.
+// Takes what's still wanted of the most urgent half. The half may have come from a worker with a
+// higher limit, and then the least urgent stay.
 fn Lane.take_half(edit self, limit: Size) -> List<LookupId> {
   claim result.size <= limit and @has_kept(old self, result)
 
-  half = @halves.first_key() else return []
-  @halves.remove(half)
-  var taken = @still_wanted(half)
-  if taken.size > limit { @add_half(taken.split_off(limit)) }
+  most_urgent = @halved.first_key() else panic("there's no half")
+  var taken = @still_wanted(@entries.at(most_urgent).half.value)
+  if taken.size > limit {
+    taken.sort_by(lookup => @retry_deadline(lookup))
+    @add_half(taken.split_off(limit))
+  }
+
+  for lookup in taken { @halved.remove(lookup) }
   taken
 }
 
@@ -436,7 +448,7 @@ fn times_left(
 fn Lane.is_queued(self, lookup: LookupId) -> Bool { @waiting.has(lookup) or @late.has(lookup) }
 
 fn Lane.enqueue(edit self, lookup: LookupId) {
-  claim identical(@entries, old @entries) and identical(@halves, old @halves)
+  claim identical(@entries, old @entries) and identical(@halved, old @halved)
   claim every other: LookupId {
     other == lookup or @is_queued(other) == (old self).is_queued(other)
   }
