@@ -718,9 +718,9 @@ test "taking others along doesn't make late the more urgent of two who share a l
 }
 
 // Returns a world with two free workers, which have both been timed on batches of two sizes. One
-// takes 100 ms over any batch, and the other takes 30 ms over each item.
-fn world_with_bulk_and_nimble() -> World {
-  var world = world_with_trained(FakeWorker { ..bulk_worker, fixed: 100ms, per_item: 0s })
+// takes `bulk_time` over any batch, and the other takes 30 ms over each item.
+fn world_with_bulk_and_nimble(bulk_time: Duration = 100ms) -> World {
+  var world = world_with_trained(FakeWorker { ..bulk_worker, fixed: bulk_time, per_item: 0s })
   world.add_worker(FakeWorker { ..bulk_worker, fixed: 0s, per_item: 30ms })
   for size in [1, 2] {
     for tag in burst_of(size) { world.ask_for(tag, 1s) }
@@ -760,6 +760,17 @@ test "a request that was passed over goes to a free worker that has time for it"
   var world = world_with_bulk_and_nimble()
   for tag in burst_of(20) { world.ask_for(tag, 1m) }
   world.ask_for("urgent", 50ms)
+  world.pass(1m)
+  expect world.timeouts == []
+}
+
+test "patient halves don't take the worker that an urgent request was being held for" {
+  var world = world_with_bulk_and_nimble(bulk_time: 300ms)
+  for tag in burst_of(49) + ["bad"] { world.ask_for(tag, 1m) }
+
+  // Only the nimble worker has time for this. The other rejects its batch 10 ms later.
+  world.pass(290ms)
+  world.ask_for("urgent", 200ms)
   world.pass(1m)
   expect world.timeouts == []
 }
