@@ -61,6 +61,16 @@ fn next_step(
     backlog.is_empty() or every id in crew { not is_free(workers, id) }
   }
 
+  // A deadline is only passed over if every free worker would miss it.
+  claim if result is :pass_over {
+    backlog.waiting is some(waiting) and every id in crew {
+      if is_free(workers, id) {
+        workers.at(id).costs.expected_time(min(waiting.size, workers.at(id).limit))
+          > waiting.time_left
+      }
+    }
+  }
+
   // After a wait, a worker that should be free by then can take all that's waiting, in time.
   claim if result is :wait(until) {
     backlog.waiting is some(waiting) and any id in crew {
