@@ -115,6 +115,12 @@ fn next_step(
       :send(id, :late)
     }
     :pass_over => {
+      // That worker may have been chosen for a half, while another has time for what's waiting.
+      if backlog.half is not none
+          and free.any(other => can_serve_waiting(workers.at(other), backlog)) {
+        return :send(id, :half)
+      }
+
       // A free worker that's too slow mustn't take work that a quicker one could soon do. But that
       // one is only counted on for what's waiting, so nothing else may be kept back for it.
       time = relief_time(crew, workers, backlog, now) else return :pass_over
@@ -130,6 +136,11 @@ fn next_step(
 
 fn is_free(workers: Table<ConnectionId, Worker>, id: ConnectionId) -> Bool {
   workers.get(id) is some(worker) and worker.batch is none
+}
+
+fn can_serve_waiting(worker: Worker, backlog: Backlog) -> Bool {
+  backlog.waiting is some(waiting)
+    and worker.costs.expected_time(min(waiting.size, worker.limit)) <= waiting.time_left
 }
 
 spec fn can_wait_for(

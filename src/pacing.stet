@@ -131,7 +131,7 @@ pub fn take_along(batch: Group, times_left: [Duration], costs: Costs) -> Group? 
 // then whichever spends least on each item. One that hasn't been timed gets its turn first.
 pub fn rank(backlog: Backlog, limit: Limit, costs: Costs) -> (Bool, Duration) {
   group = backlog.half else backlog.waiting else Group { size: 1, time_left: forever }
-  size = group.size.clamp(1, limit)
+  size = min(group.size, limit)
   time = costs.expected_time(size)
   (time > group.time_left, time / size)
 }
