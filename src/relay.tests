@@ -775,6 +775,36 @@ test "patient halves don't take the worker that an urgent request was being held
   expect world.timeouts == []
 }
 
+// Returns a world with two bulk workers, which are free. One took 2 s over each of its first
+// `timed_count` batches, and will until it has had `slow_count`.
+fn world_with_laggard(timed_count: Size, slow_count: Size) -> World {
+  slow_batches = List.filled_by(slow_count, i => i + 1)
+  var world = world_with(FakeWorker { ..bulk_worker, slow_batches, slow_by: 2s })
+  for tag in burst_of(timed_count) {
+    world.ask_for(tag, 5s)
+    world.pass(5s)
+  }
+
+  world.add_worker(bulk_worker)
+  for i in 0..=bulk_worker.limit { world.ask_for("training{i}", 1m) }
+  world.ask_for("last", 1s)
+  world.pass(1m)
+  world
+}
+
+test "a worker that's too slow doesn't take part of a burst that a quicker one has time for" {
+  var world = world_with_laggard(timed_count: 2, slow_count: 100)
+  for tag in burst_of(300) { world.ask_for(tag, 1s) }
+  world.pass(1s)
+  expect world.timeouts == []
+}
+
+test "a worker that was too slow only over its first batch helps at once with an overload" {
+  var world = world_with_laggard(timed_count: 1, slow_count: 1)
+  world.stream(5_000, 200us, 100ms, i => "{i}")
+  expect world.timeouts == []
+}
+
 // What this checks is in `check_who_was_taken`.
 test "under mixed deadlines, a batch takes all that it can without making anyone late" (seed: u64) {
   var world = new_world(1), rng = random.new(seed)
