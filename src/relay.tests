@@ -22,6 +22,7 @@ data FakeWorker {
   slow_by: Duration = 0s,
   batch_number: Int = 0,
   batch_size: Int = 0,
+  timed_count: Int = 0,  // the batches that it has answered in full
   owed: List<Item> = [],
   has_bad_item: Bool = false,
   done_at: MonotonicTime? = none,
@@ -126,7 +127,7 @@ fn World.work(edit self, id: ConnectionId, answers_first: Bool = false) {
   edit worker = @workers.get(id) else return
   item = copy (worker.owed.last() else return)
   if item.question.payload == "poison" {
-    restarted = FakeWorker { ..worker, owed: [], done_at: none, dismissed_at: none }
+    restarted = FakeWorker { ..worker, timed_count: 0, owed: [], done_at: none, dismissed_at: none }
     @drop_worker(id)
     return @add_worker(restarted)
   }
@@ -137,6 +138,7 @@ fn World.work(edit self, id: ConnectionId, answers_first: Bool = false) {
     if worker.batch_size == 1 { @settle(item, :invalid(Frozen.of("no"))) }
   } else {
     _ = worker.owed.pop()
+    if worker.owed.is_empty() { worker.timed_count += 1 }
     @relay.answer(id, item.id, answer_to(item.question), @now)
     @settle(item, :ok(Frozen.of(answer_to(item.question))))
   }
@@ -337,12 +339,14 @@ fn World.check_who_is_late(self, id: ConnectionId) {
   }
 
   // A batch that's too late for everyone doesn't take anybody from a free worker that has time.
+  // Nor from a busy one, unless this worker has only been timed once, and may have been warming up.
   requests = worker.owed.flat_map(item => copy by_question[item.question.value])
   latest = requests.map(request => @open[request].deadline).max() else never
   if latest >= start + @time_for(id, 1) { return }
-  for other, free in @workers {
-    if free.kind == worker.kind and free.owed.is_empty() {
-      expect latest < @now + @time_for(other, 1)
+  for other, fellow in @workers {
+    counts = fellow.owed.is_empty() or (worker.timed_count > 1 and @free_at(other) >= @now)
+    if fellow.kind == worker.kind and counts {
+      expect latest < @free_at(other) + @time_for(other, 1)
     }
   }
 }
