@@ -34,6 +34,8 @@
 - The earliest deadlines go first. One that its batch would miss is passed over. Those fill the
   room in later batches, latest deadline first, and get a batch of their own when a worker has time to
   spare. Any that seem too late even for a batch of one are only tried then, and after the others.
+- A worker that's too slow for a passed-over request isn't tried on it while a busy one should have
+  time for it, and isn't 20 ms overdue. That doesn't apply to a worker that has been timed just once.
 - Of the free workers that would be in time, the one that spends least on each item gets the batch.
   If none would, the batch waits for a busy worker that could take all of it in time. Meanwhile free
   workers still get the halves, and the passed-over requests that they can answer in time.

@@ -27,6 +27,9 @@ pub fn Costs.new() -> Costs { Costs {} }
 
 pub fn Costs.is_known(self) -> Bool { not @samples.is_empty() }
 
+// A worker's first batch may only have been slow because it was warming up.
+pub fn Costs.is_confirmed(self) -> Bool { @samples.size > 1 }
+
 // Fits a line to the recent batches.
 pub fn Costs.record(edit self, size: Limit, time: Duration) {
   if @samples.size == max_samples { _ = @samples.remove(0) }

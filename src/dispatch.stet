@@ -8,12 +8,12 @@ type Step = send(ConnectionId, Source) | pass_over | wait(until: MonotonicTime) 
 fn Relay.dispatch(edit self, kind: Name, now: MonotonicTime) {
   claim @has_touched_nobody(old self) and @is_paced(kind) and @stays_paced(old self)
 
-  // The timer is set for a time when some worker of that kind can still take all that's waiting.
+  // The timer is set for a time when some worker of that kind can still be in time.
   claim if @holds.time_of(kind) is some(until) {
-    @lanes.at(kind).backlog(now).waiting is some(waiting) and any id: ConnectionId {
+    any id: ConnectionId {
       @workers.get(id) is some(worker)
         and worker.kind == kind
-        and can_wait_for(worker, waiting, until, now)
+        and is_worth_waiting_for(worker, @lanes.at(kind).backlog(now), until, now)
     }
   }
 
@@ -71,10 +71,9 @@ fn next_step(
     }
   }
 
-  // After a wait, a worker that should be free by then can take all that's waiting, in time.
   claim if result is :wait(until) {
-    backlog.waiting is some(waiting) and any id in crew {
-      workers.get(id) is some(worker) and can_wait_for(worker, waiting, until, now)
+    any id in crew {
+      workers.get(id) is some(worker) and is_worth_waiting_for(worker, backlog, until, now)
     }
   }
 
@@ -89,7 +88,7 @@ fn next_step(
 
   // Passed-over requests only go ahead of those that are waiting if they're all due first, or if
   // their worker has time for both batches.
-  claim if result is :send(id, :late) and backlog.waiting is some(waiting) {
+  claim if result is :send(id, :late | :hopeless(_)) and backlog.waiting is some(waiting) {
     workers.get(id) is some(worker)
       and (backlog.late_time_left + worker.costs.overrun <= waiting.time_left
         or worker.costs.cautious_time(min(backlog.late_count, worker.limit))
@@ -105,14 +104,19 @@ fn next_step(
     :send_waiting => :send(id, :waiting)
     :send_half => :send(id, :half)
     :send_late => {
+      if pacing.can_save_late(backlog, workers.at(id).costs) { return :send(id, :late) }
+
       // That worker may have been chosen for what's waiting, and be too slow for these.
-      if not pacing.can_save_late(backlog, workers.at(id).costs)
-          and find_rescuer(free, workers, backlog) is some(rescuer)
+      if find_rescuer(free, workers, backlog) is some(rescuer)
           and pacing.late_batch_spares_waiting(backlog, workers.at(rescuer).costs) {
         return :send(rescuer, :late)
       }
 
-      :send(id, :late)
+      // It may be quicker than it was, so it's tried, but not on any that a busy one could save.
+      if not workers.at(id).costs.is_confirmed() { return :send(id, :late) }
+      rescue = find_busy_rescuer(crew, workers, backlog, now) else return :send(id, :late)
+      if now + backlog.first_expiry < rescue.done_at { return :send(id, :hopeless(rescue.done_at)) }
+      if backlog.waiting is none { :wait(rescue.overdue_at) } else { :send(id, :waiting) }
     }
     :pass_over => {
       // That worker may have been chosen for a half, while another has time for what's waiting.
@@ -141,6 +145,22 @@ fn is_free(workers: Table<ConnectionId, Worker>, id: ConnectionId) -> Bool {
 fn can_serve_waiting(worker: Worker, backlog: Backlog) -> Bool {
   backlog.waiting is some(waiting)
     and worker.costs.expected_time(min(waiting.size, worker.limit)) <= waiting.time_left
+}
+
+// After the wait, this worker should be free and can take all that's waiting, in time. If there are
+// only passed-over requests, it should be free in time for one of those.
+spec fn is_worth_waiting_for(
+  worker: Worker,
+  backlog: Backlog,
+  until: MonotonicTime,
+  now: MonotonicTime,
+) -> Bool {
+  match backlog.waiting {
+    some(waiting) => can_wait_for(worker, waiting, until, now)
+    none => worker.expected_free_at() is some(free_at)
+      and until == free_at + pacing.timer_margin
+      and max(free_at, now) + worker.costs.expected_time(1) <= now + backlog.late_time_left
+  }
 }
 
 spec fn can_wait_for(
@@ -175,6 +195,36 @@ fn find_rescuer(
   })
 
   if pacing.can_save_late(backlog, workers.at(id).costs) { id } else { none }
+}
+
+// When a busy worker could have answered one more item, and when to stop counting on it.
+data Rescue { done_at: MonotonicTime, overdue_at: MonotonicTime }
+
+// The soonest that a busy worker could answer a passed-over request, if that's in time for any.
+fn find_busy_rescuer(
+  crew: [ConnectionId],
+  workers: Table<ConnectionId, Worker>,
+  backlog: Backlog,
+  now: MonotonicTime,
+) -> Rescue? {
+  claim if result is some(rescue) {
+    rescue.done_at <= now + backlog.late_time_left
+      and any id in crew { rescue_by(workers.at(id), now) == rescue }
+  }
+
+  id = try crew.min_by(
+    id => rescue_by(workers.at(id), now)?.done_at else MonotonicTime.distant_future()
+  )
+  soonest = try rescue_by(workers.at(id), now)
+  if soonest.done_at <= now + backlog.late_time_left { soonest } else { none }
+}
+
+// A worker is often a moment later than expected, which is no reason to give up on it.
+fn rescue_by(worker: Worker, now: MonotonicTime) -> Rescue? {
+  free_at = try worker.expected_free_at()
+  overdue_at = free_at + pacing.timer_margin
+  if overdue_at <= now { return none }
+  Rescue { done_at: max(free_at, now) + worker.costs.expected_time(1), overdue_at }
 }
 
 // When a busy worker should be free to take all that's waiting, if there's one that would be in

@@ -45,6 +45,7 @@ pub type Lane {
   entries: Table<LookupId, Entry> = Table(),
   waiting: Schedule<LookupId> = Schedule(),            // by the earliest deadline of each
   late: Schedule<LookupId, LatestFirst> = Schedule(),  // as those have the best chance
+  expiring: Schedule<LookupId> = Schedule(),           // the same lookups, the other way round
   halved: Schedule<LookupId> = Schedule(),             // by `retry_deadline`
   lookups: ProofOnly<SpecSet<LookupId>> = proof_only(SpecSet<LookupId>()),
 }
@@ -55,6 +56,8 @@ pub type Lane {
   claim every lookup: LookupId {
     if @is_queued(lookup) or @halved.has(lookup) { @entries.has(lookup) }
   }
+
+  claim every lookup: LookupId { @expiring.has(lookup) == @late.has(lookup) }
 
 pub spec fn Lane.has(self, lookup: LookupId) -> Bool {
   opaque
@@ -110,6 +113,7 @@ pub fn Lane.visit_tables(edit self, edit visitor: Visitor) {
   visit_entries(edit @entries, edit visitor)
   @waiting.visit_tables(edit visitor)
   @late.visit_tables(edit visitor)
+  @expiring.visit_tables(edit visitor)
   @halved.visit_tables(edit visitor)
 }
 
@@ -238,6 +242,7 @@ pub fn Lane.backlog(self, now: MonotonicTime) -> Backlog {
     half: @first_half(now),
     late_count: @late.size(),
     late_time_left: @late.first_time().map(latest => latest.deadline.actual - now) else 0s,
+    first_expiry: @expiring.first_time().map(time => time - now) else 0s,
   }
 }
 
@@ -246,7 +251,7 @@ fn Lane.first_half(self, now: MonotonicTime) -> Group? {
   Group { size: half.size, time_left: (try @halved.first_time()) - now }
 }
 
-pub type Source = waiting | half | late
+pub type Source = waiting | half | late | hopeless(before: MonotonicTime)
 
 pub fn Lane.take_batch(
   edit self,
@@ -261,6 +266,7 @@ pub fn Lane.take_batch(
     :waiting => @take_waiting(limit, costs, now)
     :half => @take_half(limit)
     :late => @take_late(limit, costs, now)
+    :hopeless(before) => @take_hopeless(limit, before)
   }
 }
 
@@ -304,6 +310,24 @@ fn Lane.take_late(edit self, limit: Size, costs: Costs, now: MonotonicTime) -> L
   if pacing.can_save_late(@backlog(now), costs) { return @fill(taken, limit, costs, now) }
 
   while taken.size < limit and @late.first_key() is some(lookup) {
+    invariant @has_kept(old self, taken)
+
+    @dequeue(lookup)
+    taken.push(lookup)
+  }
+
+  taken
+}
+
+// Takes the lookups that were passed over, and whose passed-over requests all end before that time.
+fn Lane.take_hopeless(edit self, limit: Size, before: MonotonicTime) -> List<LookupId> {
+  claim result.size <= limit and @has_kept(old self, result)
+
+  var taken = List<LookupId>()
+  while taken.size < limit
+      and @expiring.first_time() is some(expiry)
+      and expiry < before
+      and @expiring.first_key() is some(lookup) {
     invariant @has_kept(old self, taken)
 
     @dequeue(lookup)
@@ -465,8 +489,10 @@ fn Lane.enqueue(edit self, lookup: LookupId) {
 
   if @entries.at(lookup).passed_over.first_time() is some(latest) {
     @late.set(lookup, latest)
+    @expiring.set(lookup, latest.deadline.actual)
   } else {
     @late.remove(lookup)
+    @expiring.remove(lookup)
   }
 }
 
@@ -478,6 +504,7 @@ fn Lane.dequeue(edit self, lookup: LookupId) {
 
   @waiting.remove(lookup)
   @late.remove(lookup)
+  @expiring.remove(lookup)
 }
 
 fn Lane.earliest_deadline(self, lookup: LookupId) -> MonotonicTime? {

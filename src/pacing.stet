@@ -2,7 +2,8 @@
 import ./costs { Costs }
 import ./protocol { Limit }
 
-const timer_margin = 20ms  // for a timer that fires late, and the replies' way back to the callers
+// for a timer that fires late, and the replies' way back to the callers
+pub const timer_margin = 20ms
 
 // Batches are planned as if each deadline were 5% sooner. Otherwise a request that had waited for a
 // minute could be lost to a pause of a few milliseconds.
@@ -16,6 +17,7 @@ pub data Backlog {
   half: Group? = none,            // the most urgent half of a failed batch
   late_count: Size = 0,           // lookups that were passed over
   late_time_left: Duration = 0s,  // until the latest of their deadlines
+  first_expiry: Duration = 0s,    // until the first of those lookups has no such deadline left
 }
 
 pub spec fn Backlog.is_empty(self) -> Bool {

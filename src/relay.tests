@@ -368,8 +368,10 @@ fn World.check_who_is_held(self, until: MonotonicTime) {
         _ = savable.add(open.question)
         earliest = min(earliest, open.deadline)
       } else {
-        // It's too late for any free worker. That's only a reason to wait for a busy one.
-        expect crew.any(id => not free.has(id) and @free_at(id) >= until)
+        // It's too late for any free worker. That's only a reason to wait for a busy one, which may
+        // be up to 20 ms overdue if it's waited for on behalf of passed-over requests alone.
+        grace = if @relay.lanes.at(kind).backlog(@now).waiting is none { 20ms } else { 0s }
+        expect crew.any(id => not free.has(id) and @free_at(id) + grace >= until)
       }
     }
 
@@ -807,6 +809,14 @@ test "a worker that was too slow only over its first batch helps at once with an
   var world = world_with_laggard(timed_count: 1, slow_count: 1)
   world.stream(5_000, 200us, 100ms, i => "{i}")
   expect world.timeouts == []
+}
+
+test "a worker that was too slow for longer is still tried in an overload, and soon helps" {
+  var world = world_with_laggard(timed_count: 2, slow_count: 2)
+  world.stream(5_000, 200us, 100ms, i => "{i}")
+
+  // One worker would lose a third of them. Here none is lost after the first half second.
+  expect world.timeouts.all(tag => tag.trim_prefix("t").to_int() is some(i) and i < 2_500)
 }
 
 // What this checks is in `check_who_was_taken`.
