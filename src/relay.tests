@@ -899,3 +899,25 @@ test "a caller over its quota, or a relay short of memory, gets busy" {
   world.relay.ask(caller, Ask { tag: "u", question, time_allowed: 1s }, false, world.now)
   expect world.relay.take_messages(caller) == [:reply("u", :busy)]
 }
+
+// Adds three callers, who ask the same question 7,000 times each, with the same deadline.
+fn Relay.add_crowd(edit self, now: MonotonicTime) -> ignorable List<ConnectionId> {
+  callers = List.filled_by(3, _ => @add_caller())
+  question = Question { kind: "users", payload: "popular" }
+  for caller in callers {
+    for i in 0..7_000 {
+      @ask(caller, Ask { tag: "t{i}", question, time_allowed: 1m }, true, now)
+    }
+  }
+
+  callers
+}
+
+// Nobody else is served during an event, and each reply adds about 10 µs to it.
+test "one answer to a popular question doesn't hold up the relay for all who asked" {
+  var relay = Relay(worker_timeout)
+  now = Clock.monotonic()
+  relay.add_crowd(now)
+  relay.answer(relay.add_worker("fake", "users", 1, now), LookupId(1), "yes", now)
+  expect relay.open_request_count() == 11_000
+}
