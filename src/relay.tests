@@ -921,3 +921,31 @@ test "one answer to a popular question doesn't hold up the relay for all who ask
   relay.answer(relay.add_worker("fake", "users", 1, now), LookupId(1), "yes", now)
   expect relay.open_request_count() == 11_000
 }
+
+test "however a crowd's requests end, each gets its reply, and no event ends over 10,000" {
+  var relay = Relay(worker_timeout)
+  now = Clock.monotonic()
+  callers = relay.add_crowd(now)
+  outcome: Outcome = each(:ok(Frozen.of("yes")), :invalid(Frozen.of("no")), :failed, :timeout)
+  while relay.open_request_count() > 0 {
+    open_before = relay.open_request_count()
+    worker = relay.add_worker("fake", "users", 1, now)
+    [:batch(number, [item])] = relay.take_messages(worker) else panic("the worker got no item")
+    match outcome {
+      :ok(text) => relay.answer(worker, item.id, text.value, now)
+      :invalid(reason) => relay.reject(worker, number, reason.value, now)
+      :timeout => relay.run_timers(now + 1m)
+      else => {}
+    }
+
+    relay.remove_worker(worker, now)
+    expect open_before - relay.open_request_count() <= 10_000
+  }
+
+  for caller in callers {
+    var replies = List<Message>()
+    while relay.outboxes.has_messages(caller) { replies.append(relay.take_messages(caller)) }
+    expect replies.size == 7_000
+      and replies.all(reply => reply is :reply(_, its) and its == outcome)
+  }
+}
