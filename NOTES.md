@@ -22,6 +22,8 @@
   smaller when deadlines are tight.
 - A request may share a lookup that a worker has already begun, so its answer may have been read
   just before it was asked. That suits lookups, and not writes. No answer is cached.
+- Once 10,000 requests share a lookup, the next identical one starts another, so that one answer
+  can't hold up everyone else. A worker may then see the same payload twice in a batch.
 - A worker needs a token, since it sees requests and writes answers. Callers need none.
 - A connection that closes, even just its sending side, cancels its requests.
 - A shutdown doesn't wait for open requests. Callers get an `error` line, and have to ask again.

@@ -84,7 +84,7 @@ The rules are numbered as in NOTES.md. The proofs are about the relay's state, f
 | 7. Not left behind | Filling a batch from a queue only stops when the batch is full, or the next in line would be late or would use up another's time or margin | That both queues are tried, and that nobody further back in them could have gone |
 | 8. Not made late | A deadline that a batch would have met when its item joined is still met once the batch is filled | Listing the deadlines of all the requests that share an item |
 
-It's also proved that identical open requests share one lookup, and that a payload, an answer or a reason that's accepted has no byte below a space but tab, so it can't hide a CR or an LF. That the other control characters and Unicode's line ends are refused is only tested, with every character.
+It's also proved that identical open requests share one lookup until it has had 10,000 at once, that no more than that wait for one answer, and that a payload, an answer or a reason that's accepted has no byte below a space but tab, so it can't hide a CR or an LF. That the other control characters and Unicode's line ends are refused is only tested, with every character.
 
 **Checked on every call:** that a queue of deadlines which has entries gives one, and that the one it gives is current. The proofs rely on that. That it's the earliest is only tested, against a plain list.
 

@@ -4,6 +4,9 @@ import shared_state { Table, Visitor }
 import ./outboxes { ConnectionId }
 import ./protocol { Item, LookupId, Name, Question }
 
+// One event replies to all who share a lookup, and nobody else is served meanwhile.
+const max_seats = 10_000
+
 // A tag only means something on the connection that chose it.
 pub data RequestId { caller: ConnectionId, tag: Name }
 
@@ -11,7 +14,9 @@ pub RequestId is Ordered
 
 // A lookup's requests sit in seats that are numbered from 0, with no gaps.
 type Request { question: Frozen<Question>, lookup: LookupId, seat: Int }
-type Lookup { question: Frozen<Question>, request_count: Int }
+
+// Once its seats have all been taken, those who ask its question get another lookup.
+type Lookup { question: Frozen<Question>, request_count: Int, has_filled: Bool = false }
 
 pub type Book {
   requests: Table<RequestId, Request> = Table(),
@@ -42,17 +47,27 @@ pub type Book {
     }
   }
 
-  // Each question has one lookup at most, and no lookup outlasts its requests.
+  // Each question has at most one lookup that hasn't filled, and no lookup outlasts its requests.
   claim every id: LookupId {
     if @lookups.get(id) is some(lookup) {
-      @by_question.get(lookup.question) == id
-        and lookup.request_count > 0
+      (@by_question.get(lookup.question) == id) == not lookup.has_filled
+        and 0 < lookup.request_count <= max_seats
+        and (lookup.has_filled or lookup.request_count < max_seats)
         and Int(id) < @next_lookup
     }
   }
 
   claim every question: Question {
     if @by_question.get(question) is some(id) { @question_of(id) == question }
+  }
+
+  // A lookup only stops taking requests when it has 10,000.
+  claim every method {
+    every id: LookupId {
+      if @has_filled(id) and not (old self).has_filled(id) {
+        @lookups.at(id).request_count == 10_000
+      }
+    }
   }
 
   claim every method {
@@ -93,6 +108,10 @@ pub spec fn Book.lookup_of(self, id: RequestId) -> LookupId? {
 
 pub spec fn Book.question_of(self, id: LookupId) -> Question? {
   if @lookups.get(id) is some(lookup) { lookup.question.value } else { none }
+}
+
+spec fn Book.has_filled(self, id: LookupId) -> Bool {
+  @lookups.get(id) is some(lookup) and lookup.has_filled
 }
 
 // Whether an answer to this item could only ever go to requests that asked its question.
@@ -136,7 +155,9 @@ pub fn Book.open(edit self, id: RequestId, question: Question) -> LookupId {
 
   // Identical requests are folded together.
   claim every other: RequestId {
-    if @asked_by(other) == question { @lookup_of(other) == result }
+    if @asked_by(other) == question and @lookup_of(other) is some(lookup) {
+      lookup == result or (old self).has_filled(lookup)
+    }
   }
 
   if not @by_question.has(question) {
@@ -150,7 +171,9 @@ pub fn Book.open(edit self, id: RequestId, question: Question) -> LookupId {
   seat = lookup.request_count
   @requests.put(id, Request { question: lookup.question, lookup: lookup_id, seat })
   @seats.put((lookup_id, seat), id)
-  @lookups.put(lookup_id, Lookup { ..lookup, request_count: seat + 1 })
+  has_filled = seat + 1 == max_seats
+  @lookups.put(lookup_id, Lookup { ..lookup, request_count: seat + 1, has_filled })
+  if has_filled { @by_question.remove(question) }
   lookup_id
 }
 
@@ -184,7 +207,7 @@ pub fn Book.close(edit self, id: RequestId) -> ignorable Item {
     @lookups.put(request.lookup, Lookup { ..lookup, request_count: last_seat })
   } else {
     @lookups.remove(request.lookup)
-    @by_question.remove(lookup.question)
+    if not lookup.has_filled { @by_question.remove(lookup.question) }
   }
 
   Item { id: request.lookup, question: request.question }

@@ -12,6 +12,7 @@ import ./schedule { Schedule }
 import ./worker { Batch, Worker }
 
 const max_open_requests = 10_000  // for each connection
+const max_timeouts = 10_000       // for each run of the timers, so that others are served between
 const max_lone_losses = 3         // how many workers one item may take down by itself
 
 type Caller { open_tags: Table<Name, ()> = Table() }
@@ -424,9 +425,10 @@ pub fn Relay.next_timer(self) -> MonotonicTime? {
 pub fn Relay.run_timers(edit self, now: MonotonicTime) {
   claim @has_only_given_up(old self, now)
 
-  while @deadlines.first_due(now) is some(request) {
+  for _ in 0..max_timeouts {
     invariant @has_only_given_up(old self, now) and @stays_paced(old self)
 
+    request = @deadlines.first_due(now) else break
     @finish(request, :timeout)
   }
 

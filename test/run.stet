@@ -69,13 +69,15 @@ fn check_replies(edit relay: Peer, payloads: [Text]) {
 
 // Each caller makes the requests that `payloads` gives it, and then one worker serves them all.
 fn run(port: net.Port, kind: Str, limit: Int, payloads: [List<Text>]) {
-  distinct = Set.of(payloads.flat_map(list => list)).size
+  var counts = Map<Text, Int>()
+  for payload in payloads.flat_map(list => list) { counts.increment(payload) }
+  lookup_count = counts.values().sum(count => count.ceil_div(10_000))
   var callers = payloads.map(list => ask(port, kind, list))
   (_, largest) = tasks.all(
     () => tasks.each(edit callers, (i, caller) => check_replies(edit caller, payloads[i])),
-    () => work(port, kind, limit, distinct),
+    () => work(port, kind, limit, lookup_count),
   )
-  if largest != min(limit, distinct) { panic("no batch was full") }
+  if largest != min(limit, lookup_count) { panic("no batch was full") }
 }
 
 fn main() {
