@@ -46,12 +46,18 @@ fn work(port: net.Port, kind: Str, limit: Int, item_count: Int) -> Int {
   largest
 }
 
+fn send_requests(port: net.Port, kind: Str, payloads: [Text]) -> Peer {
+  var relay = connect(port), text = ""
+  for tag, payload in payloads { text.add("ask {tag} {kind} 60000 {payload}\n") }
+  relay.socket.add(text)
+  relay
+}
+
 // Returns once the relay has taken all of the requests. They have no worker yet, so none is
 // answered.
 fn ask(port: net.Port, kind: Str, payloads: [Text]) -> Peer {
-  var relay = connect(port), text = ""
-  for tag, payload in payloads { text.add("ask {tag} {kind} 60000 {payload}\n") }
-  relay.socket.add("{text}stats {kind}\n")
+  var relay = send_requests(port, kind, payloads)
+  relay.socket.add("stats {kind}\n")
   if relay.read() != "stats 0" { panic("a request was refused") }
   relay
 }
@@ -80,6 +86,17 @@ fn run(port: net.Port, kind: Str, limit: Int, payloads: [List<Text>]) {
   if largest != min(limit, lookup_count) { panic("no batch was full") }
 }
 
+// A caller sends all of its requests before it reads anything, though the answers start at once.
+fn run_without_reading(port: net.Port, payloads: [Text]) {
+  _ = tasks.all(
+    () => work(port, "unread", 1, payloads.size),
+    () => {
+      var caller = send_requests(port, "unread", payloads)
+      check_replies(edit caller, payloads)
+    },
+  )
+}
+
 fn main() {
   program = Env.get("PROGRAM") else panic("PROGRAM isn't set")
   port = settings.port("PORT") else panic("PORT isn't set")
@@ -95,7 +112,9 @@ fn main() {
     caller => ["shared", "bad"] + List.filled_by(48, i => "{(caller * 48 + i) % 9_598}"),
   )
   run(port, "crowd", 50, crowd)
-  run(port, "largest", 1_000, [List.filled_by(10_000, i => "{i}".pad_end(4_070, 'x'))])
+  largest = List.filled_by(10_000, i => "{i}".pad_end(4_070, 'x'))
+  run(port, "largest", 1_000, [largest])
+  run_without_reading(port, largest)
   run(port, "popular", 1, List.filled(5, List.filled(10_000, "same")))
 
   if exec.stop(server, :term, 10s) is not :exited(0) { panic("the relay didn't stop cleanly") }
