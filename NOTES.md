@@ -25,6 +25,8 @@
 - Once 10,000 requests share a lookup, the next identical one starts another, so that one answer
   can't hold up everyone else. A worker may then see the same payload twice in a batch.
 - A worker needs a token, since it sees requests and writes answers. Callers need none.
+- A deadline counts from when the relay takes up the request. While a caller leaves its replies
+  unread, its next requests wait. Up to 10,000 of the longest are kept for it, if there's memory.
 - A connection that closes, even just its sending side, cancels its requests.
 - A shutdown doesn't wait for open requests. Callers get an `error` line, and have to ask again.
 - A request of a kind that has no worker waits for one, until its deadline.

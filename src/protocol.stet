@@ -2,6 +2,7 @@
 
 pub const max_line_size = 4_096
 pub const max_batch_size = 1_000
+pub const max_open_requests = 10_000  // for each connection
 const max_deadline_ms = 3_600_000
 
 // A request's tag, or a kind of lookup.

@@ -7,13 +7,12 @@ import ./halving
 import ./lane { Deadline, Lane, Source }
 import ./outboxes { ConnectionId, Outboxes }
 import ./pacing { Backlog }
-import ./protocol { Ask, Limit, LookupId, Message, Name, Outcome, Violation }
+import ./protocol { Ask, Limit, LookupId, max_open_requests, Message, Name, Outcome, Violation }
 import ./schedule { Schedule }
 import ./worker { Batch, Worker }
 
-const max_open_requests = 10_000  // for each connection
-const max_timeouts = 10_000       // for each run of the timers, so that others are served between
-const max_lone_losses = 3         // how many workers one item may take down by itself
+const max_timeouts = 10_000  // for each run of the timers, so that others are served between
+const max_lone_losses = 3    // how many workers one item may take down by itself
 
 type Caller { open_tags: Table<Name, ()> = Table() }
 

@@ -6,13 +6,13 @@ import server/config
 import server/listener { Connection }
 import ./hub { Hub }
 import ./outboxes { ConnectionId }
-import ./protocol { Hello, max_batch_size, max_line_size, Violation }
+import ./protocol { Hello, max_batch_size, max_line_size, max_open_requests, Violation }
 
 const idle_timeout = 60s
 
-// A worker may answer a whole batch while it's still being sent, and a caller may send many
+// A worker may answer a whole batch while it's still being sent, and a caller may send all its
 // requests before it reads. If the relay stopped reading then, each side would wait for the other.
-const max_read_ahead = max_batch_size * (max_line_size + 2)
+const max_read_ahead = max(max_batch_size, max_open_requests) * (max_line_size + 2)
 
 pub const options: listener.Options = listener.Options {
   idle_timeout,
