@@ -78,7 +78,7 @@ The rules are numbered as in NOTES.md. The proofs are about the relay's state, f
 | 1. My own answer | A worker's answer is accepted just if it owes that item. It's then posted, unchanged, to everyone who is waiting for the item and to nobody else, and each of them asked the very question that the worker was sent under that id. No other event posts an `ok` | Taking a line apart, and writing one |
 | 2. Never wrongly invalid | `invalid` is only posted when a worker rejects its current batch and was sent just one item in it. It goes to those who asked that item's question. Any other rejection ends no request, and its two halves hold all of the unanswered items | |
 | 3. Others can't cancel mine | A cancel, or a caller's leaving, leaves every other request open, with the same lookup and deadline. A lookup that's still wanted is always queued, in a half, or owed by a worker of its kind. Every batch has a time set at which its worker is given up on | That the timer fires then, and that a closed connection cancels its requests |
-| 4. The limit | No batch that's put together for a worker has more items than the limit on record for it | That this is the limit in its greeting |
+| 4. The limit | No batch that's put together for a worker has more items than the limit that it joined with, which nothing changes afterwards | Reading that limit from its greeting |
 | 5. One reply | Each request is either refused at once with `busy`, for its caller's quota or a report of low memory, or opened with its deadline. Unless its caller leaves, it's closed just when one reply is posted for it. `timeout` is never early | That `timeout` is never late, and that `failed` comes just when a third worker is lost on that item alone |
 | 6. Not held too long | While a lookup is unsent and a worker of its kind is free, a timer is set. When the relay chooses to wait, whether for a fuller batch or for a busy worker, some worker can take all that's waiting afterwards and be in time, by the learned costs. It doesn't choose to wait while there's a half, or a passed-over request that a free worker has time for | The summary that it decides from, which gives the sizes and the earliest deadlines, and that the timer fires |
 | 7. Not left behind | Filling a batch from a queue only stops when the batch is full, or the next in line would be late or would use up another's time or margin | That both queues are tried, and that nobody further back in them could have gone |

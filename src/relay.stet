@@ -92,6 +92,9 @@ pub type Relay {
     }
   }
 
+  // A worker's limit is the one that it joined with.
+  claim every method except [add_worker] { @keeps_limits(old self) }
+
   // No event leaves a lookup beside a free worker with no timer to send it.
   claim every pub method { @stays_paced(old self) }
 
@@ -265,6 +268,12 @@ pub fn Relay.add_worker(
   limit: Limit,
   now: MonotonicTime,
 ) -> ConnectionId {
+  claim every id: ConnectionId {
+    if @limit_of(id) is some(its_limit) {
+      if id == result { its_limit == limit } else { (old self).limit_of(id) == its_limit }
+    }
+  }
+
   id = @outboxes.open()
   @workers.put(id, Worker(name, kind, limit))
   @crews.get_or_insert(kind, []).push(id)

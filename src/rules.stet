@@ -47,6 +47,16 @@ spec fn Relay.batch_at(self, worker: ConnectionId) -> Batch? {
   if @workers.get(worker) is some(found) { found.batch } else { none }
 }
 
+spec fn Relay.limit_of(self, worker: ConnectionId) -> Limit? {
+  if @workers.get(worker) is some(found) { found.limit } else { none }
+}
+
+spec fn Relay.keeps_limits(self, before: Relay) -> Bool {
+  every id: ConnectionId {
+    @limit_of(id) is none or @limit_of(id) == before.limit_of(id)
+  }
+}
+
 spec fn Relay.owes(self, id: ConnectionId, kind: Name, lookup: LookupId) -> Bool {
   @workers.get(id) is some(worker) and worker.kind == kind and worker.owes(lookup)
 }

@@ -33,7 +33,7 @@ pub spec fn Worker.owes(self, item: LookupId) -> Bool {
 // It's the same worker as before, and has either the same batch or none. An answer doesn't make the
 // rest of a batch count as having been sent alone.
 pub spec fn Worker.follows(self, before: Worker) -> Bool {
-  @kind == before.kind and match @batch {
+  @kind == before.kind and @limit == before.limit and match @batch {
     some(batch) =>
       before.batch is some(sent) and batch.items == sent.items and batch.number == sent.number
     none => true
