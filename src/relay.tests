@@ -708,6 +708,17 @@ test "requests that were passed over don't make each other late" {
   expect world.timeouts.size == 17
 }
 
+test "an urgent request gets a small batch if the full ones that are waiting have an hour to spare" {
+  var world = world_with_trained(FakeWorker { ..bulk_worker, fixed: 1ms, per_item: 2ms })
+  for tag in burst_of(200) { world.ask_for(tag, 1h) }
+
+  // The worker is free in 11 ms. A full batch would then take 101 ms, and this alone 3 ms.
+  world.pass(90ms)
+  world.ask_for("urgent", 80ms)
+  world.pass(1h)
+  expect world.timeouts == []
+}
+
 test "taking others along doesn't make late the more urgent of two who share a lookup" {
   var world = world_with_trained(FakeWorker { ..bulk_worker, fixed: 1ms, per_item: 20ms })
   world.ask_for("first", 30ms)
