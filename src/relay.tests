@@ -719,6 +719,28 @@ test "an urgent request gets a small batch if the full ones that are waiting hav
   expect world.timeouts == []
 }
 
+test "patient requests never cost an urgent one its answer, if the worker is free in time" (
+  seed: u64,
+) {
+  var rng = random.new(seed)
+  fixed = (1 + rng.below(50)) * 1ms
+  per_item = rng.below(20) * 1ms
+  var world =
+    world_with_trained(FakeWorker { ..bulk_worker, limit: 2 + rng.below(20), fixed, per_item })
+  for tag in burst_of(rng.below(100)) { world.ask_for(tag, 1h) }
+  world.pass(rng.below(100) * 1ms)
+
+  // It may ask the same as one of them, if that hasn't been sent.
+  unsent = world.open.values().map(open => open.question).filter(asked => not world.sent.has(asked))
+  own = Question { kind: "users", payload: "own" }
+  question = if rng.below(2) == 0 { rng.choice(unsent) else own } else { own }
+  free_in = world.free_at(world.workers.keys()[0]) - world.now
+  time_allowed = free_in + fixed + per_item + (1 + rng.below(100)) * 1ms
+  world.ask(RequestId { caller: world.callers[0], tag: "urgent" }, question, time_allowed)
+  world.pass(1h)
+  expect world.timeouts == []
+}
+
 test "taking others along doesn't make late the more urgent of two who share a lookup" {
   var world = world_with_trained(FakeWorker { ..bulk_worker, fixed: 1ms, per_item: 20ms })
   world.ask_for("first", 30ms)
