@@ -38,6 +38,7 @@
 - The earliest deadlines go first. One that its batch would miss is passed over. Those fill the
   room in later batches, latest deadline first, and get a batch of their own when a worker has time to
   spare. Any that seem too late even for a batch of one are only tried then, and after the others.
+  Full batches only give way to one that can be saved, and if all that's waiting would still be in time.
 - A worker that's too slow for a passed-over request isn't tried on it while a busy one should have
   time for it, and isn't 20 ms overdue. That doesn't apply to a worker that has been timed just once.
 - Of the free workers that would be in time, the one that spends least on each item gets the batch.

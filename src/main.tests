@@ -373,7 +373,7 @@ test "an overloaded worker serves those who can still be served, and then tries 
     join_and_train("worker", 2, 1s)
     ask_all("ann", "a b")
     first = receive("worker")
-    ask_all("bob", "c shared", deadline_ms: 1_200)
+    ask_all("bob", "c shared", deadline_ms: 700)
     ask_all("cy", "shared d", deadline_ms: 5_000)
     ask_all("ann", "e f")
     expect send("worker", answers_to(first)) == "batch 4 2\nitem 7 shared\nitem 8 d\n"

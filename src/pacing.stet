@@ -70,7 +70,9 @@ pub fn next_move(backlog: Backlog, limit: Limit, costs: Costs) -> Move {
     if fits_first or half.time_left <= waiting.time_left { :send_half } else { :send_waiting }
   } else if backlog.late_count > 0 {
     // In a small batch of their own, or with luck, these may be in time after all.
-    fits_first = delay > 0s and costs.cautious_time(min(backlog.late_count, limit)) <= spare_time
+    can_wait =
+      delay > 0s or (can_save_late(backlog, costs) and has_batch_to_spare(waiting, limit, costs))
+    fits_first = can_wait and costs.cautious_time(min(backlog.late_count, limit)) <= spare_time
     if fits_first { :send_late } else { :send_waiting }
   } else if delay > 0s {
     :hold(delay)
@@ -89,6 +91,13 @@ fn slack(size: Size, time_left: Duration, costs: Costs) -> Duration {
   }
 
   left
+}
+
+// Whether the worker could do one more batch first, and then all that's waiting by the earliest of
+// its deadlines. Under overload it can't, and so its batches stay full.
+fn has_batch_to_spare(waiting: Group, limit: Limit, costs: Costs) -> Bool {
+  before_last_batch = costs.cautious_time(limit) * waiting.size.ceil_div(limit)
+  costs.is_known() and slack(limit, waiting.time_left - before_last_batch, costs) > 0s
 }
 
 // Describes a batch by the earliest deadline that it's expected to meet. One that it would miss

@@ -45,6 +45,15 @@ test "what was passed over only gets a worker's spare time" {
   expect next_move(Backlog { ..waiting(50, 1h), late_count: 1 }, 50, costs) == :send_waiting
 }
 
+test "one that can be saved goes ahead of full batches, if they'd all still be in time" {
+  // Its own batch and two full ones take 30 ms each, and finding a bad item 40 ms.
+  costs = learned(10ms, 10ms)
+  for (time_left, move) in [(151ms, Move.send_late), (150ms, Move.send_waiting)] {
+    backlog = Backlog { ..waiting(4, time_left), late_count: 1, late_time_left: 20ms }
+    expect next_move(backlog, 2, costs) == move
+  }
+}
+
 test "which worker is better depends on the batch's size and its deadline" {
   bulk = learned(40ms, 100us)
   nimble = learned(0s, 5ms)
