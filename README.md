@@ -57,7 +57,7 @@ A worker begins with `worker KIND LIMIT TOKEN`, where the limit is 1 to 1,000 it
 | `answer ID ANSWER` | Answer one item, in any order. The batch ends with its last answer |
 | `reject NUMBER REASON` | End the batch, because one of its items is bad. Those that you've answered stay answered |
 
-For trouble of your own, such as a database that's down, disconnect instead of rejecting. An item may be sent more than once, so a lookup has to be safe to repeat.
+If an answer wouldn't fit on a line, or has a character that isn't allowed, reject the batch or encode the answer. For trouble of your own, such as a database that's down, disconnect instead of rejecting. An item may be sent more than once, so a lookup has to be safe to repeat.
 
 ## What the relay has to guess
 It fits a line, a fixed cost plus a cost for each item, to a worker's last 32 batches. The rules below say who is expected to be in time. A hold is more cautious: it allows for a larger batch being slower in proportion, for a smaller one being no quicker, and for any slow batch happening again.

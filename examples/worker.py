@@ -17,7 +17,11 @@ for line in lines:
     items = [next(lines).rstrip(b"\n").split(b" ", 2)[1:] for _ in range(int(size))]
     time.sleep(0.010 + 0.0001 * len(items))  # as if it were one trip to a database
     try:
+        if any(len(payload) > 2000 for _, payload in items):  # Its square might not fit on a line.
+            raise OverflowError
         reply = b"".join(b"answer %s %d\n" % (item, int(payload) ** 2) for item, payload in items)
     except ValueError:
         reply = b"reject %s not a number\n" % number
+    except OverflowError:
+        reply = b"reject %s too large\n" % number
     relay.sendall(reply)
