@@ -2,9 +2,17 @@
 
 ## Open questions about the spec
 - **Should a batch be cut down for a request that was passed over, but shares a lookup that's in it?**
-  It isn't: the batch goes for the others who share that lookup, and the urgent one may be late, as
-  it would have been unsent. Rule 8 could be read to forbid that. But an overloaded worker would then
-  get small batches whenever requests are shared, and could serve far fewer.
+  Only if the worker has a batch to spare. Otherwise the batch goes for the others who share that
+  lookup, and the urgent one may be late, as it would have been unsent. Rule 8 could be read to forbid
+  that. But an overloaded worker would then get small batches whenever requests are shared, and could
+  serve far fewer.
+- **Should a new request share a lookup that a hung or slow worker has?** It does, even if another
+  worker is free. So while requests for a popular question overlap, they all time out until
+  `--worker-timeout` ends that batch. Rule 6 could be read to forbid that. The alternative is to
+  send the question again once its batch is overdue, which adds work just when workers are slow.
+- **Should one caller be able to use all the memory for requests?** It can, since the quota is for
+  each connection. With 128 MB, three connections of hour-long requests for a kind that has no
+  worker get everyone else `busy`. The alternative is a quota for each address, or callers' tokens.
 
 ## Rules that must always hold
 1. I only receive the answer to my own request.
@@ -38,7 +46,8 @@
 - The earliest deadlines go first. One that its batch would miss is passed over. Those fill the
   room in later batches, latest deadline first, and get a batch of their own when a worker has time to
   spare. Any that seem too late even for a batch of one are only tried then, and after the others.
-  Full batches only give way to one that can be saved, and if all that's waiting would still be in time.
+  Full batches only give way to one that can be saved, and only if all that's waiting would still be
+  in time.
 - A worker that's too slow for a passed-over request isn't tried on it while a busy one should have
   time for it, and isn't 20 ms overdue. That doesn't apply to a worker that has been timed just once.
 - Of the free workers that would be in time, the one that spends least on each item gets the batch.

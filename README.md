@@ -26,7 +26,7 @@ The replies are:
     ok b 144
     ok d 144
 
-`WORKER_TOKENS` is a list of `NAME:TOKEN`, separated by commas. `--worker-timeout` is how long a worker may take over one batch, and is `30s` unless you set it. `STET_MEMORY=2G` limits the relay's memory.
+`WORKER_TOKENS` is a list of `NAME:TOKEN`, separated by commas. `--worker-timeout` is how long a worker may take over one batch, and is `30s` unless you set it. Batches aren't cut down to fit that, so give a worker a limit that it can finish in time. `STET_MEMORY=2G` limits the relay's memory. Allow at least `64M`, or the largest batch may get its worker disconnected.
 
 ## The protocol
 Callers and workers use the same port. They send lines of UTF-8, of up to 4,096 bytes, with no control character but tab, and neither of Unicode's line and paragraph separators (U+2028 and U+2029). A `TAG` or a `KIND` is 1 to 64 printable ASCII characters with no space. A `PAYLOAD`, `ANSWER` or `REASON` is the rest of its line, and may be empty. Anything else gets `error REASON`, and the connection is closed.
@@ -69,6 +69,7 @@ It fits a line, a fixed cost plus a cost for each item, to a worker's last 32 ba
 **A slow batch** is taken for a one-off, and left out of the line, if it took over a quarter longer than both the line and the batches before it would suggest. Only one of the 32 can be left out. Batches are planned as if any other delay would happen every time, but a request that the line alone says would be in time can still go along. This stops working:
 - If a worker is slow twice in 32 batches. The second time is a surprise, so that batch may be late as a whole. It also bends the line until it's forgotten, and some requests may time out that could have been answered.
 - If the slow batch is one of a worker's first few, or much its largest. It may then look like a cost for each item, which keeps batches small until another large one shows otherwise.
+- If a worker recovers from being too slow for any request. Until its costs catch up, it's only tried on those that no other worker has time for, so an overload may lose some that it could have answered.
 
 ## What's proved, and what's tested
 The rules are numbered as in NOTES.md. The proofs are about the relay's state, from an event, such as a request or an answer, to the messages that it posts in each connection's outbox. An event that panics is outside them: it changes nothing, and ends any connection that it came from.
@@ -80,7 +81,7 @@ The rules are numbered as in NOTES.md. The proofs are about the relay's state, f
 | 3. Others can't cancel mine | A cancel, or a caller's leaving, leaves every other request open, with the same lookup and deadline. A lookup that's still wanted is always queued, in a half, or owed by a worker of its kind. Every batch has a time set at which its worker is given up on | That the timer fires then, and that a closed connection cancels its requests |
 | 4. The limit | No batch that's put together for a worker has more items than the limit that it joined with, which nothing changes afterwards | Reading that limit from its greeting |
 | 5. One reply | Each request is either refused at once with `busy`, for its caller's quota or a report of low memory, or opened with its deadline. Unless its caller leaves, it's closed just when one reply is posted for it. `timeout` is never early | That `timeout` is never late, and that `failed` comes just when a third worker is lost on that item alone |
-| 6. Not held too long | While a lookup is unsent and a worker of its kind is free, a timer is set. When the relay chooses to wait, whether for a fuller batch or for a busy worker, some worker can take all that's waiting afterwards and be in time, by the learned costs. It doesn't choose to wait while there's a half, or a passed-over request that a free worker has time for | The summary that it decides from, which gives the sizes and the earliest deadlines, and that the timer fires |
+| 6. Not held too long | While a lookup is unsent and a worker of its kind is free, a timer is set. When the relay chooses to wait, whether for a fuller batch or for a busy worker, some worker can take all that's waiting afterwards and be in time, by the learned costs. If there are only passed-over requests, it only waits for a busy worker that has time for one of them. It doesn't choose to wait while there's a half, or a passed-over request that a free worker has time for. It only chooses to pass a deadline over if every free worker would miss it in a batch of all that's waiting, up to its limit | The summary that it decides from, which gives the sizes and the earliest deadlines, and that the timer fires |
 | 7. Not left behind | Filling a batch from a queue only stops when the batch is full, or the next in line would be late or would use up another's time or margin | That both queues are tried, and that nobody further back in them could have gone |
 | 8. Not made late | A deadline that a batch would have met when its item joined is still met once the batch is filled | Listing the deadlines of all the requests that share an item |
 
@@ -88,7 +89,7 @@ It's also proved that identical open requests share one lookup until it has had 
 
 **Checked on every call:** that a queue of deadlines which has entries gives one, and that the one it gives is current. The proofs rely on that. That it's the earliest is only tested, against a plain list.
 
-**Also only tested:** taking each message from its outbox to its connection, learning the costs, the time that's kept for finding a bad item, the choice among workers, and the behavior under overload.
+**Also only tested:** taking each message from its outbox to its connection, learning the costs, the time that's kept for finding a bad item, the order of halves, the choice among workers, when a passed-over request gets a batch of its own, and the behavior under overload.
 
 The tests play random traffic, with workers that reject, crash, hang and answer out of turn. They work out which replies each event calls for, and accept no other. They check who is in each batch, who was left behind, and who is kept waiting whenever a worker stands free. They also run the whole server on a simulated network, and the built one with the largest sizes and with little memory.
 
