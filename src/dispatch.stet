@@ -71,6 +71,7 @@ fn next_step(
     }
   }
 
+  // A wait is always for some worker that can still be in time after it.
   claim if result is :wait(until) {
     any id in crew {
       workers.get(id) is some(worker) and is_worth_waiting_for(worker, backlog, until, now)
@@ -112,7 +113,8 @@ fn next_step(
         return :send(rescuer, :late)
       }
 
-      // It may be quicker than it was, so it's tried, but not on any that a busy one could save.
+      // The one that was chosen may be quicker than it seems, so it's tried. But once it's known to
+      // be slow, it doesn't get any that a busy one could save.
       if not workers.at(id).costs.is_confirmed() { return :send(id, :late) }
       rescue = find_busy_rescuer(crew, workers, backlog, now) else return :send(id, :late)
       if now + backlog.first_expiry < rescue.done_at { return :send(id, :hopeless(rescue.done_at)) }

@@ -2,7 +2,7 @@
 import ./costs { Costs }
 import ./protocol { Limit }
 
-// for a timer that fires late, and the replies' way back to the callers
+// This allows for a timer or a worker that's a moment late, and for the replies' way back.
 pub const timer_margin = 20ms
 
 // Batches are planned as if each deadline were 5% sooner. Otherwise a request that had waited for a
@@ -17,7 +17,7 @@ pub data Backlog {
   half: Group? = none,            // the most urgent half of a failed batch
   late_count: Size = 0,           // lookups that were passed over
   late_time_left: Duration = 0s,  // until the latest of their deadlines
-  first_expiry: Duration = 0s,    // until the first of those lookups has no such deadline left
+  first_expiry: Duration = 0s,    // until it's too late for one of those lookups
 }
 
 pub spec fn Backlog.is_empty(self) -> Bool {
