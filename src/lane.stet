@@ -282,7 +282,12 @@ fn Lane.take_half(edit self, limit: Size) -> List<LookupId> {
     @add_half(taken.split_off(limit))
   }
 
-  for lookup in taken { @halved.remove(lookup) }
+  for lookup in taken {
+    invariant @has_kept(old self, taken)
+
+    @halved.remove(lookup)
+  }
+
   taken
 }
 
