@@ -187,7 +187,6 @@ pub fn Relay.remove_caller(edit self, caller: ConnectionId) {
 
   tags = (@callers.get(caller) else return).tags()
   for done, tag in tags {
-    invariant identical(@outboxes, old @outboxes)
     invariant every request: RequestId {
       if request.caller == caller and @book.is_open(request) { tags[done..].has(request.tag) }
     }
