@@ -12,7 +12,8 @@ data OpenRequest {
 }
 
 // It rejects any batch with a payload that starts with "bad", and crashes and restarts when it
-// comes to "poison". It takes a steady time, but for the slow batches.
+// comes to "poison". It hangs on a batch with "tar". Otherwise it takes a steady time, but for the
+// slow batches.
 data FakeWorker {
   kind: Name,
   limit: Limit,
@@ -29,6 +30,8 @@ data FakeWorker {
   dismissed_at: MonotonicTime? = none,  // unless it's done by then
 }
 
+data SentBatch { worker: ConnectionId, size: Size, sent_at: MonotonicTime, done_at: MonotonicTime }
+
 data World {
   relay: Relay = Relay(worker_timeout),
   now: MonotonicTime,
@@ -38,7 +41,8 @@ data World {
   endings: Map<Text, Int> = Map(),
   timeouts: List<Name> = [],  // their tags
   slow_batch_end: MonotonicTime? = none,
-  batch_count: Int = 0,
+  next_batch_delay: Duration = 0s,  // for whichever worker gets it
+  batches: List<SentBatch> = [],
   sent: Map<Question, LookupId> = Map(),  // those whose latest lookup has gone to a worker
   lone_losses: Map<LookupId, Int> = Map(),
   due: Map<RequestId, Outcome> = Map(),  // the replies that the latest event calls for
@@ -264,10 +268,13 @@ fn World.check_batch(edit self, id: ConnectionId, number: Int, items: [Item]) {
   worker.dismissed_at = @now + worker_timeout
   worker.has_bad_item = items.any(item => is_bad(item.question))
   is_slow = worker.slow_batches.has(number)
-  delay = if is_slow { worker.slow_by } else { 0s }
-  worker.done_at = @now + worker.fixed + worker.per_item * items.size + delay
-  if is_slow { @slow_batch_end = worker.done_at }
-  @batch_count += 1
+  var delay = replace(edit @next_batch_delay, 0s)
+  if is_slow { delay += worker.slow_by }
+  if items.any(item => item.question.payload == "tar") { delay += 1h }
+  done_at = @now + worker.fixed + worker.per_item * items.size + delay
+  worker.done_at = done_at
+  if is_slow { @slow_batch_end = done_at }
+  @batches.push(SentBatch { worker: id, size: items.size, sent_at: @now, done_at })
 }
 
 // Checks a batch that has just left, and isn't a half, against the learned costs.
@@ -471,7 +478,7 @@ test "a stream of requests goes out in large batches, and all are in time" {
   world.add_worker(bulk_worker)
   world.stream(1_000, 5ms, 500ms, i => "{i}")
   expect world.count("ok") == 1_000
-  expect world.batch_count <= 25
+  expect world.batches.size <= 25
 }
 
 test "a bad item doesn't make its neighbors late" {
@@ -916,6 +923,71 @@ test "a worker whose slow batches outlast every deadline still gets batches that
   var world = world_with(FakeWorker { ..worker, slow_batches, slow_by: 130ms })
   world.stream(2_000, 4ms, 150ms, i => "{i}")
   expect world.count("ok") >= 400
+}
+
+// Returns a world whose bulk workers have been timed on 20 requests, which it has then forgotten.
+fn world_with_timed_crew(size: Size) -> World {
+  var world = new_world(1)
+  for _ in 0..size { world.add_worker(bulk_worker) }
+  world.stream(20, 50ms, 500ms, i => "training{i}")
+  world.batches.clear()
+  world.endings.clear()
+  world
+}
+
+// Streams requests with 500 ms deadlines, and delays their first batch. Returns how long after that
+// batch left each one that timed out was asked.
+fn World.stream_past_delay(
+  edit self,
+  delay: Duration,
+  count: Int,
+  interval: Duration,
+  payload: fn(Int) -> Text,
+) -> List<Duration> {
+  start = @now
+  @next_batch_delay = delay
+  @stream(count, interval, 500ms, payload)
+  expect @count("ok") + @count("timeout") == count
+  @timeouts.map(tag => start + interval * (tag[1..].to_int() else never) - @batches[0].sent_at)
+}
+
+test "a popular question doesn't stay with a worker that hangs, or answers two seconds late" {
+  var world = world_with_timed_crew(2)
+  losses = world.stream_past_delay(each(1h, 2s), 80, 50ms, _ => "popular")
+  expect losses.all(asked => asked <= 100ms)
+  expect world.workers.size == 2
+}
+
+test "five popular questions don't stay with a worker that hangs" {
+  var world = world_with_timed_crew(2)
+  expect world.stream_past_delay(1h, 200, 20ms, i => "{i % 5}").all(asked => asked <= 200ms)
+}
+
+test "a popular question is with one worker at a time, if none is stuck" {
+  var world = world_with_timed_crew(2)
+  expect world.stream_past_delay(0s, 80, 50ms, _ => "popular") == []
+  for i, batch in world.batches {
+    expect batch.size == 1 and (i == 0 or world.batches[i - 1].done_at <= batch.sent_at)
+  }
+}
+
+test "a popular question is served again as soon as its only worker recovers" {
+  var world = world_with_timed_crew(1)
+  expect world.stream_past_delay(1s, 80, 50ms, _ => "popular").size <= 19
+}
+
+test "a popular question that hangs workers leaves the third one for others" {
+  var world = world_with_timed_crew(3)
+  question = Question { kind: "users", payload: "tar" }
+  for i in 0..80 {
+    world.ask(RequestId { caller: world.callers[0], tag: "t{i}" }, question, 500ms)
+    if i >= 40 { world.ask_for("new{i}", 500ms) }
+    world.pass(50ms)
+  }
+
+  world.pass(500ms)
+  expect world.count("timeout") == 80 and world.count("ok") == 40
+  expect world.workers.count((_, worker) => not worker.owed.is_empty()) <= 2
 }
 
 test "a caller over its quota, or a relay short of memory, gets busy" {
