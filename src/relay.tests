@@ -28,6 +28,7 @@ data FakeWorker {
   has_bad_item: Bool = false,
   done_at: MonotonicTime? = none,
   dismissed_at: MonotonicTime? = none,  // unless it's done by then
+  stuck_at: MonotonicTime? = none,      // for its latest batch
 }
 
 data SentBatch { worker: ConnectionId, size: Size, sent_at: MonotonicTime, done_at: MonotonicTime }
@@ -44,6 +45,9 @@ data World {
   next_batch_delay: Duration = 0s,  // for whichever worker gets it
   batches: List<SentBatch> = [],
   sent: Map<Question, LookupId> = Map(),  // those whose latest lookup has gone to a worker
+  asked_again: Set<Question> = Set(),     // of those, the ones that can't be left to a stuck batch
+  halved: Set<LookupId> = Set(),
+  once_barred: Set<Question> = Set(),  // since they were last sent
   lone_losses: Map<LookupId, Int> = Map(),
   due: Map<RequestId, Outcome> = Map(),  // the replies that the latest event calls for
 }
@@ -72,6 +76,13 @@ fn World.ask(
   if is_over_quota or not has_memory { @due[request] = :busy }
   if @sent.has(question) and @open.all((_, open) => open.question != question) {
     _ = @sent.swap_remove(question)
+    @asked_again.swap_remove(question)
+    @once_barred.swap_remove(question)
+  }
+
+  if @sent.get(question) is some(item) and not @halved.has(item) and not @due.has(request) {
+    holders = @workers.values().filter(worker => worker.owed.any(owed => owed.id == item))
+    if holders.all(worker => worker.is_stuck(@now)) { @asked_again.add(question) }
   }
 
   @open[request] = OpenRequest {
@@ -82,6 +93,34 @@ fn World.ask(
 
   @relay.ask(request.caller, Ask { tag: request.tag, question, time_allowed }, has_memory, @now)
   @deliver()
+}
+
+fn FakeWorker.is_stuck(self, now: MonotonicTime) -> Bool { @stuck_at is some(at) and at <= now }
+
+// Whether two stuck batches have the question, and requests have overlapped since one of them left.
+fn World.is_barred(self, question: Question) -> Bool {
+  stuck = @workers.keys().filter_map(id => {
+    if not @workers[id].is_stuck(@now) { return none }
+    @workers[id].owed.first_where(item => item.question.value == question)?.id
+  })
+
+  stuck.size >= 2 and @sent.get(question) is some(item) and stuck.has(item)
+}
+
+// Whether the question should be in line for a worker, as a new one would be.
+fn World.is_unsent(self, question: Question) -> Bool {
+  not @sent.has(question) or @asked_again.has(question)
+}
+
+// Notes that a worker's batch has failed, and returns the items that it hadn't answered.
+fn World.halve(edit self, id: ConnectionId) -> ignorable List<Item> {
+  items = replace(edit @workers[id].owed, [])
+  for item in items {
+    @halved.add(item.id)
+    if @sent.get(item.question.value) == item.id { @asked_again.swap_remove(item.question.value) }
+  }
+
+  items
 }
 
 fn World.cancel(edit self, request: RequestId) {
@@ -112,9 +151,8 @@ fn World.settle(edit self, item: Item, outcome: Outcome) {
 
 // Counts the loss of a worker against its item, if it was only sent one.
 fn World.count_loss(edit self, id: ConnectionId) {
-  edit worker = @workers[id]
-  [item] = replace(edit worker.owed, []) else return
-  if worker.batch_size > 1 { return }
+  [item] = @halve(id) else return
+  if @workers[id].batch_size > 1 { return }
   @lone_losses.increment(item.id)
   if @lone_losses[item.id] == 3 { @settle(item, :failed) }
 }
@@ -137,9 +175,9 @@ fn World.work(edit self, id: ConnectionId, answers_first: Bool = false) {
   }
 
   if worker.has_bad_item and (is_bad(item.question) or not answers_first) {
-    worker.owed.clear()
     @relay.reject(id, worker.batch_number, "no", @now)
     if worker.batch_size == 1 { @settle(item, :invalid(Frozen.of("no"))) }
+    @halve(id)
   } else {
     _ = worker.owed.pop()
     if worker.owed.is_empty() { worker.timed_count += 1 }
@@ -201,6 +239,10 @@ fn World.run_timers(edit self) {
 
 // Reads the outboxes that the relay says to, and checks each message against the rules.
 fn World.deliver(edit self) {
+  for question in @asked_again {
+    if @is_barred(question) { @once_barred.add(question) }
+  }
+
   var dismissed = List<ConnectionId>(), given_new_work = List<ConnectionId>()
   for id in @relay.take_to_wake() {
     while @relay.outboxes.has_messages(id) {
@@ -209,12 +251,7 @@ fn World.deliver(edit self) {
           :reply(tag, outcome) => @check_reply(RequestId { caller: id, tag }, outcome)
           :batch(number, items) => {
             @check_batch(id, number, items)
-
-            // A half has nothing new in it, and any other batch has nothing old.
-            new_count = items.count(item => not @sent.has(item.question.value))
-            expect new_count == 0 or new_count == items.size
-            if new_count > 0 { given_new_work.push(id) }
-            for item in items { @sent[item.question.value] = item.id }
+            if @check_why_sent(items) { given_new_work.push(id) }
           }
           :error(_) => dismissed.push(id)
           :stats(_) => panic("nobody asked for stats")
@@ -266,6 +303,8 @@ fn World.check_batch(edit self, id: ConnectionId, number: Int, items: [Item]) {
   worker.batch_size = items.size
   worker.owed = items
   worker.dismissed_at = @now + worker_timeout
+  expected = @relay.workers.at(id).costs.expected_time(items.size)
+  worker.stuck_at = @now + if worker.timed_count == 0 { 1s } else { expected * 2 + 50ms }
   worker.has_bad_item = items.any(item => is_bad(item.question))
   is_slow = worker.slow_batches.has(number)
   var delay = replace(edit @next_batch_delay, 0s)
@@ -275,6 +314,31 @@ fn World.check_batch(edit self, id: ConnectionId, number: Int, items: [Item]) {
   worker.done_at = done_at
   if is_slow { @slow_batch_end = done_at }
   @batches.push(SentBatch { worker: id, size: items.size, sent_at: @now, done_at })
+}
+
+// Checks that each item of a batch needed a worker. Returns true if the batch can't be a half.
+fn World.check_why_sent(edit self, items: [Item]) -> Bool {
+  var has_new = false, has_old = false
+  for item in items {
+    question = item.question.value
+    expect not @is_barred(question)
+    if @halved.swap_remove(item.id) {
+      has_old = true
+    } else {
+      expect @is_unsent(question)
+
+      // One that two stuck batches have had may go in a half, or in any other batch.
+      has_new = has_new or not @once_barred.has(question)
+    }
+
+    @sent[question] = item.id
+    @asked_again.swap_remove(question)
+    @once_barred.swap_remove(question)
+  }
+
+  // A half has nothing new in it, and any other batch has nothing old.
+  expect not (has_new and has_old)
+  has_new
 }
 
 // Checks a batch that has just left, and isn't a half, against the learned costs.
@@ -308,7 +372,8 @@ fn World.check_who_was_taken(self, id: ConnectionId) {
 
   if not has_room { return }
   for _, open in @open {
-    if open.question.kind == worker.kind and not @sent.has(open.question) {
+    is_in_line = @is_unsent(open.question) and not @once_barred.has(open.question)
+    if open.question.kind == worker.kind and is_in_line {
       expect open.deadline < done_with_one_more  // Otherwise it was left behind.
     }
   }
@@ -368,9 +433,10 @@ fn World.check_who_is_held(self, until: MonotonicTime) {
 
     var savable = Set<Question>(), earliest = MonotonicTime.distant_future()
     for _, open in @open {
-      if open.question.kind != kind { continue }
-      if @sent.get(open.question) is some(item) {
-        expect at_workers.has(item)  // Otherwise it's in a half, and those are never held.
+      if open.question.kind != kind or @is_barred(open.question) { continue }
+      if not @is_unsent(open.question) {
+        item = @sent[open.question]
+        expect at_workers.has(item) and not @halved.has(item)  // A half is never held.
       } else if @now + quickest <= open.deadline {
         _ = savable.add(open.question)
         earliest = min(earliest, open.deadline)
@@ -988,6 +1054,36 @@ test "a popular question that hangs workers leaves the third one for others" {
   world.pass(500ms)
   expect world.count("timeout") == 80 and world.count("ok") == 40
   expect world.workers.count((_, worker) => not worker.owed.is_empty()) <= 2
+}
+
+// What this checks is in `check_who_is_held` and `check_why_sent`.
+test "however workers hang, recover and fail, nobody new is left to a stuck batch" (seed: u64) {
+  set_time_limit(120s)
+  var world = new_world(1), rng = random.new(seed)
+  for _ in 0..2 + rng.below(3) {
+    world.add_worker(FakeWorker { ..bulk_worker, limit: 1 + rng.below(5) })
+  }
+
+  payloads = ["a", "b", "c", "d", "bad", "tar", "poison"].first_items(1 + rng.below(7))
+  for i in 0..120 {
+    question = Question { kind: "users", payload: rng.choice(payloads) else never }
+    request = RequestId { caller: world.callers[0], tag: "t{i}" }
+    world.ask(request, question, [100ms, 500ms, 500ms, 3s][rng.below(4)])
+    id = rng.choice(world.workers.keys()) else never
+    match rng.below(30) {
+      0..=5 => world.next_batch_delay = [60ms, 200ms, 1_500ms, 1h][rng.below(4)]
+      6 | 7 => world.work(id, answers_first: true)
+      8 => world.cancel(request)
+      9 => {
+        world.drop_worker(id)
+        world.add_worker(FakeWorker { ..bulk_worker, limit: 1 + rng.below(5) })
+      }
+      else => world.pass(rng.below(100) * 1ms)
+    }
+  }
+
+  world.pass(3s)
+  expect world.open.is_empty()
 }
 
 test "a caller over its quota, or a relay short of memory, gets busy" {
