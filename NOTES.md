@@ -6,10 +6,6 @@
   lookup, and the urgent one may be late, as it would have been unsent. Rule 8 could be read to forbid
   that. But an overloaded worker would then get small batches whenever requests are shared, and could
   serve far fewer.
-- **Should a new request share a lookup that a hung or slow worker has?** It does, even if another
-  worker is free. So while requests for a popular question overlap, they all time out until
-  `--worker-timeout` ends that batch. Rule 6 could be read to forbid that. The alternative is to
-  send the question again once its batch is overdue, which adds work just when workers are slow.
 - **Should one caller be able to use all the memory for requests?** It can, since the quota is for
   each connection. With 128 MB, three connections of hour-long requests for a kind that has no
   worker get everyone else `busy`. The alternative is a quota for each address, or callers' tokens.
@@ -24,12 +20,20 @@
 7. My request doesn't time out unsent while batches leave that had room for it and, by the learned
    costs, could have carried it with everyone in time. Halves are the exception.
 8. Taking my request along doesn't, by the learned costs, make another one in that batch late.
+9. A request that I ask after a batch is stuck doesn't time out waiting for it while another worker
+   is free, unless two stuck batches have my question.
+10. While two stuck batches have a question, and requests for it keep overlapping, it isn't sent to
+    a third worker.
 
 ## Other rules
 - A hold leaves time to find one bad item, so that its neighbors don't time out. That makes batches
   smaller when deadlines are tight.
 - A request may share a lookup that a worker has already begun, so its answer may have been read
   just before it was asked. That suits lookups, and not writes. No answer is cached.
+- When a question is sent again because its batch is stuck, those who were already waiting go along.
+  The first worker to answer it, or to reject it alone, settles it for all of them.
+- A stuck batch only has the questions that it hasn't answered. When one of two stuck batches stops
+  having a question that was kept from a third worker, that question goes out as a half does.
 - Once 10,000 requests share a lookup, the next identical one starts another, so that one answer
   can't hold up everyone else. A worker may then see the same payload twice in a batch.
 - A worker needs a token, since it sees requests and writes answers. Callers need none.

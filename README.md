@@ -71,6 +71,12 @@ It fits a line, a fixed cost plus a cost for each item, to a worker's last 32 ba
 - If the slow batch is one of a worker's first few, or much its largest. It may then look like a cost for each item, which keeps batches small until another large one shows otherwise.
 - If a worker recovers from being too slow for any request. Until its costs catch up, it's only tried on those that no other worker has time for, so an overload may lose some that it could have answered.
 
+**A stuck batch** is one that has taken twice as long as expected, and 50 ms more. That's by its worker's learned costs, with the allowance for any delay that's planned for. If the worker hasn't been timed, it's one second. A request that's asked after that doesn't wait for that batch: its question goes in line again, as a new one would, and identical requests still share it. The worker keeps its connection until `--worker-timeout`, and its answers still count. The limits are:
+- Requests that were asked before the batch was stuck stay with it, and may time out, unless someone asks the same again.
+- A worker that's only slow looks the same, so its questions may be answered twice. One that has been slow twice in 32 batches is expected to be slow, and takes longer to count as stuck.
+- The question may be what hangs workers. So while two stuck batches have it, and requests for it keep overlapping, no third worker is sent it, and those requests may time out. That includes a good question that was in both batches by chance.
+- Once no request for a question is open, the next one is sent as any new one is. So a question that hangs workers can take two of them at a time, and one more after each such gap.
+
 ## What's proved, and what's tested
 The rules are numbered as in NOTES.md. The proofs are about the relay's state, from an event, such as a request or an answer, to the messages that it posts in each connection's outbox. An event that panics is outside them: it changes nothing, and ends any connection that it came from.
 

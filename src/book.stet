@@ -16,13 +16,22 @@ pub RequestId is Ordered
 type Request { question: Frozen<Question>, lookup: LookupId, seat: Int }
 
 // Once its seats have all been taken, those who ask its question get another lookup.
-type Lookup { question: Frozen<Question>, request_count: Int, has_filled: Bool = false }
+type Lookup {
+  question: Frozen<Question>,
+  first_to_overlap: LookupId,
+  request_count: Int,
+  has_filled: Bool = false,
+}
+
+// The lookups of one question that have filled, and still have requests.
+type Crowd { first_to_overlap: LookupId, lookup_count: Int = 0 }
 
 pub type Book {
   requests: Table<RequestId, Request> = Table(),
   lookups: Table<LookupId, Lookup> = Table(),
   seats: Table<(LookupId, Int), RequestId> = Table(),
   by_question: Table<Question, LookupId> = Table(),
+  crowds: Table<Question, Crowd> = Table(),
   next_lookup: Int = 1,
 }
   // Every open request has a seat at a lookup of the very question that it asked.
@@ -95,6 +104,7 @@ pub fn Book.visit_tables(edit self, edit visitor: Visitor) {
   @lookups.visit(edit visitor)
   @seats.visit(edit visitor)
   @by_question.visit(edit visitor)
+  @crowds.visit(edit visitor)
 }
 
 // What an open request asked.
@@ -124,6 +134,9 @@ pub fn Book.is_open(self, id: RequestId) -> Bool { @requests.has(id) }
 
 pub fn Book.has_lookup(self, id: LookupId) -> Bool { @lookups.has(id) }
 
+// The earliest lookup of the same question since which some request for it has always been open.
+pub fn Book.first_to_overlap(self, id: LookupId) -> LookupId { @lookups.at(id).first_to_overlap }
+
 // Returns lookups as a worker is to see them.
 pub fn Book.items(self, ids: [LookupId]) -> List<Item> {
   claim result.map(item => item.id) == ids
@@ -134,7 +147,7 @@ pub fn Book.items(self, ids: [LookupId]) -> List<Item> {
   ids.map(id => @item(id))
 }
 
-fn Book.item(self, id: LookupId) -> Item {
+pub fn Book.item(self, id: LookupId) -> Item {
   require @has_lookup(id)
   claim result.id == id and result.question.value == @question_of(id) and @agrees_with(result)
 
@@ -161,8 +174,15 @@ pub fn Book.open(edit self, id: RequestId, question: Question) -> LookupId {
   }
 
   if not @by_question.has(question) {
-    @by_question.put(question, LookupId(@next_lookup))
-    @lookups.put(LookupId(@next_lookup), Lookup { question: Frozen.of(question), request_count: 0 })
+    new_id = LookupId(@next_lookup)
+    first_to_overlap = @crowds.get(question)?.first_to_overlap else new_id
+    @by_question.put(question, new_id)
+    @lookups.put(new_id, Lookup {
+      question: Frozen.of(question),
+      first_to_overlap,
+      request_count: 0,
+    })
+
     @next_lookup += 1
   }
 
@@ -173,7 +193,13 @@ pub fn Book.open(edit self, id: RequestId, question: Question) -> LookupId {
   @seats.put((lookup_id, seat), id)
   has_filled = seat + 1 == max_seats
   @lookups.put(lookup_id, Lookup { ..lookup, request_count: seat + 1, has_filled })
-  if has_filled { @by_question.remove(question) }
+  if has_filled {
+    @by_question.remove(question)
+    @crowds.get_or_insert(question, Crowd {
+      first_to_overlap: lookup.first_to_overlap,
+    }).lookup_count += 1
+  }
+
   lookup_id
 }
 
@@ -207,7 +233,13 @@ pub fn Book.close(edit self, id: RequestId) -> ignorable Item {
     @lookups.put(request.lookup, Lookup { ..lookup, request_count: last_seat })
   } else {
     @lookups.remove(request.lookup)
-    if not lookup.has_filled { @by_question.remove(lookup.question) }
+    if lookup.has_filled {
+      edit crowd = @crowds.at_to_edit(lookup.question)
+      crowd.lookup_count -= 1
+      if crowd.lookup_count == 0 { @crowds.remove(lookup.question) }
+    } else {
+      @by_question.remove(lookup.question)
+    }
   }
 
   Item { id: request.lookup, question: request.question }

@@ -11,6 +11,21 @@ test "requests share a lookup only if their kinds and payloads are the same" {
   expect book.requests_for(first) == [request(1), request(2)]
 }
 
+test "lookups of one question overlap for as long as any of its requests is open" {
+  var book = Book()
+  first = book.open(request(0), user("ann"))
+  for caller in 1..max_seats { _ = book.open(request(caller), user("ann")) }
+  for _ in 0..2 {
+    next = book.open(request(-1), user("ann"))
+    expect next != first and book.first_to_overlap(next) == first
+    book.close(request(-1))
+  }
+
+  for caller in 0..max_seats { book.close(request(caller)) }
+  fresh = book.open(request(0), user("ann"))
+  expect book.first_to_overlap(fresh) == fresh and book.crowds.is_empty()
+}
+
 test "a shared lookup lasts until its last request is closed" {
   var book = Book(), callers: List<Int> = [1, 2, 3]
   lookup = book.open(request(1), user("ann"))

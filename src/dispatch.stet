@@ -42,9 +42,15 @@ fn Relay.send_batch(edit self, kind: Name, id: ConnectionId, source: Source, now
   proved require @workers.get(id) is some(worker) and worker.kind == kind and worker.batch is none
   claim @has_touched_nobody(old self) and @others_stay_paced(old self, kind)
 
-  edit worker = @workers.at_to_edit(id)
-  lookups = @lanes.at_to_edit(kind).take_batch(source, worker.limit, worker.costs, now)
-  @outboxes.post(id, worker.start(@book.items(lookups), now))
+  edit lane = @lanes.at_to_edit(kind)
+  lookups = lane.take_batch(source, @workers.at(id).limit, @workers.at(id).costs, now)
+
+  // If any turns out to be barred, the batch is planned again without it.
+  stuck = stuck_workers(@crews.at(kind), @workers, now)
+  allowed = without_barred(lookups, edit @bars, @book, stuck, @workers)
+  if allowed.size < lookups.size { return lane.put_back(source, allowed) }
+
+  @outboxes.post(id, @workers.at_to_edit(id).start(@book.items(lookups), now))
   @batch_deadlines.set(id, now + @worker_timeout)
 }
 

@@ -144,6 +144,12 @@ pub fn Lane.is_empty(self) -> Bool {
   @entries.is_empty()
 }
 
+pub fn Lane.is_in_line(self, lookup: LookupId) -> Bool {
+  claim result == @is_pending(lookup)
+
+  @is_queued(lookup) or @halved.has(lookup)
+}
+
 pub fn Lane.has_passed_over(self, lookup: LookupId, request: RequestId) -> Bool {
   @entries.at(lookup).passed_over.has(request)
 }
@@ -212,14 +218,16 @@ pub fn Lane.count_lone_loss(edit self, lookup: LookupId) -> Int {
   entry.lone_losses
 }
 
+// A lookup that was with two workers may be in line already. It leaves a queue, but not a half.
 pub fn Lane.add_half(edit self, lookups: [LookupId]) {
   claim @has_kept(old self, [])
   claim every lookup in lookups {
     if @has(lookup) { @is_pending(lookup) }
   }
 
-  half = Frozen.of(@still_wanted(lookups))
+  half = Frozen.of(@still_wanted(lookups).filter(lookup => not @halved.has(lookup)))
   for lookup in half.value {
+    @dequeue(lookup)
     @entries.at_to_edit(lookup).half = half
     @halved.set(lookup, @retry_deadline(lookup))
   }
@@ -270,6 +278,12 @@ pub fn Lane.take_batch(
   }
 }
 
+// Puts lookups that were taken from that source in line again.
+pub fn Lane.put_back(edit self, source: Source, lookups: [LookupId]) {
+  if source is :half { return @add_half(lookups) }
+  for lookup in lookups { @enqueue(lookup) }
+}
+
 // Takes what's still wanted of the most urgent half. The half may have come from a worker with a
 // higher limit, and then the least urgent stay.
 fn Lane.take_half(edit self, limit: Size) -> List<LookupId> {
@@ -277,15 +291,15 @@ fn Lane.take_half(edit self, limit: Size) -> List<LookupId> {
 
   most_urgent = @halved.first_key() else panic("there's no half")
   var taken = @still_wanted(@entries.at(most_urgent).half.value)
-  if taken.size > limit {
-    taken.sort_by(lookup => @retry_deadline(lookup))
-    @add_half(taken.split_off(limit))
-  }
-
   for lookup in taken {
     invariant @has_kept(old self, taken)
 
     @halved.remove(lookup)
+  }
+
+  if taken.size > limit {
+    taken.sort_by(lookup => @retry_deadline(lookup))
+    @add_half(taken.split_off(limit))
   }
 
   taken

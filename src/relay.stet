@@ -1,5 +1,5 @@
 // The relay's whole state, and what each event does to it. Nothing here waits or reads a clock.
-part dispatch, rules
+part dispatch, rules, stuck
 
 import shared_state { Table, Visitor }
 import ./book { Book, RequestId }
@@ -7,7 +7,9 @@ import ./halving
 import ./lane { Deadline, Lane, Source }
 import ./outboxes { ConnectionId, Outboxes }
 import ./pacing { Backlog }
-import ./protocol { Ask, Limit, LookupId, max_open_requests, Message, Name, Outcome, Violation }
+import ./protocol {
+  Ask, Limit, LookupId, max_open_requests, Message, Name, Outcome, Question, Violation,
+}
 import ./schedule { Schedule }
 import ./worker { Batch, Worker }
 
@@ -24,6 +26,7 @@ pub type Relay {
   crews: Table<Name, List<ConnectionId>> = Table(),  // the workers of each kind that has any
   book: Book = Book(),
   lanes: Table<Name, Lane> = Table(),  // the lookups of each kind that has any
+  bars: Table<LookupId, Bar> = Table(),
   deadlines: Schedule<RequestId> = Schedule(),
   batch_deadlines: Schedule<ConnectionId> = Schedule(),  // when to give up on each busy worker
   holds: Schedule<Name> = Schedule(),  // when each kind has to stop waiting for a fuller batch
@@ -34,10 +37,12 @@ pub type Relay {
       and @is_tag_in_use(request) == @book.is_open(request)
   }
 
-  // A lookup that's still wanted is always queued, in a half, or owed by a worker of its kind.
+  // A lookup that's still wanted is always queued, in a half, barred, or owed by a worker of its
+  // kind.
   claim every lookup: LookupId {
     if @book.question_of(lookup) is some(question) {
       @is_pending(question.kind, lookup)
+        or @bars.has(lookup)
         or any id: ConnectionId { @owes(id, question.kind, lookup) }
     }
   }
@@ -122,6 +127,7 @@ pub fn Relay.visit_tables(edit self, edit visitor: Visitor) {
   @crews.visit(edit visitor)
   @book.visit_tables(edit visitor)
   visit_lanes(edit @lanes, edit visitor)
+  @bars.visit(edit visitor)
   @deadlines.visit_tables(edit visitor)
   @batch_deadlines.visit_tables(edit visitor)
   @holds.visit_tables(edit visitor)
@@ -238,6 +244,7 @@ pub fn Relay.ask(edit self, caller: ConnectionId, ask: Ask, has_memory: Bool, no
   }
 
   @lanes.get_or_insert(ask.question.kind, Lane()).add_request(lookup, request, deadline)
+  @send_again_if_stuck(ask.question.kind, lookup, now)
   @dispatch(ask.question.kind, now)
 }
 
@@ -304,6 +311,7 @@ fn Relay.retire_worker(edit self, id: ConnectionId, now: MonotonicTime) {
     }
   }
 
+  @lift_bars(id, still_owed: [])
   @drop_worker(id)
   @dispatch(worker.kind, now)
 }
@@ -379,8 +387,9 @@ pub fn Relay.answer(edit self, id: ConnectionId, item: LookupId, text: Str, now:
   kind = copy worker.kind
   is_done = worker.batch is none
   @deal(item, :ok(Frozen.of(text)))
+  has_lifted = @lift_bars(id, still_owed: worker.unanswered())
   @update_worker(id, worker)
-  if is_done { @dispatch(kind, now) }
+  if is_done or has_lifted { @dispatch(kind, now) }
 }
 
 pub fn Relay.reject(edit self, id: ConnectionId, number: Int, reason: Str, now: MonotonicTime) {
@@ -409,6 +418,7 @@ pub fn Relay.reject(edit self, id: ConnectionId, number: Int, reason: Str, now: 
     :split(first, second) => @retry_apart(kind, first, second)
   }
 
+  @lift_bars(id, still_owed: [])
   @update_worker(id, worker)
   @dispatch(kind, now)
 }
@@ -499,6 +509,7 @@ fn Relay.forget(edit self, request: RequestId) {
     lane.remove_request(lookup.id, request)
   } else {
     lane.remove_lookup(lookup.id)
+    @bars.remove(lookup.id)
     if lane.is_empty() { @lanes.remove(lookup.question.kind) }
   }
 }

@@ -516,7 +516,7 @@ test "the rules hold whatever callers and workers do, and nothing is left behind
   for caller in copy world.callers { world.drop_caller(caller) }
   relay = world.relay
   expect relay.lanes.size() + relay.crews.size() + relay.callers.size() + relay.workers.size() == 0
-  expect relay.next_timer() is none
+  expect relay.next_timer() is none and relay.bars.is_empty()
 }
 
 // Sends a request at each interval, with the payload that `payload` gives for its number.
@@ -1056,6 +1056,18 @@ test "a popular question that hangs workers leaves the third one for others" {
   expect world.workers.count((_, worker) => not worker.owed.is_empty()) <= 2
 }
 
+test "a question that two stuck batches have gets another try once its requests stop overlapping" {
+  var world = world_with_timed_crew(3)
+  for _ in 0..2 {
+    world.next_batch_delay = 1h
+    world.stream(1, 0s, 500ms, _ => "popular")
+  }
+
+  world.pass(1s)
+  world.stream(1, 0s, 500ms, _ => "popular")
+  expect world.count("timeout") == 2 and world.count("ok") == 1
+}
+
 // What this checks is in `check_who_is_held` and `check_why_sent`.
 test "however workers hang, recover and fail, nobody new is left to a stuck batch" (seed: u64) {
   set_time_limit(120s)
@@ -1112,6 +1124,24 @@ fn Relay.add_crowd(edit self, now: MonotonicTime) -> ignorable List<ConnectionId
   }
 
   callers
+}
+
+test "a question that fills several lookups isn't sent to a third worker either" {
+  var relay = Relay(worker_timeout)
+  now = Clock.monotonic()
+  callers = relay.add_crowd(now)
+  hung = List.filled_by(2, _ => relay.add_worker("fake", "users", 1, now))
+
+  // The two lookups that those workers have may lose all their requests, while the third goes on.
+  if each(false, true) {
+    for caller in callers[..2] { relay.remove_caller(caller) }
+    for i in 0..6_000 { relay.cancel(callers[2], "t{i}") }
+  }
+
+  third = relay.add_worker("fake", "users", 1, now + 1s)
+  expect relay.take_messages(third) == []
+  relay.answer(hung[0], LookupId(1), "yes", now + 2s)
+  expect relay.take_messages(third) is [:batch(_, [Item { id, .. }])] and id == LookupId(3)
 }
 
 // Nobody else is served during an event, and each reply adds about 10 µs to it.

@@ -1,11 +1,16 @@
 // A connected worker, and the one batch that it may be working on.
 import ./costs { Costs }
-import ./protocol { Item, Limit, LookupId, Message, Name, WorkerStats }
+import ./protocol { Item, Limit, LookupId, Message, Name, Question, WorkerStats }
+
+// A batch is stuck after twice its expected time and this much more.
+const stuck_margin = 50ms
+const stuck_time_if_untimed = 1s
 
 pub data Batch {
   number: Int,
   items: List<LookupId>,
   unanswered: List<LookupId>,
+  sent: Frozen<List<Item>>,  // with their questions, which the book forgets once nobody asks them
   sent_at: MonotonicTime,
 } where 1 <= unanswered.size <= items.size
 
@@ -26,8 +31,27 @@ pub type Worker {
 
 pub fn Worker.new(name: Str, kind: Name, limit: Limit) -> Worker { Worker { name, kind, limit } }
 
-pub spec fn Worker.owes(self, item: LookupId) -> Bool {
+pub fn Worker.owes(self, item: LookupId) -> Bool {
   @batch is some(batch) and batch.unanswered.has(item)
+}
+
+pub fn Worker.unanswered(self) -> [LookupId] {
+  if @batch is some(batch) { batch.unanswered } else { [] }
+}
+
+// Finds an unanswered item with that question, among those from `oldest` on.
+pub fn Worker.find_owed(self, question: Question, oldest: LookupId) -> LookupId? {
+  batch = try @batch
+  batch.sent.first_where(
+    item => item.id >= oldest and item.question.value == question and @owes(item.id)
+  )?.id
+}
+
+// Whether its batch has taken so long that it may never end.
+pub fn Worker.is_stuck(self, now: MonotonicTime) -> Bool {
+  batch = @batch else return false
+  if not @costs.is_known() { return now - batch.sent_at >= stuck_time_if_untimed }
+  now - batch.sent_at >= @costs.expected_time(batch.items.size) * 2 + stuck_margin
 }
 
 // It's the same worker as before, and has either the same batch or none. An answer doesn't make the
@@ -58,7 +82,14 @@ pub fn Worker.start(edit self, take items: List<Item>, now: MonotonicTime) -> Me
   @batch_count += 1
   @item_count += items.size
   ids = items.map(item => item.id)
-  @batch = Batch { number: @batch_count, items: ids, unanswered: ids, sent_at: now }
+  @batch = Batch {
+    number: @batch_count,
+    items: ids,
+    unanswered: ids,
+    sent: Frozen.of(items),
+    sent_at: now,
+  }
+
   :batch(@batch_count, items)
 }
 
