@@ -1,0 +1,106 @@
+#!/usr/bin/env python3
+"""A bulk job's 100,000 requests run out of time together, while a bystander asks another kind.
+
+The bystander has to get `ok` for everything, and the bulk job one reply for each request.
+"""
+import concurrent.futures
+import os
+import socket
+import subprocess
+import threading
+import time
+
+PORT, TOKEN = int(os.environ["PORT"]), "0123456789abcdef"
+CONNECTIONS, REQUESTS, DEADLINE = 10, 10_000, 5
+
+
+def connect():
+    peer = socket.create_connection(("127.0.0.1", PORT), timeout=60)
+    peer.setsockopt(socket.IPPROTO_TCP, socket.TCP_NODELAY, 1)
+    return peer, peer.makefile("rb")
+
+
+def start_worker(kind, limit, seconds):
+    """Answers each item with its payload, until the relay stops."""
+    peer, lines = connect()
+    peer.sendall(f"worker {kind} {limit} {TOKEN}\n".encode())
+    assert lines.readline() == b"ready\n"
+
+    def work():
+        while (header := lines.readline()).startswith(b"batch "):
+            items = [lines.readline() for _ in range(int(header.split()[2]))]
+            time.sleep(seconds)
+            peer.sendall(b"".join(item.replace(b"item", b"answer", 1) for item in items))
+
+    threading.Thread(target=work, daemon=True).start()
+
+
+def ask_in_bulk(number):
+    """Returns how many of one connection's requests got `ok`, and when the last reply came."""
+    peer, lines = connect()
+    asks = "".join(f"ask {tag} bulk {DEADLINE}000 {number}-{tag}\n" for tag in range(REQUESTS))
+    start = time.monotonic()
+    peer.sendall(asks.encode())
+    unanswered, ok_count = set(range(REQUESTS)), 0
+    while unanswered:
+        reply = lines.readline().decode()
+        tag = int(reply.split()[1])
+        unanswered.remove(tag)
+        if reply == f"ok {tag} {number}-{tag}\n":
+            ok_count += 1
+        else:
+            assert reply == f"timeout {tag}\n" and time.monotonic() - start >= DEADLINE, reply
+
+    peer.sendall(b"stats none\n")
+    assert lines.readline() == b"stats 0\n"
+    return ok_count, time.monotonic() - start
+
+
+def stand_by(seconds):
+    """Asks a question every 20 ms, and returns the longest wait for an answer."""
+    start_worker("mine", 1, 0)
+    peer, lines = connect()
+    count, asked_at, longest = seconds * 50, {}, 0
+
+    def ask():
+        for tag in range(count):
+            asked_at[tag] = time.monotonic()
+            peer.sendall(f"ask {tag} mine 200 {tag}\n".encode())
+            time.sleep(0.02)
+
+    threading.Thread(target=ask, daemon=True).start()
+    for _ in range(count):
+        reply = lines.readline().decode()
+        tag = int(reply.split()[1])
+        assert reply == f"ok {tag} {tag}\n", reply
+        longest = max(longest, time.monotonic() - asked_at.pop(tag))
+    return longest
+
+
+def run(has_worker):
+    relay = subprocess.Popen(
+        [os.environ["PROGRAM"], "--listen", f"127.0.0.1:{PORT}"],
+        env={**os.environ, "WORKER_TOKENS": f"test:{TOKEN}"},
+        stdout=subprocess.PIPE,
+    )
+    try:
+        assert relay.stdout.readline().startswith(b"listening")
+
+        # Each connection has its own process, so that the bystander only waits for the relay.
+        with concurrent.futures.ProcessPoolExecutor(CONNECTIONS + 1) as pool:
+            bystander = pool.submit(stand_by, 10)
+            if has_worker:
+                start_worker("bulk", 50, 0.5)
+            ok_counts, times = zip(*pool.map(ask_in_bulk, range(CONNECTIONS)))
+            longest = bystander.result()
+    finally:
+        relay.terminate()
+        relay.wait()
+
+    print(f"bulk: {sum(ok_counts)} ok, done in {max(times):.2f} s; longest wait {longest:.3f} s")
+    assert (sum(ok_counts) > 0) == has_worker
+
+
+if __name__ == "__main__":
+    run(has_worker=True)
+    run(has_worker=False)
