@@ -1180,3 +1180,74 @@ test "however a crowd's requests end, each gets its reply, and no event ends ove
       and replies.all(reply => reply is :reply(_, its) and its == outcome)
   }
 }
+
+// A relay with a bulk job, whose requests are all different, and have all been given two seconds.
+data BulkJob { relay: Relay, callers: List<ConnectionId>, size: Int, now: MonotonicTime }
+
+fn draw_bulk_job(edit rng: random.Rng) -> BulkJob {
+  var relay = Relay(worker_timeout), now = Clock.monotonic()
+  callers = List.filled_by(1 + rng.below(10), _ => relay.add_caller())
+  size = rng.below(2_000)
+  interval = rng.below(3) * 100us
+  for i in 0..size {
+    ask = Ask { tag: "t{i}", question: Question { kind: "bulk", payload: "{i}" }, time_allowed: 2s }
+    relay.ask(rng.choice(callers) else never, ask, true, now)
+    now += interval
+  }
+
+  BulkJob { relay, callers, size, now }
+}
+
+// Nobody else is served during an event, and each request that it passes over or ends adds about
+// 10 µs to it. So this checks that there are few of those.
+fn BulkJob.apply(edit self, event: fn(edit Relay)) {
+  open_before = @relay.open_request_count()
+  passed_over_before = @passed_over_count()
+  event(edit @relay)
+  ended = open_before - @relay.open_request_count()
+  expect ended <= 200 and @passed_over_count() - passed_over_before <= 200
+}
+
+fn BulkJob.passed_over_count(self) -> Int {
+  @relay.lanes.get("bulk")?.backlog(@now).late_count else 0
+}
+
+fn BulkJob.take_all(edit self, id: ConnectionId) -> List<Message> {
+  var messages = List<Message>()
+  while @relay.outboxes.has_messages(id) { messages.append(@relay.take_messages(id)) }
+  messages
+}
+
+test "however a bulk job runs out of time, no event is long, and a bystander is on time" (
+  seed: u64,
+) {
+  set_time_limit(120s)
+  var rng = random.new(seed), job = draw_bulk_job(edit rng)
+  bystander = job.relay.add_caller()
+  asked_at = job.now
+  for tag in ["a", "b", "c"] {
+    ask = Ask { tag, question: Question { kind: "other", payload: tag }, time_allowed: 2s }
+    job.relay.ask(bystander, ask, true, asked_at)
+  }
+
+  // Workers may join when it's too late to plan for some of it, or when all of it has run out.
+  job.now += [1_700ms, 1_950ms, 3s][rng.below(3)]
+  var workers = List<ConnectionId>(), bystander_replies = 0
+  while job.relay.open_request_count() > 0 {
+    now = job.now
+    if workers.size < 3 and rng.below(4) == 0 {
+      job.apply(relay => workers.push(relay.add_worker("fake", "bulk", 50, now)))
+    }
+
+    job.apply(relay => relay.run_timers(now))
+    bystander_replies += job.take_all(bystander).size
+    expect bystander_replies == if now >= asked_at + 2s { 3 } else { 0 }
+
+    // No worker is kept busy with requests whose `timeout` is overdue.
+    for id in workers { expect job.take_all(id).is_empty() or now <= asked_at + 2s }
+    job.now = max(now + 1ms, job.relay.next_timer() else now)
+  }
+
+  replies = (copy job.callers).flat_map(id => job.take_all(id))
+  expect replies.size == job.size and replies.all(reply => reply is :reply(_, :timeout))
+}
