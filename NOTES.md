@@ -15,7 +15,8 @@
 2. My good request is never reported as invalid because of someone else's bad one.
 3. If someone else cancels a request that we share, or leaves, I still get my answer.
 4. My worker is never sent more items than its limit.
-5. While I stay connected, each of my requests gets exactly one reply, by its deadline.
+5. While I stay connected, each of my requests gets exactly one reply, by its deadline. Only when
+   very many run out together are their own timeouts late, as README.md says.
 6. The relay never holds my request so long that a free worker can't answer it in time.
 7. My request doesn't time out unsent while batches leave that had room for it and, by the learned
    costs, could have carried it with everyone in time. Halves are the exception.
@@ -24,6 +25,7 @@
    is free, unless two stuck batches have my question.
 10. While two stuck batches have a question, and requests for it keep overlapping, it isn't sent to
     a third worker.
+11. However many requests of another kind run out of time together, mine are still served meanwhile.
 
 ## Other rules
 - A hold leaves time to find one bad item, so that its neighbors don't time out. That makes batches
@@ -36,6 +38,8 @@
   having a question that was kept from a third worker, that question goes out as a half does.
 - Once 10,000 requests share a lookup, the next identical one starts another, so that one answer
   can't hold up everyone else. A worker may then see the same payload twice in a batch.
+- A request whose `timeout` is overdue isn't tried on a worker. If it's already with one, or in a
+  half, it may still get its answer instead.
 - A worker needs a token, since it sees requests and writes answers. Callers need none.
 - A deadline counts from when the relay takes up the request. While a caller leaves its replies
   unread, its next requests wait. Up to 10,000 of the longest are kept for it, if there's memory.

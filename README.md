@@ -49,6 +49,8 @@ You can have 10,000 requests open on a connection. Each gets one of these replie
 | `canceled TAG` | You canceled it |
 | `busy TAG` | You have too many open, or the relay is short of memory |
 
+A `timeout` is never early, but it's late if very many requests run out together. The relay sends them 100 at a time, and serves everyone else in between. Allow about 3 seconds for each 100,000 that are due, on one core of an ordinary server: the last of 100,000 came under 1 s late, of 300,000 up to 8 s, and of a million about 28 s. Connections take turns, so one that has only a few due gets them within milliseconds.
+
 ### Workers
 A worker begins with `worker KIND LIMIT TOKEN`, where the limit is 1 to 1,000 items, and gets `ready`. After that it's sent one batch at a time, as `batch NUMBER N` and then N lines of `item ID PAYLOAD`. To work on several at once, open more connections.
 

@@ -2,28 +2,38 @@
 part of relay
 
 // What to do next for one kind, and which worker gets the batch.
-type Step = send(ConnectionId, Source) | pass_over | wait(until: MonotonicTime) | rest
+type Step =
+  | send(ConnectionId, Source)
+  | pass_over
+  | wait(until: MonotonicTime)
+  | wait_for_timeouts
+  | rest
 
 // Call this after any event that adds work, or adds or frees a worker, or takes a free one away.
-fn Relay.dispatch(edit self, kind: Name, now: MonotonicTime) {
+fn Relay.dispatch(edit self, kind: Name, now: MonotonicTime, max_passes: Int = max_passed_over) {
   claim @has_touched_nobody(old self) and @is_paced(kind) and @stays_paced(old self)
 
-  // The timer is set for a time when some worker of that kind can still be in time.
+  // The timer is due at once, or set for a time when some worker of that kind can still be in time.
   claim if @holds.time_of(kind) is some(until) {
-    any id: ConnectionId {
+    until == now or any id: ConnectionId {
       @workers.get(id) is some(worker)
         and worker.kind == kind
         and is_worth_waiting_for(worker, @lanes.at(kind).backlog(now), until, now)
     }
   }
 
+  var passed_over = 0
   while @lanes.has(kind) {
     invariant @has_touched_nobody(old self) and @others_stay_paced(old self, kind)
 
     crew = @crews.get(kind) else break
     match next_step(crew, @workers, @lanes.at(kind).backlog(now), now) {
       :send(id, source) => @send_batch(kind, id, source, now)
-      :pass_over => @pass_over(kind)
+      :pass_over if passed_over < max_passes => {
+        @pass_over(kind)
+        passed_over += 1
+      }
+      :pass_over | :wait_for_timeouts => return @holds.set(kind, now)
       :wait(until) => return @holds.set(kind, until)
       :rest => break
     }
@@ -84,8 +94,10 @@ fn next_step(
     }
   }
 
+  claim if result is :wait_for_timeouts { backlog.late_count > 0 and backlog.first_expiry < 0s }
+
   // No half is held, and nor is a passed-over request that a free worker has time for.
-  claim if result is :wait(_) {
+  claim if result is :wait(_) | :wait_for_timeouts {
     backlog.half is none and every id in crew {
       if is_free(workers, id) and backlog.late_count > 0 {
         workers.at(id).costs.expected_time(1) > backlog.late_time_left
@@ -118,6 +130,9 @@ fn next_step(
           and pacing.late_batch_spares_waiting(backlog, workers.at(rescuer).costs) {
         return :send(rescuer, :late)
       }
+
+      // Some have already run out, and only their `timeout` is still to be sent.
+      if backlog.first_expiry < 0s { return :wait_for_timeouts }
 
       // The one that was chosen may be quicker than it seems, so it's tried. But once it's known to
       // be slow, it doesn't get any that a busy one could save.

@@ -3,6 +3,7 @@ part dispatch, rules, stuck
 
 import shared_state { Table, Visitor }
 import ./book { Book, RequestId }
+import ./deadlines { Deadlines }
 import ./halving
 import ./lane { Deadline, Lane, Source }
 import ./outboxes { ConnectionId, Outboxes }
@@ -13,8 +14,15 @@ import ./protocol {
 import ./schedule { Schedule }
 import ./worker { Batch, Worker }
 
-const max_timeouts = 10_000  // for each run of the timers, so that others are served between
-const max_lone_losses = 3    // how many workers one item may take down by itself
+// Nobody else is served during an event, so one only does a few milliseconds of a backlog's work,
+// and the timers carry on with the rest. Passing over gets more, since a free worker waits for it.
+const max_timeouts = 100
+const max_passed_over = 500
+
+// Many connections may be asking at once, so each does less. It's still enough to outpace them.
+const max_passed_over_by_ask = 20
+
+const max_lone_losses = 3  // how many workers one item may take down by itself
 
 type Caller { open_tags: Table<Name, ()> = Table() }
 
@@ -27,7 +35,7 @@ pub type Relay {
   book: Book = Book(),
   lanes: Table<Name, Lane> = Table(),  // the lookups of each kind that has any
   bars: Table<LookupId, Bar> = Table(),
-  deadlines: Schedule<RequestId> = Schedule(),
+  deadlines: Deadlines = Deadlines(),
   batch_deadlines: Schedule<ConnectionId> = Schedule(),  // when to give up on each busy worker
   holds: Schedule<Name> = Schedule(),  // when each kind has to stop waiting for a fuller batch
 }
@@ -208,7 +216,7 @@ pub fn Relay.remove_caller(edit self, caller: ConnectionId) {
   @outboxes.close(caller)
 }
 
-pub fn Relay.open_request_count(self) -> Size { @deadlines.size() }
+pub fn Relay.open_request_count(self) -> Size { @deadlines.size }
 
 pub fn Relay.ask(edit self, caller: ConnectionId, ask: Ask, has_memory: Bool, now: MonotonicTime) {
   spec asked = RequestId { caller, tag: ask.tag }
@@ -236,7 +244,7 @@ pub fn Relay.ask(edit self, caller: ConnectionId, ask: Ask, has_memory: Bool, no
 
   open_tags.put(ask.tag, ())
   request = RequestId { caller, tag: ask.tag }
-  @deadlines.set(request, now + ask.time_allowed)
+  @deadlines.add(request, now + ask.time_allowed)
   lookup = @book.open(request, ask.question)
   deadline = Deadline {
     planned: now + pacing.time_to_plan_for(ask.time_allowed),
@@ -245,7 +253,7 @@ pub fn Relay.ask(edit self, caller: ConnectionId, ask: Ask, has_memory: Bool, no
 
   @lanes.get_or_insert(ask.question.kind, Lane()).add_request(lookup, request, deadline)
   @send_again_if_stuck(ask.question.kind, lookup, now)
-  @dispatch(ask.question.kind, now)
+  @dispatch(ask.question.kind, now, max_passed_over_by_ask)
 }
 
 // If the request isn't open, its reply may already be on the way, so there's no second one.
@@ -433,9 +441,9 @@ fn Relay.retry_apart(edit self, kind: Name, first: [LookupId], second: [LookupId
   lane.add_half(second)
 }
 
-// Returns when `run_timers` will next have something to do.
+// Returns when `run_timers` next has to run.
 pub fn Relay.next_timer(self) -> MonotonicTime? {
-  times = [@deadlines.first_time(), @batch_deadlines.first_time(), @holds.first_time()]
+  times = [@deadlines.next_turn(), @batch_deadlines.first_time(), @holds.first_time()]
   times.filter_map(time => time).min()
 }
 
@@ -445,7 +453,7 @@ pub fn Relay.run_timers(edit self, now: MonotonicTime) {
   for _ in 0..max_timeouts {
     invariant @has_only_given_up(old self, now) and @stays_paced(old self)
 
-    request = @deadlines.first_due(now) else break
+    request = @deadlines.take_turn(now) else break
     @finish(request, :timeout)
   }
 
@@ -460,6 +468,7 @@ pub fn Relay.run_timers(edit self, now: MonotonicTime) {
     invariant @has_only_given_up(old self, now) and @stays_paced(old self)
 
     @dispatch(kind, now)
+    if @holds.has(kind) and @holds.at(kind) == now { break }  // It has more to catch up on.
   }
 }
 

@@ -232,7 +232,7 @@ fn World.run_timers(edit self) {
 
   hung = @workers.keys().filter(id => @workers[id].dismissed_at is some(at) and at <= @now)
   for id in hung { @count_loss(id) }
-  @relay.run_timers(@now)
+  while @relay.next_timer() is some(time) and time <= @now { @relay.run_timers(@now) }
   @deliver()
   expect hung.all(id => not @workers.has(id))
 }
@@ -575,6 +575,15 @@ test "at three times its capacity, a worker still does nearly all that it can" {
   world.add_worker(bulk_worker)
   world.stream(10_000, 100us, 100ms, i => "{i}")
   expect world.count("ok") >= 3_300
+}
+
+test "a worker that's free finds the one request in thousands that it has time for" {
+  var world = world_with_trained(FakeWorker { ..bulk_worker, fixed: 100ms })
+  world.ask_for("first", 110ms)
+  for tag in burst_of(1_200) { world.ask_for(tag, 150ms) }
+  world.ask_for("last", 230ms)
+  world.pass(1s)
+  expect world.timeouts.size == 1_200 and not world.timeouts.has("last")
 }
 
 test "a request fails with the third worker that's lost on it alone, by a crash or a hang" {
@@ -1159,13 +1168,17 @@ test "however a crowd's requests end, each gets its reply, and no event ends ove
   callers = relay.add_crowd(now)
   outcome: Outcome = each(:ok(Frozen.of("yes")), :invalid(Frozen.of("no")), :failed, :timeout)
   while relay.open_request_count() > 0 {
-    open_before = relay.open_request_count()
+    var open_before = relay.open_request_count()
     worker = relay.add_worker("fake", "users", 1, now)
     [:batch(number, [item])] = relay.take_messages(worker) else panic("the worker got no item")
     match outcome {
       :ok(text) => relay.answer(worker, item.id, text.value, now)
       :invalid(reason) => relay.reject(worker, number, reason.value, now)
-      :timeout => relay.run_timers(now + 1m)
+      :timeout => while relay.open_request_count() > 0 {
+        relay.run_timers(now + 1m)
+        expect open_before - relay.open_request_count() <= 10_000
+        open_before = relay.open_request_count()
+      }
       else => {}
     }
 
@@ -1205,7 +1218,7 @@ fn BulkJob.apply(edit self, event: fn(edit Relay)) {
   passed_over_before = @passed_over_count()
   event(edit @relay)
   ended = open_before - @relay.open_request_count()
-  expect ended <= 200 and @passed_over_count() - passed_over_before <= 200
+  expect ended <= 200 and @passed_over_count() - passed_over_before <= 500
 }
 
 fn BulkJob.passed_over_count(self) -> Int {
@@ -1216,6 +1229,23 @@ fn BulkJob.take_all(edit self, id: ConnectionId) -> List<Message> {
   var messages = List<Message>()
   while @relay.outboxes.has_messages(id) { messages.append(@relay.take_messages(id)) }
   messages
+}
+
+test "a flood of requests that are passed over can't keep a free worker from getting a batch" {
+  var world = world_with(FakeWorker { ..bulk_worker, fixed: 500ms })
+  world.ask_for("first", 5s)
+  for tag in burst_of(2_000) { world.ask_for(tag, 5s) }
+
+  // Its one batch suggests that a full one would take 25 s. The timers get no turn from here on.
+  worker = world.workers.keys()[0]
+  now = world.now + 500ms
+  world.relay.answer(worker, LookupId(1), "yes", now)
+  for i in 0..100 {
+    question = Question { kind: "users", payload: "flood{i}" }
+    world.relay.ask(world.callers[0], Ask { tag: "t{i}", question, time_allowed: 5s }, true, now)
+  }
+
+  expect world.relay.take_messages(worker) is [:batch(_, _)]
 }
 
 test "however a bulk job runs out of time, no event is long, and a bystander is on time" (

@@ -37,6 +37,8 @@ pub fn Schedule.has(self, key: K) -> Bool {
   @times.has(key)
 }
 
+pub fn Schedule.at(self, key: K) -> T { @times.at(key) }
+
 pub spec fn Schedule.time_of(self, key: K) -> T? {
   opaque
   @times.get(key)
