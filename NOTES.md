@@ -1,15 +1,5 @@
 # Notes
 
-## Open questions about the spec
-- **Should a batch be cut down for a request that was passed over, but shares a lookup that's in it?**
-  Only if the worker has a batch to spare. Otherwise the batch goes for the others who share that
-  lookup, and the urgent one may be late, as it would have been unsent. Rule 8 could be read to forbid
-  that. But an overloaded worker would then get small batches whenever requests are shared, and could
-  serve far fewer.
-- **Should one caller be able to use all the memory for requests?** It can, since the quota is for
-  each connection. With 128 MB, three connections of hour-long requests for a kind that has no
-  worker get everyone else `busy`. The alternative is a quota for each address, or callers' tokens.
-
 ## Rules that must always hold
 1. I only receive the answer to my own request.
 2. My good request is never reported as invalid because of someone else's bad one.
@@ -21,6 +11,8 @@
 7. My request doesn't time out unsent while batches leave that had room for it and, by the learned
    costs, could have carried it with everyone in time. Halves are the exception.
 8. Taking my request along doesn't, by the learned costs, make another one in that batch late.
+   The exception is a passed-over request that shares one of the batch's lookups: the batch is only
+   cut down for it if the worker has a batch to spare.
 9. A request that I ask after a batch is stuck doesn't time out waiting for it while another worker
    is free, unless two stuck batches have my question.
 10. While two stuck batches have a question, and requests for it keep overlapping, it isn't sent to
@@ -48,6 +40,8 @@
 - A request of a kind that has no worker waits for one, until its deadline.
 - A worker gets its first batches at once, until it has answered one in full. After that its costs
   come from the last 32 that it answered in full, and `stats` leaves out a one-off slow one too.
+- A worker that has answered just one size isn't sent a much larger batch unless it would be in time
+  even if it were slower in proportion. That caution may cost part of its first burst.
 - Batches are planned to be done with 5% of each request's time to spare, and a hold ends a further
   20 ms early. They also allow for as much as the worker's recent batches overran its costs. A request
   may use up its own margins to go along with a batch, but nobody else's.
@@ -65,6 +59,6 @@
   identical to one that's there. A half is as urgent as the most urgent request that wants it now.
 - The unanswered items of a worker that disconnects, hangs or breaks the protocol are halved too.
 - A request is only accepted if there's memory for the longest answer to it and to every other open
-  one. All callers share that memory.
+  one. All callers share that memory, and none has a quota of it.
 - A caller is disconnected after 60 s of silence, counted from its latest deadline if that's later.
   Any connection that reads nothing of what it's sent for 60 s is too. An idle worker may stay.

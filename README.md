@@ -2,7 +2,7 @@
 
 A TCP relay for workers that can do fifty lookups almost as quickly as one. Callers ask one at a time. The relay folds identical requests together, learns each worker's fixed and per-item cost, and holds a batch until it's full or waiting longer would endanger a deadline. If a worker rejects a batch, the relay halves it until the bad item stands alone. It keeps everything in memory.
 
-The relay belongs on a private network, because callers need no token and nothing is encrypted.
+The relay belongs on a private network, because callers need no token and nothing is encrypted. Callers also share all of its memory, so one of them can use it up: with 128 MB, three connections of hour-long requests for a kind that has no worker get everyone else `busy`.
 
 ## Try it
 Build it, and start it with the sample worker, which squares numbers:
