@@ -1,7 +1,8 @@
 #!/usr/bin/env python3
-"""A bulk job's 100,000 requests run out of time together, while a bystander asks another kind.
+"""A bulk job's 100,000 requests end together, while a bystander asks questions of another kind.
 
-The bystander has to get `ok` for everything, and the bulk job one reply for each request.
+The bystander has to get `ok` for everything, and promptly. Unless the bulk job leaves, it
+has to get one reply for each request.
 """
 import concurrent.futures
 import os
@@ -35,12 +36,24 @@ def start_worker(kind, limit, seconds):
     threading.Thread(target=work, daemon=True).start()
 
 
-def ask_in_bulk(number):
-    """Returns how many of one connection's requests got `ok`, and when the last reply came."""
+def ask_in_bulk(number, seconds):
     peer, lines = connect()
-    asks = "".join(f"ask {tag} bulk {DEADLINE}000 {number}-{tag}\n" for tag in range(REQUESTS))
+    asks = "".join(f"ask {tag} bulk {seconds}000 {number}-{tag}\n" for tag in range(REQUESTS))
     start = time.monotonic()
     peer.sendall(asks.encode())
+    return peer, lines, start
+
+
+def ask_and_leave(number):
+    peer, _, start = ask_in_bulk(number, 600)
+    time.sleep(max(start + DEADLINE - time.monotonic(), 0))
+    peer.shutdown(socket.SHUT_RDWR)
+    return 0
+
+
+def ask_and_wait(number):
+    """Returns how many of one connection's requests got `ok`."""
+    peer, lines, start = ask_in_bulk(number, DEADLINE)
     unanswered, ok_count = set(range(REQUESTS)), 0
     while unanswered:
         reply = lines.readline().decode()
@@ -53,7 +66,7 @@ def ask_in_bulk(number):
 
     peer.sendall(b"stats none\n")
     assert lines.readline() == b"stats 0\n"
-    return ok_count, time.monotonic() - start
+    return ok_count
 
 
 def stand_by(seconds):
@@ -77,7 +90,7 @@ def stand_by(seconds):
     return longest
 
 
-def run(has_worker):
+def run(bulk_caller, has_worker):
     relay = subprocess.Popen(
         [os.environ["PROGRAM"], "--listen", f"127.0.0.1:{PORT}"],
         env={**os.environ, "WORKER_TOKENS": f"test:{TOKEN}"},
@@ -91,16 +104,19 @@ def run(has_worker):
             bystander = pool.submit(stand_by, 10)
             if has_worker:
                 start_worker("bulk", 50, 0.5)
-            ok_counts, times = zip(*pool.map(ask_in_bulk, range(CONNECTIONS)))
+            ok_count = sum(pool.map(bulk_caller, range(CONNECTIONS)))
             longest = bystander.result()
     finally:
         relay.terminate()
         relay.wait()
 
-    print(f"bulk: {sum(ok_counts)} ok, done in {max(times):.2f} s; longest wait {longest:.3f} s")
-    assert (sum(ok_counts) > 0) == has_worker
+    assert (ok_count > 0) == has_worker, ok_count
+
+    # A deadline only counts once the relay has read the request, so `ok` alone doesn't show this.
+    assert longest < 0.5, f"the bystander waited {longest:.3f} s"
 
 
 if __name__ == "__main__":
-    run(has_worker=True)
-    run(has_worker=False)
+    run(ask_and_wait, has_worker=True)
+    run(ask_and_wait, has_worker=False)
+    run(ask_and_leave, has_worker=False)
