@@ -1281,3 +1281,50 @@ test "however a bulk job runs out of time, no event is long, and a bystander is 
   replies = (copy job.callers).flat_map(id => job.take_all(id))
   expect replies.size == job.size and replies.all(reply => reply is :reply(_, :timeout))
 }
+
+test "however a bulk job leaves, no event is long, and only what's still wanted is sent" (
+  seed: u64,
+) {
+  set_time_limit(120s)
+  var rng = random.new(seed), job = draw_bulk_job(edit rng)
+  var leaving = copy job.callers, wanted = Set<Text>()
+  bystander = job.relay.add_caller()
+  now = job.now
+  leaving.retain(caller => job.leave_a_little(caller))
+  worker = job.relay.add_worker("fake", "bulk", 1 + rng.below(50), now)
+  for step in 0..100 {
+    // The bystander may ask the same as the bulk job did.
+    payload = "{rng.below(2 * job.size + 1)}"
+    wanted.add(payload)
+    ask = Ask { tag: "t{step}", question: Question { kind: "bulk", payload }, time_allowed: 1s }
+    job.apply(relay => relay.ask(bystander, ask, true, now))
+    job.apply(relay => relay.run_timers(now))
+    job.answer_all(worker, wanted)
+    leaving.retain(caller => job.leave_a_little(caller))
+  }
+
+  while job.relay.next_timer() is some(time) {
+    job.now = max(job.now, time)
+    job.relay.run_timers(job.now)
+    job.answer_all(worker, wanted)
+  }
+
+  replies = job.take_all(bystander)
+  expect replies.size == 100 and replies.all(reply => reply is :reply(_, :ok(_)))
+  expect leaving.is_empty()
+}
+
+// Takes one step in removing a caller, as its connection would, and returns true if there are more.
+fn BulkJob.leave_a_little(edit self, caller: ConnectionId) -> Bool {
+  @apply(relay => relay.remove_caller(caller))
+  false
+}
+
+fn BulkJob.answer_all(edit self, worker: ConnectionId, wanted: Set<Text>) {
+  while @relay.take_messages(worker) is [:batch(_, items)] {
+    for item in items {
+      expect wanted.has(item.question.payload)
+      @relay.answer(worker, item.id, "yes", @now)
+    }
+  }
+}
