@@ -65,6 +65,12 @@ pub fn Deadlines.remove(edit self, request: RequestId) {
   }
 }
 
+pub fn Deadlines.earliest_of(self, caller: ConnectionId) -> RequestId? {
+  claim if result is some(request) { request.caller == caller and @time_of(request) is not none }
+
+  RequestId { caller, tag: try (try @by_caller.get(caller)).first_key() }
+}
+
 // No request is due before this.
 pub fn Deadlines.next_turn(self) -> MonotonicTime? { @turns.first_time()?.time }
 

@@ -10,7 +10,7 @@ type Step =
   | rest
 
 // Call this after any event that adds work, or adds or frees a worker, or takes a free one away.
-fn Relay.dispatch(edit self, kind: Name, now: MonotonicTime, max_passes: Int = max_passed_over) {
+fn Relay.dispatch(edit self, kind: Name, now: MonotonicTime, max_steps: Int = max_passed_over) {
   claim @has_touched_nobody(old self) and @is_paced(kind) and @stays_paced(old self)
 
   // The timer is due at once, or set for a time when some worker of that kind can still be in time.
@@ -22,18 +22,18 @@ fn Relay.dispatch(edit self, kind: Name, now: MonotonicTime, max_passes: Int = m
     }
   }
 
-  var passed_over = 0
+  var steps = 0
   while @lanes.has(kind) {
     invariant @has_touched_nobody(old self) and @others_stay_paced(old self, kind)
 
     crew = @crews.get(kind) else break
     match next_step(crew, @workers, @lanes.at(kind).backlog(now), now) {
-      :send(id, source) => @send_batch(kind, id, source, now)
-      :pass_over if passed_over < max_passes => {
+      :send(id, source) if steps < max_steps => steps += @send_batch(kind, id, source, now)
+      :pass_over if steps < max_steps => {
         @pass_over(kind)
-        passed_over += 1
+        steps += 1
       }
-      :pass_over | :wait_for_timeouts => return @holds.set(kind, now)
+      :send(_, _) | :pass_over | :wait_for_timeouts => return @holds.set(kind, now)
       :wait(until) => return @holds.set(kind, until)
       :rest => break
     }
@@ -48,20 +48,35 @@ fn Relay.pass_over(edit self, kind: Name) {
   @lanes.at_to_edit(kind).pass_over()
 }
 
-fn Relay.send_batch(edit self, kind: Name, id: ConnectionId, source: Source, now: MonotonicTime) {
+// If any of the batch turns out to be barred or abandoned, it's left to be planned again without
+// those. Returns how many lookups were taken in vain.
+fn Relay.send_batch(
+  edit self,
+  kind: Name,
+  id: ConnectionId,
+  source: Source,
+  now: MonotonicTime,
+) -> Size {
   proved require @workers.get(id) is some(worker) and worker.kind == kind and worker.batch is none
   claim @has_touched_nobody(old self) and @others_stay_paced(old self, kind)
 
   edit lane = @lanes.at_to_edit(kind)
   lookups = lane.take_batch(source, @workers.at(id).limit, @workers.at(id).costs, now)
-
-  // If any turns out to be barred, the batch is planned again without it.
+  wanted = lookups.filter(lookup => not is_abandoned(lookup, @book, @leaving))
   stuck = stuck_workers(@crews.at(kind), @workers, now)
-  allowed = without_barred(lookups, edit @bars, @book, stuck, @workers)
-  if allowed.size < lookups.size { return lane.put_back(source, allowed) }
+  allowed = without_barred(wanted, edit @bars, @book, stuck, @workers)
+  if allowed.size < lookups.size {
+    lane.put_back(source, allowed)
+    return lookups.size
+  }
 
   @outboxes.post(id, @workers.at_to_edit(id).start(@book.items(lookups), now))
   @batch_deadlines.set(id, now + @worker_timeout)
+  0
+}
+
+fn is_abandoned(lookup: LookupId, book: Book, leaving: Table<ConnectionId, ()>) -> Bool {
+  not leaving.is_empty() and book.requests_for(lookup).all(request => leaving.has(request.caller))
 }
 
 fn next_step(

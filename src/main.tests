@@ -113,6 +113,16 @@ test "a caller that leaves withdraws its own requests, and nobody else's" {
   })
 }
 
+test "a caller that leaves with many requests has them all withdrawn" {
+  with_relay(() => {
+    ask_all("ann", List.filled_by(200, i => "p{i}").join(" "))
+    ask_all("bob", "p199")
+    close("ann")
+    expect receive("bob") == ""
+    expect join("worker", 50) == "batch 1 1\nitem 200 p199\n"
+  })
+}
+
 test "a bad line closes the connection" {
   with_relay(() => {
     expect_refusal("ann", "hello\nask a users 1 x\n", "that line isn't a command")

@@ -19,8 +19,10 @@ import ./worker { Batch, Worker }
 const max_timeouts = 100
 const max_passed_over = 500
 
-// Many connections may be asking at once, so each does less. It's still enough to outpace them.
+// Many connections may be asking or leaving at once, so each does less. Passing over still outpaces
+// those that are asking.
 const max_passed_over_by_ask = 20
+const max_withdrawn = 50
 
 const max_lone_losses = 3  // how many workers one item may take down by itself
 
@@ -30,6 +32,7 @@ pub type Relay {
   worker_timeout: Duration,
   pub readonly outboxes: Outboxes = Outboxes(),
   callers: Table<ConnectionId, Caller> = Table(),
+  leaving: Table<ConnectionId, ()> = Table(),  // callers whose requests are still being withdrawn
   workers: Table<ConnectionId, Worker> = Table(),
   crews: Table<Name, List<ConnectionId>> = Table(),  // the workers of each kind that has any
   book: Book = Book(),
@@ -45,12 +48,13 @@ pub type Relay {
       and @is_tag_in_use(request) == @book.is_open(request)
   }
 
-  // A lookup that's still wanted is always queued, in a half, barred, or owed by a worker of its
-  // kind.
+  // A lookup is always queued, in a half, barred, or owed by a worker of its kind, unless all who
+  // want it have left.
   claim every lookup: LookupId {
     if @book.question_of(lookup) is some(question) {
       @is_pending(question.kind, lookup)
         or @bars.has(lookup)
+        or @is_left_by_all(lookup)
         or any id: ConnectionId { @owes(id, question.kind, lookup) }
     }
   }
@@ -131,6 +135,7 @@ pub fn Relay.new(worker_timeout: Duration) -> Relay {
 pub fn Relay.visit_tables(edit self, edit visitor: Visitor) {
   @outboxes.visit_tables(edit visitor)
   visit_callers(edit @callers, edit visitor)
+  @leaving.visit(edit visitor)
   @workers.visit(edit visitor)
   @crews.visit(edit visitor)
   @book.visit_tables(edit visitor)
@@ -189,6 +194,15 @@ pub fn Relay.add_caller(edit self) -> ConnectionId {
   id
 }
 
+// Withdraws a few requests of a caller that has left, and returns true if it may have more. No
+// worker is sent a lookup for the sake of those.
+pub fn Relay.withdraw_some(edit self, caller: ConnectionId) -> Bool {
+  for _ in 0..max_withdrawn { @forget(@deadlines.earliest_of(caller) else return false) }
+
+  @leaving.put(caller, ())
+  true
+}
+
 // It's safe to call this twice, as a cleanup may.
 pub fn Relay.remove_caller(edit self, caller: ConnectionId) {
   claim every request: RequestId {
@@ -213,6 +227,7 @@ pub fn Relay.remove_caller(edit self, caller: ConnectionId) {
   }
 
   @callers.remove(caller)
+  @leaving.remove(caller)
   @outboxes.close(caller)
 }
 
@@ -252,7 +267,7 @@ pub fn Relay.ask(edit self, caller: ConnectionId, ask: Ask, has_memory: Bool, no
   }
 
   @lanes.get_or_insert(ask.question.kind, Lane()).add_request(lookup, request, deadline)
-  @send_again_if_stuck(ask.question.kind, lookup, now)
+  @send_again_if_needed(ask.question.kind, lookup, now)
   @dispatch(ask.question.kind, now, max_passed_over_by_ask)
 }
 

@@ -1311,13 +1311,15 @@ test "however a bulk job leaves, no event is long, and only what's still wanted 
 
   replies = job.take_all(bystander)
   expect replies.size == 100 and replies.all(reply => reply is :reply(_, :ok(_)))
-  expect leaving.is_empty()
+  expect leaving.is_empty() and job.relay.leaving.is_empty()
 }
 
 // Takes one step in removing a caller, as its connection would, and returns true if there are more.
 fn BulkJob.leave_a_little(edit self, caller: ConnectionId) -> Bool {
-  @apply(relay => relay.remove_caller(caller))
-  false
+  var has_more = false
+  @apply(relay => { has_more = relay.withdraw_some(caller) })
+  if not has_more { @apply(relay => relay.remove_caller(caller)) }
+  has_more
 }
 
 fn BulkJob.answer_all(edit self, worker: ConnectionId, wanted: Set<Text>) {

@@ -78,6 +78,12 @@ spec fn Relay.needs_no_worker(self, kind: Name, lookup: LookupId) -> Bool {
   not @is_in_lane(kind, lookup) or @is_pending(kind, lookup)
 }
 
+spec fn Relay.is_left_by_all(self, lookup: LookupId) -> Bool {
+  every request: RequestId {
+    if @book.lookup_of(request) == lookup { @leaving.has(request.caller) }
+  }
+}
+
 // If this kind has both a lookup to send and a free worker, a timer is set to end the wait.
 spec fn Relay.is_paced(self, kind: Name) -> Bool {
   @holds.time_of(kind) is not none

@@ -8,12 +8,12 @@ data Debt { worker: ConnectionId, item: LookupId }
 // Why a lookup isn't sent: its question is in the stuck batches of these two workers.
 data Bar { first: Debt, second: Debt }
 
-// Puts a lookup in line again if only stuck batches have it. Call this when a request joins it.
-fn Relay.send_again_if_stuck(edit self, kind: Name, lookup: LookupId, now: MonotonicTime) {
+// Call this when a request joins a lookup. It's put in line again if only stuck batches have it, or
+// if it was dropped because only callers who had left wanted it.
+fn Relay.send_again_if_needed(edit self, kind: Name, lookup: LookupId, now: MonotonicTime) {
   if @lanes.at(kind).is_in_line(lookup) or @bars.has(lookup) { return }
-  crew = @crews.at(kind)
+  crew = @crews.get(kind) else []
   stuck = stuck_workers(crew, @workers, now)
-  if not stuck.any(id => @workers.at(id).owes(lookup)) { return }
   if crew.any(id => not stuck.has(id) and @workers.at(id).owes(lookup)) { return }
   match find_bar(lookup, @book, stuck, @workers) {
     some(bar) => @bars.put(lookup, bar)

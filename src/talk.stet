@@ -1,6 +1,7 @@
 // Handles one connection: it passes each line to the relay, and sends what's in its outbox.
 import net
 import shared_state
+import tasks
 import server/auth_throttle
 import server/config
 import server/listener { Connection }
@@ -25,7 +26,14 @@ pub const options: listener.Options = listener.Options {
 unique type CallerSession { id: ConnectionId } cleanup remove_caller(id)
 unique type WorkerSession { id: ConnectionId } cleanup remove_worker(id)
 
-fn remove_caller(id: ConnectionId) { hub.change((relay, _) => relay.remove_caller(id)) }
+// Others are served while its requests are withdrawn, unless the relay is shutting down.
+fn remove_caller(id: ConnectionId) {
+  while not listener.is_draining() and hub.change((relay, _) => relay.withdraw_some(id)) {
+    if tasks.sleep(0s) is not :woke { break }
+  }
+
+  hub.change((relay, _) => relay.remove_caller(id))
+}
 
 fn remove_worker(id: ConnectionId) { hub.change((relay, now) => relay.remove_worker(id, now)) }
 
