@@ -51,6 +51,8 @@ You can have 10,000 requests open on a connection. Each gets one of these replie
 
 A `timeout` is never early, but it's late if very many requests run out together. The relay sends them 100 at a time, and serves everyone else in between. Allow about 3 seconds for each 100,000 that are due, on one core of an ordinary server: the last of 100,000 came under 1 s late, of 300,000 up to 8 s, and of a million about 28 s. Connections take turns, so one that has only a few due gets them within milliseconds.
 
+A bulk job that leaves is cleared away in the same manner. But an answer goes at once to all who share it, and 10,000 of those hold everyone else up for about 0.1 s. So a bulk job of identical requests can still delay others, by up to 0.7 s for 100,000.
+
 ### Workers
 A worker begins with `worker KIND LIMIT TOKEN`, where the limit is 1 to 1,000 items, and gets `ready`. After that it's sent one batch at a time, as `batch NUMBER N` and then N lines of `item ID PAYLOAD`. To work on several at once, open more connections.
 
@@ -86,12 +88,15 @@ The rules are numbered as in NOTES.md. The proofs are about the relay's state, f
 |-|-|-|
 | 1. My own answer | A worker's answer is accepted just if it owes that item. It's then posted, unchanged, to everyone who is waiting for the item and to nobody else, and each of them asked the very question that the worker was sent under that id. No other event posts an `ok` | Taking a line apart, and writing one |
 | 2. Never wrongly invalid | `invalid` is only posted when a worker rejects its current batch and was sent just one item in it. It goes to those who asked that item's question. Any other rejection ends no request, and its two halves hold all of the unanswered items | |
-| 3. Others can't cancel mine | A cancel, or a caller's leaving, leaves every other request open, with the same lookup and deadline. A lookup that's still wanted is always queued, in a half, or owed by a worker of its kind. Every batch has a time set at which its worker is given up on | That the timer fires then, and that a closed connection cancels its requests |
+| 3. Others can't cancel mine | A cancel, or a caller's leaving, leaves every other request open, with the same lookup and deadline. A lookup that's wanted by a caller who hasn't left is always queued, in a half, owed by a worker of its kind, or barred as in rule 9. Every batch has a time set at which its worker is given up on | That the timer fires then, and that a closed connection cancels its requests |
 | 4. The limit | No batch that's put together for a worker has more items than the limit that it joined with, which nothing changes afterwards | Reading that limit from its greeting |
-| 5. One reply | Each request is either refused at once with `busy`, for its caller's quota or a report of low memory, or opened with its deadline. Unless its caller leaves, it's closed just when one reply is posted for it. `timeout` is never early | That `timeout` is never late, and that `failed` comes just when a third worker is lost on that item alone |
-| 6. Not held too long | While a lookup is unsent and a worker of its kind is free, a timer is set. When the relay chooses to wait, whether for a fuller batch or for a busy worker, some worker can take all that's waiting afterwards and be in time, by the learned costs. If there are only passed-over requests, it only waits for a busy worker that has time for one of them. It doesn't choose to wait while there's a half, or a passed-over request that a free worker has time for. It only chooses to pass a deadline over if every free worker would miss it in a batch of all that's waiting, up to its limit | The summary that it decides from, which gives the sizes and the earliest deadlines, and that the timer fires |
+| 5. One reply | Each request is either refused at once with `busy`, for its caller's quota or a report of low memory, or opened with its deadline. Unless its caller leaves, it's closed just when one reply is posted for it. `timeout` is never early | That `timeout` is only late in a backlog, and then not for other connections, and that `failed` comes just when a third worker is lost on that item alone |
+| 6. Not held too long | While a lookup is unsent and a worker of its kind is free, a timer is set, unless the lookup is barred. It may be due at once, to carry on with a backlog. When the relay chooses to wait longer, whether for a fuller batch or for a busy worker, some worker can take all that's waiting afterwards and be in time, by the learned costs. If there are only passed-over requests, it only waits for a busy worker that has time for one of them. It doesn't choose to wait while there's a half, or a passed-over request that a free worker has time for. It only chooses to pass a deadline over if every free worker would miss it in a batch of all that's waiting, up to its limit | The summary that it decides from, which gives the sizes and the earliest deadlines, and that the timer fires |
 | 7. Not left behind | Filling a batch from a queue only stops when the batch is full, or the next in line would be late or would use up another's time or margin | That both queues are tried, and that nobody further back in them could have gone |
 | 8. Not made late | A deadline that a batch would have met when its item joined is still met once the batch is filled | Listing the deadlines of all the requests that share an item |
+| 9. Not left to a stuck batch | Once a request has been taken up, its lookup is in line, or with a worker whose batch isn't stuck, or barred. A lookup is only barred while two different workers owe an answer to its question | When a batch counts as stuck, that those two are, and that the lookup is then served as a new one would be |
+| 10. No third worker | | All of it |
+| 11. Served meanwhile | | All of it, by counting what each event does, and by timing the built relay beside 100,000 requests |
 
 It's also proved that identical open requests share one lookup until it has had 10,000 at once, that no more than that wait for one answer, and that a payload, an answer or a reason that's accepted has no byte below a space but tab, so it can't hide a CR or an LF. That the other control characters and Unicode's line ends are refused is only tested, with every character.
 
@@ -99,6 +104,6 @@ It's also proved that identical open requests share one lookup until it has had 
 
 **Also only tested:** taking each message from its outbox to its connection, learning the costs, the time that's kept for finding a bad item, the order of halves, the choice among workers, when a passed-over request gets a batch of its own, and the behavior under overload.
 
-The tests play random traffic, with workers that reject, crash, hang and answer out of turn. They work out which replies each event calls for, and accept no other. They check who is in each batch, who was left behind, and who is kept waiting whenever a worker stands free. They also run the whole server on a simulated network, and the built one with the largest sizes and with little memory.
+The tests play random traffic, with workers that reject, crash, hang and answer out of turn. They work out which replies each event calls for, and accept no other. They check who is in each batch, who was left behind, and who is kept waiting whenever a worker stands free. They also run the whole server on a simulated network, and the built one with the largest sizes, with a bulk job and with little memory.
 
 Meeting a deadline isn't guaranteed, since workers may be busy or slower than they were.

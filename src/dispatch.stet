@@ -12,6 +12,7 @@ type Step =
 // Call this after any event that adds work, or adds or frees a worker, or takes a free one away.
 fn Relay.dispatch(edit self, kind: Name, now: MonotonicTime, max_steps: Int = max_passed_over) {
   claim @has_touched_nobody(old self) and @is_paced(kind) and @stays_paced(old self)
+  claim @strands_nothing(old self, kind, now)
 
   // The timer is due at once, or set for a time when some worker of that kind can still be in time.
   claim if @holds.time_of(kind) is some(until) {
@@ -25,10 +26,13 @@ fn Relay.dispatch(edit self, kind: Name, now: MonotonicTime, max_steps: Int = ma
   var steps = 0
   while @lanes.has(kind) {
     invariant @has_touched_nobody(old self) and @others_stay_paced(old self, kind)
+    invariant @strands_nothing(old self, kind, now)
 
     crew = @crews.get(kind) else break
     match next_step(crew, @workers, @lanes.at(kind).backlog(now), now) {
-      :send(id, source) if steps < max_steps => steps += @send_batch(kind, id, source, now)
+      :send(id, source) if steps < max_steps => {
+        if not @send_batch(kind, id, source, now) { steps += @workers.at(id).limit }
+      }
       :pass_over if steps < max_steps => {
         @pass_over(kind)
         steps += 1
@@ -44,38 +48,64 @@ fn Relay.dispatch(edit self, kind: Name, now: MonotonicTime, max_steps: Int = ma
 
 fn Relay.pass_over(edit self, kind: Name) {
   claim @has_touched_nobody(old self) and @others_stay_paced(old self, kind)
+  claim every now: MonotonicTime { @strands_nothing(old self, kind, now) }
 
   @lanes.at_to_edit(kind).pass_over()
 }
 
-// If any of the batch turns out to be barred or abandoned, it's left to be planned again without
-// those. Returns how many lookups were taken in vain.
+// Returns false if the batch has to be planned again.
 fn Relay.send_batch(
   edit self,
   kind: Name,
   id: ConnectionId,
   source: Source,
   now: MonotonicTime,
-) -> Size {
+) -> Bool {
   proved require @workers.get(id) is some(worker) and worker.kind == kind and worker.batch is none
   claim @has_touched_nobody(old self) and @others_stay_paced(old self, kind)
+  claim @strands_nothing(old self, kind, now)
 
   edit lane = @lanes.at_to_edit(kind)
   lookups = lane.take_batch(source, @workers.at(id).limit, @workers.at(id).costs, now)
-  wanted = lookups.filter(lookup => not is_abandoned(lookup, @book, @leaving))
   stuck = stuck_workers(@crews.at(kind), @workers, now)
-  allowed = without_barred(wanted, edit @bars, @book, stuck, @workers)
-  if allowed.size < lookups.size {
-    lane.put_back(source, allowed)
-    return lookups.size
+  if not vet_batch(lookups, source, edit lane, edit @bars, @book, @leaving, stuck, @workers) {
+    return false
   }
 
   @outboxes.post(id, @workers.at_to_edit(id).start(@book.items(lookups), now))
   @batch_deadlines.set(id, now + @worker_timeout)
-  0
+  true
+}
+
+// Returns true if all of the lookups may be sent. Otherwise it puts them back in line, apart from
+// those that are barred, and those that only callers who have left are waiting for.
+fn vet_batch(
+  lookups: [LookupId],
+  source: Source,
+  edit lane: Lane,
+  edit bars: Table<LookupId, Bar>,
+  book: Book,
+  leaving: Table<ConnectionId, ()>,
+  stuck: [ConnectionId],
+  workers: Table<ConnectionId, Worker>,
+) -> Bool {
+  claim lane.has_kept(old lane, []) and has_only_added_true_bars(bars, old bars, book, workers)
+  claim result or every lookup: LookupId {
+    if lookups.has(lookup) and lane.has(lookup) {
+      lane.is_pending(lookup) or bars.has(lookup) or is_left_by_all(lookup, book, leaving)
+    }
+  }
+
+  wanted = lookups.filter(lookup => not is_abandoned(lookup, book, leaving))
+  allowed = without_barred(wanted, edit bars, book, stuck, workers)
+  if allowed == lookups { return true }
+  lane.put_back(source, allowed)
+  false
 }
 
 fn is_abandoned(lookup: LookupId, book: Book, leaving: Table<ConnectionId, ()>) -> Bool {
+  claim if result { is_left_by_all(lookup, book, leaving) }
+
   not leaving.is_empty() and book.requests_for(lookup).all(request => leaving.has(request.caller))
 }
 
@@ -141,13 +171,16 @@ fn next_step(
       if pacing.can_save_late(backlog, workers.at(id).costs) { return :send(id, :late) }
 
       // That worker may have been chosen for what's waiting, and be too slow for these.
-      if find_rescuer(free, workers, backlog) is some(rescuer)
-          and pacing.late_batch_spares_waiting(backlog, workers.at(rescuer).costs) {
-        return :send(rescuer, :late)
+      rescuer = find_rescuer(free, workers, backlog)
+      if rescuer is some(other)
+          and pacing.late_batch_spares_waiting(backlog, workers.at(other).costs) {
+        return :send(other, :late)
       }
 
       // Some have already run out, and only their `timeout` is still to be sent.
-      if backlog.first_expiry < 0s { return :wait_for_timeouts }
+      if backlog.first_expiry < 0s {
+        return if rescuer is none { :wait_for_timeouts } else { :send(id, :waiting) }
+      }
 
       // The one that was chosen may be quicker than it seems, so it's tried. But once it's known to
       // be slow, it doesn't get any that a busy one could save.

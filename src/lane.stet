@@ -226,7 +226,12 @@ pub fn Lane.add_half(edit self, lookups: [LookupId]) {
   }
 
   half = Frozen.of(@still_wanted(lookups).filter(lookup => not @halved.has(lookup)))
-  for lookup in half.value {
+  for done, lookup in half.value {
+    invariant @has_kept(old self, [])
+    invariant every other: LookupId {
+      if (old self).halved.has(other) or half.value[..done].has(other) { @halved.has(other) }
+    }
+
     @dequeue(lookup)
     @entries.at_to_edit(lookup).half = half
     @halved.set(lookup, @retry_deadline(lookup))
@@ -280,8 +285,18 @@ pub fn Lane.take_batch(
 
 // Puts lookups that were taken from that source in line again.
 pub fn Lane.put_back(edit self, source: Source, lookups: [LookupId]) {
+  claim @has_kept(old self, [])
+  claim every lookup in lookups {
+    if @has(lookup) { @is_pending(lookup) }
+  }
+
   if source is :half { return @add_half(lookups) }
-  for lookup in lookups { @enqueue(lookup) }
+  for done, lookup in lookups {
+    invariant @has_kept(old self, []) and every other in lookups[..done] { @is_queued(other) }
+
+    @enqueue(lookup)
+    if not @is_queued(lookup) { panic("a lookup has a request") }
+  }
 }
 
 // Takes what's still wanted of the most urgent half. The half may have come from a worker with a

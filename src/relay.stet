@@ -54,8 +54,15 @@ pub type Relay {
     if @book.question_of(lookup) is some(question) {
       @is_pending(question.kind, lookup)
         or @bars.has(lookup)
-        or @is_left_by_all(lookup)
+        or is_left_by_all(lookup, @book, @leaving)
         or any id: ConnectionId { @owes(id, question.kind, lookup) }
+    }
+  }
+
+  // A lookup is only barred while two workers owe an answer to its question.
+  claim every lookup: LookupId {
+    if @bars.get(lookup) is some(bar) {
+      @book.question_of(lookup) is some(question) and bar.is_true_of(question, @workers)
     }
   }
 
@@ -103,9 +110,16 @@ pub type Relay {
   }
 
   // A request gets a reply just when it's closed, so it can't get two, or be dropped without one.
-  claim every pub method except [ask, remove_caller] {
+  claim every pub method except [ask, withdraw_some, remove_caller] {
     every request: RequestId {
       @replies_sent_or_owed(request) == (old self).replies_sent_or_owed(request)
+    }
+  }
+
+  // Nobody is taken to have left because of what someone else does.
+  claim every pub method except [withdraw_some] {
+    every id: ConnectionId {
+      if @leaving.has(id) { (old self).leaving.has(id) }
     }
   }
 
@@ -119,6 +133,7 @@ pub type Relay {
   claim every pub method except [
     ask,
     cancel,
+    withdraw_some,
     remove_caller,
     answer,
     reject,
@@ -197,7 +212,16 @@ pub fn Relay.add_caller(edit self) -> ConnectionId {
 // Withdraws a few requests of a caller that has left, and returns true if it may have more. No
 // worker is sent a lookup for the sake of those.
 pub fn Relay.withdraw_some(edit self, caller: ConnectionId) -> Bool {
-  for _ in 0..max_withdrawn { @forget(@deadlines.earliest_of(caller) else return false) }
+  claim @has_only_withdrawn(old self, caller)
+  claim every id: ConnectionId {
+    id == caller or @leaving.has(id) == (old self).leaving.has(id)
+  }
+
+  for _ in 0..max_withdrawn {
+    invariant @has_only_withdrawn(old self, caller) and @stays_paced(old self)
+
+    @forget(@deadlines.earliest_of(caller) else return false)
+  }
 
   @leaving.put(caller, ())
   true
@@ -251,6 +275,11 @@ pub fn Relay.ask(edit self, caller: ConnectionId, ask: Ask, has_memory: Bool, no
     }
   }
 
+  // A new request is never left to a batch that's already stuck.
+  claim if succeeds and @book.lookup_of(asked) is some(lookup) {
+    not @is_stranded(ask.question.kind, lookup, now)
+  }
+
   edit open_tags = @callers.at_to_edit(caller).open_tags
   if open_tags.has(ask.tag) { fail Violation.tag_in_use }
   if open_tags.size() >= max_open_requests or not has_memory {
@@ -266,8 +295,10 @@ pub fn Relay.ask(edit self, caller: ConnectionId, ask: Ask, has_memory: Bool, no
     actual: now + ask.time_allowed,
   }
 
-  @lanes.get_or_insert(ask.question.kind, Lane()).add_request(lookup, request, deadline)
-  @send_again_if_needed(ask.question.kind, lookup, now)
+  edit lane = @lanes.get_or_insert(ask.question.kind, Lane())
+  lane.add_request(lookup, request, deadline)
+  crew = @crews.get(ask.question.kind) else []
+  send_again_if_needed(lookup, edit lane, edit @bars, @book, crew, @workers, now)
   @dispatch(ask.question.kind, now, max_passed_over_by_ask)
 }
 
@@ -344,6 +375,7 @@ fn Relay.drop_worker(edit self, id: ConnectionId) {
     if @owes(id, worker.kind, lookup) { @needs_no_worker(worker.kind, lookup) }
   }
 
+  proved require @bars_rest_only_on(id, [])
   claim @has_touched_nobody(old self) and not @workers.has(id) and @stays_paced(old self)
 
   kind = copy @workers.at(id).kind
@@ -363,6 +395,7 @@ fn Relay.update_worker(edit self, id: ConnectionId, take worker: Worker) {
       if before.owes(lookup) { worker.owes(lookup) or @needs_no_worker(before.kind, lookup) }
     }
 
+  proved require @bars_rest_only_on(id, worker.unanswered())
   claim @has_touched_nobody(old self)
   claim if old worker.batch is none {
     @others_stay_paced(old self, old worker.kind)

@@ -43,6 +43,16 @@ spec fn Relay.has_touched_nobody(self, before: Relay) -> Bool {
   every request: RequestId { @is_untouched(before, request) }
 }
 
+// Nobody has had a reply, and only this caller's requests may have been closed.
+spec fn Relay.has_only_withdrawn(self, before: Relay, caller: ConnectionId) -> Bool {
+  every request: RequestId {
+    @is_untouched(before, request)
+      or (request.caller == caller
+        and not @book.is_open(request)
+        and @replies_to(request) == before.replies_to(request))
+  }
+}
+
 spec fn Relay.batch_at(self, worker: ConnectionId) -> Batch? {
   if @workers.get(worker) is some(found) { found.batch } else { none }
 }
@@ -78,9 +88,58 @@ spec fn Relay.needs_no_worker(self, kind: Name, lookup: LookupId) -> Bool {
   not @is_in_lane(kind, lookup) or @is_pending(kind, lookup)
 }
 
-spec fn Relay.is_left_by_all(self, lookup: LookupId) -> Bool {
+spec fn is_left_by_all(lookup: LookupId, book: Book, leaving: Table<ConnectionId, ()>) -> Bool {
+  opaque
   every request: RequestId {
-    if @book.lookup_of(request) == lookup { @leaving.has(request.caller) }
+    if book.lookup_of(request) == lookup { leaving.has(request.caller) }
+  }
+}
+
+// Only stuck batches have it, or none at all, though it isn't barred and somebody still wants it.
+spec fn Relay.is_stranded(self, kind: Name, lookup: LookupId, now: MonotonicTime) -> Bool {
+  not @is_pending(kind, lookup)
+    and not @bars.has(lookup)
+    and not is_left_by_all(lookup, @book, @leaving)
+    and every id: ConnectionId {
+      if @owes(id, kind, lookup) { @workers.at(id).is_stuck(now) }
+    }
+}
+
+spec fn Relay.strands_nothing(self, before: Relay, kind: Name, now: MonotonicTime) -> Bool {
+  every lookup: LookupId {
+    if @is_stranded(kind, lookup, now) { before.is_stranded(kind, lookup, now) }
+  }
+}
+
+// Two different workers each owe an answer to that question.
+spec fn Bar.is_true_of(self, question: Question, workers: Table<ConnectionId, Worker>) -> Bool {
+  @first.worker != @second.worker
+    and @first.is_for(question, workers)
+    and @second.is_for(question, workers)
+}
+
+spec fn Debt.is_for(self, question: Question, workers: Table<ConnectionId, Worker>) -> Bool {
+  workers.get(@worker) is some(worker) and worker.owes(@item) and worker.was_sent(@item, question)
+}
+
+spec fn has_only_added_true_bars(
+  bars: Table<LookupId, Bar>,
+  before: Table<LookupId, Bar>,
+  book: Book,
+  workers: Table<ConnectionId, Worker>,
+) -> Bool {
+  every lookup: LookupId {
+    bars.get(lookup) == before.get(lookup)
+      or (bars.get(lookup) is some(bar)
+        and book.question_of(lookup) is some(question)
+        and bar.is_true_of(question, workers))
+  }
+}
+
+// No bar rests on an item of this worker's, other than those.
+spec fn Relay.bars_rest_only_on(self, id: ConnectionId, items: [LookupId]) -> Bool {
+  every lookup: LookupId {
+    if @bars.get(lookup) is some(bar) { not bar.rests_on_another(id, items) }
   }
 }
 

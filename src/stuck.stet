@@ -10,15 +10,26 @@ data Bar { first: Debt, second: Debt }
 
 // Call this when a request joins a lookup. It's put in line again if only stuck batches have it, or
 // if it was dropped because only callers who had left wanted it.
-fn Relay.send_again_if_needed(edit self, kind: Name, lookup: LookupId, now: MonotonicTime) {
-  if @lanes.at(kind).is_in_line(lookup) or @bars.has(lookup) { return }
-  crew = @crews.get(kind) else []
-  stuck = stuck_workers(crew, @workers, now)
-  if crew.any(id => not stuck.has(id) and @workers.at(id).owes(lookup)) { return }
-  match find_bar(lookup, @book, stuck, @workers) {
-    some(bar) => @bars.put(lookup, bar)
-    none => @lanes.at_to_edit(kind).put_back(:waiting, [lookup])
+fn send_again_if_needed(
+  lookup: LookupId,
+  edit lane: Lane,
+  edit bars: Table<LookupId, Bar>,
+  book: Book,
+  crew: [ConnectionId],
+  workers: Table<ConnectionId, Worker>,
+  now: MonotonicTime,
+) {
+  claim lane.has_kept(old lane, []) and has_only_added_true_bars(bars, old bars, book, workers)
+  claim if lane.has(lookup) {
+    lane.is_pending(lookup) or bars.has(lookup) or any id in crew {
+      workers.get(id) is some(worker) and worker.owes(lookup) and not worker.is_stuck(now)
+    }
   }
+
+  if lane.is_in_line(lookup) or bars.has(lookup) { return }
+  if crew.any(id => workers.at(id).owes(lookup) and not workers.at(id).is_stuck(now)) { return }
+  stuck = stuck_workers(crew, workers, now)
+  lane.put_back(:waiting, without_barred([lookup], edit bars, book, stuck, workers))
 }
 
 fn stuck_workers(
@@ -37,9 +48,15 @@ fn without_barred(
   stuck: [ConnectionId],
   workers: Table<ConnectionId, Worker>,
 ) -> List<LookupId> {
+  claim has_only_added_true_bars(bars, old bars, book, workers)
+  claim every lookup in lookups { bars.has(lookup) or result.has(lookup) }
+
   if stuck.size < 2 { return lookups }
   var others = List<LookupId>()
-  for lookup in lookups {
+  for done, lookup in lookups {
+    invariant has_only_added_true_bars(bars, old bars, book, workers)
+    invariant every other in lookups[..done] { bars.has(other) or others.has(other) }
+
     match find_bar(lookup, book, stuck, workers) {
       some(bar) => bars.put(lookup, bar)
       none => others.push(lookup)
@@ -57,6 +74,10 @@ fn find_bar(
   stuck: [ConnectionId],
   workers: Table<ConnectionId, Worker>,
 ) -> Bar? {
+  claim if result is some(bar) {
+    book.question_of(lookup) is some(question) and bar.is_true_of(question, workers)
+  }
+
   question = book.item(lookup).question
   first = try find_debt(question.value, book.first_to_overlap(lookup), stuck, workers)
   others = stuck.filter(id => id != first.worker)
@@ -69,6 +90,8 @@ fn find_debt(
   ids: [ConnectionId],
   workers: Table<ConnectionId, Worker>,
 ) -> Debt? {
+  claim if result is some(debt) { ids.has(debt.worker) and debt.is_for(question, workers) }
+
   for id in ids {
     if workers.at(id).find_owed(question, oldest) is some(item) { return Debt { worker: id, item } }
   }
@@ -79,12 +102,63 @@ fn find_debt(
 // Lifts the bars that rest on an item which this worker no longer owes, and returns whether there
 // were any. Those lookups are suspects, so they go in a half and not among new requests.
 fn Relay.lift_bars(edit self, id: ConnectionId, still_owed: [LookupId]) -> ignorable Bool {
-  lifted = @bars.keys_where((_, bar) => {
-    [bar.first, bar.second].any(debt => debt.worker == id and not still_owed.has(debt.item))
-  })
+  claim @bars_rest_only_on(id, still_owed)
+  claim @has_touched_nobody(old self) and identical(@workers, old @workers)
+  claim if result {
+    @others_stay_paced(old self, @workers.at(id).kind)
+  } else {
+    @stays_paced(old self)
+  }
 
+  claim every kind: Name {
+    every lookup: LookupId {
+      if (old self).needs_no_worker(kind, lookup) { @needs_no_worker(kind, lookup) }
+    }
+  }
+
+  lifted = remove_bars(edit @bars, id, still_owed)
   if lifted.is_empty() { return false }
-  @retry_apart(@workers.at(id).kind, lifted.sorted(), [])
-  for lookup in lifted { @bars.remove(lookup) }
+  @lanes.at_to_edit(@workers.at(id).kind).add_half(lifted)
   true
+}
+
+fn remove_bars(
+  edit bars: Table<LookupId, Bar>,
+  id: ConnectionId,
+  still_owed: [LookupId],
+) -> List<LookupId> {
+  claim every lookup: LookupId {
+    result.has(lookup)
+        == ((old bars).get(lookup) is some(bar) and bar.rests_on_another(id, still_owed))
+      and bars.get(lookup) == if result.has(lookup) { none } else { (old bars).get(lookup) }
+  }
+
+  lookups = bars.keys()
+  prove every lookup: LookupId {
+    if bars.has(lookup) { lookups.has(lookup) }
+  }
+
+  var removed = List<LookupId>()
+  for done, lookup in lookups {
+    invariant every other: LookupId {
+      removed.has(other)
+          == (lookups[..done].has(other)
+            and (old bars).get(other) is some(bar)
+            and bar.rests_on_another(id, still_owed))
+        and bars.get(other) == if removed.has(other) { none } else { (old bars).get(other) }
+    }
+
+    if bars.get(lookup) is some(bar) and bar.rests_on_another(id, still_owed) {
+      bars.remove(lookup)
+      removed.push(lookup)
+    }
+  }
+
+  removed
+}
+
+// Whether it rests on an item of this worker's that isn't one of those.
+fn Bar.rests_on_another(self, id: ConnectionId, items: [LookupId]) -> Bool {
+  (@first.worker == id and not items.has(@first.item))
+    or (@second.worker == id and not items.has(@second.item))
 }

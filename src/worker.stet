@@ -29,6 +29,10 @@ pub type Worker {
     every item in batch.unanswered { batch.items.has(item) }
   }
 
+  claim if @batch is some(batch) {
+    every item in batch.sent.value { item.question.kind == @kind }
+  }
+
 pub fn Worker.new(name: Str, kind: Name, limit: Limit) -> Worker { Worker { name, kind, limit } }
 
 pub fn Worker.owes(self, item: LookupId) -> Bool {
@@ -39,8 +43,15 @@ pub fn Worker.unanswered(self) -> [LookupId] {
   if @batch is some(batch) { batch.unanswered } else { [] }
 }
 
+pub spec fn Worker.was_sent(self, id: LookupId, question: Question) -> Bool {
+  @batch is some(batch)
+    and any item in batch.sent.value { item.id == id and item.question.value == question }
+}
+
 // Finds an unanswered item with that question, among those from `oldest` on.
 pub fn Worker.find_owed(self, question: Question, oldest: LookupId) -> LookupId? {
+  claim if result is some(item) { @owes(item) and @was_sent(item, question) }
+
   batch = try @batch
   batch.sent.first_where(
     item => item.id >= oldest and item.question.value == question and @owes(item.id)
@@ -58,8 +69,10 @@ pub fn Worker.is_stuck(self, now: MonotonicTime) -> Bool {
 // rest of a batch count as having been sent alone.
 pub spec fn Worker.follows(self, before: Worker) -> Bool {
   @kind == before.kind and @limit == before.limit and match @batch {
-    some(batch) =>
-      before.batch is some(sent) and batch.items == sent.items and batch.number == sent.number
+    some(batch) => before.batch is some(sent)
+      and batch.items == sent.items
+      and batch.number == sent.number
+      and identical(batch.sent, sent.sent)
     none => true
   }
 }
@@ -67,10 +80,12 @@ pub spec fn Worker.follows(self, before: Worker) -> Bool {
 // Returns the message that gives the worker its batch.
 pub fn Worker.start(edit self, take items: List<Item>, now: MonotonicTime) -> Message {
   require @batch is none and not items.is_empty()
-  proved require items.size <= @limit
+  proved require items.size <= @limit and every item in items { item.question.kind == @kind }
   claim result is :batch(_, sent) and sent.size <= @limit
 
   claim result is :batch(_, sent) and sent == old items and @kind == old @kind
+
+  claim not @is_stuck(now)
 
   // What's remembered as the batch is what was sent.
   claim result is :batch(number, sent)
