@@ -326,6 +326,27 @@ test "a worker that hangs is dropped, and what it hadn't answered goes to anothe
   })
 }
 
+test "a question goes to a second worker once a new worker has had it for a second" {
+  with_relay(() => {
+    ask_all("ann", "a")
+    expect join("stuck", 2) == "batch 1 1\nitem 1 a\n"
+    expect join("spare", 2) == ""
+    wait(500ms)
+    ask_all("bob", "a")
+    expect receive("spare") == ""
+    wait(200ms)
+    ask_all("cy", "a")
+    expect receive("spare") == "batch 1 1\nitem 1 a\n"
+
+    // Either may answer first, and the other's answer is no error.
+    for worker in each(["stuck", "spare"], ["spare", "stuck"]) {
+      expect send(worker, "answer 1 A\n") == ""
+    }
+
+    for caller in ["ann", "bob", "cy"] { expect receive(caller) == "ok a A\n" }
+  })
+}
+
 test "stats show what the relay has learned about each worker" {
   with_relay(() => {
     expect send("ann", "stats users\n") == "stats 0\n"
