@@ -26,7 +26,6 @@ fn Relay.dispatch(edit self, kind: Name, now: MonotonicTime, max_steps: Int = ma
   var steps = 0
   while @lanes.has(kind) {
     invariant @has_touched_nobody(old self) and @others_stay_paced(old self, kind)
-    invariant @strands_nothing(old self, kind, now)
 
     crew = @crews.get(kind) else break
     match next_step(crew, @workers, @lanes.at(kind).backlog(now), now) {

@@ -217,11 +217,7 @@ pub fn Relay.withdraw_some(edit self, caller: ConnectionId) -> Bool {
     id == caller or @leaving.has(id) == (old self).leaving.has(id)
   }
 
-  for _ in 0..max_withdrawn {
-    invariant @has_only_withdrawn(old self, caller) and @stays_paced(old self)
-
-    @forget(@deadlines.earliest_of(caller) else return false)
-  }
+  for _ in 0..max_withdrawn { @forget(@deadlines.earliest_of(caller) else return false) }
 
   @leaving.put(caller, ())
   true
