@@ -16,7 +16,7 @@
 9. A request that I ask after a batch is stuck doesn't time out waiting for it while another worker
    is free, unless two stuck batches have my question.
 10. While two stuck batches have a question, and requests for it keep overlapping, it isn't sent to
-    a third worker.
+    a third worker. That's an exception to rules 6 and 7.
 11. However many requests of another kind run out of time together, mine are still served meanwhile.
 
 ## Other rules

@@ -49,7 +49,7 @@ You can have 10,000 requests open on a connection. Each gets one of these replie
 | `canceled TAG` | You canceled it |
 | `busy TAG` | You have too many open, or the relay is short of memory |
 
-A `timeout` is never early, but it's late if very many requests run out together. The relay sends them 100 at a time, and serves everyone else in between. Allow about 3 seconds for each 100,000 that are due, on one core of an ordinary server: the last of 100,000 came under 1 s late, of 300,000 up to 8 s, and of a million about 28 s. Connections take turns, so one that has only a few due gets them within milliseconds.
+A `timeout` is never early, but it's late if very many requests run out together. The relay sends them 100 at a time, and serves everyone else in between. Allow about 3 seconds for each 100,000 that are due, on one core of an ordinary server: the last of 100,000 came under 1 s late, of 300,000 up to 8 s, and of a million about 28 s. Connections take turns, so one that has only a few due gets them within milliseconds. Give a bulk job its own connections, since each one's timeouts go in order, whatever their kinds. Others still wait while the relay's tables grow or are tidied, which took up to 0.1 s with 300,000 open and 0.15 s with a million.
 
 A bulk job that leaves is cleared away in the same manner. But an answer goes at once to all who share it, and 10,000 of those hold everyone else up for about 0.1 s. So a bulk job of identical requests can still delay others, by up to 0.7 s for 100,000.
 
@@ -78,7 +78,7 @@ It fits a line, a fixed cost plus a cost for each item, to a worker's last 32 ba
 **A stuck batch** is one that has taken twice as long as expected, and 50 ms more. That's by its worker's learned costs, with the allowance for any delay that's planned for. If the worker hasn't been timed, it's one second. A request that's asked after that doesn't wait for that batch: its question goes in line again, as a new one would, and identical requests still share it. The worker keeps its connection until `--worker-timeout`, and its answers still count. The limits are:
 - Requests that were asked before the batch was stuck stay with it, and may time out, unless someone asks the same again.
 - A worker that's only slow looks the same, so its questions may be answered twice. One that has been slow twice in 32 batches is expected to be slow, and takes longer to count as stuck.
-- The question may be what hangs workers. So while two stuck batches have it, and requests for it keep overlapping, no third worker is sent it, and those requests may time out. That includes a good question that was in both batches by chance.
+- The question may be what hangs workers. So while two stuck batches have it, and requests for it keep overlapping, it's *barred*: no third worker is sent it, and those requests may time out. That includes a good question that was in both batches by chance.
 - Once no request for a question is open, the next one is sent as any new one is. So a question that hangs workers can take two of them at a time, and one more after each such gap.
 
 ## What's proved, and what's tested
@@ -91,10 +91,10 @@ The rules are numbered as in NOTES.md. The proofs are about the relay's state, f
 | 3. Others can't cancel mine | A cancel, or a caller's leaving, leaves every other request open, with the same lookup and deadline. A lookup that's wanted by a caller who hasn't left is always queued, in a half, owed by a worker of its kind, or barred as in rule 9. Every batch has a time set at which its worker is given up on | That the timer fires then, and that a closed connection cancels its requests |
 | 4. The limit | No batch that's put together for a worker has more items than the limit that it joined with, which nothing changes afterwards | Reading that limit from its greeting |
 | 5. One reply | Each request is either refused at once with `busy`, for its caller's quota or a report of low memory, or opened with its deadline. Unless its caller leaves, it's closed just when one reply is posted for it. `timeout` is never early | That `timeout` is only late in a backlog, and then not for other connections, and that `failed` comes just when a third worker is lost on that item alone |
-| 6. Not held too long | While a lookup is unsent and a worker of its kind is free, a timer is set, unless the lookup is barred. It may be due at once, to carry on with a backlog. When the relay chooses to wait longer, whether for a fuller batch or for a busy worker, some worker can take all that's waiting afterwards and be in time, by the learned costs. If there are only passed-over requests, it only waits for a busy worker that has time for one of them. It doesn't choose to wait while there's a half, or a passed-over request that a free worker has time for. It only chooses to pass a deadline over if every free worker would miss it in a batch of all that's waiting, up to its limit | The summary that it decides from, which gives the sizes and the earliest deadlines, and that the timer fires |
+| 6. Not held too long | While a lookup is unsent and a worker of its kind is free, a timer is set, unless the lookup is barred or its callers have left. It may be due at once, to carry on with a backlog. When the relay chooses to wait longer, whether for a fuller batch or for a busy worker, some worker can take all that's waiting afterwards and be in time, by the learned costs. If there are only passed-over requests, it only waits for a busy worker that has time for one of them. It doesn't choose to wait while there's a half, or a passed-over request that a free worker has time for. It only chooses to pass a deadline over if every free worker would miss it in a batch of all that's waiting, up to its limit | The summary that it decides from, which gives the sizes and the earliest deadlines, and that the timer fires |
 | 7. Not left behind | Filling a batch from a queue only stops when the batch is full, or the next in line would be late or would use up another's time or margin | That both queues are tried, and that nobody further back in them could have gone |
 | 8. Not made late | A deadline that a batch would have met when its item joined is still met once the batch is filled | Listing the deadlines of all the requests that share an item |
-| 9. Not left to a stuck batch | Once a request has been taken up, its lookup is in line, or with a worker whose batch isn't stuck, or barred. A lookup is only barred while two different workers owe an answer to its question | When a batch counts as stuck, that those two are, and that the lookup is then served as a new one would be |
+| 9. Not left to a stuck batch | When a request is taken up from a caller who hasn't left, its lookup is then in line, or with a worker whose batch isn't stuck, or barred. A lookup is only barred while two different workers owe an answer to its question | When a batch counts as stuck, that those two are, and that the lookup is then served as a new one would be |
 | 10. No third worker | | All of it |
 | 11. Served meanwhile | | All of it, by counting what each event does, and by timing the built relay beside 100,000 requests |
 
