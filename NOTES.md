@@ -1,5 +1,11 @@
 # Notes
 
+## Open question
+- Is "being hurried never gets a request passed over or timed out" only about its place in line?
+  That's how it's built. A batch that leaves early still occupies a worker, so an urgent request
+  that comes just after it may time out. And the questions of a stuck batch that go in line again
+  make the next batch larger, as new ones would, so a tight deadline may be passed over.
+
 ## Rules that must always hold
 1. I only receive the answer to my own request.
 2. My good request is never reported as invalid because of someone else's bad one.
@@ -18,10 +24,21 @@
 10. While two stuck batches have a question, and requests for it keep overlapping, it isn't sent to
     a third worker. That's an exception to rules 6 and 7.
 11. However many requests of another kind run out of time together, mine are still served meanwhile.
+    The same goes for however many become hurried together.
+12. Once my request is hurried, it's never kept waiting for a fuller batch. It's hurried when its
+    hold limit has run out, or I've named it in `hurry`.
+13. My hurried request doesn't time out waiting for a stuck batch while a free worker has time for
+    it, unless two stuck batches have my question.
+14. Nobody else's `hold` or `hurry` changes my deadline or my place in line.
 
 ## Other rules
 - A hold leaves time to find one bad item, so that its neighbors don't time out. That makes batches
   smaller when deadlines are tight.
+- Halves and passed-over requests that would go ahead of a held batch also go ahead of a hurried one.
+- A request stops ending anyone's hold as soon as its caller has left or its deadline has passed,
+  even if the relay has yet to clear it away.
+- If a hurried request puts its question in line again and is then canceled, the question stays in
+  line for those who share it, and is held as they allow.
 - A request may share a lookup that a worker has already begun, so its answer may have been read
   just before it was asked. That suits lookups, and not writes. No answer is cached.
 - When a question is sent again because its batch is stuck, those who were already waiting go along.
