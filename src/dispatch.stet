@@ -164,7 +164,7 @@ fn next_step(
     else return :rest
 
   match pacing.next_move(backlog, workers.at(id).limit, workers.at(id).costs) {
-    :send_waiting => :send(id, :waiting)
+    :send_waiting | :send_hurried => :send(id, :waiting)
     :send_half => :send(id, :half)
     :send_late => {
       if pacing.can_save_late(backlog, workers.at(id).costs) { return :send(id, :late) }

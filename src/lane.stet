@@ -2,6 +2,7 @@
 import shared_state { Table, Visitor }
 import ./book { RequestId }
 import ./costs { Costs }
+import ./hold_ends { HoldEnds }
 import ./pacing { Backlog, Group }
 import ./protocol { LookupId }
 import ./schedule { Schedule }
@@ -47,6 +48,8 @@ pub type Lane {
   late: Schedule<LookupId, LatestFirst> = Schedule(),  // as those have the best chance
   expiring: Schedule<LookupId> = Schedule(),           // the same lookups, the other way round
   halved: Schedule<LookupId> = Schedule(),             // by `retry_deadline`
+  hold_ends: HoldEnds = HoldEnds(),
+  limited: Schedule<LookupId> = Schedule(),  // those in `waiting` that have a hold end, by that
   lookups: ProofOnly<SpecSet<LookupId>> = proof_only(SpecSet<LookupId>()),
 }
   // As in a Schedule, this ties the table's size to its keys.
@@ -115,6 +118,8 @@ pub fn Lane.visit_tables(edit self, edit visitor: Visitor) {
   @late.visit_tables(edit visitor)
   @expiring.visit_tables(edit visitor)
   @halved.visit_tables(edit visitor)
+  @hold_ends.visit_tables(edit visitor)
+  @limited.visit_tables(edit visitor)
 }
 
 fn visit_entries(edit entries: Table<LookupId, Entry>, edit visitor: Visitor) {
@@ -169,6 +174,12 @@ pub fn Lane.add_request(edit self, lookup: LookupId, request: RequestId, deadlin
   if @halved.has(lookup) { @halved.set(lookup, @retry_deadline(lookup)) }
 }
 
+// Sets the time from which a request is hurried.
+pub fn Lane.set_hold_end(edit self, lookup: LookupId, request: RequestId, time: MonotonicTime) {
+  @hold_ends.set(lookup, request, time)
+  @update_limited(lookup)
+}
+
 // Drops a request's deadline from a lookup that's still wanted.
 pub fn Lane.remove_request(edit self, lookup: LookupId, request: RequestId) {
   claim @has(lookup) and @has_kept_all_but(old self, lookup)
@@ -181,6 +192,7 @@ pub fn Lane.remove_request(edit self, lookup: LookupId, request: RequestId) {
   edit entry = @entries.at_to_edit(lookup)
   entry.deadlines.remove(request)
   entry.passed_over.remove(request)
+  @hold_ends.remove(lookup, request)
   if @is_queued(lookup) { @enqueue(lookup) }
   if @halved.has(lookup) { @halved.set(lookup, @retry_deadline(lookup)) }
 }
@@ -190,6 +202,7 @@ pub fn Lane.remove_lookup(edit self, lookup: LookupId) {
 
   @dequeue(lookup)
   @halved.remove(lookup)
+  @hold_ends.remove_lookup(lookup)
   @entries.remove(lookup)
   @lookups = proof_only(@lookups.without(lookup))
 }
@@ -256,6 +269,7 @@ pub fn Lane.backlog(self, now: MonotonicTime) -> Backlog {
     late_count: @late.size(),
     late_time_left: @late.first_time().map(latest => latest.deadline.actual - now) else 0s,
     first_expiry: @expiring.first_time().map(time => time - now) else 0s,
+    hold_left: @limited.first_time().map(time => time - now) else forever,
   }
 }
 
@@ -528,6 +542,16 @@ fn Lane.enqueue(edit self, lookup: LookupId) {
     @late.remove(lookup)
     @expiring.remove(lookup)
   }
+
+  @update_limited(lookup)
+}
+
+fn Lane.update_limited(edit self, lookup: LookupId) {
+  if @hold_ends.first_time(lookup) is some(time) and @waiting.has(lookup) {
+    @limited.set(lookup, time)
+  } else {
+    @limited.remove(lookup)
+  }
 }
 
 fn Lane.dequeue(edit self, lookup: LookupId) {
@@ -539,6 +563,7 @@ fn Lane.dequeue(edit self, lookup: LookupId) {
   @waiting.remove(lookup)
   @late.remove(lookup)
   @expiring.remove(lookup)
+  @limited.remove(lookup)
 }
 
 fn Lane.earliest_deadline(self, lookup: LookupId) -> MonotonicTime? {

@@ -377,6 +377,28 @@ test "a free worker waits for more, until the earliest deadline is in danger" {
   })
 }
 
+test "a hold limit applies to what's asked after it, on its own connection" {
+  with_relay(() => {
+    join_and_train("worker", 4, 200ms)
+    expect send("bob", "hold 0\n") == ""
+    ask_all("ann", "a")
+    expect send("ann", "hold 1000\nask b users 60000 b\nhold 0\n") == ""
+    wait(700ms)
+    expect receive("worker") == ""
+    wait(50ms)
+    expect receive("worker") == "batch 3 2\nitem 6 a\nitem 7 b\n"
+  })
+}
+
+test "a bad hold limit, or any from a worker, is a bad line" {
+  with_relay(() => {
+    line = each("hold -1", "hold 3600001", "hold")
+    expect_refusal("ann", "{line}\n", "that line isn't a command")
+    expect join("worker", 1) == ""
+    expect_refusal("worker", "hold 20\n", "that line isn't a command")
+  })
+}
+
 test "a batch leaves as soon as it's full, and identical requests don't fill it" {
   with_relay(() => {
     join_and_train("worker", 2, 200ms)

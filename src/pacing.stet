@@ -18,13 +18,21 @@ pub data Backlog {
   late_count: Size = 0,           // lookups that were passed over
   late_time_left: Duration = 0s,  // until the latest of their deadlines
   first_expiry: Duration = 0s,    // until it's too late for one of those lookups
+  hold_left: Duration = forever,  // until a request for a waiting lookup is hurried
 }
 
 pub spec fn Backlog.is_empty(self) -> Bool {
   @waiting is none and @half is none and @late_count == 0
 }
 
-pub type Move = send_waiting | send_half | send_late | pass_over | hold(Duration) | rest
+pub type Move =
+  | send_waiting
+  | send_hurried  // what's waiting, which would otherwise be held
+  | send_half
+  | send_late
+  | pass_over
+  | hold(Duration)
+  | rest
 
 pub fn next_move(backlog: Backlog, limit: Limit, costs: Costs) -> Move {
   claim (result is :rest) == backlog.is_empty()
@@ -45,7 +53,7 @@ pub fn next_move(backlog: Backlog, limit: Limit, costs: Costs) -> Move {
       and costs.expected_time(min(waiting.size, limit)) > waiting.time_left)
 
   // A batch of waiting lookups is expected to meet all of their deadlines.
-  claim if result is :send_waiting {
+  claim if result is :send_waiting | :send_hurried {
     backlog.waiting is some(waiting)
       and costs.expected_time(min(waiting.size, limit)) <= waiting.time_left
   }
@@ -75,7 +83,7 @@ pub fn next_move(backlog: Backlog, limit: Limit, costs: Costs) -> Move {
     fits_first = can_wait and costs.cautious_time(min(backlog.late_count, limit)) <= spare_time
     if fits_first { :send_late } else { :send_waiting }
   } else if delay > 0s {
-    :hold(delay)
+    if backlog.hold_left > 0s { :hold(min(delay, backlog.hold_left)) } else { :send_hurried }
   } else {
     :send_waiting
   }

@@ -21,6 +21,13 @@ test "a batch isn't held if it's full, or if its worker hasn't been timed" {
   expect next_move(waiting(1, 1h), 50, Costs()) == :send_waiting
 }
 
+test "a hold ends when a request is hurried, unless a deadline ends it first" {
+  costs = learned(10ms, 1ms)
+  expect next_move(Backlog { ..waiting(3, 1s), hold_left: 921ms }, 50, costs) == :hold(920ms)
+  expect next_move(Backlog { ..waiting(3, 1s), hold_left: 1ms }, 50, costs) == :hold(1ms)
+  expect next_move(Backlog { ..waiting(3, 1s), hold_left: 0s }, 50, costs) == :send_hurried
+}
+
 test "a half goes first, unless that would endanger an earlier deadline" {
   costs = learned(10ms, 10ms)
   half = Group { size: 25, time_left: 10s }

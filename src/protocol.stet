@@ -4,6 +4,7 @@ pub const max_line_size = 4_096
 pub const max_batch_size = 1_000
 pub const max_open_requests = 10_000  // for each connection
 const max_deadline_ms = 3_600_000
+pub const max_hold = 1h  // No deadline is later, so this is as good as no limit.
 
 // A request's tag, or a kind of lookup.
 pub type Name = Text where 1 <= it.size <= 64 and it.bytes.all(byte => byte is '!'..='~')
@@ -14,8 +15,11 @@ pub data Question { kind: Name, payload: Text }
 // The number by which a worker knows a question.
 pub type LookupId = distinct Int
 
+// How long a request may be held for a fuller batch.
+pub type HoldLimit = Duration where 0s <= it <= max_hold
+
 pub data Ask { tag: Name, question: Question, time_allowed: Duration }
-pub type CallerLine = ask(Ask) | cancel(tag: Name) | stats(kind: Name)
+pub type CallerLine = ask(Ask) | cancel(tag: Name) | hold(HoldLimit) | stats(kind: Name)
 
 // The most items that a worker takes in one batch.
 pub type Limit = Int where 1 <= it <= max_batch_size
@@ -61,6 +65,7 @@ pub fn parse_caller_line(line: [u8]) -> CallerLine? {
   match command {
     "ask" => parse_ask(arguments)
     "cancel" => :cancel(try Name.of(arguments))
+    "hold" => :hold(try HoldLimit.of(Duration.from_ms(try parse_number(arguments))))
     "stats" => :stats(try Name.of(arguments))
     else => none
   }

@@ -48,3 +48,10 @@ test "an answer is the rest of the line, and comes back to the caller unchanged"
   expect parse_worker_line("{each("answer", "reject")} {each("", "x", "-1", "9".repeat(19))} a")
     is none
 }
+
+test "a hold limit is from nothing to an hour" {
+  ms = each(0, 20, 3_600_000)
+  expect parse_caller_line("hold {ms}") == :hold(ms * 1ms)
+  rest = each("", " ", " -1", " +1", " 1s", " 1 2", " 3600001", " 9223372036854775807")
+  expect parse_caller_line("hold{rest}") is none
+}

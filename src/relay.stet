@@ -253,7 +253,14 @@ pub fn Relay.remove_caller(edit self, caller: ConnectionId) {
 
 pub fn Relay.open_request_count(self) -> Size { @deadlines.size }
 
-pub fn Relay.ask(edit self, caller: ConnectionId, ask: Ask, has_memory: Bool, now: MonotonicTime) {
+pub fn Relay.ask(
+  edit self,
+  caller: ConnectionId,
+  ask: Ask,
+  has_memory: Bool,
+  now: MonotonicTime,
+  hold_limit: Duration = protocol.max_hold,
+) {
   spec asked = RequestId { caller, tag: ask.tag }
   claim fails == old @book.is_open(asked)
   claim every request: RequestId {
@@ -293,6 +300,7 @@ pub fn Relay.ask(edit self, caller: ConnectionId, ask: Ask, has_memory: Bool, no
 
   edit lane = @lanes.get_or_insert(ask.question.kind, Lane())
   lane.add_request(lookup, request, deadline)
+  if hold_limit < ask.time_allowed { lane.set_hold_end(lookup, request, now + hold_limit) }
   crew = @crews.get(ask.question.kind) else []
   send_again_if_needed(lookup, edit lane, edit @bars, @book, crew, @workers, now)
   @dispatch(ask.question.kind, now, max_passed_over_by_ask)

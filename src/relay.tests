@@ -9,6 +9,7 @@ data OpenRequest {
   question: Question,
   deadline: MonotonicTime,
   margin: Duration,  // the 5% of its time that's kept spare
+  hurried_at: MonotonicTime,
 }
 
 // It rejects any batch with a payload that starts with "bad", and crashes and restarts when it
@@ -70,6 +71,7 @@ fn World.ask(
   question: Question,
   time_allowed: Duration,
   has_memory: Bool = true,
+  hold: Duration = 1h,
 ) {
   is_over_quota =
     @open.size >= 10_000 and @open.count((other, _) => other.caller == request.caller) >= 10_000
@@ -89,9 +91,11 @@ fn World.ask(
     question,
     deadline: @now + time_allowed,
     margin: time_allowed / 20,
+    hurried_at: @now + hold,
   }
 
-  @relay.ask(request.caller, Ask { tag: request.tag, question, time_allowed }, has_memory, @now)
+  ask = Ask { tag: request.tag, question, time_allowed }
+  @relay.ask(request.caller, ask, has_memory, @now, hold)
   @deliver()
 }
 
@@ -607,8 +611,9 @@ test "a request fails with the third worker that's lost on it alone, by a crash 
 }
 
 // Makes a request whose tag is also its payload.
-fn World.ask_for(edit self, tag: Name, deadline: Duration) {
-  @ask(RequestId { caller: @callers[0], tag }, Question { kind: "users", payload: tag }, deadline)
+fn World.ask_for(edit self, tag: Name, deadline: Duration, hold: Duration = 1h) {
+  question = Question { kind: "users", payload: tag }
+  @ask(RequestId { caller: @callers[0], tag }, question, deadline, hold: hold)
 }
 
 // Sends a request at each interval, and halfway through also the whole burst at once.
@@ -1329,4 +1334,107 @@ fn BulkJob.answer_all(edit self, worker: ConnectionId, wanted: Set<Text>) {
       @relay.answer(worker, item.id, "yes", @now)
     }
   }
+}
+
+// Returns a world whose workers are free, and have each been timed on a few batches of one item and
+// of 30. It has forgotten those.
+fn world_for_hurrying(crew_size: Size = 1, worker: FakeWorker = bulk_worker) -> World {
+  var world = new_world(10)
+  for _ in 0..crew_size { world.add_worker(worker) }
+  for size in [1, 30, 1, 30] {
+    for _ in 0..crew_size {
+      for tag in burst_of(min(size, worker.limit)) { world.ask_for(tag, 1m) }
+      world.pass(1m)
+    }
+  }
+
+  expect world.workers.all((_, fake) => fake.timed_count > 0)
+  world.batches.clear()
+  world.endings.clear()
+  world
+}
+
+// Has callers each ask one question after another, and returns how many replies each one got.
+fn World.ask_in_turn(
+  edit self,
+  caller_count: Size,
+  hold: Duration,
+  until: fn(World) -> Bool,
+) -> List<Int> {
+  var counts = List.filled(caller_count, -1)
+  loop {
+    for i in 0..caller_count {
+      request = RequestId { caller: @callers[i], tag: "t" }
+      if @open.has(request) { continue }
+      counts[i] += 1
+      @ask(request, Question { kind: "users", payload: "{i}/{counts[i]}" }, 2s, hold: hold)
+    }
+
+    if until(self) { return counts }
+    @pass(1ms)
+  }
+}
+
+test "with a hold limit of 20 ms, a hundred questions in turn take three seconds" {
+  var world = world_for_hurrying()
+  start = world.now
+  expect world.ask_in_turn(1, 20ms, later => later.count("ok") == 100) == [100]
+  expect world.now - start == 3_100ms
+}
+
+test "without a hold limit, each question in turn takes over a second" {
+  var world = world_for_hurrying()
+  start = world.now
+  expect world.ask_in_turn(1, 1h, later => later.count("ok") == 1) == [1]
+  expect world.now - start > 1s
+}
+
+test "callers with a hold limit still share batches" {
+  var world = world_for_hurrying()
+  end = world.now + 5s
+  counts = world.ask_in_turn(10, 20ms, later => later.now >= end)
+  expect world.timeouts == [] and counts.all(count => count >= 100)
+  expect world.batches.sum(batch => batch.size) >= 5 * world.batches.size
+}
+
+test "the first of identical requests to be hurried counts, unless it's withdrawn first" {
+  var world = world_for_hurrying()
+  start = world.now
+  world.ask_for("shared", 2s)
+  second = RequestId { caller: world.callers[1], tag: "t" }
+  world.ask(second, Question { kind: "users", payload: "shared" }, 2s, hold: 300ms)
+  world.pass(100ms)
+  ending = each("stays", "cancels", "leaves")
+  if ending == "cancels" { world.cancel(second) }
+  if ending == "leaves" { world.drop_caller(second.caller) }
+  world.pass(2s)
+  [batch] = world.batches else panic("there should be one batch")
+  expect batch.size == 1 and world.count("ok") == if ending == "stays" { 2 } else { 1 }
+  expect if ending == "stays" { batch.sent_at == start + 300ms } else { batch.sent_at > start + 1s }
+}
+
+test "a hurried request whose question is with a worker doesn't end anyone else's hold" {
+  var world = world_for_hurrying(2)
+  start = world.now
+  world.ask_for("sent", 2s, hold: 0s)
+  world.ask_for("patient", 2s)
+  question = Question { kind: "users", payload: "sent" }
+  world.ask(RequestId { caller: world.callers[1], tag: "t" }, question, 2s, hold: 0s)
+  world.pass(1s)
+  expect world.batches.map(batch => batch.sent_at) == [start] and world.count("ok") == 2
+}
+
+test "a hurried request stays behind those with earlier deadlines" {
+  var world = world_for_hurrying(worker: FakeWorker { ..bulk_worker, limit: 1, fixed: 100ms })
+  world.ask_for("first", 2s)
+  world.ask_for("c", 5s, hold: 0s)
+  world.ask_for("a", 1s)
+  world.ask_for("b", 1_500ms)
+  for payload in ["a", "b", "c"] {
+    world.pass(101ms)
+    expect world.workers.values()[0].owed.map(item => copy item.question.payload) == [payload]
+  }
+
+  world.pass(101ms)
+  expect world.count("ok") == 4
 }

@@ -52,15 +52,16 @@ pub fn handle_connection(edit connection: Connection, tokens: config.Tokens) {
 
 fn serve_caller(edit connection: Connection, take first_line: List<u8>) {
   session = CallerSession { id: hub.change((relay, _) => relay.add_caller()) }
-  var line = first_line, last_deadline = Clock.monotonic()
+  var line = first_line, last_deadline = Clock.monotonic(), hold_limit = protocol.max_hold
   loop {
     match protocol.parse_caller_line(line) else fail Violation.bad_line {
       :ask(ask) => {
         has_memory = has_memory_for_request()
-        hub.change((relay, now) => relay.ask(session.id, ask, has_memory, now))
+        hub.change((relay, now) => relay.ask(session.id, ask, has_memory, now, hold_limit))
         last_deadline = max(last_deadline, Clock.monotonic() + ask.time_allowed)
       }
       :cancel(tag) => hub.change((relay, _) => relay.cancel(session.id, tag))
+      :hold(limit) => hold_limit = limit
       :stats(kind) => hub.change((relay, _) => relay.send_stats(session.id, kind))
     }
 
