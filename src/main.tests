@@ -6,12 +6,9 @@ with scenarios
 
 const token = "0123456789abcdef"
 
-fn with_relay(scenario: fn()) {
-  scenarios.run(
-    main,
-    settings: ["--listen", "127.0.0.1:8090", "WORKER_TOKENS=fleet:{token}"],
-    scenario,
-  )
+fn with_relay(options: List<Text> = [], scenario: fn()) {
+  settings: List<Text> = ["--listen", "127.0.0.1:8090", "WORKER_TOKENS=fleet:{token}"]
+  scenarios.run(main, settings: options + settings, scenario)
 }
 
 // Sends text on the named connection, which stays open, and returns what arrives within 100 ms.
@@ -387,6 +384,27 @@ test "a hold limit applies to what's asked after it, on its own connection" {
     expect receive("worker") == ""
     wait(50ms)
     expect receive("worker") == "batch 3 2\nitem 6 a\nitem 7 b\n"
+  })
+}
+
+test "--hold sets the limit that a connection starts with, and hold replaces it" {
+  with_relay(options: ["--hold", "1s"], () => {
+    join_and_train("worker", 4, 200ms)
+    (line, limit) = each(("", 1s), ("hold 500\n", 500ms), ("hold 3000\n", 3s))
+    expect send("ann", "{line}ask a users 60000 a\n") == ""
+    wait(limit - 300ms)
+    expect receive("worker") == ""
+    wait(50ms)
+    expect receive("worker") == "batch 3 1\nitem 6 a\n"
+  })
+}
+
+test "--hold is from nothing to an hour" {
+  with_relay(options: ["--hold", each("0s", "1h")], () => {
+    expect send("ann", "stats users\n") == "stats 0\n"
+    time = each("2h", "3600001ms", "-1s", "soon")
+    refused = scenarios.run_command("--listen 127.0.0.1:8091 --hold={time}")
+    expect refused.exit_code == 2 and refused.stderr.contains("--hold")
   })
 }
 

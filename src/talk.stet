@@ -7,7 +7,7 @@ import server/config
 import server/listener { Connection }
 import ./hub { Hub }
 import ./outboxes { ConnectionId }
-import ./protocol { Hello, max_batch_size, max_line_size, max_open_requests, Violation }
+import ./protocol { Hello, HoldLimit, max_batch_size, max_line_size, max_open_requests, Violation }
 
 const idle_timeout = 60s
 
@@ -37,22 +37,26 @@ fn remove_caller(id: ConnectionId) {
 
 fn remove_worker(id: ConnectionId) { hub.change((relay, now) => relay.remove_worker(id, now)) }
 
-pub fn handle_connection(edit connection: Connection, tokens: config.Tokens) {
+pub fn handle_connection(
+  edit connection: Connection,
+  tokens: config.Tokens,
+  default_hold: HoldLimit,
+) {
   connection.mark_idle()
   first_line = connection.read_line(max_line_size)
   {
     match protocol.parse_hello(first_line) {
       some(hello) => serve_worker(edit connection, hello, tokens)
-      none => serve_caller(edit connection, first_line)
+      none => serve_caller(edit connection, first_line, default_hold)
     }
   } catch Violation(violation) {
     connection.send(protocol.format(:error(violation)))
   }
 }
 
-fn serve_caller(edit connection: Connection, take first_line: List<u8>) {
+fn serve_caller(edit connection: Connection, take first_line: List<u8>, default_hold: HoldLimit) {
   session = CallerSession { id: hub.change((relay, _) => relay.add_caller()) }
-  var line = first_line, last_deadline = Clock.monotonic(), hold_limit = protocol.max_hold
+  var line = first_line, last_deadline = Clock.monotonic(), hold_limit = default_hold
   loop {
     match protocol.parse_caller_line(line) else fail Violation.bad_line {
       :ask(ask) => {
