@@ -134,6 +134,13 @@ pub fn Book.is_open(self, id: RequestId) -> Bool { @requests.has(id) }
 
 pub fn Book.has_lookup(self, id: LookupId) -> Bool { @lookups.has(id) }
 
+// The lookup that a request is waiting for, if it's open.
+pub fn Book.find_lookup(self, id: RequestId) -> LookupId? {
+  claim result == @lookup_of(id)
+
+  @requests.get(id)?.lookup
+}
+
 // The earliest lookup of the same question since which some request for it has always been open.
 pub fn Book.first_to_overlap(self, id: LookupId) -> LookupId { @lookups.at(id).first_to_overlap }
 

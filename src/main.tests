@@ -408,12 +408,24 @@ test "--hold is from nothing to an hour" {
   })
 }
 
-test "a bad hold limit, or any from a worker, is a bad line" {
+test "hurry sends all that's held, but only for a request that its caller has open" {
   with_relay(() => {
-    line = each("hold -1", "hold 3600001", "hold")
+    join_and_train("worker", 4, 200ms)
+    ask_all("ann", "a b c")
+    expect send("ann", "hurry d\n") == "" and send("bob", "hurry a\n") == ""
+    wait(500ms)
+    expect receive("worker") == ""
+    expect send("ann", "hurry c\n") == ""
+    expect receive("worker") == "batch 3 3\nitem 6 a\nitem 7 b\nitem 8 c\n"
+  })
+}
+
+test "a malformed hold or hurry, or either from a worker, is a bad line" {
+  with_relay(() => {
+    line = each("hold -1", "hold 3600001", "hold", "hurry", "hurry a b")
     expect_refusal("ann", "{line}\n", "that line isn't a command")
     expect join("worker", 1) == ""
-    expect_refusal("worker", "hold 20\n", "that line isn't a command")
+    expect_refusal("worker", each("hold 20\n", "hurry a\n"), "that line isn't a command")
   })
 }
 

@@ -19,7 +19,13 @@ pub type LookupId = distinct Int
 pub type HoldLimit = Duration where 0s <= it <= max_hold
 
 pub data Ask { tag: Name, question: Question, time_allowed: Duration }
-pub type CallerLine = ask(Ask) | cancel(tag: Name) | hold(HoldLimit) | stats(kind: Name)
+
+pub type CallerLine =
+  | ask(Ask)
+  | cancel(tag: Name)
+  | hold(HoldLimit)
+  | hurry(tag: Name)
+  | stats(kind: Name)
 
 // The most items that a worker takes in one batch.
 pub type Limit = Int where 1 <= it <= max_batch_size
@@ -66,6 +72,7 @@ pub fn parse_caller_line(line: [u8]) -> CallerLine? {
     "ask" => parse_ask(arguments)
     "cancel" => :cancel(try Name.of(arguments))
     "hold" => :hold(try HoldLimit.of(Duration.from_ms(try parse_number(arguments))))
+    "hurry" => :hurry(try Name.of(arguments))
     "stats" => :stats(try Name.of(arguments))
     else => none
   }

@@ -320,6 +320,15 @@ pub fn Relay.cancel(edit self, caller: ConnectionId, tag: Name) {
   if @book.is_open(request) { @finish(request, :canceled) }
 }
 
+// Ends a request's hold, if it's open.
+pub fn Relay.hurry(edit self, caller: ConnectionId, tag: Name, now: MonotonicTime) {
+  request = RequestId { caller, tag }
+  lookup = @book.find_lookup(request) else return
+  kind = copy @book.item(lookup).question.kind
+  @lanes.at_to_edit(kind).set_hold_end(lookup, request, now)
+  @dispatch(kind, now, max_passed_over_by_ask)
+}
+
 pub fn Relay.send_stats(edit self, caller: ConnectionId, kind: Name) {
   workers = @crews.get(kind)?.map(id => @workers.at(id).stats()) else []
   @outboxes.post(caller, :stats(workers))

@@ -133,6 +133,12 @@ fn World.cancel(edit self, request: RequestId) {
   @deliver()
 }
 
+fn World.hurry(edit self, request: RequestId) {
+  if edit @open.get(request) is some(open) { open.hurried_at = min(open.hurried_at, @now) }
+  @relay.hurry(request.caller, request.tag, @now)
+  @deliver()
+}
+
 fn World.drop_caller(edit self, caller: ConnectionId) {
   for _ in 0..2 { @relay.remove_caller(caller) }  // A cleanup may run twice.
   @callers.retain(other => other != caller)
@@ -1397,6 +1403,34 @@ test "callers with a hold limit still share batches" {
   expect world.batches.sum(batch => batch.size) >= 5 * world.batches.size
 }
 
+test "hurrying the last of thirty questions sends them all in one batch" {
+  var world = world_for_hurrying()
+  for tag in burst_of(30) { world.ask_for(tag, 2s) }
+  world.hurry(RequestId { caller: world.callers[0], tag: "other" })
+  world.hurry(RequestId { caller: world.callers[1], tag: "burst0" })
+  world.pass(500ms)
+  expect world.batches == []
+  world.hurry(RequestId { caller: world.callers[0], tag: "burst29" })
+  expect world.batches.map(batch => batch.size) == [30]
+  world.pass(13ms)
+  expect world.count("ok") == 30
+}
+
+test "a tag that was hurried is held again when it's next used" {
+  var world = world_for_hurrying()
+  world.ask_for("first", 2s, hold: 0s)
+  world.ask_for("shared", 2s)
+  request = RequestId { caller: world.callers[1], tag: "t" }
+  for is_hurried in [true, false] {
+    world.cancel(request)
+    world.ask(request, Question { kind: "users", payload: "shared" }, 2s)
+    if is_hurried { world.hurry(request) }
+  }
+
+  world.pass(1s)
+  expect world.batches.size == 1
+}
+
 test "the first of identical requests to be hurried counts, unless it's withdrawn first" {
   var world = world_for_hurrying()
   start = world.now
@@ -1437,4 +1471,40 @@ test "a hurried request stays behind those with earlier deadlines" {
 
   world.pass(101ms)
   expect world.count("ok") == 4
+}
+
+// The deadlines here are too far off to matter, so the limits alone say exactly what's sent.
+test "a batch leaves just when it's full or has a hurried request, earliest deadlines first" (
+  seed: u64,
+) {
+  var rng = random.new(seed)
+  limit = 2 + rng.below(6)
+  var world = world_for_hurrying(worker: FakeWorker { ..bulk_worker, limit, per_item: 0s })
+  id = world.workers.keys()[0]
+  for step in 0..300 {
+    request = RequestId { caller: world.callers[rng.below(2)], tag: "t{rng.below(8)}" }
+    sent_count = world.batches.size
+    match rng.below(12) {
+      0..=2 => if not world.open.has(request) {
+        question = Question { kind: "users", payload: "{rng.below(12)}" }
+        deadline = (1 + rng.below(50)) * 1m + step * 1us
+        world.ask(request, question, deadline, hold: [0s, 3ms, 20ms, 1h, 1h][rng.below(5)])
+      }
+      3 => world.hurry(request)
+      4 => world.cancel(request)
+      else => world.pass(1ms)
+    }
+
+    batch = if world.batches.size > sent_count { copy world.workers[id].owed } else { [] }
+    payloads = batch.map(item => copy item.question.payload)
+    unsent = world.open.values()
+      .filter(open => world.is_unsent(open.question) or payloads.has(open.question.payload))
+      .sorted_by(open => open.deadline - open.margin)
+    var line = List<Text>()
+    for open in unsent { line.push_unique(open.question.payload) }
+
+    is_free = not batch.is_empty() or world.workers[id].owed.is_empty()
+    is_due = line.size >= limit or unsent.any(open => open.hurried_at <= world.now)
+    expect payloads == line.first_items(if is_free and is_due { limit } else { 0 })
+  }
 }

@@ -66,6 +66,7 @@ fn serve_caller(edit connection: Connection, take first_line: List<u8>, default_
       }
       :cancel(tag) => hub.change((relay, _) => relay.cancel(session.id, tag))
       :hold(limit) => hold_limit = limit
+      :hurry(tag) => hub.change((relay, now) => relay.hurry(session.id, tag, now))
       :stats(kind) => hub.change((relay, _) => relay.send_stats(session.id, kind))
     }
 
