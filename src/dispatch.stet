@@ -23,6 +23,7 @@ fn Relay.dispatch(edit self, kind: Name, now: MonotonicTime, max_steps: Int = ma
     }
   }
 
+  @last_dispatch = now
   var steps = 0
   while @lanes.has(kind) {
     invariant @has_touched_nobody(old self) and @others_stay_paced(old self, kind)
@@ -43,6 +44,17 @@ fn Relay.dispatch(edit self, kind: Name, now: MonotonicTime, max_steps: Int = ma
   }
 
   @holds.remove(kind)
+}
+
+// Call this when a request ends. It may have been the only reason to wait for a busy worker, so
+// that wait is looked at again as soon as a request is hurried.
+fn Relay.rethink_wait(edit self, kind: Name) {
+  hold_end = @lanes.get(kind)?.first_hold_end() else return
+
+  // A time that's long past would put this kind ahead of the others that are due, again and again.
+  if @holds.has(kind) {
+    @holds.set(kind, min(@holds.at(kind), max(hold_end, @last_dispatch)))
+  }
 }
 
 fn Relay.pass_over(edit self, kind: Name) {

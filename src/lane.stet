@@ -269,9 +269,12 @@ pub fn Lane.backlog(self, now: MonotonicTime) -> Backlog {
     late_count: @late.size(),
     late_time_left: @late.first_time().map(latest => latest.deadline.actual - now) else 0s,
     first_expiry: @expiring.first_time().map(time => time - now) else 0s,
-    hold_left: @limited.first_time().map(time => time - now) else forever,
+    hold_left: @first_hold_end().map(time => time - now) else forever,
   }
 }
+
+// When the first request for a waiting lookup is hurried.
+pub fn Lane.first_hold_end(self) -> MonotonicTime? { @limited.first_time() }
 
 fn Lane.first_half(self, now: MonotonicTime) -> Group? {
   half = @entries.at(try @halved.first_key()).half

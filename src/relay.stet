@@ -41,6 +41,7 @@ pub type Relay {
   deadlines: Deadlines = Deadlines(),
   batch_deadlines: Schedule<ConnectionId> = Schedule(),  // when to give up on each busy worker
   holds: Schedule<Name> = Schedule(),  // when each kind has to stop waiting for a fuller batch
+  last_dispatch: MonotonicTime = MonotonicTime.distant_past(),
 }
   // An open request has a deadline, and keeps its tag from being used again.
   claim every request: RequestId {
@@ -582,4 +583,6 @@ fn Relay.forget(edit self, request: RequestId) {
     @bars.remove(lookup.id)
     if lane.is_empty() { @lanes.remove(lookup.question.kind) }
   }
+
+  @rethink_wait(lookup.question.kind)
 }

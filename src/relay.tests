@@ -223,7 +223,7 @@ fn World.pass(edit self, time: Duration) {
   end = @now + time
   loop {
     events = @workers.map((_, worker) => worker.done_at) + [@relay.next_timer()]
-    next = min(events.filter_map(at => at).min() else end, end)
+    next = max(min(events.filter_map(at => at).min() else end, end), @now)
     if next > @now { @check_who_is_held(until: next) }
     @now = next
     for id in @workers.keys() {
@@ -441,6 +441,7 @@ fn World.check_who_is_held(self, until: MonotonicTime) {
     at_workers = Set.of(crew.flat_map(id => @workers[id].owed.map(item => item.id)))
     quickest = crew.filter(id => free.has(id)).map(id => @time_for(id, 1)).min() else never
 
+    @check_who_is_hurried(kind, until)
     var savable = Set<Question>(), earliest = MonotonicTime.distant_future()
     for _, open in @open {
       if open.question.kind != kind or @is_barred(open.question) { continue }
@@ -466,6 +467,25 @@ fn World.check_who_is_held(self, until: MonotonicTime) {
   }
 }
 
+// A hurried request is only kept from the free workers if they'd all be too slow for what's
+// waiting.
+fn World.check_who_is_hurried(self, kind: Name, until: MonotonicTime) {
+  is_hurried = @open.any((_, open) => {
+    open.question.kind == kind
+      and open.hurried_at < until
+      and @is_unsent(open.question)
+      and not @is_barred(open.question)
+  })
+
+  if not is_hurried { return }
+  waiting = @relay.lanes.at(kind).backlog(@now).waiting else return
+  for id, worker in @workers {
+    if worker.kind == kind and worker.owed.is_empty() {
+      expect @time_for(id, min(waiting.size, worker.limit)) > waiting.time_left
+    }
+  }
+}
+
 fn World.time_for(self, id: ConnectionId, size: Size) -> Duration {
   @relay.workers.at(id).costs.expected_time(size)
 }
@@ -476,7 +496,7 @@ fn World.free_at(self, id: ConnectionId) -> MonotonicTime {
   dismissed_at - worker_timeout + @time_for(id, @workers[id].batch_size)
 }
 
-fn World.take_random_step(edit self, edit rng: random.Rng) {
+fn World.take_random_step(edit self, edit rng: random.Rng, hold: Duration = 1h) {
   caller = @callers[rng.below(@callers.size)]
   request = RequestId { caller, tag: "t{rng.below(6)}" }
   kind: Name = if rng.below(4) == 0 { "teams" } else { "users" }
@@ -485,7 +505,8 @@ fn World.take_random_step(edit self, edit rng: random.Rng) {
     0..=9 => if not @open.has(request) {
       payload = ["a", "b", "c", "d", "e", "f", "bad", "bad too", "poison"][rng.below(9)]
       time_allowed = [5ms, 60ms, 400ms, 1m, 1h][rng.below(5)]
-      @ask(request, Question { kind, payload }, time_allowed, has_memory: rng.below(30) > 0)
+      has_memory = rng.below(30) > 0
+      @ask(request, Question { kind, payload }, time_allowed, has_memory, hold)
     }
     10 | 11 => @cancel(request)
     12 => {
@@ -510,7 +531,10 @@ fn World.take_random_step(edit self, edit rng: random.Rng) {
 test "the rules hold whatever callers and workers do, and nothing is left behind" (seed: u64) {
   var world = new_world(3), rng = random.new(seed)
   for _ in 0..160 { world.take_random_step(edit rng) }
+  wind_down(edit world)
+}
 
+fn wind_down(edit world: World) {
   // With sound workers, every request that has time left is settled by a worker.
   for id in world.workers.keys() { world.drop_worker(id) }
   for kind in ["users", "teams"] {
@@ -1507,4 +1531,61 @@ test "a batch leaves just when it's full or has a hurried request, earliest dead
     is_due = line.size >= limit or unsent.any(open => open.hurried_at <= world.now)
     expect payloads == line.first_items(if is_free and is_due { limit } else { 0 })
   }
+}
+
+fn draw_hold(edit rng: random.Rng) -> Duration { [0s, 5ms, 50ms, 300ms, 1h, 1h][rng.below(6)] }
+
+test "the rules also hold when callers limit their holds and hurry" (seed: u64) {
+  var world = new_world(3), rng = random.new(seed)
+  for _ in 0..160 {
+    hold = draw_hold(edit rng)
+    world.take_random_step(edit rng, hold)
+    if rng.below(8) == 0 and rng.choice(world.open.keys()) is some(request) { world.hurry(request) }
+  }
+
+  wind_down(edit world)
+}
+
+// What this checks is in `check_who_is_hurried`.
+test "among quick and slow workers, nobody who is hurried waits for a fuller batch" (seed: u64) {
+  set_time_limit(120s)
+  var world = new_world(1), rng = random.new(seed)
+  for _ in 0..2 + rng.below(2) {
+    fixed = [1ms, 20ms, 100ms, 300ms][rng.below(4)]
+    per_item = [0s, 1ms, 30ms][rng.below(3)]
+    world.add_worker(FakeWorker { kind: "users", limit: 1 + rng.below(10), fixed, per_item })
+  }
+
+  for i in 0..150 {
+    payload = if rng.below(30) == 0 { "bad{i}" } else { "{rng.below(30)}" }
+    deadline = (1 + rng.below([100, 400, 2_000][rng.below(3)])) * 1ms
+    request = RequestId { caller: world.callers[0], tag: "t{i}" }
+    world.ask(request, Question { kind: "users", payload }, deadline, hold: draw_hold(edit rng))
+    if rng.below(2) == 0 { world.pass(rng.below(60) * 1ms) }
+    if rng.below(4) == 0 { world.cancel(request) }
+    if rng.below(10) == 0 { world.hurry(request) }
+  }
+
+  world.pass(2s)
+  expect world.open.is_empty()
+}
+
+test "a hurried request waits for a busy worker, but only while there's a reason to" {
+  var world = world_with_bulk_and_nimble(bulk_time: 300ms)
+  for tag in burst_of(50) { world.ask_for(tag, 1m) }
+  start = world.now
+
+  // The nimble worker would need 900 ms for these, so they wait for the other.
+  for i in 0..28 { world.ask_for("patient{i}", 1m) }
+  world.ask_for("urgent", 800ms)
+  world.ask_for("hurried", 1m, hold: each(0s, 50ms))
+  world.pass(50ms)
+  cancels = each(false, true)
+  if cancels {
+    world.cancel(RequestId { caller: world.callers[0], tag: "urgent" })
+  }
+
+  world.pass(2s)
+  expect world.batches.last()?.sent_at == start + if cancels { 50ms } else { 300ms }
+  expect world.timeouts == []
 }
