@@ -65,6 +65,10 @@ pub fn Deadlines.remove(edit self, request: RequestId) {
   }
 }
 
+pub fn Deadlines.is_due(self, request: RequestId, now: MonotonicTime) -> Bool {
+  @by_caller.at(request.caller).at(request.tag) <= now
+}
+
 pub fn Deadlines.earliest_of(self, caller: ConnectionId) -> RequestId? {
   claim if result is some(request) { request.caller == caller and @time_of(request) is not none }
 

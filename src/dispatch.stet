@@ -4,6 +4,7 @@ part of relay
 // What to do next for one kind, and which worker gets the batch.
 type Step =
   | send(ConnectionId, Source)
+  | send_hurried(ConnectionId)
   | pass_over
   | wait(until: MonotonicTime)
   | wait_for_timeouts
@@ -33,11 +34,17 @@ fn Relay.dispatch(edit self, kind: Name, now: MonotonicTime, max_steps: Int = ma
       :send(id, source) if steps < max_steps => {
         if not @send_batch(kind, id, source, now) { steps += @workers.at(id).limit }
       }
+      :send_hurried(id) if steps < max_steps => if @drop_void_hold_end(kind, now) {
+        steps += 1
+      } else if not @send_batch(kind, id, :waiting, now) {
+        steps += @workers.at(id).limit
+      }
       :pass_over if steps < max_steps => {
         @pass_over(kind)
         steps += 1
       }
-      :send(_, _) | :pass_over | :wait_for_timeouts => return @holds.set(kind, now)
+      :send(_, _) | :send_hurried(_) | :pass_over | :wait_for_timeouts =>
+        return @holds.set(kind, now)
       :wait(until) => return @holds.set(kind, until)
       :rest => break
     }
@@ -55,6 +62,15 @@ fn Relay.rethink_wait(edit self, kind: Name) {
   if @holds.has(kind) {
     @holds.set(kind, min(@holds.at(kind), max(hold_end, @last_dispatch)))
   }
+}
+
+// A request that's only open until the relay catches up mustn't end a hold. Returns true if the
+// first to be hurried was one of those.
+fn Relay.drop_void_hold_end(edit self, kind: Name, now: MonotonicTime) -> Bool {
+  (lookup, request) = @lanes.at(kind).first_hurried()
+  is_void = @leaving.has(request.caller) or @deadlines.is_due(request, now)
+  if is_void { @lanes.at_to_edit(kind).remove_hold_end(lookup, request) }
+  is_void
 }
 
 fn Relay.pass_over(edit self, kind: Name) {
@@ -126,7 +142,7 @@ fn next_step(
   backlog: Backlog,
   now: MonotonicTime,
 ) -> Step {
-  claim if result is :send(id, _) { crew.has(id) and is_free(workers, id) }
+  claim if result is :send(id, _) | :send_hurried(id) { crew.has(id) and is_free(workers, id) }
 
   // A worker is only left without a batch or a timer if there's nothing to send.
   claim if result is :rest {
@@ -176,7 +192,8 @@ fn next_step(
     else return :rest
 
   match pacing.next_move(backlog, workers.at(id).limit, workers.at(id).costs) {
-    :send_waiting | :send_hurried => :send(id, :waiting)
+    :send_waiting => :send(id, :waiting)
+    :send_hurried => :send_hurried(id)
     :send_half => :send(id, :half)
     :send_late => {
       if pacing.can_save_late(backlog, workers.at(id).costs) { return :send(id, :late) }
@@ -190,7 +207,8 @@ fn next_step(
 
       // Some have already run out, and only their `timeout` is still to be sent.
       if backlog.first_expiry < 0s {
-        return if rescuer is none { :wait_for_timeouts } else { :send(id, :waiting) }
+        if rescuer is not none { return :send(id, :waiting) }
+        return if backlog.hold_left > 0s { :wait_for_timeouts } else { :send_hurried(id) }
       }
 
       // The one that was chosen may be quicker than it seems, so it's tried. But once it's known to

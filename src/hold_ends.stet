@@ -18,6 +18,10 @@ pub fn HoldEnds.first_time(self, lookup: LookupId) -> MonotonicTime? {
   (try @by_lookup.get(lookup)).first_time()
 }
 
+pub fn HoldEnds.first_request(self, lookup: LookupId) -> RequestId? {
+  (try @by_lookup.get(lookup)).first_key()
+}
+
 pub fn HoldEnds.set(edit self, lookup: LookupId, request: RequestId, time: MonotonicTime) {
   @by_lookup.get_or_insert(lookup, Schedule()).set(request, time)
 }

@@ -180,6 +180,11 @@ pub fn Lane.set_hold_end(edit self, lookup: LookupId, request: RequestId, time: 
   @update_limited(lookup)
 }
 
+pub fn Lane.remove_hold_end(edit self, lookup: LookupId, request: RequestId) {
+  @hold_ends.remove(lookup, request)
+  @update_limited(lookup)
+}
+
 // Drops a request's deadline from a lookup that's still wanted.
 pub fn Lane.remove_request(edit self, lookup: LookupId, request: RequestId) {
   claim @has(lookup) and @has_kept_all_but(old self, lookup)
@@ -275,6 +280,12 @@ pub fn Lane.backlog(self, now: MonotonicTime) -> Backlog {
 
 // When the first request for a waiting lookup is hurried.
 pub fn Lane.first_hold_end(self) -> MonotonicTime? { @limited.first_time() }
+
+// That request, and its lookup.
+pub fn Lane.first_hurried(self) -> (LookupId, RequestId) {
+  lookup = @limited.first_key() else panic("nothing that's waiting has a hold end")
+  (lookup, @hold_ends.first_request(lookup) else panic("a limited lookup has a hold end"))
+}
 
 fn Lane.first_half(self, now: MonotonicTime) -> Group? {
   half = @entries.at(try @halved.first_key()).half

@@ -1589,3 +1589,46 @@ test "a hurried request waits for a busy worker, but only while there's a reason
   expect world.batches.last()?.sent_at == start + if cancels { 50ms } else { 300ms }
   expect world.timeouts == []
 }
+
+// A relay with a free worker that has been timed, for tests that run each event by hand.
+fn bulk_job_with_worker() -> (BulkJob, ConnectionId) {
+  world = world_for_hurrying()
+  job = BulkJob { relay: world.relay, callers: world.callers, size: 0, now: world.now }
+  (job, world.workers.keys()[0])
+}
+
+fn BulkJob.ask(
+  edit self,
+  caller: Size,
+  tag: Name,
+  payload: Str,
+  deadline: Duration,
+  hold: Duration,
+) {
+  ask = Ask { tag, question: Question { kind: "users", payload }, time_allowed: deadline }
+  @relay.ask(@callers[caller], ask, true, @now, hold)
+}
+
+test "a caller that's still being cleared away ends nobody's hold" {
+  var (job, worker) = bulk_job_with_worker()
+  job.ask(0, "patient", "shared", 1m, 200ms)
+  for tag in burst_of(1_200) { job.ask(1, tag, "shared", 1m, 100ms) }
+  expect job.relay.withdraw_some(job.callers[1])
+  for _ in 0..5 { job.relay.run_timers(job.now + 100ms) }
+  expect job.take_all(worker) == [] and job.relay.next_timer() == job.now + 200ms
+  job.relay.run_timers(job.now + 200ms)
+  expect job.take_all(worker) is [:batch(_, [_])]
+}
+
+test "overdue timeouts neither keep a hurried request waiting, nor end a patient one's hold" {
+  var (job, worker) = bulk_job_with_worker()
+  job.ask(0, "patient", "shared", 1m, 1h)
+  for tag in burst_of(2_000) { job.ask(1, tag, "shared", 1s, 100ms) }
+
+  // The timers are late. These runs pass them all over, but only time out half of them.
+  job.now += 2s
+  for _ in 0..10 { job.relay.run_timers(job.now) }
+  expect job.take_all(worker) == [] and job.relay.open_request_count() == 1_001
+  job.relay.hurry(job.callers[0], "patient", job.now)
+  expect job.take_all(worker) is [:batch(_, [_])]
+}
