@@ -174,6 +174,9 @@ pub fn Lane.add_request(edit self, lookup: LookupId, request: RequestId, deadlin
   if @halved.has(lookup) { @halved.set(lookup, @retry_deadline(lookup)) }
 }
 
+// When the first of a lookup's requests is hurried.
+pub fn Lane.hold_end_of(self, lookup: LookupId) -> MonotonicTime? { @hold_ends.first_time(lookup) }
+
 // Sets the time from which a request is hurried.
 pub fn Lane.set_hold_end(edit self, lookup: LookupId, request: RequestId, time: MonotonicTime) {
   @hold_ends.set(lookup, request, time)

@@ -344,6 +344,18 @@ test "a question goes to a second worker once a new worker has had it for a seco
   })
 }
 
+test "a hurried question goes to a second worker without being asked again" {
+  with_relay(() => {
+    expect send("ann", "hold 20\nask a users 5000 a\n") == ""
+    expect join("stuck", 2) == "batch 1 1\nitem 1 a\n"
+    expect join("spare", 2) == ""
+    wait(1s)
+    expect receive("spare") == "batch 1 1\nitem 1 a\n"
+    expect send("spare", "answer 1 A\n") == ""
+    expect receive("ann") == "ok a A\n"
+  })
+}
+
 test "stats show what the relay has learned about each worker" {
   with_relay(() => {
     expect send("ann", "stats users\n") == "stats 0\n"

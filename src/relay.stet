@@ -12,6 +12,7 @@ import ./protocol {
   Ask, Limit, LookupId, max_open_requests, Message, Name, Outcome, Question, Violation,
 }
 import ./schedule { Schedule }
+import ./stuck_checks { StuckChecks }
 import ./worker { Batch, Worker }
 
 // Nobody else is served during an event, so one only does a few milliseconds of a backlog's work,
@@ -40,6 +41,7 @@ pub type Relay {
   bars: Table<LookupId, Bar> = Table(),
   deadlines: Deadlines = Deadlines(),
   batch_deadlines: Schedule<ConnectionId> = Schedule(),  // when to give up on each busy worker
+  stuck_checks: StuckChecks = StuckChecks(),
   holds: Schedule<Name> = Schedule(),  // when each kind has to stop waiting for a fuller batch
   last_dispatch: MonotonicTime = MonotonicTime.distant_past(),
 }
@@ -159,6 +161,7 @@ pub fn Relay.visit_tables(edit self, edit visitor: Visitor) {
   @bars.visit(edit visitor)
   @deadlines.visit_tables(edit visitor)
   @batch_deadlines.visit_tables(edit visitor)
+  @stuck_checks.visit_tables(edit visitor)
   @holds.visit_tables(edit visitor)
 }
 
@@ -301,9 +304,12 @@ pub fn Relay.ask(
 
   edit lane = @lanes.get_or_insert(ask.question.kind, Lane())
   lane.add_request(lookup, request, deadline)
-  if hold_limit < ask.time_allowed { lane.set_hold_end(lookup, request, now + hold_limit) }
   crew = @crews.get(ask.question.kind) else []
   send_again_if_needed(lookup, edit lane, edit @bars, @book, crew, @workers, now)
+  if hold_limit < ask.time_allowed {
+    @set_hold_end(ask.question.kind, lookup, request, now + hold_limit)
+  }
+
   @dispatch(ask.question.kind, now, max_passed_over_by_ask)
 }
 
@@ -326,8 +332,25 @@ pub fn Relay.hurry(edit self, caller: ConnectionId, tag: Name, now: MonotonicTim
   request = RequestId { caller, tag }
   lookup = @book.find_lookup(request) else return
   kind = copy @book.item(lookup).question.kind
-  @lanes.at_to_edit(kind).set_hold_end(lookup, request, now)
+  @set_hold_end(kind, lookup, request, now)
   @dispatch(kind, now, max_passed_over_by_ask)
+}
+
+fn Relay.set_hold_end(
+  edit self,
+  kind: Name,
+  lookup: LookupId,
+  request: RequestId,
+  time: MonotonicTime,
+) {
+  @lanes.at_to_edit(kind).set_hold_end(lookup, request, time)
+  if @lanes.at(kind).is_in_line(lookup) { return }
+  for id in @crews.get(kind) else [] {
+    worker = @workers.at(id)
+    if worker.owes(lookup) and worker.stuck_at() is some(stuck_at) {
+      @stuck_checks.add(kind, id, max(time, stuck_at))
+    }
+  }
 }
 
 pub fn Relay.send_stats(edit self, caller: ConnectionId, kind: Name) {
@@ -395,6 +418,7 @@ fn Relay.drop_worker(edit self, id: ConnectionId) {
   kind = copy @workers.at(id).kind
   @workers.remove(id)
   @batch_deadlines.remove(id)
+  @stuck_checks.remove(kind, id)
   edit crew = @crews.at_to_edit(kind)
   crew.retain(member => member != id)
   if crew.is_empty() { @crews.remove(kind) }
@@ -505,7 +529,12 @@ fn Relay.retry_apart(edit self, kind: Name, first: [LookupId], second: [LookupId
 
 // Returns when `run_timers` next has to run.
 pub fn Relay.next_timer(self) -> MonotonicTime? {
-  times = [@deadlines.next_turn(), @batch_deadlines.first_time(), @holds.first_time()]
+  times = [
+    @deadlines.next_turn(),
+    @batch_deadlines.first_time(),
+    @stuck_checks.next_turn(),
+    @holds.first_time(),
+  ]
   times.filter_map(time => time).min()
 }
 
@@ -525,6 +554,8 @@ pub fn Relay.run_timers(edit self, now: MonotonicTime) {
     @outboxes.post(worker, :error(:too_slow))
     @retire_worker(worker, now)
   }
+
+  if @stuck_checks.take_turn(now) is some(worker) { @send_hurried_again(worker, now) }
 
   while @holds.pop_due(now) is some(kind) {
     invariant @has_only_given_up(old self, now) and @stays_paced(old self)

@@ -47,6 +47,7 @@ data World {
   batches: List<SentBatch> = [],
   sent: Map<Question, LookupId> = Map(),  // those whose latest lookup has gone to a worker
   asked_again: Set<Question> = Set(),     // of those, the ones that can't be left to a stuck batch
+  just_hurried: Set<Question> = Set(),    // of those, the ones that these timers put in line
   halved: Set<LookupId> = Set(),
   once_barred: Set<Question> = Set(),  // since they were last sent
   lone_losses: Map<LookupId, Int> = Map(),
@@ -100,6 +101,17 @@ fn World.ask(
 }
 
 fn FakeWorker.is_stuck(self, now: MonotonicTime) -> Bool { @stuck_at is some(at) and at <= now }
+
+// When a request that's with workers is both hurried and in none but stuck batches.
+fn World.stranded_at(self, open: OpenRequest) -> MonotonicTime? {
+  item = try @sent.get(open.question)
+  if open.hurried_at >= open.deadline or @halved.has(item) or @asked_again.has(open.question) {
+    return none
+  }
+
+  holders = @workers.values().filter(worker => worker.owed.any(owed => owed.id == item))
+  max(open.hurried_at, try holders.filter_map(worker => worker.stuck_at).max())
+}
 
 // Whether two stuck batches have the question, and requests have overlapped since one of them left.
 fn World.is_barred(self, question: Question) -> Bool {
@@ -242,8 +254,16 @@ fn World.run_timers(edit self) {
 
   hung = @workers.keys().filter(id => @workers[id].dismissed_at is some(at) and at <= @now)
   for id in hung { @count_loss(id) }
+  for _, open in @open {
+    if @now < open.deadline and @stranded_at(open) is some(time) and time <= @now {
+      @just_hurried.add(open.question)
+    }
+  }
+
+  @asked_again.add_all(@just_hurried)
   while @relay.next_timer() is some(time) and time <= @now { @relay.run_timers(@now) }
   @deliver()
+  @just_hurried.clear()
   expect hung.all(id => not @workers.has(id))
 }
 
@@ -382,6 +402,8 @@ fn World.check_who_was_taken(self, id: ConnectionId) {
 
   if not has_room { return }
   for _, open in @open {
+    // Of two timers that are due together, the other may have sent this batch.
+    if @just_hurried.has(open.question) { continue }
     is_in_line = @is_unsent(open.question) and not @once_barred.has(open.question)
     if open.question.kind == worker.kind and is_in_line {
       expect open.deadline < done_with_one_more  // Otherwise it was left behind.
@@ -448,6 +470,7 @@ fn World.check_who_is_held(self, until: MonotonicTime) {
       if not @is_unsent(open.question) {
         item = @sent[open.question]
         expect at_workers.has(item) and not @halved.has(item)  // A half is never held.
+        expect (@stranded_at(open) else until) >= until
       } else if @now + quickest <= open.deadline {
         _ = savable.add(open.question)
         earliest = min(earliest, open.deadline)
@@ -1419,8 +1442,9 @@ test "without a hold limit, each question in turn takes over a second" {
   expect world.now - start > 1s
 }
 
-test "callers with a hold limit still share batches" {
-  var world = world_for_hurrying()
+test "callers with a hold limit still share batches, and a slow batch makes none of them late" {
+  slow_batches = List.filled_by(10, i => 30 * (i + 1))
+  var world = world_for_hurrying(worker: FakeWorker { ..bulk_worker, slow_batches, slow_by: 150ms })
   end = world.now + 5s
   counts = world.ask_in_turn(10, 20ms, later => later.now >= end)
   expect world.timeouts == [] and counts.all(count => count >= 100)
@@ -1631,4 +1655,74 @@ test "overdue timeouts neither keep a hurried request waiting, nor end a patient
   expect job.take_all(worker) == [] and job.relay.open_request_count() == 1_001
   job.relay.hurry(job.callers[0], "patient", job.now)
   expect job.take_all(worker) is [:batch(_, [_])]
+}
+
+test "a hurried request leaves a batch as soon as that's stuck, and the others stay" {
+  var world = world_for_hurrying(2)
+  start = world.now
+  world.next_batch_delay = 1h
+  world.ask_for("patient", 2s)
+  for tag in ["a", "b"] { world.ask_for(tag, 2s, hold: 20ms) }
+  world.pass(2s)
+
+  // The first batch should have taken 10.3 ms.
+  expect world.batches.map(batch => (batch.size, batch.sent_at - start))
+    == [(3, 20ms), (2, 90_600us)]
+  expect world.count("ok") == 2 and world.timeouts == ["patient"]
+}
+
+test "a request leaves a stuck batch as soon as it's hurried" {
+  var world = world_for_hurrying(2)
+  start = world.now
+  world.next_batch_delay = 1h
+  world.ask_for("limited", 2s, hold: 500ms)
+  world.ask_for("named", 2s)
+  world.ask_for("canceled", 2s, hold: 0s)
+  world.cancel(RequestId { caller: world.callers[0], tag: "canceled" })
+  world.pass(300ms)
+  world.hurry(RequestId { caller: world.callers[0], tag: "named" })
+  world.pass(2s)
+  expect world.batches.map(batch => batch.sent_at - start) == [0s, 300ms, 500ms]
+  expect world.count("ok") == 2
+}
+
+test "a hurried question that hangs workers is sent to just two, and times out at its deadline" {
+  var world = world_for_hurrying(3)
+  world.ask_for("tar", 2s, hold: 20ms)
+  world.pass(2s)
+  expect world.batches.size == 2 and world.timeouts == ["tar"]
+}
+
+// What this checks is in `check_who_is_held` and `check_why_sent`.
+test "however workers hang, recover and fail, nobody hurried is left to a stuck batch" (seed: u64) {
+  set_time_limit(120s)
+  var world = new_world(1), rng = random.new(seed)
+  for _ in 0..2 + rng.below(3) {
+    world.add_worker(FakeWorker { ..bulk_worker, limit: 1 + rng.below(5) })
+  }
+
+  payloads = ["a", "b", "c", "d", "bad", "tar", "poison"].first_items(1 + rng.below(7))
+  for i in 0..100 {
+    question = Question { kind: "users", payload: rng.choice(payloads) else never }
+    request = RequestId { caller: world.callers[0], tag: "t{i}" }
+    world.ask(request, question, [100ms, 500ms, 3s][rng.below(3)], hold: draw_hold(edit rng))
+    earlier = rng.choice(world.open.keys()) else request
+    id = rng.choice(world.workers.keys()) else never
+    match rng.below(30) {
+      0..=7 => world.next_batch_delay = [60ms, 200ms, 1_500ms, 1h][rng.below(4)]
+      8 | 9 => world.work(id, answers_first: true)
+      10..=12 => world.cancel(earlier)
+      13..=15 => world.hurry(earlier)
+      16 => {
+        world.drop_worker(id)
+        world.add_worker(FakeWorker { ..bulk_worker, limit: 1 + rng.below(5) })
+      }
+      else => {}
+    }
+
+    if rng.below(2) == 0 { world.pass(rng.below([100, 600][rng.below(2)]) * 1ms) }
+  }
+
+  world.pass(3s)
+  expect world.open.is_empty()
 }

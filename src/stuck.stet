@@ -1,5 +1,6 @@
-// Keeps new requests from depending on a stuck batch, without letting one question hang every
-// worker. A lookup may be with two workers at once, and the first to answer it serves everyone.
+// Keeps new and hurried requests from depending on a stuck batch, without letting one question hang
+// every worker. A lookup may be with two workers at once, and the first to answer it serves
+// everyone.
 part of relay
 
 // An item that a worker has yet to answer.
@@ -30,6 +31,41 @@ fn send_again_if_needed(
   if crew.any(id => workers.at(id).owes(lookup) and not workers.at(id).is_stuck(now)) { return }
   stuck = stuck_workers(crew, workers, now)
   lane.put_back(:waiting, without_barred([lookup], edit bars, book, stuck, workers))
+}
+
+// Puts in line again the lookups of this worker's that are hurried, if only stuck batches have
+// them. They go together, so that one free worker can take them all.
+fn Relay.send_hurried_again(edit self, id: ConnectionId, now: MonotonicTime) {
+  @plan_stuck_check(id, now)
+  worker = @workers.at(id)
+  if not worker.is_stuck(now) { return }
+  kind = copy worker.kind
+  edit lane = @lanes.get_to_edit(kind) else return
+  hurried = worker.unanswered().filter(lookup => {
+    lane.hold_end_of(lookup) is some(time)
+      and time <= now
+      and not lane.is_in_line(lookup)
+      and not @bars.has(lookup)
+  })
+
+  crew = @crews.at(kind)
+  under_way = Set.of(crew.flat_map(other => {
+    if @workers.at(other).is_stuck(now) { [] } else { @workers.at(other).unanswered() }
+  }))
+
+  stranded = hurried.filter(lookup => not under_way.has(lookup))
+  stuck = stuck_workers(crew, @workers, now)
+  lane.put_back(:waiting, without_barred(stranded, edit @bars, @book, stuck, @workers))
+  @dispatch(kind, now)
+}
+
+// Sets a timer for the next time that this worker's batch would be stuck with a newly hurried item.
+fn Relay.plan_stuck_check(edit self, id: ConnectionId, now: MonotonicTime) {
+  worker = @workers.at(id)
+  stuck_at = worker.stuck_at() else return
+  lane = @lanes.get(worker.kind) else return
+  times = worker.unanswered().filter_map(lookup => max(try lane.hold_end_of(lookup), stuck_at))
+  @stuck_checks.add(worker.kind, id, times.filter(time => time > now).min() else return)
 }
 
 fn stuck_workers(

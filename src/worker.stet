@@ -58,11 +58,15 @@ pub fn Worker.find_owed(self, question: Question, oldest: LookupId) -> LookupId?
   )?.id
 }
 
-// Whether its batch has taken so long that it may never end.
+// When its batch will have taken so long that it may never end, or none if it's free.
+pub fn Worker.stuck_at(self) -> MonotonicTime? {
+  batch = try @batch
+  if not @costs.is_known() { return batch.sent_at + stuck_time_if_untimed }
+  batch.sent_at + @costs.expected_time(batch.items.size) * 2 + stuck_margin
+}
+
 pub fn Worker.is_stuck(self, now: MonotonicTime) -> Bool {
-  batch = @batch else return false
-  if not @costs.is_known() { return now - batch.sent_at >= stuck_time_if_untimed }
-  now - batch.sent_at >= @costs.expected_time(batch.items.size) * 2 + stuck_margin
+  @stuck_at() is some(time) and time <= now
 }
 
 // It's the same worker as before, and has either the same batch or none. An answer doesn't make the
