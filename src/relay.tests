@@ -1535,7 +1535,7 @@ test "a batch leaves just when it's full or has a hurried request, earliest dead
     match rng.below(12) {
       0..=2 => if not world.open.has(request) {
         question = Question { kind: "users", payload: "{rng.below(12)}" }
-        deadline = (1 + rng.below(50)) * 1m + step * 1us
+        deadline = (1 + rng.below(50)) * 1m + step * 20us  // No two are planned for the same time.
         world.ask(request, question, deadline, hold: [0s, 3ms, 20ms, 1h, 1h][rng.below(5)])
       }
       3 => world.hurry(request)
