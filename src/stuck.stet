@@ -88,18 +88,38 @@ fn without_barred(
   claim every lookup in lookups { bars.has(lookup) or result.has(lookup) }
 
   if stuck.size < 2 { return lookups }
+  fingerprints = lookups.map(lookup => worker.fingerprint(book.item(lookup)))
+  suspects = find_suspects(fingerprints, stuck, workers)
   var others = List<LookupId>()
   for done, lookup in lookups {
     invariant has_only_added_true_bars(bars, old bars, book, workers)
     invariant every other in lookups[..done] { bars.has(other) or others.has(other) }
 
-    match find_bar(lookup, book, stuck, workers) {
+    match find_bar(lookup, book, suspects[fingerprints[done]], workers) {
       some(bar) => bars.put(lookup, bar)
       none => others.push(lookup)
     }
   }
 
   others
+}
+
+// The workers that may have been sent each lookup's question, by its fingerprint. This reads each
+// batch once, where a search for each lookup could hold up the relay for a second.
+fn find_suspects(
+  fingerprints: [u64],
+  ids: [ConnectionId],
+  workers: Table<ConnectionId, Worker>,
+) -> Map<u64, List<ConnectionId>> {
+  var suspects = Map.of(fingerprints, fingerprint => (fingerprint, List<ConnectionId>()))
+  for id in ids {
+    batch = workers.at(id).batch else continue
+    for fingerprint in batch.fingerprints.value {
+      if edit suspects.get(fingerprint) is some(found) { found.push_unique(id) }
+    }
+  }
+
+  suspects
 }
 
 // A question that nobody has wanted for a while gets another try. So one of the two batches has to
@@ -114,6 +134,7 @@ fn find_bar(
     book.question_of(lookup) is some(question) and bar.is_true_of(question, workers)
   }
 
+  if stuck.size < 2 { return none }
   question = book.item(lookup).question
   first = try find_debt(question.value, book.first_to_overlap(lookup), stuck, workers)
   others = stuck.filter(id => id != first.worker)

@@ -1,4 +1,5 @@
 // A connected worker, and the one batch that it may be working on.
+import xxh
 import ./costs { Costs }
 import ./protocol { Item, Limit, LookupId, Message, Name, Question, WorkerStats }
 
@@ -11,8 +12,12 @@ pub data Batch {
   items: List<LookupId>,
   unanswered: List<LookupId>,
   sent: Frozen<List<Item>>,  // with their questions, which the book forgets once nobody asks them
+  fingerprints: Frozen<List<u64>>,
   sent_at: MonotonicTime,
 } where 1 <= unanswered.size <= items.size
+
+// Items with the same question have the same fingerprint, and others seldom do.
+pub fn fingerprint(item: Item) -> u64 { xxh.xxh64(item.question.payload) }
 
 pub type Worker {
   name: Text,
@@ -106,6 +111,7 @@ pub fn Worker.start(edit self, take items: List<Item>, now: MonotonicTime) -> Me
     items: ids,
     unanswered: ids,
     sent: Frozen.of(items),
+    fingerprints: Frozen.of(items.map(fingerprint)),
     sent_at: now,
   }
 
