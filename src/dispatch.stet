@@ -56,6 +56,11 @@ fn Relay.dispatch(edit self, kind: Name, now: MonotonicTime, max_steps: Int = ma
 // Call this when a request ends. It may have been the only reason to wait for a busy worker, so
 // that wait is looked at again as soon as a request is hurried.
 fn Relay.rethink_wait(edit self, kind: Name) {
+  claim identical(self, Relay { ..old self, holds: @holds })
+  claim every other: Name {
+    (@holds.time_of(other) is none) == ((old @holds).time_of(other) is none)
+  }
+
   hold_end = @lanes.get(kind)?.first_hold_end() else return
 
   // A time that's long past would put this kind ahead of the others that are due, again and again.
@@ -67,6 +72,9 @@ fn Relay.rethink_wait(edit self, kind: Name) {
 // A request that's only open until the relay catches up mustn't end a hold. Returns true if the
 // first to be hurried was one of those.
 fn Relay.drop_void_hold_end(edit self, kind: Name, now: MonotonicTime) -> Bool {
+  claim @has_touched_nobody(old self) and @others_stay_paced(old self, kind)
+  claim @strands_nothing(old self, kind, now) and identical(@workers, old @workers)
+
   (lookup, request) = @lanes.at(kind).first_hurried()
   is_void = @leaving.has(request.caller) or @deadlines.is_due(request, now)
   if is_void { @lanes.at_to_edit(kind).remove_hold_end(lookup, request) }
@@ -167,6 +175,18 @@ fn next_step(
     }
   }
 
+  // A hurried request only waits beside free workers if they'd all be too slow for what's waiting.
+  claim if result is :wait(until) and until - now > backlog.hold_left {
+    every id in crew {
+      if is_free(workers, id) and backlog.waiting is some(waiting) {
+        workers.at(id).costs.expected_time(min(waiting.size, workers.at(id).limit))
+          > waiting.time_left
+      }
+    }
+  }
+
+  claim if result is :wait_for_timeouts { backlog.hold_left > 0s }
+  claim if result is :send_hurried(_) { backlog.hold_left <= 0s }
   claim if result is :wait_for_timeouts { backlog.late_count > 0 and backlog.first_expiry < 0s }
 
   // No half is held, and nor is a passed-over request that a free worker has time for.
@@ -258,6 +278,7 @@ spec fn is_worth_waiting_for(
 ) -> Bool {
   match backlog.waiting {
     some(waiting) => can_wait_for(worker, waiting, until, now)
+      and (worker.batch is not none or until - now <= backlog.hold_left)
     none => worker.expected_free_at() is some(free_at)
       and until == free_at + pacing.timer_margin
       and max(free_at, now) + worker.costs.expected_time(1) <= now + backlog.late_time_left
@@ -338,7 +359,9 @@ fn relief_time(
 ) -> MonotonicTime? {
   claim if result is some(until) {
     backlog.waiting is some(waiting) and any id in crew {
-      workers.get(id) is some(worker) and can_wait_for(worker, waiting, until, now)
+      workers.get(id) is some(worker)
+        and worker.batch is not none
+        and can_wait_for(worker, waiting, until, now)
     }
   }
 

@@ -103,6 +103,11 @@ pub spec fn Lane.has_kept_all_but(self, before: Lane, changed: LookupId) -> Bool
   }
 }
 
+// Nothing has changed but when requests are hurried, so every one has the same place in line.
+pub spec fn Lane.has_same_line(self, before: Lane) -> Bool {
+  identical(self, Lane { ..before, hold_ends: @hold_ends, limited: @limited })
+}
+
 pub fn Lane.new() -> Lane {
   claim every lookup: LookupId { not result.has(lookup) }
 
@@ -177,13 +182,21 @@ pub fn Lane.add_request(edit self, lookup: LookupId, request: RequestId, deadlin
 // When the first of a lookup's requests is hurried.
 pub fn Lane.hold_end_of(self, lookup: LookupId) -> MonotonicTime? { @hold_ends.first_time(lookup) }
 
+pub fn Lane.hurried_among(self, lookups: [LookupId], now: MonotonicTime) -> List<LookupId> {
+  lookups.filter(lookup => @hold_end_of(lookup) is some(time) and time <= now)
+}
+
 // Sets the time from which a request is hurried.
 pub fn Lane.set_hold_end(edit self, lookup: LookupId, request: RequestId, time: MonotonicTime) {
+  claim @has_same_line(old self)
+
   @hold_ends.set(lookup, request, time)
   @update_limited(lookup)
 }
 
 pub fn Lane.remove_hold_end(edit self, lookup: LookupId, request: RequestId) {
+  claim @has_same_line(old self)
+
   @hold_ends.remove(lookup, request)
   @update_limited(lookup)
 }
@@ -564,6 +577,8 @@ fn Lane.enqueue(edit self, lookup: LookupId) {
 }
 
 fn Lane.update_limited(edit self, lookup: LookupId) {
+  claim @has_same_line(old self)
+
   if @hold_ends.first_time(lookup) is some(time) and @waiting.has(lookup) {
     @limited.set(lookup, time)
   } else {

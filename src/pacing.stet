@@ -47,6 +47,10 @@ pub fn next_move(backlog: Backlog, limit: Limit, costs: Costs) -> Move {
       and delay + costs.cautious_time(waiting.size + 1) < waiting.time_left
   }
 
+  // No hold outlasts a request's limit, and none is ended for a request that isn't hurried yet.
+  claim if result is :hold(delay) { delay <= backlog.hold_left }
+  claim if result is :send_hurried { backlog.hold_left <= 0s }
+
   // A deadline is only passed over if its batch would miss it.
   claim (result is :pass_over)
     == (backlog.waiting is some(waiting)
@@ -87,6 +91,18 @@ pub fn next_move(backlog: Backlog, limit: Limit, costs: Costs) -> Move {
   } else {
     :send_waiting
   }
+}
+
+// A limit shortens a hold, and changes no other decision. So it can't get anyone passed over, or
+// put one batch ahead of another.
+pub proof fn limits_only_shorten_holds(backlog: Backlog, limit: Limit, costs: Costs) {
+  require (backlog.waiting?.time_left else 0s) <= forever  // No deadline is over an hour away.
+  claim next_move(backlog, limit, costs)
+    == match next_move(Backlog { ..backlog, hold_left: forever }, limit, costs) {
+      :hold(delay) if backlog.hold_left > 0s => Move.hold(min(delay, backlog.hold_left))
+      :hold(_) => Move.send_hurried
+      other => other
+    }
 }
 
 // How much longer a batch can wait. If it's rejected, finding one bad item takes two more batches

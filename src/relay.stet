@@ -343,6 +343,13 @@ fn Relay.set_hold_end(
   request: RequestId,
   time: MonotonicTime,
 ) {
+  claim identical(self, Relay { ..old self, lanes: @lanes, stuck_checks: @stuck_checks })
+  claim @lanes.at(kind).has_same_line(old @lanes.at(kind))
+  claim every now: MonotonicTime { @strands_nothing(old self, kind, now) }
+  claim every other: Name {
+    other == kind or identical(@lanes.get(other), (old @lanes).get(other))
+  }
+
   @lanes.at_to_edit(kind).set_hold_end(lookup, request, time)
   if @lanes.at(kind).is_in_line(lookup) { return }
   for id in @crews.get(kind) else [] {

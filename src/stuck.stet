@@ -36,31 +36,83 @@ fn send_again_if_needed(
 // Puts in line again the lookups of this worker's that are hurried, if only stuck batches have
 // them. They go together, so that one free worker can take them all.
 fn Relay.send_hurried_again(edit self, id: ConnectionId, now: MonotonicTime) {
+  claim @has_touched_nobody(old self) and @stays_paced(old self)
+
   @plan_stuck_check(id, now)
   worker = @workers.at(id)
   if not worker.is_stuck(now) { return }
   kind = copy worker.kind
-  edit lane = @lanes.get_to_edit(kind) else return
-  hurried = worker.unanswered().filter(lookup => {
-    lane.hold_end_of(lookup) is some(time)
-      and time <= now
-      and not lane.is_in_line(lookup)
-      and not @bars.has(lookup)
+  hurried = (@lanes.get(kind) else return).hurried_among(worker.unanswered(), now)
+  @unstrand(kind, hurried, now)
+}
+
+fn Relay.unstrand(edit self, kind: Name, lookups: [LookupId], now: MonotonicTime) {
+  claim @has_touched_nobody(old self) and @stays_paced(old self)
+  claim every lookup in lookups {
+    if old @is_in_lane(kind, lookup) { not @is_stranded(kind, lookup, now) }
+  }
+
+  edit lane = @lanes.at_to_edit(kind)
+  crew = @crews.get(kind) else []
+  send_all_again_if_needed(lookups, edit lane, edit @bars, @book, crew, @workers, now)
+  @dispatch(kind, now)
+}
+
+// This is `send_again_if_needed` for a whole batch. It reads the other batches just once, which
+// would be too slow for a single lookup.
+fn send_all_again_if_needed(
+  lookups: [LookupId],
+  edit lane: Lane,
+  edit bars: Table<LookupId, Bar>,
+  book: Book,
+  crew: [ConnectionId],
+  workers: Table<ConnectionId, Worker>,
+  now: MonotonicTime,
+) {
+  claim lane.has_kept(old lane, []) and has_only_added_true_bars(bars, old bars, book, workers)
+  claim every lookup in lookups {
+    if lane.has(lookup) {
+      lane.is_pending(lookup) or bars.has(lookup) or any id in crew {
+        workers.get(id) is some(worker) and worker.owes(lookup) and not worker.is_stuck(now)
+      }
+    }
+  }
+
+  under_way = items_under_way(crew, workers, now)
+  stranded = lookups.filter(lookup => {
+    not (lane.is_in_line(lookup) or bars.has(lookup) or under_way.has(lookup))
   })
 
-  crew = @crews.at(kind)
-  under_way = Set.of(crew.flat_map(other => {
-    if @workers.at(other).is_stuck(now) { [] } else { @workers.at(other).unanswered() }
-  }))
+  stuck = stuck_workers(crew, workers, now)
+  lane.put_back(:waiting, without_barred(stranded, edit bars, book, stuck, workers))
+}
 
-  stranded = hurried.filter(lookup => not under_way.has(lookup))
-  stuck = stuck_workers(crew, @workers, now)
-  lane.put_back(:waiting, without_barred(stranded, edit @bars, @book, stuck, @workers))
-  @dispatch(kind, now)
+// What's owed in the batches that aren't stuck.
+fn items_under_way(
+  crew: [ConnectionId],
+  workers: Table<ConnectionId, Worker>,
+  now: MonotonicTime,
+) -> Set<LookupId> {
+  claim every lookup: LookupId {
+    if result.has(lookup) {
+      any id in crew {
+        workers.get(id) is some(worker) and worker.owes(lookup) and not worker.is_stuck(now)
+      }
+    }
+  }
+
+  var items = Set<LookupId>()
+  for id in crew {
+    if not workers.at(id).is_stuck(now) { items.extend(workers.at(id).unanswered()) }
+  }
+
+  items
 }
 
 // Sets a timer for the next time that this worker's batch would be stuck with a newly hurried item.
 fn Relay.plan_stuck_check(edit self, id: ConnectionId, now: MonotonicTime) {
+  claim identical(self, Relay { ..old self, stuck_checks: @stuck_checks })
+
   worker = @workers.at(id)
   stuck_at = worker.stuck_at() else return
   lane = @lanes.get(worker.kind) else return

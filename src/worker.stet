@@ -63,15 +63,19 @@ pub fn Worker.find_owed(self, question: Question, oldest: LookupId) -> LookupId?
   )?.id
 }
 
-// When its batch will have taken so long that it may never end, or none if it's free.
-pub fn Worker.stuck_at(self) -> MonotonicTime? {
-  batch = try @batch
-  if not @costs.is_known() { return batch.sent_at + stuck_time_if_untimed }
-  batch.sent_at + @costs.expected_time(batch.items.size) * 2 + stuck_margin
+// Whether its batch has taken so long that it may never end.
+pub fn Worker.is_stuck(self, now: MonotonicTime) -> Bool {
+  @batch is some(batch) and now - batch.sent_at >= @stuck_time(batch)
 }
 
-pub fn Worker.is_stuck(self, now: MonotonicTime) -> Bool {
-  @stuck_at() is some(time) and time <= now
+// When its batch will be stuck, or none if it's free.
+pub fn Worker.stuck_at(self) -> MonotonicTime? {
+  @batch.map(batch => batch.sent_at + @stuck_time(batch))
+}
+
+fn Worker.stuck_time(self, batch: Batch) -> Duration {
+  if not @costs.is_known() { return stuck_time_if_untimed }
+  @costs.expected_time(batch.items.size) * 2 + stuck_margin
 }
 
 // It's the same worker as before, and has either the same batch or none. An answer doesn't make the
