@@ -524,9 +524,10 @@ fn work_until_quiet(worker: Str, limit: Int) {
 }
 
 // Asks for its own payload, one that everyone shares and a bad one, and returns the sorted replies.
-fn call(index: Int) -> List<Text> {
+fn call(index: Int, is_hurried: Bool) -> List<Text> {
   asks = "ask a users 3000 own{index}\nask b users 3000 shared\nask c users 3000 bad\n"
-  text = if index == 0 { "ask d users 3000 shared\ncancel d\n" + asks } else { asks }
+  var text = if index == 0 { "ask d users 3000 shared\ncancel d\n" + asks } else { asks }
+  if is_hurried { text = "hold {index * 20}\n{text}hurry b\n" }
   reply = write_bytes_until("caller{index}", text, 5s, reply => {
     reply.bytes().utf8_lossy().count("\n") == text.count("ask ")
   })
@@ -535,11 +536,12 @@ fn call(index: Int) -> List<Text> {
 }
 
 test "callers and workers that act at once each get just what's theirs" {
+  is_hurried = each(false, true)
   with_relay(() => {
     (replies, _) = simulate(
       only: [],
       () => tasks.all(
-        () => tasks.map_index(3, call),
+        () => tasks.map_index(3, i => call(i, is_hurried)),
         () => tasks.map_index(2, i => work_until_quiet("worker{i}", 2 + i)),
       ),
     )
