@@ -34,7 +34,8 @@
 ## Other rules
 - A hold leaves time to find one bad item, so that its neighbors don't time out. That makes batches
   smaller when deadlines are tight.
-- Halves and passed-over requests that would go ahead of a held batch also go ahead of a hurried one.
+- Halves and passed-over requests that would go ahead of a held batch also go ahead of a hurried
+  one.
 - A request stops ending anyone's hold as soon as its caller has left or its deadline has passed,
   even if the relay has yet to clear it away.
 - If a hurried request puts its question in line again and is then canceled, the question stays in

@@ -1,6 +1,6 @@
 # Batching request relay
 
-A TCP relay for workers that can do fifty lookups almost as quickly as one. Callers ask one at a time. The relay folds identical requests together, learns each worker's fixed and per-item cost, and holds a batch until it's full or waiting longer would endanger a deadline. If a worker rejects a batch, the relay halves it until the bad item stands alone. It keeps everything in memory.
+A TCP relay for workers that can do fifty lookups almost as quickly as one. Callers ask one at a time. The relay folds identical requests together, learns each worker's fixed and per-item cost, and holds a batch until it's full, waiting longer would endanger a deadline, or a caller wants its answer sooner. If a worker rejects a batch, the relay halves it until the bad item stands alone. It keeps everything in memory.
 
 The relay belongs on a private network, because callers need no token and nothing is encrypted. Callers also share all of its memory, so one of them can use it up: with 128 MB, three connections of hour-long requests for a kind that has no worker get everyone else `busy`.
 
@@ -26,7 +26,7 @@ The replies are:
     ok b 144
     ok d 144
 
-`WORKER_TOKENS` is a list of `NAME:TOKEN`, separated by commas. `--worker-timeout` is how long a worker may take over one batch, and is `30s` unless you set it. Batches aren't cut down to fit that, so give a worker a limit that it can finish in time. `STET_MEMORY=2G` limits the relay's memory. Allow at least `64M`, or the largest batch may get its worker disconnected.
+`WORKER_TOKENS` is a list of `NAME:TOKEN`, separated by commas. `--worker-timeout` is how long a worker may take over one batch, and is `30s` unless you set it. Batches aren't cut down to fit that, so give a worker a limit that it can finish in time. `--hold` is the hold limit that each caller starts with, from `0s` to `1h`, and is `1h` unless you set it. `STET_MEMORY=2G` limits the relay's memory. Allow at least `64M`, or the largest batch may get its worker disconnected.
 
 ## The protocol
 Callers and workers use the same port. They send lines of UTF-8, of up to 4,096 bytes, with no control character but tab, and neither of Unicode's line and paragraph separators (U+2028 and U+2029). A `TAG` or a `KIND` is 1 to 64 printable ASCII characters with no space. A `PAYLOAD`, `ANSWER` or `REASON` is the rest of its line, and may be empty. Anything else gets `error REASON`, and the connection is closed.
@@ -34,8 +34,10 @@ Callers and workers use the same port. They send lines of UTF-8, of up to 4,096 
 ### Callers
 | Send | To |
 |-|-|
-| `ask TAG KIND MS PAYLOAD` | Make a request, with a deadline from 1 to 3,600,000 ms away. The relay may use most of that time to fill a batch. You choose the tag, and may use it again after its reply |
+| `ask TAG KIND MS PAYLOAD` | Make a request, with a deadline from 1 to 3,600,000 ms away. The relay may use most of that time to fill a batch, unless you limit that. You choose the tag, and may use it again after its reply |
 | `cancel TAG` | Withdraw a request. This does nothing if it has already ended |
+| `hold MS` | Limit how long each request that you ask afterwards on this connection may be held for a fuller batch, from 0 to 3,600,000 ms. It counts from the same moment as the deadline, and replaces `--hold` or your last `hold`. There's no reply |
+| `hurry TAG` | End that request's hold now, as after the last of several questions. This does nothing if it isn't open, and there's no reply |
 | `stats KIND` | Get `stats N`, and then N lines of `worker NAME limit=… batches=… items=… fixed_us=… per_item_us=…` |
 
 You can have 10,000 requests open on a connection. Each gets one of these replies, in any order:
@@ -52,6 +54,15 @@ You can have 10,000 requests open on a connection. Each gets one of these replie
 A `timeout` is never early, but it's late if very many requests run out together. The relay sends them 100 at a time, and serves everyone else in between. Allow about 3 seconds for each 100,000 that are due, on one core of an ordinary server: the last of 100,000 came under 1 s late, of 300,000 up to 8 s, and of a million about 28 s. Connections take turns, so one that has only a few due gets them within milliseconds. Give a bulk job its own connections, since each one's timeouts go in order, whatever their kinds. Others still wait while the relay's tables grow or are tidied, which took up to 0.1 s with 300,000 open and 0.15 s with a million.
 
 A bulk job that leaves is cleared away in the same manner. But an answer goes at once to all who share it, and 10,000 of those hold everyone else up for about 0.1 s. So a bulk job of identical requests can still delay others, by up to 0.7 s for 100,000.
+
+### Choosing a hold limit
+A deadline says when you give up, and a hold limit says how long you'll wait for company. A request is *hurried* once its limit has run out or `hurry` has named it. The relay then stops waiting for a fuller batch of its kind, and the others that are waiting go along. It keeps its deadline and its place in line, and still waits for a busy worker where any request would. If its batch is stuck, its question goes in line again by itself.
+
+Set the deadline to the longest that an answer is still useful, and the limit to the delay that you can accept on every request. An answer then takes about the limit plus one batch, or more if the workers are busy. Once or twice a batch's time is a good start: with a worker that takes 10 ms, `hold 20` gives one caller about 30 answers a second, and ten such callers still share every batch. If you know which question is your last, leave the limit high and `hurry` that one. With `hold 0`, the first of a burst goes alone. `--hold` does the same for clients that don't send `hold`.
+
+It has two costs:
+- **More and smaller batches.** Each pays the worker's fixed cost, and the shortest limit ends the hold for everyone of that kind. Workers are busy more often, so a request with a tight deadline is likelier to find none free.
+- **A second worker lost to a question that hangs them.** One hurried request is enough to send it to two, and each is out of use until `--worker-timeout`. A batch that's only slow may be done twice.
 
 ### Workers
 A worker begins with `worker KIND LIMIT TOKEN`, where the limit is 1 to 1,000 items, and gets `ready`. After that it's sent one batch at a time, as `batch NUMBER N` and then N lines of `item ID PAYLOAD`. To work on several at once, open more connections.
@@ -75,8 +86,8 @@ It fits a line, a fixed cost plus a cost for each item, to a worker's last 32 ba
 - If the slow batch is one of a worker's first few, or much its largest. It may then look like a cost for each item, which keeps batches small until another large one shows otherwise.
 - If a worker recovers from being too slow for any request. Until its costs catch up, it's only tried on those that no other worker has time for, so an overload may lose some that it could have answered.
 
-**A stuck batch** is one that has taken twice as long as expected, and 50 ms more. That's by its worker's learned costs, with the allowance for any delay that's planned for. If the worker hasn't been timed, it's one second. A request that's asked after that doesn't wait for that batch: its question goes in line again, as a new one would, and identical requests still share it. The worker keeps its connection until `--worker-timeout`, and its answers still count. The limits are:
-- Requests that were asked before the batch was stuck stay with it, and may time out, unless someone asks the same again.
+**A stuck batch** is one that has taken twice as long as expected, and 50 ms more. That's by its worker's learned costs, with the allowance for any delay that's planned for. If the worker hasn't been timed, it's one second. A request that's asked after that doesn't wait for that batch: its question goes in line again, as a new one would, and identical requests still share it. The same happens as soon as a request in that batch is hurried, and then it isn't held. The worker keeps its connection until `--worker-timeout`, and its answers still count. The limits are:
+- Requests that were asked before the batch was stuck stay with it, and may time out, unless one of them is hurried or someone asks the same again.
 - A worker that's only slow looks the same, so its questions may be answered twice. One that has been slow twice in 32 batches is expected to be slow, and takes longer to count as stuck.
 - The question may be what hangs workers. So while two stuck batches have it, and requests for it keep overlapping, it's *barred*: no third worker is sent it, and those requests may time out. That includes a good question that was in both batches by chance.
 - Once no request for a question is open, the next one is sent as any new one is. So a question that hangs workers can take two of them at a time, and one more after each such gap.
@@ -96,7 +107,10 @@ The rules are numbered as in NOTES.md. The proofs are about the relay's state, f
 | 8. Not made late | A deadline that a batch would have met when its item joined is still met once the batch is filled | Listing the deadlines of all the requests that share an item |
 | 9. Not left to a stuck batch | When a request is taken up from a caller who hasn't left, its lookup is then in line, or with a worker whose batch isn't stuck, or barred. A lookup is only barred while two different workers owe an answer to its question | When a batch counts as stuck, that those two are, and that the lookup is then served as a new one would be |
 | 10. No third worker | | All of it |
-| 11. Served meanwhile | | All of it, by counting what each event does, and by timing the built relay beside 100,000 requests |
+| 11. Served meanwhile | | All of it, by counting what each event does, and by timing the built relay beside 100,000 requests. For those that become hurried together, in line or in stuck batches, it's only by timing |
+| 12. Not held once hurried | A hold never outlasts the first limit among the waiting requests. Past that limit, the relay only chooses to wait if every free worker would be too slow for what's waiting. For a given worker, a limit shortens a hold and changes no other choice of batch | Finding that first limit, leaving out requests that have ended or are with a worker, reading `hold` and `--hold`, and that the timer fires |
+| 13. Hurried out of a stuck batch | Each lookup that's found to be hurried in a stuck batch is then in line, or with a worker whose batch isn't stuck, or barred, unless its callers have left | Finding them, doing so on time, and that they're then served |
+| 14. My deadline and my place | A request has the deadline that it asked for, whatever its limit. `hurry` ends no request and changes no deadline. Recording a limit or a `hurry` leaves the order of the queues as it was | That batches then leave in that order, against a plain model |
 
 It's also proved that identical open requests share one lookup until it has had 10,000 at once, that no more than that wait for one answer, and that a payload, an answer or a reason that's accepted has no byte below a space but tab, so it can't hide a CR or an LF. That the other control characters and Unicode's line ends are refused is only tested, with every character.
 
@@ -104,6 +118,6 @@ It's also proved that identical open requests share one lookup until it has had 
 
 **Also only tested:** taking each message from its outbox to its connection, learning the costs, the time that's kept for finding a bad item, the order of halves, the choice among workers, when a passed-over request gets a batch of its own, and the behavior under overload.
 
-The tests play random traffic, with workers that reject, crash, hang and answer out of turn. They work out which replies each event calls for, and accept no other. They check who is in each batch, who was left behind, and who is kept waiting whenever a worker stands free. They also run the whole server on a simulated network, and the built one with the largest sizes, with a bulk job and with little memory.
+The tests play random traffic, with workers that reject, crash, hang and answer out of turn, and callers that hurry. They work out which replies each event calls for, and accept no other. They check who is in each batch, who was left behind, and who is kept waiting whenever a worker stands free. They also run the whole server on a simulated network, and the built one with the largest sizes, with a bulk job and with little memory.
 
 Meeting a deadline isn't guaranteed, since workers may be busy or slower than they were.
