@@ -108,7 +108,7 @@ The rules are numbered as in NOTES.md. The proofs are about the relay's state, f
 | 9. Not left to a stuck batch | When a request is taken up from a caller who hasn't left, its lookup is then in line, or with a worker whose batch isn't stuck, or barred. A lookup is only barred while two different workers owe an answer to its question | When a batch counts as stuck, that those two are, and that the lookup is then served as a new one would be |
 | 10. No third worker | | All of it |
 | 11. Served meanwhile | | All of it, by counting what each event does, and by timing the built relay beside 100,000 requests. For those that become hurried together, in line or in stuck batches, it's only by timing |
-| 12. Not held once hurried | A hold never outlasts the first limit among the waiting requests. Past that limit, the relay only chooses to wait if every free worker would be too slow for what's waiting. For a given worker, a limit shortens a hold and changes no other choice of batch | Finding that first limit, leaving out requests that have ended or are with a worker, reading `hold` and `--hold`, and that the timer fires |
+| 12. Not held once hurried | A hold never outlasts the first limit among the waiting requests. Past that limit, the relay only chooses to wait if every free worker would be too slow for what's waiting. A worker's first choice, between holding, passing over and each sort of batch, is the same as without limits, but for a shorter hold | Finding that first limit, leaving out requests that have ended or are with a worker, reading `hold` and `--hold`, and that the timer fires |
 | 13. Hurried out of a stuck batch | Each lookup that's found to be hurried in a stuck batch is then in line, or with a worker whose batch isn't stuck, or barred, unless its callers have left | Finding them, doing so on time, and that they're then served |
 | 14. My deadline and my place | A request has the deadline that it asked for, whatever its limit. `hurry` ends no request and changes no deadline. Recording a limit or a `hurry` leaves the order of the queues as it was | That batches then leave in that order, against a plain model |
 
