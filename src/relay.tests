@@ -463,7 +463,7 @@ fn World.check_who_is_held(self, until: MonotonicTime) {
     at_workers = Set.of(crew.flat_map(id => @workers[id].owed.map(item => item.id)))
     quickest = crew.filter(id => free.has(id)).map(id => @time_for(id, 1)).min() else never
 
-    @check_who_is_hurried(kind, until)
+    @check_who_is_hurried(kind, until, quickest)
     var savable = Set<Question>(), earliest = MonotonicTime.distant_future()
     for _, open in @open {
       if open.question.kind != kind or @is_barred(open.question) { continue }
@@ -491,11 +491,12 @@ fn World.check_who_is_held(self, until: MonotonicTime) {
 }
 
 // A hurried request is only kept from the free workers if they'd all be too slow for what's
-// waiting.
-fn World.check_who_is_hurried(self, kind: Name, until: MonotonicTime) {
+// waiting, or for that request alone. `check_who_is_held` covers the second.
+fn World.check_who_is_hurried(self, kind: Name, until: MonotonicTime, quickest: Duration) {
   is_hurried = @open.any((_, open) => {
     open.question.kind == kind
       and open.hurried_at < until
+      and @now + quickest <= open.deadline
       and @is_unsent(open.question)
       and not @is_barred(open.question)
   })
