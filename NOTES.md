@@ -1,10 +1,11 @@
 # Notes
 
 ## Open question
-- Is "being hurried never gets a request passed over or timed out" only about its place in line?
-  That's how it's built. A batch that leaves early still occupies a worker, so an urgent request
-  that comes just after it may time out. And the questions of a stuck batch that go in line again
-  make the next batch larger, as new ones would, so a tight deadline may be passed over.
+- Should a half of just one item be skipped too, and called `invalid` with its batch's reason? The
+  ticket's words say so, but that breaks rule 2, so it's still sent. Say that a batch of a and b is
+  rejected because of a, and a is then answered, since its record has appeared or another worker
+  accepts it. The relay sees just what it would if b were the bad one, and b would get `invalid`
+  with a's reason. Sending it costs one more batch, for about half of the bad items.
 
 ## Rules that must always hold
 1. I only receive the answer to my own request.
@@ -30,12 +31,18 @@
 13. My hurried request doesn't time out waiting for a stuck batch while a free worker has time for
     it, unless two stuck batches have my question.
 14. Nobody else's `hold` or `hurry` changes my deadline or my place in line.
+15. Once one half of a rejected batch has been answered in full, my worker isn't sent the other, if
+    that has several items and none has been sent yet. It's halved at once, as if it were rejected.
+16. Each request in a half that's skipped still gets exactly one reply.
 
 ## Other rules
 - A hold leaves time to find one bad item, so that its neighbors don't time out. That makes batches
   smaller when deadlines are tight.
 - Halves and passed-over requests that would go ahead of a held batch also go ahead of a hurried
   one.
+- Being hurried costs a request nothing in its place in line. But a batch that leaves early still
+  occupies a worker, and a stuck batch's questions make the next one larger, so a tight deadline may
+  be missed.
 - A request stops ending anyone's hold as soon as its caller has left or its deadline has passed,
   even if the relay has yet to clear it away.
 - If a hurried request puts its question in line again and is then canceled, the question stays in
@@ -76,6 +83,13 @@
 - The halves of a failed batch are never held, and no new request is added to them, unless it's
   identical to one that's there. A half is as urgent as the most urgent request that wants it now.
 - The unanswered items of a worker that disconnects, hangs or breaks the protocol are halved too.
+  Neither of those halves is skipped because the other was answered.
+- A half is answered in full once each of its items has been answered since the rejection, in
+  however many batches. If one is dropped unanswered because nobody wants it, that may have been the
+  bad one, so the other half is sent.
+- A half is skipped even if some of its own requests have ended. What's still wanted of it is halved.
+- If a question was with two workers and both reject their batches, only the later rejection counts
+  toward skipping. A half that's already in line then stays whole, unless it's also a half of that one.
 - A request is only accepted if there's memory for the longest answer to it and to every other open
   one. All callers share that memory, and none has a quota of it.
 - A caller is disconnected after 60 s of silence, counted from its latest deadline if that's later.
