@@ -107,6 +107,7 @@ fn Relay.send_batch(
     return false
   }
 
+  lane.note_sent(lookups)
   @outboxes.post(id, @workers.at_to_edit(id).start(@book.items(lookups), now))
   @batch_deadlines.set(id, now + @worker_timeout)
   @plan_stuck_check(id, now)

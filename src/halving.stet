@@ -17,8 +17,13 @@ pub fn judge(batch: Batch) -> Verdict {
   }
 
   if batch.items is [item] { return :blame(item) }
-  middle = batch.unanswered.size.ceil_div(2)
-  :split(batch.unanswered[..middle], batch.unanswered[middle..])
+  (first, second) = halve(batch.unanswered)
+  :split(first, second)
+}
+
+pub fn halve(items: [LookupId]) -> ([LookupId], [LookupId]) {
+  middle = items.size.ceil_div(2)
+  (items[..middle], items[middle..])
 }
 
 // Whichever items are bad, if a batch failed because it had one of them, no good item is blamed.

@@ -2,10 +2,12 @@
 import shared_state { Table, Visitor }
 import ./book { RequestId }
 import ./costs { Costs }
+import ./halving
 import ./hold_ends { HoldEnds }
 import ./pacing { Backlog, Group }
 import ./protocol { LookupId }
 import ./schedule { Schedule }
+import ./splits { Splits }
 
 // Batches are planned for the earlier of the two, but meeting the other is still worthwhile.
 pub data Deadline { planned: MonotonicTime, actual: MonotonicTime }
@@ -48,6 +50,7 @@ pub type Lane {
   late: Schedule<LookupId, LatestFirst> = Schedule(),  // as those have the best chance
   expiring: Schedule<LookupId> = Schedule(),           // the same lookups, the other way round
   halved: Schedule<LookupId> = Schedule(),             // by `retry_deadline`
+  splits: Splits = Splits(),
   hold_ends: HoldEnds = HoldEnds(),
   limited: Schedule<LookupId> = Schedule(),  // those in `waiting` that have a hold end, by that
   lookups: ProofOnly<SpecSet<LookupId>> = proof_only(SpecSet<LookupId>()),
@@ -123,6 +126,7 @@ pub fn Lane.visit_tables(edit self, edit visitor: Visitor) {
   @late.visit_tables(edit visitor)
   @expiring.visit_tables(edit visitor)
   @halved.visit_tables(edit visitor)
+  @splits.visit_tables(edit visitor)
   @hold_ends.visit_tables(edit visitor)
   @limited.visit_tables(edit visitor)
 }
@@ -223,6 +227,7 @@ pub fn Lane.remove_lookup(edit self, lookup: LookupId) {
 
   @dequeue(lookup)
   @halved.remove(lookup)
+  @splits.note_unwanted(lookup)
   @hold_ends.remove_lookup(lookup)
   @entries.remove(lookup)
   @lookups = proof_only(@lookups.without(lookup))
@@ -270,6 +275,49 @@ pub fn Lane.add_half(edit self, lookups: [LookupId]) {
     @entries.at_to_edit(lookup).half = half
     @halved.set(lookup, @retry_deadline(lookup))
   }
+}
+
+// Notes that those are the halves of a rejected batch, so that one of them has a bad item.
+pub fn Lane.note_rejection(edit self, first: [LookupId], second: [LookupId]) {
+  claim identical(self, Lane { ..old self, splits: @splits })
+
+  @splits.add(first, second, lookup => @entries.has(lookup))
+}
+
+pub fn Lane.note_sent(edit self, lookups: [LookupId]) {
+  claim identical(self, Lane { ..old self, splits: @splits })
+
+  @splits.note_sent(lookups)
+}
+
+// Once one half of a rejected batch has been answered in full, the other is bound to be rejected.
+// So it's halved without being sent.
+pub fn Lane.note_answer(edit self, answered: LookupId) {
+  claim @has_kept(old self, [])
+  claim every lookup: LookupId { @is_pending(lookup) == (old self).is_pending(lookup) }
+
+  suspects = @splits.note_answer(answered).filter(lookup => @halved.has(lookup))
+
+  // A lone item is still sent before it's blamed, since the bad one may have been answered on its
+  // second try.
+  if suspects.size <= 1 { return }
+
+  // Lookups that were with two workers may be in line in the other batch's halves.
+  if @still_wanted(@entries.at(suspects[0]).half.value) != suspects { return }
+
+  (first, second) = halving.halve(suspects)
+  @regroup(first)
+  @regroup(second)
+  @note_rejection(first, second)
+}
+
+// Makes a half of their own from lookups that are in a larger one. They keep their places in line.
+fn Lane.regroup(edit self, lookups: [LookupId]) {
+  claim @has_kept(old self, [])
+  claim every lookup: LookupId { @is_pending(lookup) == (old self).is_pending(lookup) }
+
+  half: Frozen<Half> = Frozen.of(lookups)
+  for lookup in lookups { @entries.at_to_edit(lookup).half = half }
 }
 
 // A request that was passed over has no time to lose.

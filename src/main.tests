@@ -246,9 +246,8 @@ test "a rejected batch is halved until the bad item stands alone, and newcomers 
     expect join("worker", 4) == "batch 1 4\nitem 1 a\nitem 2 b\nitem 3 bad\nitem 4 d\n"
     ask_all("bob", "bad e")
     expect send("worker", "reject 1 no\n") == "batch 2 2\nitem 1 a\nitem 2 b\n"
-    expect send("worker", "answer 1 A\nanswer 2 B\n") == "batch 3 2\nitem 3 bad\nitem 4 d\n"
-    expect send("worker", "reject 3 no\n") == "batch 4 1\nitem 3 bad\n"
-    expect send("worker", "reject 4 no such user\n") == "batch 5 1\nitem 4 d\n"
+    expect send("worker", "answer 1 A\nanswer 2 B\n") == "batch 3 1\nitem 3 bad\n"
+    expect send("worker", "reject 3 no such user\n") == "batch 4 1\nitem 4 d\n"
     _ = send("worker", "answer 4 D\n")
     expect receive("ann") == "ok a A\nok b B\ninvalid bad no such user\nok d D\n"
     expect receive("bob") == "invalid bad no such user\n"
@@ -263,6 +262,105 @@ test "the last item left of a rejected batch is tried alone before it's blamed" 
     _ = if each(true, false) { send("ann", "cancel bad\n") } else { send("worker", "answer 1 ?\n") }
     expect send("worker", "reject 1 no\n") == "batch 2 1\nitem 2 good\n"
     expect receive("bob") == ""
+  })
+}
+
+test "a good item isn't blamed when the bad one beside it is answered on its second try" {
+  with_relay(() => {
+    ask_all("ann", "new")
+    ask_all("bob", "good")
+    expect join("worker", 2) == "batch 1 2\nitem 1 new\nitem 2 good\n"
+    expect send("worker", "reject 1 new isn't a user yet\n") == "batch 2 1\nitem 1 new\n"
+    expect send("worker", "answer 1 N\n") == "batch 3 1\nitem 2 good\n"
+    expect send("worker", "answer 2 G\n") == ""
+    expect receive("bob") == "ok good G\n"
+  })
+}
+
+const letters = "a b c d e f g h i j k l m n o p"
+
+// Asks the questions a to p, and returns the first batch of a worker that can take them all.
+fn start_search() -> Text {
+  ask_all("ann", letters, deadline_ms: 5_000)
+  join("worker", 16)
+}
+
+// The payloads of a batch, run together.
+fn payloads_of(batch: Str) -> Text {
+  batch.lines()[1..].map(line => copy (line.words().last() else never)).join("")
+}
+
+// Plays a worker that rejects any batch with one of the bad letters, from this batch until it's
+// sent no more. Returns the payloads of each.
+fn search(worker: Str, take batch: Text, bad: Str) -> List<Text> {
+  var sent = List<Text>()
+  while batch.words().get(1) is some(number) {
+    payloads = payloads_of(batch)
+    sent.push(payloads)
+    is_bad = bad.words().any(letter => payloads.contains(letter))
+    batch = send(worker, if is_bad { "reject {number} no\n" } else { answers_to(batch) })
+  }
+
+  sent
+}
+
+fn expect_search_replies(bad: Str) {
+  expected = letters.words().map(tag => {
+    if bad.contains(tag) { "invalid {tag} no" } else { "ok {tag} {tag.upper_ascii()}" }
+  })
+
+  expect receive("ann").lines().map(line => copy line).sorted() == expected.sorted()
+}
+
+test "a half of several items isn't sent once the other half has been answered in full" {
+  (bad, sent) = each(
+    ("o", "abcdefghijklmnop abcdefgh ijkl mn o p"),
+    ("p", "abcdefghijklmnop abcdefgh ijkl mn o p"),
+    ("a", "abcdefghijklmnop abcdefgh abcd ab a b cd efgh ijklmnop"),
+    ("c m", "abcdefghijklmnop abcdefgh abcd ab c d efgh ijklmnop ijkl mn m n op"),
+  )
+
+  with_relay(() => {
+    expect search("worker", start_search(), bad).join(" ") == sent
+    expect_search_replies(bad)
+  })
+}
+
+test "what's answered before a rejection stays answered, and the search is among the rest" {
+  with_relay(() => {
+    answers = answers_to(start_search()).lines()[..8].join("\n")
+    batch = send("worker", "{answers}\nreject 1 no\n")
+    expect search("worker", batch, "o") == ["ijkl", "mn", "o", "p"]
+    expect_search_replies("o")
+  })
+}
+
+test "both halves are sent if a batch's worker disconnects, hangs or breaks the protocol" {
+  with_relay(options: ["--worker-timeout", "1s"], () => {
+    expect payloads_of(start_search()) == "abcdefghijklmnop"
+    match each("disconnects", "hangs", "breaks") {
+      "disconnects" => close("worker")
+      "hangs" => wait(1s)
+      else => expect_refusal("worker", "oops\n", "that line isn't a command")
+    }
+
+    expect receive("ann") == ""
+    expect search("rejoined", join("rejoined", 16), "") == ["abcdefgh", "ijklmnop"]
+    expect_search_replies("")
+  })
+}
+
+test "no half waits to see how the other does" {
+  with_relay(() => {
+    _ = start_search()
+    expect join("second", 16) == ""
+    first_half = send("worker", "reject 1 no\n")
+    second_half = receive("second")
+    expect search("worker", first_half, "o") == ["abcdefgh"]
+    expect search("second", second_half, "o").first() == "ijklmnop"
+    _ = search("worker", receive("worker"), "o")
+    _ = search("second", receive("second"), "o")
+    expect_search_replies("o")
   })
 }
 

@@ -488,9 +488,18 @@ pub fn Relay.answer(edit self, id: ConnectionId, item: LookupId, text: Str, now:
   kind = copy worker.kind
   is_done = worker.batch is none
   @deal(item, :ok(Frozen.of(text)))
+  @note_answer(kind, item)
   has_lifted = @lift_bars(id, still_owed: worker.unanswered())
   @update_worker(id, worker)
   if is_done or has_lifted { @dispatch(kind, now) }
+}
+
+fn Relay.note_answer(edit self, kind: Name, item: LookupId) {
+  claim @has_touched_nobody(old self) and @stays_paced(old self)
+  claim identical(self, Relay { ..old self, lanes: @lanes })
+
+  edit lane = @lanes.get_to_edit(kind) else return
+  lane.note_answer(item)
 }
 
 pub fn Relay.reject(edit self, id: ConnectionId, number: Int, reason: Str, now: MonotonicTime) {
@@ -516,12 +525,23 @@ pub fn Relay.reject(edit self, id: ConnectionId, number: Int, reason: Str, now: 
   kind = copy worker.kind
   match halving.judge(batch) {
     :blame(item) => @deal(item, :invalid(Frozen.of(reason)))
-    :split(first, second) => @retry_apart(kind, first, second)
+    :split(first, second) => {
+      @note_rejection(kind, first, second)
+      @retry_apart(kind, first, second)
+    }
   }
 
   @lift_bars(id, still_owed: [])
   @update_worker(id, worker)
   @dispatch(kind, now)
+}
+
+fn Relay.note_rejection(edit self, kind: Name, first: [LookupId], second: [LookupId]) {
+  claim @has_touched_nobody(old self) and @stays_paced(old self)
+  claim identical(self, Relay { ..old self, lanes: @lanes })
+
+  edit lane = @lanes.get_to_edit(kind) else return
+  lane.note_rejection(first, second)
 }
 
 fn Relay.retry_apart(edit self, kind: Name, first: [LookupId], second: [LookupId]) {
