@@ -145,3 +145,17 @@ test "a half is as urgent as whoever wants it now, and the most urgent leave fir
       == due_time(askers, halves.join([])).map(due => due - now)
   }
 }
+
+test "a half isn't skipped if it's in line with others, from another worker's failed batch" {
+  var bench = new_bench()
+  ids = List.filled_by(5, i => bench.add(i, planned: 1s, actual: 1s))
+  expect bench.next_batch(:waiting).size == 5
+  bench.lane.add_half(ids[2..])
+  bench.lane.note_rejection(ids[..2], ids[2..4])
+  for answered in ids[..2] {
+    bench.lane.remove_lookup(answered)
+    bench.lane.note_answer(answered)
+  }
+
+  expect bench.next_batch(:half) == [2, 3, 4]
+}

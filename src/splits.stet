@@ -59,6 +59,7 @@ pub fn Splits.note_unwanted(edit self, lookup: LookupId) {
 
 // If that was the last answer of a half, returns what can be skipped of the other.
 pub fn Splits.note_answer(edit self, lookup: LookupId) -> List<LookupId> {
+  @note_unwanted(lookup)
   id = @half_of.get(lookup) else return []
   @half_of.remove(lookup)
   edit half = @halves.at_to_edit(id)
