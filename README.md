@@ -1,6 +1,6 @@
 # Batching request relay
 
-A TCP relay for workers that can do fifty lookups almost as quickly as one. Callers ask one at a time. The relay folds identical requests together, learns each worker's fixed and per-item cost, and holds a batch until it's full, waiting longer would endanger a deadline, or a caller wants its answer sooner. If a worker rejects a batch, the relay halves it until the bad item stands alone. It keeps everything in memory.
+A TCP relay for workers that can do fifty lookups almost as quickly as one. Callers ask one at a time. The relay folds identical requests together, learns each worker's fixed and per-item cost, and holds a batch until it's full, waiting longer would endanger a deadline, or a caller wants its answer sooner. If a worker rejects a batch, the relay halves it until the bad item stands alone, and skips a half that's bound to be rejected. It keeps everything in memory.
 
 The relay belongs on a private network, because callers need no token and nothing is encrypted. Callers also share all of its memory, so one of them can use it up: with 128 MB, three connections of hour-long requests for a kind that has no worker get everyone else `busy`.
 
@@ -74,6 +74,18 @@ A worker begins with `worker KIND LIMIT TOKEN`, where the limit is 1 to 1,000 it
 
 If an answer wouldn't fit on a line, or has a character that isn't allowed, reject the batch or encode the answer. For trouble of your own, such as a database that's down, disconnect instead of rejecting. An item may be sent more than once, so a lookup has to be safe to repeat.
 
+### Finding a bad item
+What's unanswered of a rejected batch is split in two, and the more urgent half goes first. Once one half has been answered in full, the bad item must be in the other, so that one isn't sent. It's split at once, as if it had been rejected, and the same goes for its own halves. If only o is bad among a to p, one worker is sent six batches: a to p, a to h, i to l, m and n, o, and p.
+
+A half is still sent:
+- If the half that went first was rejected, since this one may be good.
+- If a worker is free for it before the other has been answered. No half waits, and one that's partly sent carries on.
+- If its batch wasn't rejected, but its worker disconnected, hung or broke the protocol.
+- If an item of the other half was canceled or timed out and never answered, since that may have been the bad one.
+- If it has just one item. Nobody gets `invalid` by elimination, because the item that caused the rejection may have been answered on its second try.
+
+With 1% bad items, 1,000 requests a second, 500 ms deadlines and one worker that takes 10 ms for up to 50, skipping cut the timeouts from 27% to 17% in one run.
+
 ## What the relay has to guess
 It fits a line, a fixed cost plus a cost for each item, to a worker's last 32 batches. The rules below say who is expected to be in time. A hold is more cautious: it allows for a larger batch being slower in proportion, for a smaller one being no quicker, and for any slow batch happening again.
 
@@ -111,6 +123,8 @@ The rules are numbered as in NOTES.md. The proofs are about the relay's state, f
 | 12. Not held once hurried | A hold never outlasts the first limit among the waiting requests. Past that limit, the relay only chooses to wait if every free worker would be too slow for what's waiting. A worker's first choice, between holding, passing over and each sort of batch, is the same as without limits, but for a shorter hold | Finding that first limit, leaving out requests that have ended or are with a worker, reading `hold` and `--hold`, and that the timer fires |
 | 13. Hurried out of a stuck batch | Each lookup that's found to be hurried in a stuck batch is then in line, or with a worker whose batch isn't stuck, or barred, unless its callers have left | Finding them, doing so on time, and that they're then served |
 | 14. My deadline and my place | A request has the deadline that it asked for, whatever its limit. `hurry` ends no request and changes no deadline. Recording a limit or a `hurry` leaves the order of the queues as it was | That batches then leave in that order, against a plain model |
+| 15. No half that's bound to be rejected | | All of it, against a plain model, and with the largest batches |
+| 16. A skipped half's replies | The answer that gets a half skipped ends only the requests for the item that was answered. Skipping leaves every lookup in line that was, so rules 2, 3 and 5 cover a skipped half too | That its two halves are then each sent or skipped in turn |
 
 It's also proved that identical open requests share one lookup until it has had 10,000 at once, that no more than that wait for one answer, and that a payload, an answer or a reason that's accepted has no byte below a space but tab, so it can't hide a CR or an LF. That the other control characters and Unicode's line ends are refused is only tested, with every character.
 
