@@ -107,20 +107,29 @@ It fits a line, a fixed cost plus a cost for each item, to a worker's last 32 ba
 ## What's proved, and what's tested
 The rules are numbered as in NOTES.md. The proofs are about the relay's state, from an event, such as a request or an answer, to the messages that it posts in each connection's outbox. An event that panics is outside them: it changes nothing, and ends any connection that it came from.
 
+A *lookup* is a question that identical requests share. A request is *passed over* when the next batch would be too late for it, and it's then fitted in where there's time.
+
+Rules 6, 7, 8 and 12 are proved of each choice that the relay makes, by its own estimates. These are only tested:
+- That it chooses again when something changes, such as when an urgent request or a `hurry` arrives during a hold.
+- That it chooses from the right facts: how many are waiting, their deadlines, and their first hold limit.
+- Its estimate of how long a batch takes, and the learned costs behind that.
+
+For every rule, it's only tested that a timer fires when it's due.
+
 | Rule | Proved | Only tested |
 |-|-|-|
 | 1. My own answer | A worker's answer is accepted just if it owes that item. It's then posted, unchanged, to everyone who is waiting for the item and to nobody else, and each of them asked the very question that the worker was sent under that id. No other event posts an `ok` | Taking a line apart, and writing one |
 | 2. Never wrongly invalid | `invalid` is only posted when a worker rejects its current batch and was sent just one item in it. It goes to those who asked that item's question. Any other rejection ends no request, and its two halves hold all of the unanswered items | |
-| 3. Others can't cancel mine | A cancel, or a caller's leaving, leaves every other request open, with the same lookup and deadline. A lookup that's wanted by a caller who hasn't left is always queued, in a half, owed by a worker of its kind, or barred as in rule 9. Every batch has a time set at which its worker is given up on | That the timer fires then, and that a closed connection cancels its requests |
+| 3. Others can't cancel mine | A cancel, or a caller's leaving, leaves every other request open, with the same lookup and deadline. A lookup that's wanted by a caller who hasn't left is always queued, in a half, owed by a worker of its kind, or barred as in rule 9. Every batch has a time set at which its worker is given up on | That this time is `--worker-timeout`, and that a closed connection cancels its requests |
 | 4. The limit | No batch that's put together for a worker has more items than the limit that it joined with, which nothing changes afterwards | Reading that limit from its greeting |
-| 5. One reply | Each request is either refused at once with `busy`, for its caller's quota or a report of low memory, or opened with its deadline. Unless its caller leaves, it's closed just when one reply is posted for it. `timeout` is never early | That `timeout` is only late in a backlog, and then not for other connections, and that `failed` comes just when a third worker is lost on that item alone |
-| 6. Not held too long | While a lookup is unsent and a worker of its kind is free, a timer is set, unless the lookup is barred or its callers have left. It may be due at once, to carry on with a backlog. When the relay chooses to wait longer, whether for a fuller batch or for a busy worker, some worker can take all that's waiting afterwards and be in time, by the learned costs. If there are only passed-over requests, it only waits for a busy worker that has time for one of them. It doesn't choose to wait while there's a half, or a passed-over request that a free worker has time for. It only chooses to pass a deadline over if every free worker would miss it in a batch of all that's waiting, up to its limit | The summary that it decides from, which gives the sizes and the earliest deadlines, and that the timer fires |
+| 5. One reply | Each request is either refused at once with `busy`, for its caller's quota or a report of low memory, or opened with its deadline. Unless its caller leaves, it's closed just when one reply is posted for it. `timeout` is never early | That the reply comes at all, and by the deadline unless its connection has a backlog of timeouts. Telling when memory is low. That `failed` comes just when a third worker is lost on that item alone |
+| 6. Not held too long | While a lookup is in line and a worker of its kind is free, a timer is set. The relay only chooses to wait if some worker could then answer all that's waiting in time, or one of them if all were passed over. It never chooses to wait while there's a half, or a passed-over request that a free worker has time for. It only passes a request over if every free worker would be late with a batch of all that's waiting, up to its limit | The three things listed above |
 | 7. Not left behind | Filling a batch from a queue only stops when the batch is full, or the next in line would be late or would use up another's time or margin | That both queues are tried, and that nobody further back in them could have gone |
-| 8. Not made late | A deadline that a batch would have met when its item joined is still met once the batch is filled | Listing the deadlines of all the requests that share an item |
+| 8. Not made late | If a request was expected to be in time when it joined a batch, it still is once the batch is filled | Listing the deadlines of all the requests that share an item |
 | 9. Not left to a stuck batch | When a request is taken up from a caller who hasn't left, its lookup is then in line, or with a worker whose batch isn't stuck, or barred. A lookup is only barred while two different workers owe an answer to its question | When a batch counts as stuck, that those two are, and that the lookup is then served as a new one would be |
 | 10. No third worker | | All of it |
-| 11. Served meanwhile | | All of it, by counting what each event does, and by timing the built relay beside 100,000 requests. For those that become hurried together, in line or in stuck batches, it's only by timing |
-| 12. Not held once hurried | A hold never outlasts the first limit among the waiting requests. Past that limit, the relay only chooses to wait if every free worker would be too slow for what's waiting. A worker's first choice, between holding, passing over and each sort of batch, is the same as without limits, but for a shorter hold | Finding that first limit, leaving out requests that have ended or are with a worker, reading `hold` and `--hold`, and that the timer fires |
+| 11. Served meanwhile | | All of it, by counting what each event does, and by timing the built relay beside 100,000 requests. For those that become hurried together, in line or in stuck batches, it's only by timing. It doesn't hold while tens of thousands of questions are barred: see REVIEWS.md |
+| 12. Not held once hurried | The relay never chooses a hold that outlasts the first limit among the waiting requests. Past that limit, it only chooses to wait if every free worker would be too slow for what's waiting. When it first weighs what a free worker should do, a limit can shorten a hold and change nothing else | That `hurry`, or a new request's limit, ends a hold that has already begun. That requests which have ended or are with a worker don't end one. Reading `hold` and `--hold` |
 | 13. Hurried out of a stuck batch | Each lookup that's found to be hurried in a stuck batch is then in line, or with a worker whose batch isn't stuck, or barred, unless its callers have left | Finding them, doing so on time, and that they're then served |
 | 14. My deadline and my place | A request has the deadline that it asked for, whatever its limit. `hurry` ends no request and changes no deadline. Recording a limit or a `hurry` leaves the order of the queues as it was | That batches then leave in that order, against a plain model |
 | 15. No half that's bound to be rejected | | All of it, against a plain model, and with the largest batches |
@@ -130,7 +139,7 @@ It's also proved that identical open requests share one lookup until it has had 
 
 **Checked on every call:** that a queue of deadlines which has entries gives one, and that the one it gives is current. The proofs rely on that. That it's the earliest is only tested, against a plain list.
 
-**Also only tested:** taking each message from its outbox to its connection, learning the costs, the time that's kept for finding a bad item, the order of halves, the choice among workers, when a passed-over request gets a batch of its own, and the behavior under overload.
+**Also only tested:** taking each message from its outbox to its connection, the time that's kept for finding a bad item, the order of halves, the choice among workers, when a passed-over request gets a batch of its own, and the behavior under overload.
 
 The tests play random traffic, with workers that reject, crash, hang and answer out of turn, and callers that hurry. They work out which replies each event calls for, and accept no other. They check who is in each batch, who was left behind, and who is kept waiting whenever a worker stands free. They also run the whole server on a simulated network, and the built one with the largest sizes, with a bulk job and with little memory.
 
