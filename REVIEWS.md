@@ -41,3 +41,67 @@ README.md or NOTES.md allows each of these, but they could hurt a user. Each was
 7. **A few bad items still overload a worker.** At 1,000 requests a second, 500 ms and 1% bad, one 10 ms worker of limit 50 lost 17% to timeouts, as README.md says. At 500 a second it lost none.
 
 The open question in NOTES.md, on sending a half of one item, is also still the owner's. Sending it is what keeps rule 2.
+
+## 2027-01-07, a second look, at b80cc0f
+Five bugs were found. The code is as it was for the review above, whose bug wasn't tried again. No caller got a wrong answer or a wrong `invalid`.
+
+**Tried,** all through the built relay: urgent requests beside a bulk job of their own kind; a broken replica among healthy ones; bulk jobs on up to 5,000 connections that arrive, time out and leave; the same job asked twice during slow batches; 100,000 kinds; 1,000 idle workers; unread answers and the largest batches, with 64 MB to 1 GB; payloads that look like HTTP or like the protocol; silences of over 60 s; and 1.3 million random requests with faulty workers, over which memory stayed flat.
+
+Bugs 1 and 2 share a setup. One worker of kind `k` has a limit of 1,000, and takes 10 ms plus 0.5 ms for each item. It has been timed on 1, 50, 200 and 20 questions, each lot ended with `hurry`. A bulk job then asks 20,000 different `k` questions, with deadlines of 3,600,000 ms. For 8 s, another caller asks 20 different `k` questions a second. Those are the *urgent* ones.
+
+### Bug 1: beside a bulk job with an hour to spare, a longer deadline loses most requests
+**Input.** That setup, with nothing bad, and urgent deadlines of 700 ms.
+
+**The right answer.** Nearly all get `ok`, as they do with shorter deadlines. A full batch takes 510 ms, and the urgent ones that arrive meanwhile need about 15 ms. NOTES.md says that passed-over requests "get a batch of their own when a worker has time to spare".
+
+**What it did.** It sent only full batches, and four in five of the urgent requests timed out unsent.
+
+| Urgent deadline, in ms | 400 | 500 | 600 | 700 | 900 | 1,200 |
+|-|-|-|-|-|-|-|
+| Timeouts, of 160 | 1 to 10 | 0 | 4 | 127 to 130 | 72 | 0 |
+
+With four such workers and 100,000 questions, 700 ms lost 31 of 160, and 400 ms lost one at most.
+
+### Bug 2: a bulk job's search for bad items keeps urgent requests from being sent
+**Input.** That setup, with every hundredth bulk question bad, and urgent deadlines of 400 ms.
+
+**The right answer.** Nearly all get `ok`, by the same sentence of NOTES.md, and since "the earliest deadlines go first". The halves have an hour left, and the worker comes free about 30 times a second. Rule 7 only excuses a half from taking others along.
+
+**What it did.** 145 or 146 of the 160 timed out, in three runs, nearly all unsent. With one bad in 1,000 it was 101, and with none, 1 to 10.
+
+One request is enough to see it. Make the job 3,000 questions, with the 51st of each hundred bad, and ask a single urgent one 1.5 s later. While it waited, the worker was sent halves of 62, 250, 125, 63, 32, 16, 8 and 4, and it got `timeout`, in five runs of five. With nothing bad, it got `ok`.
+
+### Bug 3: one broken replica makes good requests `failed`, while healthy workers stand free
+**Input.**
+1. Join four healthy workers of kind `k`, with a limit of 50, that take 10 ms. Let each answer a batch.
+2. Add a replica whose database is down, with eight connections. As README.md tells it to, each disconnects when it's sent a batch, here after 2 ms. It joins again 0.1 s later.
+3. For 10 s, ask 20 different good questions a second, with deadlines of 1,000 ms.
+
+**The right answer.** All 200 get `ok`, as they do without that replica. The healthy workers are nearly always free, and each request has most of its second left.
+
+**What it did.** 197, 199 and 200 got `failed`, in three runs, most or all within 20 ms. Each was tried three times on the broken replica, and never on a healthy one. With four broken connections, 35 to 38 failed. With eight that wait 1 s before they join again, 20 did. This differs from gap 1 above, where no other worker was there to take the request.
+
+### Bug 4: with 64 MB, one slow reader gets everyone else disconnected by a panic
+**Input.**
+1. Start the relay with `STET_MEMORY=64M`, which README.md allows.
+2. On one connection, send `ask N a 60000 N` for N from 0 to 8,999, and read nothing.
+3. Join a worker of kind `a`, with a limit of 50, that answers each item at once with 4,000 bytes.
+4. After 1.5 s, send `ask 1 o 100 new` on another connection.
+
+**The right answer.** `busy 1`, as README.md gives for a relay that's short of memory. That's what comes with 128 MB and 20,000 such requests.
+
+**What it did.** It reset the connection with no reply, and logged `Panic … "the shared state can't grow, because the process is near its memory limit"`. Every later caller got the same, and so did a new worker. A caller that was connected beforehand was cut off at its next `ask`. It's near the edge: it happened in every run of these steps, but not when other callers already had requests open.
+
+### Bug 5: a bulk job that leaves on many connections holds everyone else up for seconds
+**Input.** On each of 1,000 connections, ask 300 different `k` questions with deadlines of 600,000 ms, and no worker. Meanwhile ask a healthy 10 ms worker of kind `o` 200 questions a second, with 500 ms. Then close all 1,000.
+
+**The right answer.** Every `o` request gets `ok` in time, as when the same 300,000 leave on 30 connections. README.md says that others are served while a job is cleared away, and wait up to 0.1 s with 300,000 open.
+
+**What it did.** Replies to `o` took up to 1.5 s. Over 200 came after their deadline, and 13 to 16 were `timeout`, in three runs. With 1,000 requests on each connection, replies took up to 5 s.
+
+### For the owner to decide
+Each of these was seen too.
+
+8. **Time to spare is judged as if there were one worker.** Take the setup above with four workers, and 100,000 questions with deadlines of 40 s. The job is done in 14 s, yet all 160 urgent requests of 400 ms timed out unsent. With an hour, at most one did. NOTES.md only says that full batches give way "only if" all would still be in time. Should the other workers count?
+9. **Urgent requests and a bulk job with bad items can stop each other altogether.** In bug 2 with deadlines of 700 ms, each batch that takes an urgent request is filled from the job and rejected. In 8 s nobody got an `ok` or an `invalid`, urgent or not. Should an urgent request share a batch that it has no time to search?
+10. **Half a line has only 60 s, whatever the other limits.** With `--worker-timeout 10m`, a worker that paused in the middle of an answer, as one with buffered output may, was closed after 60 s with no `error` line. So was a caller with half a line sent and a 100 s request open, though NOTES.md counts its silence from that deadline. Between lines, both may wait. Should the longer limits apply here too?
