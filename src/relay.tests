@@ -13,8 +13,8 @@ data OpenRequest {
 }
 
 // It rejects any batch with a payload that starts with "bad", and crashes and restarts when it
-// comes to "poison". It hangs on a batch with "tar". Otherwise it takes a steady time, but for the
-// slow batches.
+// comes to "poison", or to any item if it's broken. It hangs on a batch with "tar". Otherwise it
+// takes a steady time, but for the slow batches.
 data FakeWorker {
   kind: Name,
   limit: Limit,
@@ -22,6 +22,8 @@ data FakeWorker {
   per_item: Duration,
   slow_batches: List<Int> = [],  // their numbers
   slow_by: Duration = 0s,
+  is_broken: Bool = false,
+  restart_time: Duration = 0s,
   batch_number: Int = 0,
   batch_size: Int = 0,
   timed_count: Int = 0,  // the batches that it has answered in full
@@ -39,6 +41,7 @@ data World {
   now: MonotonicTime,
   open: Map<RequestId, OpenRequest> = Map(),
   workers: Map<ConnectionId, FakeWorker> = Map(),
+  restarts: List<(MonotonicTime, FakeWorker)> = [],
   callers: List<ConnectionId> = [],
   endings: Map<Text, Int> = Map(),
   timeouts: List<Name> = [],  // their tags
@@ -190,10 +193,11 @@ fn World.drop_worker(edit self, id: ConnectionId) {
 fn World.work(edit self, id: ConnectionId, answers_first: Bool = false) {
   edit worker = @workers.get(id) else return
   item = copy (worker.owed.last() else return)
-  if item.question.payload == "poison" {
+  if worker.is_broken or item.question.payload == "poison" {
     restarted = FakeWorker { ..worker, timed_count: 0, owed: [], done_at: none, dismissed_at: none }
     @drop_worker(id)
-    return @add_worker(restarted)
+    if restarted.restart_time == 0s { return @add_worker(restarted) }
+    return @restarts.push((@now + restarted.restart_time, restarted))
   }
 
   if worker.has_bad_item and (is_bad(item.question) or not answers_first) {
@@ -234,7 +238,8 @@ fn World.stray(edit self, id: ConnectionId, item: LookupId, batch_number: Int) {
 fn World.pass(edit self, time: Duration) {
   end = @now + time
   loop {
-    events = @workers.map((_, worker) => worker.done_at) + [@relay.next_timer()]
+    timers = [@relay.next_timer(), @restarts.map(restart => restart.0).min()]
+    events = @workers.map((_, worker) => worker.done_at) + timers
     next = max(min(events.filter_map(at => at).min() else end, end), @now)
     if next > @now { @check_who_is_held(until: next) }
     @now = next
@@ -243,6 +248,10 @@ fn World.pass(edit self, time: Duration) {
     }
 
     @run_timers()
+    while @restarts.find_where(restart => restart.0 <= @now) is some(position) {
+      @add_worker(@restarts.remove(position).1)
+    }
+
     if @now == end { break }
   }
 }
@@ -1874,4 +1883,36 @@ test "a half that two workers have both rejected is still skipped" {
   expect world.payloads_at(spare) == "e f"
   world.pass(1s)
   expect world.count("ok") == 7 and world.count("invalid") == 1
+}
+
+const healthy_worker = FakeWorker { ..bulk_worker, per_item: 0s, restart_time: 100ms }
+const broken_worker = FakeWorker { ..healthy_worker, fixed: 2ms, is_broken: true }
+
+// Returns a world whose workers have each answered one batch, which it has then forgotten.
+fn world_with_proven(crew_size: Size, worker: FakeWorker = healthy_worker) -> World {
+  var world = new_world(1)
+  for _ in 0..crew_size {
+    world.add_worker(worker)
+    world.ask_for("first", 1s)
+    world.pass(1s)
+  }
+
+  expect world.workers.all((_, fake) => fake.timed_count == 1)
+  world.batches.clear()
+  world.endings.clear()
+  world
+}
+
+test "a broken replica beside healthy workers costs nobody their answer" {
+  var world = world_with_proven(each(4, 1))
+  for _ in 0..8 { world.add_worker(broken_worker) }
+  world.stream(200, 50ms, 1s, i => "{i}")
+  expect world.count("ok") == 200
+}
+
+test "a question that makes any worker disconnect fails with the third, though they rejoin" {
+  var world = world_with_proven(each(4, 2, 1))
+  world.ask_for("poison", 5s, hold: 0s)
+  world.pass(5s)
+  expect world.count("failed") == 1 and world.batches.size == 3
 }
