@@ -389,6 +389,7 @@ pub fn Relay.add_worker(
 pub fn Relay.remove_worker(edit self, id: ConnectionId, now: MonotonicTime) {
   claim @has_touched_nobody(old self)
     or (old @lone_item_at(id) is some(item) and @has_dealt(old self, item, :failed))
+  claim if old @is_unproven_beside_proven(id) { @has_touched_nobody(old self) }
 
   if @workers.has(id) { @retire_worker(id, now) }
   @outboxes.close(id)
@@ -399,6 +400,7 @@ pub fn Relay.remove_worker(edit self, id: ConnectionId, now: MonotonicTime) {
 fn Relay.retire_worker(edit self, id: ConnectionId, now: MonotonicTime) {
   claim @has_touched_nobody(old self)
     or (old @lone_item_at(id) is some(item) and @has_dealt(old self, item, :failed))
+  claim if old @is_unproven_beside_proven(id) { @has_touched_nobody(old self) }
   claim @stays_paced(old self)
 
   worker = copy @workers.at(id)

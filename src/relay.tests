@@ -1916,3 +1916,24 @@ test "a question that makes any worker disconnect fails with the third, though t
   world.pass(5s)
   expect world.count("failed") == 1 and world.batches.size == 3
 }
+
+test "workers that have never answered fail nobody, while one that has is there" (seed: u64) {
+  var rng = random.new(seed)
+
+  // Those that have answered may be busy, and may be slow enough to seem stuck.
+  slow_batches = List.filled_by(rng.below(3), _ => 2 + rng.below(20))
+  healthy = FakeWorker { ..healthy_worker, slow_batches, slow_by: rng.below(300) * 1ms }
+  var world = world_with_proven(1 + rng.below(3), healthy)
+  for _ in 0..1 + rng.below(12) {
+    fixed = (1 + rng.below(20)) * 1ms
+    world.add_worker(FakeWorker { ..broken_worker, fixed, restart_time: rng.below(3) * 50ms })
+  }
+
+  for i in 0..40 {
+    world.ask_for("{i}", 5s, hold: draw_hold(edit rng))
+    world.pass(rng.below(3) * 20ms)
+  }
+
+  world.pass(5s)
+  expect world.count("ok") == 40
+}

@@ -168,6 +168,13 @@ spec fn Relay.lone_item_at(self, worker: ConnectionId) -> LookupId? {
   if @batch_at(worker) is some(batch) and batch.items.size == 1 { batch.items[0] } else { none }
 }
 
+// This worker has never answered a batch, and another of its kind has.
+spec fn Relay.is_unproven_beside_proven(self, id: ConnectionId) -> Bool {
+  @workers.get(id) is some(worker) and not worker.costs.is_known() and any other: ConnectionId {
+    @workers.get(other) is some(fellow) and fellow.kind == worker.kind and fellow.costs.is_known()
+  }
+}
+
 // The only replies since `before` are failures, and timeouts whose time has come.
 spec fn Relay.has_only_given_up(self, before: Relay, now: MonotonicTime) -> Bool {
   every request: RequestId {
