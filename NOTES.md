@@ -1,12 +1,5 @@
 # Notes
 
-## Open question
-- Should a half of just one item be skipped too, and called `invalid` with its batch's reason? The
-  ticket's words say so, but that breaks rule 2, so it's still sent. Say that a batch of a and b is
-  rejected because of a, and a is then answered, since its record has appeared or another worker
-  accepts it. The relay sees just what it would if b were the bad one, and b would get `invalid`
-  with a's reason. Sending it costs one more batch, for about half of the bad items.
-
 ## Rules that must always hold
 1. I only receive the answer to my own request.
 2. My good request is never reported as invalid because of someone else's bad one.
@@ -34,6 +27,8 @@
 15. Once one half of a rejected batch has been answered in full, my worker isn't sent the other, if
     that has several items and none has been sent yet. It's halved at once, as if it were rejected.
 16. Each request in a half that's skipped still gets exactly one reply.
+17. My good request isn't `failed` by workers that have never answered a batch, while one that has
+    could answer it in time.
 
 ## Other rules
 - A hold leaves time to find one bad item, so that its neighbors don't time out. That makes batches
@@ -80,6 +75,8 @@
 - Of the free workers that would be in time, the one that spends least on each item gets the batch.
   If none would, the batch waits for a busy worker that could take all of it in time. Meanwhile free
   workers still get the halves, and the passed-over requests that they can answer in time.
+- A half only goes to a worker that has never answered a batch in full if no free one that has would
+  be in time.
 - The halves of a failed batch are never held, and no new request is added to them, unless it's
   identical to one that's there. A half is as urgent as the most urgent request that wants it now.
 - The unanswered items of a worker that disconnects, hangs or breaks the protocol are halved too.

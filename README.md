@@ -46,7 +46,7 @@ You can have 10,000 requests open on a connection. Each gets one of these replie
 |-|-|
 | `ok TAG ANSWER` | A worker answered it |
 | `invalid TAG REASON` | A worker rejected it in a batch of its own |
-| `failed TAG` | Three workers disconnected or hung while it was their only item |
+| `failed TAG` | Three workers disconnected or hung while it was their only item. See "A broken worker" for which ones count |
 | `timeout TAG` | Its deadline passed |
 | `canceled TAG` | You canceled it |
 | `busy TAG` | You have too many open, or the relay is short of memory |
@@ -73,6 +73,12 @@ A worker begins with `worker KIND LIMIT TOKEN`, where the limit is 1 to 1,000 it
 | `reject NUMBER REASON` | End the batch, because one of its items is bad. Those that you've answered stay answered |
 
 If an answer wouldn't fit on a line, or has a character that isn't allowed, reject the batch or encode the answer. For trouble of your own, such as a database that's down, disconnect instead of rejecting. An item may be sent more than once, so a lookup has to be safe to repeat.
+
+### A broken worker
+When a worker is lost, the relay can't know whether the item or the worker was at fault. Its rule is that **a connection that has never answered a batch in full doesn't count toward `failed`, while its kind has one that has.** What it left unanswered goes to one that has, if that's free and would be in time. The limits are:
+- A connection that has answered a batch always counts. So when a replica's database goes down, its old connections can get a good request `failed`, one for each three of them. So can any three, if no worker of the kind has answered yet.
+- While all that have answered are busy, stuck or too slow, an item is tried on the others any number of times. It may time out that way, and one that crashes workers keeps crashing them until then.
+- A broken worker still gets new requests at once, and they come back in small batches. So under a heavy load, it can still cost answers.
 
 ### Finding a bad item
 What's unanswered of a rejected batch is split in two, and the more urgent half goes first. Once one half has been answered in full, the bad item must be in the other, so that one isn't sent. It's split at once, as if it had been rejected, and the same goes for its own halves. If only o is bad among a to p, one worker is sent six batches: a to p, a to h, i to l, m and n, o, and p.

@@ -163,12 +163,13 @@ pub fn take_along(batch: Group, times_left: [Duration], costs: Costs) -> Group? 
 }
 
 // Of the free workers, the one with the lowest rank is used: first those that would be in time, and
-// then whichever spends least on each item. One that hasn't been timed gets its turn first.
-pub fn rank(backlog: Backlog, limit: Limit, costs: Costs) -> (Bool, Duration) {
+// then whichever spends least on each item. One that hasn't been timed gets its turn first, but
+// last for a half, since it may be as broken as the worker that lost the batch.
+pub fn rank(backlog: Backlog, limit: Limit, costs: Costs) -> (Bool, Bool, Duration) {
   group = backlog.half else backlog.waiting else Group { size: 1, time_left: forever }
   size = min(group.size, limit)
   time = costs.expected_time(size)
-  (time > group.time_left, time / size)
+  (time > group.time_left, backlog.half is not none and not costs.is_known(), time / size)
 }
 
 // Whether a free worker could be in time for a request that was passed over, if it doesn't overrun.

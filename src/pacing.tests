@@ -84,3 +84,11 @@ test "a busy worker is only relied on if it isn't overdue, has room and would be
   expect not can_relieve(group, 5ms, 4, costs)
   expect not can_relieve(group, 6ms, 5, costs)
 }
+
+test "a half only goes to a worker that has never answered if one that has would be late" {
+  costs = learned(10ms, 0s)
+  for (time_left, is_for_proven) in [(10ms, true), (9ms, false)] {
+    backlog = Backlog { half: Group { size: 1, time_left } }
+    expect (rank(backlog, 50, costs) < rank(backlog, 50, Costs())) == is_for_proven
+  }
+}

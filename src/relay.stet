@@ -406,7 +406,8 @@ fn Relay.retire_worker(edit self, id: ConnectionId, now: MonotonicTime) {
   worker = copy @workers.at(id)
   if worker.batch is some(batch) {
     match halving.judge(batch) {
-      :blame(item) => @retry_or_give_up(worker.kind, item)
+      :blame(item) if @counts_as_loss(worker) => @retry_or_give_up(worker.kind, item)
+      :blame(item) => @retry_apart(worker.kind, [item], [])
       :split(first, second) => @retry_apart(worker.kind, first, second)
     }
   }
@@ -414,6 +415,21 @@ fn Relay.retire_worker(edit self, id: ConnectionId, now: MonotonicTime) {
   @lift_bars(id, still_owed: [])
   @drop_worker(id)
   @dispatch(worker.kind, now)
+}
+
+// A worker that has never answered a batch may be broken itself. So its loss is only held against
+// an item if there's no better worker to try.
+fn Relay.counts_as_loss(self, worker: Worker) -> Bool {
+  claim if result and not worker.costs.is_known() {
+    every id: ConnectionId {
+      if @workers.get(id) is some(fellow) and fellow.kind == worker.kind {
+        not fellow.costs.is_known()
+      }
+    }
+  }
+
+  crew = @crews.at(worker.kind)
+  worker.costs.is_known() or not crew.any(id => @workers.at(id).costs.is_known())
 }
 
 fn Relay.drop_worker(edit self, id: ConnectionId) {

@@ -174,10 +174,14 @@ fn World.settle(edit self, item: Item, outcome: Outcome) {
   }
 }
 
-// Counts the loss of a worker against its item, if it was only sent one.
+// Counts the loss of a worker against its item, if it was only sent one. One that has never
+// answered a batch only counts if none of its kind has.
 fn World.count_loss(edit self, id: ConnectionId) {
+  has_answered = replace(edit @workers[id].timed_count, 0) > 0
   [item] = @halve(id) else return
   if @workers[id].batch_size > 1 { return }
+  has_proven = @workers.any((_, other) => other.kind == @workers[id].kind and other.timed_count > 0)
+  if has_proven and not has_answered { return }
   @lone_losses.increment(item.id)
   if @lone_losses[item.id] == 3 { @settle(item, :failed) }
 }
@@ -262,7 +266,7 @@ fn World.run_timers(edit self) {
   }
 
   hung = @workers.keys().filter(id => @workers[id].dismissed_at is some(at) and at <= @now)
-  for id in hung { @count_loss(id) }
+  for id in hung.sorted() { @count_loss(id) }
   for _, open in @open {
     if @now < open.deadline and @stranded_at(open) is some(time) and time <= @now {
       @just_hurried.add(open.question)
@@ -1217,8 +1221,9 @@ test "a question that fills several lookups isn't sent to a third worker either"
 
   third = relay.add_worker("fake", "users", 1, now + 1s)
   expect relay.take_messages(third) == []
+  _ = relay.take_messages(hung[0])
   relay.answer(hung[0], LookupId(1), "yes", now + 2s)
-  expect relay.take_messages(third) is [:batch(_, [Item { id, .. }])] and id == LookupId(3)
+  expect relay.take_messages(hung[0]) is [:batch(_, [Item { id, .. }])] and id == LookupId(3)
 }
 
 // Nobody else is served during an event, and each reply adds about 10 µs to it.
