@@ -1,4 +1,5 @@
 // Whole runs of one worker under a heavy load, at sizes that relay.tests' checks are too slow for.
+import random
 import ./outboxes { ConnectionId }
 import ./protocol { Ask, Item, Limit, Question }
 import ./relay { Relay }
@@ -123,4 +124,76 @@ test "beside a job with nothing bad, a longer deadline doesn't lose more" {
   set_time_limit(120s)
   run = run_beside_job(each(400ms, 500ms, 700ms, 900ms, 1_200ms), bad_interval: none)
   expect run.count("urgent ok") >= 145 and run.count("job ok") >= 12_000
+}
+
+fn Request.deadline(self) -> MonotonicTime { @asked_at + @time_allowed }
+
+// Whether the worker could have done one other item in place of this batch, and then all of these,
+// in as many batches as they need, with the 5% of their time that's kept spare.
+fn Run.could_have_waited(self, batch: Batch) -> Bool {
+  requests = batch.items.map(item => @requests[item.question.payload])
+  dues = requests.map(request => request.deadline() - request.time_allowed / 20).sorted()
+  var time = batch.sent_at + @pace.time_for(1), done = 0
+  while done < dues.size {
+    var size = 0
+    while done + size < dues.size and time + @pace.time_for(size + 1) <= dues[done] { size += 1 }
+    if size == 0 { return false }
+    time += @pace.time_for(size)
+    done += size
+  }
+
+  true
+}
+
+test "nobody times out unsent behind a batch that could have waited" (seed: u64) {
+  set_time_limit(120s)
+  var rng = random.new(seed)
+  pace = Pace {
+    limit: [20, 50, 200][rng.below(3)],
+    fixed: [1ms, 10ms][rng.below(2)],
+    per_item: [500us, 2ms, 10ms][rng.below(3)],
+  }
+
+  // The job has time for all of its searches. The others have from a quarter of a batch to four.
+  full_batch = pace.time_for(pace.limit)
+  bad_interval = [none, some(30), some(300)][rng.below(3)]
+  var run = new_run(pace)
+  run.ask_job(rng.below(5 * pace.limit), [full_batch * 200, 1h][rng.below(2)], bad_interval)
+  times_allowed = List.filled_by(1 + rng.below(3), _ => full_batch * (25 + rng.below(375)) / 100)
+  for _ in 0..30 {
+    run.pass(full_batch * rng.below(40) / 100)
+    run.ask("urgent", rng.choice(times_allowed) else never)
+  }
+
+  run.pass(full_batch * 4)
+  sent = Set.of(run.batches.flat_map(batch => batch.items.map(item => copy item.question.payload)))
+  for tag, request in run.requests {
+    if sent.has(tag) or request.deadline() > run.now { continue }
+    for batch in run.batches {
+      had_time = request.asked_at < batch.sent_at < request.deadline() - pace.time_for(1)
+      expect not (had_time and run.could_have_waited(batch))
+    }
+  }
+}
+
+// Small batches are the wrong cure for an overload, since each pays the fixed cost.
+test "where deadlines are alike, an overloaded worker serves as many as with full batches" {
+  set_time_limit(120s)
+  (limit, interval, time_allowed, bad_interval, least_served) = each(
+    (50, 1_100us, 150ms, 0, 5_545),
+    (50, 400us, 500ms, 0, 2_378),
+    (1_000, 500us, 500ms, 0, 3_240),
+    (50, 1_500us, 2s, 100, 3_726),
+    (50, 8ms, 500ms, 10, 1_716),
+    (1_000, 2_500us, 2s, 100, 1_029),
+  )
+
+  var run = new_run(Pace { limit, fixed: 10ms, per_item: 1ms })
+  for i in 1..=6_000 {
+    run.ask("stream", time_allowed, is_bad: bad_interval > 0 and i % bad_interval == 0)
+    run.pass(interval)
+  }
+
+  run.pass(time_allowed)
+  expect run.count("stream ok") >= least_served
 }
