@@ -9,7 +9,8 @@
    very many run out together are their own timeouts late, as README.md says.
 6. The relay never holds my request so long that a free worker can't answer it in time.
 7. My request doesn't time out unsent while batches leave that had room for it and, by the learned
-   costs, could have carried it with everyone in time. Halves are the exception.
+   costs, could have carried it with everyone in time. Halves are the exception. So is a batch that
+   goes ahead of a half, if my request is due after that half and has time to spare.
 8. Taking my request along doesn't, by the learned costs, make another one in that batch late.
    The exception is a passed-over request that shares one of the batch's lookups: the batch is only
    cut down for it if the worker has a batch to spare.
@@ -29,6 +30,10 @@
 16. Each request in a half that's skipped still gets exactly one reply.
 17. My good request isn't `failed` by workers that have never answered a batch, while one that has
     could answer it in time.
+18. If a worker comes free in time for my request, it doesn't time out unsent behind work that the
+    same worker could have done afterwards, in time. README.md says how that's judged.
+19. Where deadlines are alike, rule 18 costs an overloaded worker no answers, with or without bad
+    items.
 
 ## Other rules
 - A hold leaves time to find one bad item, so that its neighbors don't time out. That makes batches
@@ -65,11 +70,12 @@
 - Batches are planned to be done with 5% of each request's time to spare, and a hold ends a further
   20 ms early. They also allow for as much as the worker's recent batches overran its costs. A request
   may use up its own margins to go along with a batch, but nobody else's.
-- The earliest deadlines go first. One that its batch would miss is passed over. Those fill the
-  room in later batches, latest deadline first, and get a batch of their own when a worker has time to
-  spare. Any that seem too late even for a batch of one are only tried then, and after the others.
-  Full batches only give way to one that can be saved, and only if all that's waiting would still be
-  in time.
+- The earliest deadlines go first. If a batch of all that's waiting would miss one, it leaves out as
+  many as it must of those that have time to spare. If that isn't enough, that request is passed
+  over. Those fill the room in later batches, latest deadline first, and ahead of any that have time
+  to spare. They get a batch of their own when a worker has time to spare. Any that seem too late
+  even for a batch of one are only tried then, and after the others. Full batches and halves only
+  give way to one that can be saved, and only if they'd still be in time.
 - A worker that's too slow for a passed-over request isn't tried on it while a busy one should have
   time for it, and isn't 20 ms overdue. That doesn't apply to a worker that has been timed just once.
 - Of the free workers that would be in time, the one that spends least on each item gets the batch.
@@ -77,8 +83,11 @@
   workers still get the halves, and the passed-over requests that they can answer in time.
 - A half only goes to a worker that has never answered a batch in full if no free one that has would
   be in time.
-- The halves of a failed batch are never held, and no new request is added to them, unless it's
-  identical to one that's there. A half is as urgent as the most urgent request that wants it now.
+- The halves of a failed batch are never held, though they wait for more urgent requests. No new
+  request is added to them, unless it's identical to one that's there. A half is as urgent as the
+  most urgent request that wants it now.
+- Where deadlines are unlike, a half is split before it's sent if some of its items have time for a
+  search of it and some haven't. The urgent ones go first.
 - The unanswered items of a worker that disconnects, hangs or breaks the protocol are halved too.
   Neither of those halves is skipped because the other was answered.
 - A half is answered in full once each of its items has been answered since the rejection, in

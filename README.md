@@ -85,12 +85,22 @@ What's unanswered of a rejected batch is split in two, and the more urgent half 
 
 A half is still sent:
 - If the half that went first was rejected, since this one may be good.
-- If a worker is free for it before the other has been answered. No half waits, and one that's partly sent carries on.
+- If a worker is free for it before the other has been answered. No half waits for the other, and one that's partly sent carries on.
 - If its batch wasn't rejected, but its worker disconnected, hung or broke the protocol.
 - If an item of the other half was canceled or timed out and never answered, since that may have been the bad one.
 - If it has just one item. Nobody gets `invalid` by elimination, because the item that caused the rejection may have been answered on its second try.
 
 With 1% bad items, 1,000 requests a second, 500 ms deadlines and one worker that takes 10 ms for up to 50, skipping cut the timeouts from 27% to 17% in one run.
+
+### Urgent requests beside a bulk job
+The earliest deadlines go first. A batch is cut short for an urgent request if the rest of the line has *time to spare*, and a half waits for it too. While a half waits, a batch doesn't take along what's due after it and has time to spare, so the job's bad items don't get the urgent requests rejected.
+
+A request has time to spare if, by one worker's learned costs, it would be in time after all that's due before it and one more batch as large. Deadlines are counted up to 10% early for that. The limits are:
+- A batch that has left isn't called back. So give a worker a limit that it can finish well within your shortest deadline.
+- A request can be lost behind others that are nearly as urgent, if they have less than one of their own batches to spare. It can also be lost behind a half that has a passed-over request, or on a worker that hasn't been timed.
+- Searches for bad items aren't counted, so a job with many may have less time than it seems to.
+- Deadlines are *alike* if, since the kind last had no requests, none was over twice as long as another. Then nothing has time to spare once a batch has been rejected, or while most of the line has been passed over. That keeps an overloaded worker's batches full.
+- When no half is waiting, an urgent request may share a batch with a bad item, and have no time left for the search.
 
 ## What the relay has to guess
 It fits a line, a fixed cost plus a cost for each item, to a worker's last 32 batches. The rules below say who is expected to be in time. A hold is more cautious: it allows for a larger batch being slower in proportion, for a smaller one being no quicker, and for any slow batch happening again.

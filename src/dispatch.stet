@@ -101,6 +101,7 @@ fn Relay.send_batch(
   claim @strands_nothing(old self, kind, now)
 
   edit lane = @lanes.at_to_edit(kind)
+  if source is :half and lane.set_patient_apart(@workers.at(id).costs, now) { return false }
   lookups = lane.take_batch(source, @workers.at(id).limit, @workers.at(id).costs, now)
   stuck = stuck_workers(@crews.at(kind), @workers, now)
   if not vet_batch(lookups, source, edit lane, edit @bars, @book, @leaving, stuck, @workers) {
@@ -159,12 +160,14 @@ fn next_step(
     backlog.is_empty() or every id in crew { not is_free(workers, id) }
   }
 
-  // A deadline is only passed over if every free worker would miss it.
+  // A deadline is only passed over if every free worker would miss it, even in a batch without
+  // those that have time to spare.
   claim if result is :pass_over {
     backlog.waiting is some(waiting) and every id in crew {
       if is_free(workers, id) {
         workers.at(id).costs.expected_time(min(waiting.size, workers.at(id).limit))
-          > waiting.time_left
+            > waiting.time_left
+          and not pacing.can_cut_short(backlog, workers.at(id).limit, workers.at(id).costs)
       }
     }
   }
@@ -199,11 +202,12 @@ fn next_step(
     }
   }
 
-  // Passed-over requests only go ahead of those that are waiting if they're all due first, or if
-  // their worker has time for both batches.
+  // Passed-over requests only go ahead of those that are waiting if they're all due first, if none
+  // of those is pressing, or if their worker has time for both batches.
   claim if result is :send(id, :late | :hopeless(_)) and backlog.waiting is some(waiting) {
     workers.get(id) is some(worker)
       and (backlog.late_time_left + worker.costs.overrun <= waiting.time_left
+        or pacing.pressing_count(backlog, worker.limit, worker.costs) == 0
         or worker.costs.cautious_time(min(backlog.late_count, worker.limit))
             + worker.costs.cautious_time(min(waiting.size, worker.limit))
           <= waiting.time_left)
@@ -249,15 +253,35 @@ fn next_step(
 
       // A free worker that's too slow mustn't take work that a quicker one could soon do. But that
       // one is only counted on for what's waiting, so nothing else may be kept back for it.
-      time = relief_time(crew, workers, backlog, now) else return :pass_over
+      time = relief_time(crew, workers, backlog, now)
+        else return cut_short_or_pass_over(free, workers, backlog)
       if backlog.half is not none { return :send(id, :half) }
       rescuer = find_rescuer(free, workers, backlog) else return :wait(time)
       is_harmless = pacing.late_batch_spares_waiting(backlog, workers.at(rescuer).costs)
-      if is_harmless { :send(rescuer, :late) } else { :pass_over }
+      if is_harmless {
+        :send(rescuer, :late)
+      } else {
+        cut_short_or_pass_over(free, workers, backlog)
+      }
     }
     :hold(delay) => :wait(now + delay)
     :rest => :rest
   }
+}
+
+// No free worker has time for a batch of all that's waiting. But if some of that has time to spare,
+// one may be in time without it.
+fn cut_short_or_pass_over(
+  free: [ConnectionId],
+  workers: Table<ConnectionId, Worker>,
+  backlog: Backlog,
+) -> Step {
+  waiting = backlog.waiting else return :pass_over
+  id = free.first_where(
+    id => pacing.can_cut_short(backlog, workers.at(id).limit, workers.at(id).costs)
+  ) else return :pass_over
+  is_half_first = backlog.half is some(half) and half.time_left <= waiting.time_left
+  :send(id, if is_half_first { :half } else { :waiting })
 }
 
 fn is_free(workers: Table<ConnectionId, Worker>, id: ConnectionId) -> Bool {

@@ -2,6 +2,7 @@
 import shared_state { Table, Visitor }
 import ./book { RequestId }
 import ./costs { Costs }
+import ./dues { Dues }
 import ./halving
 import ./hold_ends { HoldEnds }
 import ./pacing { Backlog, Group }
@@ -13,6 +14,9 @@ import ./splits { Splits }
 pub data Deadline { planned: MonotonicTime, actual: MonotonicTime }
 
 Deadline is Ordered
+
+// It's in proportion to the time that the request was allowed.
+pub fn Deadline.margin(self) -> Duration { @actual - @planned }
 
 // An expected time includes the worker's overrun. A batch that's expected to take this long is
 // still in time if it has none, and that's a better chance than staying behind.
@@ -46,7 +50,8 @@ type Half = List<LookupId>
 // failed batch it's in `halved` instead.
 pub type Lane {
   entries: Table<LookupId, Entry> = Table(),
-  waiting: Schedule<LookupId> = Schedule(),            // by the earliest deadline of each
+  waiting: Schedule<LookupId, Deadline> = Schedule(),  // by the earliest deadline of each
+  dues: Dues = Dues(),                                 // those deadlines, counted
   late: Schedule<LookupId, LatestFirst> = Schedule(),  // as those have the best chance
   expiring: Schedule<LookupId> = Schedule(),           // the same lookups, the other way round
   halved: Schedule<LookupId> = Schedule(),             // by `retry_deadline`
@@ -311,6 +316,23 @@ pub fn Lane.note_answer(edit self, answered: LookupId) {
   @note_rejection(first, second)
 }
 
+// If only some of the most urgent half have time for a search of it, those become a half of their
+// own, so that they don't hold up the rest, or whoever is due next. Returns true if so.
+pub fn Lane.set_patient_apart(edit self, costs: Costs, now: MonotonicTime) -> Bool {
+  claim @has_kept(old self, [])
+  claim every lookup: LookupId { @is_pending(lookup) == (old self).is_pending(lookup) }
+
+  if not @can_judge_spare_time() { return false }
+  half = @still_wanted(@entries.at(@halved.first_key() else panic("there's no half")).half.value)
+  done_at = now + pacing.time_with_search(half.size, costs)
+  urgent = half.filter(lookup => @halved.at(lookup) < done_at)
+  if urgent.is_empty() or urgent.size == half.size { return false }
+  patient = half.filter(lookup => @halved.at(lookup) >= done_at)
+  @regroup(urgent)
+  @regroup(patient)
+  true
+}
+
 // Makes a half of their own from lookups that are in a larger one. They keep their places in line.
 fn Lane.regroup(edit self, lookups: [LookupId]) {
   claim @has_kept(old self, [])
@@ -323,7 +345,7 @@ fn Lane.regroup(edit self, lookups: [LookupId]) {
 // A request that was passed over has no time to lose.
 fn Lane.retry_deadline(self, lookup: LookupId) -> MonotonicTime {
   if @entries.at(lookup).passed_over.size() > 0 { return MonotonicTime.distant_past() }
-  @earliest_deadline(lookup) else panic("a lookup has a request")
+  (@earliest_deadline(lookup) else panic("a lookup has a request")).planned
 }
 
 pub fn Lane.backlog(self, now: MonotonicTime) -> Backlog {
@@ -333,13 +355,20 @@ pub fn Lane.backlog(self, now: MonotonicTime) -> Backlog {
 
   Backlog {
     waiting: @waiting.first_time()
-      .map(time => Group { size: @waiting.size(), time_left: time - now }),
+      .map(first => Group { size: @waiting.size(), time_left: first.planned - now }),
+    dues: if @can_judge_spare_time() { @dues.groups(now) } else { [] },
     half: @first_half(now),
     late_count: @late.size(),
     late_time_left: @late.first_time().map(latest => latest.deadline.actual - now) else 0s,
     first_expiry: @expiring.first_time().map(time => time - now) else 0s,
     hold_left: @first_hold_end().map(time => time - now) else forever,
   }
+}
+
+// An overload can pass for time to spare, if it's due to searches for bad items or most of it has
+// been passed over. Where deadlines are alike, putting some off would only lose those instead.
+fn Lane.can_judge_spare_time(self) -> Bool {
+  @dues.have_been_unlike() or not (@splits.has_had_any() or @late.size() > @waiting.size())
 }
 
 // When the first request for a waiting lookup is hurried.
@@ -412,12 +441,13 @@ fn Lane.take_half(edit self, limit: Size) -> List<LookupId> {
   taken
 }
 
-// Takes the lookups with the earliest deadlines, and any others that can go along.
+// Takes the lookups that are pressing, or else the first, and any others that can go along.
 fn Lane.take_waiting(edit self, limit: Size, costs: Costs, now: MonotonicTime) -> List<LookupId> {
   claim result.size <= limit and @has_kept(old self, result)
 
   var taken = List<LookupId>()
-  while taken.size < limit and @waiting.first_key() is some(lookup) {
+  size = min(max(pacing.pressing_count(@backlog(now), limit, costs), 1), limit)
+  while taken.size < size and @waiting.first_key() is some(lookup) {
     invariant @has_kept(old self, taken)
 
     @dequeue(lookup)
@@ -501,6 +531,15 @@ fn Lane.first_in(self, queue: Queue) -> LookupId? {
   }
 }
 
+// A lookup that's due after a half isn't taken along ahead of it. It may be as bad as the half's,
+// and then those that the batch was for would have no time to be singled out.
+fn Lane.is_behind_half(self, queue: Queue) -> Bool {
+  queue is :waiting
+    and @halved.first_time() is some(time)
+    and @waiting.first_time() is some(first)
+    and time <= first.planned
+}
+
 fn Lane.fill_from(
   edit self,
   queue: Queue,
@@ -518,14 +557,14 @@ fn Lane.fill_from(
   claim @has_kept(old self, taken) and every lookup in old taken { taken.has(lookup) }
 
   // If there's room, the next in line would be late, or would make the batch miss a deadline.
-  claim if taken.size < limit and @first_in(queue) is some(next) {
+  claim if taken.size < limit and not @is_behind_half(queue) and @first_in(queue) is some(next) {
     costs.expected_time(taken.size + 1) > batch.time_left
       or every time_left in times_left(@entries, next, costs, now) {
         costs.expected_time(taken.size + 1) > time_left
       }
   }
 
-  while taken.size < limit and @first_in(queue) is some(lookup) {
+  while taken.size < limit and not @is_behind_half(queue) and @first_in(queue) is some(lookup) {
     invariant @has_kept(old self, taken) and every lookup in old taken { taken.has(lookup) }
     invariant describes(batch, taken, planned_count, @entries, costs, now)
     invariant old taken.size <= taken.size <= max(old taken.size, limit)
@@ -607,8 +646,10 @@ fn Lane.enqueue(edit self, lookup: LookupId) {
     if @has_request(lookup, request) { @is_queued(lookup) }
   }
 
+  if @waiting.has(lookup) { @dues.remove(@waiting.at(lookup)) }
   if @earliest_deadline(lookup) is some(deadline) {
     @waiting.set(lookup, deadline)
+    @dues.add(deadline)
   } else {
     @waiting.remove(lookup)
   }
@@ -640,14 +681,15 @@ fn Lane.dequeue(edit self, lookup: LookupId) {
     and @has_same(old self, lookup)
   claim not @is_queued(lookup)
 
+  if @waiting.has(lookup) { @dues.remove(@waiting.at(lookup)) }
   @waiting.remove(lookup)
   @late.remove(lookup)
   @expiring.remove(lookup)
   @limited.remove(lookup)
 }
 
-fn Lane.earliest_deadline(self, lookup: LookupId) -> MonotonicTime? {
-  @entries.at(lookup).deadlines.first_time()?.planned
+fn Lane.earliest_deadline(self, lookup: LookupId) -> Deadline? {
+  @entries.at(lookup).deadlines.first_time()
 }
 
 fn Lane.still_wanted(self, lookups: [LookupId]) -> List<LookupId> {

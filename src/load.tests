@@ -129,11 +129,16 @@ test "beside a job with nothing bad, a longer deadline doesn't lose more" {
 fn Request.deadline(self) -> MonotonicTime { @asked_at + @time_allowed }
 
 // Whether the worker could have done one other item in place of this batch, and then all of these,
-// in as many batches as they need, with the 5% of their time that's kept spare.
+// in as many batches as they need. They keep 5% of their time spare, and as long as a batch of all
+// the urgent requests that are open would take, since those have to be done too.
 fn Run.could_have_waited(self, batch: Batch) -> Bool {
   requests = batch.items.map(item => @requests[item.question.payload])
   dues = requests.map(request => request.deadline() - request.time_allowed / 20).sorted()
-  var time = batch.sent_at + @pace.time_for(1), done = 0
+  urgent_count = @requests.count((tag, request) => {
+    tag.starts_with("urgent") and request.asked_at <= batch.sent_at < request.deadline()
+  })
+
+  var time = batch.sent_at + @pace.time_for(1) + @pace.time_for(urgent_count), done = 0
   while done < dues.size {
     var size = 0
     while done + size < dues.size and time + @pace.time_for(size + 1) <= dues[done] { size += 1 }
@@ -196,4 +201,25 @@ test "where deadlines are alike, an overloaded worker serves as many as with ful
 
   run.pass(time_allowed)
   expect run.count("stream ok") >= least_served
+}
+
+test "a request isn't lost behind a later burst with as long a deadline" {
+  var run = new_run(Pace { limit: 1_000, fixed: 10ms, per_item: 500us })
+  run.ask_job(1_000, 700ms, none)
+  run.ask("urgent", 700ms)
+
+  // When the worker is free, a batch of all these would be 20 ms too late for the urgent one.
+  run.pass(500ms)
+  run.ask_job(400, 700ms, none)
+  run.pass(1s)
+  expect run.count("urgent ok") == 1 and run.count("job ok") == 1_400
+}
+
+test "an urgent request in a rejected batch doesn't wait for the patient ones in its half" {
+  var run = new_run(Pace { limit: 1_000, fixed: 10ms, per_item: 500us })
+  run.ask("job", 1h, is_bad: true)
+  run.ask_job(900, 1h, none)
+  run.ask("urgent", 700ms)
+  run.pass(700ms)
+  expect run.count("urgent ok") == 1
 }

@@ -14,6 +14,7 @@ pub data Group { size: Size, time_left: Duration }
 
 pub data Backlog {
   waiting: Group? = none,
+  dues: List<Group> = [],         // the same by about when they're due, or empty if none can wait
   half: Group? = none,            // the most urgent half of a failed batch
   late_count: Size = 0,           // lookups that were passed over
   late_time_left: Duration = 0s,  // until the latest of their deadlines
@@ -51,10 +52,11 @@ pub fn next_move(backlog: Backlog, limit: Limit, costs: Costs) -> Move {
   claim if result is :hold(delay) { delay <= backlog.hold_left }
   claim if result is :send_hurried { backlog.hold_left <= 0s }
 
-  // A deadline is only passed over if its batch would miss it.
+  // A deadline is only passed over if its batch would miss it, and no other batch is to go first.
   claim (result is :pass_over)
     == (backlog.waiting is some(waiting)
-      and costs.expected_time(min(waiting.size, limit)) > waiting.time_left)
+      and costs.expected_time(min(waiting.size, limit)) > waiting.time_left
+      and not can_late_go_first(backlog, limit, costs))
 
   // A batch of waiting lookups is expected to meet all of their deadlines.
   claim if result is :send_waiting | :send_hurried {
@@ -62,6 +64,7 @@ pub fn next_move(backlog: Backlog, limit: Limit, costs: Costs) -> Move {
       and costs.expected_time(min(waiting.size, limit)) <= waiting.time_left
   }
 
+  if can_late_go_first(backlog, limit, costs) { return :send_late }
   waiting = backlog.waiting else {
     if backlog.half is not none { return :send_half }
     return if backlog.late_count > 0 { :send_late } else { :rest }
@@ -105,16 +108,23 @@ pub proof fn limits_only_shorten_holds(backlog: Backlog, limit: Limit, costs: Co
     }
 }
 
-// How much longer a batch can wait. If it's rejected, finding one bad item takes two more batches
-// for each halving, and the good items should still be in time after that.
+// How much longer a batch can wait.
 fn slack(size: Size, time_left: Duration, costs: Costs) -> Duration {
-  var left = time_left - costs.cautious_time(size) - timer_margin, half = size
-  while half > 1 and left > 0s {
+  time_left - time_with_search(size, costs)
+}
+
+// How long to allow for a batch. If it's rejected, finding one bad item takes two more batches for
+// each halving, and the good items should still be in time after that.
+pub fn time_with_search(size: Size, costs: Costs) -> Duration {
+  claim result >= costs.cautious_time(size) + timer_margin
+
+  var time = costs.cautious_time(size) + timer_margin, half = size
+  while half > 1 {
     half = half.ceil_div(2)
-    left -= costs.cautious_time(half) * 2
+    time += costs.cautious_time(half) * 2
   }
 
-  left
+  time
 }
 
 // Whether the worker could do one more batch first, and then all that's waiting by the earliest of
@@ -122,6 +132,47 @@ fn slack(size: Size, time_left: Duration, costs: Costs) -> Duration {
 fn has_batch_to_spare(waiting: Group, limit: Limit, costs: Costs) -> Bool {
   before_last_batch = costs.cautious_time(limit) * waiting.size.ceil_div(limit)
   costs.is_known() and slack(limit, waiting.time_left - before_last_batch, costs) > 0s
+}
+
+// How many of the waiting lookups, from the earliest on, have no time to spare. Each of the others
+// would be in time even if the worker did more on the way: another batch as large as those before
+// it, or all that were passed over. Under overload they all count, and so batches stay full.
+pub fn pressing_count(backlog: Backlog, limit: Limit, costs: Costs) -> Size {
+  waiting = backlog.waiting else return 0
+
+  // An untimed worker might need all the time there is. But it has to get past the bad items.
+  if not costs.is_known() and backlog.half is none { return waiting.size }
+  var count = waiting.size
+  for group in reverse backlog.dues {  // The latest come first.
+    extra = time_for_all(max(min(count, limit), backlog.late_count), limit, costs)
+    if extra + time_for_all(count, limit, costs) > max(group.time_left, waiting.time_left) { break }
+    count -= group.size
+  }
+
+  count
+}
+
+fn time_for_all(count: Size, limit: Limit, costs: Costs) -> Duration {
+  full_batches = costs.expected_time(limit) * (count / limit)
+  if count % limit == 0 { full_batches } else { full_batches + costs.expected_time(count % limit) }
+}
+
+// Whether a passed-over request can be saved, and all else that's in line could go after it.
+pub fn can_late_go_first(backlog: Backlog, limit: Limit, costs: Costs) -> Bool {
+  if not (costs.is_known() and can_save_late(backlog, costs)) { return false }
+  if backlog.half is some(half) {
+    late_time = costs.expected_time(min(backlog.late_count, limit))
+    if late_time + costs.expected_time(min(half.size, limit)) > half.time_left { return false }
+  }
+
+  pressing_count(backlog, limit, costs) == 0
+}
+
+// Whether a batch of just the pressing lookups, or else of the first, would be in time.
+pub fn can_cut_short(backlog: Backlog, limit: Limit, costs: Costs) -> Bool {
+  backlog.waiting is some(waiting)
+    and costs.expected_time(pressing_count(backlog, limit, costs).clamp(1, limit))
+      <= waiting.time_left
 }
 
 // Describes a batch by the earliest deadline that it's expected to meet. One that it would miss

@@ -61,6 +61,17 @@ test "one that can be saved goes ahead of full batches, if they'd all still be i
   }
 }
 
+test "a lookup is pressing unless it could wait for those before it, and for as many again" {
+  costs = learned(10ms, 1ms)
+  for (time_left, count) in [(40ms, 0), (39ms, 10)] {
+    dues: List<Group> = [Group { size: 10, time_left }, Group { size: 990, time_left: 1_260ms }]
+    expect pressing_count(Backlog { ..waiting(1_000, time_left), dues }, 50, costs) == count
+  }
+
+  overload: List<Group> = [Group { size: 1_000, time_left: 1_259ms }]
+  expect pressing_count(Backlog { ..waiting(1_000, 1_259ms), dues: overload }, 50, costs) == 1_000
+}
+
 test "which worker is better depends on the batch's size and its deadline" {
   bulk = learned(40ms, 100us)
   nimble = learned(0s, 5ms)

@@ -287,6 +287,7 @@ fn World.deliver(edit self) {
   }
 
   var dismissed = List<ConnectionId>(), given_new_work = List<ConnectionId>()
+  var given_halves = Set<Name>()  // the kinds
   for id in @relay.take_to_wake() {
     while @relay.outboxes.has_messages(id) {
       for message in @relay.take_messages(id) {
@@ -294,7 +295,11 @@ fn World.deliver(edit self) {
           :reply(tag, outcome) => @check_reply(RequestId { caller: id, tag }, outcome)
           :batch(number, items) => {
             @check_batch(id, number, items)
-            if @check_why_sent(items) { given_new_work.push(id) }
+            if @check_why_sent(items) {
+              given_new_work.push(id)
+            } else {
+              given_halves.add(@workers[id].kind)
+            }
           }
           :error(_) => dismissed.push(id)
           :stats(_) => panic("nobody asked for stats")
@@ -305,7 +310,7 @@ fn World.deliver(edit self) {
 
   expect @due.is_empty()
   for id in given_new_work {
-    @check_who_was_taken(id)
+    @check_who_was_taken(id, has_half_left: given_halves.has(@workers[id].kind))
     @check_who_is_late(id)
   }
 
@@ -385,7 +390,7 @@ fn World.check_why_sent(edit self, items: [Item]) -> Bool {
 }
 
 // Checks a batch that has just left, and isn't a half, against the learned costs.
-fn World.check_who_was_taken(self, id: ConnectionId) {
+fn World.check_who_was_taken(self, id: ConnectionId, has_half_left: Bool) {
   worker = @workers[id]
   costs = @relay.workers.at(id).costs
 
@@ -418,8 +423,12 @@ fn World.check_who_was_taken(self, id: ConnectionId) {
     // Of two timers that are due together, the other may have sent this batch.
     if @just_hurried.has(open.question) { continue }
     is_in_line = @is_unsent(open.question) and not @once_barred.has(open.question)
-    if open.question.kind == worker.kind and is_in_line {
-      expect open.deadline < done_with_one_more  // Otherwise it was left behind.
+    if open.question.kind == worker.kind and is_in_line and open.deadline >= done_with_one_more {
+      // It was left behind. That's only for a half that's due first, and if it has time to spare.
+      time_left = open.deadline - @now
+      half = @relay.lanes.at(worker.kind).backlog(@now).half
+      expect has_half_left or (half is some(first) and first.time_left <= time_left)
+      expect costs.expected_time(worker.owed.size) + costs.expected_time(1) <= time_left
     }
   }
 }

@@ -43,6 +43,8 @@ pub fn Splits.add(
   @remove_if_settled(first_id)
 }
 
+pub fn Splits.has_had_any(self) -> Bool { @next_id > 0 }
+
 pub fn Splits.note_sent(edit self, lookups: [LookupId]) {
   for lookup in lookups {
     id = @half_of.get(lookup) else continue
