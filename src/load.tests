@@ -204,15 +204,15 @@ test "where deadlines are alike, an overloaded worker serves as many as with ful
 }
 
 test "a request isn't lost behind a later burst with as long a deadline" {
-  var run = new_run(Pace { limit: 1_000, fixed: 10ms, per_item: 500us })
-  run.ask_job(1_000, 700ms, none)
-  run.ask("urgent", 700ms)
+  var run = new_run(Pace { limit: 50, fixed: 10ms, per_item: 10ms })
+  run.ask_job(450, 5s, none)
+  run.ask("urgent", 5s)
 
-  // When the worker is free, a batch of all these would be 20 ms too late for the urgent one.
-  run.pass(500ms)
-  run.ask_job(400, 700ms, none)
-  run.pass(1s)
-  expect run.count("urgent ok") == 1 and run.count("job ok") == 1_400
+  // When its turn comes, a full batch would be 100 ms too late for the urgent one.
+  run.pass(4_500ms)
+  run.ask_job(350, 5s, none)
+  run.pass(5s)
+  expect run.count("urgent ok") == 1 and run.count("job ok") == 800
 }
 
 test "an urgent request in a rejected batch doesn't wait for the patient ones in its half" {
