@@ -144,7 +144,7 @@ For every rule, it's only tested that a timer fires when it's due.
 | 8. Not made late | If a request was expected to be in time when it joined a batch, it still is once the batch is filled | Listing the deadlines of all the requests that share an item |
 | 9. Not left to a stuck batch | When a request is taken up from a caller who hasn't left, its lookup is then in line, or with a worker whose batch isn't stuck, or barred. A lookup is only barred while two different workers owe an answer to its question | When a batch counts as stuck, that those two are, and that the lookup is then served as a new one would be |
 | 10. No third worker | | All of it |
-| 11. Served meanwhile | | All of it, by counting what each event does, and by timing the built relay beside 100,000 requests. For those that become hurried together, in line or in stuck batches, it's only by timing. It doesn't hold while tens of thousands of questions are barred: see REVIEWS.md |
+| 11. Served meanwhile | | All of it, by counting what each event does, and by timing the built relay beside 100,000 requests. For those that become hurried together, in line or in stuck batches, it's only by timing. |
 | 12. Not held once hurried | The relay never chooses a hold that outlasts the first limit among the waiting requests. Past that limit, it only chooses to wait if every free worker would be too slow for what's waiting. When it first weighs what a free worker should do, a limit can shorten a hold and change nothing else | That `hurry`, or a new request's limit, ends a hold that has already begun. That requests which have ended or are with a worker don't end one. Reading `hold` and `--hold` |
 | 13. Hurried out of a stuck batch | Each lookup that's found to be hurried in a stuck batch is then in line, or with a worker whose batch isn't stuck, or barred, unless its callers have left | Finding them, doing so on time, and that they're then served |
 | 14. My deadline and my place | A request has the deadline that it asked for, whatever its limit. `hurry` ends no request and changes no deadline. Recording a limit or a `hurry` leaves the order of the queues as it was | That batches then leave in that order, against a plain model |

@@ -121,7 +121,7 @@ fn vet_batch(
   lookups: [LookupId],
   source: Source,
   edit lane: Lane,
-  edit bars: Table<LookupId, Bar>,
+  edit bars: Bars,
   book: Book,
   leaving: Table<ConnectionId, ()>,
   stuck: [ConnectionId],

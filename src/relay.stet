@@ -2,6 +2,7 @@
 part dispatch, rules, stuck
 
 import shared_state { Table, Visitor }
+import ./bars { Bar, Bars, Debt }
 import ./book { Book, RequestId }
 import ./deadlines { Deadlines }
 import ./halving
@@ -38,7 +39,7 @@ pub type Relay {
   crews: Table<Name, List<ConnectionId>> = Table(),  // the workers of each kind that has any
   book: Book = Book(),
   lanes: Table<Name, Lane> = Table(),  // the lookups of each kind that has any
-  bars: Table<LookupId, Bar> = Table(),
+  bars: Bars = Bars(),
   deadlines: Deadlines = Deadlines(),
   batch_deadlines: Schedule<ConnectionId> = Schedule(),  // when to give up on each busy worker
   stuck_checks: StuckChecks = StuckChecks(),
@@ -158,7 +159,7 @@ pub fn Relay.visit_tables(edit self, edit visitor: Visitor) {
   @crews.visit(edit visitor)
   @book.visit_tables(edit visitor)
   visit_lanes(edit @lanes, edit visitor)
-  @bars.visit(edit visitor)
+  @bars.visit_tables(edit visitor)
   @deadlines.visit_tables(edit visitor)
   @batch_deadlines.visit_tables(edit visitor)
   @stuck_checks.visit_tables(edit visitor)
@@ -412,7 +413,7 @@ fn Relay.retire_worker(edit self, id: ConnectionId, now: MonotonicTime) {
     }
   }
 
-  @lift_bars(id, still_owed: [])
+  @lift_bars(id, worker.unanswered())
   @drop_worker(id)
   @dispatch(worker.kind, now)
 }
@@ -507,7 +508,7 @@ pub fn Relay.answer(edit self, id: ConnectionId, item: LookupId, text: Str, now:
   is_done = worker.batch is none
   @deal(item, :ok(Frozen.of(text)))
   @note_answer(kind, item)
-  has_lifted = @lift_bars(id, still_owed: worker.unanswered())
+  has_lifted = @lift_bars(id, [item])
   @update_worker(id, worker)
   if is_done or has_lifted { @dispatch(kind, now) }
 }
@@ -549,7 +550,7 @@ pub fn Relay.reject(edit self, id: ConnectionId, number: Int, reason: Str, now: 
     }
   }
 
-  @lift_bars(id, still_owed: [])
+  @lift_bars(id, batch.unanswered)
   @update_worker(id, worker)
   @dispatch(kind, now)
 }

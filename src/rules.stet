@@ -111,20 +111,9 @@ spec fn Relay.strands_nothing(self, before: Relay, kind: Name, now: MonotonicTim
   }
 }
 
-// Two different workers each owe an answer to that question.
-spec fn Bar.is_true_of(self, question: Question, workers: Table<ConnectionId, Worker>) -> Bool {
-  @first.worker != @second.worker
-    and @first.is_for(question, workers)
-    and @second.is_for(question, workers)
-}
-
-spec fn Debt.is_for(self, question: Question, workers: Table<ConnectionId, Worker>) -> Bool {
-  workers.get(@worker) is some(worker) and worker.owes(@item) and worker.was_sent(@item, question)
-}
-
 spec fn has_only_added_true_bars(
-  bars: Table<LookupId, Bar>,
-  before: Table<LookupId, Bar>,
+  bars: Bars,
+  before: Bars,
   book: Book,
   workers: Table<ConnectionId, Worker>,
 ) -> Bool {
@@ -139,7 +128,10 @@ spec fn has_only_added_true_bars(
 // No bar rests on an item of this worker's, other than those.
 spec fn Relay.bars_rest_only_on(self, id: ConnectionId, items: [LookupId]) -> Bool {
   every lookup: LookupId {
-    if @bars.get(lookup) is some(bar) { not bar.rests_on_another(id, items) }
+    if @bars.get(lookup) is some(bar) {
+      (bar.first.worker != id or items.has(bar.first.item))
+        and (bar.second.worker != id or items.has(bar.second.item))
+    }
   }
 }
 

@@ -3,18 +3,12 @@
 // everyone.
 part of relay
 
-// An item that a worker has yet to answer.
-data Debt { worker: ConnectionId, item: LookupId }
-
-// Why a lookup isn't sent: its question is in the stuck batches of these two workers.
-data Bar { first: Debt, second: Debt }
-
 // Call this when a request joins a lookup. It's put in line again if only stuck batches have it, or
 // if it was dropped because only callers who had left wanted it.
 fn send_again_if_needed(
   lookup: LookupId,
   edit lane: Lane,
-  edit bars: Table<LookupId, Bar>,
+  edit bars: Bars,
   book: Book,
   crew: [ConnectionId],
   workers: Table<ConnectionId, Worker>,
@@ -63,7 +57,7 @@ fn Relay.unstrand(edit self, kind: Name, lookups: [LookupId], now: MonotonicTime
 fn send_all_again_if_needed(
   lookups: [LookupId],
   edit lane: Lane,
-  edit bars: Table<LookupId, Bar>,
+  edit bars: Bars,
   book: Book,
   crew: [ConnectionId],
   workers: Table<ConnectionId, Worker>,
@@ -131,7 +125,7 @@ fn stuck_workers(
 // Bars those of the lookups whose question is in two stuck batches, and returns the others.
 fn without_barred(
   lookups: [LookupId],
-  edit bars: Table<LookupId, Bar>,
+  edit bars: Bars,
   book: Book,
   stuck: [ConnectionId],
   workers: Table<ConnectionId, Worker>,
@@ -208,10 +202,13 @@ fn find_debt(
   none
 }
 
-// Lifts the bars that rest on an item which this worker no longer owes, and returns whether there
-// were any. Those lookups are suspects, so they go in a half and not among new requests.
-fn Relay.lift_bars(edit self, id: ConnectionId, still_owed: [LookupId]) -> ignorable Bool {
-  claim @bars_rest_only_on(id, still_owed)
+// Lifts the bars that rest on these items, which this worker no longer owes, and returns whether
+// there were any. Those lookups are suspects, so they go in a half and not among new requests.
+fn Relay.lift_bars(edit self, id: ConnectionId, items: [LookupId]) -> ignorable Bool {
+  claim every lookup: LookupId {
+    if @bars.get(lookup) is some(bar) { not bar.rests_on(id, items) }
+  }
+
   claim @has_touched_nobody(old self) and identical(@workers, old @workers)
   claim if result {
     @others_stay_paced(old self, @workers.at(id).kind)
@@ -225,49 +222,8 @@ fn Relay.lift_bars(edit self, id: ConnectionId, still_owed: [LookupId]) -> ignor
     }
   }
 
-  lifted = remove_bars(edit @bars, id, still_owed)
+  lifted = @bars.lift(id, items)
   if lifted.is_empty() { return false }
   @lanes.at_to_edit(@workers.at(id).kind).add_half(lifted)
   true
-}
-
-fn remove_bars(
-  edit bars: Table<LookupId, Bar>,
-  id: ConnectionId,
-  still_owed: [LookupId],
-) -> List<LookupId> {
-  claim every lookup: LookupId {
-    result.has(lookup)
-        == ((old bars).get(lookup) is some(bar) and bar.rests_on_another(id, still_owed))
-      and bars.get(lookup) == if result.has(lookup) { none } else { (old bars).get(lookup) }
-  }
-
-  lookups = bars.keys()
-  prove every lookup: LookupId {
-    if bars.has(lookup) { lookups.has(lookup) }
-  }
-
-  var removed = List<LookupId>()
-  for done, lookup in lookups {
-    invariant every other: LookupId {
-      removed.has(other)
-          == (lookups[..done].has(other)
-            and (old bars).get(other) is some(bar)
-            and bar.rests_on_another(id, still_owed))
-        and bars.get(other) == if removed.has(other) { none } else { (old bars).get(other) }
-    }
-
-    if bars.get(lookup) is some(bar) and bar.rests_on_another(id, still_owed) {
-      bars.remove(lookup)
-      removed.push(lookup)
-    }
-  }
-
-  removed
-}
-
-// Whether it rests on an item of this worker's that isn't one of those.
-fn Bar.rests_on_another(self, id: ConnectionId, items: [LookupId]) -> Bool {
-  (@first.worker == id and not items.has(@first.item))
-    or (@second.worker == id and not items.has(@second.item))
 }
