@@ -133,5 +133,15 @@ def stall_and_recover():
         assert time.monotonic() - start < 5 and not any(worker.is_dropped for worker in workers)
 
 
+def leave_on_many_connections():
+    with relay() as pool:
+        callers = ask_in_bulk(1000, 300)
+        bystander = pool.submit(stand_by, 6, 200, 0.5, 50, 0.01)
+        time.sleep(2)
+        leave(callers)
+        expect_served(bystander)
+
+
 if __name__ == "__main__":
     stall_and_recover()
+    leave_on_many_connections()
