@@ -17,6 +17,8 @@ from crowds import TOKEN, ask_in_bulk, connect, expect_served, leave, relay, sta
 # How many connections, how many requests on each, their payloads, and their workers' limit.
 CROWDS = {
     "different": (5, 10_000, "{number}-{tag}", 1000),
+    "spread": (1000, 300, "{number}-{tag}", 1000),
+    "thin": (5000, 40, "{number}-{tag}", 1000),
 }
 ENDINGS = ["answer", "reject", "disconnect", "hang", "leave"]
 
