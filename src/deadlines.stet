@@ -71,6 +71,9 @@ pub fn Deadlines.is_due(self, request: RequestId, now: MonotonicTime) -> Bool {
 
 pub fn Deadlines.earliest_of(self, caller: ConnectionId) -> RequestId? {
   claim if result is some(request) { request.caller == caller and @time_of(request) is not none }
+  claim if result is none {
+    every tag: Name { @time_of(RequestId { caller, tag }) is none }
+  }
 
   RequestId { caller, tag: try (try @by_caller.get(caller)).first_key() }
 }

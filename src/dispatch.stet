@@ -123,7 +123,7 @@ fn vet_batch(
   edit lane: Lane,
   edit bars: Bars,
   book: Book,
-  leaving: Table<ConnectionId, ()>,
+  leaving: Schedule<ConnectionId>,
   stuck: [ConnectionId],
   workers: Table<ConnectionId, Worker>,
 ) -> Bool {
@@ -141,10 +141,10 @@ fn vet_batch(
   false
 }
 
-fn is_abandoned(lookup: LookupId, book: Book, leaving: Table<ConnectionId, ()>) -> Bool {
+fn is_abandoned(lookup: LookupId, book: Book, leaving: Schedule<ConnectionId>) -> Bool {
   claim if result { is_left_by_all(lookup, book, leaving) }
 
-  not leaving.is_empty() and book.requests_for(lookup).all(request => leaving.has(request.caller))
+  leaving.size() > 0 and book.requests_for(lookup).all(request => leaving.has(request.caller))
 }
 
 fn next_step(

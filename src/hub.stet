@@ -7,6 +7,10 @@ import ./relay { Relay }
 // The system may end a wait late by a thousandth of its length, so a long one is taken in steps.
 const max_sleep = 1s
 
+// A backlog's work rests this long between its parts, so that other connections are served. After a
+// sleep of 0s, they may not be read for several more parts.
+const rest_time = 20us
+
 const message_posted = tasks.Notify.new()
 const timer_moved = tasks.Notify.new()
 
@@ -47,7 +51,8 @@ fn run_timers_until_canceled() {
     delay = timer.map(time => min(time - Clock.monotonic(), max_sleep)) else forever
     if delay <= 0s {
       change((relay, now) => relay.run_timers(now))
-      _ = tasks.sleep(0s)  // This lets the connections send their replies.
+      change((relay, _) => relay.clear_away())
+      _ = tasks.sleep(rest_time)
     } else {
       _ = timer_moved.wait_until(delay, () => next_timer() != timer)
     }

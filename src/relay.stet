@@ -19,12 +19,11 @@ import ./worker { Batch, Worker }
 // Nobody else is served during an event, so one only does a few milliseconds of a backlog's work,
 // and the timers carry on with the rest. Passing over gets more, since a free worker waits for it.
 const max_timeouts = 100
+const max_withdrawn = 100
 const max_passed_over = 500
 
-// Many connections may be asking or leaving at once, so each does less. Passing over still outpaces
-// those that are asking.
+// Many connections may be asking at once, so each does less. Passing over still outpaces them.
 const max_passed_over_by_ask = 20
-const max_withdrawn = 50
 
 const max_lone_losses = 3  // how many workers one item may take down by itself
 
@@ -34,7 +33,7 @@ pub type Relay {
   worker_timeout: Duration,
   pub readonly outboxes: Outboxes = Outboxes(),
   callers: Table<ConnectionId, Caller> = Table(),
-  leaving: Table<ConnectionId, ()> = Table(),  // callers whose requests are still being withdrawn
+  leaving: Schedule<ConnectionId> = Schedule(),  // when each caller left, until it's cleared away
   workers: Table<ConnectionId, Worker> = Table(),
   crews: Table<Name, List<ConnectionId>> = Table(),  // the workers of each kind that has any
   book: Book = Book(),
@@ -114,14 +113,14 @@ pub type Relay {
   }
 
   // A request gets a reply just when it's closed, so it can't get two, or be dropped without one.
-  claim every pub method except [ask, withdraw_some, remove_caller] {
+  claim every pub method except [ask, clear_away] {
     every request: RequestId {
       @replies_sent_or_owed(request) == (old self).replies_sent_or_owed(request)
     }
   }
 
   // Nobody is taken to have left because of what someone else does.
-  claim every pub method except [withdraw_some] {
+  claim every pub method except [leave] {
     every id: ConnectionId {
       if @leaving.has(id) { (old self).leaving.has(id) }
     }
@@ -137,8 +136,7 @@ pub type Relay {
   claim every pub method except [
     ask,
     cancel,
-    withdraw_some,
-    remove_caller,
+    clear_away,
     answer,
     reject,
     remove_worker,
@@ -154,7 +152,7 @@ pub fn Relay.new(worker_timeout: Duration) -> Relay {
 pub fn Relay.visit_tables(edit self, edit visitor: Visitor) {
   @outboxes.visit_tables(edit visitor)
   visit_callers(edit @callers, edit visitor)
-  @leaving.visit(edit visitor)
+  @leaving.visit_tables(edit visitor)
   @workers.visit(edit visitor)
   @crews.visit(edit visitor)
   @book.visit_tables(edit visitor)
@@ -194,14 +192,6 @@ fn Caller.visit_tables(edit self, edit visitor: Visitor) {
   @open_tags.visit(edit visitor)
 }
 
-fn Caller.tags(self) -> List<Name> {
-  claim every tag: Name {
-    if @open_tags.has(tag) { result.has(tag) }
-  }
-
-  @open_tags.keys()
-}
-
 pub fn Relay.take_messages(edit self, id: ConnectionId) -> List<Message> {
   @outboxes.take_messages(id)
 }
@@ -214,41 +204,39 @@ pub fn Relay.add_caller(edit self) -> ConnectionId {
   id
 }
 
-// Withdraws a few requests of a caller that has left, and returns true if it may have more. No
-// worker is sent a lookup for the sake of those.
-pub fn Relay.withdraw_some(edit self, caller: ConnectionId) -> Bool {
-  claim @has_only_withdrawn(old self, caller)
+// From now on, no worker is sent a lookup for this caller's sake. Many may leave at once, so its
+// requests are left to `clear_away`. It's safe to call this twice, as a cleanup may.
+pub fn Relay.leave(edit self, caller: ConnectionId, now: MonotonicTime) {
   claim every id: ConnectionId {
-    id == caller or @leaving.has(id) == (old self).leaving.has(id)
+    @leaving.has(id) == ((old self).leaving.has(id) or (id == caller and @callers.has(id)))
   }
 
-  for _ in 0..max_withdrawn { @forget(@deadlines.earliest_of(caller) else return false) }
-
-  @leaving.put(caller, ())
-  true
+  if @callers.has(caller) { @leaving.set(caller, now) }
 }
 
-// It's safe to call this twice, as a cleanup may.
-pub fn Relay.remove_caller(edit self, caller: ConnectionId) {
-  claim every request: RequestId {
-    if request.caller == caller {
-      not @book.is_open(request) and @replies_to(request) == (old self).replies_to(request)
-    } else {
-      @is_untouched(old self, request)
+// Withdraws a few requests of the callers that have left, and removes those that have no more.
+pub fn Relay.clear_away(edit self) {
+  claim @has_only_withdrawn(old self)
+
+  for _ in 0..max_withdrawn {
+    invariant @has_only_withdrawn(old self) and @stays_paced(old self)
+    invariant every id: ConnectionId {
+      if @leaving.has(id) { (old self).leaving.has(id) }
+    }
+
+    caller = @leaving.first_key() else return
+    match @deadlines.earliest_of(caller) {
+      some(request) => @forget(request)
+      none => @drop_caller(caller)
     }
   }
+}
 
-  tags = (@callers.get(caller) else return).tags()
-  for done, tag in tags {
-    invariant every request: RequestId {
-      if request.caller == caller and @book.is_open(request) { tags[done..].has(request.tag) }
-    }
-
-    invariant every request: RequestId {
-      request.caller == caller or @is_untouched(old self, request)
-    }
-
-    @forget(RequestId { caller, tag })
+fn Relay.drop_caller(edit self, caller: ConnectionId) {
+  proved require every request: RequestId { request.caller != caller or not @book.is_open(request) }
+  claim @has_touched_nobody(old self) and @stays_paced(old self)
+  claim every id: ConnectionId {
+    id == caller or @leaving.has(id) == (old self).leaving.has(id)
   }
 
   @callers.remove(caller)
@@ -573,13 +561,14 @@ fn Relay.retry_apart(edit self, kind: Name, first: [LookupId], second: [LookupId
   lane.add_half(second)
 }
 
-// Returns when `run_timers` next has to run.
+// Returns when `run_timers` or `clear_away` next has to run.
 pub fn Relay.next_timer(self) -> MonotonicTime? {
   times = [
     @deadlines.next_turn(),
     @batch_deadlines.first_time(),
     @stuck_checks.next_turn(),
     @holds.first_time(),
+    @leaving.first_time(),
   ]
   times.filter_map(time => time).min()
 }

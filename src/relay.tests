@@ -154,8 +154,13 @@ fn World.hurry(edit self, request: RequestId) {
   @deliver()
 }
 
+fn Relay.remove_caller(edit self, caller: ConnectionId, now: MonotonicTime) {
+  @leave(caller, now)
+  while @leaving.size() > 0 { @clear_away() }
+}
+
 fn World.drop_caller(edit self, caller: ConnectionId) {
-  for _ in 0..2 { @relay.remove_caller(caller) }  // A cleanup may run twice.
+  for _ in 0..2 { @relay.remove_caller(caller, @now) }  // A cleanup may run twice.
   @callers.retain(other => other != caller)
   @open.retain((request, _) => request.caller != caller)
   @deliver()
@@ -1224,7 +1229,7 @@ test "a question that fills several lookups isn't sent to a third worker either"
 
   // The two lookups that those workers have may lose all their requests, while the third goes on.
   if each(false, true) {
-    for caller in callers[..2] { relay.remove_caller(caller) }
+    for caller in callers[..2] { relay.remove_caller(caller, now) }
     for i in 0..6_000 { relay.cancel(callers[2], "t{i}") }
   }
 
@@ -1369,10 +1374,14 @@ test "however a bulk job leaves, no event is long, and only what's still wanted 
 ) {
   set_time_limit(120s)
   var rng = random.new(seed), job = draw_bulk_job(edit rng)
-  var leaving = copy job.callers, wanted = Set<Text>()
+  var wanted = Set<Text>()
   bystander = job.relay.add_caller()
   now = job.now
-  leaving.retain(caller => job.leave_a_little(caller))
+  callers = copy job.callers
+  job.apply(relay => {
+    for caller in callers { relay.leave(caller, now) }
+  })
+
   worker = job.relay.add_worker("fake", "bulk", 1 + rng.below(50), now)
   for step in 0..100 {
     // The bystander may ask the same as the bulk job did.
@@ -1382,7 +1391,7 @@ test "however a bulk job leaves, no event is long, and only what's still wanted 
     job.apply(relay => relay.ask(bystander, ask, true, now))
     job.apply(relay => relay.run_timers(now))
     job.answer_all(worker, wanted)
-    leaving.retain(caller => job.leave_a_little(caller))
+    job.apply(relay => relay.clear_away())
   }
 
   while job.relay.next_timer() is some(time) {
@@ -1393,15 +1402,7 @@ test "however a bulk job leaves, no event is long, and only what's still wanted 
 
   replies = job.take_all(bystander)
   expect replies.size == 100 and replies.all(reply => reply is :reply(_, :ok(_)))
-  expect leaving.is_empty() and job.relay.leaving.is_empty()
-}
-
-// Takes one step in removing a caller, as its connection would, and returns true if there are more.
-fn BulkJob.leave_a_little(edit self, caller: ConnectionId) -> Bool {
-  var has_more = false
-  @apply(relay => { has_more = relay.withdraw_some(caller) })
-  if not has_more { @apply(relay => relay.remove_caller(caller)) }
-  has_more
+  expect job.relay.leaving.size() == 0 and job.relay.callers.keys() == [bystander]
 }
 
 fn BulkJob.answer_all(edit self, worker: ConnectionId, wanted: Set<Text>) {
@@ -1661,9 +1662,10 @@ test "a caller that's still being cleared away ends nobody's hold" {
   var (job, worker) = bulk_job_with_worker()
   job.ask(0, "patient", "shared", 1m, 200ms)
   for tag in burst_of(1_200) { job.ask(1, tag, "shared", 1m, 100ms) }
-  expect job.relay.withdraw_some(job.callers[1])
+  job.relay.leave(job.callers[1], job.now)
+  job.relay.clear_away()
   for _ in 0..5 { job.relay.run_timers(job.now + 100ms) }
-  expect job.take_all(worker) == [] and job.relay.next_timer() == job.now + 200ms
+  expect job.take_all(worker) == [] and job.relay.holds.first_time() == job.now + 200ms
   job.relay.run_timers(job.now + 200ms)
   expect job.take_all(worker) is [:batch(_, [_])]
 }

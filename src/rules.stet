@@ -43,11 +43,11 @@ spec fn Relay.has_touched_nobody(self, before: Relay) -> Bool {
   every request: RequestId { @is_untouched(before, request) }
 }
 
-// Nobody has had a reply, and only this caller's requests may have been closed.
-spec fn Relay.has_only_withdrawn(self, before: Relay, caller: ConnectionId) -> Bool {
+// Nobody has had a reply, and requests have only been closed if their callers had left.
+spec fn Relay.has_only_withdrawn(self, before: Relay) -> Bool {
   every request: RequestId {
     @is_untouched(before, request)
-      or (request.caller == caller
+      or (before.leaving.has(request.caller)
         and not @book.is_open(request)
         and @replies_to(request) == before.replies_to(request))
   }
@@ -88,7 +88,7 @@ spec fn Relay.needs_no_worker(self, kind: Name, lookup: LookupId) -> Bool {
   not @is_in_lane(kind, lookup) or @is_pending(kind, lookup)
 }
 
-spec fn is_left_by_all(lookup: LookupId, book: Book, leaving: Table<ConnectionId, ()>) -> Bool {
+spec fn is_left_by_all(lookup: LookupId, book: Book, leaving: Schedule<ConnectionId>) -> Bool {
   opaque
   every request: RequestId {
     if book.lookup_of(request) == lookup { leaving.has(request.caller) }

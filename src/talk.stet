@@ -1,7 +1,6 @@
 // Handles one connection: it passes each line to the relay, and sends what's in its outbox.
 import net
 import shared_state
-import tasks
 import server/auth_throttle
 import server/config
 import server/listener { Connection }
@@ -23,17 +22,10 @@ pub const options: listener.Options = listener.Options {
 }
 
 // However a connection ends, even in a panic, its session is dropped, and that runs the cleanup.
-unique type CallerSession { id: ConnectionId } cleanup remove_caller(id)
+unique type CallerSession { id: ConnectionId } cleanup leave(id)
 unique type WorkerSession { id: ConnectionId } cleanup remove_worker(id)
 
-// Others are served while its requests are withdrawn, unless the relay is shutting down.
-fn remove_caller(id: ConnectionId) {
-  while not listener.is_draining() and hub.change((relay, _) => relay.withdraw_some(id)) {
-    if tasks.sleep(0s) is not :woke { break }
-  }
-
-  hub.change((relay, _) => relay.remove_caller(id))
-}
+fn leave(id: ConnectionId) { hub.change((relay, now) => relay.leave(id, now)) }
 
 fn remove_worker(id: ConnectionId) { hub.change((relay, now) => relay.remove_worker(id, now)) }
 
