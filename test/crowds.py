@@ -142,6 +142,18 @@ def leave_on_many_connections():
         expect_served(bystander)
 
 
+def answer_identical_requests():
+    with relay() as pool:
+        callers = ask_in_bulk(10, 10_000, "same")
+        bystander = pool.submit(stand_by, 4, 50, 0.2, 1, 0)
+        time.sleep(1)
+        worker = Worker("bulk", 1000, 0.01)
+        expect_one_ok_each(callers)
+        expect_served(bystander)
+        assert worker.item_count <= 1000, worker.item_count
+
+
 if __name__ == "__main__":
     stall_and_recover()
     leave_on_many_connections()
+    answer_identical_requests()
