@@ -1,7 +1,7 @@
 #!/usr/bin/env python3
 """However a crowd's stall ends, a bystander of another kind is served meanwhile.
 
-It takes a few minutes, so the gate leaves it out: PROGRAM=tmp/main PORT=7400 slow/any_crowd.py
+It takes about ten minutes, so the gate leaves it out: PROGRAM=tmp/main PORT=7400 slow/any_crowd.py
 """
 import itertools
 import pathlib
@@ -14,11 +14,14 @@ sys.dont_write_bytecode = True
 sys.path.append(str(pathlib.Path(__file__).resolve().parent.parent / "test"))
 from crowds import TOKEN, ask_in_bulk, connect, expect_served, leave, relay, stand_by
 
-# How many connections, how many requests on each, their payloads, and their workers' limit.
+# How many connections, the requests on each, their payloads, how many workers, and their limit.
 CROWDS = {
-    "different": (5, 10_000, "{number}-{tag}", 1000),
-    "spread": (1000, 300, "{number}-{tag}", 1000),
-    "thin": (5000, 40, "{number}-{tag}", 1000),
+    "different": (5, 10_000, "{number}-{tag}", 100, 1000),
+    "spread": (1000, 300, "{number}-{tag}", 100, 1000),
+    "thin": (3000, 40, "{number}-{tag}", 100, 1000),
+    "identical": (20, 10_000, "same", 100, 10),
+    "shared": (300, 1000, "{tag}", 100, 20),
+    "many-workers": (20, 10_000, "{number}-{tag}", 1000, 200),
 }
 ENDINGS = ["answer", "reject", "disconnect", "hang", "leave"]
 
@@ -33,12 +36,12 @@ def take_first_batch(limit, batches):
 
 
 def check(crowd, hold, ending):
-    connections, requests, payload, limit = CROWDS[crowd]
+    connections, requests, payload, worker_count, limit = CROWDS[crowd]
     with relay("--hold", hold, "--worker-timeout", "4s" if ending == "hang" else "30s") as pool:
         callers, batches = ask_in_bulk(connections, requests, payload), []
         bystander = pool.submit(stand_by, 8, 50, 0.2, 1, 0)
         time.sleep(0.5)
-        for _ in range(100):
+        for _ in range(worker_count):
             threading.Thread(target=take_first_batch, args=(limit, batches), daemon=True).start()
 
         time.sleep(4)

@@ -256,7 +256,7 @@ pub fn Book.close(edit self, id: RequestId) -> ignorable Item {
 pub fn Book.requests_for(self, id: LookupId) -> List<RequestId> {
   claim every request in result { @is_open(request) and @asked_by(request) == @question_of(id) }
   claim every request: RequestId { result.has(request) == (@lookup_of(request) == id) }
-  claim result.size <= 10_000
+  claim result.size <= 250
 
   lookup = @lookups.get(id) else return []
   List.filled_by(lookup.request_count, seat => @seats.at((id, seat)))

@@ -1249,7 +1249,7 @@ test "one answer to a popular question doesn't hold up the relay for all who ask
   expect relay.open_request_count() == 11_000
 }
 
-test "however a crowd's requests end, each gets its reply, and no event ends over 10,000" {
+test "however a crowd's requests end, each gets its reply, and no event ends over 250" {
   var relay = Relay(worker_timeout)
   now = Clock.monotonic()
   callers = relay.add_crowd(now)
@@ -1263,14 +1263,14 @@ test "however a crowd's requests end, each gets its reply, and no event ends ove
       :invalid(reason) => relay.reject(worker, number, reason.value, now)
       :timeout => while relay.open_request_count() > 0 {
         relay.run_timers(now + 1m)
-        expect open_before - relay.open_request_count() <= 10_000
+        expect open_before - relay.open_request_count() <= 250
         open_before = relay.open_request_count()
       }
       else => {}
     }
 
     relay.remove_worker(worker, now)
-    expect open_before - relay.open_request_count() <= 10_000
+    expect open_before - relay.open_request_count() <= 250
   }
 
   for caller in callers {
