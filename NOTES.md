@@ -19,7 +19,7 @@
 10. While two stuck batches have a question, and requests for it keep overlapping, it isn't sent to
     a third worker. That's an exception to rules 6 and 7.
 11. However many requests of another kind run out of time together, mine are still served meanwhile.
-    The same goes for however many become hurried, stall or leave together.
+    The same goes for however many become hurried, stall, leave or are answered together.
 12. Once my request is hurried, it's never kept waiting for a fuller batch. It's hurried when its
     hold limit has run out, or I've named it in `hurry`.
 13. My hurried request doesn't time out waiting for a stuck batch while a free worker has time for
@@ -53,7 +53,7 @@
   The first worker to answer it, or to reject it alone, settles it for all of them.
 - A stuck batch only has the questions that it hasn't answered. When one of two stuck batches stops
   having a question that was kept from a third worker, that question goes out as a half does.
-- Once 10,000 requests share a lookup, the next identical one starts another, so that one answer
+- Once 250 requests share a lookup, the next identical one starts another, so that one answer
   can't hold up everyone else. A worker may then see the same payload twice in a batch.
 - A request whose `timeout` is overdue isn't tried on a worker. If it's already with one, or in a
   half, it may still get its answer instead.

@@ -53,7 +53,7 @@ You can have 10,000 requests open on a connection. Each gets one of these replie
 
 A `timeout` is never early, but it's late if very many requests run out together. The relay sends them 100 at a time, and serves everyone else in between. Allow about 3 seconds for each 100,000 that are due, on one core of an ordinary server: the last of 100,000 came under 1 s late, of 300,000 up to 8 s, and of a million about 28 s. Connections take turns, so one that has only a few due gets them within milliseconds. Give a bulk job its own connections, since each one's timeouts go in order, whatever their kinds. Others still wait while the relay's tables grow or are tidied, which took up to 0.1 s with 300,000 open and 0.15 s with a million.
 
-A bulk job that leaves is cleared away 100 requests at a time, however many connections it had. But an answer goes at once to all who share it, and 10,000 of those hold everyone else up for about 0.1 s. So a bulk job of identical requests can still delay others, by up to 0.7 s for 100,000.
+A bulk job that leaves is cleared away 100 requests at a time, however many connections it had. Closing those holds others up for about 0.03 s for each 1,000. At most 250 identical requests share one item, and the workers of a kind give way to everyone else after about 2 ms of the relay's time, however many of them answer, join or leave together.
 
 ### Choosing a hold limit
 A deadline says when you give up, and a hold limit says how long you'll wait for company. A request is *hurried* once its limit has run out or `hurry` has named it. The relay then stops waiting for a fuller batch of its kind, and the others that are waiting go along. It keeps its deadline and its place in line, and still waits for a busy worker where any request would. If its batch is stuck, its question goes in line again by itself.
@@ -151,7 +151,7 @@ For every rule, it's only tested that a timer fires when it's due.
 | 15. No half that's bound to be rejected | | All of it, against a plain model, and with the largest batches |
 | 16. A skipped half's replies | The answer that gets a half skipped ends only the requests for the item that was answered. Skipping leaves every lookup in line that was, so rules 2, 3 and 5 cover a skipped half too | That its two halves are then each sent or skipped in turn |
 
-It's also proved that identical open requests share one lookup until it has had 10,000 at once, that no more than that wait for one answer, and that a payload, an answer or a reason that's accepted has no byte below a space but tab, so it can't hide a CR or an LF. That the other control characters and Unicode's line ends are refused is only tested, with every character.
+It's also proved that identical open requests share one lookup until it has had 250 at once, that no more than that wait for one answer, and that a payload, an answer or a reason that's accepted has no byte below a space but tab, so it can't hide a CR or an LF. That the other control characters and Unicode's line ends are refused is only tested, with every character.
 
 **Checked on every call:** that a queue of deadlines which has entries gives one, and that the one it gives is current. The proofs rely on that. That it's the earliest is only tested, against a plain list.
 

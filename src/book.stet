@@ -5,7 +5,7 @@ import ./outboxes { ConnectionId }
 import ./protocol { Item, LookupId, Name, Question }
 
 // One event replies to all who share a lookup, and nobody else is served meanwhile.
-const max_seats = 10_000
+const max_seats = 250
 
 // A tag only means something on the connection that chose it.
 pub data RequestId { caller: ConnectionId, tag: Name }
@@ -70,12 +70,10 @@ pub type Book {
     if @by_question.get(question) is some(id) { @question_of(id) == question }
   }
 
-  // A lookup only stops taking requests when it has 10,000.
+  // A lookup only stops taking requests when it has 250.
   claim every method {
     every id: LookupId {
-      if @has_filled(id) and not (old self).has_filled(id) {
-        @lookups.at(id).request_count == 10_000
-      }
+      if @has_filled(id) and not (old self).has_filled(id) { @lookups.at(id).request_count == 250 }
     }
   }
 

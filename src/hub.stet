@@ -7,10 +7,6 @@ import ./relay { Relay }
 // The system may end a wait late by a thousandth of its length, so a long one is taken in steps.
 const max_sleep = 1s
 
-// A backlog's work rests this long between its parts, so that other connections are served. After a
-// sleep of 0s, they may not be read for several more parts.
-const rest_time = 20us
-
 const message_posted = tasks.Notify.new()
 const timer_moved = tasks.Notify.new()
 
@@ -35,6 +31,10 @@ pub fn change<R: Owned, E>(
   })
 }
 
+// Lets other connections be served between the parts of a backlog's work. After a sleep of 0s, they
+// may not be read for several more parts.
+pub fn rest() { _ = tasks.sleep(20us) }
+
 pub fn run_timers() {
   while not tasks.is_canceled() {
     // A panic in a background task would end the process, and every connection with it.
@@ -52,7 +52,7 @@ fn run_timers_until_canceled() {
     if delay <= 0s {
       change((relay, now) => relay.run_timers(now))
       change((relay, _) => relay.clear_away())
-      _ = tasks.sleep(rest_time)
+      rest()
     } else {
       _ = timer_moved.wait_until(delay, () => next_timer() != timer)
     }

@@ -9,6 +9,7 @@ import server/config
 import server/listener
 import ./hub { Hub }
 import ./protocol { HoldLimit }
+import ./shifts { Shifts, Timesheet }
 import ./talk
 
 type Timeout = Duration where it > 0s
@@ -23,7 +24,7 @@ data Options is cli.Cli {
 fn main() {
   Options { listen: address, worker_timeout, hold } = cli.read<Options>("relay")
   tokens = config.tokens_from_env("WORKER_TOKENS")
-  with Hub = hub.new(worker_timeout) {
+  with Hub = hub.new(worker_timeout), Shifts = Timesheet() {
     has_listened = listener.serve(
       address.host,
       address.port,

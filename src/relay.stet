@@ -583,13 +583,7 @@ pub fn Relay.run_timers(edit self, now: MonotonicTime) {
     @finish(request, :timeout)
   }
 
-  while @batch_deadlines.first_due(now) is some(worker) {
-    invariant @has_only_given_up(old self, now) and @stays_paced(old self)
-
-    @outboxes.post(worker, :error(:too_slow))
-    @retire_worker(worker, now)
-  }
-
+  @dismiss_overdue_worker(now)
   if @stuck_checks.take_turn(now) is some(worker) { @send_hurried_again(worker, now) }
 
   while @holds.pop_due(now) is some(kind) {
@@ -598,6 +592,15 @@ pub fn Relay.run_timers(edit self, now: MonotonicTime) {
     @dispatch(kind, now)
     if @holds.has(kind) and @holds.at(kind) == now { break }  // It has more to catch up on.
   }
+}
+
+// Many may be overdue at once, and each has a batch to put back, so this takes just one.
+fn Relay.dismiss_overdue_worker(edit self, now: MonotonicTime) {
+  claim @has_only_given_up(old self, now) and @stays_paced(old self)
+
+  worker = @batch_deadlines.first_due(now) else return
+  @outboxes.post(worker, :error(:too_slow))
+  @retire_worker(worker, now)
 }
 
 // Sends a lookup's outcome to everyone who is still waiting for it.

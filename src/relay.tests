@@ -1208,12 +1208,16 @@ test "a caller over its quota, or a relay short of memory, gets busy" {
   expect world.relay.take_messages(caller) == [:reply("u", :busy)]
 }
 
-// Adds three callers, who ask the same question 7,000 times each, with the same deadline.
-fn Relay.add_crowd(edit self, now: MonotonicTime) -> ignorable List<ConnectionId> {
+// Adds three callers, who each ask the same question that many times, with the same deadline.
+fn Relay.add_crowd(
+  edit self,
+  now: MonotonicTime,
+  count: Size = 7_000,
+) -> ignorable List<ConnectionId> {
   callers = List.filled_by(3, _ => @add_caller())
   question = Question { kind: "users", payload: "popular" }
   for caller in callers {
-    for i in 0..7_000 {
+    for i in 0..count {
       @ask(caller, Ask { tag: "t{i}", question, time_allowed: 1m }, true, now)
     }
   }
@@ -1224,13 +1228,13 @@ fn Relay.add_crowd(edit self, now: MonotonicTime) -> ignorable List<ConnectionId
 test "a question that fills several lookups isn't sent to a third worker either" {
   var relay = Relay(worker_timeout)
   now = Clock.monotonic()
-  callers = relay.add_crowd(now)
+  callers = relay.add_crowd(now, 175)
   hung = List.filled_by(2, _ => relay.add_worker("fake", "users", 1, now))
 
   // The two lookups that those workers have may lose all their requests, while the third goes on.
   if each(false, true) {
     for caller in callers[..2] { relay.remove_caller(caller, now) }
-    for i in 0..6_000 { relay.cancel(callers[2], "t{i}") }
+    for i in 0..150 { relay.cancel(callers[2], "t{i}") }
   }
 
   third = relay.add_worker("fake", "users", 1, now + 1s)
@@ -1246,7 +1250,7 @@ test "one answer to a popular question doesn't hold up the relay for all who ask
   now = Clock.monotonic()
   relay.add_crowd(now)
   relay.answer(relay.add_worker("fake", "users", 1, now), LookupId(1), "yes", now)
-  expect relay.open_request_count() == 11_000
+  expect relay.open_request_count() == 21_000 - 250
 }
 
 test "however a crowd's requests end, each gets its reply, and no event ends over 250" {

@@ -6,7 +6,11 @@ import server/config
 import server/listener { Connection }
 import ./hub { Hub }
 import ./outboxes { ConnectionId }
-import ./protocol { Hello, HoldLimit, max_batch_size, max_line_size, max_open_requests, Violation }
+import ./protocol {
+  Hello, HoldLimit, max_batch_size, max_line_size, max_open_requests, Name, Violation,
+}
+import ./relay { Relay }
+import ./shifts
 
 const idle_timeout = 60s
 
@@ -23,11 +27,20 @@ pub const options: listener.Options = listener.Options {
 
 // However a connection ends, even in a panic, its session is dropped, and that runs the cleanup.
 unique type CallerSession { id: ConnectionId } cleanup leave(id)
-unique type WorkerSession { id: ConnectionId } cleanup remove_worker(id)
+unique type WorkerSession { id: ConnectionId, kind: Name } cleanup remove_worker(id, kind)
 
 fn leave(id: ConnectionId) { hub.change((relay, now) => relay.leave(id, now)) }
 
-fn remove_worker(id: ConnectionId) { hub.change((relay, now) => relay.remove_worker(id, now)) }
+fn remove_worker(id: ConnectionId, kind: Name) {
+  change_in_turn(kind, (relay, now) => relay.remove_worker(id, now))
+}
+
+fn change_in_turn<R: Owned, E>(
+  kind: Name,
+  event: pure fn(edit Relay, MonotonicTime) -> R fails E uses nothing,
+) -> R {
+  shifts.take_turn(kind, () => hub.change(event))
+}
 
 pub fn handle_connection(
   edit connection: Connection,
@@ -84,17 +97,14 @@ fn serve_worker(edit connection: Connection, hello: Hello, tokens: config.Tokens
 
   connection.send("ready\n")
   connection.idle_timeout = forever  // There may be no work. TCP keepalive drops a dead worker.
-  session = WorkerSession {
-    id: hub.change((relay, now) => relay.add_worker(name, hello.kind, hello.limit, now)),
-  }
-
+  kind = hello.kind
+  id = change_in_turn(kind, (relay, now) => relay.add_worker(name, kind, hello.limit, now))
+  session = WorkerSession { id, kind }
   loop {
     line = next_line(edit connection, session.id)
     match protocol.parse_worker_line(line) else fail Violation.bad_line {
-      :answer(item, text) => hub.change((relay, now) => relay.answer(session.id, item, text, now))
-      :reject(batch, reason) => {
-        hub.change((relay, now) => relay.reject(session.id, batch, reason, now))
-      }
+      :answer(item, text) => change_in_turn(kind, (relay, now) => relay.answer(id, item, text, now))
+      :reject(batch, why) => change_in_turn(kind, (relay, now) => relay.reject(id, batch, why, now))
     }
   }
 }

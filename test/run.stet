@@ -77,7 +77,7 @@ fn check_replies(edit relay: Peer, payloads: [Text]) {
 fn run(port: net.Port, kind: Str, limit: Int, payloads: [List<Text>]) {
   var counts = Map<Text, Int>()
   for payload in payloads.flat_map(list => list) { counts.increment(payload) }
-  lookup_count = counts.values().sum(count => count.ceil_div(10_000))
+  lookup_count = counts.values().sum(count => count.ceil_div(250))
   var callers = payloads.map(list => ask(port, kind, list))
   (_, largest) = tasks.all(
     () => tasks.each(edit callers, (i, caller) => check_replies(edit caller, payloads[i])),
