@@ -429,6 +429,8 @@ fn World.check_who_was_taken(self, id: ConnectionId, has_half_left: Bool) {
     if @just_hurried.has(open.question) { continue }
     is_in_line = @is_unsent(open.question) and not @once_barred.has(open.question)
     if open.question.kind == worker.kind and is_in_line and open.deadline >= done_with_one_more {
+      if @has_late_sharer(open.question, done_with_one_more) { continue }
+
       // It was left behind. That's only for a half that's due first, and if it has time to spare.
       time_left = open.deadline - @now
       half = @relay.lanes.at(worker.kind).backlog(@now).half
@@ -436,6 +438,16 @@ fn World.check_who_was_taken(self, id: ConnectionId, has_half_left: Bool) {
       expect costs.expected_time(worker.owed.size) + costs.expected_time(1) <= time_left
     }
   }
+}
+
+// Whether a request for that question is still being planned for, and is due before that time.
+fn World.has_late_sharer(self, question: Question, time: MonotonicTime) -> Bool {
+  @open.any((request, open) => {
+    open.question == question
+      and open.deadline < time
+      and @relay.book.find_lookup(request) is some(lookup)
+      and not @relay.lanes.at(question.kind).has_passed_over(lookup, request)
+  })
 }
 
 // Checks each request in such a batch, where several may share an item. Items are listed in the
