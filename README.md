@@ -117,8 +117,19 @@ It fits a line, a fixed cost plus a cost for each item, to a worker's last 32 ba
 **A stuck batch** is one that has taken twice as long as expected, and 50 ms more. That's by its worker's learned costs, with the allowance for any delay that's planned for. If the worker hasn't been timed, it's one second. A request that's asked after that doesn't wait for that batch: its question goes in line again, as a new one would, and identical requests still share it. The same happens as soon as a request in that batch is hurried, and then it isn't held. The worker keeps its connection until `--worker-timeout`, and its answers still count. The limits are:
 - Requests that were asked before the batch was stuck stay with it, and may time out, unless one of them is hurried or someone asks the same again.
 - A worker that's only slow looks the same, so its questions may be answered twice. One that has been slow twice in 32 batches is expected to be slow, and takes longer to count as stuck.
-- The question may be what hangs workers. So while two stuck batches have it, and requests for it keep overlapping, it's *barred*: no third worker is sent it, and those requests may time out. That includes a good question that was in both batches by chance.
+- The question may be what hangs workers. So while two stuck batches have it, and requests for it keep overlapping, it's *barred*: no third worker is sent it, and those requests may time out. That includes any good question that was in both batches, as all are when a batch of hurried requests is sent again together.
 - Once no request for a question is open, the next one is sent as any new one is. So a question that hangs workers can take two of them at a time, and one more after each such gap.
+
+## Other known limits
+REVIEWS.md has the steps for all but the last of these.
+- **A restart can get good requests `failed`.** A process that closes its connections one by one counts as a lost worker for each that's sent the item meanwhile.
+- **A question that crashes workers takes more than three.** Only those that had it alone count, so in a batch of 16 it took seven.
+- **A slow worker may be given a half that it can't answer in time,** since a half doesn't wait for a quicker one that's busy.
+- **Sharing a question can cost a request its answer.** If a worker that's too slow for it already has that question, it isn't sent again until the batch is stuck.
+- **Time to spare is judged as if there were one worker.** So a job that four would finish in 14 of its 40 s has none, and urgent requests may time out behind it.
+- **With 64 MB, one caller that leaves 9,000 large answers unread can get other connections reset,** where they should get `busy`. That wasn't seen with 128 MB.
+- **Half a line has only 60 s,** whatever the deadline or `--worker-timeout`. The connection is then closed with no `error` line.
+- **Over 250 identical requests are several items.** Those may go to several workers at once, so a popular question that crashes or hangs them can take more.
 
 ## What's proved, and what's tested
 The rules are numbered as in NOTES.md. The proofs are about the relay's state, from an event, such as a request or an answer, to the messages that it posts in each connection's outbox. An event that panics is outside them: it changes nothing, and ends any connection that it came from.
@@ -138,18 +149,21 @@ For every rule, it's only tested that a timer fires when it's due.
 | 2. Never wrongly invalid | `invalid` is only posted when a worker rejects its current batch and was sent just one item in it. It goes to those who asked that item's question. Any other rejection ends no request, and its two halves hold all of the unanswered items | |
 | 3. Others can't cancel mine | A cancel, or a caller's leaving, leaves every other request open, with the same lookup and deadline. A lookup that's wanted by a caller who hasn't left is always queued, in a half, owed by a worker of its kind, or barred as in rule 9. Every batch has a time set at which its worker is given up on | That this time is `--worker-timeout`, and that a closed connection cancels its requests |
 | 4. The limit | No batch that's put together for a worker has more items than the limit that it joined with, which nothing changes afterwards | Reading that limit from its greeting |
-| 5. One reply | Each request is either refused at once with `busy`, for its caller's quota or a report of low memory, or opened with its deadline. Unless its caller leaves, it's closed just when one reply is posted for it. `timeout` is never early | That the reply comes at all, and by the deadline unless its connection has a backlog of timeouts. Telling when memory is low. That `failed` comes just when a third worker is lost on that item alone |
-| 6. Not held too long | While a lookup is in line and a worker of its kind is free, a timer is set. The relay only chooses to wait if some worker could then answer all that's waiting in time, or one of them if all were passed over. It never chooses to wait while there's a half, or a passed-over request that a free worker has time for. It only passes a request over if every free worker would be late with a batch of all that's waiting, up to its limit | The three things listed above |
-| 7. Not left behind | Filling a batch from a queue only stops when the batch is full, or the next in line would be late or would use up another's time or margin | That both queues are tried, and that nobody further back in them could have gone |
+| 5. One reply | Each request is either refused at once with `busy`, for its caller's quota or a report of low memory, or opened with its deadline. Unless its caller leaves, it's closed just when one reply is posted for it. `timeout` is never early | That the reply comes at all, and by the deadline unless its connection has a backlog of timeouts. Telling when memory is low. That `failed` comes just when a third worker that counts is lost on that item alone |
+| 6. Not held too long | While a lookup is in line and a worker of its kind is free, a timer is set. The relay only chooses to wait if some worker could then answer all that's waiting in time, or one of them if all were passed over. It never chooses to wait while there's a half, or a passed-over request that a free worker has time for. It only passes a request over if every free worker would be late with a batch of all that's waiting, up to its limit, and with one of just those that have no time to spare | The three things listed above, and who has time to spare |
+| 7. Not left behind | Filling a batch from a queue only stops when the batch is full, or the next in line would be late, would use up another's time or margin, or is due after a half that's in line | That both queues are tried, that nobody further back in them could have gone, and that whoever stays behind a half has time for another batch |
 | 8. Not made late | If a request was expected to be in time when it joined a batch, it still is once the batch is filled | Listing the deadlines of all the requests that share an item |
 | 9. Not left to a stuck batch | When a request is taken up from a caller who hasn't left, its lookup is then in line, or with a worker whose batch isn't stuck, or barred. A lookup is only barred while two different workers owe an answer to its question | When a batch counts as stuck, that those two are, and that the lookup is then served as a new one would be |
 | 10. No third worker | | All of it |
-| 11. Served meanwhile | | All of it, by counting what each event does, and by timing the built relay beside 100,000 requests. For those that become hurried together, in line or in stuck batches, it's only by timing. |
+| 11. Served meanwhile | | All of it, by counting what each event does, and by timing the built relay beside up to 300,000 requests. For those that become hurried or stall together, and for many workers at once, it's only by timing. slow/any_crowd.py has the most of those, and is run by hand |
 | 12. Not held once hurried | The relay never chooses a hold that outlasts the first limit among the waiting requests. Past that limit, it only chooses to wait if every free worker would be too slow for what's waiting. When it first weighs what a free worker should do, a limit can shorten a hold and change nothing else | That `hurry`, or a new request's limit, ends a hold that has already begun. That requests which have ended or are with a worker don't end one. Reading `hold` and `--hold` |
 | 13. Hurried out of a stuck batch | Each lookup that's found to be hurried in a stuck batch is then in line, or with a worker whose batch isn't stuck, or barred, unless its callers have left | Finding them, doing so on time, and that they're then served |
 | 14. My deadline and my place | A request has the deadline that it asked for, whatever its limit. `hurry` ends no request and changes no deadline. Recording a limit or a `hurry` leaves the order of the queues as it was | That batches then leave in that order, against a plain model |
 | 15. No half that's bound to be rejected | | All of it, against a plain model, and with the largest batches |
 | 16. A skipped half's replies | The answer that gets a half skipped ends only the requests for the item that was answered. Skipping leaves every lookup in line that was, so rules 2, 3 and 5 cover a skipped half too | That its two halves are then each sent or skipped in turn |
+| 17. Not failed by a broken worker | Losing a worker that hasn't been timed ends no request, while another of its kind has been | That a worker is timed just when it answers a batch in full, and that the item then reaches a healthy one |
+| 18. Not lost behind patient work | | All of it, with one worker, by planning each batch again with the lost request first. That allows the time of one batch of all the urgent requests to spare |
+| 19. As many under overload | | All of it, against the counts that six overloads gave before rule 18 |
 
 It's also proved that identical open requests share one lookup until it has had 250 at once, that no more than that wait for one answer, and that a payload, an answer or a reason that's accepted has no byte below a space but tab, so it can't hide a CR or an LF. That the other control characters and Unicode's line ends are refused is only tested, with every character.
 
