@@ -86,8 +86,9 @@
 - The halves of a failed batch are never held, though they wait for more urgent requests. No new
   request is added to them, unless it's identical to one that's there. A half is as urgent as the
   most urgent request that wants it now.
-- Where deadlines are unlike, a half is split before it's sent if some of its items have time for a
-  search of it and some haven't. The urgent ones go first.
+- A half is split before it's sent if some of its items have time for a search of it and some
+  haven't, and the urgent ones go first. That isn't done where README.md says that nothing has time
+  to spare because deadlines are alike.
 - The unanswered items of a worker that disconnects, hangs or breaks the protocol are halved too.
   Neither of those halves is skipped because the other was answered.
 - A half is answered in full once each of its items has been answered since the rejection, in

@@ -14,7 +14,7 @@ pub data Group { size: Size, time_left: Duration }
 
 pub data Backlog {
   waiting: Group? = none,
-  dues: List<Group> = [],         // the same by about when they're due, or empty if none can wait
+  dues: List<Group> = [],         // the same by about when they're due, if that may be relied on
   half: Group? = none,            // the most urgent half of a failed batch
   late_count: Size = 0,           // lookups that were passed over
   late_time_left: Duration = 0s,  // until the latest of their deadlines
