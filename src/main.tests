@@ -1,4 +1,5 @@
 // These tests run the real main on a simulated network and clock.
+import runtime
 import tasks
 import server/scenarios { checkpoint, close, send_sigterm, wait, write_bytes, write_bytes_until }
 
@@ -117,6 +118,18 @@ test "a caller that leaves with many requests has them all withdrawn" {
     close("ann")
     expect receive("bob") == ""
     expect join("worker", 50) == "batch 1 1\nitem 200 p199\n"
+  })
+}
+
+test "a caller that leaves while memory is short has its requests withdrawn" {
+  with_relay(() => {
+    ask_all("ann", "own shared")
+    ask_all("bob", "shared")
+    runtime.simulate_memory_shortage(true)
+    close("ann")
+    expect receive("bob") == ""
+    runtime.simulate_memory_shortage(false)
+    expect join("worker", 50) == "batch 1 1\nitem 2 shared\n"
   })
 }
 
