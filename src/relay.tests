@@ -1,6 +1,8 @@
 // These tests play callers and workers against a Relay, and judge it only by its messages and by
 // the costs that it has learned.
 import random
+import runtime
+import shared_state { SharedState }
 import ./protocol { Item, Message, Question }
 
 const worker_timeout = 10s
@@ -1419,6 +1421,51 @@ test "however a bulk job leaves, no event is long, and only what's still wanted 
   replies = job.take_all(bystander)
   expect replies.size == 100 and replies.all(reply => reply is :reply(_, :ok(_)))
   expect job.relay.leaving.size() == 0 and job.relay.callers.keys() == [bystander]
+}
+
+// At its shortest of memory, the shared state only allows a change that removes more rows than it
+// adds. A simulated shortage also allows one that breaks even, so each change here adds one more.
+data Padded { relay: Relay, padding: Table<Int, ()> = Table() }
+
+fn Padded.visit_tables(edit self, edit visitor: Visitor) {
+  @relay.visit_tables(edit visitor)
+  @padding.visit(edit visitor)
+}
+
+shared port Starved = SharedState<Padded>
+
+fn Padded.pad(edit self) { @padding.put(@padding.size(), ()) }
+
+test "whatever callers had open or unread, they're cleared away however short memory is" (
+  seed: u64,
+) {
+  var world = new_world(3), rng = random.new(seed)
+  for _ in 0..rng.below(160) { world.take_random_step(edit rng, draw_hold(edit rng)) }
+  now = world.now
+  for caller in world.callers {
+    for _ in 0..rng.below(3) { world.relay.send_stats(caller, "users") }
+  }
+
+  with Starved = shared_state.new(Padded { relay: world.relay }, Padded.visit_tables) {
+    runtime.simulate_memory_shortage(true)
+    for caller in world.callers {
+      shared_state.change(Starved, (state, _) => {
+        state.relay.leave(caller, now)
+        state.pad()
+      })
+
+      while shared_state.read(Starved, state => state.relay.leaving.size() > 0) {
+        shared_state.change(Starved, (state, _) => {
+          state.relay.clear_away()
+          state.pad()
+        })
+      }
+    }
+
+    runtime.simulate_memory_shortage(false)
+    relay = shared_state.read(Starved, state => copy state.relay)
+    expect relay.open_request_count() + relay.lanes.size() + relay.callers.size() == 0
+  }
 }
 
 fn BulkJob.answer_all(edit self, worker: ConnectionId, wanted: Set<Text>) {
