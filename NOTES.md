@@ -34,6 +34,8 @@
     same worker could have done afterwards, in time. README.md says how that's judged.
 19. Where deadlines are alike, rule 18 costs an overloaded worker no answers, with or without bad
     items.
+20. Once a caller has left, its requests and its unread replies stop costing me anything within
+    moments, however short of memory the relay was when it left.
 
 ## Other rules
 - A hold leaves time to find one bad item, so that its neighbors don't time out. That makes batches

@@ -123,7 +123,7 @@ fn vet_batch(
   edit lane: Lane,
   edit bars: Bars,
   book: Book,
-  leaving: Schedule<ConnectionId>,
+  leaving: Table<ConnectionId, ()>,
   stuck: [ConnectionId],
   workers: Table<ConnectionId, Worker>,
 ) -> Bool {
@@ -141,7 +141,7 @@ fn vet_batch(
   false
 }
 
-fn is_abandoned(lookup: LookupId, book: Book, leaving: Schedule<ConnectionId>) -> Bool {
+fn is_abandoned(lookup: LookupId, book: Book, leaving: Table<ConnectionId, ()>) -> Bool {
   claim if result { is_left_by_all(lookup, book, leaving) }
 
   leaving.size() > 0 and book.requests_for(lookup).all(request => leaving.has(request.caller))

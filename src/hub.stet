@@ -9,6 +9,7 @@ const max_sleep = 1s
 
 const message_posted = tasks.Notify.new()
 const timer_moved = tasks.Notify.new()
+const caller_left = tasks.Notify.new()
 
 pub shared port Hub = SharedState<Relay>
 
@@ -35,23 +36,46 @@ pub fn change<R: Owned, E>(
 // may not be read for several more parts.
 pub fn rest() { _ = tasks.sleep(20us) }
 
-pub fn run_timers() {
+pub fn leave(caller: ConnectionId) {
+  change((relay, _) => relay.leave(caller))
+  caller_left.wake_all()
+}
+
+// Clearing away has its own task, so that it goes on while a lack of memory stops the timers.
+pub fn run_background() {
+  _ = tasks.all(
+    () => keep_running("the timers", run_timers),
+    () => keep_running("clearing away", clear_away),
+  )
+}
+
+// A panic in a background task would end the process, and every connection with it.
+fn keep_running(name: Literal, work: concurrent fn()) {
   while not tasks.is_canceled() {
-    // A panic in a background task would end the process, and every connection with it.
-    tasks.isolated(count_frozen: false, run_timers_until_canceled) catch report {
-      Log.line("the timers stopped, and will start again: {report}")
+    tasks.isolated(count_frozen: false, work) catch report {
+      Log.line("{name} stopped, and will start again: {report}")
       _ = tasks.sleep(100ms)
     }
   }
 }
 
-fn run_timers_until_canceled() {
+fn clear_away() {
+  while not tasks.is_canceled() and caller_left.wait_until(forever, has_any_to_clear_away) {
+    change((relay, _) => relay.clear_away())
+    rest()
+  }
+}
+
+fn has_any_to_clear_away() -> Bool {
+  shared_state.read(Hub, relay => relay.has_any_to_clear_away())
+}
+
+fn run_timers() {
   while not tasks.is_canceled() {
     timer = next_timer()
     delay = timer.map(time => min(time - Clock.monotonic(), max_sleep)) else forever
     if delay <= 0s {
       change((relay, now) => relay.run_timers(now))
-      change((relay, _) => relay.clear_away())
       rest()
     } else {
       _ = timer_moved.wait_until(delay, () => next_timer() != timer)

@@ -32,7 +32,7 @@ fn main() {
       port => Console.line("listening on {address.line_with_port(port)}"),
       connection => talk.handle_connection(edit connection, tokens, hold),
       talk.send_goodbye,
-      background: hub.run_timers,
+      background: hub.run_background,
     )
     if not has_listened { tasks.quit(1) }
   }

@@ -33,7 +33,7 @@ pub type Relay {
   worker_timeout: Duration,
   pub readonly outboxes: Outboxes = Outboxes(),
   callers: Table<ConnectionId, Caller> = Table(),
-  leaving: Schedule<ConnectionId> = Schedule(),  // when each caller left, until it's cleared away
+  leaving: Table<ConnectionId, ()> = Table(),  // callers that have left, until they're cleared away
   workers: Table<ConnectionId, Worker> = Table(),
   crews: Table<Name, List<ConnectionId>> = Table(),  // the workers of each kind that has any
   book: Book = Book(),
@@ -45,10 +45,11 @@ pub type Relay {
   holds: Schedule<Name> = Schedule(),  // when each kind has to stop waiting for a fuller batch
   last_dispatch: MonotonicTime = MonotonicTime.distant_past(),
 }
-  // An open request has a deadline, and keeps its tag from being used again.
+  // An open request has a deadline. Until its caller leaves, it keeps its tag from being used
+  // again.
   claim every request: RequestId {
     (@deadlines.time_of(request) is not none) == @book.is_open(request)
-      and @is_tag_in_use(request) == @book.is_open(request)
+      and @is_tag_in_use(request) == (@book.is_open(request) and not @leaving.has(request.caller))
   }
 
   // A lookup is always queued, in a half, barred, or owed by a worker of its kind, unless all who
@@ -97,8 +98,10 @@ pub type Relay {
 
   // A newcomer never takes the place of a caller or a worker.
   claim every id: ConnectionId {
-    if @callers.has(id) or @workers.has(id) { @outboxes.has_opened(id) }
+    if @callers.has(id) or @leaving.has(id) or @workers.has(id) { @outboxes.has_opened(id) }
   }
+
+  claim every id: ConnectionId { not (@callers.has(id) and @leaving.has(id)) }
 
   // What's remembered of a worker's batch is what it was sent, and its ids still mean the same.
   claim every id: ConnectionId {
@@ -152,7 +155,7 @@ pub fn Relay.new(worker_timeout: Duration) -> Relay {
 pub fn Relay.visit_tables(edit self, edit visitor: Visitor) {
   @outboxes.visit_tables(edit visitor)
   visit_callers(edit @callers, edit visitor)
-  @leaving.visit_tables(edit visitor)
+  @leaving.visit(edit visitor)
   @workers.visit(edit visitor)
   @crews.visit(edit visitor)
   @book.visit_tables(edit visitor)
@@ -206,28 +209,43 @@ pub fn Relay.add_caller(edit self) -> ConnectionId {
 
 // From now on, no worker is sent a lookup for this caller's sake. Many may leave at once, so its
 // requests are left to `clear_away`. It's safe to call this twice, as a cleanup may.
-pub fn Relay.leave(edit self, caller: ConnectionId, now: MonotonicTime) {
+//
+// This and `clear_away` each have to remove more rows than they add, or the shared state would
+// refuse them just when memory is shortest. Here the caller's tags make up for its row in
+// `leaving`.
+pub fn Relay.leave(edit self, caller: ConnectionId) {
+  claim not @callers.has(caller)
   claim every id: ConnectionId {
-    @leaving.has(id) == ((old self).leaving.has(id) or (id == caller and @callers.has(id)))
+    id == caller or @leaving.has(id) == (old self).leaving.has(id)
   }
 
-  if @callers.has(caller) { @leaving.set(caller, now) }
+  if not @callers.has(caller) { return }
+  has_requests = @deadlines.earliest_of(caller) is not none
+  @callers.remove(caller)
+  if has_requests { @leaving.put(caller, ()) } else { @outboxes.close(caller) }
 }
+
+pub fn Relay.has_any_to_clear_away(self) -> Bool { not @leaving.is_empty() }
 
 // Withdraws a few requests of the callers that have left, and removes those that have no more.
 pub fn Relay.clear_away(edit self) {
   claim @has_only_withdrawn(old self)
 
+  var callers = @leaving.keys()
   for _ in 0..max_withdrawn {
     invariant @has_only_withdrawn(old self) and @stays_paced(old self)
     invariant every id: ConnectionId {
       if @leaving.has(id) { (old self).leaving.has(id) }
     }
 
-    caller = @leaving.first_key() else return
+    caller = callers.last() else return
+    if not @leaving.has(caller) { panic("a table has each of its keys once") }
     match @deadlines.earliest_of(caller) {
       some(request) => @forget(request)
-      none => @drop_caller(caller)
+      none => {
+        @drop_caller(caller)
+        _ = callers.pop()
+      }
     }
   }
 }
@@ -239,7 +257,6 @@ fn Relay.drop_caller(edit self, caller: ConnectionId) {
     id == caller or @leaving.has(id) == (old self).leaving.has(id)
   }
 
-  @callers.remove(caller)
   @leaving.remove(caller)
   @outboxes.close(caller)
 }
@@ -561,14 +578,13 @@ fn Relay.retry_apart(edit self, kind: Name, first: [LookupId], second: [LookupId
   lane.add_half(second)
 }
 
-// Returns when `run_timers` or `clear_away` next has to run.
+// Returns when `run_timers` next has to run.
 pub fn Relay.next_timer(self) -> MonotonicTime? {
   times = [
     @deadlines.next_turn(),
     @batch_deadlines.first_time(),
     @stuck_checks.next_turn(),
     @holds.first_time(),
-    @leaving.first_time(),
   ]
   times.filter_map(time => time).min()
 }
@@ -640,7 +656,10 @@ fn Relay.forget(edit self, request: RequestId) {
   claim every other: RequestId { other == request or @is_untouched(old self, other) }
   claim @stays_paced(old self)
 
-  @callers.at_to_edit(request.caller).open_tags.remove(request.tag)
+  if not @leaving.has(request.caller) {
+    @callers.at_to_edit(request.caller).open_tags.remove(request.tag)
+  }
+
   @deadlines.remove(request)
   lookup = @book.close(request)
   proof @book.lookups_are_wanted(lookup.id)

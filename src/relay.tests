@@ -156,13 +156,13 @@ fn World.hurry(edit self, request: RequestId) {
   @deliver()
 }
 
-fn Relay.remove_caller(edit self, caller: ConnectionId, now: MonotonicTime) {
-  @leave(caller, now)
-  while @leaving.size() > 0 { @clear_away() }
+fn Relay.remove_caller(edit self, caller: ConnectionId) {
+  @leave(caller)
+  while @has_any_to_clear_away() { @clear_away() }
 }
 
 fn World.drop_caller(edit self, caller: ConnectionId) {
-  for _ in 0..2 { @relay.remove_caller(caller, @now) }  // A cleanup may run twice.
+  for _ in 0..2 { @relay.remove_caller(caller) }  // A cleanup may run twice.
   @callers.retain(other => other != caller)
   @open.retain((request, _) => request.caller != caller)
   @deliver()
@@ -1247,7 +1247,7 @@ test "a question that fills several lookups isn't sent to a third worker either"
 
   // The two lookups that those workers have may lose all their requests, while the third goes on.
   if each(false, true) {
-    for caller in callers[..2] { relay.remove_caller(caller, now) }
+    for caller in callers[..2] { relay.remove_caller(caller) }
     for i in 0..150 { relay.cancel(callers[2], "t{i}") }
   }
 
@@ -1397,7 +1397,7 @@ test "however a bulk job leaves, no event is long, and only what's still wanted 
   now = job.now
   callers = copy job.callers
   job.apply(relay => {
-    for caller in callers { relay.leave(caller, now) }
+    for caller in callers { relay.leave(caller) }
   })
 
   worker = job.relay.add_worker("fake", "bulk", 1 + rng.below(50), now)
@@ -1441,7 +1441,6 @@ test "whatever callers had open or unread, they're cleared away however short me
 ) {
   var world = new_world(3), rng = random.new(seed)
   for _ in 0..rng.below(160) { world.take_random_step(edit rng, draw_hold(edit rng)) }
-  now = world.now
   for caller in world.callers {
     for _ in 0..rng.below(3) { world.relay.send_stats(caller, "users") }
   }
@@ -1450,11 +1449,11 @@ test "whatever callers had open or unread, they're cleared away however short me
     runtime.simulate_memory_shortage(true)
     for caller in world.callers {
       shared_state.change(Starved, (state, _) => {
-        state.relay.leave(caller, now)
+        state.relay.leave(caller)
         state.pad()
       })
 
-      while shared_state.read(Starved, state => state.relay.leaving.size() > 0) {
+      while shared_state.read(Starved, state => state.relay.has_any_to_clear_away()) {
         shared_state.change(Starved, (state, _) => {
           state.relay.clear_away()
           state.pad()
@@ -1725,7 +1724,7 @@ test "a caller that's still being cleared away ends nobody's hold" {
   var (job, worker) = bulk_job_with_worker()
   job.ask(0, "patient", "shared", 1m, 200ms)
   for tag in burst_of(1_200) { job.ask(1, tag, "shared", 1m, 100ms) }
-  job.relay.leave(job.callers[1], job.now)
+  job.relay.leave(job.callers[1])
   job.relay.clear_away()
   for _ in 0..5 { job.relay.run_timers(job.now + 100ms) }
   expect job.take_all(worker) == [] and job.relay.holds.first_time() == job.now + 200ms

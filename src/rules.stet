@@ -88,7 +88,7 @@ spec fn Relay.needs_no_worker(self, kind: Name, lookup: LookupId) -> Bool {
   not @is_in_lane(kind, lookup) or @is_pending(kind, lookup)
 }
 
-spec fn is_left_by_all(lookup: LookupId, book: Book, leaving: Schedule<ConnectionId>) -> Bool {
+spec fn is_left_by_all(lookup: LookupId, book: Book, leaving: Table<ConnectionId, ()>) -> Bool {
   opaque
   every request: RequestId {
     if book.lookup_of(request) == lookup { leaving.has(request.caller) }

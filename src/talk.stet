@@ -26,10 +26,8 @@ pub const options: listener.Options = listener.Options {
 }
 
 // However a connection ends, even in a panic, its session is dropped, and that runs the cleanup.
-unique type CallerSession { id: ConnectionId } cleanup leave(id)
+unique type CallerSession { id: ConnectionId } cleanup hub.leave(id)
 unique type WorkerSession { id: ConnectionId, kind: Name } cleanup remove_worker(id, kind)
-
-fn leave(id: ConnectionId) { hub.change((relay, now) => relay.leave(id, now)) }
 
 fn remove_worker(id: ConnectionId, kind: Name) {
   change_in_turn(kind, (relay, now) => relay.remove_worker(id, now))
