@@ -2,6 +2,7 @@
 """A job leaves more large answers unread than fit in memory, and then it leaves or reads them.
 
 Meanwhile nobody else may lose their connection, and afterwards they have to be served.
+slow/any_reader.py tries each of the jobs with other amounts of memory.
 """
 import collections
 import contextlib
@@ -9,6 +10,7 @@ import os
 import resource
 import socket
 import subprocess
+import tempfile
 import threading
 import time
 
@@ -33,33 +35,44 @@ class Peer:
 
 
 class Worker(Peer):
-    """Answers each batch as soon as it has read it."""
+    """Answers each item as soon as it has read it."""
 
     def __init__(self, kind, limit):
         super().__init__()
+        self.socket.setsockopt(socket.IPPROTO_TCP, socket.TCP_NODELAY, 1)
+        self.is_busy = False
         assert self.reply_to(f"worker {kind} {limit} {TOKEN}") == b"ready\n"
         self.thread = threading.Thread(target=self.work, daemon=True)
         self.thread.start()
 
     def work(self):
-        with contextlib.suppress(OSError):
+        with contextlib.suppress(OSError, IndexError):
             while (header := self.lines.readline()).startswith(b"batch "):
-                items = [self.lines.readline().split()[1] for _ in range(int(header.split()[2]))]
-                self.socket.sendall(b"".join(b"answer %s %s\n" % (id, ANSWER) for id in items))
+                self.is_busy = True
+                for _ in range(int(header.split()[2])):
+                    item = self.lines.readline().split()[1]
+                    self.socket.sendall(b"answer %s %s\n" % (item, ANSWER))
+                self.is_busy = False
 
-    def is_connected(self):
-        return self.thread.is_alive()
+    def is_free(self):
+        """Whether it's still connected, once it has had time to finish."""
+        give_up_at = time.monotonic() + 20
+        while self.is_busy and self.thread.is_alive() and time.monotonic() < give_up_at:
+            time.sleep(0.01)
+        return self.thread.is_alive() and time.monotonic() < give_up_at
 
 
 @contextlib.contextmanager
 def relay(memory):
-    """Gives a caller that has connected before anyone else."""
+    """Gives a caller that has connected before anyone else. Nothing may be stopped meanwhile."""
     _, most_files = resource.getrlimit(resource.RLIMIT_NOFILE)
     resource.setrlimit(resource.RLIMIT_NOFILE, (min(most_files, 8192), most_files))
+    log = tempfile.TemporaryFile()
     server = subprocess.Popen(
         [os.environ["PROGRAM"], "--listen", f"127.0.0.1:{PORT}"],
         env={**os.environ, "WORKER_TOKENS": f"test:{TOKEN}", "STET_MEMORY": memory},
         stdout=subprocess.PIPE,
+        stderr=log,
     )
     try:
         assert server.stdout.readline().startswith(b"listening")
@@ -69,23 +82,28 @@ def relay(memory):
     finally:
         server.kill()
         server.wait()
+    log.seek(0)
+    troubles = [line for line in log if b"stopped" in line or b"memory is low" in line]
+    assert not troubles, troubles[0]
 
 
-def ask_in_bulk(connections, requests, first_line="", payload="{number}-{tag}"):
+def asks(count, payload, kind="a"):
+    return "".join(f"ask {tag} {kind} 3600000 {payload.format(tag)}\n" for tag in range(count))
+
+
+def ask_in_bulk(connections, requests, first_line="", kind="a"):
     job = [Peer() for _ in range(connections)]
     for number, caller in enumerate(job):
-        payloads = (payload.format(number=number, tag=tag) for tag in range(requests))
-        asks = (f"ask {tag} a 3600000 {text}\n" for tag, text in enumerate(payloads))
-        caller.send(first_line + "".join(asks))
+        caller.send(first_line + asks(requests, f"{number}-{{}}", kind))
     time.sleep(1)
     return job
 
 
 def expect_connected(callers, workers):
+    assert all(worker.is_free() for worker in workers), "a worker was dropped, or is stuck"
     for caller in callers:
         assert caller.reply_to("ask 1 o 100 new") in (b"busy 1\n", b"timeout 1\n")
         assert caller.reply_to("stats o") == b"stats 0\n"
-    assert all(worker.is_connected() for worker in workers)
 
 
 def expect_served():
@@ -120,8 +138,114 @@ def read_late():
         assert outcomes[b"ok", ANSWER] >= 10_000, outcomes[b"ok", ANSWER]
 
 
+# Each of these jobs asks for more than fits. It returns its connections, and any workers.
+def plain(megabytes):
+    return ask_in_bulk(megabytes // 40 + 1, 10_000), [Worker("a", 50)]
+
+
+def hurried_later(megabytes):
+    job = ask_in_bulk(megabytes // 40 + 1, 10_000)
+    for caller in job:
+        caller.send("".join(f"hurry {tag}\n" for tag in range(10_000)))
+    time.sleep(1)
+    return job, [Worker("a", 50)]
+
+
+def in_stages(megabytes, count=3):
+    """Each stage asks once the one before it has been answered."""
+    job, workers = [], []
+    for stage in range(count):
+        job += ask_in_bulk(megabytes // 80 + 1, 10_000, "hold 0\n", f"a{stage}")
+        workers.append(Worker(f"a{stage}", 50))
+        time.sleep(megabytes / 100)
+    return job, workers
+
+
+def sharing_answers(megabytes):
+    worker, job = Worker("a", 1), []
+    for _ in range(megabytes * 4):
+        job.append(Peer())
+        job[-1].send(asks(200, "same"))
+        time.sleep(0.01)
+    return job, [worker]
+
+
+def still_asking(megabytes):
+    """These are behind with their reading, and send more while others' answers have yet to come."""
+    workers = [Worker("b", 1)]
+    senders = ask_in_bulk(3, 200, kind="b")
+    job = ask_in_bulk(megabytes // 40 + 1, 10_000)
+    for caller in senders:
+        caller.socket.settimeout(0.5)
+        with contextlib.suppress(TimeoutError):
+            for _ in range(10):
+                caller.send(f"cancel {'x' * 64}\n" * 50_000)
+    return senders + job, workers + [Worker("a", 50)]
+
+
+def beside_largest_batches(megabytes):
+    job, workers = in_stages(megabytes, 1)
+    caller = Peer()
+    caller.send(asks(4000, "{:04000}", "b"))
+    time.sleep(1)
+    return job + [caller], workers + [Worker("b", 1000) for _ in range(4)]
+
+
+def before_many_newcomers(megabytes):
+    """So many may be told that the relay is full. Most of them then leave again."""
+    job, workers = in_stages(megabytes)
+    for _ in range(megabytes * 20):
+        job.append(Peer())
+        assert job[-1].reply_to("stats o") in (b"stats 0\n", b"error the relay is full\n")
+    for caller in job[-megabytes * 18:]:
+        caller.close()
+    return job, workers
+
+
+JOBS = [
+    plain,
+    hurried_later,
+    in_stages,
+    sharing_answers,
+    still_asking,
+    beside_largest_batches,
+    before_many_newcomers,
+]
+
+
+def check(job, megabytes):
+    with relay(f"{megabytes}M") as early:
+        callers, workers = job(megabytes)
+        time.sleep(1 + megabytes / 100)
+        expect_connected([early, Peer()], workers)
+        for caller in callers:
+            caller.close()
+        expect_room_again(megabytes)
+
+
+def expect_room_again(megabytes):
+    time.sleep(2)
+    expect_served()
+    caller = Peer()
+    caller.send(asks(min(megabytes * 70, 10_000), "{}", "c"))
+    assert caller.reply_to("stats c") == b"stats 0\n", "the memory wasn't given back"
+
+
+def stop_sending():
+    """A caller has also left if it only shuts its connection down, which doesn't reset it."""
+    with relay("64M"):
+        job, _ = plain(64)
+        time.sleep(2)
+        for caller in job:
+            caller.socket.shutdown(socket.SHUT_RDWR)
+        expect_room_again(64)
+
+
 if __name__ == "__main__":
     leave_unread("128M", 2, 10_000)
     leave_unread("64M", 1, 9_000)
     leave_unread("256M", 5, 10_000)
     read_late()
+    stop_sending()
+    for job in JOBS:
+        check(job, 64)
