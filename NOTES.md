@@ -36,6 +36,7 @@
     items.
 20. Once a caller has left, its requests and its unread replies stop costing me anything within
     moments, however short of memory the relay was when it left.
+21. Replies that someone else leaves unread may get me `busy`, but never get my connection reset.
 
 ## Other rules
 - A hold leaves time to find one bad item, so that its neighbors don't time out. That makes batches
@@ -99,7 +100,7 @@
 - A half is skipped even if some of its own requests have ended. What's still wanted of it is halved.
 - If a question was with two workers and both reject their batches, only the later rejection counts
   toward skipping. A half that's already in line then stays whole, unless it's also a half of that one.
-- A request is only accepted if there's memory for the longest answer to it and to every other open
-  one. All callers share that memory, and none has a quota of it.
+- A request is only accepted if 65% of the memory holds all that's in use, and 5 KB more for it and
+  for every other open one. All callers share that memory, and none has a quota of it.
 - A caller is disconnected after 60 s of silence, counted from its latest deadline if that's later.
   Any connection that reads nothing of what it's sent for 60 s is too. An idle worker may stay.

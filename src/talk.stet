@@ -5,6 +5,7 @@ import server/auth_throttle
 import server/config
 import server/listener { Connection }
 import ./hub { Hub }
+import ./memory
 import ./outboxes { ConnectionId }
 import ./protocol {
   Hello, HoldLimit, max_batch_size, max_line_size, max_open_requests, Name, Violation,
@@ -63,7 +64,7 @@ fn serve_caller(edit connection: Connection, take first_line: List<u8>, default_
   loop {
     match protocol.parse_caller_line(line) else fail Violation.bad_line {
       :ask(ask) => {
-        has_memory = has_memory_for_request()
+        has_memory = memory.has_room_for_request()
         hub.change((relay, now) => relay.ask(session.id, ask, has_memory, now, hold_limit))
         last_deadline = max(last_deadline, Clock.monotonic() + ask.time_allowed)
       }
@@ -77,13 +78,6 @@ fn serve_caller(edit connection: Connection, take first_line: List<u8>, default_
     connection.idle_timeout = idle_timeout + max(last_deadline - Clock.monotonic(), 0s)
     line = next_line(edit connection, session.id)
   }
-}
-
-// An answer can't be refused, and stays in memory until its caller reads it. So room is kept for
-// the longest one for each open request, or callers who don't read could get workers disconnected.
-fn has_memory_for_request() -> Bool {
-  open_count = shared_state.read(Hub, relay => relay.open_request_count())
-  config.has_memory_for_growth((open_count + 1) * max_line_size)
 }
 
 fn serve_worker(edit connection: Connection, hello: Hello, tokens: config.Tokens) {

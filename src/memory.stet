@@ -1,0 +1,30 @@
+// Whether there's memory to take on more. Past 75% of the limit, the runtime ends any connection
+// that needs some, whoever has used it up. So the relay has to say no well before that.
+import runtime
+import shared_state
+import ./hub { Hub }
+import ./protocol { max_line_size }
+
+// An answer can't be refused, and stays in memory until its caller reads it. The rest is for the
+// tables, which double as they grow, and gain rows when a request is hurried or passed over.
+const kept_for_request = max_line_size + 1_024
+
+const percent_for_requests = 65
+
+pub fn has_room_for_request() -> Bool {
+  fits((open_request_count() + 1) * kept_for_request, percent_for_requests)
+}
+
+fn open_request_count() -> Size { shared_state.read(Hub, relay => relay.open_request_count()) }
+
+fn fits(bytes: Int, percent: Int) -> Bool {
+  room = room_below(percent) else return true
+  bytes <= room
+}
+
+// Returns none if there's no limit, as in a simulation.
+fn room_below(percent: Int) -> Int? {
+  // Only the first of these has the connections' buffers, but it may be a few milliseconds old.
+  used = max(try runtime.read(:memory), try runtime.read(:memory_long_lived))
+  (try runtime.read(:memory_limit)) / 100 * percent - used
+}
