@@ -62,7 +62,8 @@
   half, it may still get its answer instead.
 - A worker needs a token, since it sees requests and writes answers. Callers need none.
 - A deadline counts from when the relay takes up the request. While a caller leaves its replies
-  unread, its next requests wait. Up to 10,000 of the longest are kept for it, if there's memory.
+  unread, its next requests wait. Up to 10,000 of the longest are kept for it, if they'd fit in 60%
+  of the memory, by the count below.
 - A connection that closes, even just its sending side, cancels its requests.
 - A shutdown doesn't wait for open requests. Callers get an `error` line, and have to ask again.
 - A request of a kind that has no worker waits for one, until its deadline.
@@ -103,4 +104,5 @@
 - A request is only accepted if 65% of the memory holds all that's in use, and 5 KB more for it and
   for every other open one. All callers share that memory, and none has a quota of it.
 - A caller is disconnected after 60 s of silence, counted from its latest deadline if that's later.
-  Any connection that reads nothing of what it's sent for 60 s is too. An idle worker may stay.
+  Any connection that reads nothing of what it's sent for 60 s is too, or for 1 s if it has closed
+  its sending side. An idle worker may stay.

@@ -676,3 +676,17 @@ test "a caller that stops reading delays nobody else" {
     expect receive("ann") == "ok a A\n"
   })
 }
+
+test "a caller that stops reading still gets all its replies, unless it waits over a minute" {
+  with_relay(() => {
+    tags = List.filled_by(100, i => "p{i}")
+    ask_all("deaf", tags.join(" "), deadline_ms: 600_000)
+    padding = "x".repeat(4_000)
+    _ = send("worker", answers_to(join("worker", 100)).replace("\n", "{padding}\n"))
+    is_in_time = each(true, false)
+    wait(if is_in_time { 58s } else { 62s })
+    reply = write_bytes("deaf", "", 1s)
+    replies = tags.map(tag => "ok {tag} {tag.upper_ascii()}{padding}\n").join("")
+    expect (reply.bytes() == replies) == is_in_time and reply.is_closed() == not is_in_time
+  })
+}

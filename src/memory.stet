@@ -9,10 +9,13 @@ import ./protocol { max_line_size }
 // tables, which double as they grow, and gain rows when a request is hurried or passed over.
 const kept_for_request = max_line_size + 1_024
 
-const percent_for_requests = 65
+// Reading ahead stops first, so that it takes no room from other callers' requests.
+pub fn has_room_to_read_ahead(bytes: Int) -> Bool {
+  fits(open_request_count() * kept_for_request + bytes, percent: 60)
+}
 
 pub fn has_room_for_request() -> Bool {
-  fits((open_request_count() + 1) * kept_for_request, percent_for_requests)
+  fits((open_request_count() + 1) * kept_for_request, percent: 65)
 }
 
 fn open_request_count() -> Size { shared_state.read(Hub, relay => relay.open_request_count()) }

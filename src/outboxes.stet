@@ -3,7 +3,7 @@
 import shared_state { Queue, Table, Visitor }
 import ./protocol { Message, Name, Outcome }
 
-const max_taken = 64  // This bounds the text that a connection's task builds at once.
+const max_taken = 64  // This bounds what a connection's task holds at once.
 
 pub type ConnectionId = distinct Int
 

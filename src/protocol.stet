@@ -132,16 +132,29 @@ fn first_word(text: Str) -> (Str, Str) {
 fn parse_number(word: Str) -> Int? { Int.of(try word.parse_digits(10)) }
 
 pub fn format(message: Message) -> Text {
+  var text = ""
+  each_line(message, line => text.add(line))
+  text
+}
+
+// A batch may come to megabytes, so this gives it out a line at a time.
+pub fn each_line<E>(message: Message, visit: fn(Str) fails E) {
   match message {
-    :reply(tag, :ok(answer)) => "ok {tag} {answer.value}\n"
-    :reply(tag, :invalid(reason)) => "invalid {tag} {reason.value}\n"
-    :reply(tag, :failed) => "failed {tag}\n"
-    :reply(tag, :timeout) => "timeout {tag}\n"
-    :reply(tag, :canceled) => "canceled {tag}\n"
-    :reply(tag, :busy) => "busy {tag}\n"
-    :batch(number, items) => "batch {number} {items.size}\n" + items.map(format_item).join("")
-    :stats(workers) => "stats {workers.size}\n" + workers.map(format_worker).join("")
-    :error(violation) => "error {violation.reason}\n"
+    :reply(tag, :ok(answer)) => visit("ok {tag} {answer.value}\n")
+    :reply(tag, :invalid(reason)) => visit("invalid {tag} {reason.value}\n")
+    :reply(tag, :failed) => visit("failed {tag}\n")
+    :reply(tag, :timeout) => visit("timeout {tag}\n")
+    :reply(tag, :canceled) => visit("canceled {tag}\n")
+    :reply(tag, :busy) => visit("busy {tag}\n")
+    :batch(number, items) => {
+      visit("batch {number} {items.size}\n")
+      for item in items { visit(format_item(item)) }
+    }
+    :stats(workers) => {
+      visit("stats {workers.size}\n")
+      for worker in workers { visit(format_worker(worker)) }
+    }
+    :error(violation) => visit("error {violation.reason}\n")
   }
 }
 

@@ -7,17 +7,16 @@ import server/listener { Connection }
 import ./hub { Hub }
 import ./memory
 import ./outboxes { ConnectionId }
-import ./protocol {
-  Hello, HoldLimit, max_batch_size, max_line_size, max_open_requests, Name, Violation,
-}
+import ./protocol { Hello, HoldLimit, max_batch_size, max_line_size, Name, Violation }
 import ./relay { Relay }
+import ./sending
 import ./shifts
 
 const idle_timeout = 60s
 
-// A worker may answer a whole batch while it's still being sent, and a caller may send all its
-// requests before it reads. If the relay stopped reading then, each side would wait for the other.
-const max_read_ahead = max(max_batch_size, max_open_requests) * (max_line_size + 2)
+// However short memory is, a worker may answer a whole batch while it's still being sent, since
+// room is kept for the answers.
+const worker_read_ahead = max_batch_size * (max_line_size + 2)
 
 pub const options: listener.Options = listener.Options {
   idle_timeout,
@@ -88,12 +87,13 @@ fn serve_worker(edit connection: Connection, hello: Hello, tokens: config.Tokens
   }
 
   connection.send("ready\n")
+  connection.flush()
   connection.idle_timeout = forever  // There may be no work. TCP keepalive drops a dead worker.
   kind = hello.kind
   id = change_in_turn(kind, (relay, now) => relay.add_worker(name, kind, hello.limit, now))
   session = WorkerSession { id, kind }
   loop {
-    line = next_line(edit connection, session.id)
+    line = next_line(edit connection, session.id, worker_read_ahead)
     match protocol.parse_worker_line(line) else fail Violation.bad_line {
       :answer(item, text) => change_in_turn(kind, (relay, now) => relay.answer(id, item, text, now))
       :reject(batch, why) => change_in_turn(kind, (relay, now) => relay.reject(id, batch, why, now))
@@ -102,12 +102,12 @@ fn serve_worker(edit connection: Connection, hello: Hello, tokens: config.Tokens
 }
 
 // Sends the connection's messages as they come, until it has a line to handle.
-fn next_line(edit connection: Connection, id: ConnectionId) -> List<u8> {
+fn next_line(edit connection: Connection, id: ConnectionId, sure_read_ahead: Size = 0) -> List<u8> {
   loop {
     if has_messages(id) {
       messages = hub.change((relay, _) => relay.take_messages(id))
       if messages.last() is some(:error(violation)) { fail violation }
-      connection.send_while_reading(messages.map(protocol.format).join(""), max_read_ahead)
+      sending.send(edit connection, messages, sure_read_ahead)
     }
 
     connection.mark_idle()

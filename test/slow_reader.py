@@ -237,6 +237,9 @@ def stop_sending():
         job, _ = plain(64)
         time.sleep(2)
         for caller in job:
+            caller.send("stats o\n" * 2000)
+        time.sleep(0.5)
+        for caller in job:
             caller.socket.shutdown(socket.SHUT_RDWR)
         expect_room_again(64)
 
