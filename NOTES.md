@@ -103,6 +103,8 @@
   toward skipping. A half that's already in line then stays whole, unless it's also a half of that one.
 - A request is only accepted if 65% of the memory holds all that's in use, and 5 KB more for it and
   for every other open one. All callers share that memory, and none has a quota of it.
+- A new connection gets `error the relay is full` unless 73% of the memory holds all that's in use,
+  and 4 KB more for each open request.
 - A caller is disconnected after 60 s of silence, counted from its latest deadline if that's later.
   Any connection that reads nothing of what it's sent for 60 s is too, or for 1 s if it has closed
   its sending side. An idle worker may stay.

@@ -133,6 +133,20 @@ test "a caller that leaves while memory is short has its requests withdrawn" {
   })
 }
 
+test "a newcomer is told that the relay is full, if there's no memory for its connection" {
+  with_relay(() => {
+    ask_all("ann", "a")
+    runtime.simulate_memory_shortage(true)
+    expect_refusal(
+      "bob",
+      each("ask b users 5000 b\n", "worker users 1 {token}\n"),
+      "the relay is full",
+    )
+    runtime.simulate_memory_shortage(false)
+    expect join("worker", 50) == "batch 1 1\nitem 1 a\n"
+  })
+}
+
 test "a bad line closes the connection" {
   with_relay(() => {
     expect_refusal("ann", "hello\nask a users 1 x\n", "that line isn't a command")

@@ -1,5 +1,6 @@
 // Whether there's memory to take on more. Past 75% of the limit, the runtime ends any connection
 // that needs some, whoever has used it up. So the relay has to say no well before that.
+import net
 import runtime
 import shared_state
 import ./hub { Hub }
@@ -18,16 +19,19 @@ pub fn has_room_for_request() -> Bool {
   fits((open_request_count() + 1) * kept_for_request, percent: 65)
 }
 
+// This stops last, so that there's room for a great many newcomers to be told `busy`.
+pub fn has_room_for_connection() -> Bool { fits(open_request_count() * max_line_size, percent: 73) }
+
 fn open_request_count() -> Size { shared_state.read(Hub, relay => relay.open_request_count()) }
 
 fn fits(bytes: Int, percent: Int) -> Bool {
-  room = room_below(percent) else return true
-  bytes <= room
+  limit = runtime.read(:memory_limit) else return true
+  allowed = limit / 100 * percent - bytes
+
+  // Only the first of these has the connections' buffers, but it may be a few milliseconds old.
+  not is_over(:memory, allowed) and not is_over(:memory_long_lived, allowed)
 }
 
-// Returns none if there's no limit, as in a simulation.
-fn room_below(percent: Int) -> Int? {
-  // Only the first of these has the connections' buffers, but it may be a few milliseconds old.
-  used = max(try runtime.read(:memory), try runtime.read(:memory_long_lived))
-  (try runtime.read(:memory_limit)) / 100 * percent - used
+fn is_over(metric: net.Metric, bytes: Int) -> Bool {
+  runtime.read(metric) is some(used) and used > bytes
 }

@@ -45,6 +45,7 @@ pub fn handle_connection(
   tokens: config.Tokens,
   default_hold: HoldLimit,
 ) {
+  if not memory.has_room_for_connection() { fail listener.EndReason.full }
   connection.mark_idle()
   first_line = connection.read_line(max_line_size)
   {

@@ -192,12 +192,19 @@ def beside_largest_batches(megabytes):
 
 
 def before_many_newcomers(megabytes):
-    """So many may be told that the relay is full. Most of them then leave again."""
+    """Some of so many may be told that the relay is full. The others stay for a while."""
     job, workers = in_stages(megabytes)
-    for _ in range(megabytes * 20):
-        job.append(Peer())
-        assert job[-1].reply_to("stats o") in (b"stats 0\n", b"error the relay is full\n")
-    for caller in job[-megabytes * 18:]:
+    staying = []
+    for _ in range(min(megabytes * 20, 5000)):
+        caller = Peer()
+        if (reply := caller.reply_to("stats o")) == b"error the relay is full\n":
+            caller.close()
+        else:
+            assert reply == b"stats 0\n", reply
+            staying.append(caller)
+    assert len(staying) >= megabytes * 4, len(staying)
+    expect_connected(staying[::100], workers)
+    for caller in staying:
         caller.close()
     return job, workers
 
