@@ -153,7 +153,23 @@ def answer_identical_requests():
         assert worker.item_count <= 1000, worker.item_count
 
 
+def disconnect_from_identical_requests(connections, worker_count):
+    with relay("--hold", "20ms") as pool:
+        callers = ask_in_bulk(connections, 10_000, "same")
+        bystander = pool.submit(stand_by, 8, 50, 0.2, 1, 0)
+        workers = [connect() for _ in range(worker_count)]
+        for peer, _ in workers:
+            peer.sendall(f"worker bulk 10 {TOKEN}\n".encode())
+        time.sleep(4)
+        for peer, _ in workers:
+            peer.shutdown(socket.SHUT_RDWR)
+        expect_served(bystander)
+        leave(callers)
+
+
 if __name__ == "__main__":
     stall_and_recover()
     leave_on_many_connections()
     answer_identical_requests()
+    disconnect_from_identical_requests(30, 300)
+    disconnect_from_identical_requests(20, 100)
