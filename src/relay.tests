@@ -1423,6 +1423,57 @@ test "however a bulk job leaves, no event is long, and only what's still wanted 
   expect job.relay.leaving.size() == 0 and job.relay.callers.keys() == [bystander]
 }
 
+fn steps_so_far() -> Int {
+  runtime.read(:test_steps) else panic("a test counts its steps")
+}
+
+// This counts all that an event does, where `apply` only counts the requests that it ends or passes
+// over. Just sending the largest batch takes over a million steps.
+fn BulkJob.apply_briefly(edit self, event: fn(edit Relay)) {
+  start = steps_so_far()
+  event(edit @relay)
+  expect steps_so_far() - start <= 3_000_000
+}
+
+fn BulkJob.is_timer_due(self) -> Bool { @relay.next_timer() is some(time) and time <= @now }
+
+type Ending = disconnect | reject | answer | hang
+
+test "however many workers' batches end together, and however they end, no event is long" {
+  set_time_limit(120s)
+  var job = BulkJob { relay: Relay(worker_timeout), callers: [], size: 0, now: Clock.monotonic() }
+  job.callers.push(job.relay.add_caller())
+  hold = each(0s, 1h)
+  for tag in burst_of(1_000) { job.ask(0, tag, tag, 1h, hold) }
+
+  // One large worker takes it all, and then the other if it's hurried, which gets it barred. Many
+  // small ones stand free beside them.
+  var workers = List<ConnectionId>()
+  for limit in [1_000, 1_000] + List.filled(100, each(1, 10)) {
+    workers.push(job.relay.add_worker("fake", "users", limit, job.now))
+    if limit == 1_000 { job.now += 1s }
+    while job.is_timer_due() { job.relay.run_timers(job.now) }
+  }
+
+  ending = each(Ending.all)
+  if ending is :hang { job.now += worker_timeout }
+  now = job.now
+  for id in workers {
+    if ending is :disconnect { job.apply_briefly(relay => relay.remove_worker(id, now)) }
+    if ending is :disconnect | :hang { continue }
+    [:batch(number, items)] = job.take_all(id) else continue
+    job.apply_briefly(relay => {
+      if ending is :reject {
+        relay.reject(id, number, "no", now)
+      } else {
+        relay.answer(id, items[0].id, "yes", now)
+      }
+    })
+  }
+
+  while job.is_timer_due() { job.apply_briefly(relay => relay.run_timers(now)) }
+}
+
 // At its shortest of memory, the shared state only allows a change that removes more rows than it
 // adds. A simulated shortage also allows one that breaks even, so each change here adds one more.
 data Padded { relay: Relay, padding: Table<Int, ()> = Table() }
