@@ -30,14 +30,17 @@ fn Relay.dispatch(edit self, kind: Name, now: MonotonicTime, max_steps: Int = ma
     invariant @has_touched_nobody(old self) and @others_stay_paced(old self, kind)
 
     crew = @crews.get(kind) else break
-    match next_step(crew, @workers, @lanes.at(kind).backlog(now), now) {
+    backlog = @lanes.at(kind).backlog(now)
+    match next_step(crew, @workers, backlog, now) {
       :send(id, source) if steps < max_steps => {
-        if not @send_batch(kind, id, source, now) { steps += @workers.at(id).limit }
+        steps += steps_to_send(source, backlog, @workers.at(id).limit)
+        @send_batch(kind, id, source, now)
       }
       :send_hurried(id) if steps < max_steps => if @drop_void_hold_end(kind, now) {
         steps += 1
-      } else if not @send_batch(kind, id, :waiting, now) {
-        steps += @workers.at(id).limit
+      } else {
+        steps += steps_to_send(:waiting, backlog, @workers.at(id).limit)
+        @send_batch(kind, id, :waiting, now)
       }
       :pass_over if steps < max_steps => {
         @pass_over(kind)
@@ -51,6 +54,13 @@ fn Relay.dispatch(edit self, kind: Name, now: MonotonicTime, max_steps: Int = ma
   }
 
   @holds.remove(kind)
+}
+
+// How many lookups are handled to put a batch together, whether or not it's then sent. All of a
+// half are, however few of them fit.
+fn steps_to_send(source: Source, backlog: Backlog, limit: Limit) -> Int {
+  if source is :half and backlog.half is some(half) { return half.size }
+  min((backlog.waiting?.size else 0) + backlog.late_count, limit)
 }
 
 // Call this when a request ends. It may have been the only reason to wait for a busy worker, so
@@ -88,31 +98,24 @@ fn Relay.pass_over(edit self, kind: Name) {
   @lanes.at_to_edit(kind).pass_over()
 }
 
-// Returns false if the batch has to be planned again.
-fn Relay.send_batch(
-  edit self,
-  kind: Name,
-  id: ConnectionId,
-  source: Source,
-  now: MonotonicTime,
-) -> Bool {
+// Sends nothing if the batch has to be planned again.
+fn Relay.send_batch(edit self, kind: Name, id: ConnectionId, source: Source, now: MonotonicTime) {
   proved require @workers.get(id) is some(worker) and worker.kind == kind and worker.batch is none
   claim @has_touched_nobody(old self) and @others_stay_paced(old self, kind)
   claim @strands_nothing(old self, kind, now)
 
   edit lane = @lanes.at_to_edit(kind)
-  if source is :half and lane.set_patient_apart(@workers.at(id).costs, now) { return false }
+  if source is :half and lane.set_patient_apart(@workers.at(id).costs, now) { return }
   lookups = lane.take_batch(source, @workers.at(id).limit, @workers.at(id).costs, now)
   stuck = stuck_workers(@crews.at(kind), @workers, now)
   if not vet_batch(lookups, source, edit lane, edit @bars, @book, @leaving, stuck, @workers) {
-    return false
+    return
   }
 
   lane.note_sent(lookups)
   @outboxes.post(id, @workers.at_to_edit(id).start(@book.items(lookups), now))
   @batch_deadlines.set(id, now + @worker_timeout)
   @plan_stuck_check(id, now)
-  true
 }
 
 // Returns true if all of the lookups may be sent. Otherwise it puts them back in line, apart from

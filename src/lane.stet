@@ -427,15 +427,15 @@ fn Lane.take_half(edit self, limit: Size) -> List<LookupId> {
 
   most_urgent = @halved.first_key() else panic("there's no half")
   var taken = @still_wanted(@entries.at(most_urgent).half.value)
+  if taken.size > limit {
+    taken.sort_by(lookup => @retry_deadline(lookup))
+    @regroup(taken.split_off(limit))
+  }
+
   for lookup in taken {
     invariant @has_kept(old self, taken)
 
     @halved.remove(lookup)
-  }
-
-  if taken.size > limit {
-    taken.sort_by(lookup => @retry_deadline(lookup))
-    @add_half(taken.split_off(limit))
   }
 
   taken
