@@ -20,6 +20,7 @@ CROWDS = {
     "spread": (1000, 300, "{number}-{tag}", 100, 1000),
     "thin": (3000, 40, "{number}-{tag}", 100, 1000),
     "identical": (20, 10_000, "same", 100, 10),
+    "identical-many-workers": (30, 10_000, "same", 2000, 1),
     "shared": (300, 1000, "{tag}", 100, 20),
     "many-workers": (20, 10_000, "{number}-{tag}", 1000, 200),
 }

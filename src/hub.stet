@@ -7,6 +7,10 @@ import ./relay { Relay }
 // The system may end a wait late by a thousandth of its length, so a long one is taken in steps.
 const max_sleep = 1s
 
+pub const shift_length = 2ms
+const max_rest = 10ms
+const busy_sleep = 150us  // The shortest sleep only takes this long if other tasks had work.
+
 const message_posted = tasks.Notify.new()
 const timer_moved = tasks.Notify.new()
 const caller_left = tasks.Notify.new()
@@ -34,7 +38,23 @@ pub fn change<R: Owned, E>(
 
 // Lets other connections be served between the parts of a backlog's work. After a sleep of 0s, they
 // may not be read for several more parts.
-pub fn rest() { _ = tasks.sleep(20us) }
+//
+// Each sleep only gets some of the sockets read, and thousands may have just closed. So work that
+// took longer than a shift earns a longer rest, if others keep the relay busy for that long.
+pub fn rest(worked: Duration) {
+  var now = Clock.monotonic()
+  end = now + min((worked - shift_length) * 4, max_rest)
+  while tasks.sleep(20us) is :woke {
+    slept_at = replace(edit now, Clock.monotonic())
+    if now >= end or now - slept_at < busy_sleep { return }
+  }
+}
+
+fn work_and_rest(event: pure fn(edit Relay, MonotonicTime) uses nothing) {
+  start = Clock.monotonic()
+  change(event)
+  rest(Clock.monotonic() - start)
+}
 
 pub fn leave(caller: ConnectionId) {
   change((relay, _) => relay.leave(caller))
@@ -61,8 +81,7 @@ fn keep_running(name: Literal, work: concurrent fn()) {
 
 fn clear_away() {
   while not tasks.is_canceled() and caller_left.wait_until(forever, has_any_to_clear_away) {
-    change((relay, _) => relay.clear_away())
-    rest()
+    work_and_rest((relay, _) => relay.clear_away())
   }
 }
 
@@ -75,8 +94,7 @@ fn run_timers() {
     timer = next_timer()
     delay = timer.map(time => min(time - Clock.monotonic(), max_sleep)) else forever
     if delay <= 0s {
-      change((relay, now) => relay.run_timers(now))
-      rest()
+      work_and_rest((relay, now) => relay.run_timers(now))
     } else {
       _ = timer_moved.wait_until(delay, () => next_timer() != timer)
     }

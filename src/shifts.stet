@@ -1,10 +1,8 @@
 // Keeps the workers of one kind from taking up the relay. Each of their events is short, but a
 // bystander would otherwise wait for a burst of them from every one that has something to say.
 import tasks
-import ./hub
+import ./hub { shift_length }
 import ./protocol { Name }
-
-const shift_length = 2ms
 
 const rest_ended = tasks.Notify.new()
 
@@ -17,7 +15,7 @@ pub type Timesheet {
 
 pub fn Timesheet.new() -> Timesheet { Timesheet {} }
 
-unique type Rest { kind: Name } cleanup Shifts.end_rest(kind)
+unique type Rest { kind: Name, worked: Duration } cleanup Shifts.end_rest(kind)
 
 fn Timesheet.is_resting(self, kind: Name) -> Bool { @resting.has(kind) }
 
@@ -25,9 +23,8 @@ fn Timesheet.add_work(edit self, time: Duration) { @worked += time }
 
 fn Timesheet.begin_rest_if_due(edit self, kind: Name) -> Rest? {
   if @worked < shift_length { return none }
-  @worked = 0s
   @resting.add(kind)
-  Rest { kind }
+  Rest { kind, worked: replace(edit @worked, 0s) }
 }
 
 fn Timesheet.end_rest(edit self, kind: Name) {
@@ -42,7 +39,7 @@ pub fn take_turn<R: Owned, E>(kind: Name, event: nonblocking fn() -> R fails E) 
     _ = rest_ended.derive_from_text(kind).wait_until(forever, () => not Shifts.is_resting(kind))
   }
 
-  if Shifts.begin_rest_if_due(kind) is some(_rest) { hub.rest() }
+  if Shifts.begin_rest_if_due(kind) is some(rest) { hub.rest(rest.worked) }
   start = Clock.monotonic()
   value = event()
   Shifts.add_work(Clock.monotonic() - start)
