@@ -116,6 +116,18 @@ fn Relay.send_batch(edit self, kind: Name, id: ConnectionId, source: Source, now
   @outboxes.post(id, @workers.at_to_edit(id).start(@book.items(lookups), now))
   @batch_deadlines.set(id, now + @worker_timeout)
   @plan_stuck_check(id, now)
+  prove not @workers.at(id).is_stuck(now) and every lookup in lookups { @owes(id, kind, lookup) }
+  prove every lookup: LookupId {
+    if (old self).is_pending(kind, lookup) { @is_pending(kind, lookup) or lookups.has(lookup) }
+  }
+
+  prove every lookup: LookupId {
+    if (old self).bars.has(lookup) { @bars.has(lookup) }
+  }
+
+  prove every other: ConnectionId {
+    other == id or identical(@workers.get(other), (old @workers).get(other))
+  }
 }
 
 // Returns true if all of the lookups may be sent. Otherwise it puts them back in line, apart from
