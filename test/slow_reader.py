@@ -209,6 +209,22 @@ def before_many_newcomers(megabytes):
     return job, workers
 
 
+def before_a_flood(megabytes):
+    """These newcomers don't close when they're refused."""
+    job, workers = in_stages(megabytes)
+    staying = Peer()
+    assert staying.reply_to("stats o") == b"stats 0\n"
+    flood = []
+    for _ in range(min(megabytes * 24, 5000)):
+        with contextlib.suppress(ConnectionError):
+            flood.append(Peer())
+            flood[-1].reply_to("stats o")
+    expect_connected([staying], workers)
+    for caller in flood:
+        caller.close()
+    return job, workers
+
+
 JOBS = [
     plain,
     hurried_later,
@@ -217,6 +233,7 @@ JOBS = [
     still_asking,
     beside_largest_batches,
     before_many_newcomers,
+    before_a_flood,
 ]
 
 
