@@ -22,6 +22,9 @@ pub fn has_room_for_request() -> Bool {
 // This stops last, so that there's room for a great many newcomers to be told `busy`.
 pub fn has_room_for_connection() -> Bool { fits(open_request_count() * max_line_size, percent: 73) }
 
+// A connection that's refused is kept for a while, so that it can read why.
+pub fn has_room_to_refuse() -> Bool { fits(open_request_count() * max_line_size, percent: 74) }
+
 fn open_request_count() -> Size { shared_state.read(Hub, relay => relay.open_request_count()) }
 
 fn fits(bytes: Int, percent: Int) -> Bool {

@@ -13,6 +13,7 @@ import ./sending
 import ./shifts
 
 const idle_timeout = 60s
+const full_line = "error the relay is full\n"
 
 // However short memory is, a worker may answer a whole batch while it's still being sent, since
 // room is kept for the answers.
@@ -45,7 +46,13 @@ pub fn handle_connection(
   tokens: config.Tokens,
   default_hold: HoldLimit,
 ) {
-  if not memory.has_room_for_connection() { fail listener.EndReason.full }
+  if not memory.has_room_for_connection() {
+    if memory.has_room_to_refuse() { fail listener.EndReason.full }
+    connection.send(full_line)
+    connection.flush()
+    fail listener.EndReason.closed
+  }
+
   connection.mark_idle()
   first_line = connection.read_line(max_line_size)
   {
@@ -123,7 +130,7 @@ fn has_messages(id: ConnectionId) -> Bool {
 
 pub fn send_goodbye(socket: net.Conn, reason: listener.EndReason) {
   match reason {
-    :full => _ = Net.write(socket, "error the relay is full\n")
+    :full => _ = Net.write(socket, full_line)
     :draining => _ = Net.write(socket, "error the relay is shutting down\n")
     :too_long => _ = Net.write(socket, "error that line is too long\n")
     :idle | :stopped(_) | :closed | :aborted => {}
