@@ -19,7 +19,8 @@
 10. While two stuck batches have a question, and requests for it keep overlapping, it isn't sent to
     a third worker. That's an exception to rules 6 and 7.
 11. However many requests of another kind run out of time together, mine are still served meanwhile.
-    The same goes for however many become hurried, stall, leave or are answered together.
+    The same goes for however many become hurried, stall, leave or are answered together, and
+    however many of that kind's workers disconnect together.
 12. Once my request is hurried, it's never kept waiting for a fuller batch. It's hurried when its
     hold limit has run out, or I've named it in `hurry`.
 13. My hurried request doesn't time out waiting for a stuck batch while a free worker has time for

@@ -2,7 +2,7 @@
 
 A TCP relay for workers that can do fifty lookups almost as quickly as one. Callers ask one at a time. The relay folds identical requests together, learns each worker's fixed and per-item cost, and holds a batch until it's full, waiting longer would endanger a deadline, or a caller wants its answer sooner. If a worker rejects a batch, the relay halves it until the bad item stands alone, and skips a half that's bound to be rejected. It keeps everything in memory.
 
-The relay belongs on a private network, because callers need no token and nothing is encrypted. Callers also share all of its memory, so one of them can use it up: with 128 MB, three connections of hour-long requests for a kind that has no worker get everyone else `busy`.
+The relay belongs on a private network, because callers need no token and nothing is encrypted. Callers also share all of its memory, so one of them can use it up: with 128 MB, two connections of hour-long requests for a kind that has no worker get everyone else `busy`.
 
 ## Try it
 Build it, and start it with the sample worker, which squares numbers:
@@ -53,7 +53,14 @@ You can have 10,000 requests open on a connection. Each gets one of these replie
 
 A `timeout` is never early, but it's late if very many requests run out together. The relay sends them 100 at a time, and serves everyone else in between. Allow about 3 seconds for each 100,000 that are due, on one core of an ordinary server: the last of 100,000 came under 1 s late, of 300,000 up to 8 s, and of a million about 28 s. Connections take turns, so one that has only a few due gets them within milliseconds. Give a bulk job its own connections, since each one's timeouts go in order, whatever their kinds. Others still wait while the relay's tables grow or are tidied, which took up to 0.1 s with 300,000 open and 0.15 s with a million.
 
-A bulk job that leaves is cleared away 100 requests at a time, however many connections it had. Closing those holds others up for about 0.03 s for each 1,000. At most 250 identical requests share one item, and the workers of a kind give way to everyone else after about 2 ms of the relay's time, however many of them answer, join or leave together.
+A bulk job that leaves is cleared away 100 requests at a time, however many connections it had. Closing those holds others up for about 0.03 s for each 1,000. At most 250 identical requests share one item, and the workers of a kind give way to everyone else after about 2 ms of the relay's time, however many of them answer, join or leave together. When 2,000 left a job of 300,000 identical requests, others waited under 0.1 s.
+
+### When memory is short
+A reply stays in memory until its caller reads it, so the relay keeps room for the longest answer to every open request. With 128 MB it accepts about 12,000 short requests, or 11,000 that have a hold limit, and the rest get `busy`. A caller that doesn't read can get others `busy`, but they keep their connections. Once it closes, its memory is free again within moments.
+
+The limits are:
+- Connections take memory too, about 15 KB each. With 128 MB, about 700 more fit when requests and unread replies have all that they may. Further ones, workers included, get `error the relay is full`. In a flood of those, some are reset before they can read it.
+- A caller that goes on sending without reading is only read while there's memory to spare. After that each side waits for the other, and it's disconnected once it has read nothing for 60 s. If it only shuts its socket down meanwhile, without closing it, that may not be noticed sooner.
 
 ### Choosing a hold limit
 A deadline says when you give up, and a hold limit says how long you'll wait for company. A request is *hurried* once its limit has run out or `hurry` has named it. The relay then stops waiting for a fuller batch of its kind, and the others that are waiting go along. It keeps its deadline and its place in line, and still waits for a busy worker where any request would. If its batch is stuck, its question goes in line again by itself.
@@ -127,7 +134,6 @@ REVIEWS.md has the steps for all but the last of these.
 - **A slow worker may be given a half that it can't answer in time,** since a half doesn't wait for a quicker one that's busy.
 - **Sharing a question can cost a request its answer.** If a worker that's too slow for it already has that question, it isn't sent again until the batch is stuck.
 - **Time to spare is judged as if there were one worker.** So a job that four would finish in 14 of its 40 s has none, and urgent requests may time out behind it.
-- **With 64 MB, one caller that leaves 9,000 large answers unread can get other connections reset,** where they should get `busy`. That wasn't seen with 128 MB.
 - **Half a line has only 60 s,** whatever the deadline or `--worker-timeout`. The connection is then closed with no `error` line.
 - **Over 250 identical requests are several items.** Those may go to several workers at once, so a popular question that crashes or hangs them can take more.
 
@@ -155,7 +161,7 @@ For every rule, it's only tested that a timer fires when it's due.
 | 8. Not made late | If a request was expected to be in time when it joined a batch, it still is once the batch is filled | Listing the deadlines of all the requests that share an item |
 | 9. Not left to a stuck batch | When a request is taken up from a caller who hasn't left, its lookup is then in line, or with a worker whose batch isn't stuck, or barred. A lookup is only barred while two different workers owe an answer to its question | When a batch counts as stuck, that those two are, and that the lookup is then served as a new one would be |
 | 10. No third worker | | All of it |
-| 11. Served meanwhile | | All of it, by counting what each event does, and by timing the built relay beside up to 300,000 requests. For those that become hurried or stall together, and for many workers at once, it's only by timing. slow/any_crowd.py has the most of those, and is run by hand |
+| 11. Served meanwhile | | All of it, by counting what each event does, and by timing the built relay beside up to 300,000 requests. For those that become hurried or stall together, and for workers giving way between their events, it's only by timing. slow/any_crowd.py has the most of those, and is run by hand |
 | 12. Not held once hurried | The relay never chooses a hold that outlasts the first limit among the waiting requests. Past that limit, it only chooses to wait if every free worker would be too slow for what's waiting. When it first weighs what a free worker should do, a limit can shorten a hold and change nothing else | That `hurry`, or a new request's limit, ends a hold that has already begun. That requests which have ended or are with a worker don't end one. Reading `hold` and `--hold` |
 | 13. Hurried out of a stuck batch | Each lookup that's found to be hurried in a stuck batch is then in line, or with a worker whose batch isn't stuck, or barred, unless its callers have left | Finding them, doing so on time, and that they're then served |
 | 14. My deadline and my place | A request has the deadline that it asked for, whatever its limit. `hurry` ends no request and changes no deadline. Recording a limit or a `hurry` leaves the order of the queues as it was | That batches then leave in that order, against a plain model |
@@ -164,10 +170,12 @@ For every rule, it's only tested that a timer fires when it's due.
 | 17. Not failed by a broken worker | Losing a worker that hasn't been timed ends no request, while another of its kind has been | That a worker is timed just when it answers a batch in full, and that the item then reaches a healthy one |
 | 18. Not lost behind patient work | | All of it, with one worker, by planning each batch again with the lost request first. That allows the time of one batch of all the urgent requests to spare |
 | 19. As many under overload | | All of it, against the counts that six overloads gave before rule 18 |
+| 20. A caller that has left costs nothing | | All of it. With random traffic, leaving and clearing away each remove more rows of the state than they add, which the runtime allows when it refuses other changes. The built relay has its memory back 2 s after a job has left |
+| 21. Not reset for others' unread replies | | All of it, with the built relay and eight kinds of job. The gate tries each with 64 MB. slow/any_reader.py goes up to 512 MB, and is run by hand |
 
 It's also proved that identical open requests share one lookup until it has had 250 at once, that no more than that wait for one answer, and that a payload, an answer or a reason that's accepted has no byte below a space but tab, so it can't hide a CR or an LF. That the other control characters and Unicode's line ends are refused is only tested, with every character.
 
-**Checked on every call:** that a queue of deadlines which has entries gives one, and that the one it gives is current. The proofs rely on that. That it's the earliest is only tested, against a plain list.
+**Checked on every call:** that a queue of deadlines which has entries gives one, that the one it gives is current, and that a caller who is being cleared away has left. The proofs rely on that. That it's the earliest is only tested, against a plain list.
 
 **Also only tested:** taking each message from its outbox to its connection, the time that's kept for finding a bad item, the order of halves, the choice among workers, when a passed-over request gets a batch of its own, and the behavior under overload.
 

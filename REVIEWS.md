@@ -1,5 +1,5 @@
 # Reviews
-Each describes the relay as it was then. The first review's bug has since been fixed, and so have the second's bugs 1, 2, 3 and 5 and its gap 9. README.md gives the rest as limits.
+Each describes the relay as it was then. The first review's bug has since been fixed, and so have the second's five bugs and its gap 9. README.md gives the rest as limits.
 
 ## 2027-01-07, at 5b00c73
 One bug was found. No caller got a wrong answer, a wrong `invalid`, two replies or none, and no batch was over its limit.
