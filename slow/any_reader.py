@@ -9,7 +9,7 @@ import sys
 
 sys.dont_write_bytecode = True
 sys.path.append(str(pathlib.Path(__file__).resolve().parent.parent / "test"))
-from slow_reader import JOBS, check
+from unread_jobs import JOBS, check
 
 # The relay's tables double at other points of the job with each of these.
 MEGABYTES = [64, 72, 80, 90, 100, 112, 128, 256, 512]
