@@ -138,47 +138,38 @@ REVIEWS.md has the steps for all but the last of these.
 - **Over 250 identical requests are several items.** Those may go to several workers at once, so a popular question that crashes or hangs them can take more.
 
 ## What's proved, and what's tested
-The rules are numbered as in NOTES.md. The proofs are about the relay's state, from an event, such as a request or an answer, to the messages that it posts in each connection's outbox. An event that panics is outside them: it changes nothing, and ends any connection that it came from.
+The compiler proves that an answer only goes to those who asked its question, that a request is only called invalid if it was rejected alone, that canceling a shared request leaves the others open, that no batch exceeds its worker's limit, and that no request gets two replies. How soon a reply comes, and what happens when memory is short, are only tested.
 
-A *lookup* is a question that identical requests share. A request is *passed over* when the next batch would be too late for it, and it's then fitted in where there's time.
+The proofs are about the relay's state. They run from an event, such as a request or an answer, to the messages that it posts for each connection. An event that panics is outside them, but it changes nothing, and ends any connection that it came from. The rules below are numbered as in NOTES.md.
 
-Rules 6, 7, 8 and 12 are proved of each choice that the relay makes, by its own estimates. These are only tested:
-- That it chooses again when something changes, such as when an urgent request or a `hurry` arrives during a hold.
-- That it chooses from the right facts: how many are waiting, their deadlines, and their first hold limit.
-- Its estimate of how long a batch takes, and the learned costs behind that.
-
-For every rule, it's only tested that a timer fires when it's due.
-
-| Rule | Proved | Only tested |
+| Rule | What's proved | What's only tested |
 |-|-|-|
-| 1. My own answer | A worker's answer is accepted just if it owes that item. It's then posted, unchanged, to everyone who is waiting for the item and to nobody else, and each of them asked the very question that the worker was sent under that id. No other event posts an `ok` | Taking a line apart, and writing one |
-| 2. Never wrongly invalid | `invalid` is only posted when a worker rejects its current batch and was sent just one item in it. It goes to those who asked that item's question. Any other rejection ends no request, and its two halves hold all of the unanswered items | |
-| 3. Others can't cancel mine | A cancel, or a caller's leaving, leaves every other request open, with the same lookup and deadline. A lookup that's wanted by a caller who hasn't left is always queued, in a half, owed by a worker of its kind, or barred as in rule 9. Every batch has a time set at which its worker is given up on | That this time is `--worker-timeout`, and that a closed connection cancels its requests |
-| 4. The limit | No batch that's put together for a worker has more items than the limit that it joined with, which nothing changes afterwards | Reading that limit from its greeting |
-| 5. One reply | Each request is either refused at once with `busy`, for its caller's quota or a report of low memory, or opened with its deadline. Unless its caller leaves, it's closed just when one reply is posted for it. `timeout` is never early | That the reply comes at all, and by the deadline unless its connection has a backlog of timeouts. Telling when memory is low. That `failed` comes just when a third worker that counts is lost on that item alone |
-| 6. Not held too long | While a lookup is in line and a worker of its kind is free, a timer is set. The relay only chooses to wait if some worker could then answer all that's waiting in time, or one of them if all were passed over. It never chooses to wait while there's a half, or a passed-over request that a free worker has time for. It only passes a request over if every free worker would be late with a batch of all that's waiting, up to its limit, and with one of just those that have no time to spare | The three things listed above, and who has time to spare |
-| 7. Not left behind | Filling a batch from a queue only stops when the batch is full, or the next in line would be late, would use up another's time or margin, or is due after a half that's in line | That both queues are tried, that nobody further back in them could have gone, and that whoever stays behind a half has time for another batch |
-| 8. Not made late | If a request was expected to be in time when it joined a batch, it still is once the batch is filled | Listing the deadlines of all the requests that share an item |
-| 9. Not left to a stuck batch | When a request is taken up from a caller who hasn't left, its lookup is then in line, or with a worker whose batch isn't stuck, or barred. A lookup is only barred while two different workers owe an answer to its question | When a batch counts as stuck, that those two are, and that the lookup is then served as a new one would be |
-| 10. No third worker | | All of it |
-| 11. Served meanwhile | | All of it, by counting what each event does, and by timing the built relay beside up to 300,000 requests. For those that become hurried or stall together, and for workers giving way between their events, it's only by timing. slow/any_crowd.py has the most of those, and is run by hand |
-| 12. Not held once hurried | The relay never chooses a hold that outlasts the first limit among the waiting requests. Past that limit, it only chooses to wait if every free worker would be too slow for what's waiting. When it first weighs what a free worker should do, a limit can shorten a hold and change nothing else | That `hurry`, or a new request's limit, ends a hold that has already begun. That requests which have ended or are with a worker don't end one. Reading `hold` and `--hold` |
-| 13. Hurried out of a stuck batch | Each lookup that's found to be hurried in a stuck batch is then in line, or with a worker whose batch isn't stuck, or barred, unless its callers have left | Finding them, doing so on time, and that they're then served |
-| 14. My deadline and my place | A request has the deadline that it asked for, whatever its limit. `hurry` ends no request and changes no deadline. Recording a limit or a `hurry` leaves the order of the queues as it was | That batches then leave in that order, against a plain model |
-| 15. No half that's bound to be rejected | | All of it, against a plain model, and with the largest batches |
-| 16. A skipped half's replies | The answer that gets a half skipped ends only the requests for the item that was answered. Skipping leaves every lookup in line that was, so rules 2, 3 and 5 cover a skipped half too | That its two halves are then each sent or skipped in turn |
-| 17. Not failed by a broken worker | Losing a worker that hasn't been timed ends no request, while another of its kind has been | That a worker is timed just when it answers a batch in full, and that the item then reaches a healthy one |
-| 18. Not lost behind patient work | | All of it, with one worker, by planning each batch again with the lost request first. That allows the time of one batch of all the urgent requests to spare |
-| 19. As many under overload | | All of it, against the counts that six overloads gave before rule 18 |
-| 20. A caller that has left costs nothing | | All of it. With random traffic, leaving and clearing away each remove more rows of the state than they add, which the runtime allows when it refuses other changes. The built relay has its memory back 2 s after a job has left |
-| 21. Not reset for others' unread replies | | All of it, with the built relay and eight kinds of job. The gate tries each with 64 MB. slow/any_reader.py goes up to 512 MB, and is run by hand |
+| 1. My own answer | A worker's answer is accepted just if it owes that item. It's posted unchanged to everyone who is waiting for the item and to nobody else, and each of them asked the very question that the worker was sent. No other event posts an `ok`. | Lines are read and written correctly. |
+| 2. Never wrongly invalid | `invalid` is only posted when a worker rejects a batch of just one item, and goes to those who asked that item's question. Any other rejection ends no request, and its halves hold all of the unanswered items. | |
+| 3. Others can't cancel mine | A cancel, or a caller's leaving, leaves every other request open, with the same lookup and deadline. A lookup that's wanted by a caller who hasn't left is always in line, owed by a worker of its kind, or barred. Every batch has a time at which its worker is given up on. | That time is `--worker-timeout`, and a closed connection cancels its requests. |
+| 4. The limit | No batch has more items than the limit that its worker joined with. | The limit is read correctly from the greeting. |
+| 5. One reply | A request is either opened with its deadline, or gets `busy` at once for its caller's quota or a report of low memory. Unless its caller leaves, it's closed just when one reply is posted for it, even if its half is skipped. A `timeout` is never early. | The reply comes at all, and by the deadline. Low memory is noticed. `failed` comes just when it should. |
+| 6. Not held too long | While a lookup is in line and a worker of its kind is free, a timer is set. The relay only waits if some worker could then answer all that's waiting in time, or one request if all were passed over. It never waits while there's a half, or a passed-over request that a free worker has time for. It only waits past a hold limit if every free worker is too slow for what's waiting. It only passes a request over if they all are, even without those that have time to spare. | The right requests have time to spare. `hurry` or a new limit ends a hold that has begun, and a request that has ended or is with a worker doesn't. `hold` and `--hold` are read correctly. |
+| 7. Not left behind | Filling a batch from a queue only stops when it's full, or the next in line would be late, would use up another's time or margin, or is due after a half. | Both queues are tried, nobody further back could have gone, and whoever stays behind a half has time for another batch. With one worker, nobody is lost behind work that could have waited, allowing for one batch of all the urgent requests. |
+| 8. Not made late | If a request was expected to be in time when it joined a batch, it still is once the batch is filled. | The deadlines of all who share an item are counted. |
+| 9. Not left to a stuck batch | A new request's lookup, or one that's found to be hurried in a stuck batch, is then in line, in a batch that isn't stuck, or barred, unless its callers have left. A lookup is only barred while two workers owe an answer to its question. | Batches count as stuck at the right time, and those two are. Hurried lookups are found on time, and what's put in line is served. |
+| 10. No third worker | | The whole rule is tested. |
+| 11. Served meanwhile | | The work of each event is counted, and the built relay is timed beside up to 300,000 requests. Crowds that are hurried or stall together, and workers giving way, are only timed. |
+| 12. My deadline and my place | A request has the deadline that it asked for. `hurry` ends no request and changes no deadline, and neither it nor a hold limit changes the order of the queues. When the relay first weighs what a free worker should do, a limit can only shorten a hold. | Batches then leave in that order, as in a plain model. |
+| 13. No half that's bound to be rejected | | The whole rule is tested against a plain model, and with the largest batches. |
+| 14. Not failed by a broken worker | Losing an untimed worker ends no request, while its kind has a timed one. | A worker is timed just when it answers a batch in full, and the item then reaches a healthy one. |
+| 15. As many under overload | | Six overloads each have to answer as many requests as they did with nothing put off. |
+| 16. A caller that has left costs nothing | | Clearing a caller away works however short memory is, and the built relay has its memory back within 2 s. |
+| 17. Not reset for others' unread replies | | The built relay is tried with eight kinds of job. |
 
-It's also proved that identical open requests share one lookup until it has had 250 at once, that no more than that wait for one answer, and that a payload, an answer or a reason that's accepted has no byte below a space but tab, so it can't hide a CR or an LF. That the other control characters and Unicode's line ends are refused is only tested, with every character.
+Rules 6 to 8 are proved of each choice that the relay makes, by its own estimates. It's only tested that those estimates are good, that it chooses from the right facts about what's waiting, and that it chooses again when something changes.
 
-**Checked on every call:** that a queue of deadlines which has entries gives one, that the one it gives is current, and that a caller who is being cleared away has left. The proofs rely on that. That it's the earliest is only tested, against a plain list.
+It's also proved that identical open requests share one lookup until it has had 250 at once, and that no more than that wait for one answer. A payload, an answer or a reason is proved to have no byte below a space but tab, so it can't hide a CR or an LF. Refusing the other control characters and Unicode's line ends is only tested.
 
-**Also only tested:** taking each message from its outbox to its connection, the time that's kept for finding a bad item, the order of halves, the choice among workers, when a passed-over request gets a batch of its own, and the behavior under overload.
+The proofs rely on three things that are checked on every call: a queue of deadlines that has entries gives one, the one it gives is current, and a caller who is being cleared away has left. It's only tested that the one it gives is the earliest, that timers fire when they're due, and that posted messages reach their connections. So are the time that's kept for finding a bad item, the order of halves, the choice among workers, and when a passed-over request gets its own batch.
 
-The tests play random traffic, with workers that reject, crash, hang and answer out of turn, and callers that hurry. They work out which replies each event calls for, and accept no other. They check who is in each batch, who was left behind, and who is kept waiting whenever a worker stands free. They also run the whole server on a simulated network, and the built one with the largest sizes, with a bulk job and with little memory.
+The tests play random traffic, with workers that reject, crash, hang and answer out of turn, and accept only the replies that each event calls for. They also run the whole server on a simulated network, and the built one with the largest sizes and with little memory. To check it all, run `stet prove --thorough` and `stet test --thorough --scripts`. The two scripts in slow/ try more crowds and up to 512 MB, and are run by hand.
+
+A *lookup* is a question that identical requests share. A request is *passed over* when the next batch would be too late for it, and it's then fitted in where there's time. A worker is *timed* once it has answered a batch in full.
 
 Meeting a deadline isn't guaranteed, since workers may be busy or slower than they were.
