@@ -1,6 +1,7 @@
 // Handles one connection: it passes each line to the relay, and sends what's in its outbox.
 import net
 import shared_state
+import tasks
 import server/auth_throttle
 import server/config
 import server/listener { Connection }
@@ -13,6 +14,7 @@ import ./sending
 import ./shifts
 
 const idle_timeout = 60s
+const first_line_wait = 2ms  // for a newcomer that there's no memory to keep
 const full_line = "error the relay is full\n"
 
 // However short memory is, a worker may answer a whole batch while it's still being sent, since
@@ -50,6 +52,7 @@ pub fn handle_connection(
     if memory.has_room_to_refuse() { fail listener.EndReason.full }
     connection.send(full_line)
     connection.flush()
+    close_at_once(connection.socket)
     fail listener.EndReason.closed
   }
 
@@ -63,6 +66,14 @@ pub fn handle_connection(
   } catch Violation(violation) {
     connection.send(protocol.format(:error(violation)))
   }
+}
+
+// The listener would keep it for at least 50 ms, in which a flood can use up the memory. Closing
+// with unread input is a reset, which may lose what was sent, so this allows for one prompt line.
+fn close_at_once(socket: net.ConnId) {
+  var discarded = List<u8>()
+  _ = tasks.limit_waits(first_line_wait, () => Net.read(socket, edit discarded, max_line_size + 2))
+  Net.close(socket)
 }
 
 fn serve_caller(edit connection: Connection, take first_line: List<u8>, default_hold: HoldLimit) {
