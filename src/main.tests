@@ -7,8 +7,8 @@ with scenarios
 
 const token = "0123456789abcdef"
 
-fn with_relay(options: List<Text> = [], scenario: fn()) {
-  settings: List<Text> = ["--listen", "127.0.0.1:8090", "WORKER_TOKENS=fleet:{token}"]
+fn with_relay(options: List<Text> = [], token_name: Str = "fleet", scenario: fn()) {
+  settings: List<Text> = ["--listen", "127.0.0.1:8090", "WORKER_TOKENS={token_name}:{token}"]
   scenarios.run(main, settings: options + settings, scenario)
 }
 
@@ -19,9 +19,9 @@ fn send(connection: Str, text: Str) -> Text {
 
 fn receive(connection: Str) -> Text { send(connection, "") }
 
-// Connects a worker for the kind `users`, and returns what it's sent after its greeting.
-fn join(worker: Str, limit: Int) -> Text {
-  send(worker, "worker users {limit} {token}\n").strip_prefix("ready\n") else panic("not ready")
+// Connects a worker, and returns what it's sent after its greeting.
+fn join(worker: Str, limit: Int, kind: Str = "users") -> Text {
+  send(worker, "worker {kind} {limit} {token}\n").strip_prefix("ready\n") else panic("not ready")
 }
 
 // Makes a request for each payload, which is also its tag.
@@ -111,6 +111,19 @@ test "a caller that leaves withdraws its own requests, and nobody else's" {
   })
 }
 
+test "a caller that closes just its sending side has left, and gets no reply" {
+  with_relay(() => {
+    socket = net.connect("127.0.0.1", 8090)
+    expect Net.write(socket, "ask a k 5000 x\n") is :sent
+    wait(each(0s, 100ms))
+    Net.shutdown(socket)
+    var received = List<u8>()
+    expect tasks.limit_waits(1s, () => Net.read(socket, edit received, 100)) is :closed
+    expect received.is_empty()
+    expect join("worker", 50, kind: "k") == ""
+  })
+}
+
 test "a caller that leaves with many requests has them all withdrawn" {
   with_relay(() => {
     ask_all("ann", List.filled_by(200, i => "p{i}").join(" "))
@@ -178,6 +191,33 @@ test "a shutdown tells callers, and doesn't wait for their deadlines" {
   })
 }
 
+test "a shutdown also tells workers, whether they're busy or free" {
+  with_relay(() => {
+    expect send("ann", "ask a k 60000 x\n") == ""
+    expect join("busy", 50, kind: "k") == "batch 1 1\nitem 1 x\n"
+    expect join("free", 50, kind: "k") == ""
+    since = checkpoint()
+    send_sigterm()
+    expect since.exit_codes() == [0]
+    for name in ["ann", "busy", "free"] { expect_refusal(name, "", "the relay is shutting down") }
+  })
+}
+
+test "the relay exits with 2 and names a bad option, and with 1 if its port is in use" {
+  with_relay(() => {
+    refused = scenarios.run_command("--listen 127.0.0.1:8091 --worker-timeout 0s")
+    expect refused.exit_code == 2 and refused.stderr.contains("--worker-timeout")
+    expect scenarios.run_command("--listen 127.0.0.1:8090").exit_code == 1
+  })
+}
+
+test "without WORKER_TOKENS the relay exits with 2, and names it" {
+  scenarios.run(main, autostart: false, () => {
+    refused = scenarios.run_command("--listen 127.0.0.1:8090")
+    expect refused.exit_code == 2 and refused.stderr.contains("WORKER_TOKENS")
+  })
+}
+
 test "requests of a worker's kind go to it in a batch, and each answer goes to those who asked" {
   with_relay(() => {
     _ = send("ann", "ask a users 5000 x\nask b users 5000 y\nask c teams 5000 x\n")
@@ -186,6 +226,37 @@ test "requests of a worker's kind go to it in a batch, and each answer goes to t
     expect send("worker", "answer 2 is y\nanswer 1 is x\n") == ""
     expect receive("ann") == "ok b is y\nok a is x\n"
     expect receive("bob") == "ok a is y\n"
+  })
+}
+
+test "the 251st of identical requests is an item of its own" {
+  with_relay(() => {
+    expect send("ann", List.filled_by(251, i => "ask t{i} k 60000 x\n").join("")) == ""
+    expect join("worker", 50, kind: "k") == "batch 1 2\nitem 1 x\nitem 2 x\n"
+    expect send("worker", "answer 2 second\n") == ""
+    expect receive("ann") == "ok t250 second\n"
+    expect send("worker", "answer 1 first\n") == ""
+    replies = receive("ann").lines().map(line => copy line)
+    expect replies.sorted() == List.filled_by(250, i => "ok t{i} first").sorted()
+  })
+}
+
+test "a payload, an answer or a reason may be left out, and is passed on as empty" {
+  with_relay(() => {
+    expect send("ann", "ask a k 5000\nask b k 5000 y\n") == ""
+    expect join("worker", 1, kind: "k") == "batch 1 1\nitem 1 \n"
+    expect send("worker", "answer 1\n") == "batch 2 1\nitem 2 y\n"
+    expect send("worker", "reject 2\n") == ""
+    expect receive("ann") == "ok a \ninvalid b \n"
+  })
+}
+
+test "lines may end in CR LF, and the relay's own end in LF alone" {
+  with_relay(() => {
+    expect send("ann", "ask a k 5000 x\r\n") == ""
+    expect send("worker", "worker k 50 {token}\r\n") == "ready\nbatch 1 1\nitem 1 x\n"
+    expect send("worker", "answer 1 X\r\n") == ""
+    expect receive("ann") == "ok a X\n"
   })
 }
 
@@ -494,6 +565,18 @@ test "stats show what the relay has learned about each worker" {
     // With the pause that ends each step, and the simulated network, they took 3105 and 2104 ms.
     expect send("bob", "stats users\n")
       == "stats 1\nworker fleet limit=2 batches=2 items=3 fixed_us=1103000 per_item_us=1001000\n"
+  })
+}
+
+test "stats list the workers of one kind that are still there, in the order that they joined" {
+  with_relay(token_name: "w", () => {
+    for limit in [5, 7, 9] { expect join("worker{limit}", limit, kind: "k") == "" }
+    expect join("other", 3) == ""
+    close("worker7")
+    expect receive("ann") == ""
+    unused = "batches=0 items=0 fixed_us=0 per_item_us=0"
+    expect send("ann", "stats k\n")
+      == "stats 2\nworker w limit=5 {unused}\nworker w limit=9 {unused}\n"
   })
 }
 
