@@ -5,14 +5,13 @@ It takes about ten minutes, so the gate leaves it out: PROGRAM=tmp/main PORT=740
 """
 import itertools
 import pathlib
-import socket
 import sys
 import threading
 import time
 
-sys.dont_write_bytecode = True
 sys.path.append(str(pathlib.Path(__file__).resolve().parent.parent / "test"))
-from crowds import TOKEN, ask_in_bulk, connect, expect_served, leave, relay, stand_by
+from support.bystander import expect_served, gather_crowd, leave, relay_and_pool, stand_by
+from support.harness import join
 
 # How many connections, the requests on each, their payloads, how many workers, and their limit.
 CROWDS = {
@@ -28,19 +27,18 @@ ENDINGS = ["answer", "reject", "disconnect", "hang", "leave"]
 
 
 def take_first_batch(limit, batches):
-    peer, lines = connect()
-    peer.sendall(f"worker bulk {limit} {TOKEN}\n".encode())
-    lines.readline()
-    if (header := lines.readline()).startswith(b"batch "):
-        items = [lines.readline() for _ in range(int(header.split()[2]))]
-        batches.append((peer, b"".join(item.replace(b"item", b"answer", 1) for item in items)))
+    worker = join("bulk", limit)
+    if header := worker.read_header():
+        items = worker.read_items(header[1])
+        batches.append((worker, b"".join(b"answer %s %s\n" % item for item in items)))
 
 
 def check(crowd, hold, ending):
     connections, requests, payload, worker_count, limit = CROWDS[crowd]
-    with relay("--hold", hold, "--worker-timeout", "4s" if ending == "hang" else "30s") as pool:
-        callers, batches = ask_in_bulk(connections, requests, payload), []
-        bystander = pool.submit(stand_by, 8, 50, 0.2, 1, 0)
+    worker_timeout = "4s" if ending == "hang" else "30s"
+    with relay_and_pool("--hold", hold, "--worker-timeout", worker_timeout) as pool:
+        callers, batches = gather_crowd(connections, requests, payload), []
+        bystander = pool.submit(stand_by, 8, rate=50, deadline=0.2)
         time.sleep(0.5)
         for _ in range(worker_count):
             threading.Thread(target=take_first_batch, args=(limit, batches), daemon=True).start()
@@ -48,13 +46,13 @@ def check(crowd, hold, ending):
         time.sleep(4)
         if ending == "leave":
             leave(callers)
-        for peer, answers in list(batches):
+        for worker, answers in list(batches):
             if ending == "answer":
-                peer.sendall(answers)
+                worker.socket.sendall(answers)
             elif ending == "reject":
-                peer.sendall(b"reject 1 no\n")
+                worker.send("reject 1 no\n")
             elif ending == "disconnect":
-                peer.shutdown(socket.SHUT_RDWR)
+                worker.shut_down()
         expect_served(bystander)
 
 
