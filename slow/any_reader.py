@@ -7,9 +7,8 @@ import itertools
 import pathlib
 import sys
 
-sys.dont_write_bytecode = True
 sys.path.append(str(pathlib.Path(__file__).resolve().parent.parent / "test"))
-from unread_jobs import JOBS, check
+from support.unread import JOBS, check
 
 # The relay's tables double at other points of the job with each of these.
 MEGABYTES = [64, 72, 80, 90, 100, 112, 128, 256, 512]

@@ -4,17 +4,9 @@
 The worker has to be sent just the batches that a plain search would try, and each request has to
 get its own reply.
 """
-import os
-import socket
-import subprocess
+from support.harness import Caller, join, payloads_for, relay
 
-PORT, TOKEN, LIMIT = int(os.environ["PORT"]), "0123456789abcdef", 1000
-
-
-def connect():
-    peer = socket.create_connection(("127.0.0.1", PORT), timeout=60)
-    peer.setsockopt(socket.IPPROTO_TCP, socket.TCP_NODELAY, 1)
-    return peer, peer.makefile("r")
+LIMIT = 1000
 
 
 def search(items, bad, is_known_bad=False):
@@ -29,36 +21,25 @@ def search(items, bad, is_known_bad=False):
 
 def check(kind, bad):
     tags = list(range(LIMIT))
-    caller, replies = connect()
-    asks = "".join(f"ask {tag} {kind} 600000 {tag:04070}\n" for tag in tags)
-    caller.sendall(f"{asks}stats {kind}\n".encode())
-    assert replies.readline() == "stats 0\n"
+    caller = Caller(kind, payloads_for(0, LIMIT, "{tag:04070}"))
+    caller.expect_nothing_unread()
 
-    worker, lines = connect()
-    worker.sendall(f"worker {kind} {LIMIT} {TOKEN}\n".encode())
-    assert lines.readline() == "ready\n"
+    worker = join(kind, LIMIT)
     for expected in search(tags, bad):
-        _, number, size = lines.readline().split()
-        items = [lines.readline().split()[1:] for _ in range(int(size))]
+        number, size = worker.read_header()
+        items = worker.read_items(size)
         assert [int(payload) for _, payload in items] == expected, (kind, number)
-        answers = "".join(f"answer {item} {int(payload)}\n" for item, payload in items)
-        worker.sendall((answers if bad.isdisjoint(expected) else f"reject {number} no\n").encode())
+        if bad.isdisjoint(expected):
+            worker.answer((item, b"%d" % int(payload)) for item, payload in items)
+        else:
+            worker.send(f"reject {number} no\n")
 
     expected = {f"invalid {tag} no\n" if tag in bad else f"ok {tag} {tag}\n" for tag in tags}
-    assert {replies.readline() for _ in tags} == expected, kind
+    assert {caller.lines.readline().decode() for _ in tags} == expected, kind
 
 
-relay = subprocess.Popen(
-    [os.environ["PROGRAM"], "--listen", f"127.0.0.1:{PORT}"],
-    env={**os.environ, "WORKER_TOKENS": f"test:{TOKEN}"},
-    stdout=subprocess.PIPE,
-)
-try:
-    assert relay.stdout.readline().startswith(b"listening")
+with relay():
     check("first", {0})
     check("last", {LIMIT - 1})
     check("some", set(range(37, LIMIT, 100)))
     check("all", set(range(LIMIT)))
-finally:
-    relay.terminate()
-    relay.wait()

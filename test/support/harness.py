@@ -13,7 +13,7 @@ LARGE_ANSWER = b"x" * 4000
 
 @contextlib.contextmanager
 def relay(*options, memory=None, log=None):
-    """Runs the relay for the length of a `with` block."""
+    """Runs the relay for the length of a `with` block, and gives its process."""
     _, most_files = resource.getrlimit(resource.RLIMIT_NOFILE)
     resource.setrlimit(resource.RLIMIT_NOFILE, (min(most_files, 8192), most_files))
     memory_limit = {"STET_MEMORY": memory} if memory else {}
@@ -25,7 +25,7 @@ def relay(*options, memory=None, log=None):
     )
     try:
         assert server.stdout.readline().startswith(b"listening")
-        yield
+        yield server
     finally:
         server.terminate()
         server.wait()

@@ -1,67 +1,105 @@
-#!/usr/bin/env python3
-"""However a job leaves its replies unread, nobody else loses their connection.
-
-slow/any_reader.py tries each of these with other amounts of memory.
-"""
+"""Jobs that leave more large answers unread than fit in memory, and what must hold beside them."""
 import contextlib
-import sys
+import tempfile
 import time
 
-sys.dont_write_bytecode = True
-from slow_reader import Peer, Worker, ask_in_bulk, asks, expect_connected, expect_room_again, relay
+from .harness import LARGE_ANSWER, Caller, Peer, ask_in_bulk, join, payloads_for, relay
+
+HOUR = 3600
+
+
+@contextlib.contextmanager
+def relay_with(memory):
+    """Gives a caller that has connected before anyone else. Nothing may be stopped meanwhile."""
+    log = tempfile.TemporaryFile()
+    with relay(memory=memory, log=log) as server:
+        early = Peer()
+        early.expect_nothing_unread()
+        yield early
+        server.kill()  # A shutdown would wait for those that aren't reading.
+    log.seek(0)
+    troubles = [line for line in log if b"stopped" in line or b"memory is low" in line]
+    assert not troubles, troubles[0]
+
+
+def start_job(connections, requests, first_line="", kind="a"):
+    job = list(ask_in_bulk(kind, connections, requests, seconds=HOUR, first_line=first_line))
+    time.sleep(1)
+    return job
+
+
+def start_worker(kind, limit):
+    return join(kind, limit).answer_at_length()
+
+
+def expect_connected(callers, workers):
+    assert all(worker.comes_free() for worker in workers), "a worker was dropped, or is stuck"
+    for caller in callers:
+        assert caller.reply_to("ask 1 o 100 new") in (b"busy 1\n", b"timeout 1\n")
+        caller.expect_nothing_unread()
+
+
+def expect_new_request_served():
+    start_worker("o", 1)
+    assert Peer().reply_to("ask 1 o 1000 new") == b"ok 1 %s\n" % LARGE_ANSWER
+
+
+def expect_room_again(megabytes):
+    time.sleep(2)
+    expect_new_request_served()
+    caller = Caller("c", range(min(megabytes * 70, 10_000)), HOUR)
+    assert caller.reply_to("stats c") == b"stats 0\n", "the memory wasn't given back"
 
 
 # Each of these jobs asks for more than fits. It returns its connections, and any workers.
 def plain(megabytes):
-    return ask_in_bulk(megabytes // 40 + 1, 10_000), [Worker("a", 50)]
+    return start_job(megabytes // 40 + 1, 10_000), [start_worker("a", 50)]
 
 
 def hurried_later(megabytes):
-    job = ask_in_bulk(megabytes // 40 + 1, 10_000)
+    job = start_job(megabytes // 40 + 1, 10_000)
     for caller in job:
         caller.send("".join(f"hurry {tag}\n" for tag in range(10_000)))
     time.sleep(1)
-    return job, [Worker("a", 50)]
+    return job, [start_worker("a", 50)]
 
 
 def in_stages(megabytes, count=3):
     """Each stage asks once the one before it has been answered."""
     job, workers = [], []
     for stage in range(count):
-        job += ask_in_bulk(megabytes // 80 + 1, 10_000, "hold 0\n", f"a{stage}")
-        workers.append(Worker(f"a{stage}", 50))
+        job += start_job(megabytes // 80 + 1, 10_000, "hold 0\n", f"a{stage}")
+        workers.append(start_worker(f"a{stage}", 50))
         time.sleep(megabytes / 100)
     return job, workers
 
 
 def sharing_answers(megabytes):
-    worker, job = Worker("a", 1), []
+    worker, job = start_worker("a", 1), []
     for _ in range(megabytes * 4):
-        job.append(Peer())
-        job[-1].send(asks(200, "same"))
+        job.append(Caller("a", ["same"] * 200, HOUR))
         time.sleep(0.01)
     return job, [worker]
 
 
 def still_asking(megabytes):
     """These are behind with their reading, and send more while others' answers have yet to come."""
-    workers = [Worker("b", 1)]
-    senders = ask_in_bulk(3, 200, kind="b")
-    job = ask_in_bulk(megabytes // 40 + 1, 10_000)
+    workers = [start_worker("b", 1)]
+    senders = start_job(3, 200, kind="b")
+    job = start_job(megabytes // 40 + 1, 10_000)
     for caller in senders:
         caller.socket.settimeout(0.5)
         with contextlib.suppress(TimeoutError):
             for _ in range(10):
                 caller.send(f"cancel {'x' * 64}\n" * 50_000)
-    return senders + job, workers + [Worker("a", 50)]
+    return senders + job, workers + [start_worker("a", 50)]
 
 
 def beside_largest_batches(megabytes):
     job, workers = in_stages(megabytes, 1)
-    caller = Peer()
-    caller.send(asks(4000, "{:04000}", "b"))
+    caller = Caller("b", payloads_for(0, 4000, "{tag:04000}"), HOUR)
     time.sleep(1)
-    return job + [caller], workers + [Worker("b", 1000) for _ in range(4)]
+    return job + [caller], workers + [start_worker("b", 1000) for _ in range(4)]
 
 
 def before_many_newcomers(megabytes):
@@ -111,16 +149,10 @@ JOBS = [
 
 
 def check(job, megabytes):
-    with relay(f"{megabytes}M") as early:
+    with relay_with(f"{megabytes}M") as early:
         callers, workers = job(megabytes)
         time.sleep(1 + megabytes / 100)
         expect_connected([early, Peer()], workers)
         for caller in callers:
             caller.close()
         expect_room_again(megabytes)
-
-
-if __name__ == "__main__":
-    for job in JOBS:
-        if job is not plain:  # slow_reader.py has that one.
-            check(job, 64)
