@@ -156,13 +156,14 @@ fn World.hurry(edit self, request: RequestId) {
   @deliver()
 }
 
-fn Relay.remove_caller(edit self, caller: ConnectionId) {
-  @leave(caller)
-  while @has_any_to_clear_away() { @clear_away() }
+// Does at once what the hub does in the background when a caller leaves.
+fn leave_and_clear_away(edit relay: Relay, caller: ConnectionId) {
+  relay.leave(caller)
+  while relay.has_any_to_clear_away() { relay.clear_away() }
 }
 
 fn World.drop_caller(edit self, caller: ConnectionId) {
-  for _ in 0..2 { @relay.remove_caller(caller) }  // A cleanup may run twice.
+  for _ in 0..2 { leave_and_clear_away(edit @relay, caller) }  // A cleanup may run twice.
   @callers.retain(other => other != caller)
   @open.retain((request, _) => request.caller != caller)
   @deliver()
@@ -677,7 +678,7 @@ test "at three times its capacity, a worker still does nearly all that it can" {
 }
 
 test "a worker that's free finds the one request in thousands that it has time for" {
-  var world = world_with_trained(FakeWorker { ..bulk_worker, fixed: 100ms })
+  var world = world_with_timed(FakeWorker { ..bulk_worker, fixed: 100ms })
   world.ask_for("first", 110ms)
   for tag in burst_of(1_200) { world.ask_for(tag, 150ms) }
   world.ask_for("last", 230ms)
@@ -859,16 +860,32 @@ test "an urgent request doesn't wait as long as the patient half that has its lo
   expect world.timeouts == []
 }
 
-// Returns a world whose worker is free, and has been timed on batches of two sizes.
-fn world_with_trained(worker: FakeWorker) -> World {
-  var world = world_with(worker)
-  for i in 0..=worker.limit { world.ask_for("training{i}", 1m) }
-  world.pass(1m)
+// Returns a world whose workers are free and timed, and which has forgotten how that came about.
+// For each size, it asked a burst of at most that many for each worker. The first bursts go to one
+// worker each, and later ones to whichever the relay prefers.
+fn world_with_timed(
+  worker: FakeWorker = bulk_worker,
+  crew_size: Size = 1,
+  sizes: [Size] = [1, protocol.max_batch_size],
+) -> World {
+  var world = new_world(10)
+  for _ in 0..crew_size { world.add_worker(worker) }
+  for size in sizes {
+    for _ in 0..crew_size {
+      for tag in burst_of(min(size, worker.limit)) { world.ask_for(tag, 1m) }
+      world.pass(1m)
+    }
+  }
+
+  expect world.batches.size == sizes.size * crew_size
+  expect world.workers.all((_, fake) => fake.timed_count > 0)
+  world.batches.clear()
+  world.endings.clear()
   world
 }
 
 test "a request that was passed over goes with the next batch that has room and time for it" {
-  var world = world_with_trained(FakeWorker { ..bulk_worker, fixed: 100ms })
+  var world = world_with_timed(FakeWorker { ..bulk_worker, fixed: 100ms })
 
   // Its last 5% is too little to plan for, but it's enough to be in time.
   world.ask_for("first", 150ms)
@@ -879,7 +896,7 @@ test "a request that was passed over goes with the next batch that has room and 
 }
 
 test "requests that were passed over don't make each other late" {
-  var world = world_with_trained(FakeWorker { ..bulk_worker, fixed: 1ms, per_item: 20ms })
+  var world = world_with_timed(FakeWorker { ..bulk_worker, fixed: 1ms, per_item: 20ms })
   world.ask_for("first", 30ms)
   for i in 0..30 { world.ask_for("patient{i}", 1m) }
   for tag in burst_of(40) { world.ask_for(tag, 500ms) }
@@ -891,7 +908,7 @@ test "requests that were passed over don't make each other late" {
 }
 
 test "an urgent request gets a small batch if the full ones that are waiting have an hour to spare" {
-  var world = world_with_trained(FakeWorker { ..bulk_worker, fixed: 1ms, per_item: 2ms })
+  var world = world_with_timed(FakeWorker { ..bulk_worker, fixed: 1ms, per_item: 2ms })
   for tag in burst_of(200) { world.ask_for(tag, 1h) }
 
   // The worker is free in 11 ms. A full batch would then take 101 ms, and this alone 3 ms.
@@ -908,7 +925,7 @@ test "patient requests never cost an urgent one its answer, if the worker is fre
   fixed = (1 + rng.below(50)) * 1ms
   per_item = rng.below(20) * 1ms
   var world =
-    world_with_trained(FakeWorker { ..bulk_worker, limit: 2 + rng.below(20), fixed, per_item })
+    world_with_timed(FakeWorker { ..bulk_worker, limit: 2 + rng.below(20), fixed, per_item })
   for tag in burst_of(rng.below(100)) { world.ask_for(tag, 1h) }
   world.pass(rng.below(100) * 1ms)
 
@@ -924,7 +941,7 @@ test "patient requests never cost an urgent one its answer, if the worker is fre
 }
 
 test "taking others along doesn't make late the more urgent of two who share a lookup" {
-  var world = world_with_trained(FakeWorker { ..bulk_worker, fixed: 1ms, per_item: 20ms })
+  var world = world_with_timed(FakeWorker { ..bulk_worker, fixed: 1ms, per_item: 20ms })
   world.ask_for("first", 30ms)
   for i in 0..30 { world.ask_for("patient{i}", 1m) }
   world.ask_for("shared", 500ms)
@@ -941,7 +958,7 @@ test "taking others along doesn't make late the more urgent of two who share a l
 // Returns a world with two free workers, which have both been timed on batches of two sizes. One
 // takes `bulk_time` over any batch, and the other takes 30 ms over each item.
 fn world_with_bulk_and_nimble(bulk_time: Duration = 100ms) -> World {
-  var world = world_with_trained(FakeWorker { ..bulk_worker, fixed: bulk_time, per_item: 0s })
+  var world = world_with_timed(FakeWorker { ..bulk_worker, fixed: bulk_time, per_item: 0s })
   world.add_worker(FakeWorker { ..bulk_worker, fixed: 0s, per_item: 30ms })
   for size in [1, 2] {
     for tag in burst_of(size) { world.ask_for(tag, 1s) }
@@ -1100,16 +1117,6 @@ test "a worker whose slow batches outlast every deadline still gets batches that
   expect world.count("ok") >= 400
 }
 
-// Returns a world whose bulk workers have been timed on 20 requests, which it has then forgotten.
-fn world_with_timed_crew(size: Size) -> World {
-  var world = new_world(1)
-  for _ in 0..size { world.add_worker(bulk_worker) }
-  world.stream(20, 50ms, 500ms, i => "training{i}")
-  world.batches.clear()
-  world.endings.clear()
-  world
-}
-
 // Streams requests with 500 ms deadlines, and delays their first batch. Returns how long after that
 // batch left each one that timed out was asked.
 fn World.stream_past_delay(
@@ -1127,19 +1134,19 @@ fn World.stream_past_delay(
 }
 
 test "a popular question doesn't stay with a worker that hangs, or answers two seconds late" {
-  var world = world_with_timed_crew(2)
+  var world = world_with_timed(crew_size: 2)
   losses = world.stream_past_delay(each(1h, 2s), 80, 50ms, _ => "popular")
   expect losses.all(asked => asked <= 100ms)
   expect world.workers.size == 2
 }
 
 test "five popular questions don't stay with a worker that hangs" {
-  var world = world_with_timed_crew(2)
+  var world = world_with_timed(crew_size: 2)
   expect world.stream_past_delay(1h, 200, 20ms, i => "{i % 5}").all(asked => asked <= 200ms)
 }
 
 test "a popular question is with one worker at a time, if none is stuck" {
-  var world = world_with_timed_crew(2)
+  var world = world_with_timed(crew_size: 2)
   expect world.stream_past_delay(0s, 80, 50ms, _ => "popular") == []
   for i, batch in world.batches {
     expect batch.size == 1 and (i == 0 or world.batches[i - 1].done_at <= batch.sent_at)
@@ -1147,12 +1154,12 @@ test "a popular question is with one worker at a time, if none is stuck" {
 }
 
 test "a popular question is served again as soon as its only worker recovers" {
-  var world = world_with_timed_crew(1)
+  var world = world_with_timed()
   expect world.stream_past_delay(1s, 80, 50ms, _ => "popular").size <= 19
 }
 
 test "a popular question that hangs workers leaves the third one for others" {
-  var world = world_with_timed_crew(3)
+  var world = world_with_timed(crew_size: 3)
   question = Question { kind: "users", payload: "tar" }
   for i in 0..80 {
     world.ask(RequestId { caller: world.callers[0], tag: "t{i}" }, question, 500ms)
@@ -1166,7 +1173,7 @@ test "a popular question that hangs workers leaves the third one for others" {
 }
 
 test "a question that two stuck batches have gets another try once its requests stop overlapping" {
-  var world = world_with_timed_crew(3)
+  var world = world_with_timed(crew_size: 3)
   for _ in 0..2 {
     world.next_batch_delay = 1h
     world.stream(1, 0s, 500ms, _ => "popular")
@@ -1223,16 +1230,16 @@ test "a caller over its quota, or a relay short of memory, gets busy" {
 }
 
 // Adds three callers, who each ask the same question that many times, with the same deadline.
-fn Relay.add_crowd(
-  edit self,
+fn add_crowd(
+  edit relay: Relay,
   now: MonotonicTime,
   count: Size = 7_000,
 ) -> ignorable List<ConnectionId> {
-  callers = List.filled_by(3, _ => @add_caller())
+  callers = List.filled_by(3, _ => relay.add_caller())
   question = Question { kind: "users", payload: "popular" }
   for caller in callers {
     for i in 0..count {
-      @ask(caller, Ask { tag: "t{i}", question, time_allowed: 1m }, true, now)
+      relay.ask(caller, Ask { tag: "t{i}", question, time_allowed: 1m }, true, now)
     }
   }
 
@@ -1242,12 +1249,12 @@ fn Relay.add_crowd(
 test "a question that fills several lookups isn't sent to a third worker either" {
   var relay = Relay(worker_timeout)
   now = Clock.monotonic()
-  callers = relay.add_crowd(now, 175)
+  callers = add_crowd(edit relay, now, 175)
   hung = List.filled_by(2, _ => relay.add_worker("fake", "users", 1, now))
 
   // The two lookups that those workers have may lose all their requests, while the third goes on.
   if each(false, true) {
-    for caller in callers[..2] { relay.remove_caller(caller) }
+    for caller in callers[..2] { leave_and_clear_away(edit relay, caller) }
     for i in 0..150 { relay.cancel(callers[2], "t{i}") }
   }
 
@@ -1262,7 +1269,7 @@ test "a question that fills several lookups isn't sent to a third worker either"
 test "one answer to a popular question doesn't hold up the relay for all who asked" {
   var relay = Relay(worker_timeout)
   now = Clock.monotonic()
-  relay.add_crowd(now)
+  add_crowd(edit relay, now)
   relay.answer(relay.add_worker("fake", "users", 1, now), LookupId(1), "yes", now)
   expect relay.open_request_count() == 21_000 - 250
 }
@@ -1270,7 +1277,7 @@ test "one answer to a popular question doesn't hold up the relay for all who ask
 test "however a crowd's requests end, each gets its reply, and no event ends over 250" {
   var relay = Relay(worker_timeout)
   now = Clock.monotonic()
-  callers = relay.add_crowd(now)
+  callers = add_crowd(edit relay, now)
   outcome: Outcome = each(:ok(Frozen.of("yes")), :invalid(Frozen.of("no")), :failed, :timeout)
   while relay.open_request_count() > 0 {
     var open_before = relay.open_request_count()
@@ -1299,26 +1306,34 @@ test "however a crowd's requests end, each gets its reply, and no event ends ove
   }
 }
 
-// A relay with a bulk job, whose requests are all different, and have all been given two seconds.
-data BulkJob { relay: Relay, callers: List<ConnectionId>, size: Int, now: MonotonicTime }
+// A relay whose events a test runs by hand, so that its timers and its clearing away can fall
+// behind.
+data Driver { relay: Relay, callers: List<ConnectionId>, now: MonotonicTime }
 
-fn draw_bulk_job(edit rng: random.Rng) -> BulkJob {
-  var relay = Relay(worker_timeout), now = Clock.monotonic()
-  callers = List.filled_by(1 + rng.below(10), _ => relay.add_caller())
+fn new_driver(caller_count: Size) -> Driver { driver_of(new_world(caller_count)) }
+
+fn driver_of(world: World) -> Driver {
+  Driver { relay: world.relay, callers: world.callers, now: world.now }
+}
+
+// Returns a relay with a bulk job, and the job's size. Its requests are all different, and have all
+// been given two seconds.
+fn draw_bulk_job(edit rng: random.Rng) -> (Driver, Int) {
+  var driver = new_driver(1 + rng.below(10))
   size = rng.below(2_000)
   interval = rng.below(3) * 100us
   for i in 0..size {
     ask = Ask { tag: "t{i}", question: Question { kind: "bulk", payload: "{i}" }, time_allowed: 2s }
-    relay.ask(rng.choice(callers) else never, ask, true, now)
-    now += interval
+    driver.relay.ask(rng.choice(driver.callers) else never, ask, true, driver.now)
+    driver.now += interval
   }
 
-  BulkJob { relay, callers, size, now }
+  (driver, size)
 }
 
 // Nobody else is served during an event, and each request that it passes over or ends adds about
 // 10 µs to it. So this checks that there are few of those.
-fn BulkJob.apply(edit self, event: fn(edit Relay)) {
+fn Driver.apply(edit self, event: fn(edit Relay)) {
   open_before = @relay.open_request_count()
   passed_over_before = @passed_over_count()
   event(edit @relay)
@@ -1326,11 +1341,11 @@ fn BulkJob.apply(edit self, event: fn(edit Relay)) {
   expect ended <= 200 and @passed_over_count() - passed_over_before <= 500
 }
 
-fn BulkJob.passed_over_count(self) -> Int {
+fn Driver.passed_over_count(self) -> Int {
   @relay.lanes.get("bulk")?.backlog(@now).late_count else 0
 }
 
-fn BulkJob.take_all(edit self, id: ConnectionId) -> List<Message> {
+fn Driver.take_all(edit self, id: ConnectionId) -> List<Message> {
   var messages = List<Message>()
   while @relay.outboxes.has_messages(id) { messages.append(@relay.take_messages(id)) }
   messages
@@ -1357,70 +1372,75 @@ test "however a bulk job runs out of time, no event is long, and a bystander is 
   seed: u64,
 ) {
   set_time_limit(120s)
-  var rng = random.new(seed), job = draw_bulk_job(edit rng)
-  bystander = job.relay.add_caller()
-  asked_at = job.now
+  var rng = random.new(seed)
+  var (driver, job_size) = draw_bulk_job(edit rng)
+  bystander = driver.relay.add_caller()
+  asked_at = driver.now
   for tag in ["a", "b", "c"] {
     ask = Ask { tag, question: Question { kind: "other", payload: tag }, time_allowed: 2s }
-    job.relay.ask(bystander, ask, true, asked_at)
+    driver.relay.ask(bystander, ask, true, asked_at)
   }
 
   // Workers may join when it's too late to plan for some of it, or when all of it has run out.
-  job.now += [1_700ms, 1_950ms, 3s][rng.below(3)]
+  driver.now += [1_700ms, 1_950ms, 3s][rng.below(3)]
   var workers = List<ConnectionId>(), bystander_replies = 0
-  while job.relay.open_request_count() > 0 {
-    now = job.now
+  while driver.relay.open_request_count() > 0 {
+    now = driver.now
     if workers.size < 3 and rng.below(4) == 0 {
-      job.apply(relay => workers.push(relay.add_worker("fake", "bulk", 50, now)))
+      driver.apply(relay => workers.push(relay.add_worker("fake", "bulk", 50, now)))
     }
 
-    job.apply(relay => relay.run_timers(now))
-    bystander_replies += job.take_all(bystander).size
+    driver.apply(relay => relay.run_timers(now))
+    bystander_replies += driver.take_all(bystander).size
     expect bystander_replies == if now >= asked_at + 2s { 3 } else { 0 }
 
     // No worker is kept busy with requests whose `timeout` is overdue.
-    for id in workers { expect job.take_all(id).is_empty() or now <= asked_at + 2s }
-    job.now = max(now + 1ms, job.relay.next_timer() else now)
+    for id in workers {
+      expect driver.take_all(id).is_empty() or now <= asked_at + 2s
+    }
+
+    driver.now = max(now + 1ms, driver.relay.next_timer() else now)
   }
 
-  replies = (copy job.callers).flat_map(id => job.take_all(id))
-  expect replies.size == job.size and replies.all(reply => reply is :reply(_, :timeout))
+  replies = (copy driver.callers).flat_map(id => driver.take_all(id))
+  expect replies.size == job_size and replies.all(reply => reply is :reply(_, :timeout))
 }
 
 test "however a bulk job leaves, no event is long, and only what's still wanted is sent" (
   seed: u64,
 ) {
   set_time_limit(120s)
-  var rng = random.new(seed), job = draw_bulk_job(edit rng)
+  var rng = random.new(seed)
+  var (driver, job_size) = draw_bulk_job(edit rng)
   var wanted = Set<Text>()
-  bystander = job.relay.add_caller()
-  now = job.now
-  callers = copy job.callers
-  job.apply(relay => {
+  bystander = driver.relay.add_caller()
+  now = driver.now
+  callers = copy driver.callers
+  driver.apply(relay => {
     for caller in callers { relay.leave(caller) }
   })
 
-  worker = job.relay.add_worker("fake", "bulk", 1 + rng.below(50), now)
+  worker = driver.relay.add_worker("fake", "bulk", 1 + rng.below(50), now)
   for step in 0..100 {
     // The bystander may ask the same as the bulk job did.
-    payload = "{rng.below(2 * job.size + 1)}"
+    payload = "{rng.below(2 * job_size + 1)}"
     wanted.add(payload)
     ask = Ask { tag: "t{step}", question: Question { kind: "bulk", payload }, time_allowed: 1s }
-    job.apply(relay => relay.ask(bystander, ask, true, now))
-    job.apply(relay => relay.run_timers(now))
-    job.answer_all(worker, wanted)
-    job.apply(relay => relay.clear_away())
+    driver.apply(relay => relay.ask(bystander, ask, true, now))
+    driver.apply(relay => relay.run_timers(now))
+    driver.answer_all(worker, wanted)
+    driver.apply(relay => relay.clear_away())
   }
 
-  while job.relay.next_timer() is some(time) {
-    job.now = max(job.now, time)
-    job.relay.run_timers(job.now)
-    job.answer_all(worker, wanted)
+  while driver.relay.next_timer() is some(time) {
+    driver.now = max(driver.now, time)
+    driver.relay.run_timers(driver.now)
+    driver.answer_all(worker, wanted)
   }
 
-  replies = job.take_all(bystander)
+  replies = driver.take_all(bystander)
   expect replies.size == 100 and replies.all(reply => reply is :reply(_, :ok(_)))
-  expect job.relay.leaving.size() == 0 and job.relay.callers.keys() == [bystander]
+  expect driver.relay.leaving.size() == 0 and driver.relay.callers.keys() == [bystander]
 }
 
 fn steps_so_far() -> Int {
@@ -1429,40 +1449,39 @@ fn steps_so_far() -> Int {
 
 // This counts all that an event does, where `apply` only counts the requests that it ends or passes
 // over. Just sending the largest batch takes over a million steps.
-fn BulkJob.apply_briefly(edit self, event: fn(edit Relay)) {
+fn Driver.apply_briefly(edit self, event: fn(edit Relay)) {
   start = steps_so_far()
   event(edit @relay)
   expect steps_so_far() - start <= 3_000_000
 }
 
-fn BulkJob.is_timer_due(self) -> Bool { @relay.next_timer() is some(time) and time <= @now }
+fn Driver.is_timer_due(self) -> Bool { @relay.next_timer() is some(time) and time <= @now }
 
 type Ending = disconnect | reject | answer | hang
 
 test "however many workers' batches end together, and however they end, no event is long" {
   set_time_limit(120s)
-  var job = BulkJob { relay: Relay(worker_timeout), callers: [], size: 0, now: Clock.monotonic() }
-  job.callers.push(job.relay.add_caller())
+  var driver = new_driver(1)
   hold = each(0s, 1h)
-  for tag in burst_of(1_000) { job.ask(0, tag, tag, 1h, hold) }
+  for tag in burst_of(1_000) { driver.ask(0, tag, tag, 1h, hold) }
 
   // One large worker takes it all, and then the other if it's hurried, which gets it barred. Many
   // small ones stand free beside them.
   var workers = List<ConnectionId>()
   for limit in [1_000, 1_000] + List.filled(100, each(1, 10)) {
-    workers.push(job.relay.add_worker("fake", "users", limit, job.now))
-    if limit == 1_000 { job.now += 1s }
-    while job.is_timer_due() { job.relay.run_timers(job.now) }
+    workers.push(driver.relay.add_worker("fake", "users", limit, driver.now))
+    if limit == 1_000 { driver.now += 1s }
+    while driver.is_timer_due() { driver.relay.run_timers(driver.now) }
   }
 
   ending = each(Ending.all)
-  if ending is :hang { job.now += worker_timeout }
-  now = job.now
+  if ending is :hang { driver.now += worker_timeout }
+  now = driver.now
   for id in workers {
-    if ending is :disconnect { job.apply_briefly(relay => relay.remove_worker(id, now)) }
+    if ending is :disconnect { driver.apply_briefly(relay => relay.remove_worker(id, now)) }
     if ending is :disconnect | :hang { continue }
-    [:batch(number, items)] = job.take_all(id) else continue
-    job.apply_briefly(relay => {
+    [:batch(number, items)] = driver.take_all(id) else continue
+    driver.apply_briefly(relay => {
       if ending is :reject {
         relay.reject(id, number, "no", now)
       } else {
@@ -1471,7 +1490,7 @@ test "however many workers' batches end together, and however they end, no event
     })
   }
 
-  while job.is_timer_due() { job.apply_briefly(relay => relay.run_timers(now)) }
+  while driver.is_timer_due() { driver.apply_briefly(relay => relay.run_timers(now)) }
 }
 
 // At its shortest of memory, the shared state only allows a change that removes more rows than it
@@ -1518,31 +1537,13 @@ test "whatever callers had open or unread, they're cleared away however short me
   }
 }
 
-fn BulkJob.answer_all(edit self, worker: ConnectionId, wanted: Set<Text>) {
+fn Driver.answer_all(edit self, worker: ConnectionId, wanted: Set<Text>) {
   while @relay.take_messages(worker) is [:batch(_, items)] {
     for item in items {
       expect wanted.has(item.question.payload)
       @relay.answer(worker, item.id, "yes", @now)
     }
   }
-}
-
-// Returns a world whose workers are free, and have each been timed on a few batches of one item and
-// of 30. It has forgotten those.
-fn world_for_hurrying(crew_size: Size = 1, worker: FakeWorker = bulk_worker) -> World {
-  var world = new_world(10)
-  for _ in 0..crew_size { world.add_worker(worker) }
-  for size in [1, 30, 1, 30] {
-    for _ in 0..crew_size {
-      for tag in burst_of(min(size, worker.limit)) { world.ask_for(tag, 1m) }
-      world.pass(1m)
-    }
-  }
-
-  expect world.workers.all((_, fake) => fake.timed_count > 0)
-  world.batches.clear()
-  world.endings.clear()
-  world
 }
 
 // Has callers each ask one question after another, and returns how many replies each one got.
@@ -1567,14 +1568,14 @@ fn World.ask_in_turn(
 }
 
 test "with a hold limit of 20 ms, a hundred questions in turn take three seconds" {
-  var world = world_for_hurrying()
+  var world = world_with_timed()
   start = world.now
   expect world.ask_in_turn(1, 20ms, later => later.count("ok") == 100) == [100]
   expect world.now - start == 3_100ms
 }
 
 test "without a hold limit, each question in turn takes over a second" {
-  var world = world_for_hurrying()
+  var world = world_with_timed()
   start = world.now
   expect world.ask_in_turn(1, 1h, later => later.count("ok") == 1) == [1]
   expect world.now - start > 1s
@@ -1582,7 +1583,7 @@ test "without a hold limit, each question in turn takes over a second" {
 
 test "callers with a hold limit still share batches, and a slow batch makes none of them late" {
   slow_batches = List.filled_by(10, i => 30 * (i + 1))
-  var world = world_for_hurrying(worker: FakeWorker { ..bulk_worker, slow_batches, slow_by: 150ms })
+  var world = world_with_timed(FakeWorker { ..bulk_worker, slow_batches, slow_by: 150ms })
   end = world.now + 5s
   counts = world.ask_in_turn(10, 20ms, later => later.now >= end)
   expect world.timeouts == [] and counts.all(count => count >= 100)
@@ -1590,7 +1591,7 @@ test "callers with a hold limit still share batches, and a slow batch makes none
 }
 
 test "hurrying the last of thirty questions sends them all in one batch" {
-  var world = world_for_hurrying()
+  var world = world_with_timed()
   for tag in burst_of(30) { world.ask_for(tag, 2s) }
   world.hurry(RequestId { caller: world.callers[0], tag: "other" })
   world.hurry(RequestId { caller: world.callers[1], tag: "burst0" })
@@ -1603,7 +1604,7 @@ test "hurrying the last of thirty questions sends them all in one batch" {
 }
 
 test "a tag that was hurried is held again when it's next used" {
-  var world = world_for_hurrying()
+  var world = world_with_timed()
   world.ask_for("first", 2s, hold: 0s)
   world.ask_for("shared", 2s)
   request = RequestId { caller: world.callers[1], tag: "t" }
@@ -1618,7 +1619,7 @@ test "a tag that was hurried is held again when it's next used" {
 }
 
 test "the first of identical requests to be hurried counts, unless it's withdrawn first" {
-  var world = world_for_hurrying()
+  var world = world_with_timed()
   start = world.now
   world.ask_for("shared", 2s)
   second = RequestId { caller: world.callers[1], tag: "t" }
@@ -1634,7 +1635,7 @@ test "the first of identical requests to be hurried counts, unless it's withdraw
 }
 
 test "a hurried request whose question is with a worker doesn't end anyone else's hold" {
-  var world = world_for_hurrying(2)
+  var world = world_with_timed(crew_size: 2)
   start = world.now
   world.ask_for("sent", 2s, hold: 0s)
   world.ask_for("patient", 2s)
@@ -1645,7 +1646,7 @@ test "a hurried request whose question is with a worker doesn't end anyone else'
 }
 
 test "a hurried request stays behind those with earlier deadlines" {
-  var world = world_for_hurrying(worker: FakeWorker { ..bulk_worker, limit: 1, fixed: 100ms })
+  var world = world_with_timed(FakeWorker { ..bulk_worker, limit: 1, fixed: 100ms })
   world.ask_for("first", 2s)
   world.ask_for("c", 5s, hold: 0s)
   world.ask_for("a", 1s)
@@ -1665,7 +1666,7 @@ test "a batch leaves just when it's full or has a hurried request, earliest dead
 ) {
   var rng = random.new(seed)
   limit = 2 + rng.below(6)
-  var world = world_for_hurrying(worker: FakeWorker { ..bulk_worker, limit, per_item: 0s })
+  var world = world_with_timed(FakeWorker { ..bulk_worker, limit, per_item: 0s })
   id = world.workers.keys()[0]
   for step in 0..300 {
     request = RequestId { caller: world.callers[rng.below(2)], tag: "t{rng.below(8)}" }
@@ -1752,14 +1753,13 @@ test "a hurried request waits for a busy worker, but only while there's a reason
   expect world.timeouts == []
 }
 
-// A relay with a free worker that has been timed, for tests that run each event by hand.
-fn bulk_job_with_worker() -> (BulkJob, ConnectionId) {
-  world = world_for_hurrying()
-  job = BulkJob { relay: world.relay, callers: world.callers, size: 0, now: world.now }
-  (job, world.workers.keys()[0])
+// Returns a relay and its one worker, which is free and timed.
+fn driver_with_worker() -> (Driver, ConnectionId) {
+  world = world_with_timed()
+  (driver_of(world), world.workers.keys()[0])
 }
 
-fn BulkJob.ask(
+fn Driver.ask(
   edit self,
   caller: Size,
   tag: Name,
@@ -1772,32 +1772,32 @@ fn BulkJob.ask(
 }
 
 test "a caller that's still being cleared away ends nobody's hold" {
-  var (job, worker) = bulk_job_with_worker()
-  job.ask(0, "patient", "shared", 1m, 200ms)
-  for tag in burst_of(1_200) { job.ask(1, tag, "shared", 1m, 100ms) }
-  job.relay.leave(job.callers[1])
-  job.relay.clear_away()
-  for _ in 0..5 { job.relay.run_timers(job.now + 100ms) }
-  expect job.take_all(worker) == [] and job.relay.holds.first_time() == job.now + 200ms
-  job.relay.run_timers(job.now + 200ms)
-  expect job.take_all(worker) is [:batch(_, [_])]
+  var (driver, worker) = driver_with_worker()
+  driver.ask(0, "patient", "shared", 1m, 200ms)
+  for tag in burst_of(1_200) { driver.ask(1, tag, "shared", 1m, 100ms) }
+  driver.relay.leave(driver.callers[1])
+  driver.relay.clear_away()
+  for _ in 0..5 { driver.relay.run_timers(driver.now + 100ms) }
+  expect driver.take_all(worker) == [] and driver.relay.holds.first_time() == driver.now + 200ms
+  driver.relay.run_timers(driver.now + 200ms)
+  expect driver.take_all(worker) is [:batch(_, [_])]
 }
 
 test "overdue timeouts neither keep a hurried request waiting, nor end a patient one's hold" {
-  var (job, worker) = bulk_job_with_worker()
-  job.ask(0, "patient", "shared", 1m, 1h)
-  for tag in burst_of(2_000) { job.ask(1, tag, "shared", 1s, 100ms) }
+  var (driver, worker) = driver_with_worker()
+  driver.ask(0, "patient", "shared", 1m, 1h)
+  for tag in burst_of(2_000) { driver.ask(1, tag, "shared", 1s, 100ms) }
 
   // The timers are late. These runs pass them all over, but only time out half of them.
-  job.now += 2s
-  for _ in 0..10 { job.relay.run_timers(job.now) }
-  expect job.take_all(worker) == [] and job.relay.open_request_count() == 1_001
-  job.relay.hurry(job.callers[0], "patient", job.now)
-  expect job.take_all(worker) is [:batch(_, [_])]
+  driver.now += 2s
+  for _ in 0..10 { driver.relay.run_timers(driver.now) }
+  expect driver.take_all(worker) == [] and driver.relay.open_request_count() == 1_001
+  driver.relay.hurry(driver.callers[0], "patient", driver.now)
+  expect driver.take_all(worker) is [:batch(_, [_])]
 }
 
 test "a hurried request leaves a batch as soon as that's stuck, and the others stay" {
-  var world = world_for_hurrying(2)
+  var world = world_with_timed(crew_size: 2)
   start = world.now
   world.next_batch_delay = 1h
   world.ask_for("patient", 2s)
@@ -1811,7 +1811,7 @@ test "a hurried request leaves a batch as soon as that's stuck, and the others s
 }
 
 test "a request leaves a stuck batch as soon as it's hurried" {
-  var world = world_for_hurrying(2)
+  var world = world_with_timed(crew_size: 2)
   start = world.now
   world.next_batch_delay = 1h
   world.ask_for("limited", 2s, hold: 500ms)
@@ -1826,7 +1826,7 @@ test "a request leaves a stuck batch as soon as it's hurried" {
 }
 
 test "a hurried question that hangs workers is sent to just two, and times out at its deadline" {
-  var world = world_for_hurrying(3)
+  var world = world_with_timed(crew_size: 3)
   world.ask_for("tar", 2s, hold: 20ms)
   world.pass(2s)
   expect world.batches.size == 2 and world.timeouts == ["tar"]
@@ -2017,30 +2017,15 @@ test "a half that two workers have both rejected is still skipped" {
 const healthy_worker = FakeWorker { ..bulk_worker, per_item: 0s, restart_time: 100ms }
 const broken_worker = FakeWorker { ..healthy_worker, fixed: 2ms, is_broken: true }
 
-// Returns a world whose workers have each answered one batch, which it has then forgotten.
-fn world_with_proven(crew_size: Size, worker: FakeWorker = healthy_worker) -> World {
-  var world = new_world(1)
-  for _ in 0..crew_size {
-    world.add_worker(worker)
-    world.ask_for("first", 1s)
-    world.pass(1s)
-  }
-
-  expect world.workers.all((_, fake) => fake.timed_count == 1)
-  world.batches.clear()
-  world.endings.clear()
-  world
-}
-
 test "a broken replica beside healthy workers costs nobody their answer" {
-  var world = world_with_proven(each(4, 1))
+  var world = world_with_timed(healthy_worker, each(4, 1), sizes: [1])
   for _ in 0..8 { world.add_worker(broken_worker) }
   world.stream(200, 50ms, 1s, i => "{i}")
   expect world.count("ok") == 200
 }
 
 test "a question that makes any worker disconnect fails with the third, though they rejoin" {
-  var world = world_with_proven(each(4, 2, 1))
+  var world = world_with_timed(healthy_worker, each(4, 2, 1), sizes: [1])
   world.ask_for("poison", 5s, hold: 0s)
   world.pass(5s)
   expect world.count("failed") == 1 and world.batches.size == 3
@@ -2052,7 +2037,7 @@ test "workers that have never answered fail nobody, while one that has is there"
   // Those that have answered may be busy, and may be slow enough to seem stuck.
   slow_batches = List.filled_by(rng.below(3), _ => 2 + rng.below(20))
   healthy = FakeWorker { ..healthy_worker, slow_batches, slow_by: rng.below(300) * 1ms }
-  var world = world_with_proven(1 + rng.below(3), healthy)
+  var world = world_with_timed(healthy, 1 + rng.below(3), sizes: [1])
   for _ in 0..1 + rng.below(12) {
     fixed = (1 + rng.below(20)) * 1ms
     world.add_worker(FakeWorker { ..broken_worker, fixed, restart_time: rng.below(3) * 50ms })
