@@ -1080,9 +1080,8 @@ test "under mixed deadlines, a batch takes all that it can without making anyone
   expect world.open.is_empty()
 }
 
-// What this checks is in `check_who_is_held`. Workers of unlike speeds often wait for each other.
-test "among quick and slow workers, nobody is held until it's too late" (seed: u64) {
-  set_time_limit(120s)
+// Workers of unlike speeds often wait for each other.
+fn play_unlike_workers(seed: u64, request_count: Size, bad_interval: Int, is_hurrying: Bool) {
   var world = new_world(1), rng = random.new(seed)
   for _ in 0..2 + rng.below(2) {
     fixed = [1ms, 20ms, 100ms, 300ms][rng.below(4)]
@@ -1090,16 +1089,31 @@ test "among quick and slow workers, nobody is held until it's too late" (seed: u
     world.add_worker(FakeWorker { kind: "users", limit: 1 + rng.below(10), fixed, per_item })
   }
 
-  for i in 0..200 {
-    payload = if rng.below(15) == 0 { "bad{i}" } else { "{rng.below(30)}" }
+  for i in 0..request_count {
+    payload = if rng.below(bad_interval) == 0 { "bad{i}" } else { "{rng.below(30)}" }
     deadline = (1 + rng.below([100, 400, 2_000][rng.below(3)])) * 1ms
-    caller = world.callers[0]
-    world.ask(RequestId { caller, tag: "t{i}" }, Question { kind: "users", payload }, deadline)
+    hold = if is_hurrying { draw_hold(edit rng) } else { 1h }
+    request = RequestId { caller: world.callers[0], tag: "t{i}" }
+    world.ask(request, Question { kind: "users", payload }, deadline, hold: hold)
     if rng.below(2) == 0 { world.pass(rng.below(60) * 1ms) }
+    if is_hurrying and rng.below(4) == 0 { world.cancel(request) }
+    if is_hurrying and rng.below(10) == 0 { world.hurry(request) }
   }
 
   world.pass(2s)
   expect world.open.is_empty()
+}
+
+// What this checks is in `check_who_is_held`.
+test "among quick and slow workers, nobody is held until it's too late" (seed: u64) {
+  set_time_limit(120s)
+  play_unlike_workers(seed, request_count: 200, bad_interval: 15, is_hurrying: false)
+}
+
+// What this checks is in `check_who_is_hurried`.
+test "among quick and slow workers, nobody who is hurried waits for a fuller batch" (seed: u64) {
+  set_time_limit(120s)
+  play_unlike_workers(seed, request_count: 150, bad_interval: 30, is_hurrying: true)
 }
 
 test "an overloaded worker that's often slow is allowed for, and still does nearly all it can" {
@@ -1184,34 +1198,76 @@ test "a question that two stuck batches have gets another try once its requests 
   expect world.count("timeout") == 2 and world.count("ok") == 1
 }
 
-// What this checks is in `check_who_is_held` and `check_why_sent`.
-test "however workers hang, recover and fail, nobody new is left to a stuck batch" (seed: u64) {
-  set_time_limit(120s)
+// What happens after a request is asked.
+type Mishap = delay_next_batch | work_early | cancel | hurry | replace_worker | pause | nothing
+
+// Each mishap comes with its weight. If callers are hurrying, they also limit their holds, may
+// cancel or hurry any open request, and pause for longer.
+fn play_hangs(
+  seed: u64,
+  request_count: Size,
+  deadlines: [Duration],
+  weights: [(Mishap, Size)],
+  is_hurrying: Bool,
+) {
   var world = new_world(1), rng = random.new(seed)
   for _ in 0..2 + rng.below(3) {
     world.add_worker(FakeWorker { ..bulk_worker, limit: 1 + rng.below(5) })
   }
 
+  mishaps = weights.flat_map(((mishap, weight)) => List.filled(weight, mishap))
   payloads = ["a", "b", "c", "d", "bad", "tar", "poison"].first_items(1 + rng.below(7))
-  for i in 0..120 {
+  for i in 0..request_count {
     question = Question { kind: "users", payload: rng.choice(payloads) else never }
     request = RequestId { caller: world.callers[0], tag: "t{i}" }
-    world.ask(request, question, [100ms, 500ms, 500ms, 3s][rng.below(4)])
+    deadline = deadlines[rng.below(deadlines.size)]
+    world.ask(request, question, deadline, hold: if is_hurrying { draw_hold(edit rng) } else { 1h })
+    chosen = if is_hurrying { rng.choice(world.open.keys()) else request } else { request }
     id = rng.choice(world.workers.keys()) else never
-    match rng.below(30) {
-      0..=5 => world.next_batch_delay = [60ms, 200ms, 1_500ms, 1h][rng.below(4)]
-      6 | 7 => world.work(id, answers_first: true)
-      8 => world.cancel(request)
-      9 => {
+    match mishaps[rng.below(mishaps.size)] {
+      :delay_next_batch => world.next_batch_delay = [60ms, 200ms, 1_500ms, 1h][rng.below(4)]
+      :work_early => world.work(id, answers_first: true)
+      :cancel => world.cancel(chosen)
+      :hurry => world.hurry(chosen)
+      :replace_worker => {
         world.drop_worker(id)
         world.add_worker(FakeWorker { ..bulk_worker, limit: 1 + rng.below(5) })
       }
-      else => world.pass(rng.below(100) * 1ms)
+      :pause => world.pass(rng.below(100) * 1ms)
+      :nothing => {}
     }
+
+    if is_hurrying and rng.below(2) == 0 { world.pass(rng.below([100, 600][rng.below(2)]) * 1ms) }
   }
 
   world.pass(3s)
   expect world.open.is_empty()
+}
+
+// What these two check is in `check_who_is_held` and `check_why_sent`.
+test "however workers hang, recover and fail, nobody new is left to a stuck batch" (seed: u64) {
+  set_time_limit(120s)
+  weights: List<(Mishap, Size)> = [
+    (:delay_next_batch, 6),
+    (:work_early, 2),
+    (:cancel, 1),
+    (:replace_worker, 1),
+    (:pause, 20),
+  ]
+  play_hangs(seed, 120, [100ms, 500ms, 500ms, 3s], weights, is_hurrying: false)
+}
+
+test "however workers hang, recover and fail, nobody hurried is left to a stuck batch" (seed: u64) {
+  set_time_limit(120s)
+  weights: List<(Mishap, Size)> = [
+    (:delay_next_batch, 8),
+    (:work_early, 2),
+    (:cancel, 3),
+    (:hurry, 3),
+    (:replace_worker, 1),
+    (:nothing, 13),
+  ]
+  play_hangs(seed, 100, [100ms, 500ms, 3s], weights, is_hurrying: true)
 }
 
 test "a caller over its quota, or a relay short of memory, gets busy" {
@@ -1709,30 +1765,6 @@ test "the rules also hold when callers limit their holds and hurry" (seed: u64) 
   wind_down(edit world)
 }
 
-// What this checks is in `check_who_is_hurried`.
-test "among quick and slow workers, nobody who is hurried waits for a fuller batch" (seed: u64) {
-  set_time_limit(120s)
-  var world = new_world(1), rng = random.new(seed)
-  for _ in 0..2 + rng.below(2) {
-    fixed = [1ms, 20ms, 100ms, 300ms][rng.below(4)]
-    per_item = [0s, 1ms, 30ms][rng.below(3)]
-    world.add_worker(FakeWorker { kind: "users", limit: 1 + rng.below(10), fixed, per_item })
-  }
-
-  for i in 0..150 {
-    payload = if rng.below(30) == 0 { "bad{i}" } else { "{rng.below(30)}" }
-    deadline = (1 + rng.below([100, 400, 2_000][rng.below(3)])) * 1ms
-    request = RequestId { caller: world.callers[0], tag: "t{i}" }
-    world.ask(request, Question { kind: "users", payload }, deadline, hold: draw_hold(edit rng))
-    if rng.below(2) == 0 { world.pass(rng.below(60) * 1ms) }
-    if rng.below(4) == 0 { world.cancel(request) }
-    if rng.below(10) == 0 { world.hurry(request) }
-  }
-
-  world.pass(2s)
-  expect world.open.is_empty()
-}
-
 test "a hurried request waits for a busy worker, but only while there's a reason to" {
   var world = world_with_bulk_and_nimble(bulk_time: 300ms)
   for tag in burst_of(50) { world.ask_for(tag, 1m) }
@@ -1830,40 +1862,6 @@ test "a hurried question that hangs workers is sent to just two, and times out a
   world.ask_for("tar", 2s, hold: 20ms)
   world.pass(2s)
   expect world.batches.size == 2 and world.timeouts == ["tar"]
-}
-
-// What this checks is in `check_who_is_held` and `check_why_sent`.
-test "however workers hang, recover and fail, nobody hurried is left to a stuck batch" (seed: u64) {
-  set_time_limit(120s)
-  var world = new_world(1), rng = random.new(seed)
-  for _ in 0..2 + rng.below(3) {
-    world.add_worker(FakeWorker { ..bulk_worker, limit: 1 + rng.below(5) })
-  }
-
-  payloads = ["a", "b", "c", "d", "bad", "tar", "poison"].first_items(1 + rng.below(7))
-  for i in 0..100 {
-    question = Question { kind: "users", payload: rng.choice(payloads) else never }
-    request = RequestId { caller: world.callers[0], tag: "t{i}" }
-    world.ask(request, question, [100ms, 500ms, 3s][rng.below(3)], hold: draw_hold(edit rng))
-    earlier = rng.choice(world.open.keys()) else request
-    id = rng.choice(world.workers.keys()) else never
-    match rng.below(30) {
-      0..=7 => world.next_batch_delay = [60ms, 200ms, 1_500ms, 1h][rng.below(4)]
-      8 | 9 => world.work(id, answers_first: true)
-      10..=12 => world.cancel(earlier)
-      13..=15 => world.hurry(earlier)
-      16 => {
-        world.drop_worker(id)
-        world.add_worker(FakeWorker { ..bulk_worker, limit: 1 + rng.below(5) })
-      }
-      else => {}
-    }
-
-    if rng.below(2) == 0 { world.pass(rng.below([100, 600][rng.below(2)]) * 1ms) }
-  }
-
-  world.pass(3s)
-  expect world.open.is_empty()
 }
 
 // A plain model of the search for bad items, which remembers every half that there has been.
