@@ -1,565 +1,41 @@
-// These tests play callers and workers against a Relay, and judge it only by its messages and by
-// the costs that it has learned.
+// What the tests in relay_tests/ may see of a Relay's insides. Each file there names its rules.
 import random
 import runtime
 import shared_state { SharedState }
-import ./protocol { Item, Message, Question }
-
-const worker_timeout = 10s
-
-data OpenRequest {
-  question: Question,
-  deadline: MonotonicTime,
-  margin: Duration,  // the 5% of its time that's kept spare
-  hurried_at: MonotonicTime,
+import ./costs { Costs }
+import ./protocol { Item }
+import ./relay_tests/driver { add_crowd, Driver, driver_with_worker, new_driver }
+import ./relay_tests/world {
+  bulk_worker, burst_of, draw_hold, FakeWorker, is_bad, leave_and_clear_away, new_world,
+  worker_timeout, World, world_with, world_with_timed,
 }
 
-// It rejects any batch with a payload that starts with "bad", and crashes and restarts when it
-// comes to "poison", or to any item if it's broken. It hangs on a batch with "tar". Otherwise it
-// takes a steady time, but for the slow batches.
-data FakeWorker {
-  kind: Name,
-  limit: Limit,
-  fixed: Duration,
-  per_item: Duration,
-  slow_batches: List<Int> = [],  // their numbers
-  slow_by: Duration = 0s,
-  is_broken: Bool = false,
-  restart_time: Duration = 0s,
-  batch_number: Int = 0,
-  batch_size: Int = 0,
-  timed_count: Int = 0,  // the batches that it has answered in full
-  owed: List<Item> = [],
-  has_bad_item: Bool = false,
-  done_at: MonotonicTime? = none,
-  dismissed_at: MonotonicTime? = none,  // unless it's done by then
-  stuck_at: MonotonicTime? = none,      // for its latest batch
+pub fn costs_of(relay: Relay, worker: ConnectionId) -> read Costs { relay.workers.at(worker).costs }
+
+pub fn lane_of(relay: Relay, kind: Name) -> read Lane {
+  from relay
+
+  relay.lanes.at(kind)
 }
 
-data SentBatch { worker: ConnectionId, size: Size, sent_at: MonotonicTime, done_at: MonotonicTime }
-
-data World {
-  relay: Relay = Relay(worker_timeout),
-  now: MonotonicTime,
-  open: Map<RequestId, OpenRequest> = Map(),
-  workers: Map<ConnectionId, FakeWorker> = Map(),
-  restarts: List<(MonotonicTime, FakeWorker)> = [],
-  callers: List<ConnectionId> = [],
-  endings: Map<Text, Int> = Map(),
-  timeouts: List<Name> = [],  // their tags
-  slow_batch_end: MonotonicTime? = none,
-  next_batch_delay: Duration = 0s,  // for whichever worker gets it
-  batches: List<SentBatch> = [],
-  sent: Map<Question, LookupId> = Map(),  // those whose latest lookup has gone to a worker
-  asked_again: Set<Question> = Set(),     // of those, the ones that can't be left to a stuck batch
-  just_hurried: Set<Question> = Set(),    // of those, the ones that these timers put in line
-  halved: Set<LookupId> = Set(),
-  once_barred: Set<Question> = Set(),  // since they were last sent
-  lone_losses: Map<LookupId, Int> = Map(),
-  due: Map<RequestId, Outcome> = Map(),  // the replies that the latest event calls for
+pub fn passed_over_count(relay: Relay, kind: Name, now: MonotonicTime) -> Int {
+  relay.lanes.get(kind)?.backlog(now).late_count else 0
 }
 
-fn new_world(caller_count: Int) -> World {
-  var world = World { now: Clock.monotonic() }
-  for _ in 0..caller_count { world.callers.push(world.relay.add_caller()) }
-  world
+pub fn lookup_of(relay: Relay, request: RequestId) -> LookupId? { relay.book.find_lookup(request) }
+
+pub fn next_dispatch(relay: Relay) -> MonotonicTime? { relay.holds.first_time() }
+
+pub fn callers_of(relay: Relay) -> List<ConnectionId> { relay.callers.keys() }
+
+// Nothing is left of any caller, or of its requests.
+pub fn has_no_callers(relay: Relay) -> Bool {
+  relay.open_request_count() + relay.lanes.size() + relay.callers.size() == 0
 }
 
-fn is_bad(question: Question) -> Bool { question.payload.starts_with("bad") }
-
-fn answer_to(question: Question) -> Text { "{question.kind}/{question.payload}" }
-
-fn World.count(self, ending: Str) -> Int { @endings.get(ending) else 0 }
-
-fn World.ask(
-  edit self,
-  request: RequestId,
-  question: Question,
-  time_allowed: Duration,
-  has_memory: Bool = true,
-  hold: Duration = 1h,
-) {
-  is_over_quota =
-    @open.size >= 10_000 and @open.count((other, _) => other.caller == request.caller) >= 10_000
-  if is_over_quota or not has_memory { @due[request] = :busy }
-  if @sent.has(question) and @open.all((_, open) => open.question != question) {
-    _ = @sent.swap_remove(question)
-    @asked_again.swap_remove(question)
-    @once_barred.swap_remove(question)
-  }
-
-  if @sent.get(question) is some(item) and not @halved.has(item) and not @due.has(request) {
-    holders = @workers.values().filter(worker => worker.owed.any(owed => owed.id == item))
-    if holders.all(worker => worker.is_stuck(@now)) { @asked_again.add(question) }
-  }
-
-  @open[request] = OpenRequest {
-    question,
-    deadline: @now + time_allowed,
-    margin: time_allowed / 20,
-    hurried_at: @now + hold,
-  }
-
-  ask = Ask { tag: request.tag, question, time_allowed }
-  @relay.ask(request.caller, ask, has_memory, @now, hold)
-  @deliver()
-}
-
-fn FakeWorker.is_stuck(self, now: MonotonicTime) -> Bool { @stuck_at is some(at) and at <= now }
-
-// When a request that's with workers is both hurried and in none but stuck batches.
-fn World.stranded_at(self, open: OpenRequest) -> MonotonicTime? {
-  item = try @sent.get(open.question)
-  if open.hurried_at >= open.deadline or @halved.has(item) or @asked_again.has(open.question) {
-    return none
-  }
-
-  holders = @workers.values().filter(worker => worker.owed.any(owed => owed.id == item))
-  max(open.hurried_at, try holders.filter_map(worker => worker.stuck_at).max())
-}
-
-// Whether two stuck batches have the question, and requests have overlapped since one of them left.
-fn World.is_barred(self, question: Question) -> Bool {
-  stuck = @workers.keys().filter_map(id => {
-    if not @workers[id].is_stuck(@now) { return none }
-    @workers[id].owed.first_where(item => item.question.value == question)?.id
-  })
-
-  stuck.size >= 2 and @sent.get(question) is some(item) and stuck.has(item)
-}
-
-// Whether the question should be in line for a worker, as a new one would be.
-fn World.is_unsent(self, question: Question) -> Bool {
-  not @sent.has(question) or @asked_again.has(question)
-}
-
-// Notes that a worker's batch has failed, and returns the items that it hadn't answered.
-fn World.halve(edit self, id: ConnectionId) -> ignorable List<Item> {
-  items = replace(edit @workers[id].owed, [])
-  for item in items {
-    @halved.add(item.id)
-    if @sent.get(item.question.value) == item.id { @asked_again.swap_remove(item.question.value) }
-  }
-
-  items
-}
-
-fn World.cancel(edit self, request: RequestId) {
-  if @open.has(request) { @due[request] = :canceled }
-  @relay.cancel(request.caller, request.tag)
-  @deliver()
-}
-
-fn World.hurry(edit self, request: RequestId) {
-  if edit @open.get(request) is some(open) { open.hurried_at = min(open.hurried_at, @now) }
-  @relay.hurry(request.caller, request.tag, @now)
-  @deliver()
-}
-
-// Does at once what the hub does in the background when a caller leaves.
-fn leave_and_clear_away(edit relay: Relay, caller: ConnectionId) {
-  relay.leave(caller)
-  while relay.has_any_to_clear_away() { relay.clear_away() }
-}
-
-fn World.drop_caller(edit self, caller: ConnectionId) {
-  for _ in 0..2 { leave_and_clear_away(edit @relay, caller) }  // A cleanup may run twice.
-  @callers.retain(other => other != caller)
-  @open.retain((request, _) => request.caller != caller)
-  @deliver()
-}
-
-fn World.add_worker(edit self, worker: FakeWorker) {
-  @workers[@relay.add_worker("fake", worker.kind, worker.limit, @now)] = worker
-  @deliver()
-}
-
-// Expects a reply for each request that's waiting for the item, unless it already has another due.
-fn World.settle(edit self, item: Item, outcome: Outcome) {
-  if @sent.get(item.question.value) != item.id { return }
-  for request, open in @open {
-    if open.question == item.question.value and not @due.has(request) { @due[request] = outcome }
-  }
-}
-
-// Counts the loss of a worker against its item, if it was only sent one. One that has never
-// answered a batch only counts if none of its kind has.
-fn World.count_loss(edit self, id: ConnectionId) {
-  has_answered = replace(edit @workers[id].timed_count, 0) > 0
-  [item] = @halve(id) else return
-  if @workers[id].batch_size > 1 { return }
-  has_proven = @workers.any((_, other) => other.kind == @workers[id].kind and other.timed_count > 0)
-  if has_proven and not has_answered { return }
-  @lone_losses.increment(item.id)
-  if @lone_losses[item.id] == 3 { @settle(item, :failed) }
-}
-
-fn World.drop_worker(edit self, id: ConnectionId) {
-  @count_loss(id)
-  _ = @workers.swap_remove(id)
-  for _ in 0..2 { @relay.remove_worker(id, @now) }
-  @deliver()
-}
-
-// Has a worker answer one good item, from the end of its batch, or else reject the batch.
-fn World.work(edit self, id: ConnectionId, answers_first: Bool = false) {
-  edit worker = @workers.get(id) else return
-  item = copy (worker.owed.last() else return)
-  if worker.is_broken or item.question.payload == "poison" {
-    restarted = FakeWorker { ..worker, timed_count: 0, owed: [], done_at: none, dismissed_at: none }
-    @drop_worker(id)
-    if restarted.restart_time == 0s { return @add_worker(restarted) }
-    return @restarts.push((@now + restarted.restart_time, restarted))
-  }
-
-  if worker.has_bad_item and (is_bad(item.question) or not answers_first) {
-    @relay.reject(id, worker.batch_number, "no", @now)
-    if worker.batch_size == 1 { @settle(item, :invalid(Frozen.of("no"))) }
-    @halve(id)
-  } else {
-    _ = worker.owed.pop()
-    if worker.owed.is_empty() { worker.timed_count += 1 }
-    @relay.answer(id, item.id, answer_to(item.question), @now)
-    @settle(item, :ok(Frozen.of(answer_to(item.question))))
-  }
-
-  if @workers[id].owed.is_empty() {
-    @workers[id].done_at = none
-    @workers[id].dismissed_at = none
-  }
-
-  @deliver()
-}
-
-// Has a worker answer an item, and reject a batch, that aren't its own. They may be another
-// worker's, or ones that it has already dealt with.
-fn World.stray(edit self, id: ConnectionId, item: LookupId, batch_number: Int) {
-  worker = @workers[id]
-  if worker.owed.all(owed => owed.id != item) {
-    expect @relay.answer(id, item, "stray", @now) fails :unknown_item
-  }
-
-  if worker.owed.is_empty() or worker.batch_number != batch_number {
-    expect @relay.reject(id, batch_number, "stray", @now) fails :unknown_batch
-  }
-
-  @deliver()
-}
-
-// Lets time pass, with each timer firing and each worker finishing at its exact moment.
-fn World.pass(edit self, time: Duration) {
-  end = @now + time
-  loop {
-    timers = [@relay.next_timer(), @restarts.map(restart => restart.0).min()]
-    events = @workers.map((_, worker) => worker.done_at) + timers
-    next = max(min(events.filter_map(at => at).min() else end, end), @now)
-    if next > @now { @check_who_is_held(until: next) }
-    @now = next
-    for id in @workers.keys() {
-      while @workers.get(id)?.done_at is some(at) and at <= @now { @work(id) }
-    }
-
-    @run_timers()
-    while @restarts.find_where(restart => restart.0 <= @now) is some(position) {
-      @add_worker(@restarts.remove(position).1)
-    }
-
-    if @now == end { break }
-  }
-}
-
-fn World.run_timers(edit self) {
-  for request, open in @open {
-    if open.deadline <= @now { @due[request] = :timeout }
-  }
-
-  hung = @workers.keys().filter(id => @workers[id].dismissed_at is some(at) and at <= @now)
-  for id in hung.sorted() { @count_loss(id) }
-  for _, open in @open {
-    if @now < open.deadline and @stranded_at(open) is some(time) and time <= @now {
-      @just_hurried.add(open.question)
-    }
-  }
-
-  @asked_again.add_all(@just_hurried)
-  while @relay.next_timer() is some(time) and time <= @now { @relay.run_timers(@now) }
-  @deliver()
-  @just_hurried.clear()
-  expect hung.all(id => not @workers.has(id))
-}
-
-// Reads the outboxes that the relay says to, and checks each message against the rules.
-fn World.deliver(edit self) {
-  for question in @asked_again {
-    if @is_barred(question) { @once_barred.add(question) }
-  }
-
-  var dismissed = List<ConnectionId>(), given_new_work = List<ConnectionId>()
-  var given_halves = Set<Name>()  // the kinds
-  for id in @relay.take_to_wake() {
-    while @relay.outboxes.has_messages(id) {
-      for message in @relay.take_messages(id) {
-        match message {
-          :reply(tag, outcome) => @check_reply(RequestId { caller: id, tag }, outcome)
-          :batch(number, items) => {
-            @check_batch(id, number, items)
-            if @check_why_sent(items) {
-              given_new_work.push(id)
-            } else {
-              given_halves.add(@workers[id].kind)
-            }
-          }
-          :error(_) => dismissed.push(id)
-          :stats(_) => panic("nobody asked for stats")
-        }
-      }
-    }
-  }
-
-  expect @due.is_empty()
-  for id in given_new_work {
-    @check_who_was_taken(id, has_half_left: given_halves.has(@workers[id].kind))
-    @check_who_is_late(id)
-  }
-
-  for id in dismissed {
-    expect @workers[id].dismissed_at == @now
-
-    // Its connection may already have read another line.
-    for item in @sent.values() { expect @relay.answer(id, item, "late", @now) fails :too_slow }
-
-    expect @relay.reject(id, @workers[id].batch_number, "late", @now) fails :too_slow
-    @drop_worker(id)
-  }
-}
-
-fn World.check_reply(edit self, request: RequestId, outcome: Outcome) {
-  open = @open.swap_remove(request) else panic("a reply to a request that isn't open")
-  expect @now <= open.deadline
-  expect @due.swap_remove(request) == outcome
-  match outcome {
-    :ok(answer) => expect answer.value == answer_to(open.question)
-    :invalid(_) => expect is_bad(open.question)
-    :timeout => {
-      expect @now == open.deadline
-      @timeouts.push(request.tag)
-    }
-    :canceled | :failed | :busy => {}
-  }
-
-  @endings.increment(protocol.format(:reply(request.tag, outcome)).cut(' ').0)
-}
-
-fn World.check_batch(edit self, id: ConnectionId, number: Int, items: [Item]) {
-  edit worker = @workers[id]
-  expect worker.owed.is_empty() and 1 <= items.size <= worker.limit
-  expect items.all(item => item.question.kind == worker.kind)
-  expect Set.of(items.map(item => copy item.question.payload)).size == items.size
-  worker.batch_number = number
-  worker.batch_size = items.size
-  worker.owed = items
-  worker.dismissed_at = @now + worker_timeout
-  expected = @relay.workers.at(id).costs.expected_time(items.size)
-  worker.stuck_at = @now + if worker.timed_count == 0 { 1s } else { expected * 2 + 50ms }
-  worker.has_bad_item = items.any(item => is_bad(item.question))
-  is_slow = worker.slow_batches.has(number)
-  var delay = replace(edit @next_batch_delay, 0s)
-  if is_slow { delay += worker.slow_by }
-  if items.any(item => item.question.payload == "tar") { delay += 1h }
-  done_at = @now + worker.fixed + worker.per_item * items.size + delay
-  worker.done_at = done_at
-  if is_slow { @slow_batch_end = done_at }
-  @batches.push(SentBatch { worker: id, size: items.size, sent_at: @now, done_at })
-}
-
-// Checks that each item of a batch needed a worker. Returns true if the batch can't be a half.
-fn World.check_why_sent(edit self, items: [Item]) -> Bool {
-  var has_new = false, has_old = false
-  for item in items {
-    question = item.question.value
-    expect not @is_barred(question)
-    if @halved.swap_remove(item.id) {
-      has_old = true
-    } else {
-      expect @is_unsent(question)
-
-      // One that two stuck batches have had may go in a half, or in any other batch.
-      has_new = has_new or not @once_barred.has(question)
-    }
-
-    @sent[question] = item.id
-    @asked_again.swap_remove(question)
-    @once_barred.swap_remove(question)
-  }
-
-  // A half has nothing new in it, and any other batch has nothing old.
-  expect not (has_new and has_old)
-  has_new
-}
-
-// Checks a batch that has just left, and isn't a half, against the learned costs.
-fn World.check_who_was_taken(self, id: ConnectionId, has_half_left: Bool) {
-  worker = @workers[id]
-  costs = @relay.workers.at(id).costs
-
-  // These are the times if the batch doesn't overrun.
-  start = @now - costs.overrun
-  done_if_alone = start + costs.expected_time(1)
-  done = start + costs.expected_time(worker.owed.size)
-  done_with_one_more = start + costs.expected_time(worker.owed.size + 1)
-
-  by_question = @open.values().group_by(open => copy open.question)
-  var has_room = worker.owed.size < worker.limit
-  for item in worker.owed {
-    requests = by_question[item.question.value]
-
-    // No item is made late by the others.
-    if requests.any(open => open.deadline >= done_if_alone) {
-      expect requests.any(open => open.deadline >= done)
-    }
-
-    // One more has to leave everyone in time, and with the margins that they have.
-    has_room = has_room and requests.all(open => {
-      margins = [costs.overrun, costs.overrun + open.margin]
-      open.deadline >= done_with_one_more
-        and not margins.any(margin => done <= open.deadline - margin < done_with_one_more)
-    })
-  }
-
-  if not has_room { return }
-  for _, open in @open {
-    // Of two timers that are due together, the other may have sent this batch.
-    if @just_hurried.has(open.question) { continue }
-    is_in_line = @is_unsent(open.question) and not @once_barred.has(open.question)
-    if open.question.kind == worker.kind and is_in_line and open.deadline >= done_with_one_more {
-      if @has_late_sharer(open.question, done_with_one_more) { continue }
-
-      // It was left behind. That's only for a half that's due first, and if it has time to spare.
-      time_left = open.deadline - @now
-      half = @relay.lanes.at(worker.kind).backlog(@now).half
-      expect has_half_left or (half is some(first) and first.time_left <= time_left)
-      expect costs.expected_time(worker.owed.size) + costs.expected_time(1) <= time_left
-    }
-  }
-}
-
-// Whether a request for that question is still being planned for, and is due before that time.
-fn World.has_late_sharer(self, question: Question, time: MonotonicTime) -> Bool {
-  @open.any((request, open) => {
-    open.question == question
-      and open.deadline < time
-      and @relay.book.find_lookup(request) is some(lookup)
-      and not @relay.lanes.at(question.kind).has_passed_over(lookup, request)
-  })
-}
-
-// Checks each request in such a batch, where several may share an item. Items are listed in the
-// order in which they joined.
-fn World.check_who_is_late(self, id: ConnectionId) {
-  worker = @workers[id]
-  lane = @relay.lanes.at(worker.kind)
-  start = @now - @relay.workers.at(id).costs.overrun
-  by_question = @open.keys().group_by(request => copy @open[request].question)
-
-  // The batch goes for these, which were still being planned for. The rest were taken along.
-  planned_count = worker.owed.find_where(item => {
-    by_question[item.question.value].all(request => lane.has_passed_over(item.id, request))
-  }) else worker.owed.size
-
-  for position, item in worker.owed {
-    for request in by_question[item.question.value] {
-      OpenRequest { deadline, margin, .. } = @open[request]
-
-      // Those who came along later have used up neither of its margins.
-      done_on_joining = @now + @time_for(id, max(position + 1, planned_count))
-      for time in [deadline - margin, deadline] {
-        expect time < done_on_joining or time >= @now + @time_for(id, worker.owed.size)
-      }
-
-      if deadline >= start + @time_for(id, worker.owed.size) { continue }
-
-      // It can only be late if it was passed over, and already was before anyone else came along.
-      expect lane.has_passed_over(item.id, request)
-      expect deadline < start + @time_for(id, max(position + 1, planned_count))
-    }
-  }
-
-  // A batch that's too late for everyone doesn't take anybody from a free worker that has time.
-  // Nor from a busy one, unless this worker has only been timed once, and may have been warming up.
-  requests = worker.owed.flat_map(item => copy by_question[item.question.value])
-  latest = requests.map(request => @open[request].deadline).max() else never
-  if latest >= start + @time_for(id, 1) { return }
-  for other, fellow in @workers {
-    counts = fellow.owed.is_empty() or (worker.timed_count > 1 and @free_at(other) >= @now)
-    if fellow.kind == worker.kind and counts {
-      expect latest < @free_at(other) + @time_for(other, 1)
-    }
-  }
-}
-
-// Checks the requests that are kept from a free worker, from now until the next event.
-fn World.check_who_is_held(self, until: MonotonicTime) {
-  free = @workers.keys().filter(id => @workers[id].owed.is_empty())
-  for kind in Set.of(free.map(id => copy @workers[id].kind)) {
-    crew = @workers.keys().filter(id => @workers[id].kind == kind)
-    at_workers = Set.of(crew.flat_map(id => @workers[id].owed.map(item => item.id)))
-    quickest = crew.filter(id => free.has(id)).map(id => @time_for(id, 1)).min() else never
-
-    @check_who_is_hurried(kind, until, quickest)
-    var savable = Set<Question>(), earliest = MonotonicTime.distant_future()
-    for _, open in @open {
-      if open.question.kind != kind or @is_barred(open.question) { continue }
-      if not @is_unsent(open.question) {
-        item = @sent[open.question]
-        expect at_workers.has(item) and not @halved.has(item)  // A half is never held.
-        expect (@stranded_at(open) else until) >= until
-      } else if @now + quickest <= open.deadline {
-        _ = savable.add(open.question)
-        earliest = min(earliest, open.deadline)
-      } else {
-        // It's too late for any free worker. That's only a reason to wait for a busy one, which may
-        // be up to 20 ms overdue if it's waited for on behalf of passed-over requests alone.
-        grace = if @relay.lanes.at(kind).backlog(@now).waiting is none { 20ms } else { 0s }
-        expect crew.any(id => not free.has(id) and @free_at(id) + grace >= until)
-      }
-    }
-
-    // After the wait, one worker can still answer all whom a free one could answer now.
-    expect savable.is_empty() or crew.any(id => {
-      done = max(until, @free_at(id)) + @time_for(id, savable.size)
-      savable.size <= @workers[id].limit and @free_at(id) >= @now and done <= earliest
-    })
-  }
-}
-
-// A hurried request is only kept from the free workers if they'd all be too slow for what's
-// waiting, or for that request alone. `check_who_is_held` covers the second.
-fn World.check_who_is_hurried(self, kind: Name, until: MonotonicTime, quickest: Duration) {
-  is_hurried = @open.any((_, open) => {
-    open.question.kind == kind
-      and open.hurried_at < until
-      and @now + quickest <= open.deadline
-      and @is_unsent(open.question)
-      and not @is_barred(open.question)
-  })
-
-  if not is_hurried { return }
-  waiting = @relay.lanes.at(kind).backlog(@now).waiting else return
-  for id, worker in @workers {
-    if worker.kind == kind and worker.owed.is_empty() {
-      expect @time_for(id, min(waiting.size, worker.limit)) > waiting.time_left
-    }
-  }
-}
-
-fn World.time_for(self, id: ConnectionId, size: Size) -> Duration {
-  @relay.workers.at(id).costs.expected_time(size)
-}
-
-// When a worker should be free, by the learned costs. That's in the past if it's overdue.
-fn World.free_at(self, id: ConnectionId) -> MonotonicTime {
-  dismissed_at = @workers[id].dismissed_at else return @now
-  dismissed_at - worker_timeout + @time_for(id, @workers[id].batch_size)
+// Nothing is left of any worker, or of its batches.
+pub fn has_no_workers(relay: Relay) -> Bool {
+  relay.crews.size() + relay.workers.size() == 0 and relay.bars.is_empty()
 }
 
 fn World.take_random_step(edit self, edit rng: random.Rng, hold: Duration = 1h) {
@@ -614,30 +90,9 @@ fn wind_down(edit world: World) {
 
   for id in world.workers.keys() { world.drop_worker(id) }
   for caller in copy world.callers { world.drop_caller(caller) }
-  relay = world.relay
-  expect relay.lanes.size() + relay.crews.size() + relay.callers.size() + relay.workers.size() == 0
-  expect relay.next_timer() is none and relay.bars.is_empty()
+  expect has_no_callers(world.relay) and has_no_workers(world.relay)
+  expect world.relay.next_timer() is none
 }
-
-// Sends a request at each interval, with the payload that `payload` gives for its number.
-fn World.stream(
-  edit self,
-  count: Int,
-  interval: Duration,
-  deadline: Duration,
-  payload: fn(Int) -> Text,
-) {
-  for i in 0..count {
-    request = RequestId { caller: @callers[0], tag: "t{i}" }
-    @ask(request, Question { kind: "users", payload: payload(i) }, deadline)
-    @pass(interval)
-  }
-
-  @pass(deadline)
-}
-
-// The worker that the spec describes. It can do about 3,300 lookups a second.
-const bulk_worker = FakeWorker { kind: "users", limit: 50, fixed: 10ms, per_item: 100us }
 
 test "a stream of requests goes out in large batches, and all are in time" {
   var world = new_world(1)
@@ -704,40 +159,6 @@ test "a request fails with the third worker that's lost on it alone, by a crash 
   world.add_worker(bulk_worker)
   world.pass(1s)
   expect world.count("failed") == 1 and world.count("ok") == 1
-}
-
-// Makes a request whose tag is also its payload.
-fn World.ask_for(edit self, tag: Name, deadline: Duration, hold: Duration = 1h) {
-  question = Question { kind: "users", payload: tag }
-  @ask(RequestId { caller: @callers[0], tag }, question, deadline, hold: hold)
-}
-
-// Sends a request at each interval, and halfway through also the whole burst at once.
-fn World.stream_with_burst(
-  edit self,
-  count: Int,
-  interval: Duration,
-  deadline: Duration,
-  burst: [Name],
-) {
-  for i in 0..count {
-    @ask_for("t{i}", deadline)
-    if i == count / 2 {
-      for tag in burst { @ask_for(tag, deadline) }
-    }
-
-    @pass(interval)
-  }
-
-  @pass(deadline)
-}
-
-fn burst_of(size: Size) -> List<Name> { List.filled_by(size, i => "burst{i}") }
-
-fn world_with(worker: FakeWorker) -> World {
-  var world = new_world(1)
-  world.add_worker(worker)
-  world
 }
 
 test "a burst is answered, though the worker has only had small batches" {
@@ -858,30 +279,6 @@ test "an urgent request doesn't wait as long as the patient half that has its lo
   )
   world.pass(1m)
   expect world.timeouts == []
-}
-
-// Returns a world whose workers are free and timed, and which has forgotten how that came about.
-// For each size, it asked a burst of at most that many for each worker. The first bursts go to one
-// worker each, and later ones to whichever the relay prefers.
-fn world_with_timed(
-  worker: FakeWorker = bulk_worker,
-  crew_size: Size = 1,
-  sizes: [Size] = [1, protocol.max_batch_size],
-) -> World {
-  var world = new_world(10)
-  for _ in 0..crew_size { world.add_worker(worker) }
-  for size in sizes {
-    for _ in 0..crew_size {
-      for tag in burst_of(min(size, worker.limit)) { world.ask_for(tag, 1m) }
-      world.pass(1m)
-    }
-  }
-
-  expect world.batches.size == sizes.size * crew_size
-  expect world.workers.all((_, fake) => fake.timed_count > 0)
-  world.batches.clear()
-  world.endings.clear()
-  world
 }
 
 test "a request that was passed over goes with the next batch that has room and time for it" {
@@ -1285,23 +682,6 @@ test "a caller over its quota, or a relay short of memory, gets busy" {
   expect world.relay.take_messages(caller) == [:reply("u", :busy)]
 }
 
-// Adds three callers, who each ask the same question that many times, with the same deadline.
-fn add_crowd(
-  edit relay: Relay,
-  now: MonotonicTime,
-  count: Size = 7_000,
-) -> ignorable List<ConnectionId> {
-  callers = List.filled_by(3, _ => relay.add_caller())
-  question = Question { kind: "users", payload: "popular" }
-  for caller in callers {
-    for i in 0..count {
-      relay.ask(caller, Ask { tag: "t{i}", question, time_allowed: 1m }, true, now)
-    }
-  }
-
-  callers
-}
-
 test "a question that fills several lookups isn't sent to a third worker either" {
   var relay = Relay(worker_timeout)
   now = Clock.monotonic()
@@ -1362,16 +742,6 @@ test "however a crowd's requests end, each gets its reply, and no event ends ove
   }
 }
 
-// A relay whose events a test runs by hand, so that its timers and its clearing away can fall
-// behind.
-data Driver { relay: Relay, callers: List<ConnectionId>, now: MonotonicTime }
-
-fn new_driver(caller_count: Size) -> Driver { driver_of(new_world(caller_count)) }
-
-fn driver_of(world: World) -> Driver {
-  Driver { relay: world.relay, callers: world.callers, now: world.now }
-}
-
 // Returns a relay with a bulk job, and the job's size. Its requests are all different, and have all
 // been given two seconds.
 fn draw_bulk_job(edit rng: random.Rng) -> (Driver, Int) {
@@ -1391,20 +761,10 @@ fn draw_bulk_job(edit rng: random.Rng) -> (Driver, Int) {
 // 10 µs to it. So this checks that there are few of those.
 fn Driver.apply(edit self, event: fn(edit Relay)) {
   open_before = @relay.open_request_count()
-  passed_over_before = @passed_over_count()
+  passed_over_before = passed_over_count(@relay, "bulk", @now)
   event(edit @relay)
   ended = open_before - @relay.open_request_count()
-  expect ended <= 200 and @passed_over_count() - passed_over_before <= 500
-}
-
-fn Driver.passed_over_count(self) -> Int {
-  @relay.lanes.get("bulk")?.backlog(@now).late_count else 0
-}
-
-fn Driver.take_all(edit self, id: ConnectionId) -> List<Message> {
-  var messages = List<Message>()
-  while @relay.outboxes.has_messages(id) { messages.append(@relay.take_messages(id)) }
-  messages
+  expect ended <= 200 and passed_over_count(@relay, "bulk", @now) - passed_over_before <= 500
 }
 
 test "a flood of requests that are passed over can't keep a free worker from getting a batch" {
@@ -1496,7 +856,7 @@ test "however a bulk job leaves, no event is long, and only what's still wanted 
 
   replies = driver.take_all(bystander)
   expect replies.size == 100 and replies.all(reply => reply is :reply(_, :ok(_)))
-  expect driver.relay.leaving.size() == 0 and driver.relay.callers.keys() == [bystander]
+  expect not driver.relay.has_any_to_clear_away() and callers_of(driver.relay) == [bystander]
 }
 
 fn steps_so_far() -> Int {
@@ -1510,8 +870,6 @@ fn Driver.apply_briefly(edit self, event: fn(edit Relay)) {
   event(edit @relay)
   expect steps_so_far() - start <= 3_000_000
 }
-
-fn Driver.is_timer_due(self) -> Bool { @relay.next_timer() is some(time) and time <= @now }
 
 type Ending = disconnect | reject | answer | hang
 
@@ -1589,7 +947,7 @@ test "whatever callers had open or unread, they're cleared away however short me
 
     runtime.simulate_memory_shortage(false)
     relay = shared_state.read(Starved, state => copy state.relay)
-    expect relay.open_request_count() + relay.lanes.size() + relay.callers.size() == 0
+    expect has_no_callers(relay)
   }
 }
 
@@ -1603,7 +961,7 @@ fn Driver.answer_all(edit self, worker: ConnectionId, wanted: Set<Text>) {
 }
 
 // Has callers each ask one question after another, and returns how many replies each one got.
-fn World.ask_in_turn(
+fn World.ask_one_by_one(
   edit self,
   caller_count: Size,
   hold: Duration,
@@ -1623,17 +981,17 @@ fn World.ask_in_turn(
   }
 }
 
-test "with a hold limit of 20 ms, a hundred questions in turn take three seconds" {
+test "with a hold limit of 20 ms, a hundred questions asked one by one take three seconds" {
   var world = world_with_timed()
   start = world.now
-  expect world.ask_in_turn(1, 20ms, later => later.count("ok") == 100) == [100]
+  expect world.ask_one_by_one(1, 20ms, later => later.count("ok") == 100) == [100]
   expect world.now - start == 3_100ms
 }
 
-test "without a hold limit, each question in turn takes over a second" {
+test "without a hold limit, each question asked one by one takes over a second" {
   var world = world_with_timed()
   start = world.now
-  expect world.ask_in_turn(1, 1h, later => later.count("ok") == 1) == [1]
+  expect world.ask_one_by_one(1, 1h, later => later.count("ok") == 1) == [1]
   expect world.now - start > 1s
 }
 
@@ -1641,7 +999,7 @@ test "callers with a hold limit still share batches, and a slow batch makes none
   slow_batches = List.filled_by(10, i => 30 * (i + 1))
   var world = world_with_timed(FakeWorker { ..bulk_worker, slow_batches, slow_by: 150ms })
   end = world.now + 5s
-  counts = world.ask_in_turn(10, 20ms, later => later.now >= end)
+  counts = world.ask_one_by_one(10, 20ms, later => later.now >= end)
   expect world.timeouts == [] and counts.all(count => count >= 100)
   expect world.batches.sum(batch => batch.size) >= 5 * world.batches.size
 }
@@ -1752,8 +1110,6 @@ test "a batch leaves just when it's full or has a hurried request, earliest dead
   }
 }
 
-fn draw_hold(edit rng: random.Rng) -> Duration { [0s, 5ms, 50ms, 300ms, 1h, 1h][rng.below(6)] }
-
 test "the rules also hold when callers limit their holds and hurry" (seed: u64) {
   var world = new_world(3), rng = random.new(seed)
   for _ in 0..160 {
@@ -1785,24 +1141,6 @@ test "a hurried request waits for a busy worker, but only while there's a reason
   expect world.timeouts == []
 }
 
-// Returns a relay and its one worker, which is free and timed.
-fn driver_with_worker() -> (Driver, ConnectionId) {
-  world = world_with_timed()
-  (driver_of(world), world.workers.keys()[0])
-}
-
-fn Driver.ask(
-  edit self,
-  caller: Size,
-  tag: Name,
-  payload: Str,
-  deadline: Duration,
-  hold: Duration,
-) {
-  ask = Ask { tag, question: Question { kind: "users", payload }, time_allowed: deadline }
-  @relay.ask(@callers[caller], ask, true, @now, hold)
-}
-
 test "a caller that's still being cleared away ends nobody's hold" {
   var (driver, worker) = driver_with_worker()
   driver.ask(0, "patient", "shared", 1m, 200ms)
@@ -1810,7 +1148,7 @@ test "a caller that's still being cleared away ends nobody's hold" {
   driver.relay.leave(driver.callers[1])
   driver.relay.clear_away()
   for _ in 0..5 { driver.relay.run_timers(driver.now + 100ms) }
-  expect driver.take_all(worker) == [] and driver.relay.holds.first_time() == driver.now + 200ms
+  expect driver.take_all(worker) == [] and next_dispatch(driver.relay) == driver.now + 200ms
   driver.relay.run_timers(driver.now + 200ms)
   expect driver.take_all(worker) is [:batch(_, [_])]
 }
@@ -2013,6 +1351,7 @@ test "a half that two workers have both rejected is still skipped" {
 }
 
 const healthy_worker = FakeWorker { ..bulk_worker, per_item: 0s, restart_time: 100ms }
+
 const broken_worker = FakeWorker { ..healthy_worker, fixed: 2ms, is_broken: true }
 
 test "a broken replica beside healthy workers costs nobody their answer" {
