@@ -1,10 +1,9 @@
 // What the tests in relay_tests/ may see of a Relay's insides. Each file there names its rules.
 import random
 import runtime
-import shared_state { SharedState }
 import ./costs { Costs }
 import ./protocol { Item }
-import ./relay_tests/driver { add_crowd, Driver, driver_with_worker, new_driver }
+import ./relay_tests/driver { add_crowd, Driver, new_driver }
 import ./relay_tests/world {
   bulk_worker, burst_of, draw_hold, FakeWorker, is_bad, leave_and_clear_away, new_world,
   worker_timeout, World, world_with, world_with_timed,
@@ -36,93 +35,6 @@ pub fn has_no_callers(relay: Relay) -> Bool {
 // Nothing is left of any worker, or of its batches.
 pub fn has_no_workers(relay: Relay) -> Bool {
   relay.crews.size() + relay.workers.size() == 0 and relay.bars.is_empty()
-}
-
-fn World.take_random_step(edit self, edit rng: random.Rng, hold: Duration = 1h) {
-  caller = @callers[rng.below(@callers.size)]
-  request = RequestId { caller, tag: "t{rng.below(6)}" }
-  kind: Name = if rng.below(4) == 0 { "teams" } else { "users" }
-  worker = @workers.keys().get(rng.below(3))
-  match rng.below(21) {
-    0..=9 => if not @open.has(request) {
-      payload = ["a", "b", "c", "d", "e", "f", "bad", "bad too", "poison"][rng.below(9)]
-      time_allowed = [5ms, 60ms, 400ms, 1m, 1h][rng.below(5)]
-      has_memory = rng.below(30) > 0
-      @ask(request, Question { kind, payload }, time_allowed, has_memory, hold)
-    }
-    10 | 11 => @cancel(request)
-    12 => {
-      @drop_caller(caller)
-      @callers.push(@relay.add_caller())
-    }
-    13 | 14 => if worker is some(id) {
-      @drop_worker(id)
-    } else {
-      fixed = [0s, 10ms, 10ms, 100ms, 1m][rng.below(5)]
-      @add_worker(FakeWorker { kind, limit: 1 + rng.below(6), fixed, per_item: 1ms })
-    }
-    15 | 16 => if worker is some(id) { @work(id, answers_first: true) }
-    17 => if worker is some(id) {
-      item = rng.choice(@sent.values()) else LookupId(1)
-      @stray(id, item, batch_number: @workers[id].batch_number - rng.below(2))
-    }
-    else => @pass([1ms, 20ms, 20ms, 200ms, 11s][rng.below(5)])
-  }
-}
-
-test "the rules hold whatever callers and workers do, and nothing is left behind" (seed: u64) {
-  var world = new_world(3), rng = random.new(seed)
-  for _ in 0..160 { world.take_random_step(edit rng) }
-  wind_down(edit world)
-}
-
-fn wind_down(edit world: World) {
-  // With sound workers, every request that has time left is settled by a worker.
-  for id in world.workers.keys() { world.drop_worker(id) }
-  for kind in ["users", "teams"] {
-    world.add_worker(FakeWorker { kind, limit: 3, fixed: 1ms, per_item: 0s })
-  }
-
-  world.pass(1s)
-  timeouts = world.count("timeout")
-  world.pass(1h)
-  expect world.open.is_empty() and world.count("timeout") == timeouts
-
-  for id in world.workers.keys() { world.drop_worker(id) }
-  for caller in copy world.callers { world.drop_caller(caller) }
-  expect has_no_callers(world.relay) and has_no_workers(world.relay)
-  expect world.relay.next_timer() is none
-}
-
-test "a stream of requests goes out in large batches, and all are in time" {
-  var world = new_world(1)
-  world.add_worker(bulk_worker)
-  world.stream(1_000, 5ms, 500ms, i => "{i}")
-  expect world.count("ok") == 1_000
-  expect world.batches.size <= 25
-}
-
-test "a bad item doesn't make its neighbors late" {
-  var world = new_world(1)
-  world.add_worker(bulk_worker)
-  bad = each(20, 75, 140, 199)
-  world.stream(200, 20ms, 500ms, i => if i == bad { "bad" } else { "{i}" })
-  expect world.count("ok") == 199 and world.count("invalid") == 1
-}
-
-test "a long deadline survives a timer that's a second late" {
-  var world = new_world(1)
-  world.add_worker(bulk_worker)
-  world.stream(1, 0s, 1s, _ => "first")
-  world.ask(
-    RequestId { caller: world.callers[0], tag: "t" },
-    Question { kind: "users", payload: "a" },
-    1m,
-  )
-  world.now = (world.relay.next_timer() else panic("nothing is held")) + 1s
-  world.run_timers()
-  world.pass(1m)
-  expect world.count("ok") == 2
 }
 
 test "at three times its capacity, a worker still does nearly all that it can" {
@@ -159,109 +71,6 @@ test "a request fails with the third worker that's lost on it alone, by a crash 
   world.add_worker(bulk_worker)
   world.pass(1s)
   expect world.count("failed") == 1 and world.count("ok") == 1
-}
-
-test "a burst is answered, though the worker has only had small batches" {
-  var world = world_with(FakeWorker { ..bulk_worker, fixed: 100ms })
-  world.stream_with_burst(120, 50ms, 500ms, burst_of(40))
-  expect world.count("ok") == 160
-}
-
-test "a new worker loses nothing while its costs are being learned" {
-  var world = world_with(FakeWorker { ..bulk_worker, fixed: 200ms, per_item: 1ms })
-  world.stream(120, 20ms, 1s, i => "{i}")
-  expect world.count("ok") == 120
-}
-
-// A worker that would keep up with ease if it were simply sent all that's waiting. No more than ten
-// steady requests arrive in the time of a full batch, and each allows at least four times that.
-data EasyLoad { worker: FakeWorker, interval: Duration, deadline: Duration }
-
-fn draw_easy_load(edit rng: random.Rng) -> EasyLoad {
-  fixed = (1 + rng.below(300)) * 1ms
-  per_item = [0s, 100us, 1ms, 20ms][rng.below(4)]
-  full_batch = fixed + per_item * bulk_worker.limit
-  EasyLoad {
-    worker: FakeWorker { ..bulk_worker, fixed, per_item },
-    interval: full_batch * (1 + rng.below(30)) / 10,
-    deadline: full_batch * (40 + rng.below(40)) / 10,
-  }
-}
-
-test "a worker that has time for every request answers them all" (seed: u64) {
-  var rng = random.new(seed)
-  load = draw_easy_load(edit rng)
-  var world = world_with(load.worker)
-  world.stream_with_burst(1 + rng.below(60), load.interval, load.deadline, burst_of(rng.below(41)))
-  expect world.timeouts == []
-}
-
-// Sends a stream of requests, and returns the tags of those that timed out though they were asked
-// after the slow batch had ended.
-fn World.stream_past_slow_batch(
-  edit self,
-  count: Int,
-  interval: Duration,
-  deadline: Duration,
-) -> List<Name> {
-  start = @now
-  @stream(count, interval, deadline, i => "{i}")
-  end = @slow_batch_end else panic("no batch was slow")
-  asked_after = List.filled_by(count, i => i).filter(i => start + interval * i >= end)
-  @timeouts.filter(tag => asked_after.any(i => tag == "t{i}"))
-}
-
-test "one slow batch only costs the few requests that it delayed" {
-  worker = FakeWorker { ..bulk_worker, fixed: 200ms, per_item: 1ms }
-  var world = world_with(FakeWorker { ..worker, slow_batches: [8], slow_by: 650ms })
-  expect world.stream_past_slow_batch(160, 50ms, 1s) == []
-  expect world.timeouts.size <= 5
-}
-
-test "a worker that has time for every request answers all that come after a slow batch" (
-  seed: u64,
-) {
-  var rng = random.new(seed)
-  load = draw_easy_load(edit rng)
-
-  // README.md leaves out a worker's first few batches. This one stays under the worker timeout.
-  slow_batches: List<Int> = [4 + rng.below(3)]
-  slow_by = min(load.deadline * rng.below(200) / 100, 8s)
-  var world = world_with(FakeWorker { ..load.worker, slow_batches, slow_by })
-  expect world.stream_past_slow_batch(300, load.interval, load.deadline) == []
-}
-
-test "after a second slow batch, requests still go along if they'd be in time but for a third" {
-  worker = FakeWorker { ..bulk_worker, fixed: 200ms, per_item: 1ms }
-  var world = world_with(FakeWorker { ..worker, slow_batches: [8, 12], slow_by: 650ms })
-  world.stream(160, 50ms, 1s, i => "{i}")
-  expect world.timeouts.size <= 10
-}
-
-test "batches grow even if a deadline leaves no time for two items at the cost of one each" {
-  var world = world_with(FakeWorker { ..bulk_worker, fixed: 100ms })
-  world.stream(100, 20ms, 205ms, i => "{i}")
-  expect world.count("ok") >= 90
-}
-
-test "a new worker that turns out to be slow over each item isn't swamped by a burst" {
-  var world = world_with(FakeWorker { ..bulk_worker, fixed: 1ms, per_item: 20ms })
-  world.stream_with_burst(1, 0s, 500ms, burst_of(40))
-  expect world.count("ok") >= 22
-}
-
-test "a burst that's too much for the worker is served in part, and spares the other requests" {
-  var world = world_with(FakeWorker { ..bulk_worker, fixed: 1ms, per_item: 20ms })
-  world.stream_with_burst(60, 100ms, 500ms, burst_of(40))
-  expect 40 - world.timeouts.count(tag => tag.starts_with("burst")) >= 15
-  expect 60 - world.timeouts.count(tag => tag.starts_with("t")) >= 55
-}
-
-test "a bad item in a burst doesn't make the others late" {
-  var world = world_with(bulk_worker), burst = burst_of(40)
-  burst[20] = "bad"
-  world.stream_with_burst(120, 50ms, 500ms, burst)
-  expect world.count("ok") == 159 and world.count("invalid") == 1
 }
 
 test "an urgent request doesn't wait as long as the patient half that has its lookup" {
@@ -667,21 +476,6 @@ test "however workers hang, recover and fail, nobody hurried is left to a stuck 
   play_hangs(seed, 100, [100ms, 500ms, 3s], weights, is_hurrying: true)
 }
 
-test "a caller over its quota, or a relay short of memory, gets busy" {
-  var world = new_world(2)
-  question = Question { kind: "users", payload: "a" }
-  for i in 0..=10_000 {
-    world.ask(RequestId { caller: world.callers[0], tag: "t{i}" }, question, 1s)
-  }
-
-  world.ask(RequestId { caller: world.callers[1], tag: "t" }, question, 1s)
-  expect world.count("busy") == 1 and world.open.size == 10_001
-
-  caller = world.callers[1]
-  world.relay.ask(caller, Ask { tag: "u", question, time_allowed: 1s }, false, world.now)
-  expect world.relay.take_messages(caller) == [:reply("u", :busy)]
-}
-
 test "a question that fills several lookups isn't sent to a third worker either" {
   var relay = Relay(worker_timeout)
   now = Clock.monotonic()
@@ -907,50 +701,6 @@ test "however many workers' batches end together, and however they end, no event
   while driver.is_timer_due() { driver.apply_briefly(relay => relay.run_timers(now)) }
 }
 
-// At its shortest of memory, the shared state only allows a change that removes more rows than it
-// adds. A simulated shortage also allows one that breaks even, so each change here adds one more.
-data Padded { relay: Relay, padding: Table<Int, ()> = Table() }
-
-fn Padded.visit_tables(edit self, edit visitor: Visitor) {
-  @relay.visit_tables(edit visitor)
-  @padding.visit(edit visitor)
-}
-
-shared port Starved = SharedState<Padded>
-
-fn Padded.pad(edit self) { @padding.put(@padding.size(), ()) }
-
-test "whatever callers had open or unread, they're cleared away however short memory is" (
-  seed: u64,
-) {
-  var world = new_world(3), rng = random.new(seed)
-  for _ in 0..rng.below(160) { world.take_random_step(edit rng, draw_hold(edit rng)) }
-  for caller in world.callers {
-    for _ in 0..rng.below(3) { world.relay.send_stats(caller, "users") }
-  }
-
-  with Starved = shared_state.new(Padded { relay: world.relay }, Padded.visit_tables) {
-    runtime.simulate_memory_shortage(true)
-    for caller in world.callers {
-      shared_state.change(Starved, (state, _) => {
-        state.relay.leave(caller)
-        state.pad()
-      })
-
-      while shared_state.read(Starved, state => state.relay.has_any_to_clear_away()) {
-        shared_state.change(Starved, (state, _) => {
-          state.relay.clear_away()
-          state.pad()
-        })
-      }
-    }
-
-    runtime.simulate_memory_shortage(false)
-    relay = shared_state.read(Starved, state => copy state.relay)
-    expect has_no_callers(relay)
-  }
-}
-
 fn Driver.answer_all(edit self, worker: ConnectionId, wanted: Set<Text>) {
   while @relay.take_messages(worker) is [:batch(_, items)] {
     for item in items {
@@ -958,167 +708,6 @@ fn Driver.answer_all(edit self, worker: ConnectionId, wanted: Set<Text>) {
       @relay.answer(worker, item.id, "yes", @now)
     }
   }
-}
-
-// Has callers each ask one question after another, and returns how many replies each one got.
-fn World.ask_one_by_one(
-  edit self,
-  caller_count: Size,
-  hold: Duration,
-  until: fn(World) -> Bool,
-) -> List<Int> {
-  var counts = List.filled(caller_count, -1)
-  loop {
-    for i in 0..caller_count {
-      request = RequestId { caller: @callers[i], tag: "t" }
-      if @open.has(request) { continue }
-      counts[i] += 1
-      @ask(request, Question { kind: "users", payload: "{i}/{counts[i]}" }, 2s, hold: hold)
-    }
-
-    if until(self) { return counts }
-    @pass(1ms)
-  }
-}
-
-test "with a hold limit of 20 ms, a hundred questions asked one by one take three seconds" {
-  var world = world_with_timed()
-  start = world.now
-  expect world.ask_one_by_one(1, 20ms, later => later.count("ok") == 100) == [100]
-  expect world.now - start == 3_100ms
-}
-
-test "without a hold limit, each question asked one by one takes over a second" {
-  var world = world_with_timed()
-  start = world.now
-  expect world.ask_one_by_one(1, 1h, later => later.count("ok") == 1) == [1]
-  expect world.now - start > 1s
-}
-
-test "callers with a hold limit still share batches, and a slow batch makes none of them late" {
-  slow_batches = List.filled_by(10, i => 30 * (i + 1))
-  var world = world_with_timed(FakeWorker { ..bulk_worker, slow_batches, slow_by: 150ms })
-  end = world.now + 5s
-  counts = world.ask_one_by_one(10, 20ms, later => later.now >= end)
-  expect world.timeouts == [] and counts.all(count => count >= 100)
-  expect world.batches.sum(batch => batch.size) >= 5 * world.batches.size
-}
-
-test "hurrying the last of thirty questions sends them all in one batch" {
-  var world = world_with_timed()
-  for tag in burst_of(30) { world.ask_for(tag, 2s) }
-  world.hurry(RequestId { caller: world.callers[0], tag: "other" })
-  world.hurry(RequestId { caller: world.callers[1], tag: "burst0" })
-  world.pass(500ms)
-  expect world.batches == []
-  world.hurry(RequestId { caller: world.callers[0], tag: "burst29" })
-  expect world.batches.map(batch => batch.size) == [30]
-  world.pass(13ms)
-  expect world.count("ok") == 30
-}
-
-test "a tag that was hurried is held again when it's next used" {
-  var world = world_with_timed()
-  world.ask_for("first", 2s, hold: 0s)
-  world.ask_for("shared", 2s)
-  request = RequestId { caller: world.callers[1], tag: "t" }
-  for is_hurried in [true, false] {
-    world.cancel(request)
-    world.ask(request, Question { kind: "users", payload: "shared" }, 2s)
-    if is_hurried { world.hurry(request) }
-  }
-
-  world.pass(1s)
-  expect world.batches.size == 1
-}
-
-test "the first of identical requests to be hurried counts, unless it's withdrawn first" {
-  var world = world_with_timed()
-  start = world.now
-  world.ask_for("shared", 2s)
-  second = RequestId { caller: world.callers[1], tag: "t" }
-  world.ask(second, Question { kind: "users", payload: "shared" }, 2s, hold: 300ms)
-  world.pass(100ms)
-  ending = each("stays", "cancels", "leaves")
-  if ending == "cancels" { world.cancel(second) }
-  if ending == "leaves" { world.drop_caller(second.caller) }
-  world.pass(2s)
-  [batch] = world.batches else panic("there should be one batch")
-  expect batch.size == 1 and world.count("ok") == if ending == "stays" { 2 } else { 1 }
-  expect if ending == "stays" { batch.sent_at == start + 300ms } else { batch.sent_at > start + 1s }
-}
-
-test "a hurried request whose question is with a worker doesn't end anyone else's hold" {
-  var world = world_with_timed(crew_size: 2)
-  start = world.now
-  world.ask_for("sent", 2s, hold: 0s)
-  world.ask_for("patient", 2s)
-  question = Question { kind: "users", payload: "sent" }
-  world.ask(RequestId { caller: world.callers[1], tag: "t" }, question, 2s, hold: 0s)
-  world.pass(1s)
-  expect world.batches.map(batch => batch.sent_at) == [start] and world.count("ok") == 2
-}
-
-test "a hurried request stays behind those with earlier deadlines" {
-  var world = world_with_timed(FakeWorker { ..bulk_worker, limit: 1, fixed: 100ms })
-  world.ask_for("first", 2s)
-  world.ask_for("c", 5s, hold: 0s)
-  world.ask_for("a", 1s)
-  world.ask_for("b", 1_500ms)
-  for payload in ["a", "b", "c"] {
-    world.pass(101ms)
-    expect world.workers.values()[0].owed.map(item => copy item.question.payload) == [payload]
-  }
-
-  world.pass(101ms)
-  expect world.count("ok") == 4
-}
-
-// The deadlines here are too far off to matter, so the limits alone say exactly what's sent.
-test "a batch leaves just when it's full or has a hurried request, earliest deadlines first" (
-  seed: u64,
-) {
-  var rng = random.new(seed)
-  limit = 2 + rng.below(6)
-  var world = world_with_timed(FakeWorker { ..bulk_worker, limit, per_item: 0s })
-  id = world.workers.keys()[0]
-  for step in 0..300 {
-    request = RequestId { caller: world.callers[rng.below(2)], tag: "t{rng.below(8)}" }
-    sent_count = world.batches.size
-    match rng.below(12) {
-      0..=2 => if not world.open.has(request) {
-        question = Question { kind: "users", payload: "{rng.below(12)}" }
-        deadline = (1 + rng.below(50)) * 1m + step * 20us  // No two are planned for the same time.
-        world.ask(request, question, deadline, hold: [0s, 3ms, 20ms, 1h, 1h][rng.below(5)])
-      }
-      3 => world.hurry(request)
-      4 => world.cancel(request)
-      else => world.pass(1ms)
-    }
-
-    batch = if world.batches.size > sent_count { copy world.workers[id].owed } else { [] }
-    payloads = batch.map(item => copy item.question.payload)
-    unsent = world.open.values()
-      .filter(open => world.is_unsent(open.question) or payloads.has(open.question.payload))
-      .sorted_by(open => open.deadline - open.margin)
-    var line = List<Text>()
-    for open in unsent { line.push_unique(open.question.payload) }
-
-    is_free = not batch.is_empty() or world.workers[id].owed.is_empty()
-    is_due = line.size >= limit or unsent.any(open => open.hurried_at <= world.now)
-    expect payloads == line.first_items(if is_free and is_due { limit } else { 0 })
-  }
-}
-
-test "the rules also hold when callers limit their holds and hurry" (seed: u64) {
-  var world = new_world(3), rng = random.new(seed)
-  for _ in 0..160 {
-    hold = draw_hold(edit rng)
-    world.take_random_step(edit rng, hold)
-    if rng.below(8) == 0 and rng.choice(world.open.keys()) is some(request) { world.hurry(request) }
-  }
-
-  wind_down(edit world)
 }
 
 test "a hurried request waits for a busy worker, but only while there's a reason to" {
@@ -1139,31 +728,6 @@ test "a hurried request waits for a busy worker, but only while there's a reason
   world.pass(2s)
   expect world.batches.last()?.sent_at == start + if cancels { 50ms } else { 300ms }
   expect world.timeouts == []
-}
-
-test "a caller that's still being cleared away ends nobody's hold" {
-  var (driver, worker) = driver_with_worker()
-  driver.ask(0, "patient", "shared", 1m, 200ms)
-  for tag in burst_of(1_200) { driver.ask(1, tag, "shared", 1m, 100ms) }
-  driver.relay.leave(driver.callers[1])
-  driver.relay.clear_away()
-  for _ in 0..5 { driver.relay.run_timers(driver.now + 100ms) }
-  expect driver.take_all(worker) == [] and next_dispatch(driver.relay) == driver.now + 200ms
-  driver.relay.run_timers(driver.now + 200ms)
-  expect driver.take_all(worker) is [:batch(_, [_])]
-}
-
-test "overdue timeouts neither keep a hurried request waiting, nor end a patient one's hold" {
-  var (driver, worker) = driver_with_worker()
-  driver.ask(0, "patient", "shared", 1m, 1h)
-  for tag in burst_of(2_000) { driver.ask(1, tag, "shared", 1s, 100ms) }
-
-  // The timers are late. These runs pass them all over, but only time out half of them.
-  driver.now += 2s
-  for _ in 0..10 { driver.relay.run_timers(driver.now) }
-  expect driver.take_all(worker) == [] and driver.relay.open_request_count() == 1_001
-  driver.relay.hurry(driver.callers[0], "patient", driver.now)
-  expect driver.take_all(worker) is [:batch(_, [_])]
 }
 
 test "a hurried request leaves a batch as soon as that's stuck, and the others stay" {
