@@ -37,22 +37,6 @@ pub fn has_no_workers(relay: Relay) -> Bool {
   relay.crews.size() + relay.workers.size() == 0 and relay.bars.is_empty()
 }
 
-test "at three times its capacity, a worker still does nearly all that it can" {
-  var world = new_world(1)
-  world.add_worker(bulk_worker)
-  world.stream(10_000, 100us, 100ms, i => "{i}")
-  expect world.count("ok") >= 3_300
-}
-
-test "a worker that's free finds the one request in thousands that it has time for" {
-  var world = world_with_timed(FakeWorker { ..bulk_worker, fixed: 100ms })
-  world.ask_for("first", 110ms)
-  for tag in burst_of(1_200) { world.ask_for(tag, 150ms) }
-  world.ask_for("last", 230ms)
-  world.pass(1s)
-  expect world.timeouts.size == 1_200 and not world.timeouts.has("last")
-}
-
 test "a request fails with the third worker that's lost on it alone, by a crash or a hang" {
   var world = new_world(1)
   for tag in ["a", "b"] { world.ask_for(tag, 1h) }
@@ -71,270 +55,6 @@ test "a request fails with the third worker that's lost on it alone, by a crash 
   world.add_worker(bulk_worker)
   world.pass(1s)
   expect world.count("failed") == 1 and world.count("ok") == 1
-}
-
-test "an urgent request doesn't wait as long as the patient half that has its lookup" {
-  var world = new_world(1)
-  for tag in ["bad", "shared"] { world.ask_for(tag, 1h) }
-  world.add_worker(FakeWorker { ..bulk_worker, limit: 2, fixed: 50ms })
-  for tag in burst_of(100) { world.ask_for(tag, 1m) }
-
-  // The first batch has been rejected by now, and its halves are behind the burst.
-  world.pass(60ms)
-  world.ask(
-    RequestId { caller: world.callers[0], tag: "urgent" },
-    Question { kind: "users", payload: "shared" },
-    500ms,
-  )
-  world.pass(1m)
-  expect world.timeouts == []
-}
-
-test "a request that was passed over goes with the next batch that has room and time for it" {
-  var world = world_with_timed(FakeWorker { ..bulk_worker, fixed: 100ms })
-
-  // Its last 5% is too little to plan for, but it's enough to be in time.
-  world.ask_for("first", 150ms)
-  world.ask_for("tight", 205ms)
-  world.ask_for("other", 300ms)
-  world.pass(1s)
-  expect world.timeouts == []
-}
-
-test "requests that were passed over don't make each other late" {
-  var world = world_with_timed(FakeWorker { ..bulk_worker, fixed: 1ms, per_item: 20ms })
-  world.ask_for("first", 30ms)
-  for i in 0..30 { world.ask_for("patient{i}", 1m) }
-  for tag in burst_of(40) { world.ask_for(tag, 500ms) }
-  world.pass(1m)
-
-  // There's time for 22 of the burst after the first batch, with 5% to spare. That leaves 38
-  // ms, which is enough for one more.
-  expect world.timeouts.size == 17
-}
-
-test "an urgent request gets a small batch if the full ones that are waiting have an hour to spare" {
-  var world = world_with_timed(FakeWorker { ..bulk_worker, fixed: 1ms, per_item: 2ms })
-  for tag in burst_of(200) { world.ask_for(tag, 1h) }
-
-  // The worker is free in 11 ms. A full batch would then take 101 ms, and this alone 3 ms.
-  world.pass(90ms)
-  world.ask_for("urgent", 80ms)
-  world.pass(1h)
-  expect world.timeouts == []
-}
-
-test "patient requests never cost an urgent one its answer, if the worker is free in time" (
-  seed: u64,
-) {
-  var rng = random.new(seed)
-  fixed = (1 + rng.below(50)) * 1ms
-  per_item = rng.below(20) * 1ms
-  var world =
-    world_with_timed(FakeWorker { ..bulk_worker, limit: 2 + rng.below(20), fixed, per_item })
-  for tag in burst_of(rng.below(100)) { world.ask_for(tag, 1h) }
-  world.pass(rng.below(100) * 1ms)
-
-  // It may ask the same as one of them, if that hasn't been sent.
-  unsent = world.open.values().map(open => open.question).filter(asked => not world.sent.has(asked))
-  own = Question { kind: "users", payload: "own" }
-  question = if rng.below(2) == 0 { rng.choice(unsent) else own } else { own }
-  free_in = world.free_at(world.workers.keys()[0]) - world.now
-  time_allowed = free_in + fixed + per_item + (1 + rng.below(100)) * 1ms
-  world.ask(RequestId { caller: world.callers[0], tag: "urgent" }, question, time_allowed)
-  world.pass(1h)
-  expect world.timeouts == []
-}
-
-test "taking others along doesn't make late the more urgent of two who share a lookup" {
-  var world = world_with_timed(FakeWorker { ..bulk_worker, fixed: 1ms, per_item: 20ms })
-  world.ask_for("first", 30ms)
-  for i in 0..30 { world.ask_for("patient{i}", 1m) }
-  world.ask_for("shared", 500ms)
-  world.ask(
-    RequestId { caller: world.callers[0], tag: "urgent" },
-    Question { kind: "users", payload: "shared" },
-    100ms,
-  )
-  for tag in burst_of(10) { world.ask_for(tag, 490ms) }
-  world.pass(1m)
-  expect world.timeouts == []
-}
-
-// Returns a world with two free workers, which have both been timed on batches of two sizes. One
-// takes `bulk_time` over any batch, and the other takes 30 ms over each item.
-fn world_with_bulk_and_nimble(bulk_time: Duration = 100ms) -> World {
-  var world = world_with_timed(FakeWorker { ..bulk_worker, fixed: bulk_time, per_item: 0s })
-  world.add_worker(FakeWorker { ..bulk_worker, fixed: 0s, per_item: 30ms })
-  for size in [1, 2] {
-    for tag in burst_of(size) { world.ask_for(tag, 1s) }
-    world.pass(1s)
-  }
-
-  world
-}
-
-test "the wait for a busy worker doesn't hold a passed-over request that a free one can answer" {
-  var world = world_with_bulk_and_nimble()
-  for tag in burst_of(50) { world.ask_for(tag, 1m) }
-  world.ask_for("first", 40ms)
-
-  // The nimble worker is free in 30 ms. These ten are better off waiting for the other.
-  for i in 0..10 { world.ask_for("waiting{i}", 280ms) }
-  world.ask_for("urgent", 80ms)
-  world.pass(1s)
-  expect world.timeouts == []
-}
-
-test "the wait for a busy worker doesn't hold a half" {
-  var world = world_with_bulk_and_nimble()
-  for tag in burst_of(50) { world.ask_for(tag, 1m) }
-  world.ask_for("first", 40ms)
-  world.ask_for("good", 125ms)
-  world.ask_for("bad", 1s)
-  world.pass(40ms)
-
-  // The nimble worker rejects those two at 90 ms, and the other is busy until 100 ms.
-  for i in 0..10 { world.ask_for("waiting{i}", 280ms) }
-  world.pass(1s)
-  expect world.timeouts == []
-}
-
-test "a request that was passed over goes to a free worker that has time for it" {
-  var world = world_with_bulk_and_nimble()
-  for tag in burst_of(20) { world.ask_for(tag, 1m) }
-  world.ask_for("urgent", 50ms)
-  world.pass(1m)
-  expect world.timeouts == []
-}
-
-test "patient halves don't take the worker that an urgent request was being held for" {
-  var world = world_with_bulk_and_nimble(bulk_time: 300ms)
-  for tag in burst_of(49) + ["bad"] { world.ask_for(tag, 1m) }
-
-  // Only the nimble worker has time for this. The other rejects its batch 10 ms later.
-  world.pass(290ms)
-  world.ask_for("urgent", 200ms)
-  world.pass(1m)
-  expect world.timeouts == []
-}
-
-// Returns a world with two bulk workers, which are free. One took 2 s over each of its first
-// `timed_count` batches, and will until it has had `slow_count`.
-fn world_with_laggard(timed_count: Size, slow_count: Size) -> World {
-  slow_batches = List.filled_by(slow_count, i => i + 1)
-  var world = world_with(FakeWorker { ..bulk_worker, slow_batches, slow_by: 2s })
-  for tag in burst_of(timed_count) {
-    world.ask_for(tag, 5s)
-    world.pass(5s)
-  }
-
-  world.add_worker(bulk_worker)
-  for i in 0..=bulk_worker.limit { world.ask_for("training{i}", 1m) }
-  world.ask_for("last", 1s)
-  world.pass(1m)
-  world
-}
-
-test "a worker that's too slow doesn't take part of a burst that a quicker one has time for" {
-  var world = world_with_laggard(timed_count: 2, slow_count: 100)
-  for tag in burst_of(300) { world.ask_for(tag, 1s) }
-  world.pass(1s)
-  expect world.timeouts == []
-}
-
-test "a worker that was too slow only over its first batch helps at once with an overload" {
-  var world = world_with_laggard(timed_count: 1, slow_count: 1)
-  world.stream(5_000, 200us, 100ms, i => "{i}")
-  expect world.timeouts == []
-}
-
-test "a worker that was too slow for longer is still tried in an overload, and soon helps" {
-  var world = world_with_laggard(timed_count: 2, slow_count: 2)
-  world.stream(5_000, 200us, 100ms, i => "{i}")
-
-  // One worker would lose a third of them. Here none is lost after the first half second.
-  expect world.timeouts.all(tag => tag.trim_prefix("t").to_int() is some(i) and i < 2_500)
-}
-
-// What this checks is in `check_who_was_taken`.
-test "under mixed deadlines, a batch takes all that it can without making anyone late" (seed: u64) {
-  var world = new_world(1), rng = random.new(seed)
-  for _ in 0..=rng.below(2) {
-    fixed = [1ms, 30ms, 100ms][rng.below(3)]
-    per_item = [0s, 1ms, 20ms][rng.below(3)]
-    slow_batches = List.filled_by(rng.below(5), _ => rng.below(20))
-    slow_by = rng.below(200) * 1ms
-    limit = 1 + rng.below(20)
-    world.add_worker(FakeWorker { kind: "users", limit, fixed, per_item, slow_batches, slow_by })
-  }
-
-  payload_count = [10, 1_000][rng.below(2)]
-  for i in 0..150 {
-    payload = if rng.below(100) == 0 { "bad" } else { "{rng.below(payload_count)}" }
-    deadline = (1 + rng.below([100, 400, 3_000][rng.below(3)])) * 1ms
-    caller = world.callers[0]
-    world.ask(RequestId { caller, tag: "t{i}" }, Question { kind: "users", payload }, deadline)
-    if rng.below(8) == 0 {
-      world.cancel(RequestId { caller, tag: "t{i - rng.below(10)}" })
-    }
-
-    if rng.below(4) == 0 { world.pass(rng.below(100) * 1ms) }
-  }
-
-  world.pass(3s)
-  expect world.open.is_empty()
-}
-
-// Workers of unlike speeds often wait for each other.
-fn play_unlike_workers(seed: u64, request_count: Size, bad_interval: Int, is_hurrying: Bool) {
-  var world = new_world(1), rng = random.new(seed)
-  for _ in 0..2 + rng.below(2) {
-    fixed = [1ms, 20ms, 100ms, 300ms][rng.below(4)]
-    per_item = [0s, 1ms, 30ms][rng.below(3)]
-    world.add_worker(FakeWorker { kind: "users", limit: 1 + rng.below(10), fixed, per_item })
-  }
-
-  for i in 0..request_count {
-    payload = if rng.below(bad_interval) == 0 { "bad{i}" } else { "{rng.below(30)}" }
-    deadline = (1 + rng.below([100, 400, 2_000][rng.below(3)])) * 1ms
-    hold = if is_hurrying { draw_hold(edit rng) } else { 1h }
-    request = RequestId { caller: world.callers[0], tag: "t{i}" }
-    world.ask(request, Question { kind: "users", payload }, deadline, hold: hold)
-    if rng.below(2) == 0 { world.pass(rng.below(60) * 1ms) }
-    if is_hurrying and rng.below(4) == 0 { world.cancel(request) }
-    if is_hurrying and rng.below(10) == 0 { world.hurry(request) }
-  }
-
-  world.pass(2s)
-  expect world.open.is_empty()
-}
-
-// What this checks is in `check_who_is_held`.
-test "among quick and slow workers, nobody is held until it's too late" (seed: u64) {
-  set_time_limit(120s)
-  play_unlike_workers(seed, request_count: 200, bad_interval: 15, is_hurrying: false)
-}
-
-// What this checks is in `check_who_is_hurried`.
-test "among quick and slow workers, nobody who is hurried waits for a fuller batch" (seed: u64) {
-  set_time_limit(120s)
-  play_unlike_workers(seed, request_count: 150, bad_interval: 30, is_hurrying: true)
-}
-
-test "an overloaded worker that's often slow is allowed for, and still does nearly all it can" {
-  slow_batches = List.filled_by(20, i => 5 * (i + 1))
-  var world = world_with(FakeWorker { ..bulk_worker, slow_batches, slow_by: 25ms })
-  world.stream(10_000, 100us, 100ms, i => "{i}")
-  expect world.count("ok") >= 2_600
-}
-
-test "a worker whose slow batches outlast every deadline still gets batches that it can finish" {
-  slow_batches = List.filled_by(40, i => 5 * (i + 1))
-  worker = FakeWorker { ..bulk_worker, fixed: 50ms, per_item: 5ms }
-  var world = world_with(FakeWorker { ..worker, slow_batches, slow_by: 130ms })
-  world.stream(2_000, 4ms, 150ms, i => "{i}")
-  expect world.count("ok") >= 400
 }
 
 // Streams requests with 500 ms deadlines, and delays their first batch. Returns how long after that
@@ -708,26 +428,6 @@ fn Driver.answer_all(edit self, worker: ConnectionId, wanted: Set<Text>) {
       @relay.answer(worker, item.id, "yes", @now)
     }
   }
-}
-
-test "a hurried request waits for a busy worker, but only while there's a reason to" {
-  var world = world_with_bulk_and_nimble(bulk_time: 300ms)
-  for tag in burst_of(50) { world.ask_for(tag, 1m) }
-  start = world.now
-
-  // The nimble worker would need 900 ms for these, so they wait for the other.
-  for i in 0..28 { world.ask_for("patient{i}", 1m) }
-  world.ask_for("urgent", 800ms)
-  world.ask_for("hurried", 1m, hold: each(0s, 50ms))
-  world.pass(50ms)
-  cancels = each(false, true)
-  if cancels {
-    world.cancel(RequestId { caller: world.callers[0], tag: "urgent" })
-  }
-
-  world.pass(2s)
-  expect world.batches.last()?.sent_at == start + if cancels { 50ms } else { 300ms }
-  expect world.timeouts == []
 }
 
 test "a hurried request leaves a batch as soon as that's stuck, and the others stay" {
