@@ -25,10 +25,11 @@ pub type Costs {
 
 pub fn Costs.new() -> Costs { Costs {} }
 
-pub fn Costs.is_known(self) -> Bool { not @samples.is_empty() }
+// A worker is timed once it has answered a batch in full.
+pub fn Costs.is_timed(self) -> Bool { not @samples.is_empty() }
 
 // A worker's first batch may only have been slow because it was warming up.
-pub fn Costs.is_confirmed(self) -> Bool { @samples.size > 1 }
+pub fn Costs.is_timed_twice(self) -> Bool { @samples.size > 1 }
 
 // Fits a line to the recent batches.
 pub fn Costs.record(edit self, size: Limit, time: Duration) {
@@ -99,7 +100,7 @@ fn slope(samples: [Sample]) -> Duration? {
   if spread == 0 { none } else { (samples.size * products - sizes * times) / spread * 1us }
 }
 
-// How long a batch should take, which is 0s until the costs are known. This decides who can still
+// How long a batch should take, which is 0s until the worker is timed. This decides who can still
 // be in time. Too much caution there would keep batches small, and so would never be corrected.
 pub fn Costs.expected_time(self, size: Size) -> Duration {
   claim result >= 0s

@@ -11,7 +11,12 @@ type Step =
   | rest
 
 // Call this after any event that adds work, or adds or frees a worker, or takes a free one away.
-fn Relay.dispatch(edit self, kind: Name, now: MonotonicTime, max_steps: Int = max_passed_over) {
+fn Relay.dispatch(
+  edit self,
+  kind: Name,
+  now: MonotonicTime,
+  max_handled: Int = max_handled_by_dispatch,
+) {
   claim @has_touched_nobody(old self) and @is_paced(kind) and @stays_paced(old self)
   claim @strands_nothing(old self, kind, now)
 
@@ -25,26 +30,26 @@ fn Relay.dispatch(edit self, kind: Name, now: MonotonicTime, max_steps: Int = ma
   }
 
   @last_dispatch = now
-  var steps = 0
+  var handled = 0
   while @lanes.has(kind) {
     invariant @has_touched_nobody(old self) and @others_stay_paced(old self, kind)
 
     crew = @crews.get(kind) else break
     backlog = @lanes.at(kind).backlog(now)
     match next_step(crew, @workers, backlog, now) {
-      :send(id, source) if steps < max_steps => {
-        steps += steps_to_send(source, backlog, @workers.at(id).limit)
+      :send(id, source) if handled < max_handled => {
+        handled += handled_to_send(source, backlog, @workers.at(id).limit)
         @send_batch(kind, id, source, now)
       }
-      :send_hurried(id) if steps < max_steps => if @drop_void_hold_end(kind, now) {
-        steps += 1
+      :send_hurried(id) if handled < max_handled => if @drop_void_hold_end(kind, now) {
+        handled += 1
       } else {
-        steps += steps_to_send(:waiting, backlog, @workers.at(id).limit)
+        handled += handled_to_send(:waiting, backlog, @workers.at(id).limit)
         @send_batch(kind, id, :waiting, now)
       }
-      :pass_over if steps < max_steps => {
+      :pass_over if handled < max_handled => {
         @pass_over(kind)
-        steps += 1
+        handled += 1
       }
       :send(_, _) | :send_hurried(_) | :pass_over | :wait_for_timeouts =>
         return @holds.set(kind, now)
@@ -58,7 +63,7 @@ fn Relay.dispatch(edit self, kind: Name, now: MonotonicTime, max_steps: Int = ma
 
 // How many lookups are handled to put a batch together, whether or not it's then sent. All of a
 // half are, however few of them fit.
-fn steps_to_send(source: Source, backlog: Backlog, limit: Limit) -> Int {
+fn handled_to_send(source: Source, backlog: Backlog, limit: Limit) -> Int {
   if source is :half and backlog.half is some(half) { return half.size }
   min((backlog.waiting?.size else 0) + backlog.late_count, limit)
 }
@@ -254,7 +259,7 @@ fn next_step(
 
       // The one that was chosen may be quicker than it seems, so it's tried. But once it's known to
       // be slow, it doesn't get any that a busy one could save.
-      if not workers.at(id).costs.is_confirmed() { return :send(id, :late) }
+      if not workers.at(id).costs.is_timed_twice() { return :send(id, :late) }
       rescue = find_busy_rescuer(crew, workers, backlog, now) else return :send(id, :late)
       if now + backlog.first_expiry < rescue.done_at { return :send(id, :hopeless(rescue.done_at)) }
       if backlog.waiting is none { :wait(rescue.overdue_at) } else { :send(id, :waiting) }

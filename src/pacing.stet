@@ -75,8 +75,8 @@ pub fn next_move(backlog: Backlog, limit: Limit, costs: Costs) -> Move {
   size = min(waiting.size, limit)
   if costs.expected_time(size) > waiting.time_left { return :pass_over }
 
-  // A worker that hasn't been timed might need all the time there is.
-  can_grow = size < limit and costs.is_known()
+  // An untimed worker might need all the time there is.
+  can_grow = size < limit and costs.is_timed()
   delay = if can_grow { slack(size + 1, waiting.time_left, costs) } else { 0s }
   spare_time = waiting.time_left - costs.cautious_time(size)
 
@@ -131,7 +131,7 @@ pub fn time_with_search(size: Size, costs: Costs) -> Duration {
 // its deadlines. Under overload it can't, and so its batches stay full.
 fn has_batch_to_spare(waiting: Group, limit: Limit, costs: Costs) -> Bool {
   before_last_batch = costs.cautious_time(limit) * waiting.size.ceil_div(limit)
-  costs.is_known() and slack(limit, waiting.time_left - before_last_batch, costs) > 0s
+  costs.is_timed() and slack(limit, waiting.time_left - before_last_batch, costs) > 0s
 }
 
 // How many of the waiting lookups, from the earliest on, have no time to spare. Each of the others
@@ -141,7 +141,7 @@ pub fn pressing_count(backlog: Backlog, limit: Limit, costs: Costs) -> Size {
   waiting = backlog.waiting else return 0
 
   // An untimed worker might need all the time there is. But it has to get past the bad items.
-  if not costs.is_known() and backlog.half is none { return waiting.size }
+  if not costs.is_timed() and backlog.half is none { return waiting.size }
   var count = waiting.size
   for group in reverse backlog.dues {  // The latest come first.
     extra = time_for_all(max(min(count, limit), backlog.late_count), limit, costs)
@@ -159,7 +159,7 @@ fn time_for_all(count: Size, limit: Limit, costs: Costs) -> Duration {
 
 // Whether a passed-over request can be saved, and all else that's in line could go after it.
 pub fn can_late_go_first(backlog: Backlog, limit: Limit, costs: Costs) -> Bool {
-  if not (costs.is_known() and can_save_late(backlog, costs)) { return false }
+  if not (costs.is_timed() and can_save_late(backlog, costs)) { return false }
   if backlog.half is some(half) {
     late_time = costs.expected_time(min(backlog.late_count, limit))
     if late_time + costs.expected_time(min(half.size, limit)) > half.time_left { return false }
@@ -214,13 +214,13 @@ pub fn take_along(batch: Group, times_left: [Duration], costs: Costs) -> Group? 
 }
 
 // Of the free workers, the one with the lowest rank is used: first those that would be in time, and
-// then whichever spends least on each item. One that hasn't been timed gets its turn first, but
+// then whichever spends least on each item. An untimed one comes first, but
 // last for a half, since it may be as broken as the worker that lost the batch.
 pub fn rank(backlog: Backlog, limit: Limit, costs: Costs) -> (Bool, Bool, Duration) {
   group = backlog.half else backlog.waiting else Group { size: 1, time_left: forever }
   size = min(group.size, limit)
   time = costs.expected_time(size)
-  (time > group.time_left, backlog.half is not none and not costs.is_known(), time / size)
+  (time > group.time_left, backlog.half is not none and not costs.is_timed(), time / size)
 }
 
 // Whether a free worker could be in time for a request that was passed over, if it doesn't overrun.

@@ -96,10 +96,10 @@ test "a busy worker is only relied on if it isn't overdue, has room and would be
   expect not can_relieve(group, 6ms, 5, costs)
 }
 
-test "a half only goes to a worker that has never answered if one that has would be late" {
+test "a half only goes to an untimed worker if a timed one would be late" {
   costs = learned(10ms, 0s)
-  for (time_left, is_for_proven) in [(10ms, true), (9ms, false)] {
+  for (time_left, is_for_timed) in [(10ms, true), (9ms, false)] {
     backlog = Backlog { half: Group { size: 1, time_left } }
-    expect (rank(backlog, 50, costs) < rank(backlog, 50, Costs())) == is_for_proven
+    expect (rank(backlog, 50, costs) < rank(backlog, 50, Costs())) == is_for_timed
   }
 }

@@ -17,13 +17,16 @@ import ./stuck_checks { StuckChecks }
 import ./worker { Batch, Worker }
 
 // Nobody else is served during an event, so one only does a few milliseconds of a backlog's work,
-// and the timers carry on with the rest. Passing over gets more, since a free worker waits for it.
+// and the timers carry on with what's left.
 const max_timeouts = 100
 const max_withdrawn = 100
-const max_passed_over = 500
 
-// Many connections may be asking at once, so each does less. Passing over still outpaces them.
-const max_passed_over_by_ask = 20
+// A dispatch stops once it has handled this many lookups, by passing them over or by putting
+// batches together. That's more than the others, since a free worker is waiting.
+const max_handled_by_dispatch = 500
+
+// Many connections may ask or hurry at once, so each does less. Passing over still outpaces them.
+const max_handled_for_caller = 20
 
 const max_lone_losses = 3  // how many workers one item may take down by itself
 
@@ -316,7 +319,7 @@ pub fn Relay.ask(
     @set_hold_end(ask.question.kind, lookup, request, now + hold_limit)
   }
 
-  @dispatch(ask.question.kind, now, max_passed_over_by_ask)
+  @dispatch(ask.question.kind, now, max_handled_for_caller)
 }
 
 // If the request isn't open, its reply may already be on the way, so there's no second one.
@@ -339,7 +342,7 @@ pub fn Relay.hurry(edit self, caller: ConnectionId, tag: Name, now: MonotonicTim
   lookup = @book.find_lookup(request) else return
   kind = copy @book.item(lookup).question.kind
   @set_hold_end(kind, lookup, request, now)
-  @dispatch(kind, now, max_passed_over_by_ask)
+  @dispatch(kind, now, max_handled_for_caller)
 }
 
 fn Relay.set_hold_end(
@@ -395,7 +398,7 @@ pub fn Relay.add_worker(
 pub fn Relay.remove_worker(edit self, id: ConnectionId, now: MonotonicTime) {
   claim @has_touched_nobody(old self)
     or (old @lone_item_at(id) is some(item) and @has_dealt(old self, item, :failed))
-  claim if old @is_unproven_beside_proven(id) { @has_touched_nobody(old self) }
+  claim if old @is_untimed_beside_timed(id) { @has_touched_nobody(old self) }
 
   if @workers.has(id) { @retire_worker(id, now) }
   @outboxes.close(id)
@@ -406,7 +409,7 @@ pub fn Relay.remove_worker(edit self, id: ConnectionId, now: MonotonicTime) {
 fn Relay.retire_worker(edit self, id: ConnectionId, now: MonotonicTime) {
   claim @has_touched_nobody(old self)
     or (old @lone_item_at(id) is some(item) and @has_dealt(old self, item, :failed))
-  claim if old @is_unproven_beside_proven(id) { @has_touched_nobody(old self) }
+  claim if old @is_untimed_beside_timed(id) { @has_touched_nobody(old self) }
   claim @stays_paced(old self)
 
   worker = copy @workers.at(id)
@@ -423,19 +426,19 @@ fn Relay.retire_worker(edit self, id: ConnectionId, now: MonotonicTime) {
   @dispatch(worker.kind, now)
 }
 
-// A worker that has never answered a batch may be broken itself. So its loss is only held against
-// an item if there's no better worker to try.
+// An untimed worker may be broken itself. So its loss is only held against an item if there's no
+// better worker to try.
 fn Relay.counts_as_loss(self, worker: Worker) -> Bool {
-  claim if result and not worker.costs.is_known() {
+  claim if result and not worker.costs.is_timed() {
     every id: ConnectionId {
       if @workers.get(id) is some(fellow) and fellow.kind == worker.kind {
-        not fellow.costs.is_known()
+        not fellow.costs.is_timed()
       }
     }
   }
 
   crew = @crews.at(worker.kind)
-  worker.costs.is_known() or not crew.any(id => @workers.at(id).costs.is_known())
+  worker.costs.is_timed() or not crew.any(id => @workers.at(id).costs.is_timed())
 }
 
 fn Relay.drop_worker(edit self, id: ConnectionId) {

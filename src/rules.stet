@@ -160,10 +160,10 @@ spec fn Relay.lone_item_at(self, worker: ConnectionId) -> LookupId? {
   if @batch_at(worker) is some(batch) and batch.items.size == 1 { batch.items[0] } else { none }
 }
 
-// This worker has never answered a batch, and another of its kind has.
-spec fn Relay.is_unproven_beside_proven(self, id: ConnectionId) -> Bool {
-  @workers.get(id) is some(worker) and not worker.costs.is_known() and any other: ConnectionId {
-    @workers.get(other) is some(fellow) and fellow.kind == worker.kind and fellow.costs.is_known()
+// This worker isn't timed, and another of its kind is.
+spec fn Relay.is_untimed_beside_timed(self, id: ConnectionId) -> Bool {
+  @workers.get(id) is some(worker) and not worker.costs.is_timed() and any other: ConnectionId {
+    @workers.get(other) is some(fellow) and fellow.kind == worker.kind and fellow.costs.is_timed()
   }
 }
 

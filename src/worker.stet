@@ -74,7 +74,7 @@ pub fn Worker.stuck_at(self) -> MonotonicTime? {
 }
 
 fn Worker.stuck_time(self, batch: Batch) -> Duration {
-  if not @costs.is_known() { return stuck_time_if_untimed }
+  if not @costs.is_timed() { return stuck_time_if_untimed }
   @costs.expected_time(batch.items.size) * 2 + stuck_margin
 }
 

@@ -39,10 +39,10 @@ test "a question that makes any worker disconnect fails with the third, though t
   expect world.count("failed") == 1 and world.batches.size == 3
 }
 
-test "workers that have never answered fail nobody, while one that has is there" (seed: u64) {
+test "untimed workers fail nobody, while a timed one is there" (seed: u64) {
   var rng = random.new(seed)
 
-  // Those that have answered may be busy, and may be slow enough to seem stuck.
+  // The timed ones may be busy, and may be slow enough to seem stuck.
   slow_batches = List.filled_by(rng.below(3), _ => 2 + rng.below(20))
   healthy = FakeWorker { ..healthy_worker, slow_batches, slow_by: rng.below(300) * 1ms }
   var world = world_with_timed(healthy, 1 + rng.below(3), sizes: [1])

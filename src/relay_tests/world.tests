@@ -1,6 +1,5 @@
 // Plays callers and workers against a Relay, and judges it by its messages. It works out which
-// replies each event calls for and accepts no other, so every test that uses it checks rules 1 to
-// 5.
+// replies each event calls for and accepts no other, so each test with a World checks rules 1 to 5.
 import random
 import ../book { RequestId }
 import ../outboxes { ConnectionId }
@@ -362,14 +361,15 @@ fn World.settle(edit self, item: Item, outcome: Outcome) {
   }
 }
 
-// Counts the loss of a worker against its item, if it was only sent one. One that has never
-// answered a batch only counts if none of its kind has.
+// Counts the loss of a worker against its item, if it was only sent one. An untimed one only
+// counts if none of its kind is timed.
 fn World.count_loss(edit self, id: ConnectionId) {
-  has_answered = replace(edit @workers[id].timed_count, 0) > 0
+  was_timed = replace(edit @workers[id].timed_count, 0) > 0
   [item] = @halve(id) else return
   if @workers[id].batch_size > 1 { return }
-  has_proven = @workers.any((_, other) => other.kind == @workers[id].kind and other.timed_count > 0)
-  if has_proven and not has_answered { return }
+  has_timed_fellow =
+    @workers.any((_, other) => other.kind == @workers[id].kind and other.timed_count > 0)
+  if has_timed_fellow and not was_timed { return }
   @lone_losses.increment(item.id)
   if @lone_losses[item.id] == 3 { @settle(item, :failed) }
 }
