@@ -65,7 +65,7 @@ fn Relay.dispatch(
 // half are, however few of them fit.
 fn handled_to_send(source: Source, backlog: Backlog, limit: Limit) -> Int {
   if source is :half and backlog.half is some(half) { return half.size }
-  min((backlog.waiting?.size else 0) + backlog.late_count, limit)
+  min((backlog.waiting?.size else 0) + (backlog.passed_over?.size else 0), limit)
 }
 
 // Call this when a request ends. It may have been the only reason to wait for a busy worker, so
@@ -209,26 +209,32 @@ fn next_step(
     }
   }
 
-  claim if result is :wait_for_timeouts { backlog.hold_left > 0s }
   claim if result is :send_hurried(_) { backlog.hold_left <= 0s }
-  claim if result is :wait_for_timeouts { backlog.late_count > 0 and backlog.first_expiry < 0s }
+
+  // Timeouts are only waited for if some are overdue, and nobody is hurried.
+  claim if result is :wait_for_timeouts {
+    backlog.passed_over is some(passed_over)
+      and passed_over.least_time_left < 0s
+      and backlog.hold_left > 0s
+  }
 
   // No half is held, and nor is a passed-over request that a free worker has time for.
   claim if result is :wait(_) | :wait_for_timeouts {
     backlog.half is none and every id in crew {
-      if is_free(workers, id) and backlog.late_count > 0 {
-        workers.at(id).costs.expected_time(1) > backlog.late_time_left
+      if is_free(workers, id) and backlog.passed_over is some(passed_over) {
+        workers.at(id).costs.expected_time(1) > passed_over.most_time_left
       }
     }
   }
 
   // Passed-over requests only go ahead of those that are waiting if they're all due first, if none
   // of those is pressing, or if their worker has time for both batches.
-  claim if result is :send(id, :late | :hopeless(_)) and backlog.waiting is some(waiting) {
+  claim if result is :send(id, :passed_over | :hopeless(_)) and backlog.waiting is some(waiting) {
     workers.get(id) is some(worker)
-      and (backlog.late_time_left + worker.costs.overrun <= waiting.time_left
+      and backlog.passed_over is some(passed_over)
+      and (passed_over.most_time_left + worker.costs.overrun <= waiting.time_left
         or pacing.pressing_count(backlog, worker.limit, worker.costs) == 0
-        or worker.costs.cautious_time(min(backlog.late_count, worker.limit))
+        or worker.costs.cautious_time(min(passed_over.size, worker.limit))
             + worker.costs.cautious_time(min(waiting.size, worker.limit))
           <= waiting.time_left)
   }
@@ -241,27 +247,34 @@ fn next_step(
     :send_waiting => :send(id, :waiting)
     :send_hurried => :send_hurried(id)
     :send_half => :send(id, :half)
-    :send_late => {
-      if pacing.can_save_late(backlog, workers.at(id).costs) { return :send(id, :late) }
+    :send_passed_over => {
+      passed_over = backlog.passed_over else panic("nothing was passed over")
+      if pacing.can_save_passed_over(backlog, workers.at(id).costs) {
+        return :send(id, :passed_over)
+      }
 
       // That worker may have been chosen for what's waiting, and be too slow for these.
       rescuer = find_rescuer(free, workers, backlog)
       if rescuer is some(other)
-          and pacing.late_batch_spares_waiting(backlog, workers.at(other).costs) {
-        return :send(other, :late)
+          and pacing.passed_over_batch_spares_waiting(backlog, workers.at(other).costs) {
+        return :send(other, :passed_over)
       }
 
       // Some have already run out, and only their `timeout` is still to be sent.
-      if backlog.first_expiry < 0s {
+      if passed_over.least_time_left < 0s {
         if rescuer is not none { return :send(id, :waiting) }
         return if backlog.hold_left > 0s { :wait_for_timeouts } else { :send_hurried(id) }
       }
 
       // The one that was chosen may be quicker than it seems, so it's tried. But once it's known to
       // be slow, it doesn't get any that a busy one could save.
-      if not workers.at(id).costs.is_timed_twice() { return :send(id, :late) }
-      rescue = find_busy_rescuer(crew, workers, backlog, now) else return :send(id, :late)
-      if now + backlog.first_expiry < rescue.done_at { return :send(id, :hopeless(rescue.done_at)) }
+      if not workers.at(id).costs.is_timed_twice() { return :send(id, :passed_over) }
+      rescue =
+        find_busy_rescuer(crew, workers, passed_over, now) else return :send(id, :passed_over)
+      if now + passed_over.least_time_left < rescue.done_at {
+        return :send(id, :hopeless(rescue.done_at))
+      }
+
       if backlog.waiting is none { :wait(rescue.overdue_at) } else { :send(id, :waiting) }
     }
     :pass_over => {
@@ -277,9 +290,9 @@ fn next_step(
         else return cut_short_or_pass_over(free, workers, backlog)
       if backlog.half is not none { return :send(id, :half) }
       rescuer = find_rescuer(free, workers, backlog) else return :wait(time)
-      is_harmless = pacing.late_batch_spares_waiting(backlog, workers.at(rescuer).costs)
+      is_harmless = pacing.passed_over_batch_spares_waiting(backlog, workers.at(rescuer).costs)
       if is_harmless {
-        :send(rescuer, :late)
+        :send(rescuer, :passed_over)
       } else {
         cut_short_or_pass_over(free, workers, backlog)
       }
@@ -324,9 +337,10 @@ spec fn is_worth_waiting_for(
   match backlog.waiting {
     some(waiting) => can_wait_for(worker, waiting, until, now)
       and (worker.batch is not none or until - now <= backlog.hold_left)
-    none => worker.expected_free_at() is some(free_at)
+    none => backlog.passed_over is some(passed_over)
+      and worker.expected_free_at() is some(free_at)
       and until == free_at + pacing.timer_margin
-      and max(free_at, now) + worker.costs.expected_time(1) <= now + backlog.late_time_left
+      and max(free_at, now) + worker.costs.expected_time(1) <= now + passed_over.most_time_left
   }
 }
 
@@ -350,18 +364,18 @@ fn find_rescuer(
   backlog: Backlog,
 ) -> ConnectionId? {
   claim if result is some(id) { free.has(id) }
-  claim if result is none and backlog.late_count > 0 {
+  claim if result is none and backlog.passed_over is some(passed_over) {
     every id in free {
-      workers.at(id).costs.expected_time(1) > backlog.late_time_left
+      workers.at(id).costs.expected_time(1) > passed_over.most_time_left
     }
   }
 
   id = try free.min_by(id => {
     costs = workers.at(id).costs
-    (not pacing.can_save_late(backlog, costs), costs.expected_time(1))
+    (not pacing.can_save_passed_over(backlog, costs), costs.expected_time(1))
   })
 
-  if pacing.can_save_late(backlog, workers.at(id).costs) { id } else { none }
+  if pacing.can_save_passed_over(backlog, workers.at(id).costs) { id } else { none }
 }
 
 // When a busy worker could have answered one more item, and when to stop counting on it.
@@ -371,11 +385,11 @@ data Rescue { done_at: MonotonicTime, overdue_at: MonotonicTime }
 fn find_busy_rescuer(
   crew: [ConnectionId],
   workers: Table<ConnectionId, Worker>,
-  backlog: Backlog,
+  passed_over: pacing.PassedOver,
   now: MonotonicTime,
 ) -> Rescue? {
   claim if result is some(rescue) {
-    rescue.done_at <= now + backlog.late_time_left
+    rescue.done_at <= now + passed_over.most_time_left
       and any id in crew { rescue_by(workers.at(id), now) == rescue }
   }
 
@@ -383,7 +397,7 @@ fn find_busy_rescuer(
     id => rescue_by(workers.at(id), now)?.done_at else MonotonicTime.distant_future()
   )
   soonest = try rescue_by(workers.at(id), now)
-  if soonest.done_at <= now + backlog.late_time_left { soonest } else { none }
+  if soonest.done_at <= now + passed_over.most_time_left { soonest } else { none }
 }
 
 // A worker is often a moment later than expected, which is no reason to give up on it.

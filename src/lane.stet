@@ -5,7 +5,7 @@ import ./costs { Costs }
 import ./dues { Dues }
 import ./halving
 import ./hold_ends { HoldEnds }
-import ./pacing { Backlog, Group }
+import ./pacing { Backlog, Group, PassedOver }
 import ./protocol { LookupId }
 import ./schedule { Schedule }
 import ./splits { Splits }
@@ -46,15 +46,15 @@ type Entry {
 type Half = List<LookupId>
 
 // A lookup has an entry for as long as it has requests. Until a worker takes it, it's in
-// `late` if one of its requests has been passed over, and in `waiting` if one hasn't. After a
-// failed batch it's in `halved` instead.
+// `passed_over` if one of its requests has been passed over, and in `waiting` if one hasn't. After
+// a failed batch it's in `halved` instead.
 pub type Lane {
   entries: Table<LookupId, Entry> = Table(),
   waiting: Schedule<LookupId, Deadline> = Schedule(),  // by the earliest deadline of each
-  dues: Dues = Dues(),                                 // those deadlines, counted
-  late: Schedule<LookupId, LatestFirst> = Schedule(),  // as those have the best chance
-  expiring: Schedule<LookupId> = Schedule(),           // the same lookups, the other way round
-  halved: Schedule<LookupId> = Schedule(),             // by `retry_deadline`
+  dues: Dues = Dues(),  // those deadlines, counted
+  passed_over: Schedule<LookupId, LatestFirst> = Schedule(),  // as those have the best chance
+  expiring: Schedule<LookupId> = Schedule(),  // the same lookups, the other way round
+  halved: Schedule<LookupId> = Schedule(),  // by `retry_deadline`
   splits: Splits = Splits(),
   hold_ends: HoldEnds = HoldEnds(),
   limited: Schedule<LookupId> = Schedule(),  // those in `waiting` that have a hold end, by that
@@ -68,7 +68,7 @@ pub type Lane {
     if @is_queued(lookup) or @halved.has(lookup) { @entries.has(lookup) }
   }
 
-  claim every lookup: LookupId { @expiring.has(lookup) == @late.has(lookup) }
+  claim every lookup: LookupId { @expiring.has(lookup) == @passed_over.has(lookup) }
 
 pub spec fn Lane.has(self, lookup: LookupId) -> Bool {
   opaque
@@ -128,7 +128,7 @@ pub fn Lane.visit_tables(edit self, edit visitor: Visitor) {
 
   visit_entries(edit @entries, edit visitor)
   @waiting.visit_tables(edit visitor)
-  @late.visit_tables(edit visitor)
+  @passed_over.visit_tables(edit visitor)
   @expiring.visit_tables(edit visitor)
   @halved.visit_tables(edit visitor)
   @splits.visit_tables(edit visitor)
@@ -358,9 +358,7 @@ pub fn Lane.backlog(self, now: MonotonicTime) -> Backlog {
       .map(first => Group { size: @waiting.size(), time_left: first.planned - now }),
     dues: if @can_judge_spare_time() { @dues.groups(now) } else { [] },
     half: @first_half(now),
-    late_count: @late.size(),
-    late_time_left: @late.first_time().map(latest => latest.deadline.actual - now) else 0s,
-    first_expiry: @expiring.first_time().map(time => time - now) else 0s,
+    passed_over: @all_passed_over(now),
     hold_left: @first_hold_end().map(time => time - now) else forever,
   }
 }
@@ -368,7 +366,7 @@ pub fn Lane.backlog(self, now: MonotonicTime) -> Backlog {
 // An overload can pass for time to spare, if it's due to searches for bad items or most of it has
 // been passed over. Where deadlines are alike, putting some off would only lose those instead.
 fn Lane.can_judge_spare_time(self) -> Bool {
-  @dues.have_been_unlike() or not (@splits.has_had_any() or @late.size() > @waiting.size())
+  @dues.have_been_unlike() or not (@splits.has_had_any() or @passed_over.size() > @waiting.size())
 }
 
 // When the first request for a waiting lookup is hurried.
@@ -380,12 +378,22 @@ pub fn Lane.first_hurried(self) -> (LookupId, RequestId) {
   (lookup, @hold_ends.first_request(lookup) else panic("a limited lookup has a hold end"))
 }
 
+fn Lane.all_passed_over(self, now: MonotonicTime) -> PassedOver? {
+  latest = try @passed_over.first_time()
+  first_expiry = @expiring.first_time() else panic("a passed-over lookup expires")
+  PassedOver {
+    size: @passed_over.size(),
+    most_time_left: latest.deadline.actual - now,
+    least_time_left: first_expiry - now,
+  }
+}
+
 fn Lane.first_half(self, now: MonotonicTime) -> Group? {
   half = @entries.at(try @halved.first_key()).half
   Group { size: half.size, time_left: (try @halved.first_time()) - now }
 }
 
-pub type Source = waiting | half | late | hopeless(before: MonotonicTime)
+pub type Source = waiting | half | passed_over | hopeless(before: MonotonicTime)
 
 pub fn Lane.take_batch(
   edit self,
@@ -399,7 +407,7 @@ pub fn Lane.take_batch(
   match source {
     :waiting => @take_waiting(limit, costs, now)
     :half => @take_half(limit)
-    :late => @take_late(limit, costs, now)
+    :passed_over => @take_passed_over(limit, costs, now)
     :hopeless(before) => @take_hopeless(limit, before)
   }
 }
@@ -459,13 +467,18 @@ fn Lane.take_waiting(edit self, limit: Size, costs: Costs, now: MonotonicTime) -
 
 // Takes as many as can be in time of the lookups that were passed over, and any others that can go
 // along. If none can be, they're all tried, since the worker may be quicker than expected.
-fn Lane.take_late(edit self, limit: Size, costs: Costs, now: MonotonicTime) -> List<LookupId> {
+fn Lane.take_passed_over(
+  edit self,
+  limit: Size,
+  costs: Costs,
+  now: MonotonicTime,
+) -> List<LookupId> {
   claim result.size <= limit and @has_kept(old self, result)
 
   var taken = List<LookupId>()
-  if pacing.can_save_late(@backlog(now), costs) { return @fill(taken, limit, costs, now) }
+  if pacing.can_save_passed_over(@backlog(now), costs) { return @fill(taken, limit, costs, now) }
 
-  while taken.size < limit and @late.first_key() is some(lookup) {
+  while taken.size < limit and @passed_over.first_key() is some(lookup) {
     invariant @has_kept(old self, taken)
 
     @dequeue(lookup)
@@ -517,17 +530,17 @@ fn Lane.fill(
 
   spec planned_count = taken.size
   var batch = pacing.batch_of(taken.size, all_times_left(@entries, taken, costs, now), costs)
-  @fill_from(:late, edit taken, edit batch, proof_only(planned_count), limit, costs, now)
+  @fill_from(:passed_over, edit taken, edit batch, proof_only(planned_count), limit, costs, now)
   @fill_from(:waiting, edit taken, edit batch, proof_only(planned_count), limit, costs, now)
   taken
 }
 
-type Queue = waiting | late
+type Queue = waiting | passed_over
 
 fn Lane.first_in(self, queue: Queue) -> LookupId? {
   match queue {
     :waiting => @waiting.first_key()
-    :late => @late.first_key()
+    :passed_over => @passed_over.first_key()
   }
 }
 
@@ -626,7 +639,7 @@ fn times_left(
   entry = entries.at(lookup)
   var deadlines = List<Deadline>()
   if entry.deadlines.first_time() is some(deadline) { deadlines.push(deadline) }
-  entry.passed_over.each_time(late => deadlines.push(late.deadline))
+  entry.passed_over.each_time(time => deadlines.push(time.deadline))
   deadlines.flat_map(deadline => [
     deadline.planned - now,
     deadline.actual - now,
@@ -634,7 +647,9 @@ fn times_left(
   ])
 }
 
-fn Lane.is_queued(self, lookup: LookupId) -> Bool { @waiting.has(lookup) or @late.has(lookup) }
+fn Lane.is_queued(self, lookup: LookupId) -> Bool {
+  @waiting.has(lookup) or @passed_over.has(lookup)
+}
 
 fn Lane.enqueue(edit self, lookup: LookupId) {
   claim identical(@entries, old @entries) and identical(@halved, old @halved)
@@ -655,10 +670,10 @@ fn Lane.enqueue(edit self, lookup: LookupId) {
   }
 
   if @entries.at(lookup).passed_over.first_time() is some(latest) {
-    @late.set(lookup, latest)
+    @passed_over.set(lookup, latest)
     @expiring.set(lookup, latest.deadline.actual)
   } else {
-    @late.remove(lookup)
+    @passed_over.remove(lookup)
     @expiring.remove(lookup)
   }
 
@@ -683,7 +698,7 @@ fn Lane.dequeue(edit self, lookup: LookupId) {
 
   if @waiting.has(lookup) { @dues.remove(@waiting.at(lookup)) }
   @waiting.remove(lookup)
-  @late.remove(lookup)
+  @passed_over.remove(lookup)
   @expiring.remove(lookup)
   @limited.remove(lookup)
 }

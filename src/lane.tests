@@ -41,7 +41,7 @@ test "a request that has used up its margin still keeps what's allowed for an ov
   bench.add(1, planned: 5ms, actual: if has_room { 21ms } else { 20ms })
   bench.add(2, planned: 5ms, actual: 20ms)
   for _ in 0..2 { bench.lane.pass_over() }
-  expect bench.next_batch(:late, overrun: 1ms) == if has_room { [1, 2] } else { [1] }
+  expect bench.next_batch(:passed_over, overrun: 1ms) == if has_room { [1, 2] } else { [1] }
 }
 
 test "a passed-over request that has time isn't stuck behind one that hasn't" {

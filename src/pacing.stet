@@ -12,25 +12,31 @@ pub fn time_to_plan_for(time_allowed: Duration) -> Duration { time_allowed - tim
 // Some lookups, and the time that's left until the earliest of their deadlines.
 pub data Group { size: Size, time_left: Duration }
 
+// The lookups with a request that a batch would have been too late for. They may still be in time
+// in a smaller batch, or with luck.
+pub data PassedOver {
+  size: Size,
+  most_time_left: Duration,   // until it's too late for all of those lookups
+  least_time_left: Duration,  // until it's too late for one of them
+}
+
 pub data Backlog {
   waiting: Group? = none,
-  dues: List<Group> = [],         // the same by about when they're due, if that may be relied on
-  half: Group? = none,            // the most urgent half of a failed batch
-  late_count: Size = 0,           // lookups that were passed over
-  late_time_left: Duration = 0s,  // until the latest of their deadlines
-  first_expiry: Duration = 0s,    // until it's too late for one of those lookups
+  dues: List<Group> = [],  // the same by about when they're due, if that may be relied on
+  half: Group? = none,     // the most urgent half of a failed batch
+  passed_over: PassedOver? = none,
   hold_left: Duration = forever,  // until a request for a waiting lookup is hurried
 }
 
 pub spec fn Backlog.is_empty(self) -> Bool {
-  @waiting is none and @half is none and @late_count == 0
+  @waiting is none and @half is none and @passed_over is none
 }
 
 pub type Move =
   | send_waiting
   | send_hurried  // what's waiting, which would otherwise be held
   | send_half
-  | send_late
+  | send_passed_over
   | pass_over
   | hold(Duration)
   | rest
@@ -41,7 +47,7 @@ pub fn next_move(backlog: Backlog, limit: Limit, costs: Costs) -> Move {
   // Only a batch with room is held, and it will still be in time if another item joins it.
   claim if result is :hold(delay) {
     backlog.half is none
-      and backlog.late_count == 0
+      and backlog.passed_over is none
       and backlog.waiting is some(waiting)
       and waiting.size < limit
       and delay > 0s
@@ -56,7 +62,7 @@ pub fn next_move(backlog: Backlog, limit: Limit, costs: Costs) -> Move {
   claim (result is :pass_over)
     == (backlog.waiting is some(waiting)
       and costs.expected_time(min(waiting.size, limit)) > waiting.time_left
-      and not can_late_go_first(backlog, limit, costs))
+      and not can_passed_over_go_first(backlog, limit, costs))
 
   // A batch of waiting lookups is expected to meet all of their deadlines.
   claim if result is :send_waiting | :send_hurried {
@@ -64,10 +70,10 @@ pub fn next_move(backlog: Backlog, limit: Limit, costs: Costs) -> Move {
       and costs.expected_time(min(waiting.size, limit)) <= waiting.time_left
   }
 
-  if can_late_go_first(backlog, limit, costs) { return :send_late }
+  if can_passed_over_go_first(backlog, limit, costs) { return :send_passed_over }
   waiting = backlog.waiting else {
     if backlog.half is not none { return :send_half }
-    return if backlog.late_count > 0 { :send_late } else { :rest }
+    return if backlog.passed_over is not none { :send_passed_over } else { :rest }
   }
 
   // Under overload the earliest deadline is always about to pass. A worker that kept going after it
@@ -83,12 +89,12 @@ pub fn next_move(backlog: Backlog, limit: Limit, costs: Costs) -> Move {
   if backlog.half is some(half) {
     fits_first = delay > 0s and costs.cautious_time(min(half.size, limit)) <= spare_time
     if fits_first or half.time_left <= waiting.time_left { :send_half } else { :send_waiting }
-  } else if backlog.late_count > 0 {
+  } else if backlog.passed_over is some(passed_over) {
     // In a small batch of their own, or with luck, these may be in time after all.
-    can_wait =
-      delay > 0s or (can_save_late(backlog, costs) and has_batch_to_spare(waiting, limit, costs))
-    fits_first = can_wait and costs.cautious_time(min(backlog.late_count, limit)) <= spare_time
-    if fits_first { :send_late } else { :send_waiting }
+    can_wait = delay > 0s
+      or (can_save_passed_over(backlog, costs) and has_batch_to_spare(waiting, limit, costs))
+    fits_first = can_wait and costs.cautious_time(min(passed_over.size, limit)) <= spare_time
+    if fits_first { :send_passed_over } else { :send_waiting }
   } else if delay > 0s {
     if backlog.hold_left > 0s { :hold(min(delay, backlog.hold_left)) } else { :send_hurried }
   } else {
@@ -143,8 +149,9 @@ pub fn pressing_count(backlog: Backlog, limit: Limit, costs: Costs) -> Size {
   // An untimed worker might need all the time there is. But it has to get past the bad items.
   if not costs.is_timed() and backlog.half is none { return waiting.size }
   var count = waiting.size
+  passed_over_count = backlog.passed_over?.size else 0
   for group in reverse backlog.dues {  // The latest come first.
-    extra = time_for_all(max(min(count, limit), backlog.late_count), limit, costs)
+    extra = time_for_all(max(min(count, limit), passed_over_count), limit, costs)
     if extra + time_for_all(count, limit, costs) > max(group.time_left, waiting.time_left) { break }
     count -= group.size
   }
@@ -158,11 +165,14 @@ fn time_for_all(count: Size, limit: Limit, costs: Costs) -> Duration {
 }
 
 // Whether a passed-over request can be saved, and all else that's in line could go after it.
-pub fn can_late_go_first(backlog: Backlog, limit: Limit, costs: Costs) -> Bool {
-  if not (costs.is_timed() and can_save_late(backlog, costs)) { return false }
+pub fn can_passed_over_go_first(backlog: Backlog, limit: Limit, costs: Costs) -> Bool {
+  passed_over = backlog.passed_over else return false
+  if not (costs.is_timed() and can_save_passed_over(backlog, costs)) { return false }
   if backlog.half is some(half) {
-    late_time = costs.expected_time(min(backlog.late_count, limit))
-    if late_time + costs.expected_time(min(half.size, limit)) > half.time_left { return false }
+    passed_over_time = costs.expected_time(min(passed_over.size, limit))
+    if passed_over_time + costs.expected_time(min(half.size, limit)) > half.time_left {
+      return false
+    }
   }
 
   pressing_count(backlog, limit, costs) == 0
@@ -224,15 +234,17 @@ pub fn rank(backlog: Backlog, limit: Limit, costs: Costs) -> (Bool, Bool, Durati
 }
 
 // Whether a free worker could be in time for a request that was passed over, if it doesn't overrun.
-pub fn can_save_late(backlog: Backlog, costs: Costs) -> Bool {
-  backlog.late_count > 0 and costs.expected_time(1) <= backlog.late_time_left + costs.overrun
+pub fn can_save_passed_over(backlog: Backlog, costs: Costs) -> Bool {
+  backlog.passed_over is some(passed_over)
+    and costs.expected_time(1) <= passed_over.most_time_left + costs.overrun
 }
 
 // A batch for those that were passed over is done by the latest of their deadlines. If that comes
 // before any of the others, it can't make one of those late by sharing a lookup with it.
-pub fn late_batch_spares_waiting(backlog: Backlog, costs: Costs) -> Bool {
+pub fn passed_over_batch_spares_waiting(backlog: Backlog, costs: Costs) -> Bool {
   waiting = backlog.waiting else return true
-  backlog.late_time_left + costs.overrun <= waiting.time_left
+  passed_over = backlog.passed_over else return true
+  passed_over.most_time_left + costs.overrun <= waiting.time_left
 }
 
 // Whether a busy worker, which should be free after `time_until_free`, could then take all that's

@@ -8,6 +8,10 @@ fn waiting(size: Size, time_left: Duration) -> Backlog {
   Backlog { waiting: Group { size, time_left } }
 }
 
+fn passed_over(size: Size, time_left: Duration = 0s) -> PassedOver {
+  PassedOver { size, most_time_left: time_left, least_time_left: 0s }
+}
+
 test "a batch is held until there's just time to send it and to find one bad item" {
   // With one more item that's a batch of 4, two of 2 and two of 1, which take 60 ms in all.
   costs = learned(10ms, 1ms)
@@ -46,17 +50,20 @@ test "a deadline that the batch would miss is passed over" {
 
 test "what was passed over only gets a worker's spare time" {
   costs = learned(10ms, 10ms)
-  expect next_move(Backlog { late_count: 1 }, 50, costs) == :send_late
-  expect next_move(Backlog { ..waiting(1, 530ms), late_count: 99 }, 50, costs) == :send_late
-  expect next_move(Backlog { ..waiting(1, 529ms), late_count: 99 }, 50, costs) == :send_waiting
-  expect next_move(Backlog { ..waiting(50, 1h), late_count: 1 }, 50, costs) == :send_waiting
+  expect next_move(Backlog { passed_over: passed_over(1) }, 50, costs) == :send_passed_over
+  expect next_move(Backlog { ..waiting(1, 530ms), passed_over: passed_over(99) }, 50, costs)
+    == :send_passed_over
+  expect next_move(Backlog { ..waiting(1, 529ms), passed_over: passed_over(99) }, 50, costs)
+    == :send_waiting
+  expect next_move(Backlog { ..waiting(50, 1h), passed_over: passed_over(1) }, 50, costs)
+    == :send_waiting
 }
 
 test "one that can be saved goes ahead of full batches, if they'd all still be in time" {
   // Its own batch and two full ones take 30 ms each, and finding a bad item 40 ms.
   costs = learned(10ms, 10ms)
-  for (time_left, move) in [(151ms, Move.send_late), (150ms, Move.send_waiting)] {
-    backlog = Backlog { ..waiting(4, time_left), late_count: 1, late_time_left: 20ms }
+  for (time_left, move) in [(151ms, Move.send_passed_over), (150ms, Move.send_waiting)] {
+    backlog = Backlog { ..waiting(4, time_left), passed_over: passed_over(1, 20ms) }
     expect next_move(backlog, 2, costs) == move
   }
 }

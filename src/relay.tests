@@ -10,7 +10,7 @@ pub fn lane_of(relay: Relay, kind: Name) -> read Lane {
 }
 
 pub fn passed_over_count(relay: Relay, kind: Name, now: MonotonicTime) -> Int {
-  relay.lanes.get(kind)?.backlog(now).late_count else 0
+  relay.lanes.get(kind)?.backlog(now).passed_over?.size else 0
 }
 
 pub fn lookup_of(relay: Relay, request: RequestId) -> LookupId? { relay.book.find_lookup(request) }
