@@ -1,4 +1,4 @@
-// Decides what a free worker does next: which batch it gets, or how long it waits for a fuller one.
+// Weighs a kind's backlog against one worker's costs, so that choice.stet can say who does what.
 import ./costs { Costs }
 import ./protocol { Limit }
 
@@ -32,17 +32,30 @@ pub spec fn Backlog.is_empty(self) -> Bool {
   @waiting is none and @half is none and @passed_over is none
 }
 
-pub type Move =
-  | send_waiting
-  | send_hurried  // what's waiting, which would otherwise be held
-  | send_half
-  | send_passed_over
-  | pass_over
+// What the backlog needs next. A free worker can see to all but the last two by itself.
+pub type Need =
+  | nothing
+  | waiting_batch
+  | hurried_batch  // of what's waiting, which would otherwise be held
+  | half
   | hold(Duration)
-  | rest
+  | rescue  // The passed-over may go next, if the crew has a worker that suits them.
+  | relief  // This worker is too slow for what's waiting, but another may not be.
 
-pub fn next_move(backlog: Backlog, limit: Limit, costs: Costs) -> Move {
-  claim (result is :rest) == backlog.is_empty()
+// A batch of all that's waiting, or as much as fits, would be late for the earliest deadline.
+// Claims use this, and the code uses `can_serve_waiting`, so that one slip can't change both.
+pub spec fn would_miss(waiting: Group, limit: Limit, costs: Costs) -> Bool {
+  costs.expected_time(min(waiting.size, limit)) > waiting.time_left
+}
+
+pub fn can_serve_waiting(backlog: Backlog, limit: Limit, costs: Costs) -> Bool {
+  backlog.waiting is some(waiting)
+    and costs.expected_time(min(waiting.size, limit)) <= waiting.time_left
+}
+
+pub fn next_need(backlog: Backlog, limit: Limit, costs: Costs) -> Need {
+  claim (result is :nothing) == backlog.is_empty()
+  claim if result is :rescue { backlog.passed_over is not none }
 
   // Only a batch with room is held, and it will still be in time if another item joins it.
   claim if result is :hold(delay) {
@@ -56,49 +69,48 @@ pub fn next_move(backlog: Backlog, limit: Limit, costs: Costs) -> Move {
 
   // No hold outlasts a request's limit, and none is ended for a request that isn't hurried yet.
   claim if result is :hold(delay) { delay <= backlog.hold_left }
-  claim if result is :send_hurried { backlog.hold_left <= 0s }
+  claim if result is :hurried_batch { backlog.hold_left <= 0s }
 
-  // A deadline is only passed over if its batch would miss it, and no other batch is to go first.
-  claim (result is :pass_over)
+  // Relief is needed just if the batch would miss a deadline, and no other batch is to go first.
+  claim (result is :relief)
     == (backlog.waiting is some(waiting)
-      and costs.expected_time(min(waiting.size, limit)) > waiting.time_left
+      and would_miss(waiting, limit, costs)
       and not can_passed_over_go_first(backlog, limit, costs))
 
   // A batch of waiting lookups is expected to meet all of their deadlines.
-  claim if result is :send_waiting | :send_hurried {
-    backlog.waiting is some(waiting)
-      and costs.expected_time(min(waiting.size, limit)) <= waiting.time_left
+  claim if result is :waiting_batch | :hurried_batch {
+    backlog.waiting is some(waiting) and not would_miss(waiting, limit, costs)
   }
 
-  if can_passed_over_go_first(backlog, limit, costs) { return :send_passed_over }
+  if can_passed_over_go_first(backlog, limit, costs) { return :rescue }
   waiting = backlog.waiting else {
-    if backlog.half is not none { return :send_half }
-    return if backlog.passed_over is not none { :send_passed_over } else { :rest }
+    if backlog.half is not none { return :half }
+    return if backlog.passed_over is not none { :rescue } else { :nothing }
   }
 
   // Under overload the earliest deadline is always about to pass. A worker that kept going after it
   // would be too late for everyone, so it's saved for those whom it can still serve.
-  size = min(waiting.size, limit)
-  if costs.expected_time(size) > waiting.time_left { return :pass_over }
+  if not can_serve_waiting(backlog, limit, costs) { return :relief }
 
   // An untimed worker might need all the time there is.
+  size = min(waiting.size, limit)
   can_grow = size < limit and costs.is_timed()
   delay = if can_grow { slack(size + 1, waiting.time_left, costs) } else { 0s }
   spare_time = waiting.time_left - costs.cautious_time(size)
 
   if backlog.half is some(half) {
     fits_first = delay > 0s and costs.cautious_time(min(half.size, limit)) <= spare_time
-    if fits_first or half.time_left <= waiting.time_left { :send_half } else { :send_waiting }
+    if fits_first or half.time_left <= waiting.time_left { :half } else { :waiting_batch }
   } else if backlog.passed_over is some(passed_over) {
     // In a small batch of their own, or with luck, these may be in time after all.
     can_wait = delay > 0s
-      or (can_save_passed_over(backlog, costs) and has_batch_to_spare(waiting, limit, costs))
+      or (can_save_passed_over(backlog, costs) and has_time_for_extra_batch(waiting, limit, costs))
     fits_first = can_wait and costs.cautious_time(min(passed_over.size, limit)) <= spare_time
-    if fits_first { :send_passed_over } else { :send_waiting }
+    if fits_first { :rescue } else { :waiting_batch }
   } else if delay > 0s {
-    if backlog.hold_left > 0s { :hold(min(delay, backlog.hold_left)) } else { :send_hurried }
+    if backlog.hold_left > 0s { :hold(min(delay, backlog.hold_left)) } else { :hurried_batch }
   } else {
-    :send_waiting
+    :waiting_batch
   }
 }
 
@@ -106,10 +118,10 @@ pub fn next_move(backlog: Backlog, limit: Limit, costs: Costs) -> Move {
 // put one batch ahead of another.
 pub proof fn limits_only_shorten_holds(backlog: Backlog, limit: Limit, costs: Costs) {
   require (backlog.waiting?.time_left else 0s) <= forever  // No deadline is over an hour away.
-  claim next_move(backlog, limit, costs)
-    == match next_move(Backlog { ..backlog, hold_left: forever }, limit, costs) {
-      :hold(delay) if backlog.hold_left > 0s => Move.hold(min(delay, backlog.hold_left))
-      :hold(_) => Move.send_hurried
+  claim next_need(backlog, limit, costs)
+    == match next_need(Backlog { ..backlog, hold_left: forever }, limit, costs) {
+      :hold(delay) if backlog.hold_left > 0s => Need.hold(min(delay, backlog.hold_left))
+      :hold(_) => Need.hurried_batch
       other => other
     }
 }
@@ -135,7 +147,12 @@ pub fn time_with_search(size: Size, costs: Costs) -> Duration {
 
 // Whether the worker could do one more batch first, and then all that's waiting by the earliest of
 // its deadlines. Under overload it can't, and so its batches stay full.
-fn has_batch_to_spare(waiting: Group, limit: Limit, costs: Costs) -> Bool {
+//
+// This is stricter than having time to spare, which `pressing_count` judges. That gives each lookup
+// its own deadline and the expected costs, so it needs `dues`, which the lane withholds where an
+// overload could pass for spare time. This is what's left to go by then, so it holds the whole line
+// to the first deadline, by the cautious costs, and keeps time to find a bad item.
+fn has_time_for_extra_batch(waiting: Group, limit: Limit, costs: Costs) -> Bool {
   before_last_batch = costs.cautious_time(limit) * waiting.size.ceil_div(limit)
   costs.is_timed() and slack(limit, waiting.time_left - before_last_batch, costs) > 0s
 }

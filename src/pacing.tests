@@ -15,56 +15,56 @@ fn passed_over(size: Size, time_left: Duration = 0s) -> PassedOver {
 test "a batch is held until there's just time to send it and to find one bad item" {
   // With one more item that's a batch of 4, two of 2 and two of 1, which take 60 ms in all.
   costs = learned(10ms, 1ms)
-  expect next_move(waiting(3, 1s), 50, costs) == :hold(920ms)
-  expect next_move(waiting(3, 81ms), 50, costs) == :hold(1ms)
-  expect next_move(waiting(3, 80ms), 50, costs) == :send_waiting
+  expect next_need(waiting(3, 1s), 50, costs) == :hold(920ms)
+  expect next_need(waiting(3, 81ms), 50, costs) == :hold(1ms)
+  expect next_need(waiting(3, 80ms), 50, costs) == :waiting_batch
 }
 
 test "a batch isn't held if it's full, or if its worker hasn't been timed" {
-  expect next_move(waiting(each(50, 51), 1h), 50, learned(10ms, 1ms)) == :send_waiting
-  expect next_move(waiting(1, 1h), 50, Costs()) == :send_waiting
+  expect next_need(waiting(each(50, 51), 1h), 50, learned(10ms, 1ms)) == :waiting_batch
+  expect next_need(waiting(1, 1h), 50, Costs()) == :waiting_batch
 }
 
 test "a hold ends when a request is hurried, unless a deadline ends it first" {
   costs = learned(10ms, 1ms)
-  expect next_move(Backlog { ..waiting(3, 1s), hold_left: 921ms }, 50, costs) == :hold(920ms)
-  expect next_move(Backlog { ..waiting(3, 1s), hold_left: 1ms }, 50, costs) == :hold(1ms)
-  expect next_move(Backlog { ..waiting(3, 1s), hold_left: 0s }, 50, costs) == :send_hurried
+  expect next_need(Backlog { ..waiting(3, 1s), hold_left: 921ms }, 50, costs) == :hold(920ms)
+  expect next_need(Backlog { ..waiting(3, 1s), hold_left: 1ms }, 50, costs) == :hold(1ms)
+  expect next_need(Backlog { ..waiting(3, 1s), hold_left: 0s }, 50, costs) == :hurried_batch
 }
 
 test "a half goes first, unless that would endanger an earlier deadline" {
   costs = learned(10ms, 10ms)
   half = Group { size: 25, time_left: 10s }
-  expect next_move(Backlog { half }, 50, costs) == :send_half
-  expect next_move(Backlog { ..waiting(1, 280ms), half }, 50, costs) == :send_half
-  expect next_move(Backlog { ..waiting(1, 279ms), half }, 50, costs) == :send_waiting
-  expect next_move(Backlog { ..waiting(50, 9s), half }, 50, costs) == :send_waiting
-  expect next_move(Backlog { ..waiting(50, 10s), half }, 50, costs) == :send_half
+  expect next_need(Backlog { half }, 50, costs) == :half
+  expect next_need(Backlog { ..waiting(1, 280ms), half }, 50, costs) == :half
+  expect next_need(Backlog { ..waiting(1, 279ms), half }, 50, costs) == :waiting_batch
+  expect next_need(Backlog { ..waiting(50, 9s), half }, 50, costs) == :waiting_batch
+  expect next_need(Backlog { ..waiting(50, 10s), half }, 50, costs) == :half
 }
 
-test "a deadline that the batch would miss is passed over" {
+test "a worker needs relief if its batch would miss a deadline" {
   costs = learned(10ms, 1ms)
-  expect next_move(waiting(500, 60ms), 50, costs) == :send_waiting
-  expect next_move(waiting(500, 59ms), 50, costs) == :pass_over
+  expect next_need(waiting(500, 60ms), 50, costs) == :waiting_batch
+  expect next_need(waiting(500, 59ms), 50, costs) == :relief
 }
 
 test "what was passed over only gets a worker's spare time" {
   costs = learned(10ms, 10ms)
-  expect next_move(Backlog { passed_over: passed_over(1) }, 50, costs) == :send_passed_over
-  expect next_move(Backlog { ..waiting(1, 530ms), passed_over: passed_over(99) }, 50, costs)
-    == :send_passed_over
-  expect next_move(Backlog { ..waiting(1, 529ms), passed_over: passed_over(99) }, 50, costs)
-    == :send_waiting
-  expect next_move(Backlog { ..waiting(50, 1h), passed_over: passed_over(1) }, 50, costs)
-    == :send_waiting
+  expect next_need(Backlog { passed_over: passed_over(1) }, 50, costs) == :rescue
+  expect next_need(Backlog { ..waiting(1, 530ms), passed_over: passed_over(99) }, 50, costs)
+    == :rescue
+  expect next_need(Backlog { ..waiting(1, 529ms), passed_over: passed_over(99) }, 50, costs)
+    == :waiting_batch
+  expect next_need(Backlog { ..waiting(50, 1h), passed_over: passed_over(1) }, 50, costs)
+    == :waiting_batch
 }
 
 test "one that can be saved goes ahead of full batches, if they'd all still be in time" {
   // Its own batch and two full ones take 30 ms each, and finding a bad item 40 ms.
   costs = learned(10ms, 10ms)
-  for (time_left, move) in [(151ms, Move.send_passed_over), (150ms, Move.send_waiting)] {
+  for (time_left, need) in [(151ms, Need.rescue), (150ms, Need.waiting_batch)] {
     backlog = Backlog { ..waiting(4, time_left), passed_over: passed_over(1, 20ms) }
-    expect next_move(backlog, 2, costs) == move
+    expect next_need(backlog, 2, costs) == need
   }
 }
 

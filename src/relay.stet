@@ -4,6 +4,8 @@ part dispatch, rules, stuck
 import shared_state { Table, Visitor }
 import ./bars { Bar, Bars, Debt }
 import ./book { Book, RequestId }
+import ./choice
+import ./crew { Crew, is_free }
 import ./deadlines { Deadlines }
 import ./halving
 import ./lane { Deadline, Lane, Source }
