@@ -1,5 +1,5 @@
 // The lookups that are kept from a third worker. Each answer may lift some, so they can be found by
-// the items that they rest on, however many others there are.
+// the items that they rely on, however many others there are.
 import shared_state { Table, Visitor }
 import ./outboxes { ConnectionId }
 import ./protocol { LookupId, Question }
@@ -22,7 +22,7 @@ pub spec fn Debt.is_for(self, question: Question, workers: Table<ConnectionId, W
   workers.get(@worker) is some(worker) and worker.owes(@item) and worker.was_sent(@item, question)
 }
 
-pub spec fn Bar.rests_on(self, worker: ConnectionId, items: [LookupId]) -> Bool {
+pub spec fn Bar.relies_on(self, worker: ConnectionId, items: [LookupId]) -> Bool {
   (@first.worker == worker and items.has(@first.item))
     or (@second.worker == worker and items.has(@second.item))
 }
@@ -85,7 +85,7 @@ pub fn Bars.remove(edit self, lookup: LookupId) {
   @by_lookup.remove(lookup)
 }
 
-// Removes the bars that rest on any of these items of a worker's, and returns their lookups.
+// Removes the bars that rely on any of these items of a worker's, and returns their lookups.
 pub fn Bars.lift(edit self, worker: ConnectionId, items: [LookupId]) -> List<LookupId> {
   claim @has_lifted(old self, worker, items, result)
 
@@ -127,7 +127,7 @@ pub spec fn Bars.has_lifted(
   lifted: [LookupId],
 ) -> Bool {
   every lookup: LookupId {
-    lifted.has(lookup) == (before.get(lookup) is some(bar) and bar.rests_on(worker, items))
+    lifted.has(lookup) == (before.get(lookup) is some(bar) and bar.relies_on(worker, items))
       and @get(lookup) == if lifted.has(lookup) { none } else { before.get(lookup) }
   }
 }

@@ -81,8 +81,9 @@ pub fn Deadlines.earliest_of(self, caller: ConnectionId) -> RequestId? {
 // No request is due before this.
 pub fn Deadlines.next_turn(self) -> MonotonicTime? { @turns.first_time()?.time }
 
-// Returns the earliest request of the caller whose turn it is, if any is due.
-pub fn Deadlines.take_turn(edit self, now: MonotonicTime) -> RequestId? {
+// Returns the earliest request of the caller whose turn it is, if any is due. That uses up the
+// turn, but the request stays.
+pub fn Deadlines.pick_due(edit self, now: MonotonicTime) -> RequestId? {
   claim every request: RequestId { @time_of(request) == (old self).time_of(request) }
   claim if result is some(request) { @time_of(request) is some(time) and time <= now }
 

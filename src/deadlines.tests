@@ -20,7 +20,7 @@ test "each request is due from its deadline on, and callers take turns" (seed: u
       else => {
         due = open.keys().filter(request => open[request] <= now)
         expect open.all((_, time) => deadlines.next_turn() is some(turn) and turn <= max(time, now))
-        request = deadlines.take_turn(now) else {
+        request = deadlines.pick_due(now) else {
           expect due.is_empty()
             and (deadlines.next_turn() is some(turn) and turn > now) == not open.is_empty()
           continue

@@ -3,13 +3,10 @@ import shared_state { SharedState }
 import tasks
 import ./outboxes { ConnectionId }
 import ./relay { Relay }
+import ./shifts
 
 // The system may end a wait late by a thousandth of its length, so a long one is taken in steps.
 const max_sleep = 1s
-
-pub const shift_length = 2ms
-const max_rest = 10ms
-const busy_sleep = 150us  // The shortest sleep only takes this long if other tasks had work.
 
 const message_posted = tasks.Notify.new()
 const timer_moved = tasks.Notify.new()
@@ -34,26 +31,6 @@ pub fn change<R: Owned, E>(
     if relay.next_timer() != timer { tx.wake_all(timer_moved) }
     value
   })
-}
-
-// Lets other connections be served between the parts of a backlog's work. After a sleep of 0s, they
-// may not be read for several more parts.
-//
-// Each sleep only gets some of the sockets read, and thousands may have just closed. So work that
-// took longer than a shift earns a longer rest, if others keep the relay busy for that long.
-pub fn rest(worked: Duration) {
-  var now = Clock.monotonic()
-  end = now + min((worked - shift_length) * 4, max_rest)
-  while tasks.sleep(20us) is :woke {
-    slept_at = replace(edit now, Clock.monotonic())
-    if now >= end or now - slept_at < busy_sleep { return }
-  }
-}
-
-fn work_and_rest(event: pure fn(edit Relay, MonotonicTime) uses nothing) {
-  start = Clock.monotonic()
-  change(event)
-  rest(Clock.monotonic() - start)
 }
 
 pub fn leave(caller: ConnectionId) {
@@ -81,7 +58,7 @@ fn keep_running(name: Literal, work: concurrent fn()) {
 
 fn clear_away() {
   while not tasks.is_canceled() and caller_left.wait_until(forever, has_any_to_clear_away) {
-    work_and_rest((relay, _) => relay.clear_away())
+    shifts.run_and_give_way(() => change((relay, _) => relay.clear_away()))
   }
 }
 
@@ -94,7 +71,7 @@ fn run_timers() {
     timer = next_timer()
     delay = timer.map(time => min(time - Clock.monotonic(), max_sleep)) else forever
     if delay <= 0s {
-      work_and_rest((relay, now) => relay.run_timers(now))
+      shifts.run_and_give_way(() => change((relay, now) => relay.run_timers(now)))
     } else {
       _ = timer_moved.wait_until(delay, () => next_timer() != timer)
     }

@@ -6,7 +6,7 @@ import shared_state
 import ./hub { Hub }
 import ./protocol { max_line_size }
 
-// An answer can't be refused, and stays in memory until its caller reads it. The rest is for the
+// An answer can't be refused, and stays in memory until its caller reads it. The extra is for the
 // tables, which double as they grow, and gain rows when a request is hurried or passed over.
 const kept_for_request = max_line_size + 1_024
 
@@ -22,8 +22,8 @@ pub fn has_room_for_request() -> Bool {
 // This stops last, so that there's room for a great many newcomers to be told `busy`.
 pub fn has_room_for_connection() -> Bool { fits(open_request_count() * max_line_size, percent: 73) }
 
-// A connection that's refused is kept for a while, so that it can read why.
-pub fn has_room_to_refuse() -> Bool { fits(open_request_count() * max_line_size, percent: 74) }
+// Whether a connection that's refused can stay open for a while, so that it's sure to read why.
+pub fn has_room_to_linger() -> Bool { fits(open_request_count() * max_line_size, percent: 74) }
 
 fn open_request_count() -> Size { shared_state.read(Hub, relay => relay.open_request_count()) }
 

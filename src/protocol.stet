@@ -125,8 +125,8 @@ fn plain_text(line: [u8]) -> Str? {
 
 // Returns what comes before the first space, and what comes after it.
 fn first_word(text: Str) -> (Str, Str) {
-  (word, rest) = text.cut(' ')
-  (word, rest else "")
+  (word, after) = text.cut(' ')
+  (word, after else "")
 }
 
 fn parse_number(word: Str) -> Int? { Int.of(try word.parse_digits(10)) }

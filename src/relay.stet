@@ -448,7 +448,7 @@ fn Relay.drop_worker(edit self, id: ConnectionId) {
     if @owes(id, worker.kind, lookup) { @needs_no_worker(worker.kind, lookup) }
   }
 
-  proved require @bars_rest_only_on(id, [])
+  proved require @bars_rely_only_on(id, [])
   claim @has_touched_nobody(old self) and not @workers.has(id) and @stays_paced(old self)
 
   kind = copy @workers.at(id).kind
@@ -469,7 +469,7 @@ fn Relay.update_worker(edit self, id: ConnectionId, take worker: Worker) {
       if before.owes(lookup) { worker.owes(lookup) or @needs_no_worker(before.kind, lookup) }
     }
 
-  proved require @bars_rest_only_on(id, worker.unanswered())
+  proved require @bars_rely_only_on(id, worker.unanswered())
   claim @has_touched_nobody(old self)
   claim if old worker.batch is none {
     @others_stay_paced(old self, old worker.kind)
@@ -600,12 +600,12 @@ pub fn Relay.run_timers(edit self, now: MonotonicTime) {
   for _ in 0..max_timeouts {
     invariant @has_only_given_up(old self, now) and @stays_paced(old self)
 
-    request = @deadlines.take_turn(now) else break
+    request = @deadlines.pick_due(now) else break
     @finish(request, :timeout)
   }
 
   @dismiss_overdue_worker(now)
-  if @stuck_checks.take_turn(now) is some(worker) { @send_hurried_again(worker, now) }
+  if @stuck_checks.pop_due(now) is some(worker) { @send_hurried_again(worker, now) }
 
   while @holds.pop_due(now) is some(kind) {
     invariant @has_only_given_up(old self, now) and @stays_paced(old self)

@@ -125,8 +125,8 @@ spec fn has_only_added_true_bars(
   }
 }
 
-// No bar rests on an item of this worker's, other than those.
-spec fn Relay.bars_rest_only_on(self, id: ConnectionId, items: [LookupId]) -> Bool {
+// No bar relies on an item of this worker's, other than those.
+spec fn Relay.bars_rely_only_on(self, id: ConnectionId, items: [LookupId]) -> Bool {
   every lookup: LookupId {
     if @bars.get(lookup) is some(bar) {
       (bar.first.worker != id or items.has(bar.first.item))

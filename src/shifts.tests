@@ -2,13 +2,13 @@ import sim
 
 // A real event takes time, which here has to be entered by hand.
 fn work(kind: Name, time: Duration) -> MonotonicTime {
-  take_turn(kind, () => {
+  run_in_shift(kind, () => {
     Shifts.add_work(time)
     Clock.monotonic()
   })
 }
 
-test "however many workers of a kind act at once, they do one shift between rests"
+test "however many workers of a kind act at once, they give way after each shift"
     with Shifts = Timesheet() {
   sim.set_max_delay(0ms)
   start = Clock.monotonic()

@@ -202,11 +202,11 @@ fn find_debt(
   none
 }
 
-// Lifts the bars that rest on these items, which this worker no longer owes, and returns whether
+// Lifts the bars that rely on these items, which this worker no longer owes, and returns whether
 // there were any. Those lookups are suspects, so they go in a half and not among new requests.
 fn Relay.lift_bars(edit self, id: ConnectionId, items: [LookupId]) -> ignorable Bool {
   claim every lookup: LookupId {
-    if @bars.get(lookup) is some(bar) { not bar.rests_on(id, items) }
+    if @bars.get(lookup) is some(bar) { not bar.relies_on(id, items) }
   }
 
   claim @has_touched_nobody(old self) and identical(@workers, old @workers)

@@ -38,7 +38,7 @@ pub fn StuckChecks.remove(edit self, kind: Name, worker: ConnectionId) {
 pub fn StuckChecks.next_turn(self) -> MonotonicTime? { @turns.first_time() }
 
 // Removes and returns a due worker of the kind whose turn it is, if that has one.
-pub fn StuckChecks.take_turn(edit self, now: MonotonicTime) -> ConnectionId? {
+pub fn StuckChecks.pop_due(edit self, now: MonotonicTime) -> ConnectionId? {
   kind = try @turns.first_due(now)
   worker = @by_kind.at(kind).first_due(now)
   if worker is some(id) { @remove(kind, id) }

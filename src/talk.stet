@@ -33,14 +33,14 @@ unique type CallerSession { id: ConnectionId } cleanup hub.leave(id)
 unique type WorkerSession { id: ConnectionId, kind: Name } cleanup remove_worker(id, kind)
 
 fn remove_worker(id: ConnectionId, kind: Name) {
-  change_in_turn(kind, (relay, now) => relay.remove_worker(id, now))
+  change_in_shift(kind, (relay, now) => relay.remove_worker(id, now))
 }
 
-fn change_in_turn<R: Owned, E>(
+fn change_in_shift<R: Owned, E>(
   kind: Name,
   event: pure fn(edit Relay, MonotonicTime) -> R fails E uses nothing,
 ) -> R {
-  shifts.take_turn(kind, () => hub.change(event))
+  shifts.run_in_shift(kind, () => hub.change(event))
 }
 
 pub fn handle_connection(
@@ -49,11 +49,8 @@ pub fn handle_connection(
   default_hold: HoldLimit,
 ) {
   if not memory.has_room_for_connection() {
-    if memory.has_room_to_refuse() { fail listener.EndReason.full }
-    connection.send(full_line)
-    connection.flush()
-    close_at_once(connection.socket)
-    fail listener.EndReason.closed
+    if memory.has_room_to_linger() { return refuse_and_linger() }
+    return refuse_and_close(edit connection)
   }
 
   connection.mark_idle()
@@ -68,12 +65,21 @@ pub fn handle_connection(
   }
 }
 
-// The listener would keep it for at least 50 ms, in which a flood can use up the memory. Closing
-// with unread input is a reset, which may lose what was sent, so this allows for one prompt line.
-fn close_at_once(socket: net.ConnId) {
+// The listener sends `full_line` by `send_goodbye`, and keeps the connection for a while so that
+// the newcomer can read it.
+fn refuse_and_linger() { fail listener.EndReason.full }
+
+// Left to itself, the listener would linger for at least 50 ms, in which a flood can use up the
+// memory. Closing with unread input is a reset, which may lose `full_line`, so this allows for one
+// prompt line.
+fn refuse_and_close(edit connection: Connection) {
+  connection.send(full_line)
+  connection.flush()
+  socket = connection.socket
   var discarded = List<u8>()
   _ = tasks.limit_waits(first_line_wait, () => Net.read(socket, edit discarded, max_line_size + 2))
   Net.close(socket)
+  fail listener.EndReason.closed
 }
 
 fn serve_caller(edit connection: Connection, take first_line: List<u8>, default_hold: HoldLimit) {
@@ -109,13 +115,15 @@ fn serve_worker(edit connection: Connection, hello: Hello, tokens: config.Tokens
   connection.flush()
   connection.idle_timeout = forever  // There may be no work. TCP keepalive drops a dead worker.
   kind = hello.kind
-  id = change_in_turn(kind, (relay, now) => relay.add_worker(name, kind, hello.limit, now))
+  id = change_in_shift(kind, (relay, now) => relay.add_worker(name, kind, hello.limit, now))
   session = WorkerSession { id, kind }
   loop {
     line = next_line(edit connection, session.id, worker_read_ahead)
     match protocol.parse_worker_line(line) else fail Violation.bad_line {
-      :answer(item, text) => change_in_turn(kind, (relay, now) => relay.answer(id, item, text, now))
-      :reject(batch, why) => change_in_turn(kind, (relay, now) => relay.reject(id, batch, why, now))
+      :answer(item, text) =>
+        change_in_shift(kind, (relay, now) => relay.answer(id, item, text, now))
+      :reject(batch, why) =>
+        change_in_shift(kind, (relay, now) => relay.reject(id, batch, why, now))
     }
   }
 }
