@@ -103,10 +103,9 @@ fn Relay.send_batch(edit self, kind: Name, id: ConnectionId, source: Source, now
   edit lane = @lanes.at_to_edit(kind)
   if source is :half and lane.set_patient_apart(@workers.at(id).costs, now) { return }
   lookups = lane.take_batch(source, @workers.at(id).limit, @workers.at(id).costs, now)
-  stuck = stuck_workers(@crews.at(kind), @workers, now)
-  if not vet_batch(lookups, source, edit lane, edit @bars, @book, @leaving, stuck, @workers) {
-    return
-  }
+  crew = Crew { ids: @crews.at(kind), workers: @workers, now }
+  allowed = vet_batch(lookups, edit @bars, @book, @leaving, crew)
+  if allowed != lookups { return lane.put_back(source, allowed) }
 
   lane.note_sent(lookups)
   @outboxes.post(id, @workers.at_to_edit(id).start(@book.items(lookups), now))
@@ -126,30 +125,22 @@ fn Relay.send_batch(edit self, kind: Name, id: ConnectionId, source: Source, now
   }
 }
 
-// Returns true if all of the lookups may be sent. Otherwise it puts them back in line, apart from
-// those that are barred, and those that only callers who have left are waiting for.
+// Returns those of the lookups that may be sent. It bars any that are in two stuck batches, and
+// drops any that only callers who have left are waiting for.
 fn vet_batch(
   lookups: [LookupId],
-  source: Source,
-  edit lane: Lane,
   edit bars: Bars,
   book: Book,
   leaving: Table<ConnectionId, ()>,
-  stuck: [ConnectionId],
-  workers: Table<ConnectionId, Worker>,
-) -> Bool {
-  claim lane.has_kept(old lane, []) and has_only_added_true_bars(bars, old bars, book, workers)
-  claim result or every lookup: LookupId {
-    if lookups.has(lookup) and lane.has(lookup) {
-      lane.is_pending(lookup) or bars.has(lookup) or is_left_by_all(lookup, book, leaving)
-    }
+  crew: Crew,
+) -> List<LookupId> {
+  claim has_only_added_true_bars(bars, old bars, book, crew.workers)
+  claim every lookup in lookups {
+    result.has(lookup) or bars.has(lookup) or is_left_by_all(lookup, book, leaving)
   }
 
   wanted = lookups.filter(lookup => not is_abandoned(lookup, book, leaving))
-  allowed = without_barred(wanted, edit bars, book, stuck, workers)
-  if allowed == lookups { return true }
-  lane.put_back(source, allowed)
-  false
+  bar_twice_stuck(wanted, edit bars, book, crew)
 }
 
 fn is_abandoned(lookup: LookupId, book: Book, leaving: Table<ConnectionId, ()>) -> Bool {

@@ -315,8 +315,8 @@ pub fn Relay.ask(
 
   edit lane = @lanes.get_or_insert(ask.question.kind, Lane())
   lane.add_request(lookup, request, deadline)
-  crew = @crews.get(ask.question.kind) else []
-  send_again_if_needed(lookup, edit lane, edit @bars, @book, crew, @workers, now)
+  crew = Crew { ids: @crews.get(ask.question.kind) else [], workers: @workers, now }
+  send_again_if_stranded([lookup], edit lane, edit @bars, @book, crew)
   if hold_limit < ask.time_allowed {
     @set_hold_end(ask.question.kind, lookup, request, now + hold_limit)
   }

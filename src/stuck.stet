@@ -3,28 +3,28 @@
 // everyone.
 part of relay
 
-// Call this when a request joins a lookup. It's put in line again if only stuck batches have it, or
-// if it was dropped because only callers who had left wanted it.
-fn send_again_if_needed(
-  lookup: LookupId,
+// Puts in line again those of the lookups that only stuck batches have, or that were dropped
+// because only callers who had left wanted them, unless they have to be barred.
+fn send_again_if_stranded(
+  lookups: [LookupId],
   edit lane: Lane,
   edit bars: Bars,
   book: Book,
-  crew: [ConnectionId],
-  workers: Table<ConnectionId, Worker>,
-  now: MonotonicTime,
+  crew: Crew,
 ) {
-  claim lane.has_kept(old lane, []) and has_only_added_true_bars(bars, old bars, book, workers)
-  claim if lane.has(lookup) {
-    lane.is_pending(lookup) or bars.has(lookup) or any id in crew {
-      workers.get(id) is some(worker) and worker.owes(lookup) and not worker.is_stuck(now)
+  claim lane.has_kept(old lane, []) and has_only_added_true_bars(bars, old bars, book, crew.workers)
+  claim every lookup in lookups {
+    if lane.has(lookup) {
+      lane.is_pending(lookup) or bars.has(lookup) or crew.is_under_way(lookup)
     }
   }
 
-  if lane.is_in_line(lookup) or bars.has(lookup) { return }
-  if crew.any(id => workers.at(id).owes(lookup) and not workers.at(id).is_stuck(now)) { return }
-  stuck = stuck_workers(crew, workers, now)
-  lane.put_back(:waiting, without_barred([lookup], edit bars, book, stuck, workers))
+  out_of_line = lookups.filter(lookup => not (lane.is_in_line(lookup) or bars.has(lookup)))
+  if out_of_line.is_empty() { return }
+  stranded = crew.not_under_way(out_of_line)
+  if stranded.is_empty() { return }
+  unbarred = bar_twice_stuck(stranded, edit bars, book, crew)
+  lane.put_back(:waiting, unbarred)
 }
 
 // Puts in line again the lookups of this worker's that are hurried, if only stuck batches have
@@ -47,60 +47,9 @@ fn Relay.unstrand(edit self, kind: Name, lookups: [LookupId], now: MonotonicTime
   }
 
   edit lane = @lanes.at_to_edit(kind)
-  crew = @crews.get(kind) else []
-  send_all_again_if_needed(lookups, edit lane, edit @bars, @book, crew, @workers, now)
+  crew = Crew { ids: @crews.get(kind) else [], workers: @workers, now }
+  send_again_if_stranded(lookups, edit lane, edit @bars, @book, crew)
   @dispatch(kind, now)
-}
-
-// This is `send_again_if_needed` for a whole batch. It reads the other batches just once, which
-// would be too slow for a single lookup.
-fn send_all_again_if_needed(
-  lookups: [LookupId],
-  edit lane: Lane,
-  edit bars: Bars,
-  book: Book,
-  crew: [ConnectionId],
-  workers: Table<ConnectionId, Worker>,
-  now: MonotonicTime,
-) {
-  claim lane.has_kept(old lane, []) and has_only_added_true_bars(bars, old bars, book, workers)
-  claim every lookup in lookups {
-    if lane.has(lookup) {
-      lane.is_pending(lookup) or bars.has(lookup) or any id in crew {
-        workers.get(id) is some(worker) and worker.owes(lookup) and not worker.is_stuck(now)
-      }
-    }
-  }
-
-  under_way = items_under_way(crew, workers, now)
-  stranded = lookups.filter(lookup => {
-    not (lane.is_in_line(lookup) or bars.has(lookup) or under_way.has(lookup))
-  })
-
-  stuck = stuck_workers(crew, workers, now)
-  lane.put_back(:waiting, without_barred(stranded, edit bars, book, stuck, workers))
-}
-
-// What's owed in the batches that aren't stuck.
-fn items_under_way(
-  crew: [ConnectionId],
-  workers: Table<ConnectionId, Worker>,
-  now: MonotonicTime,
-) -> Set<LookupId> {
-  claim every lookup: LookupId {
-    if result.has(lookup) {
-      any id in crew {
-        workers.get(id) is some(worker) and worker.owes(lookup) and not worker.is_stuck(now)
-      }
-    }
-  }
-
-  var items = Set<LookupId>()
-  for id in crew {
-    if not workers.at(id).is_stuck(now) { items.extend(workers.at(id).unanswered()) }
-  }
-
-  items
 }
 
 // Sets a timer for the next time that this worker's batch would be stuck with a newly hurried item.
@@ -114,34 +63,21 @@ fn Relay.plan_stuck_check(edit self, id: ConnectionId, now: MonotonicTime) {
   @stuck_checks.add(worker.kind, id, times.filter(time => time > now).min() else return)
 }
 
-fn stuck_workers(
-  crew: [ConnectionId],
-  workers: Table<ConnectionId, Worker>,
-  now: MonotonicTime,
-) -> List<ConnectionId> {
-  crew.filter(id => workers.at(id).is_stuck(now))
-}
-
 // Bars those of the lookups whose question is in two stuck batches, and returns the others.
-fn without_barred(
-  lookups: [LookupId],
-  edit bars: Bars,
-  book: Book,
-  stuck: [ConnectionId],
-  workers: Table<ConnectionId, Worker>,
-) -> List<LookupId> {
-  claim has_only_added_true_bars(bars, old bars, book, workers)
+fn bar_twice_stuck(lookups: [LookupId], edit bars: Bars, book: Book, crew: Crew) -> List<LookupId> {
+  claim has_only_added_true_bars(bars, old bars, book, crew.workers)
   claim every lookup in lookups { bars.has(lookup) or result.has(lookup) }
 
+  stuck = crew.stuck()
   if stuck.size < 2 { return lookups }
   fingerprints = lookups.map(lookup => worker.fingerprint(book.item(lookup)))
-  suspects = find_suspects(fingerprints, stuck, workers)
+  suspects = find_suspects(fingerprints, stuck, crew.workers)
   var others = List<LookupId>()
   for done, lookup in lookups {
-    invariant has_only_added_true_bars(bars, old bars, book, workers)
+    invariant has_only_added_true_bars(bars, old bars, book, crew.workers)
     invariant every other in lookups[..done] { bars.has(other) or others.has(other) }
 
-    match find_bar(lookup, book, suspects[fingerprints[done]], workers) {
+    match find_bar(lookup, book, suspects[fingerprints[done]], crew.workers) {
       some(bar) => bars.put(lookup, bar)
       none => others.push(lookup)
     }
