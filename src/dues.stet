@@ -1,7 +1,7 @@
 // About when the waiting lookups are due, as a few counts, so that a backlog of any size can be
 // weighed at once.
-import ./lane { Deadline }
 import ./pacing { Group }
+import ./queues { Deadline }
 
 data Due { time: MonotonicTime, count: Size }
 

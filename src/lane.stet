@@ -2,36 +2,13 @@
 import shared_state { Table, Visitor }
 import ./book { RequestId }
 import ./costs { Costs }
-import ./dues { Dues }
 import ./halving
 import ./hold_ends { HoldEnds }
-import ./pacing { Backlog, Group, PassedOver }
+import ./pacing { Backlog, Group }
 import ./protocol { LookupId }
+import ./queues { Deadline, LatestFirst, Queue, Queues }
 import ./schedule { Schedule }
 import ./splits { Splits }
-
-// Batches are planned for the earlier of the two, but meeting the other is still worthwhile.
-pub data Deadline { planned: MonotonicTime, actual: MonotonicTime }
-
-Deadline is Ordered
-
-// It's in proportion to the time that the request was allowed.
-pub fn Deadline.margin(self) -> Duration { @actual - @planned }
-
-// An expected time includes the worker's overrun. A batch that's expected to take this long is
-// still in time if it has none, and that's a better chance than staying behind.
-fn Deadline.most_time_left(self, costs: Costs, now: MonotonicTime) -> Duration {
-  @actual - now + costs.overrun
-}
-
-// Orders deadlines from the latest to the earliest.
-data LatestFirst { rank: Duration, deadline: Deadline }
-
-LatestFirst is Ordered
-
-fn LatestFirst.new(deadline: Deadline) -> LatestFirst {
-  LatestFirst { rank: MonotonicTime.distant_future() - deadline.actual, deadline }
-}
 
 // Each of a lookup's requests is in one of its two schedules.
 type Entry {
@@ -45,19 +22,14 @@ type Entry {
 // them may have lost all their requests since.
 type Half = List<LookupId>
 
-// A lookup has an entry for as long as it has requests. Until a worker takes it, it's in
-// `passed_over` if one of its requests has been passed over, and in `waiting` if one hasn't. After
-// a failed batch it's in `halved` instead.
+// A lookup has an entry for as long as it has requests. Until a worker takes it, it's in `queues`.
+// After a failed batch it's in `halved` instead.
 pub type Lane {
   entries: Table<LookupId, Entry> = Table(),
-  waiting: Schedule<LookupId, Deadline> = Schedule(),  // by the earliest deadline of each
-  dues: Dues = Dues(),  // those deadlines, counted
-  passed_over: Schedule<LookupId, LatestFirst> = Schedule(),  // as those have the best chance
-  expiring: Schedule<LookupId> = Schedule(),  // the same lookups, the other way round
+  queues: Queues = Queues(),
   halved: Schedule<LookupId> = Schedule(),  // by `retry_deadline`
   splits: Splits = Splits(),
   hold_ends: HoldEnds = HoldEnds(),
-  limited: Schedule<LookupId> = Schedule(),  // those in `waiting` that have a hold end, by that
   lookups: ProofOnly<SpecSet<LookupId>> = proof_only(SpecSet<LookupId>()),
 }
   // As in a Schedule, this ties the table's size to its keys.
@@ -65,10 +37,8 @@ pub type Lane {
     and every lookup: LookupId { @entries.has(lookup) == @lookups.has(lookup) }
 
   claim every lookup: LookupId {
-    if @is_queued(lookup) or @halved.has(lookup) { @entries.has(lookup) }
+    if @queues.has(lookup) or @halved.has(lookup) { @entries.has(lookup) }
   }
-
-  claim every lookup: LookupId { @expiring.has(lookup) == @passed_over.has(lookup) }
 
 pub spec fn Lane.has(self, lookup: LookupId) -> Bool {
   opaque
@@ -87,7 +57,7 @@ spec fn Entry.has(self, request: RequestId) -> Bool {
 // Whether a lookup is still to be given to a worker, from a queue or in a half.
 pub spec fn Lane.is_pending(self, lookup: LookupId) -> Bool {
   opaque
-  @entries.has(lookup) and (@is_queued(lookup) or @halved.has(lookup))
+  @entries.has(lookup) and (@queues.has(lookup) or @halved.has(lookup))
 }
 
 // It has the same lookups and requests as before. All that were pending still are, or were taken.
@@ -113,7 +83,7 @@ pub spec fn Lane.has_kept_all_but(self, before: Lane, changed: LookupId) -> Bool
 
 // Nothing has changed but when requests are hurried, so every one has the same place in line.
 pub spec fn Lane.has_same_line(self, before: Lane) -> Bool {
-  identical(self, Lane { ..before, hold_ends: @hold_ends, limited: @limited })
+  identical(self, Lane { ..before, hold_ends: @hold_ends })
 }
 
 pub fn Lane.new() -> Lane {
@@ -127,13 +97,10 @@ pub fn Lane.visit_tables(edit self, edit visitor: Visitor) {
   claim every lookup: LookupId { @is_pending(lookup) == (old self).is_pending(lookup) }
 
   visit_entries(edit @entries, edit visitor)
-  @waiting.visit_tables(edit visitor)
-  @passed_over.visit_tables(edit visitor)
-  @expiring.visit_tables(edit visitor)
+  @queues.visit_tables(edit visitor)
   @halved.visit_tables(edit visitor)
   @splits.visit_tables(edit visitor)
   @hold_ends.visit_tables(edit visitor)
-  @limited.visit_tables(edit visitor)
 }
 
 fn visit_entries(edit entries: Table<LookupId, Entry>, edit visitor: Visitor) {
@@ -166,7 +133,7 @@ pub fn Lane.is_empty(self) -> Bool {
 pub fn Lane.is_in_line(self, lookup: LookupId) -> Bool {
   claim result == @is_pending(lookup)
 
-  @is_queued(lookup) or @halved.has(lookup)
+  @queues.has(lookup) or @halved.has(lookup)
 }
 
 pub fn Lane.has_passed_over(self, lookup: LookupId, request: RequestId) -> Bool {
@@ -181,7 +148,7 @@ pub fn Lane.add_request(edit self, lookup: LookupId, request: RequestId, deadlin
 
   claim if not old @has(lookup) or old @is_pending(lookup) { @is_pending(lookup) }
 
-  needs_place = not @entries.has(lookup) or @is_queued(lookup)
+  needs_place = not @entries.has(lookup) or @queues.has(lookup)
   @entries.get_or_insert(lookup, Entry {}).deadlines.set(request, deadline)
   @lookups = proof_only(@lookups.with_key(lookup))
   if needs_place { @enqueue(lookup) }
@@ -200,14 +167,14 @@ pub fn Lane.set_hold_end(edit self, lookup: LookupId, request: RequestId, time: 
   claim @has_same_line(old self)
 
   @hold_ends.set(lookup, request, time)
-  @update_limited(lookup)
+  @hold_ends.note_waiting(lookup, @queues.waiting.has(lookup))
 }
 
 pub fn Lane.remove_hold_end(edit self, lookup: LookupId, request: RequestId) {
   claim @has_same_line(old self)
 
   @hold_ends.remove(lookup, request)
-  @update_limited(lookup)
+  @hold_ends.note_waiting(lookup, @queues.waiting.has(lookup))
 }
 
 // Drops a request's deadline from a lookup that's still wanted.
@@ -223,7 +190,7 @@ pub fn Lane.remove_request(edit self, lookup: LookupId, request: RequestId) {
   entry.deadlines.remove(request)
   entry.passed_over.remove(request)
   @hold_ends.remove(lookup, request)
-  if @is_queued(lookup) { @enqueue(lookup) }
+  if @queues.has(lookup) { @enqueue(lookup) }
   if @halved.has(lookup) { @halved.set(lookup, @retry_deadline(lookup)) }
 }
 
@@ -243,7 +210,7 @@ pub fn Lane.remove_lookup(edit self, lookup: LookupId) {
 pub fn Lane.pass_over(edit self) {
   claim @has_kept(old self, [])
 
-  lookup = @waiting.first_key() else panic("nothing is waiting")
+  lookup = @queues.waiting.first_key() else panic("nothing is waiting")
   edit entry = @entries.at_to_edit(lookup)
   request = entry.deadlines.first_key() else panic("a waiting lookup has a request")
   deadline = entry.deadlines.first_time() else panic("a waiting lookup has a deadline")
@@ -354,11 +321,10 @@ pub fn Lane.backlog(self, now: MonotonicTime) -> Backlog {
   }
 
   Backlog {
-    waiting: @waiting.first_time()
-      .map(first => Group { size: @waiting.size(), time_left: first.planned - now }),
-    dues: if @can_judge_spare_time() { @dues.groups(now) } else { [] },
+    waiting: @queues.all_waiting(now),
+    dues: if @can_judge_spare_time() { @queues.dues.groups(now) } else { [] },
     half: @first_half(now),
-    passed_over: @all_passed_over(now),
+    passed_over: @queues.all_passed_over(now),
     hold_left: @first_hold_end().map(time => time - now) else forever,
   }
 }
@@ -366,27 +332,15 @@ pub fn Lane.backlog(self, now: MonotonicTime) -> Backlog {
 // An overload can pass for time to spare, if it's due to searches for bad items or most of it has
 // been passed over. Where deadlines are alike, putting some off would only lose those instead.
 fn Lane.can_judge_spare_time(self) -> Bool {
-  @dues.have_been_unlike() or not (@splits.has_had_any() or @passed_over.size() > @waiting.size())
+  @queues.dues.have_been_unlike()
+    or not (@splits.has_had_any() or @queues.passed_over.size() > @queues.waiting.size())
 }
 
 // When the first request for a waiting lookup is hurried.
-pub fn Lane.first_hold_end(self) -> MonotonicTime? { @limited.first_time() }
+pub fn Lane.first_hold_end(self) -> MonotonicTime? { @hold_ends.first_waiting_time() }
 
 // That request, and its lookup.
-pub fn Lane.first_hurried(self) -> (LookupId, RequestId) {
-  lookup = @limited.first_key() else panic("nothing that's waiting has a hold end")
-  (lookup, @hold_ends.first_request(lookup) else panic("a limited lookup has a hold end"))
-}
-
-fn Lane.all_passed_over(self, now: MonotonicTime) -> PassedOver? {
-  latest = try @passed_over.first_time()
-  first_expiry = @expiring.first_time() else panic("a passed-over lookup expires")
-  PassedOver {
-    size: @passed_over.size(),
-    most_time_left: latest.deadline.actual - now,
-    least_time_left: first_expiry - now,
-  }
-}
+pub fn Lane.first_hurried(self) -> (LookupId, RequestId) { @hold_ends.first_waiting() }
 
 fn Lane.first_half(self, now: MonotonicTime) -> Group? {
   half = @entries.at(try @halved.first_key()).half
@@ -421,10 +375,10 @@ pub fn Lane.put_back(edit self, source: Source, lookups: [LookupId]) {
 
   if source is :half { return @add_half(lookups) }
   for done, lookup in lookups {
-    invariant @has_kept(old self, []) and every other in lookups[..done] { @is_queued(other) }
+    invariant @has_kept(old self, []) and every other in lookups[..done] { @queues.has(other) }
 
     @enqueue(lookup)
-    if not @is_queued(lookup) { panic("a lookup has a request") }
+    if not @queues.has(lookup) { panic("a lookup has a request") }
   }
 }
 
@@ -455,7 +409,7 @@ fn Lane.take_waiting(edit self, limit: Size, costs: Costs, now: MonotonicTime) -
 
   var taken = List<LookupId>()
   size = min(max(pacing.pressing_count(@backlog(now), limit, costs), 1), limit)
-  while taken.size < size and @waiting.first_key() is some(lookup) {
+  while taken.size < size and @queues.waiting.first_key() is some(lookup) {
     invariant @has_kept(old self, taken)
 
     @dequeue(lookup)
@@ -478,7 +432,7 @@ fn Lane.take_passed_over(
   var taken = List<LookupId>()
   if pacing.can_save_passed_over(@backlog(now), costs) { return @fill(taken, limit, costs, now) }
 
-  while taken.size < limit and @passed_over.first_key() is some(lookup) {
+  while taken.size < limit and @queues.passed_over.first_key() is some(lookup) {
     invariant @has_kept(old self, taken)
 
     @dequeue(lookup)
@@ -494,9 +448,9 @@ fn Lane.take_hopeless(edit self, limit: Size, before: MonotonicTime) -> List<Loo
 
   var taken = List<LookupId>()
   while taken.size < limit
-      and @expiring.first_time() is some(expiry)
+      and @queues.expiring.first_time() is some(expiry)
       and expiry < before
-      and @expiring.first_key() is some(lookup) {
+      and @queues.expiring.first_key() is some(lookup) {
     invariant @has_kept(old self, taken)
 
     @dequeue(lookup)
@@ -535,21 +489,12 @@ fn Lane.fill(
   taken
 }
 
-type Queue = waiting | passed_over
-
-fn Lane.first_in(self, queue: Queue) -> LookupId? {
-  match queue {
-    :waiting => @waiting.first_key()
-    :passed_over => @passed_over.first_key()
-  }
-}
-
 // A lookup that's due after a half isn't taken along ahead of it. It may be as bad as the half's,
 // and then those that the batch was for would have no time to be singled out.
 fn Lane.is_behind_half(self, queue: Queue) -> Bool {
   queue is :waiting
     and @halved.first_time() is some(time)
-    and @waiting.first_time() is some(first)
+    and @queues.waiting.first_time() is some(first)
     and time <= first.planned
 }
 
@@ -570,14 +515,18 @@ fn Lane.fill_from(
   claim @has_kept(old self, taken) and every lookup in old taken { taken.has(lookup) }
 
   // If there's room, the next in line would be late, or would make the batch miss a deadline.
-  claim if taken.size < limit and not @is_behind_half(queue) and @first_in(queue) is some(next) {
+  claim if taken.size < limit
+      and not @is_behind_half(queue)
+      and @queues.first_in(queue) is some(next) {
     costs.expected_time(taken.size + 1) > batch.time_left
       or every time_left in times_left(@entries, next, costs, now) {
         costs.expected_time(taken.size + 1) > time_left
       }
   }
 
-  while taken.size < limit and not @is_behind_half(queue) and @first_in(queue) is some(lookup) {
+  while taken.size < limit
+      and not @is_behind_half(queue)
+      and @queues.first_in(queue) is some(lookup) {
     invariant @has_kept(old self, taken) and every lookup in old taken { taken.has(lookup) }
     invariant describes(batch, taken, planned_count, @entries, costs, now)
     invariant old taken.size <= taken.size <= max(old taken.size, limit)
@@ -647,60 +596,28 @@ fn times_left(
   ])
 }
 
-fn Lane.is_queued(self, lookup: LookupId) -> Bool {
-  @waiting.has(lookup) or @passed_over.has(lookup)
-}
-
 fn Lane.enqueue(edit self, lookup: LookupId) {
   claim identical(@entries, old @entries) and identical(@halved, old @halved)
   claim every other: LookupId {
-    other == lookup or @is_queued(other) == (old self).is_queued(other)
+    other == lookup or @queues.has(other) == (old self).queues.has(other)
   }
 
   claim every request: RequestId {
-    if @has_request(lookup, request) { @is_queued(lookup) }
+    if @has_request(lookup, request) { @queues.has(lookup) }
   }
 
-  if @waiting.has(lookup) { @dues.remove(@waiting.at(lookup)) }
-  if @earliest_deadline(lookup) is some(deadline) {
-    @waiting.set(lookup, deadline)
-    @dues.add(deadline)
-  } else {
-    @waiting.remove(lookup)
-  }
-
-  if @entries.at(lookup).passed_over.first_time() is some(latest) {
-    @passed_over.set(lookup, latest)
-    @expiring.set(lookup, latest.deadline.actual)
-  } else {
-    @passed_over.remove(lookup)
-    @expiring.remove(lookup)
-  }
-
-  @update_limited(lookup)
-}
-
-fn Lane.update_limited(edit self, lookup: LookupId) {
-  claim @has_same_line(old self)
-
-  if @hold_ends.first_time(lookup) is some(time) and @waiting.has(lookup) {
-    @limited.set(lookup, time)
-  } else {
-    @limited.remove(lookup)
-  }
+  @queues.put(lookup, @earliest_deadline(lookup), @entries.at(lookup).passed_over.first_time())
+  @hold_ends.note_waiting(lookup, @queues.waiting.has(lookup))
 }
 
 fn Lane.dequeue(edit self, lookup: LookupId) {
   claim identical(@entries, old @entries)
     and @has_kept_all_but(old self, lookup)
     and @has_same(old self, lookup)
-  claim not @is_queued(lookup)
+  claim not @queues.has(lookup)
 
-  if @waiting.has(lookup) { @dues.remove(@waiting.at(lookup)) }
-  @waiting.remove(lookup)
-  @passed_over.remove(lookup)
-  @expiring.remove(lookup)
-  @limited.remove(lookup)
+  @queues.remove(lookup)
+  @hold_ends.note_waiting(lookup, false)
 }
 
 fn Lane.earliest_deadline(self, lookup: LookupId) -> Deadline? {

@@ -8,12 +8,13 @@ import ./choice
 import ./crew { Crew, is_free }
 import ./deadlines { Deadlines }
 import ./halving
-import ./lane { Deadline, Lane, Source }
+import ./lane { Lane, Source }
 import ./outboxes { ConnectionId, Outboxes }
 import ./pacing { Backlog }
 import ./protocol {
   Ask, Limit, LookupId, max_open_requests, Message, Name, Outcome, Question, Violation,
 }
+import ./queues { Deadline }
 import ./schedule { Schedule }
 import ./stuck_checks { StuckChecks }
 import ./worker { Batch, Worker }
