@@ -27,6 +27,7 @@ pub type Lane {
   queues: Queues = Queues(),
   halved: Schedule<LookupId> = Schedule(),  // by `retry_deadline`
   splits: Splits = Splits(),
+  has_had_rejection: Bool = false,  // of a batch of several
   hold_ends: HoldEnds = HoldEnds(),
   lookups: ProofOnly<SpecSet<LookupId>> = proof_only(SpecSet<LookupId>()),
 }
@@ -245,7 +246,7 @@ pub fn Lane.backlog(self, now: MonotonicTime) -> Backlog {
 // been passed over. Where deadlines are alike, putting some off would only lose those instead.
 fn Lane.can_judge_spare_time(self) -> Bool {
   @queues.dues.have_been_unlike()
-    or not (@splits.has_had_any() or @queues.passed_over.size() > @queues.waiting.size())
+    or not (@has_had_rejection or @queues.passed_over.size() > @queues.waiting.size())
 }
 
 // When the first request for a waiting lookup is hurried.

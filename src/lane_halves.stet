@@ -27,8 +27,9 @@ pub fn Lane.add_half(edit self, lookups: [LookupId]) {
 
 // Notes that those are the halves of a rejected batch, so that one of them has a bad item.
 pub fn Lane.note_rejection(edit self, first: [LookupId], second: [LookupId]) {
-  claim identical(self, Lane { ..old self, splits: @splits })
+  claim identical(self, Lane { ..old self, splits: @splits, has_had_rejection: true })
 
+  @has_had_rejection = true
   @splits.add(first, second, lookup => @entries.has(lookup))
 }
 

@@ -4,14 +4,15 @@ import ./protocol { LookupId }
 
 type HalfId = distinct Int
 
-type Half {
+// How far one half has got. The lane keeps the half itself.
+type HalfProgress {
   other: HalfId,
   unanswered: List<LookupId>,  // wanted or not, since any of them may be the bad one
   skippable: List<LookupId>,   // those that are still wanted, or none once any has been sent
 }
 
 pub type Splits {
-  halves: Table<HalfId, Half> = Table(),
+  halves: Table<HalfId, HalfProgress> = Table(),
   half_of: Table<LookupId, HalfId> = Table(),  // for each that's unanswered
   next_id: Int = 0,
 }
@@ -38,12 +39,20 @@ pub fn Splits.add(
   first_id = HalfId(@next_id)
   second_id = HalfId(@next_id + 1)
   @next_id += 2
-  @put(first_id, Half { other: second_id, unanswered: first, skippable: first.filter(is_wanted) })
-  @put(second_id, Half { other: first_id, unanswered: second, skippable: second.filter(is_wanted) })
+  @put(first_id, HalfProgress {
+    other: second_id,
+    unanswered: first,
+    skippable: first.filter(is_wanted),
+  })
+
+  @put(second_id, HalfProgress {
+    other: first_id,
+    unanswered: second,
+    skippable: second.filter(is_wanted),
+  })
+
   @remove_if_settled(first_id)
 }
-
-pub fn Splits.has_had_any(self) -> Bool { @next_id > 0 }
 
 pub fn Splits.note_sent(edit self, lookups: [LookupId]) {
   for lookup in lookups {
@@ -72,9 +81,9 @@ pub fn Splits.note_answer(edit self, lookup: LookupId) -> List<LookupId> {
   skippable
 }
 
-fn Splits.other_half(self, id: HalfId) -> read Half { @halves.at(@halves.at(id).other) }
+fn Splits.other_half(self, id: HalfId) -> read HalfProgress { @halves.at(@halves.at(id).other) }
 
-fn Splits.put(edit self, id: HalfId, take half: Half) {
+fn Splits.put(edit self, id: HalfId, take half: HalfProgress) {
   for lookup in half.unanswered { @half_of.put(lookup, id) }
   @halves.put(id, half)
 }
