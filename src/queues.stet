@@ -77,7 +77,15 @@ pub fn Queues.put(edit self, lookup: LookupId, waiting: Deadline?, passed_over: 
   }
 }
 
-pub fn Queues.remove(edit self, lookup: LookupId) { @put(lookup, none, none) }
+pub fn Queues.remove(edit self, lookup: LookupId) {
+  claim not @has(lookup)
+  claim every other: LookupId { other == lookup or @has(other) == (old self).has(other) }
+
+  if @waiting.has(lookup) { @dues.remove(@waiting.at(lookup)) }
+  @waiting.remove(lookup)
+  @passed_over.remove(lookup)
+  @expiring.remove(lookup)
+}
 
 pub fn Queues.first_in(self, queue: Queue) -> LookupId? {
   match queue {

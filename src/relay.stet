@@ -314,15 +314,14 @@ pub fn Relay.ask(
     actual: now + ask.time_allowed,
   }
 
-  edit lane = @lanes.get_or_insert(ask.question.kind, Lane())
+  kind = ask.question.kind
+  edit lane = @lanes.get_to_edit(kind) else @lanes.get_or_insert(kind, Lane())
   lane.add_request(lookup, request, deadline)
-  crew = Crew { ids: @crews.get(ask.question.kind) else [], workers: @workers, now }
+  crew = Crew { ids: @crews.get(kind) else [], workers: @workers, now }
   send_again_if_stranded([lookup], edit lane, edit @bars, @book, crew)
-  if hold_limit < ask.time_allowed {
-    @set_hold_end(ask.question.kind, lookup, request, now + hold_limit)
-  }
+  if hold_limit < ask.time_allowed { @set_hold_end(kind, lookup, request, now + hold_limit) }
 
-  @dispatch(ask.question.kind, now, max_handled_for_caller)
+  @dispatch(kind, now, max_handled_for_caller)
 }
 
 // If the request isn't open, its reply may already be on the way, so there's no second one.
