@@ -1,19 +1,20 @@
 # Batching request relay
 
-A TCP relay for workers that can do fifty lookups almost as quickly as one. Callers ask one at a time. The relay folds identical requests together, learns each worker's fixed and per-item cost, and holds a batch until it's full, waiting longer would endanger a deadline, or a caller wants its answer sooner. If a worker rejects a batch, the relay halves it until the bad item stands alone, and skips a half that's bound to be rejected. It keeps everything in memory.
+Some workers can do fifty lookups almost as quickly as one, but their callers ask one at a time. This relay sits between them, over TCP. It gathers requests into batches, folds identical ones together, and deals the answers back. It learns how long each worker takes, and holds a batch until it's full or waiting longer would endanger a deadline. If a worker rejects a batch, the relay halves it until the bad item stands alone.
 
-The relay belongs on a private network, because callers need no token and nothing is encrypted. Callers also share all of its memory, so one of them can use it up: with 128 MB, two connections of hour-long requests for a kind that has no worker get everyone else `busy`.
+The relay keeps everything in memory. Run it on a private network, because callers need no token and nothing is encrypted.
 
 ## Try it
-Build it, and start it with the sample worker, which squares numbers:
+In bash, build the relay and start it with the sample worker, which squares numbers:
 
     stet build
     TOKEN=$(python3 -c 'import secrets; print(secrets.token_hex(16))')
     WORKER_TOKENS=demo:$TOKEN tmp/main --listen 127.0.0.1:7400 &
+    RELAY=$!
     sleep 1
-    python3 examples/worker.py 7400 $TOKEN &
+    python3 examples/worker.py 7400 $TOKEN >/dev/null &
 
-Then ask four questions, in bash, and allow each 500 ms:
+Then ask four questions, and allow each 500 ms:
 
     exec 3<>/dev/tcp/127.0.0.1/7400
     printf 'ask a square 500 7\nask b square 500 12\nask c square 500 pear\nask d square 500 12\n' >&3
@@ -26,116 +27,67 @@ The replies are:
     ok b 144
     ok d 144
 
-`WORKER_TOKENS` is a list of `NAME:TOKEN`, separated by commas. `--worker-timeout` is how long a worker may take over one batch, and is `30s` unless you set it. Batches aren't cut down to fit that, so give a worker a limit that it can finish in time. `--hold` is the hold limit that each caller starts with, from `0s` to `1h`, and is `1h` unless you set it. `STET_MEMORY=2G` limits the relay's memory. Allow at least `64M`, or the largest batch may get its worker disconnected.
+Stop the relay with `kill $RELAY`, and the worker stops too.
+
+## Running it
+| Setting | What it does |
+|-|-|
+| `--listen HOST:PORT` | Callers and workers both connect here. |
+| `WORKER_TOKENS` | This variable lists the workers' tokens, as `NAME:TOKEN` separated by commas. |
+| `--worker-timeout` | A worker that takes longer than this over a batch is disconnected. The default is `30s`. |
+| `--hold` | Each caller starts with this hold limit, from `0s` to `1h`. The default is `1h`. |
+| `STET_MEMORY` | This variable limits the relay's memory, as in `STET_MEMORY=2G`. |
+
+The relay exits with 2 for a bad setting, and with 1 if it can't listen. On SIGTERM it sends everyone `error the relay is shutting down` and exits with 0, so open requests have to be asked again.
 
 ## The protocol
-Callers and workers use the same port. They send lines of UTF-8, of up to 4,096 bytes, with no control character but tab, and neither of Unicode's line and paragraph separators (U+2028 and U+2029). A `TAG` or a `KIND` is 1 to 64 printable ASCII characters with no space. A `PAYLOAD`, `ANSWER` or `REASON` is the rest of its line, and may be empty. Anything else gets `error REASON`, and the connection is closed.
+Both sides send lines of UTF-8, of up to 4,096 bytes. Yours may end in LF or CR LF, and the relay's end in LF. A line has no control character but tab, and no U+2028 or U+2029. A `TAG` or a `KIND` is 1 to 64 printable ASCII characters with no space. A `PAYLOAD`, `ANSWER` or `REASON` is the remainder of its line, and may be empty. Anything else gets `error REASON`, and the connection is closed.
 
 ### Callers
-| Send | To |
+| Send | What it does |
 |-|-|
-| `ask TAG KIND MS PAYLOAD` | Make a request, with a deadline from 1 to 3,600,000 ms away. The relay may use most of that time to fill a batch, unless you limit that. You choose the tag, and may use it again after its reply |
-| `cancel TAG` | Withdraw a request. This does nothing if it has already ended |
-| `hold MS` | Limit how long each request that you ask afterwards on this connection may be held for a fuller batch, from 0 to 3,600,000 ms. It counts from the same moment as the deadline, and replaces `--hold` or your last `hold`. There's no reply |
-| `hurry TAG` | End that request's hold now, as after the last of several questions. This does nothing if it isn't open, and there's no reply |
-| `stats KIND` | Get `stats N`, and then N lines of `worker NAME limit=… batches=… items=… fixed_us=… per_item_us=…` |
+| `ask TAG KIND MS PAYLOAD` | This makes a request, with a deadline from 1 to 3,600,000 ms away. You choose the tag, and may use it again after its reply. |
+| `cancel TAG` | This withdraws a request, unless it has already ended. |
+| `hold MS` | This sets the hold limit of what you ask afterwards on this connection, from 0 to 3,600,000 ms. There's no reply. |
+| `hurry TAG` | This ends that request's hold now, if it's open. There's no reply. |
+| `stats KIND` | You get `stats N`, and then N lines of `worker NAME limit=… batches=… items=… fixed_us=… per_item_us=…`. |
 
-You can have 10,000 requests open on a connection. Each gets one of these replies, in any order:
+A connection can have 10,000 requests open. Closing it, or just its sending side, cancels them with no reply. Otherwise each gets one of these replies, in any order:
 
 | Reply | Meaning |
 |-|-|
-| `ok TAG ANSWER` | A worker answered it |
-| `invalid TAG REASON` | A worker rejected it in a batch of its own |
-| `failed TAG` | Three workers disconnected or hung while it was their only item. See "A broken worker" for which ones count |
-| `timeout TAG` | Its deadline passed |
-| `canceled TAG` | You canceled it |
-| `busy TAG` | You have too many open, or the relay is short of memory |
-
-A `timeout` is never early, but it's late if very many requests run out together. The relay sends them 100 at a time, and serves everyone else in between. Allow about 3 seconds for each 100,000 that are due, on one core of an ordinary server: the last of 100,000 came under 1 s late, of 300,000 up to 8 s, and of a million about 28 s. Connections take turns, so one that has only a few due gets them within milliseconds. Give a bulk job its own connections, since each one's timeouts go in order, whatever their kinds. Others still wait while the relay's tables grow or are tidied, which took up to 0.1 s with 300,000 open and 0.15 s with a million.
-
-A bulk job that leaves is cleared away 100 requests at a time, however many connections it had. Closing those holds others up for about 0.03 s for each 1,000. At most 250 identical requests share one item, and the workers of a kind give way to everyone else after about 2 ms of the relay's time, however many of them answer, join or leave together. When 2,000 left a job of 300,000 identical requests, others waited under 0.1 s.
-
-### When memory is short
-A reply stays in memory until its caller reads it, so the relay keeps room for the longest answer to every open request. With 128 MB it accepts about 12,000 short requests, or 11,000 that have a hold limit, and the rest get `busy`. A caller that doesn't read can get others `busy`, but they keep their connections. Once it closes, its memory is free again within moments.
-
-The limits are:
-- Connections take memory too, about 15 KB each. With 128 MB, about 700 more fit when requests and unread replies have all that they may. Further ones, workers included, get `error the relay is full`. In a flood of those, some are reset before they can read it.
-- A caller that goes on sending without reading is only read while there's memory to spare. After that each side waits for the other, and it's disconnected once it has read nothing for 60 s. If it only shuts its socket down meanwhile, without closing it, that may not be noticed sooner.
-
-### Choosing a hold limit
-A deadline says when you give up, and a hold limit says how long you'll wait for company. A request is *hurried* once its limit has run out or `hurry` has named it. The relay then stops waiting for a fuller batch of its kind, and the others that are waiting go along. It keeps its deadline and its place in line, and still waits for a busy worker where any request would. If its batch is stuck, its question goes in line again by itself.
-
-Set the deadline to the longest that an answer is still useful, and the limit to the delay that you can accept on every request. An answer then takes about the limit plus one batch, or more if the workers are busy. Once or twice a batch's time is a good start: with a worker that takes 10 ms, `hold 20` gives one caller about 30 answers a second, and ten such callers still share every batch. If you know which question is your last, leave the limit high and `hurry` that one. With `hold 0`, the first of a burst goes alone. `--hold` does the same for clients that don't send `hold`.
-
-It has two costs:
-- **More and smaller batches.** Each pays the worker's fixed cost, and the shortest limit ends the hold for everyone of that kind. Workers are busy more often, so a request with a tight deadline is likelier to find none free.
-- **A second worker lost to a question that hangs them.** One hurried request is enough to send it to two, and each is out of use until `--worker-timeout`. A batch that's only slow may be done twice.
+| `ok TAG ANSWER` | A worker answered it. |
+| `invalid TAG REASON` | A worker rejected it in a batch of its own. |
+| `failed TAG` | Three workers disconnected or hung while it was their only item. |
+| `timeout TAG` | Its deadline passed. |
+| `canceled TAG` | You canceled it. |
+| `busy TAG` | You have too many open, or the relay is short of memory. |
 
 ### Workers
-A worker begins with `worker KIND LIMIT TOKEN`, where the limit is 1 to 1,000 items, and gets `ready`. After that it's sent one batch at a time, as `batch NUMBER N` and then N lines of `item ID PAYLOAD`. To work on several at once, open more connections.
+A worker begins with `worker KIND LIMIT TOKEN`, where the limit is 1 to 1,000 items, and gets `ready`. It's then sent one batch at a time, as `batch NUMBER N` and N lines of `item ID PAYLOAD`. To work on several at once, open more connections.
 
-| Send | To |
+| Send | What it does |
 |-|-|
-| `answer ID ANSWER` | Answer one item, in any order. The batch ends with its last answer |
-| `reject NUMBER REASON` | End the batch, because one of its items is bad. Those that you've answered stay answered |
+| `answer ID ANSWER` | This answers one item, in any order. The batch ends with its last answer. |
+| `reject NUMBER REASON` | This ends the batch, because one of its items is bad. Those that you've answered stay answered. |
 
-If an answer wouldn't fit on a line, or has a character that isn't allowed, reject the batch or encode the answer. For trouble of your own, such as a database that's down, disconnect instead of rejecting. An item may be sent more than once, so a lookup has to be safe to repeat.
+If an answer wouldn't make a valid line, encode it or reject the batch. For trouble of your own, such as a database that's down, disconnect instead of rejecting. An item may be sent more than once, so a lookup has to be safe to repeat.
 
-### A broken worker
-When a worker is lost, the relay can't know whether the item or the worker was at fault. Its rule is that **a connection that has never answered a batch in full doesn't count toward `failed`, while its kind has one that has.** What it left unanswered goes to one that has, if that's free and would be in time. The limits are:
-- A connection that has answered a batch always counts. So when a replica's database goes down, its old connections can get a good request `failed`, one for each three of them. So can any three, if no worker of the kind has answered yet.
-- While all that have answered are busy, stuck or too slow, an item is tried on the others any number of times. It may time out that way, and one that crashes workers keeps crashing them until then.
-- A broken worker still gets new requests at once, and they come back in small batches. So under a heavy load, it can still cost answers.
+## Getting answers sooner
+The relay may use most of a request's time to fill a batch. A *hold limit* says how long it may wait for that, counted from the same moment as the deadline. A request is *hurried* once its limit has run out or `hurry` has named it. The relay then stops waiting for a fuller batch of that kind, and the others that are waiting go along. A hurried request keeps its deadline and its place in line, and may still wait for a busy worker.
 
-### Finding a bad item
-What's unanswered of a rejected batch is split in two, and the more urgent half goes first. Once one half has been answered in full, the bad item must be in the other, so that one isn't sent. It's split at once, as if it had been rejected, and the same goes for its own halves. If only o is bad among a to p, one worker is sent six batches: a to p, a to h, i to l, m and n, o, and p.
+Set the deadline to the longest that an answer is useful, and the hold limit to the delay that you can accept on every request. Once or twice a batch's time is a good start. With a worker that takes 10 ms, `hold 20` gives one caller about 30 answers a second, and ten such callers still share every batch. With `hold 0`, the first of a burst goes alone, so if you know which question is your last, leave the limit high and `hurry` that one.
 
-A half is still sent:
-- If the half that went first was rejected, since this one may be good.
-- If a worker is free for it before the other has been answered. No half waits for the other, and one that's partly sent carries on.
-- If its batch wasn't rejected, but its worker disconnected, hung or broke the protocol.
-- If an item of the other half was canceled or timed out and never answered, since that may have been the bad one.
-- If it has just one item. Nobody gets `invalid` by elimination, because the item that caused the rejection may have been answered on its second try.
+## How it works
+Identical requests share one *lookup*, which a worker sees as one item. A worker is *timed* once it has answered a batch in full. The relay fits a line, a fixed cost plus a cost for each item, to its last 32 such batches.
 
-With 1% bad items, 1,000 requests a second, 500 ms deadlines and one worker that takes 10 ms for up to 50, skipping cut the timeouts from 27% to 17% in one run.
+**The earliest deadlines go first.** A request has *time to spare* if it would be in time after all that's due before it and one more batch as large. A batch leaves such requests out if it would otherwise miss an urgent one. If that isn't enough, the urgent one is *passed over*, and fitted in later if there's time.
 
-### Urgent requests beside a bulk job
-The earliest deadlines go first. A batch is cut short for an urgent request if the rest of the line has *time to spare*, and a half waits for it too. While a half waits, a batch doesn't take along what's due after it and has time to spare, so the job's bad items don't get the urgent requests rejected.
+**A rejected batch is halved,** apart from what was answered, and the more urgent half goes first. Once one half has been answered in full, the bad item must be in the other, so that one is split again without being sent. If only o is bad among a to p, a worker is sent six batches: a to p, a to h, i to l, m and n, o, and p. While a half waits, other batches leave out what's due after it and has time to spare.
 
-A request has time to spare if, by one worker's learned costs, it would be in time after all that's due before it and one more batch as large. Deadlines are counted up to 10% early for that. The limits are:
-- A batch that has left isn't called back. So give a worker a limit that it can finish well within your shortest deadline.
-- A request can be lost behind others that are nearly as urgent, if they have less than one of their own batches to spare. It can also be lost behind a half that has a passed-over request, or on a worker that hasn't been timed.
-- Searches for bad items aren't counted, so a job with many may have less time than it seems to.
-- Deadlines are *alike* if, since the kind last had no requests, none was over twice as long as another. Then nothing has time to spare once a batch has been rejected, or while most of the line has been passed over. That keeps an overloaded worker's batches full.
-- When no half is waiting, an urgent request may share a batch with a bad item, and have no time left for the search.
+**A lost worker's batch is halved too,** whether it disconnected, hung or broke the protocol. An untimed worker may be broken itself, so its loss doesn't count toward `failed` while its kind has a timed one.
 
-## What the relay has to guess
-It fits a line, a fixed cost plus a cost for each item, to a worker's last 32 batches. The rules below say who is expected to be in time. A hold is more cautious: it allows for a larger batch being slower in proportion, for a smaller one being no quicker, and for any slow batch happening again.
-
-**A size that it has never tried** is expected to be on that line. Until a worker has answered two sizes there's no line, so one more item is taken to be free, and a batch that's larger still to be slower in proportion. This stops working:
-- If a worker gets much slower above some size, or its small batches are too noisy to show the cost of an item. Its first large batch or two may then be late as a whole. Give such a worker a lower limit.
-- If a new worker's first deadlines leave no time for one cautious batch before the rest. Some of those requests time out.
-
-**A slow batch** is taken for a one-off, and left out of the line, if it took over a quarter longer than both the line and the batches before it would suggest. Only one of the 32 can be left out. Batches are planned as if any other delay would happen every time, but a request that the line alone says would be in time can still go along. This stops working:
-- If a worker is slow twice in 32 batches. The second time is a surprise, so that batch may be late as a whole. It also bends the line until it's forgotten, and some requests may time out that could have been answered.
-- If the slow batch is one of a worker's first few, or much its largest. It may then look like a cost for each item, which keeps batches small until another large one shows otherwise.
-- If a worker recovers from being too slow for any request. Until its costs catch up, it's only tried on those that no other worker has time for, so an overload may lose some that it could have answered.
-
-**A stuck batch** is one that has taken twice as long as expected, and 50 ms more. That's by its worker's learned costs, with the allowance for any delay that's planned for. If the worker hasn't been timed, it's one second. A request that's asked after that doesn't wait for that batch: its question goes in line again, as a new one would, and identical requests still share it. The same happens as soon as a request in that batch is hurried, and then it isn't held. The worker keeps its connection until `--worker-timeout`, and its answers still count. The limits are:
-- Requests that were asked before the batch was stuck stay with it, and may time out, unless one of them is hurried or someone asks the same again.
-- A worker that's only slow looks the same, so its questions may be answered twice. One that has been slow twice in 32 batches is expected to be slow, and takes longer to count as stuck.
-- The question may be what hangs workers. So while two stuck batches have it, and requests for it keep overlapping, it's *barred*: no third worker is sent it, and those requests may time out. That includes any good question that was in both batches, as all are when a batch of hurried requests is sent again together.
-- Once no request for a question is open, the next one is sent as any new one is. So a question that hangs workers can take two of them at a time, and one more after each such gap.
-
-## Other known limits
-REVIEWS.md has the steps for all but the last of these.
-- **A restart can get good requests `failed`.** A process that closes its connections one by one counts as a lost worker for each that's sent the item meanwhile.
-- **A question that crashes workers takes more than three.** Only those that had it alone count, so in a batch of 16 it took seven.
-- **A slow worker may be given a half that it can't answer in time,** since a half doesn't wait for a quicker one that's busy.
-- **Sharing a question can cost a request its answer.** If a worker that's too slow for it already has that question, it isn't sent again until the batch is stuck.
-- **Time to spare is judged as if there were one worker.** So a job that four would finish in 14 of its 40 s has none, and urgent requests may time out behind it.
-- **Half a line has only 60 s,** whatever the deadline or `--worker-timeout`. The connection is then closed with no `error` line.
-- **Over 250 identical requests are several items.** Those may go to several workers at once, so a popular question that crashes or hangs them can take more.
+**A batch is *stuck*** once it has taken twice as long as expected and 50 ms more, or one second on an untimed worker. One of its questions then goes in line again if someone asks it anew, or a request for it is hurried. The stuck worker's answers still count. A question may be what hangs workers, so while two stuck batches have it, and requests for it keep overlapping, it's *barred* from a third.
 
 ## What's proved, and what's tested
 The compiler proves that an answer only goes to those who asked its question, that a request is only called invalid if it was rejected alone, that canceling a shared request leaves the others open, that no batch exceeds its worker's limit, and that no request gets two replies. How soon a reply comes, and what happens when memory is short, are only tested.
@@ -170,6 +122,53 @@ The proofs rely on three things that are checked on every call: a queue of deadl
 
 The tests play random traffic, with workers that reject, crash, hang and answer out of turn, and accept only the replies that each event calls for. They also run the whole server on a simulated network, and the built one with the largest sizes and with little memory. To check it all, run `stet prove --thorough` and `stet test --thorough --scripts`. The two scripts in slow/ try more crowds and up to 512 MB, and are run by hand.
 
-A *lookup* is a question that identical requests share. A request is *passed over* when the next batch would be too late for it, and it's then fitted in where there's time. A worker is *timed* once it has answered a batch in full.
-
+## Limits
 Meeting a deadline isn't guaranteed, since workers may be busy or slower than they were.
+
+### Memory and connections
+- **Allow at least `64M`,** or the largest batch may get its worker disconnected.
+- **The relay keeps room for the longest answer to every open request.** With 128 MB it accepts about 12,000 short requests, or 11,000 with a hold limit.
+- **All callers share the memory,** so one can get everyone else `busy`. It only has to leave its replies unread, or with 128 MB fill two connections with hour-long requests for a kind that has no worker.
+- **A large job should read while it sends,** since a caller that isn't reading is only read while there's memory to spare. With 128 MB, one that sends 8,000 questions of 4,000 bytes before reading any answers of that size stalls until it's disconnected, while 6,000 get through.
+- **A connection that reads nothing for 60 s is dropped,** or for 1 s if it has closed its sending side. If it has stalled and then only shuts its socket down, that may not be noticed before the 60 s.
+- **Half a line has only 60 s,** whatever the deadline or `--worker-timeout`. The connection is then closed with no `error` line.
+- **Each connection takes about 15 KB.** With 128 MB, about 700 more fit when requests and unread replies have all that they may. Further ones, workers included, get `error the relay is full`, and in a flood some are reset before they can read it.
+
+### Very large jobs
+- **Timeouts are late if very many are due together.** Allow about 3 s for each 100,000: the last of 100,000 came under 1 s late, of 300,000 up to 8 s, and of a million about 28 s. Connections take turns, but each one's timeouts go in order, so give a bulk job its own.
+- **A large job pauses everyone briefly.** Growing or tidying the tables took up to 0.1 s with 300,000 requests open, and 0.15 s with a million. Closing connections takes about 0.03 s for each 1,000. A kind's workers give way to everyone else after about 2 ms, so when 2,000 left a job of 300,000 identical requests, others waited under 0.1 s.
+- **Stalled workers that answer together can hold others up for longer.** When 100 do so for 300,000 hurried requests on 1,000 connections, another kind sometimes waits up to 0.4 s. `slow/any_crowd.py spread 20ms answer` failed for that in 7 of 21 runs.
+- **Over 250 identical requests are several items.** One batch may have the same payload twice, and a popular question that crashes or hangs workers can take more of them.
+
+### Urgent and hurried requests
+- **A batch that has left isn't called back,** and none is cut down to fit `--worker-timeout`. Give a worker a limit that it can finish well within that and your shortest deadline.
+- **Hurrying makes more and smaller batches,** since the shortest limit ends the hold for the whole kind. A tight deadline is then likelier to find no worker free.
+- **Time to spare is judged roughly.** Deadlines are counted up to 10% early, searches for bad items aren't counted, and only one worker is. So a job that four would finish in 14 of its 40 s has none, and urgent requests may time out behind it.
+- **An urgent request can be lost behind others** that have less than one of their own batches to spare, behind a half that has a passed-over request, or on an untimed worker.
+- **Where deadlines are *alike*, an overloaded worker's batches stay full.** They're alike if none was over twice as long as another since the kind last had no requests. Nothing then has time to spare once a batch has been rejected, or while most of the line has been passed over.
+- **Sharing a question can cost a request its answer.** If a worker that's too slow for it already has that question, it isn't sent again until the batch is stuck.
+
+### Bad items
+- **A few bad items can overload a worker.** With 1% bad, 1,000 requests a second, 500 ms deadlines and one worker that takes 10 ms for up to 50, 17% timed out.
+- **A half can't always be skipped.** It's sent if a worker is free for it before the other has been answered, if the other was rejected or had an item dropped unanswered, or if its batch's worker was lost. A half of one item is always sent, so nobody gets `invalid` by elimination.
+- **A slow worker may be given a half that it can't answer in time,** since a half doesn't wait for a quicker one that's busy.
+- **An urgent request may share a batch with a bad item** when no half is waiting, and have no time left for the search.
+
+### Broken workers
+- **A timed worker's loss always counts.** When a replica's database goes down, each three of its old connections can get a good request `failed`. So can a process that closes its connections one by one to restart, or any three workers if none of the kind is timed.
+- **A question that crashes workers takes more than three.** Only those that had it alone count, so in a batch of 16 it took seven.
+- **An item is tried on untimed workers any number of times** while all the timed ones are busy, stuck or too slow. It may crash them until it times out.
+- **A broken worker still gets new requests at once,** and they come back in small batches. Under a heavy load, that can cost answers.
+
+### Stuck batches
+- **Requests that were asked before a batch was stuck stay with it,** and may time out, unless one is hurried or someone asks the same again.
+- **A worker that's only slow looks stuck,** so its questions may be answered twice, and make the next batch larger. One that has been slow twice in 32 batches takes longer to count as stuck.
+- **A question that hangs workers can take two of them** until `--worker-timeout`, and one hurried request is enough for that. It takes one more each time that it's asked after a gap with no request for it open.
+- **A barred question's requests may time out.** That includes any good question that was in both batches, as all are when a batch of hurried requests is sent again together.
+
+### Learned costs
+- **A size that has never been tried is expected to be on the line.** If a worker gets much slower above some size, or its small batches are too noisy to show the cost of an item, its first large batch or two may be late. Give it a lower limit.
+- **There's no line until a worker has answered two sizes.** Until then one more item is taken to be free, and a larger batch to be slower in proportion. If its first deadlines leave no time for one cautious batch before the others, some time out.
+- **Only one slow batch in 32 is taken for a one-off.** One that took over a quarter longer than both the line and earlier batches suggest is left out of the line and of `stats`, though a hold still allows for it. A second may be late as a whole, and bends the line until it's forgotten, which can cost answers.
+- **A slow batch can look like a cost for each item,** if it's one of a worker's first few or much its largest. Batches then stay small until another large one shows otherwise.
+- **A worker that recovers from being too slow is trusted slowly.** Until its costs catch up, it's only tried on requests that no other worker has time for, so an overload may lose some that it could have answered.
