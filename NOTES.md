@@ -14,12 +14,13 @@ README.md explains their terms, and says how each one is checked.
 7. My request doesn't time out unsent while a worker could have fitted it in, by the learned costs:
    - A batch that has room takes it along, if everyone would be in time. A half doesn't. Nor does a
      batch that goes ahead of a half, if my request is due after that half and has time to spare.
-   - A worker that comes free in time for it doesn't first do work that has time to spare.
+   - If a worker comes free in time for it, it isn't lost behind work that has time to spare, which
+     that worker could have done afterwards.
 8. Taking my request along doesn't, by the learned costs, make another one in that batch late.
    The exception is a passed-over request that shares one of the batch's lookups: the batch is only
    cut down for it if the worker has time for an extra batch.
-9. If I ask after a batch is stuck, or my request is hurried, it doesn't time out waiting for that
-   batch while another worker is free and has time for it.
+9. My request doesn't time out waiting for a stuck batch if I asked once it was stuck and another
+   worker is free, or if it's hurried and a free worker has time for it.
 10. While two stuck batches have a question, and requests for it keep overlapping, it isn't sent to
     a third worker. That's an exception to rules 6, 7 and 9.
 11. My requests are still served while any number of another kind run out of time, become hurried,
@@ -50,9 +51,11 @@ README.md explains their terms, and says how each one is checked.
 ### Planning a batch
 - Batches are planned to be done with a margin of 5% of each request's time, and a hold ends a
   further 20 ms early. They also allow for as much as the worker's recent batches overran its costs.
-  A request may use up its own margins to go along with a batch, but nobody else's.
+  A request may use up its own margin and that allowance to go along with a batch, but nobody else's.
 - A hold leaves time to find one bad item, so that its neighbors don't time out. That makes batches
-  smaller when deadlines are tight. A batch is never held for an untimed worker.
+  smaller when deadlines are tight. A hold also allows for a larger batch being slower in
+  proportion, for a smaller one being no quicker, and for any slow batch happening again. A batch is
+  never held for an untimed worker.
 - Passed-over requests fill the room in later batches, latest deadline first, and ahead of any that
   have time to spare. They get a batch of their own when a worker has time for an extra one. Any
   that seem too late even for a batch of one are only tried then, and after the others. Full batches
@@ -68,8 +71,8 @@ README.md explains their terms, and says how each one is checked.
   time for it, and isn't 20 ms overdue. That doesn't apply to a worker that has been timed just once.
 
 ### Halves
-- A half is never held, and no new request is added to it, unless it's identical to one that's
-  there. It's as urgent as the most urgent request that wants it now.
+- A half is never held, though it waits for more urgent requests. It's as urgent as the most urgent
+  request that wants it now. No new request is added to it, unless it's identical to one that's there.
 - A half is split before it's sent if some of its items have time for a search of it and some
   haven't, and the urgent ones go first. That isn't done where README.md says that nothing has time
   to spare because deadlines are alike.
@@ -92,4 +95,5 @@ README.md explains their terms, and says how each one is checked.
 - While a caller leaves its replies unread, its next requests wait. Up to 10,000 of the longest are
   kept for it, if they'd fit in 60% of the memory by the same count.
 - A new connection is only accepted if 73% of the memory holds all that's in use, and 4 KB more for
-  each open request.
+  each open request. Past 74%, one that's refused is closed as soon as it has sent something, or
+  after 2 ms.

@@ -1,4 +1,4 @@
-// Who gets a place in a batch, where a millisecond decides it. relay.tests has whole runs.
+// Who gets a place in a batch, where a millisecond decides it. relay_tests/ has whole runs.
 import random
 import ./outboxes { ConnectionId }
 

@@ -1,4 +1,4 @@
-// Whole runs of one worker under a heavy load, at sizes that relay.tests' checks are too slow for.
+// Whole runs of one worker under a heavy load, at sizes that a World's checks are too slow for.
 import random
 import ./outboxes { ConnectionId }
 import ./protocol { Ask, Item, Limit, Question }
