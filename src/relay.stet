@@ -315,7 +315,8 @@ pub fn Relay.ask(
   }
 
   kind = ask.question.kind
-  edit lane = @lanes.get_to_edit(kind) else @lanes.get_or_insert(kind, Lane())
+  if not @lanes.has(kind) { @lanes.put(kind, Lane()) }  // Building one each time would be slow.
+  edit lane = @lanes.at_to_edit(kind)
   lane.add_request(lookup, request, deadline)
   crew = Crew { ids: @crews.get(kind) else [], workers: @workers, now }
   send_again_if_stranded([lookup], edit lane, edit @bars, @book, crew)
