@@ -51,7 +51,8 @@ README.md explains their terms, and says how each one is checked.
 ### Planning a batch
 - Batches are planned to be done with a margin of 5% of each request's time, and a hold ends a
   further 20 ms early. They also allow for as much as the worker's recent batches overran its costs.
-  A request may use up its own margin and that allowance to go along with a batch, but nobody else's.
+  A request may use up its own margin and that allowance to go along with a batch, but nobody
+  else's.
 - A hold leaves time to find one bad item, so that its neighbors don't time out. That makes batches
   smaller when deadlines are tight. A hold also allows for a larger batch being slower in
   proportion, for a smaller one being no quicker, and for any slow batch happening again. A batch is
@@ -68,11 +69,13 @@ README.md explains their terms, and says how each one is checked.
   time. Meanwhile free workers still get the halves, and the passed-over requests that they can
   answer in time.
 - A worker that's too slow for a passed-over request isn't tried on it while a busy one should have
-  time for it, and isn't 20 ms overdue. That doesn't apply to a worker that has been timed just once.
+  time for it, and isn't 20 ms overdue. That doesn't apply to a worker that has been timed just
+  once.
 
 ### Halves
 - A half is never held, though it waits for more urgent requests. It's as urgent as the most urgent
-  request that wants it now. No new request is added to it, unless it's identical to one that's there.
+  request that wants it now. No new request is added to it, unless it's identical to one that's
+  there.
 - A half is split before it's sent if some of its items have time for a search of it and some
   haven't, and the urgent ones go first. That isn't done where README.md says that nothing has time
   to spare because deadlines are alike.
@@ -80,7 +83,8 @@ README.md explains their terms, and says how each one is checked.
   however many batches. The other is then skipped even if some of its requests have ended, and
   what's still wanted of it is halved.
 - If a question was with two workers and both reject their batches, only the later rejection counts
-  toward skipping. A half that's already in line then stays whole, unless it's also a half of that one.
+  toward skipping. A half that's already in line then stays whole, unless it's also a half of that
+  one.
 
 ### Stuck batches
 - When a question is sent again because its batch is stuck, those who were already waiting go along.

@@ -96,16 +96,16 @@ pub fn next_need(backlog: Backlog, limit: Limit, costs: Costs) -> Need {
   size = min(waiting.size, limit)
   can_grow = size < limit and costs.is_timed()
   delay = if can_grow { slack(size + 1, waiting.time_left, costs) } else { 0s }
-  spare_time = waiting.time_left - costs.cautious_time(size)
+  time_before_batch = waiting.time_left - costs.cautious_time(size)
 
   if backlog.half is some(half) {
-    fits_first = delay > 0s and costs.cautious_time(min(half.size, limit)) <= spare_time
+    fits_first = delay > 0s and costs.cautious_time(min(half.size, limit)) <= time_before_batch
     if fits_first or half.time_left <= waiting.time_left { :half } else { :waiting_batch }
   } else if backlog.passed_over is some(passed_over) {
     // In a small batch of their own, or with luck, these may be in time after all.
     can_wait = delay > 0s
       or (can_save_passed_over(backlog, costs) and has_time_for_extra_batch(waiting, limit, costs))
-    fits_first = can_wait and costs.cautious_time(min(passed_over.size, limit)) <= spare_time
+    fits_first = can_wait and costs.cautious_time(min(passed_over.size, limit)) <= time_before_batch
     if fits_first { :rescue } else { :waiting_batch }
   } else if delay > 0s {
     if backlog.hold_left > 0s { :hold(min(delay, backlog.hold_left)) } else { :hurried_batch }

@@ -31,7 +31,7 @@ def leave(peers):
 
 
 def stand_by(seconds, rate=50, deadline=0.2, limit=1, batch_seconds=0, first_line=""):
-    """Returns how many requests got each reply, counting a late `ok` apart, and the longest wait."""
+    """Returns how many got each reply, counting a late `ok` apart, and the longest wait."""
     join("mine", limit).echo(batch_seconds)
     caller = Peer()
     caller.send(first_line)
