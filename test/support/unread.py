@@ -9,17 +9,24 @@ HOUR = 3600
 
 
 @contextlib.contextmanager
-def relay_with(memory):
-    """Gives a caller that has connected before anyone else. Nothing may be stopped meanwhile."""
+def untroubled_relay(memory, *options):
+    """Gives the relay's process. None of its tasks may be stopped meanwhile."""
     log = tempfile.TemporaryFile()
-    with relay(memory=memory, log=log) as server:
-        early = Peer()
-        early.expect_nothing_unread()
-        yield early
+    with relay(*options, memory=memory, log=log) as server:
+        yield server
         server.kill()  # A shutdown would wait for those that aren't reading.
     log.seek(0)
     troubles = [line for line in log if b"stopped" in line or b"memory is low" in line]
     assert not troubles, troubles[0]
+
+
+@contextlib.contextmanager
+def relay_with(memory):
+    """Gives a caller that has connected to an untroubled relay before anyone else."""
+    with untroubled_relay(memory):
+        early = Peer()
+        early.expect_nothing_unread()
+        yield early
 
 
 def start_job(connections, requests, first_line="", kind="a"):
