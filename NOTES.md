@@ -33,7 +33,8 @@ README.md explains their terms, and says how each one is checked.
     were ever put off for having time to spare, with or without bad items.
 16. Once a caller has left, its requests and its unread replies stop costing me anything within
     moments, however short of memory the relay was when it left.
-17. Replies that someone else leaves unread may get me `busy`, but never get my connection reset.
+17. Once I'm accepted, others' unread replies and a flood of newcomers may get me `busy`, but never
+    cost me my connection. Once they've left, I'm served again within moments.
 
 ## Other rules
 ### Requests and connections
