@@ -1,5 +1,10 @@
 # Notes
 
+## Open questions
+- Is a connection that has sent nothing yet "accepted", in rule 17? It's taken to be, since pools
+  open that way. So a flood of silent connections that fills the relay keeps later newcomers out,
+  workers included, until it leaves or has been silent for 60 s.
+
 ## Rules that must always hold
 README.md explains their terms, and says how each one is checked.
 
@@ -100,5 +105,8 @@ README.md explains their terms, and says how each one is checked.
 - While a caller leaves its replies unread, its next requests wait. Up to 10,000 of the longest are
   kept for it, if they'd fit in 60% of the memory by the same count.
 - A new connection is only accepted if 73% of the memory holds all that's in use, and 4 KB more for
-  each open request. Past 74%, one that's refused is closed as soon as it has sent something, or
-  after 2 ms.
+  each open request.
+- In each of those counts, a connection that has sent nothing yet takes 10 KB more than it uses.
+- A newcomer waits to be accepted until 74% would also hold 96 KB for each that was let in during
+  the last 20 ms. If it's to be refused and there isn't that room, it's closed after 2 ms, or as
+  soon as the next one comes.

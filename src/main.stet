@@ -4,10 +4,13 @@
 
 import cli
 import net
-import tasks
+import serving
+import sockets { Sockets }
 import server/config
 import server/listener
+import ./admission
 import ./hub { Hub }
+import ./newcomers { Newcomers, Tally }
 import ./protocol { HoldLimit }
 import ./shifts { Shifts, Timesheet }
 import ./talk
@@ -24,16 +27,18 @@ data Options is cli.Cli {
 fn main() {
   Options { listen: address, worker_timeout, hold } = cli.read<Options>("relay")
   tokens = config.tokens_from_env("WORKER_TOKENS")
-  with Hub = hub.new(worker_timeout), Shifts = Timesheet() {
-    has_listened = listener.serve(
-      address.host,
-      address.port,
+  _serving = serving.begin()
+  listening = net.listen(address.host, address.port)
+  endpoint = Sockets.local_address(listening)?.endpoint() else panic("a TCP socket has a port")
+  Console.line("listening on {address.line_with_port(endpoint.port)}")
+  with Hub = hub.new(worker_timeout), Shifts = Timesheet(), Newcomers = Tally() {
+    listener.serve_on(
+      listening,
       talk.options,
-      port => Console.line("listening on {address.line_with_port(port)}"),
+      () => admission.accept(listening),
       connection => talk.handle_connection(edit connection, tokens, hold),
       talk.send_goodbye,
       background: hub.run_background,
     )
-    if not has_listened { tasks.quit(1) }
   }
 }

@@ -160,6 +160,59 @@ test "a newcomer is told that the relay is full, if there's no memory for its co
   })
 }
 
+test "newcomers that come together are each told that the relay is full, even if they're silent" {
+  with_relay(() => {
+    ask_all("ann", "a")
+    runtime.simulate_memory_shortage(true)
+    _ = tasks.map_index(20, _ => {
+      socket = net.connect("127.0.0.1", 8090)
+      expect tasks.limit_waits(1s, () => socket.next())?.utf8_lossy() == "error the relay is full\n"
+      expect tasks.limit_waits(1s, () => socket.next()) is none
+    })
+
+    runtime.simulate_memory_shortage(false)
+    expect join("worker", 50) == "batch 1 1\nitem 1 a\n"
+  })
+}
+
+test "the longest line is read wherever it's split, and a longer one is refused" {
+  with_relay(() => {
+    size = each(4_096, 4_097)
+    line = "ask a users 1 ".pad_end(size, 'x') + each("\n", "\r\n")
+    split = each(1, 2_000, 4_095, 4_096, line.size - 1)
+    replies = write_bytes("ann", line[..split], 100ms).bytes()
+    reply = if replies.is_empty() { send("ann", line[split..]) } else { replies.utf8_lossy() }
+    expect reply == if size == 4_096 { "timeout a\n" } else { "error that line is too long\n" }
+  })
+}
+
+test "a caller gets its replies while it's partway through a line" {
+  with_relay(() => {
+    expect send("ann", "ask a users 1000 x\nask b us") == ""
+    wait(1s)
+    expect send("ann", "ers 5000") == "timeout a\n"
+    expect send("ann", " y\nstats users\n") == "stats 0\n"
+    expect join("worker", 50) == "batch 1 1\nitem 2 y\n"
+  })
+}
+
+test "silence and half a line each have 60 s from the last input, whatever is sent meanwhile" {
+  with_relay(() => {
+    opening = each("", "sta", "ask a k 50000 x\nask b k 600000 y\nsta", "worker k 1 {token}\nans")
+    _ = send("ann", opening)
+    if not opening.is_empty() {
+      wait(40s)
+      expect send("ann", "w") == ""
+    }
+
+    wait(58s)
+    expect not write_bytes("ann", "", 100ms).is_closed()
+    wait(3s)
+    reply = write_bytes("ann", "", 100ms)
+    expect reply.is_closed() and reply.bytes().is_empty()
+  })
+}
+
 test "a bad line closes the connection" {
   with_relay(() => {
     expect_refusal("ann", "hello\nask a users 1 x\n", "that line isn't a command")

@@ -1,21 +1,20 @@
 // Handles one connection: it passes each line to the relay, and sends what's in its outbox.
 import net
 import shared_state
-import tasks
 import server/auth_throttle
 import server/config
 import server/listener { Connection }
 import ./hub { Hub }
 import ./memory
+import ./newcomers { Newcomers }
 import ./outboxes { ConnectionId }
 import ./protocol { Hello, HoldLimit, max_batch_size, max_line_size, Name, Violation }
+import ./reading { PendingLine }
 import ./relay { Relay }
 import ./sending
 import ./shifts
 
 const idle_timeout = 60s
-const first_line_wait = 2ms  // for a newcomer that there's no memory to keep
-const full_line = "error the relay is full\n"
 
 // However short memory is, a worker may answer a whole batch while it's still being sent, since
 // room is kept for the answers.
@@ -26,6 +25,8 @@ pub const options: listener.Options = listener.Options {
   read_timeout: idle_timeout,
   shutdown_timeout: 4s,
   files_per_connection: 0,
+  queues_new_callers: false,  // One that's let in has to start at once, to be measured.
+  evict_when_full: :never,    // A pool's connections may say nothing until they're needed.
 }
 
 // However a connection ends, even in a panic, its session is dropped, and that runs the cleanup.
@@ -48,13 +49,11 @@ pub fn handle_connection(
   tokens: config.Tokens,
   default_hold: HoldLimit,
 ) {
-  if not memory.has_room_for_connection() {
-    if memory.has_room_to_linger() { return refuse_and_linger() }
-    return refuse_and_close(edit connection)
-  }
+  // The listener then calls `send_goodbye`, and lingers so that the newcomer can read it.
+  if not memory.has_room_for_connection() { fail listener.EndReason.full }
 
-  connection.mark_idle()
-  first_line = connection.read_line(max_line_size)
+  wait_while_silent(edit connection)
+  first_line = reading.read_line(edit connection)
   {
     match protocol.parse_hello(first_line) {
       some(hello) => serve_worker(edit connection, hello, tokens)
@@ -65,28 +64,18 @@ pub fn handle_connection(
   }
 }
 
-// The listener sends `full_line` by `send_goodbye`, and keeps the connection for a while so that
-// the newcomer can read it.
-fn refuse_and_linger() { fail listener.EndReason.full }
-
-// Left to itself, the listener would linger for at least 50 ms, in which a flood can use up the
-// memory. Closing with unread input is a reset, which may lose `full_line`, so this allows for one
-// prompt line.
-fn refuse_and_close(edit connection: Connection) {
-  connection.send(full_line)
-  connection.flush()
-  socket = connection.socket
-  var discarded = List<u8>()
-  _ = tasks.limit_waits(first_line_wait, () => Net.read(socket, edit discarded, max_line_size + 2))
-  Net.close(socket)
-  fail listener.EndReason.closed
+fn wait_while_silent(edit connection: Connection) {
+  _silent = Newcomers.add_silent()
+  connection.mark_idle()
+  connection.fill_buffer()
 }
 
 fn serve_caller(edit connection: Connection, take first_line: List<u8>, default_hold: HoldLimit) {
   session = CallerSession { id: hub.change((relay, _) => relay.add_caller()) }
   var line = first_line, last_deadline = Clock.monotonic(), hold_limit = default_hold
   loop {
-    match protocol.parse_caller_line(line) else fail Violation.bad_line {
+    // The line is given up, so that it takes no memory during the wait for the next.
+    match protocol.parse_caller_line(replace(edit line, [])) else fail Violation.bad_line {
       :ask(ask) => {
         has_memory = memory.has_room_for_request()
         hub.change((relay, now) => relay.ask(session.id, ask, has_memory, now, hold_limit))
@@ -130,6 +119,7 @@ fn serve_worker(edit connection: Connection, hello: Hello, tokens: config.Tokens
 
 // Sends the connection's messages as they come, until it has a line to handle.
 fn next_line(edit connection: Connection, id: ConnectionId, sure_read_ahead: Size = 0) -> List<u8> {
+  var pending = PendingLine()
   loop {
     if has_messages(id) {
       messages = hub.change((relay, _) => relay.take_messages(id))
@@ -137,8 +127,7 @@ fn next_line(edit connection: Connection, id: ConnectionId, sure_read_ahead: Siz
       sending.send(edit connection, messages, sure_read_ahead)
     }
 
-    connection.mark_idle()
-    line = connection.read_line_or(max_line_size, hub.outbox_signal(id), () => has_messages(id))
+    line = pending.read_or(edit connection, hub.outbox_signal(id), () => has_messages(id))
     return line else continue
   }
 }
@@ -148,10 +137,13 @@ fn has_messages(id: ConnectionId) -> Bool {
 }
 
 pub fn send_goodbye(socket: net.Conn, reason: listener.EndReason) {
-  match reason {
-    :full => _ = Net.write(socket, full_line)
-    :draining => _ = Net.write(socket, "error the relay is shutting down\n")
-    :too_long => _ = Net.write(socket, "error that line is too long\n")
-    :idle | :stopped(_) | :closed | :aborted => {}
-  }
+  line = goodbye_line(reason)
+  if not line.is_empty() { _ = Net.write(socket, line) }
+}
+
+pub table goodbye_line(reason: listener.EndReason) -> Str {
+  :full                                       => "error the relay is full\n"
+  :draining                                   => "error the relay is shutting down\n"
+  :too_long                                   => "error that line is too long\n"
+  :idle or :stopped(_) or :closed or :aborted => ""
 }
