@@ -112,7 +112,7 @@ The proofs are about the relay's state. They run from an event, such as a reques
 | 14. Not failed by a broken worker | Losing an untimed worker ends no request, while its kind has a timed one. | A worker is timed just when it answers a batch in full, and the item then reaches a healthy one. |
 | 15. As many under overload | | Six overloads each have to answer as many requests as they did with nothing put off. |
 | 16. A caller that has left costs nothing | | Clearing a caller away works however short memory is, and the built relay has its memory back within 2 s. |
-| 17. Not reset for others' unread replies | | The built relay is tried with eight kinds of job. |
+| 17. Not reset for unread replies or a flood | | The built relay is tried with eight kinds of job, and with floods of up to 4,000 connections that send nothing, part of a line or whole lines. |
 
 Rules 6 to 8 are proved of each choice that the relay makes, by its own estimates. It's only tested that those estimates are good, that it chooses from the right facts about what's waiting, and that it chooses again when something changes.
 
@@ -120,7 +120,7 @@ It's also proved that identical open requests share one lookup until it has had 
 
 The proofs rely on three things that are checked on every call: a queue of deadlines that has entries gives one, the one it gives is current, and a caller who is being cleared away has left. It's only tested that the one it gives is the earliest, that timers fire when they're due, and that posted messages reach their connections. So are the time that's kept for finding a bad item, the order of halves, the choice among workers, and when a passed-over request gets its own batch.
 
-The tests play random traffic, with workers that reject, crash, hang and answer out of turn, and accept only the replies that each event calls for. They also run the whole server on a simulated network, and the built one with the largest sizes and with little memory. To check it all, run `stet prove --thorough` and `stet test --thorough --scripts`. The two scripts in slow/ try more crowds and up to 512 MB, and are run by hand.
+The tests play random traffic, with workers that reject, crash, hang and answer out of turn, and accept only the replies that each event calls for. They also run the whole server on a simulated network, and the built one with the largest sizes and with little memory. To check it all, run `stet prove --thorough` and `stet test --thorough --scripts`. The three scripts in slow/ try more crowds, more floods and up to 512 MB, and are run by hand.
 
 ## Limits
 Meeting a deadline isn't guaranteed, since workers may be busy or slower than they were.
@@ -132,7 +132,10 @@ Meeting a deadline isn't guaranteed, since workers may be busy or slower than th
 - **A large job should read while it sends,** since a caller that isn't reading is only read while there's memory to spare. With 128 MB, one that sends 8,000 questions of 4,000 bytes before reading any answers of that size stalls until it's disconnected, while 6,000 get through.
 - **A connection that reads nothing for 60 s is dropped,** or for 1 s if it has closed its sending side. If it has stalled and then only shuts its socket down, that may not be noticed before the 60 s.
 - **Half a line has only 60 s,** whatever the deadline or `--worker-timeout`. The connection is then closed with no `error` line.
-- **Each connection takes about 15 KB.** With 128 MB, about 700 more fit when requests and unread replies have all that they may. Further ones, workers included, get `error the relay is full`, and in a flood some are reset before they can read it.
+- **Each connection takes about 15 KB,** and counts as 22 KB until it has sent something. With 128 MB, about 700 more fit when requests and unread replies have all that they may, or 500 silent ones. Beside 1,000 silent ones, about 9,000 short requests fit. There are never more than about 25 connections for each MB, or three quarters of the limit on open files.
+- **Further newcomers get `error the relay is full`,** workers included, and nobody is dropped to make room for them. So silent connections can keep others out until their 60 s are up.
+- **In a flood, newcomers wait their turn,** and some that are refused are reset before they can read why. The last of 3,000 waited under a second. Any that overflow the system's queue, which usually holds 4,096, wait for TCP to try again. A flood of 19,000 cost nobody their connection with 64 MB.
+- **Very many accepted connections that send long requests together can still get anyone reset.** Each then takes from 25 KB to about 100 KB, and room is only kept for one line from each that was silent. With 64 MB full of unread replies, 400 can each send 80 KB at once, but 1,500 got callers reset. So did 1,500 that each sent two of the longest lines. Allow 1 MB for each six connections that may do that.
 
 ### Very large jobs
 - **Timeouts are late if very many are due together.** Allow about 3 s for each 100,000: the last of 100,000 came under 1 s late, of 300,000 up to 8 s, and of a million about 28 s. Connections take turns, but each one's timeouts go in order, so give a bulk job its own.
